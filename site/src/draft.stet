@@ -1,0 +1,71 @@
+// What a negotiating draft is made of. The text is a flat list of tokens, each of which knows the
+// alternatives around it, so a bracket can hold half a word or several articles.
+
+pub table Stance | sign: Str | label: Str {
+  prefers        | "*"       | "prefers"
+  supports       | "+"       | "supports"
+  opposes        | "-"       | "opposes"
+  silent         | ""        | "is silent"
+}
+
+pub data Delegation { key code: Text, name: Text }
+
+// A stretch of the source, in bytes.
+pub data Span { start: Int, end: Int }
+
+// One alternative of one bracket, by their positions.
+pub data Branch { bracket: Int, alternative: Int }
+
+pub data Alternative {
+  // These are by the delegations' codes.
+  stances: Map<Text, Stance> = Map(),
+  // Where the tag is written. With no tag, it's the empty span where one would go.
+  tag: Span = Span { start: 0, end: 0 },
+}
+
+pub data Bracket {
+  alternatives: List<Alternative>,
+  // The alternatives around the bracket, from the outermost in.
+  within: List<Branch> = [],
+  span: Span = Span { start: 0, end: 0 },
+}
+
+pub type Kind =
+  | words
+  | escape
+  | line_break
+  | heading
+  | roll_call
+  | open(bracket: Int)
+  | bar(bracket: Int)
+  | close(bracket: Int)
+  | tag(Branch)
+  | mistake
+
+// A bracket's own marks aren't `within` any of its alternatives.
+pub data Token { kind: Kind, text: Text, start: Int = 0, within: List<Branch> = [] }
+
+pub data Problem { span: Span, message: Text }
+
+pub data Draft {
+  delegations: List<Delegation> = [],
+  // These are in the order that they open.
+  brackets: List<Bracket> = [],
+  tokens: List<Token> = [],
+  problems: List<Problem> = [],
+}
+
+pub fn Alternative.stance(self, code: Str) -> Stance { @stances.get(code) else :silent }
+
+pub fn Alternative.is_accepted_by(self, code: Str) -> Bool {
+  // Silence is never support: it takes a tag that says so.
+  claim result == (@stances.get(code) is some(:supports) | some(:prefers))
+
+  @stance(code) is :supports | :prefers
+}
+
+pub fn Alternative.is_opposed_by(self, code: Str) -> Bool {
+  claim result == (@stances.get(code) is some(:opposes))
+
+  @stance(code) == :opposes
+}
