@@ -69,3 +69,7 @@ pub fn Alternative.is_opposed_by(self, code: Str) -> Bool {
 
   @stance(code) == :opposes
 }
+
+pub fn Draft.alternative(self, branch: Branch) -> edit Alternative {
+  @brackets[branch.bracket].alternatives[branch.alternative]
+}

@@ -1,0 +1,41 @@
+// Drafts for the other tests to use.
+import ./draft { Draft, Stance }
+import ./parser
+
+pub const roll = "@A Alba\n@B Brin\n@C Cora\n"
+
+pub fn draft_of(text: Str) -> Draft { parser.parse("{roll}{text}") }
+
+// Random stances would seldom agree, so most of these are at or near a consensus.
+pub table Vote | tag: Str {
+  carried      | `{+A +B *C}`
+  rejected     | `{-A -B -C}`
+  alba_objects | `{-A +B +C}`
+  brin_objects | `{*A -B +C}`
+  alba_silent  | `{+B +C}`
+  divided      | `{+A -C}`
+  untagged     | ""
+}
+
+pub type Stroke = word | open | bar(Vote) | close(Vote)
+
+// Writes a draft with no mistakes, in which no word is used twice.
+pub fn text_of(strokes: [Stroke]) -> Text {
+  var text = "", depth = 0
+  for at, stroke in strokes {
+    match stroke {
+      :open if depth < 6 => {
+        text.add(" [W{at}")
+        depth += 1
+      }
+      :bar(vote) if depth > 0 => text.add(" {vote.tag} | W{at}")
+      :close(vote) if depth > 0 => {
+        text.add(" {vote.tag}]")
+        depth -= 1
+      }
+      else => text.add(" W{at}")
+    }
+  }
+
+  text + " {Vote.carried.tag}]".repeat(depth)
+}

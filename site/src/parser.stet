@@ -1,0 +1,154 @@
+// Reads the secretariat's source. It never gives up: a mistake is noted and the rest is still read,
+// so that the full draft can be shown while someone is halfway through typing a bracket.
+import ./draft {
+  Alternative, Bracket, Branch, Delegation, Draft, Kind, Problem, Span, Stance, Token,
+}
+import unicode
+import ./lexer { Piece }
+
+// Each token lists the alternatives around it, so a "[" key that's held down has to stop somewhere.
+const deepest_nesting = 50
+
+type Parser {
+  draft: Draft = Draft {},
+  // The alternatives that have been begun and not yet ended, from the outermost in.
+  path: List<Branch> = [],
+  is_after_tag: Bool = false,
+}
+
+pub fn parse(source: Str) -> Draft {
+  pieces = lexer.split(source)
+  var parser = Parser {}
+  for piece in pieces {
+    if piece.shape == :roll_call { parser.seat(piece) }
+  }
+
+  for piece in pieces { parser.add(piece) }
+  parser.finish(source.size)
+}
+
+fn span_of(piece: Piece) -> Span {
+  Span { start: piece.start, end: piece.start + piece.text.size }
+}
+
+fn Parser.report(edit self, piece: Piece, message: Str) {
+  start = piece.start + piece.text.size - piece.text.trim_start().size
+  span = Span { start, end: start + piece.text.trim().size }
+  @draft.problems.push(Problem { span, message })
+}
+
+fn Parser.mistake(edit self, piece: Piece, message: Str) -> Kind {
+  @report(piece, message)
+  :mistake
+}
+
+// Reads a line such as "@KOR Korvath".
+fn Parser.seat(edit self, piece: Piece) {
+  words = unicode.words(piece.text.trim().trim_prefix("@"))
+  code = unicode.upper(words.first() else "")
+  if code.is_empty() or not code.char_list().all(unicode.is_word_char) {
+    @report(piece, "Give a delegation a short code and then its name, as in @KOR Korvath.")
+  } else if @draft.delegations.any(seat => seat.code == code) {
+    @report(piece, "Another delegation already has the code {code}.")
+  } else {
+    name = if words.size > 1 { words[1..].join(" ") } else { "{words[0]}" }
+    @draft.delegations.push(Delegation { code, name })
+  }
+}
+
+fn Parser.add(edit self, piece: Piece) {
+  // Without this, a forgotten "|" would give one wording the backers of two.
+  if @is_after_tag and piece.shape is not :bar | :close {
+    @report(piece, "A tag ends its alternative, so | or ] has to come next.")
+  }
+
+  kind: Kind = match piece.shape {
+    :words => :words
+    :escape => :escape
+    :line_break => :line_break
+    :heading => :heading
+    :roll_call if @path.is_empty() => :roll_call
+    :roll_call => @mistake(piece, "A delegation can't be named inside a bracket.")
+    :open => @open(piece)
+    :bar => @divide(piece)
+    :close => @close(piece)
+    :tag => @tag(piece)
+    :stray_brace => @mistake(piece, `A tag needs both of its braces on one line, as in {+KOR}.`)
+  }
+
+  depth = if kind is :open(_) | :bar(_) { @path.size - 1 } else { @path.size }
+  @is_after_tag = kind is :tag(_)
+  @draft.tokens.push(Token { kind, text: piece.text, start: piece.start, within: @path[..depth] })
+}
+
+fn Parser.open(edit self, piece: Piece) -> Kind {
+  if @path.size == deepest_nesting {
+    return @mistake(piece, "Brackets can only be nested {deepest_nesting} deep.")
+  }
+
+  bracket = @draft.brackets.size
+  @draft.brackets.push(Bracket {
+    alternatives: [Alternative {}],
+    within: @path,
+    span: span_of(piece),
+  })
+
+  @path.push(Branch { bracket, alternative: 0 })
+  :open(bracket)
+}
+
+fn Parser.end_alternative(edit self, at: Int) -> Branch? {
+  branch = try @path.pop()
+  if not @is_after_tag { @draft.alternative(branch).tag = Span { start: at, end: at } }
+  branch
+}
+
+fn Parser.divide(edit self, piece: Piece) -> Kind {
+  ended = @end_alternative(piece.start) else return @mistake(piece, "This | isn't in a bracket.")
+  @draft.brackets[ended.bracket].alternatives.push(Alternative {})
+  @path.push(Branch { bracket: ended.bracket, alternative: ended.alternative + 1 })
+  :bar(ended.bracket)
+}
+
+fn Parser.close(edit self, piece: Piece) -> Kind {
+  ended = @end_alternative(piece.start) else return @mistake(piece, "This ] was never opened.")
+  @draft.brackets[ended.bracket].span.end = span_of(piece).end
+  :close(ended.bracket)
+}
+
+fn Parser.tag(edit self, piece: Piece) -> Kind {
+  branch = copy (@path.last() else return @mistake(piece, "This tag isn't in a bracket."))
+  entries = piece.text.trim().trim_prefix(`{`).trim_suffix(`}`).replace(",", " ")
+  var stances = Map<Text, Stance>()
+  for entry in unicode.words(entries) {
+    match read_entry(entry) {
+      none => @report(piece, "“{entry}” should be +, - or * and then a delegation's code.")
+      some((code, _)) if not @draft.delegations.any(seat => seat.code == code) =>
+        @report(piece, "No delegation has the code {code}.")
+      some((code, _)) if stances.has(code) => @report(piece, "{code} is in this tag twice.")
+      some((code, stance)) => stances[code] = stance
+    }
+  }
+
+  @draft.alternative(branch) = Alternative { stances, tag: span_of(piece) }
+  :tag(branch)
+}
+
+// Reads an entry such as "+KOR".
+fn read_entry(entry: Str) -> (Text, Stance)? {
+  stance = try Stance.all.first_where(it => it != :silent and entry.starts_with(it.sign))
+  code = entry.trim_prefix(stance.sign)
+  if code.is_empty() { none } else { (unicode.upper(code), stance) }
+}
+
+fn Parser.finish(take self, end: Int) -> Draft {
+  for branch in @path {
+    start = @draft.brackets[branch.bracket].span.start
+    span = Span { start, end: start + 1 }
+    @draft.problems.push(Problem { span, message: "This [ is never closed." })
+    @draft.brackets[branch.bracket].span.end = end
+  }
+
+  @draft.problems.sort_by(problem => problem.span.start)
+  @draft
+}
