@@ -1,0 +1,131 @@
+// Mends the spacing, punctuation and capitals where brackets were. It leaves the words alone, since
+// in a treaty even an "and" is somebody's position.
+import unicode
+import ./prose { Run }
+
+// What's on one side of the place where two runs meet.
+type Edge = start | word | abbreviation | opener | closer | comma | dash | pause | stop
+type Mend = keep_both | drop_left | drop_right | drop_both
+
+// Two commas become one, and not none, because they may be part of a list.
+table mend_gap(left: Edge, right: Edge) -> Mend {
+  :opener                              | :closer                            => :drop_both
+  :dash                                | :dash                              => :drop_both
+  :comma or :dash                      | :comma or :dash or :pause          => :drop_left
+  :comma or :dash or :pause            | :stop or :closer                   => :drop_left
+  :start or :opener or :pause or :stop | :comma or :dash or :pause or :stop => :drop_right
+  :abbreviation                        | :stop                              => :drop_right
+  _                                    | _                                  => :keep_both
+}
+
+// A phrase that's kept can still bring one comma too many, as in "nets[, if lost,]."
+table mend_seam(left: Edge, right: Edge) -> Mend {
+  :comma | :comma or :pause or :stop or :closer => :drop_left
+  _      | _                                    => :keep_both
+}
+
+table edge_of(mark: Char) -> Edge {
+  '(' or '“' or '‘' => :opener
+  ')' or '”' or '’' => :closer
+  ','               => :comma
+  '—' or '–'        => :dash
+  ';' or ':'        => :pause
+  '.' or '?' or '!' => :stop
+  else              => :word
+}
+
+const abbreviations: List<Text> = ["etc.", "e.g.", "i.e."]
+
+// No run here ends in a space. One that's due is held back until it's known what follows.
+type Line { runs: List<Run> = [], is_space_due: Bool = false, removed: Text? = none }
+
+pub fn tidy(runs: [Run]) -> List<Run> {
+  var line = Line {}
+  for run in runs {
+    if run.role != :gap { line.add(run) } else if line.removed is none { line.removed = run.text }
+  }
+
+  line.runs
+}
+
+fn Line.add(edit self, run: Run) {
+  rest = @mend(run.text)
+  if rest.is_empty() { return }
+  var text = rest.words().list().join(" ")
+  if @needs_capital() { text = capitalized(text) }
+  if @is_space_due and @allows_space_before(text) {
+    bracket = if @runs.last() is some(last) and last.bracket == run.bracket {
+      run.bracket
+    } else {
+      none
+    }
+
+    @runs.push(Run { role: :wording, text: " ", bracket })
+  }
+
+  @runs.push(Run { ..run, text })
+  @is_space_due = rest.trim_end().size < rest.size
+  @removed = none
+}
+
+// Takes off the marks that would collide, and returns what's left of the text.
+fn Line.mend(edit self, text: Str) -> Text {
+  var rest = text
+  loop {
+    if rest.trim_start().size < rest.size { @is_space_due = true }
+    rest = rest.trim_start()
+    (left, right) = (@left_edge(), @right_edge(rest))
+    mend = if @removed is none { mend_seam(left, right) } else { mend_gap(left, right) }
+    if mend == :keep_both { return rest }
+    if mend != :drop_right { @drop_last_mark() }
+    if mend != :drop_left { _ = rest.next_char() }
+
+    // The marks may have been all that kept two words apart.
+    if mend == :drop_both { @is_space_due = true }
+  }
+}
+
+fn Line.drop_last_mark(edit self) {
+  var last = @runs.pop() else return
+  _ = last.text.pop()
+  @is_space_due = last.text.ends_with(" ")
+  @runs.push(Run { ..last, text: last.text.trim_end() })
+  while @runs.last() is some(run) and run.text.is_blank() {
+    if not run.text.is_empty() { @is_space_due = true }
+    _ = @runs.pop()
+  }
+}
+
+fn Line.left_edge(self) -> Edge {
+  var text: Str = (@runs.last() else return :start).text
+  if abbreviations.any(it => text.ends_with(it)) { return :abbreviation }
+  mark = text.next_back() else return :start
+  if mark != '"' { edge_of(mark) } else if @is_in_quotes() { :opener } else { :closer }
+}
+
+fn Line.right_edge(self, text: Str) -> Edge {
+  var rest = text
+  mark = rest.next_char() else return :word
+
+  // The point in ".5" is part of a number.
+  if mark == '.' and rest.get(0) is some('0'..='9') { return :word }
+  if mark != '"' { edge_of(mark) } else if @is_in_quotes() { :closer } else { :opener }
+}
+
+fn Line.is_in_quotes(self) -> Bool { @runs.sum(run => run.text.count("\"")) % 2 == 1 }
+
+fn Line.allows_space_before(self, text: Str) -> Bool {
+  @left_edge() is not :start | :opener
+    and @right_edge(text) is not :closer | :comma | :pause | :stop
+}
+
+// A sentence that loses its first words passes its capital on.
+fn Line.needs_capital(self) -> Bool {
+  var removed: Str = @removed else return false
+  @left_edge() is :start | :stop and removed.next_char() is some(first) and unicode.is_upper(first)
+}
+
+fn capitalized(text: Str) -> Text {
+  first = text.first_chars(1)
+  "{unicode.upper(first)}{text[first.size..]}"
+}

@@ -1,0 +1,64 @@
+// In these patterns, "/" divides the runs, and one that begins with "~" was removed.
+fn tidied(pattern: Str) -> Text {
+  runs = pattern.split_text("/").map(text => match text.strip_prefix("~") {
+    some(removed) => Run { role: :gap, text: removed }
+    none => Run { role: :wording, text }
+  })
+
+  tidy(runs).map(run => run.text).join("")
+}
+
+test "spaces close up" {
+  expect tidied("shall /~fully/ protect") == "shall protect"
+  expect tidied("all nets /~and lines/.") == "all nets."
+  expect tidied(" /over/fishing /~now/ ") == "overfishing"
+  expect tidied("at /~least/ .5 m") == "at .5 m"
+}
+
+test "of two marks that meet, one stays" {
+  expect tidied("cod, /~hake/, /~ling/, tuna") == "cod, tuna"
+  expect tidied("cod, /~hake/.") == "cod."
+  expect tidied("cod, /~hake/; or") == "cod; or"
+  expect tidied("cod; /~hake/, tuna") == "cod; tuna"
+  expect tidied("namely: /~cod/, hake") == "namely: hake"
+  expect tidied("It ends. /~So be it/. Next") == "It ends. Next"
+  expect tidied("nets, etc. /~at sea/, and pots, etc. /~ashore/.") == "nets, etc., and pots, etc."
+}
+
+test "pairs of marks go when they're emptied" {
+  expect tidied("cod (/~whole/) and hake (“/~white/”).") == "cod and hake."
+  expect tidied("cod (/~whole/, gutted, /~salted/)") == "cod (gutted)"
+  expect tidied(`the "/~Area/" or "Zone" /~and/ "Bank"`) == `the or "Zone" "Bank"`
+  expect tidied(each("ships — /~of any size/ — shall", "ships—/~of any size/—shall"))
+    == "ships shall"
+}
+
+test "a capital is passed on only from the start of a sentence" {
+  expect tidied("~Where possible/, each Party") == "Each Party"
+  expect tidied("It ends. /~Then/ /~only/ émigrés go") == "It ends. Émigrés go"
+  expect tidied("~promptly/ report") == "report"
+  expect tidied("the /~Northern/ bank") == "the bank"
+}
+
+test "a kept phrase loses only a comma that collides" {
+  expect tidied("nets/, if lost,/.") == "nets, if lost."
+  expect tidied("nets/, if lost,/, if found,/ are") == "nets, if lost, if found, are"
+  expect tidied("Acme /Ltd./, and") == "Acme Ltd., and"
+}
+
+test "punctuation away from a bracket is left as it was typed" {
+  expect tidied("so ,, be it () /~now/ ok") == "so ,, be it () ok"
+}
+
+const bits: List<Text> = [
+  "/", "/~Gone/", "/~gone/", " ", ",", ".", ";", "(", ")", "—", "\"", "é", "cod", "5",
+]
+
+fn letters(text: Str) -> List<Char> { unicode.lower(text).char_list().filter(unicode.is_word_char) }
+
+test "no letter or digit is ever added or lost" (picks: List<u8>) {
+  pattern = picks.map(pick => bits[Int(pick) % bits.size]).join("")
+  text = tidied(pattern)
+  expect letters(text) == letters(pattern.replace("~Gone", "").replace("~gone", ""))
+  expect text == text.trim() and not text.contains("  ")
+}
