@@ -1,0 +1,127 @@
+// Lays tokens out as paragraphs, either with all their brackets or as a clean reading.
+import ./draft { Draft, Token }
+import ./prose { Paragraph, Run, Style }
+import ./reading { Part, Reader, clean_reading }
+import ./tidy { tidy }
+
+type Galley { done: List<Paragraph> = [], current: Paragraph = Paragraph {} }
+
+pub fn full_draft(draft: Draft) -> List<Paragraph> {
+  var galley = Galley {}
+  for token in draft.tokens {
+    if token.kind is :open(_) | :bar(_) and token.text.has('\n') { galley.end_paragraph() }
+    match token.kind {
+      :open(bracket) => galley.add(Run { role: :open, text: "[", bracket })
+      :bar(bracket) => galley.add(Run { role: :bar, text: " | ", bracket })
+      :close(bracket) => galley.add(Run { role: :close, text: "]", bracket })
+      :tag(branch) => galley.add(Run { role: :tag(branch), text: "", bracket: branch.bracket })
+      else => galley.add_text(token)
+    }
+  }
+
+  galley.finish()
+}
+
+// This is none if the draft has a mistake.
+pub fn clean(draft: Draft, reader: Reader, marks_open_points: Bool = true) -> List<Paragraph>? {
+  // Only the agreed text can go without its marks.
+  marker = match reader {
+    :delegation(_) => some("[undecided]")
+    :everyone => if marks_open_points { some("[…]") } else { none }
+  }
+
+  openings = opening_words(draft)
+  var galley = Galley {}
+  for part in try clean_reading(draft, reader) {
+    if part.token.kind is :open(_) | :close(_) { galley.add_padding(part.token) }
+    if stand_in(part, marker, openings) is some(run) { galley.add(run) }
+    galley.add_text(part.token)
+  }
+
+  galley.finish().filter_map(tidied)
+}
+
+// What takes the place of a bracket from which no wording was taken.
+fn stand_in(part: Part, marker: Str?, openings: Map<Int, Text>) -> Run? {
+  :open(bracket) = part.token.kind else return none
+  match part.fate {
+    :kept => none
+    :undecided if marker is some(text) => Run { role: :undecided, text, bracket }
+    :undecided | :removed => Run { role: :gap, text: openings.get(bracket) else "", bracket }
+  }
+}
+
+fn opening_words(draft: Draft) -> Map<Int, Text> {
+  var openings = Map<Int, Text>()
+  for token in draft.tokens {
+    if token.kind != :words { continue }
+    for branch in token.within {
+      if not openings.has(branch.bracket) { openings[branch.bracket] = token.text }
+    }
+  }
+
+  openings
+}
+
+// A paragraph that has lost all its wording goes, and takes its number with it.
+fn tidied(paragraph: Paragraph) -> Paragraph? {
+  label = paragraph.runs.filter(run => run.role == :label)
+  body = tidy(paragraph.runs.filter(run => run.role != :label))
+  if body.is_empty() and paragraph.runs.any(run => run.role == :gap) { return none }
+  Paragraph { style: paragraph.style, runs: label + body }
+}
+
+fn Galley.add(edit self, take run: Run) { @current.runs.push(run) }
+
+// A blank just inside "[" or "]" counts as outside it, so it parts the words whichever is taken.
+fn Galley.add_padding(edit self, token: Token) {
+  if token.text.has('\n') {
+    @end_paragraph()
+  } else if token.text.size > 1 {
+    @add(Run { role: :wording, text: " " })
+  }
+}
+
+fn Galley.add_text(edit self, token: Token) {
+  bracket = token.within.last()?.bracket
+  match token.kind {
+    :words | :mistake => @add_words(token.text, bracket)
+    :escape => @add_words(token.text[1..], bracket)
+    :line_break => @end_paragraph()
+    :heading => @current.style = if token.text.trim() == "#" { :title } else { :heading }
+    :roll_call | :open(_) | :bar(_) | :close(_) | :tag(_) => {}
+  }
+}
+
+fn Galley.add_words(edit self, text: Str, bracket: Int?) {
+  is_first = @current.style == :plain
+    and @current.runs.all(run => run.role is :open | :bar | :gap or run.text.is_blank())
+  if is_first
+      and text.trim_start().cut(' ') is (label, some(rest))
+      and style_for(label) is some(style) {
+    @current.style = style
+    @add(Run { role: :label, text: "{label} ", bracket })
+    @add(Run { role: :wording, text: rest, bracket })
+  } else {
+    @add(Run { role: :wording, text, bracket })
+  }
+}
+
+// A paragraph that begins "2." is a clause, and one that begins "(b)" or "(iii)" is an item.
+fn style_for(label: Str) -> Style? {
+  if label.strip_suffix(".") is some(number) and number.parse_digits(10) is not none {
+    return :clause
+  }
+
+  if label.starts_with("(") and label.ends_with(")") and label.size <= 6 { :item } else { none }
+}
+
+fn Galley.end_paragraph(edit self) {
+  ended = replace(edit @current, Paragraph {})
+  if ended.runs.any(run => not run.text.is_blank()) { @done.push(ended) }
+}
+
+fn Galley.finish(take self) -> List<Paragraph> {
+  @end_paragraph()
+  @done
+}

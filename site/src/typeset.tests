@@ -1,0 +1,78 @@
+import ./helpers { Stroke, draft_of, text_of }
+import ./prose { plain_text }
+
+fn reading_of(text: Str, reader: Reader, marks_open_points: Bool = true) -> Text {
+  plain_text(clean(draft_of(text), reader, marks_open_points) else panic("the draft has a mistake"))
+}
+
+const nets =
+  `Nets [shall {+A -B} | may {+B}] be marked[, if [over 2 km {+A -C}] long, {+A -B +C}] at sea.`
+
+test "each reader gets their own text" {
+  expect reading_of(nets, :delegation("A")) == "Nets shall be marked, if over 2 km long, at sea."
+  expect reading_of(nets, :delegation("B")) == "Nets may be marked at sea."
+  expect reading_of(nets, :delegation("C")) == "Nets [undecided] be marked, if long, at sea."
+  expect reading_of(nets, :everyone) == "Nets […] be marked[…] at sea."
+}
+
+test "marks can be left off the agreed text, but not off a delegation's" {
+  expect reading_of(nets, :everyone, marks_open_points: false) == "Nets be marked at sea."
+  expect reading_of(nets, :delegation("C"), marks_open_points: false).contains("[undecided]")
+}
+
+test "the full draft keeps every alternative, even with a mistake" {
+  expect plain_text(full_draft(draft_of(nets)))
+    == "Nets [shall | may] be marked[, if [over 2 km] long,] at sea."
+  expect plain_text(full_draft(draft_of("a ] b [c"))) == "a ] b [c"
+}
+
+test "a blank just inside a bracket parts the words, and none is made up" {
+  expect reading_of(`nets[ and | or {+A} ]pots, sub-[sea | soil {+A}]`, :delegation("A"))
+    == "nets or pots, sub-soil"
+}
+
+test "headings, clauses and items are recognized, and escapes are read" {
+  paragraphs = full_draft(draft_of("# T\n\n## H\n1. C\n(iii) I\n2.5 km \\[sic\\]"))
+  expect paragraphs.map(it => "{it.style.name}: {it.plain_text()}")
+    == ["title: T", "heading: H", "clause: 1. C", "item: (iii) I", "plain: 2.5 km [sic]"]
+}
+
+test "a removed paragraph takes its number, and the others keep theirs" {
+  text = "(a) [Nets \{-A}];\n(b) [Lost \{-A}] pots."
+  expect reading_of(text, :delegation("A")) == "(b) Pots."
+}
+
+test "a bracket can hold a whole article" {
+  text = "One.\n[## Bis\n1. Two. \{+A -B}\n| ## Ter\nThree. \{+C -B}]\nFour."
+  expect reading_of(text, :delegation("A")) == "One.\nBis\n1. Two.\nFour."
+  expect reading_of(text, :delegation("B")) == "One.\nFour."
+  expect reading_of(text, :delegation("C")) == "One.\nTer\nThree.\nFour."
+}
+
+// This model shares nothing with the real code. It rewrites the innermost bracket until none is
+// left.
+fn model(text: Str, choose: fn([Str]) -> Text) -> Text {
+  (before, some(rest)) = text.cut_last('[') else return text.words().list().join(" ")
+  (inside, after) = rest.cut(']')
+  chosen = choose(inside.split_text("|"))
+  model("{before}{chosen.cut('{').0}{after else ""}", choose)
+}
+
+fn model_choice(offered: [Str], code: Str?) -> Text {
+  agreed = offered.filter(it => it.count("+") + it.count("*") == 3)
+  if agreed is [only] { return only }
+  me = code else return if offered.all(it => it.count("-") == 3) { "" } else { "?" }
+  if offered.filter(it => it.contains("*{me}")) is [only] { return only }
+  if offered.filter(it => it.contains("*{me}") or it.contains("+{me}")) is [only] { return only }
+  if offered.all(it => it.contains("-{me}")) { "" } else { "?" }
+}
+
+test "every reading matches a plain model" (strokes: List<Stroke>) {
+  text = text_of(strokes)
+  expect reading_of(text, :everyone).replace("[…]", "?")
+    == model(text, it => model_choice(it, none))
+  for code in ["A", "B", "C"] {
+    expect reading_of(text, :delegation(code)).replace("[undecided]", "?")
+      == model(text, it => model_choice(it, code))
+  }
+}
