@@ -22,7 +22,7 @@ spec fn is_only(flags: [Bool], at: Int) -> Bool {
 }
 
 // The position of the true flag, if there's exactly one.
-fn only_true(flags: [Bool]) -> Int? {
+pub fn only_true(flags: [Bool]) -> Int? {
   claim if result is some(at) { is_only(flags, at) }
   claim every at in 0..flags.size {
     if is_only(flags, at) { result == at }

@@ -29,7 +29,7 @@ fn fate_of(token: Token, decided: [Decision]) -> Fate {
 }
 
 // These two look at the tags themselves, so that the claims share no rule with the code.
-spec fn has_accepted(draft: Draft, code: Str, branch: Branch) -> Bool {
+pub spec fn has_accepted(draft: Draft, code: Str, branch: Branch) -> Bool {
   bracket = draft.brackets.get(branch.bracket) else return false
   alternative = bracket.alternatives.get(branch.alternative) else return false
   alternative.stances.get(code) is some(:supports) | some(:prefers)

@@ -1,0 +1,128 @@
+// What remains disputed, who holds it up, and between whom.
+import unicode
+import ./decisions { Decision, is_unanimous }
+import ./draft { Bracket, Branch, Delegation, Draft }
+import ./reading { decide, has_accepted }
+import ./standing { standings }
+
+// An alternative that would be agreed but for one delegation, and the words that it would settle.
+pub data Holdup { branch: Branch, holdout: Delegation, is_objection: Bool, words: Int }
+
+pub type Obstacle = one_objector | one_silent | tie | several
+
+// `holdups` has the largest first, and is empty unless the obstacle is one delegation.
+pub data Dispute { key bracket: Int, obstacle: Obstacle, holdups: List<Holdup> = [] }
+
+pub fn Dispute.words(self) -> Int { @holdups.first()?.words else 0 }
+
+// Every open bracket. Those where one delegation holds up the most words come first, and otherwise
+// they're in the draft's order.
+pub fn ranked(draft: Draft) -> List<Dispute> {
+  claim every at in 1..result.size { result[at - 1].words() >= result[at].words() }
+
+  decided = decide(draft, :everyone)
+  stakes = words_at_stake(draft, decided)
+  var found = List<Dispute>()
+  for at, standing in standings(draft) {
+    if standing == :open { found.push(dispute_at(draft, decided, stakes, at)) }
+  }
+
+  found.sorted_by(dispute => -dispute.words())
+}
+
+fn dispute_at(
+  draft: Draft,
+  decided: [Decision],
+  stakes: Map<Branch, Int>,
+  bracket: Int,
+) -> Dispute {
+  if is_tied(draft, decided, bracket) { return Dispute { bracket, obstacle: :tie } }
+
+  // No one delegation's consent would settle a bracket that's inside a tie.
+  if draft.brackets[bracket].within.any(branch => is_tied(draft, decided, branch.bracket)) {
+    return Dispute { bracket, obstacle: :several }
+  }
+
+  holdups = holdups_at(draft, stakes, bracket)
+  objections = holdups.filter(holdup => holdup.is_objection)
+  if not objections.is_empty() {
+    return Dispute { bracket, obstacle: :one_objector, holdups: objections }
+  }
+
+  Dispute { bracket, obstacle: if holdups.is_empty() { :several } else { :one_silent }, holdups }
+}
+
+fn is_tied(draft: Draft, decided: [Decision], bracket: Int) -> Bool {
+  decided[bracket] == :undecided
+    and draft.brackets[bracket].alternatives.any(it => is_unanimous(it, draft.delegations))
+}
+
+fn holdups_at(draft: Draft, stakes: Map<Branch, Int>, bracket: Int) -> List<Holdup> {
+  var holdups = List<Holdup>()
+  for alternative in 0..draft.brackets[bracket].alternatives.size {
+    branch = Branch { bracket, alternative }
+    path = draft.brackets[bracket].within + [branch]
+    holdout = draft.delegations[lone_holdout(draft, path) else continue]
+    is_objection = path.any(step => draft.alternative(step).is_opposed_by(holdout.code))
+    holdups.push(Holdup { branch, holdout, is_objection, words: stakes.get(branch) else 0 })
+  }
+
+  holdups.sorted_by(holdup => -holdup.words)
+}
+
+// The seat of the only delegation that hasn't accepted every alternative on the path.
+fn lone_holdout(draft: Draft, path: [Branch]) -> Int? {
+  spec room = draft.delegations
+  claim if result is some(seat) { 0 <= seat < room.size }
+  claim every seat in 0..room.size {
+    (result == seat) == every other in 0..room.size {
+      (other != seat) == every step in path { has_accepted(draft, room[other].code, step) }
+    }
+  }
+
+  decisions.only_true(
+    draft.delegations.map(
+      seat => not path.all(step => draft.alternative(step).is_accepted_by(seat.code))
+    )
+  )
+}
+
+// An alternative's words are its own, and those of the settled brackets inside it.
+fn words_at_stake(draft: Draft, decided: [Decision]) -> Map<Branch, Int> {
+  var stakes = Map<Branch, Int>()
+  for token in draft.tokens {
+    if token.kind != :words or token.within.is_empty() { continue }
+    count = unicode.words(token.text).count(word => word.char_list().any(unicode.is_word_char))
+    for branch in reverse token.within {
+      stakes.get_or_insert(branch, 0) += count
+      if decided[branch.bracket] != :takes(branch.alternative) { break }
+    }
+  }
+
+  stakes
+}
+
+// Two delegations are at odds where one accepts wording that the other opposes. Silence takes no
+// side.
+pub fn are_at_odds(bracket: Bracket, one: Str, other: Str) -> Bool {
+  bracket.alternatives.any(it => it.is_accepted_by(one) and it.is_opposed_by(other))
+    or bracket.alternatives.any(it => it.is_accepted_by(other) and it.is_opposed_by(one))
+}
+
+// Two delegations, by their seats, and the number of open brackets that divide them.
+pub data Rift { one: Int, other: Int, count: Int }
+
+// The deepest come first.
+pub fn rifts(draft: Draft, open: [Dispute]) -> List<Rift> {
+  room = draft.delegations
+  var found = List<Rift>()
+  for one in 0..room.size {
+    for other in one + 1..room.size {
+      count =
+        open.count(it => are_at_odds(draft.brackets[it.bracket], room[one].code, room[other].code))
+      if count > 0 { found.push(Rift { one, other, count }) }
+    }
+  }
+
+  found.sorted_by(rift => -rift.count)
+}

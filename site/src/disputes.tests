@@ -1,0 +1,67 @@
+import ./helpers { Stroke, draft_of, text_of }
+
+fn listed(text: Str) -> List<Text> {
+  ranked(draft_of(text)).map(dispute => {
+    holdups = dispute.holdups.map(it => " {it.holdout.code}:{it.words}").join("")
+    "{dispute.bracket} {dispute.obstacle.name}{holdups}"
+  })
+}
+
+test "lone objections are ranked by their words, and then by their place" {
+  expect listed(`[a {-A +B +C}] [b, — c d {+A -B +C}] [e {+A +B -C}] [f {+A +B +C}]`)
+    == ["1 one_objector B:3", "0 one_objector A:1", "2 one_objector C:1"]
+}
+
+test "an objector isn't alone while someone else is silent, and silence isn't an objection" {
+  expect listed(`[a {-A +B}]`) == ["0 several"]
+  expect listed(`[a {+B +C}]`) == ["0 one_silent A:1"]
+}
+
+test "a bracket with two ways out is listed once" {
+  expect listed(`[a {-A +B +C} | b c {+A -B +C}]`) == ["0 one_objector B:2 A:1"]
+}
+
+test "the words at stake include settled inner brackets, but not open ones" {
+  expect listed(`[a [b c {+A +B +C} | d] [e f g {+A}] {-A +B +C}]`)
+    == ["0 one_objector A:3", "2 several"]
+}
+
+test "whoever holds up the outer bracket holds up the inner one too" {
+  expect listed(`[a [b {+A -B +C}] {-A +B +C}]`) == ["0 one_objector A:1", "1 several"]
+  expect listed(`[a [b {-A +B +C}] {-A +B +C}]`) == ["0 one_objector A:1", "1 one_objector A:1"]
+}
+
+test "nobody is blamed for a tie" {
+  expect listed(`[a [b {-A +B +C}] {+A +B +C} | c {+A +B +C} | d {-A +B +C}]`)
+    == ["0 tie", "1 several"]
+}
+
+test "a rift counts each open bracket once, and only where one side opposes the other" {
+  draft = draft_of(`[a {+A -B} | b {+B -A}] [c {*B -C}] [d {+C -B}] [e {+A +B +C} | f {+A -C}]`)
+  expect rifts(draft, ranked(draft))
+    == [Rift { one: 1, other: 2, count: 2 }, Rift { one: 0, other: 1, count: 1 }]
+}
+
+// Whether this alternative would be the agreed one, if a delegation withdrew an objection to it.
+fn is_won_by_yielding(take draft: Draft, branch: Branch, code: Str) -> Bool {
+  path = draft.brackets[branch.bracket].within + [branch]
+  if not path.any(step => draft.alternative(step).stance(code) == :opposes) { return false }
+  for step in path { draft.alternative(step).stances[code] = :supports }
+  reading.is_reached(path, decide(draft, :everyone))
+}
+
+test "an objector is named exactly when its yielding would settle an open bracket" (
+  strokes: List<Stroke>,
+) {
+  draft = draft_of(text_of(strokes))
+  for dispute in ranked(draft) {
+    for alternative in 0..draft.brackets[dispute.bracket].alternatives.size {
+      branch = Branch { bracket: dispute.bracket, alternative }
+      for seat in draft.delegations {
+        is_named = dispute.obstacle == :one_objector
+          and dispute.holdups.any(it => it.branch == branch and it.holdout == seat)
+        expect is_named == is_won_by_yielding(draft, branch, seat.code)
+      }
+    }
+  }
+}
