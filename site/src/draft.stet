@@ -73,3 +73,8 @@ pub fn Alternative.is_opposed_by(self, code: Str) -> Bool {
 pub fn Draft.alternative(self, branch: Branch) -> edit Alternative {
   @brackets[branch.bracket].alternatives[branch.alternative]
 }
+
+// Says who stands where, as in "Alba supports, Brin is silent".
+pub fn Alternative.roll_call(self, room: [Delegation]) -> Text {
+  room.map(seat => "{seat.name} {@stance(seat.code).label}").join(", ")
+}

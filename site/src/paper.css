@@ -1,0 +1,20 @@
+h2, h3 { font-family: inherit; text-align: center; text-wrap: balance }
+h2 { margin: 0 0 1.5rem; padding-bottom: 1.25rem; border-bottom: 3px double var(--input); font-size: 1.55rem; line-height: 1.3 }
+h3 { margin: 1.6rem 0 0.5rem; font-size: 1em; font-variant: small-caps; letter-spacing: 0.05em }
+p { margin: 0.55rem 0 }
+
+.as-clause, .as-item { padding-left: 1.9rem; text-indent: -1.9rem }
+.as-item { margin-left: 0.75rem }
+.label { display: inline-block; min-width: 1.9rem; text-indent: 0; white-space: pre }
+
+.bracketed { padding-block: 0.12em; background: var(--standing-soft) }
+.backers { padding-inline: 0.3em 0.1em }
+b { color: var(--standing) }
+mark { background: none; color: var(--standing); font-style: italic; font-weight: 600; white-space: nowrap }
+
+[data-number]::before {
+  content: attr(data-number);
+  padding-inline: 1px;
+  font: 700 0.62rem / 0 var(--font-sans);
+  vertical-align: 0.65em;
+}

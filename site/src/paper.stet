@@ -1,0 +1,45 @@
+// Draws typeset paragraphs as a page of the treaty.
+import ./desk
+import ./flags { Tally }
+import ./prose { Paragraph, Run }
+
+pub view Paper(paragraphs: [Paragraph]) {
+  <article class="paper">
+    for at, paragraph in paragraphs key at {
+      match paragraph.style {
+        :title => <h2><Runs runs={paragraph.runs}/></h2>
+        :heading => <h3><Runs runs={paragraph.runs}/></h3>
+        :plain | :clause | :item => <p class="as-{paragraph.style.name}">
+          <Runs runs={paragraph.runs}/>
+        </p>
+      }
+    }
+    if paragraphs.is_empty() { <div class="empty">"There's no text to show here yet."</div> }
+  </article>
+}
+
+view Runs(runs: [Run]) {
+  for at, run in runs key at {
+    if run.bracket is some(bracket) {
+      <Bracketed run={run} bracket={bracket}/>
+    } else {
+      <span class.label={run.role == :label}>{run.text}</span>
+    }
+  }
+}
+
+view Bracketed(run: Run, bracket: Int) {
+  standing = desk.standings.get(bracket) else return
+
+  <span class="bracketed is-{standing.name}" class.label={run.role == :label}>
+    match run.role {
+      :wording | :label | :gap => "{run.text}"
+      :open => <b data-number={bracket + 1}>{run.text}</b>
+      :bar | :close => <b>{run.text}</b>
+      :undecided => <mark data-number={bracket + 1}>{run.text}</mark>
+      :tag(branch) => <span class="backers">
+        <Tally alternative={desk.draft.alternative(branch)} room={desk.draft.delegations}/>
+      </span>
+    }
+  </span>
+}

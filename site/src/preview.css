@@ -1,0 +1,18 @@
+.preview { background: var(--secondary) }
+.sheets { padding: 0 1rem 2rem }
+
+.options {
+  display: flex;
+  flex-wrap: wrap;
+  align-items: center;
+  justify-content: center;
+  gap: 0.25rem;
+  min-height: 3rem;
+  padding: 0.5rem 1rem;
+  color: var(--muted-foreground);
+  font-size: 0.8125rem;
+}
+
+.options label { margin-inline: 0.5rem; font-size: inherit }
+.options [aria-pressed=true] { background: var(--card); box-shadow: 0 0 0 1px var(--input) }
+.key { display: inline-flex; align-items: center; gap: 0.4rem; margin-inline: 0.4rem }
