@@ -19,7 +19,7 @@
 .is-silent { border: 1px dotted var(--input); background: none; color: var(--input) }
 
 .is-opposes {
-  background: linear-gradient(135deg, transparent 46%, var(--destructive) 47% 53%, transparent 54%);
+  background: var(--destructive-soft);
   border-color: var(--destructive);
   border-radius: 2px;
   color: var(--destructive);

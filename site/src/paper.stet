@@ -31,7 +31,11 @@ view Runs(runs: [Run]) {
 view Bracketed(run: Run, bracket: Int) {
   standing = desk.standings.get(bracket) else return
 
-  <span class="bracketed is-{standing.name}" class.label={run.role == :label}>
+  <span
+    class="bracketed is-{standing.name}"
+    class.struck={run.is_struck}
+    class.label={run.role == :label}
+  >
     match run.role {
       :wording | :label | :gap => "{run.text}"
       :open => <b data-number={bracket + 1}>{run.text}</b>

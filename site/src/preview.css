@@ -1,4 +1,5 @@
 .preview { background: var(--secondary) }
+.preview :global([role=tablist]) { align-self: end; border: 0; box-shadow: none }
 .sheets { padding: 0 1rem 2rem }
 
 .options {

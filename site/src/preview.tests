@@ -51,3 +51,9 @@ test "each delegation has its own treaty" {
     "An inspector of any Party may board a fishing vessel with the consent of its flag State."
   )
 }
+
+test "wording that has lost is struck out in the full draft" {
+  tab = open_tab("/")
+  expect tab.texts(css(".struck"))
+    == ["alarmed by", "other than farmed prawn", "two", "at any time"]
+}

@@ -11,8 +11,8 @@ pub type Role =
   | close
   | tag(Branch)
 
-// `bracket` is the innermost one that the run comes from.
-pub data Run { role: Role, text: Text, bracket: Int? = none }
+// `bracket` is the innermost one that the run comes from. Wording is struck once it has lost.
+pub data Run { role: Role, text: Text, bracket: Int? = none, is_struck: Bool = false }
 
 pub type Style = title | heading | plain | clause | item
 pub data Paragraph { style: Style = :plain, runs: List<Run> = [] }

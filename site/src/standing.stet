@@ -17,6 +17,9 @@ pub fn standings(draft: Draft) -> List<Standing> {
 }
 
 fn standing_of(draft: Draft, decided: [Decision], at: Int) -> Standing {
+  // With a mistake in the source, it isn't known what a bracket holds or what's around it.
+  if not draft.problems.is_empty() { return :open }
+
   within = draft.brackets[at].within
   if within.any(branch => has_lost(draft, decided, branch)) { return :moot }
   if decided[at] == :undecided { return :open }
@@ -24,7 +27,7 @@ fn standing_of(draft: Draft, decided: [Decision], at: Int) -> Standing {
   if decided[at] == :drops { :deleted } else { :agreed }
 }
 
-fn has_lost(draft: Draft, decided: [Decision], branch: Branch) -> Bool {
+pub fn has_lost(draft: Draft, decided: [Decision], branch: Branch) -> Bool {
   if decided[branch.bracket] is :takes(winner) { return winner != branch.alternative }
   is_rejected(draft.alternative(branch), draft.delegations)
 }

@@ -17,3 +17,7 @@ test "a bracket in wording that has lost is moot" {
   expect with_tags("+A", each("+A -B", "+A +B +C"), "+A +B +C") == "agreed moot"
   expect with_tags("-A -B -C", "+A -B", "+A") == "open moot"
 }
+
+test "nothing is called agreed while the source has a mistake" {
+  expect standings(draft_of(`lost [inner {+A +B +C}] {-A}]`)) == [:open]
+}

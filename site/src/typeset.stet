@@ -1,12 +1,14 @@
 // Lays tokens out as paragraphs, either with all their brackets or as a clean reading.
 import ./draft { Draft, Token }
 import ./prose { Paragraph, Run, Style }
-import ./reading { Part, Reader, clean_reading }
+import ./reading { Part, Reader, clean_reading, decide }
+import ./standing { has_lost }
 import ./tidy { tidy }
 
 type Galley { done: List<Paragraph> = [], current: Paragraph = Paragraph {} }
 
 pub fn full_draft(draft: Draft) -> List<Paragraph> {
+  decided = decide(draft, :everyone)
   var galley = Galley {}
   for token in draft.tokens {
     if token.kind is :open(_) | :bar(_) and token.text.has('\n') { galley.end_paragraph() }
@@ -15,7 +17,8 @@ pub fn full_draft(draft: Draft) -> List<Paragraph> {
       :bar(bracket) => galley.add(Run { role: :bar, text: " | ", bracket })
       :close(bracket) => galley.add(Run { role: :close, text: "]", bracket })
       :tag(branch) => galley.add(Run { role: :tag(branch), text: "", bracket: branch.bracket })
-      else => galley.add_text(token)
+      else =>
+        galley.add_text(token, is_struck: token.within.any(it => has_lost(draft, decided, it)))
     }
   }
 
@@ -82,28 +85,28 @@ fn Galley.add_padding(edit self, token: Token) {
   }
 }
 
-fn Galley.add_text(edit self, token: Token) {
-  bracket = token.within.last()?.bracket
+fn Galley.add_text(edit self, token: Token, is_struck: Bool = false) {
+  run = Run { role: :wording, text: token.text, bracket: token.within.last()?.bracket, is_struck }
   match token.kind {
-    :words | :mistake => @add_words(token.text, bracket)
-    :escape => @add_words(token.text[1..], bracket)
+    :words | :mistake => @add_words(run)
+    :escape => @add_words(Run { ..run, text: token.text[1..] })
     :line_break => @end_paragraph()
     :heading => @current.style = if token.text.trim() == "#" { :title } else { :heading }
     :roll_call | :open(_) | :bar(_) | :close(_) | :tag(_) => {}
   }
 }
 
-fn Galley.add_words(edit self, text: Str, bracket: Int?) {
+fn Galley.add_words(edit self, words: Run) {
   is_first = @current.style == :plain
     and @current.runs.all(run => run.role is :open | :bar | :gap or run.text.is_blank())
   if is_first
-      and text.trim_start().cut(' ') is (label, some(rest))
+      and words.text.trim_start().cut(' ') is (label, some(rest))
       and style_for(label) is some(style) {
     @current.style = style
-    @add(Run { role: :label, text: "{label} ", bracket })
-    @add(Run { role: :wording, text: rest, bracket })
+    @add(Run { ..words, role: :label, text: "{label} " })
+    @add(Run { ..words, text: rest })
   } else {
-    @add(Run { role: :wording, text, bracket })
+    @add(words)
   }
 }
 
