@@ -1,12 +1,38 @@
+import extra/panes { Pane, Panes }
 import widgets/tooltips
+import ./desk
 import ./preview { Preview }
+import ./source { Source }
+
+const layout = [
+  Pane { label: "Editor", size: 380, least: 280 },
+  Pane { label: "Preview", least: 360 },
+]
 
 view Page() {
-  <div class="app">
+  <div class="app" on.keydown={undo_by_keys(event)}>
     <header class="masthead">
       <h1><b>"["</b>"Bracketed"<b>"]"</b>" Treaty Text"</h1>
     </header>
-    <main><Preview/></main>
+    <main>
+      <Panes panes={layout}>
+        view pane(index) {
+          if index == 0 { <Source/> } else { <Preview/> }
+        }
+      </Panes>
+    </main>
     <tooltips.Tooltips/>
   </div>
+}
+
+// The textarea's own history wouldn't have the changes that the page's buttons make.
+fn undo_by_keys(press: KeyEvent) {
+  if press.alt or not (press.ctrl or press.meta) { return }
+  match press.key.lower_ascii() {
+    "z" => desk.step(if press.shift { :forward } else { :back })
+    "y" if press.ctrl => desk.step(:forward)
+    else => return
+  }
+
+  press.prevent_default()
 }

@@ -78,3 +78,12 @@ pub fn Draft.alternative(self, branch: Branch) -> edit Alternative {
 pub fn Alternative.roll_call(self, room: [Delegation]) -> Text {
   room.map(seat => "{seat.name} {@stance(seat.code).label}").join(", ")
 }
+
+pub fn Span.has(self, at: Int) -> Bool { @start <= at < @end }
+
+pub fn Token.span(self) -> Span { Span { start: @start, end: @start + @text.size } }
+
+// The bracket of which this is the "[", a "|" or the "]".
+pub fn Token.marked_bracket(self) -> Int? {
+  if @kind is :open(bracket) | :bar(bracket) | :close(bracket) { bracket } else { none }
+}

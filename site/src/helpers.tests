@@ -1,4 +1,5 @@
 // Drafts for the other tests to use.
+import test_tabs { BrowserTab, open_tab }
 import ./draft { Draft, Stance }
 import ./parser
 
@@ -38,4 +39,11 @@ pub fn text_of(strokes: [Stroke]) -> Text {
   }
 
   text + " {Vote.carried.tag}]".repeat(depth)
+}
+
+// Opens the page, and types a draft among Alba, Brin and Cora.
+pub fn open_with(text: Str) -> BrowserTab {
+  tab = open_tab("/")
+  tab.type("Source", "{roll}{text}")
+  tab
 }

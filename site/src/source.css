@@ -1,0 +1,52 @@
+.editor { position: relative; min-height: 100% }
+
+/* These two have to wrap alike, so they share everything that affects where a letter falls. */
+.editor > pre, .editor > textarea {
+  box-sizing: border-box;
+  margin: 0;
+  padding: 1rem;
+  border: 0;
+  border-radius: 0;
+  background: none;
+  box-shadow: none;
+  font: 0.8125rem / 1.375rem var(--font-source);
+  font-variant-ligatures: none;
+  letter-spacing: 0;
+  tab-size: 4;
+  white-space: pre-wrap;
+  overflow-wrap: break-word;
+  overflow: hidden;
+}
+
+.editor > textarea {
+  position: absolute;
+  inset: 0;
+  width: 100%;
+  height: 100%;
+  max-height: none;
+  field-sizing: fixed;
+  outline: 0;
+  color: transparent;
+  caret-color: var(--foreground);
+  resize: none;
+}
+
+textarea::selection { background: #3b8fd440; color: transparent }
+.pane:has(textarea:focus) > header { border-color: var(--ring) }
+
+.as-heading, .as-roll_call, .as-escape { color: var(--primary-text) }
+.as-open, .as-bar, .as-close { color: var(--standing); -webkit-text-stroke: 0.7px }
+.as-tag { color: var(--success) }
+.against { color: var(--destructive) }
+.editor .wrong { background: var(--destructive-soft); text-decoration: wavy underline var(--destructive) }
+
+.problems {
+  max-height: 9rem;
+  margin: 0;
+  padding: 0.6rem 1rem;
+  overflow: auto;
+  border-top: 1px solid var(--destructive);
+  background: var(--destructive-soft);
+  color: var(--destructive);
+  list-style: none;
+}

@@ -1,0 +1,79 @@
+// The source editor. It's a textarea with clear text, over a colored copy that wraps the same way.
+import icons { Icon }
+import scan
+import ./desk
+import ./draft { Token }
+
+pub view Source() {
+  <section class="pane" aria-label="Editor">
+    <header>
+      <h2>"Source"</h2>
+      <button
+        class="small ghost icon"
+        aria-label="Undo"
+        data-tip="Undo"
+        disabled={not desk.can_undo}
+        on.click={desk.step(:back)}
+      >
+        <Icon name={icons.undo_2}/>
+      </button>
+      <button
+        class="small ghost icon"
+        aria-label="Redo"
+        data-tip="Redo"
+        disabled={not desk.can_redo}
+        on.click={desk.step(:forward)}
+      >
+        <Icon name={icons.redo_2}/>
+      </button>
+    </header>
+    <div class="pane-body"><Editor/></div>
+    if not desk.draft.problems.is_empty() { <Problems/> }
+  </section>
+}
+
+view Editor() {
+  <div class="editor">
+    <pre aria-hidden="true">
+      for at, token in desk.draft.tokens key at { <Colored token={token}/> }
+      // Without this, an empty last line would have no height.
+      " "
+    </pre>
+    <textarea
+      id="source"
+      aria-label="Source"
+      spellcheck="false"
+      autocapitalize="off"
+      value={desk.source}
+      on.input={desk.type_source(value)}
+    ></textarea>
+  </div>
+}
+
+view Colored(token: Token) {
+  live standing = if token.marked_bracket() is some(bracket) {
+    desk.standings.get(bracket)
+  } else {
+    none
+  }
+
+  live is_wrong = desk.draft.problems.any(problem => token.span().has(problem.span.start))
+
+  <span class="as-{token.kind.name} is-{@standing?.name else "plain"}" class.wrong={@is_wrong}>
+    if token.kind is :tag(_) {
+      for at, entry in token.text.split_inclusive(' ') key at {
+        <span class.against={entry.has('-')}>{entry}</span>
+      }
+    } else {
+      "{token.text}"
+    }
+  </span>
+}
+
+view Problems() {
+  <ul class="problems" aria-label="Mistakes">
+    for at, problem in desk.draft.problems key at {
+      <li>"Line {scan.position(desk.source, problem.span.start).line}: {problem.message}"</li>
+    }
+  </ul>
+}
