@@ -1,5 +1,6 @@
 // Draws typeset paragraphs as a page of the treaty.
 import ./desk
+import ./selection
 import ./flags { Tally }
 import ./prose { Paragraph, Run }
 
@@ -33,6 +34,8 @@ view Bracketed(run: Run, bracket: Int) {
 
   <span
     class="bracketed is-{standing.name}"
+    class.selected={selection.covers(bracket)}
+    on.click={selection.select_bracket(bracket)}
     class.struck={run.is_struck}
     class.label={run.role == :label}
   >

@@ -38,6 +38,7 @@ textarea::selection { background: #3b8fd440; color: transparent }
 .as-open, .as-bar, .as-close { color: var(--standing); -webkit-text-stroke: 0.7px }
 .as-tag { color: var(--success) }
 .against { color: var(--destructive) }
+.selected { background: var(--selected) }
 .editor .wrong { background: var(--destructive-soft); text-decoration: wavy underline var(--destructive) }
 
 .problems {

@@ -2,6 +2,7 @@
 import icons { Icon }
 import scan
 import ./desk
+import ./selection
 import ./draft { Token }
 
 pub view Source() {
@@ -35,7 +36,7 @@ pub view Source() {
 view Editor() {
   <div class="editor">
     <pre aria-hidden="true">
-      for at, token in desk.draft.tokens key at { <Colored token={token}/> }
+      for at, token in desk.draft.tokens key at { <Colored id="token-{at}" token={token}/> }
       // Without this, an empty last line would have no height.
       " "
     </pre>
@@ -45,12 +46,17 @@ view Editor() {
       spellcheck="false"
       autocapitalize="off"
       value={desk.source}
-      on.input={desk.type_source(value)}
+      on.input={
+        desk.type_source(value)
+        selection.follow_caret()
+      }
+      on.keyup={selection.follow_caret()}
+      on.click={selection.follow_caret()}
     ></textarea>
   </div>
 }
 
-view Colored(token: Token) {
+view Colored(id: HtmlName, token: Token) {
   live standing = if token.marked_bracket() is some(bracket) {
     desk.standings.get(bracket)
   } else {
@@ -58,8 +64,15 @@ view Colored(token: Token) {
   }
 
   live is_wrong = desk.draft.problems.any(problem => token.span().has(problem.span.start))
+  live innermost = token.marked_bracket() else token.within.last()?.bracket
+  live is_selected = @innermost is some(bracket) and selection.covers(bracket)
 
-  <span class="as-{token.kind.name} is-{@standing?.name else "plain"}" class.wrong={@is_wrong}>
+  <span
+    id={id}
+    class.selected={@is_selected}
+    class="as-{token.kind.name} is-{@standing?.name else "plain"}"
+    class.wrong={@is_wrong}
+  >
     if token.kind is :tag(_) {
       for at, entry in token.text.split_inclusive(' ') key at {
         <span class.against={entry.has('-')}>{entry}</span>
@@ -73,7 +86,11 @@ view Colored(token: Token) {
 view Problems() {
   <ul class="problems" aria-label="Mistakes">
     for at, problem in desk.draft.problems key at {
-      <li>"Line {scan.position(desk.source, problem.span.start).line}: {problem.message}"</li>
+      <li>
+        <button class="plain" on.click={selection.select(problem.span)}>
+          "Line {scan.position(desk.source, problem.span.start).line}: {problem.message}"
+        </button>
+      </li>
     }
   </ul>
 }

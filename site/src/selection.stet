@@ -1,0 +1,62 @@
+// The bracket that's being worked on, which is the one around the source's caret.
+import browser
+import ./desk
+import ./draft { Span }
+
+var caret: Int? = none
+
+pub live bracket = if @caret is some(at) {
+  desk.draft.brackets.find_last_where(it => it.span.has(at))
+} else {
+  none
+}
+
+// Whether this bracket is the selected one, or is inside it.
+pub fn covers(inner: Int) -> Bool {
+  outer = @bracket else return false
+  found = desk.draft.brackets.get(inner) else return false
+  inner == outer or found.within.any(branch => branch.bracket == outer)
+}
+
+fn field() -> HTMLTextAreaElement? {
+  document.get_element_by_id("source")?.as<HTMLTextAreaElement>()
+}
+
+// The browser counts in UTF-16 units, and a Span in bytes.
+pub fn selected_span() -> Span? {
+  editor = try field()
+  text = editor.value
+  Span {
+    start: String.slice(text, 0, editor.selection_start).size,
+    end: String.slice(text, 0, editor.selection_end).size,
+  }
+}
+
+pub fn follow_caret() { @caret = selected_span()?.start }
+
+pub fn select_bracket(bracket: Int) { select(desk.draft.brackets[bracket].span) }
+
+pub action select(span: Span) {
+  restart if running
+
+  @caret = span.start
+  await next_draw()
+  editor = field() else return
+  editor.set_selection_range(units_before(span.start), units_before(span.end))
+  editor.focus(prevent_scroll: true)
+
+  // A textarea can't say where a letter is on the screen, but the colored copy under it can.
+  if desk.draft.tokens.find_last_where(token => token.start <= span.start) is some(token) {
+    document.get_element_by_id("token-{token}")?.scroll_into_view(block: :center)
+  }
+}
+
+fn units_before(offset: Int) -> Int { desk.source.first_bytes(offset).utf16_size() }
+
+task show_in_preview {
+  run while @bracket is not none
+  restart on @bracket
+
+  await next_draw()
+  document.query_selector(".paper .selected")?.scroll_into_view(block: :nearest)
+}
