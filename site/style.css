@@ -64,6 +64,15 @@
   overflow-wrap: break-word;
 }
 
+.excerpt {
+  display: -webkit-box;
+  -webkit-box-orient: vertical;
+  -webkit-line-clamp: 2;
+  overflow: hidden;
+  font: 0.9375rem / 1.3 var(--font-treaty);
+  overflow-wrap: anywhere;
+}
+
 @media screen {
   .app { display: flex; flex-direction: column; height: 100dvh }
   .app > main { flex: 1; min-height: 0 }

@@ -1,23 +1,27 @@
 import extra/panes { Pane, Panes }
 import widgets/tooltips
+import ./agenda { Agenda }
 import ./desk
+import ./progress { Progress }
 import ./preview { Preview }
 import ./source { Source }
 
 const layout = [
   Pane { label: "Editor", size: 380, least: 280 },
   Pane { label: "Preview", least: 360 },
+  Pane { label: "Disputes", size: 330, least: 280 },
 ]
 
 view Page() {
   <div class="app" on.keydown={undo_by_keys(event)}>
-    <header class="masthead">
+    <header class="masthead dark">
       <h1><b>"["</b>"Bracketed"<b>"]"</b>" Treaty Text"</h1>
+      <Progress/>
     </header>
     <main>
       <Panes panes={layout}>
         view pane(index) {
-          if index == 0 { <Source/> } else { <Preview/> }
+          if index == 0 { <Source/> } else if index == 1 { <Preview/> } else { <Agenda/> }
         }
       </Panes>
     </main>

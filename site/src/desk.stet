@@ -2,7 +2,10 @@
 import json { Json }
 import storage
 import extra/undo
+import ./disputes { ranked }
+import ./draft { Branch }
 import ./parser
+import ./typeset
 import ./standing
 
 pub const sample: Str = embed "sample.txt"
@@ -23,8 +26,12 @@ live saved = storage.slot(
 pub live source = @saved.value.source
 pub live draft = parser.parse(@source)
 pub live standings = standing.standings(@draft)
+pub live disputes = ranked(@draft)
+live excerpts = typeset.excerpts(@draft)
 pub live can_undo = @history.can_undo()
 pub live can_redo = @history.can_redo()
+
+pub fn excerpt(branch: Branch) -> Text { @excerpts.get(branch) else "(no text)" }
 
 fn forget_history() {
   keep_typing.stop()

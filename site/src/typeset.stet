@@ -1,5 +1,5 @@
 // Lays tokens out as paragraphs, either with all their brackets or as a clean reading.
-import ./draft { Draft, Token }
+import ./draft { Branch, Draft, Token }
 import ./prose { Paragraph, Run, Style }
 import ./reading { Part, Reader, clean_reading, decide }
 import ./standing { has_lost }
@@ -127,4 +127,21 @@ fn Galley.end_paragraph(edit self) {
 fn Galley.finish(take self) -> List<Paragraph> {
   @end_paragraph()
   @done
+}
+
+// Each alternative on one line, for lists. A bracket inside it is cut down to "[…]".
+pub fn excerpts(draft: Draft) -> Map<Branch, Text> {
+  var found = Map<Branch, Text>()
+  for token in draft.tokens {
+    edit excerpt = found.get_or_insert(token.within.last() else continue, "")
+    match token.kind {
+      :words => excerpt.add(token.text)
+      :escape => excerpt.add(token.text[1..])
+      :line_break => excerpt.add(" ¶ ")
+      :open(_) => excerpt.add("[…]")
+      else => {}
+    }
+  }
+
+  found
 }

@@ -1,0 +1,44 @@
+import test_tabs { css, open_tab }
+import ./helpers { open_with, roll }
+
+with test_tabs
+
+test "the sample's lone objections are ranked by the words that they hold up" {
+  tab = open_tab("/")
+  expect tab.texts(css(".by-one_objector .reference")) == ["[8]", "[2]", "[12]", "[3]"]
+  expect tab.texts(css(".by-one_objector strong"))
+    == ["Korvath objects", "Skarholm objects", "Orsenne objects", "Korvath objects"]
+  expect tab.texts(css(".by-one_objector small")) == ["10 words", "8 words", "7 words", "2 words"]
+  expect tab.texts(css(".by-one_objector .excerpt"))[0]
+    == "bottom trawling on the Widow Bank […][…]"
+}
+
+test "every other open bracket is listed too, and the settled ones are counted" {
+  tab = open_tab("/")
+  expect tab.texts(css(".by-one_silent strong")) == ["Skarholm is silent"]
+
+  // Only Korvath opposes bracket 14, but Skarholm hasn't spoken.
+  expect tab.texts(css(".by-several .reference")) == ["[5]", "[10]", "[11]", "[13]", "[14]", "[15]"]
+  expect tab.texts(css(".group .badge")) == ["4", "1", "6"]
+  expect tab.is_visible("3 of 15 brackets settled") and tab.is_visible("Bracket 9: waiting")
+}
+
+test "a click on a dispute selects its bracket in the source" {
+  tab = open_with(`É [same {+A}] [same {+A +B -C}] end`)
+  tab.click(css(".by-one_objector .dispute"))
+  expect tab.is_focused("Source")
+  expect tab.texts(css(".dispute[aria-current=true] .reference")) == ["[2]"]
+  tab.press("x")
+  expect tab.value("Source") == "{roll}É [same \{+A}] x end"
+}
+
+test "an empty list says why it's empty" {
+  expect open_with("Plain.")
+    .is_visible("Nothing is in brackets. Put disputed wording between [ and ].")
+  expect open_with(`[Yes {+A +B +C}]`).is_visible("Every bracket is settled. It is so decided.")
+  broken = open_with(`[Yes {+A +B +C}]]`)
+  expect broken.is_visible(
+    "The disputes can't be counted until the mistakes in the source are mended."
+  )
+  expect broken.count(css(".progress p")) == 0
+}
