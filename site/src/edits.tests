@@ -1,0 +1,72 @@
+import ./helpers { Stroke, roll, text_of }
+import ./prose { plain_text }
+import ./typeset { full_draft }
+
+fn tagged(text: Str, code: Str, stance: Stance) -> Text {
+  with_stance("{roll}{text}", Branch { bracket: 0, alternative: 0 }, code, stance).trim_prefix(roll)
+}
+
+test "a tag is added, put in order, and removed once it's empty" {
+  expect tagged("[a [b] | c]", "B", :opposes) == `[a [b] {-B} | c]`
+  expect tagged(`[a {-c, +b}]`, "A", :prefers) == `[a {*A +B -C}]`
+  expect tagged(`[a {+A} ]`, "A", :silent) == "[a ]"
+}
+
+test "tagging doesn't change how the text around it reads" {
+  expect tagged("colo[|u]r", "A", :supports) == `colo[{+A}|u]r`
+  expect tagged(`[a\ {+A}]`, "A", :silent) == `[a\ {}]`
+}
+
+test "setting one stance changes no other, and no wording" (
+  strokes: List<Stroke>,
+  pick: u8,
+  stance: Stance,
+) {
+  source = "{roll}{text_of([Stroke.open] + strokes)}"
+  before = parse(source)
+  branches = before.tokens.flat_map(token => token.within)
+  chosen = branches[Int(pick) % branches.size]
+  after = parse(with_stance(source, chosen, "B", stance))
+  expect after.problems.is_empty()
+  expect plain_text(full_draft(after)) == plain_text(full_draft(before))
+  for branch in branches {
+    for code in ["A", "B", "C"] {
+      expected = if branch == chosen and code == "B" {
+        stance
+      } else {
+        before.alternative(branch).stance(code)
+      }
+
+      expect after.alternative(branch).stance(code) == expected
+    }
+  }
+}
+
+// In these, < and > stand for the ends of the selection.
+fn shown(change: Edit) -> Text {
+  spliced(
+    change.source,
+    change.selected,
+    "<{change.source[change.selected.start..change.selected.end]}>",
+  ).trim_prefix(roll)
+}
+
+fn bracketed(text: Str) -> Text? {
+  marked = "{roll}{text}"
+  selected = Span { start: marked.cut('<').0.size, end: marked.cut('>').0.size - 1 }
+  shown(try with_bracket(marked.replace("<", "").replace(">", ""), selected))
+}
+
+test "a new alternative has no backers, and is ready to type over" {
+  expect shown(with_alternative("{roll}[a \{+A} ]", 0)) == `[a {+A} | <new wording> ]`
+}
+
+test "a selection is bracketed without the spaces at its ends" {
+  expect bracketed("all< long [nets] >go") == "all [<long [nets]>] go"
+  expect bracketed(`[all <>nets {+A}]`) == `[all [<new wording>]nets {+A}]`
+}
+
+test "a selection that would upset another bracket is refused" {
+  expect bracketed(each("[a <b] c [d> e]", "[<a | b>]", `[<a {+A}>]`, `[a {<+A>}]`, "<a [b> c]"))
+    is none
+}
