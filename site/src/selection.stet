@@ -1,6 +1,7 @@
 // The bracket that's being worked on, which is the one around the source's caret.
 import browser
 import ./desk
+import ./edits { Edit }
 import ./draft { Span }
 
 var caret: Int? = none
@@ -35,6 +36,14 @@ pub fn selected_span() -> Span? {
 pub fn follow_caret() { @caret = selected_span()?.start }
 
 pub fn select_bracket(bracket: Int) { select(desk.draft.brackets[bracket].span) }
+
+// Keeps a bracket selected while the text inside it changes.
+pub fn hold(bracket: Int) { @caret = desk.draft.brackets[bracket].span.start }
+
+pub fn apply(change: Edit) {
+  desk.rewrite(change.source)
+  select(change.selected)
+}
 
 pub action select(span: Span) {
   restart if running

@@ -41,13 +41,15 @@ textarea::selection { background: #3b8fd440; color: transparent }
 .selected { background: var(--selected) }
 .editor .wrong { background: var(--destructive-soft); text-decoration: wavy underline var(--destructive) }
 
-.problems {
-  max-height: 9rem;
-  margin: 0;
-  padding: 0.6rem 1rem;
+/* Its height is fixed so that the editor doesn't jump as the caret enters and leaves brackets. */
+.dock {
+  height: min(14rem, 40%);
+  padding: 0.5rem 1rem;
   overflow: auto;
-  border-top: 1px solid var(--destructive);
-  background: var(--destructive-soft);
-  color: var(--destructive);
-  list-style: none;
+  border-top: 1px solid var(--border);
+  background: var(--card);
 }
+
+.dock:has(.problems) { background: var(--destructive-soft) }
+.problems { margin: 0; padding: 0; color: var(--destructive); list-style: none }
+.problems button { padding-block: 0.3rem }

@@ -1,7 +1,11 @@
 // The source editor. It's a textarea with clear text, over a colored copy that wraps the same way.
 import icons { Icon }
 import scan
+import widgets/toasts
 import ./desk
+import ./edits
+import ./notation { Notation }
+import ./positions { Positions }
 import ./selection
 import ./draft { Token }
 
@@ -9,6 +13,14 @@ pub view Source() {
   <section class="pane" aria-label="Editor">
     <header>
       <h2>"Source"</h2>
+      <button
+        class="small ghost"
+        disabled={not desk.draft.problems.is_empty()}
+        on.click={bracket_selection()}
+      >
+        <Icon name={icons.brackets}/>
+        "Bracket selection"
+      </button>
       <button
         class="small ghost icon"
         aria-label="Undo"
@@ -29,8 +41,24 @@ pub view Source() {
       </button>
     </header>
     <div class="pane-body"><Editor/></div>
-    if not desk.draft.problems.is_empty() { <Problems/> }
+    <div class="dock">
+      if not desk.draft.problems.is_empty() {
+        <Problems/>
+      } else if selection.bracket is some(bracket) {
+        <Positions key={bracket} bracket={bracket}/>
+      } else {
+        <Notation/>
+      }
+    </div>
   </section>
+}
+
+fn bracket_selection() {
+  if edits.with_bracket(desk.source, selection.selected_span() else return) is some(change) {
+    selection.apply(change)
+  } else {
+    toasts.show("Select wording that doesn't cut across a bracket or a tag.")
+  }
 }
 
 view Editor() {
