@@ -1,6 +1,7 @@
 // The list of what remains disputed, with the disputes that are nearest to agreement first.
 import icons { Icon }
 import ./desk
+import ./round_table { RoundTable }
 import ./disputes { Dispute, Holdup, Obstacle }
 import ./draft { Branch }
 import ./flags { Tally }
@@ -12,6 +13,10 @@ table heading_for(obstacle: Obstacle) -> Str {
   :tie          => "Two wordings suit everyone"
   :several      => "Further from agreement"
 }
+
+live shown = desk.disputes.filter(dispute => {
+  disputes.divides(desk.draft.brackets[dispute.bracket], round_table.picked, desk.draft.delegations)
+})
 
 pub view Agenda() {
   <section class="pane" aria-label="Disputes">
@@ -28,6 +33,12 @@ pub view Agenda() {
           <Icon name={icons.gavel}/>"Every bracket is settled. It is so decided."
         </p>
       } else {
+        if desk.draft.delegations.is_empty() {
+          <p class="empty">"Nobody is at the table. Add a line such as @KOR Korvath."</p>
+        } else {
+          <RoundTable/>
+        }
+        if @shown.is_empty() { <p class="empty">"No open bracket divides them."</p> }
         for obstacle in Obstacle.all { <Group obstacle={obstacle}/> }
       }
     </div>
@@ -35,7 +46,7 @@ pub view Agenda() {
 }
 
 view Group(obstacle: Obstacle) {
-  live listed = desk.disputes.filter(dispute => dispute.obstacle == obstacle)
+  live listed = @shown.filter(dispute => dispute.obstacle == obstacle)
 
   if @listed.is_empty() { return }
   <section class="group by-{obstacle.name}">

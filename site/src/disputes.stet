@@ -126,3 +126,12 @@ pub fn rifts(draft: Draft, open: [Dispute]) -> List<Rift> {
 
   found.sorted_by(rift => -rift.count)
 }
+
+// Whether a bracket sets two named delegations against each other, or one against anyone.
+pub fn divides(bracket: Bracket, named: [Delegation], room: [Delegation]) -> Bool {
+  match named {
+    [] => true
+    [one] => room.any(other => are_at_odds(bracket, one.code, other.code))
+    [one, other, ..] => are_at_odds(bracket, one.code, other.code)
+  }
+}
