@@ -35,6 +35,7 @@
 }
 
 .masthead h1 { margin: 0; font: 600 1.3rem var(--font-treaty); letter-spacing: 0; white-space: nowrap }
+.commands { display: flex; margin-left: auto }
 .masthead h1 b { color: #f0b44c }
 
 .pane { display: flex; flex-direction: column; min-width: 0 }

@@ -3,6 +3,8 @@ import widgets/toasts
 import widgets/tooltips
 import ./agenda { Agenda }
 import ./desk
+import ./files { DraftMenu }
+import widgets/dialog
 import ./progress { Progress }
 import ./preview { Preview }
 import ./source { Source }
@@ -18,6 +20,7 @@ view Page() {
     <header class="masthead dark">
       <h1><b>"["</b>"Bracketed"<b>"]"</b>" Treaty Text"</h1>
       <Progress/>
+      <div class="commands"><DraftMenu/></div>
     </header>
     <main>
       <Panes panes={layout}>
@@ -26,6 +29,7 @@ view Page() {
         }
       </Panes>
     </main>
+    <dialog.ConfirmDialog/>
     <toasts.ToastList/>
     <tooltips.Tooltips/>
   </div>

@@ -33,6 +33,8 @@ pub fn selected_span() -> Span? {
   }
 }
 
+pub fn clear() { @caret = none }
+
 pub fn follow_caret() { @caret = selected_span()?.start }
 
 pub fn select_bracket(bracket: Int) { select(desk.draft.brackets[bracket].span) }
