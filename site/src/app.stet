@@ -1,10 +1,11 @@
 import extra/panes { Pane, Panes }
+import widgets/dialog
 import widgets/toasts
 import widgets/tooltips
 import ./agenda { Agenda }
 import ./desk
+import ./selection
 import ./files { DraftMenu }
-import widgets/dialog
 import ./progress { Progress }
 import ./preview { Preview }
 import ./source { Source }
@@ -38,11 +39,12 @@ view Page() {
 // The textarea's own history wouldn't have the changes that the page's buttons make.
 fn undo_by_keys(press: KeyEvent) {
   if press.alt or not (press.ctrl or press.meta) { return }
-  match press.key.lower_ascii() {
-    "z" => desk.step(if press.shift { :forward } else { :back })
-    "y" if press.ctrl => desk.step(:forward)
+  direction: desk.Direction = match press.key.lower_ascii() {
+    "z" => if press.shift { :forward } else { :back }
+    "y" if press.ctrl => :forward
     else => return
   }
 
   press.prevent_default()
+  selection.retrace(direction, is_typing: press.in_text_field)
 }

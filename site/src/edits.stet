@@ -50,8 +50,15 @@ pub fn with_bracket(source: Str, selected: Span) -> Edit? {
   span = Span { start, end: start + wording.size + 2 }
 
   draft = parse(edited)
+  if draft.delegations != parse(source).delegations { return none }
   made = try draft.brackets.first_where(bracket => bracket.span == span)
   [only] = made.alternatives else return none
   if not only.stances.is_empty() or not draft.problems.is_empty() { return none }
   Edit { source: edited, selected: Span { start: span.start + 1, end: span.end - 1 } }
+}
+
+// Where, in `after`, the part that differs from `before` ends.
+pub fn end_of_change(before: Str, after: Str) -> Int {
+  start = before.common_prefix(after).size
+  after.size - before[start..].common_suffix(after[start..]).size
 }

@@ -70,3 +70,5 @@ test "a selection that would upset another bracket is refused" {
   expect bracketed(each("[a <b] c [d> e]", "[<a | b>]", `[<a {+A}>]`, `[a {<+A>}]`, "<a [b> c]"))
     is none
 }
+
+test "a new bracket never unseats a delegation" { expect bracketed("<>@D Dune") is none }

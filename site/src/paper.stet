@@ -32,7 +32,9 @@ view Runs(runs: [Run]) {
 view Bracketed(run: Run, bracket: Int) {
   standing = desk.standings.get(bracket) else return
 
+  // The click is a shortcut for a pointer. With a keyboard, the caret selects a bracket.
   <span
+    role="presentation"
     class="bracketed is-{standing.name}"
     class.selected={selection.covers(bracket)}
     on.click={selection.select_bracket(bracket)}

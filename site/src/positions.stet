@@ -25,8 +25,8 @@ pub view Positions(bracket: Int) {
       <div class="alternative">
         <span class="excerpt">{desk.excerpt(branch)}</span>
         <div class="seats">
-          for seat, delegation in desk.draft.delegations {
-            <StanceMenu branch={branch} seat={seat} delegation={delegation}/>
+          for delegation in desk.draft.delegations {
+            <StanceMenu branch={branch} delegation={delegation}/>
           }
         </div>
       </div>
@@ -34,7 +34,8 @@ pub view Positions(bracket: Int) {
   </section>
 }
 
-view StanceMenu(branch: Branch, seat: Int, delegation: Delegation) {
+view StanceMenu(branch: Branch, delegation: Delegation) {
+  seat = desk.draft.delegations.find(delegation) else return
   current = desk.draft.alternative(branch).stance(delegation.code)
 
   <menus.Menu

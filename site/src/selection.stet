@@ -37,6 +37,23 @@ pub fn clear() { @caret = none }
 
 pub fn follow_caret() { @caret = selected_span()?.start }
 
+// The browser also moves the caret when a button rewrites the text, and that isn't followed.
+pub fn watch_caret() {
+  document.on_selectionchange(_ => {
+    if document.active_element?.id == "source" { follow_caret() }
+  })
+}
+
+// Undoes or redoes a change, and goes to where it was. The browser would leave the caret at the
+// end.
+pub fn retrace(direction: desk.Direction, is_typing: Bool = false) {
+  before = copy desk.source
+  desk.step(direction)
+  if desk.source == before { return }
+  at = edits.end_of_change(before, desk.source)
+  if is_typing { select(Span { start: at, end: at }) } else { @caret = at }
+}
+
 pub fn select_bracket(bracket: Int) { select(desk.draft.brackets[bracket].span) }
 
 // Keeps a bracket selected while the text inside it changes.

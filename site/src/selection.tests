@@ -1,4 +1,4 @@
-import test_tabs { css }
+import test_tabs { css, open_tab, wait }
 import ./helpers { open_with, roll }
 
 with test_tabs
@@ -25,4 +25,28 @@ test "a click on a mistake selects it" {
   tab.click("Line 4: This ] was never opened.")
   tab.press("x")
   expect tab.value("Source") == "{roll}one x two"
+}
+
+test "after an undo, typing goes on from where the change was" {
+  tab = open_with("one [two] three")
+  wait(2s)
+  tab.click(css(".dispute"))
+  tab.press("x")
+  tab.press("ctrl+z")
+  tab.press("y")
+  expect tab.value("Source") == "{roll}one [two]y three"
+}
+
+test "a click in the source lands on the letter that's drawn there" {
+  tab = open_tab("/")
+  tab.click(css(".dispute", showing: "[15]"))
+  drawn = tab.bounding_box(css(".editor .as-words", text: "five"))
+  field = tab.bounding_box("Source")
+  tab.click(css(".dispute", showing: "[14]"))
+  tab.point_at("Source", drawn.x - field.x + 1.0, drawn.y - field.y + 5.0)
+  tab.pointer_down()
+  tab.pointer_up()
+  expect tab.is_visible("Bracket 15")
+  tab.press("x")
+  expect tab.value("Source").contains("| xfive ")
 }

@@ -26,7 +26,7 @@ pub view Source() {
         aria-label="Undo"
         data-tip="Undo"
         disabled={not desk.can_undo}
-        on.click={desk.step(:back)}
+        on.click={selection.retrace(:back)}
       >
         <Icon name={icons.undo_2}/>
       </button>
@@ -35,7 +35,7 @@ pub view Source() {
         aria-label="Redo"
         data-tip="Redo"
         disabled={not desk.can_redo}
-        on.click={desk.step(:forward)}
+        on.click={selection.retrace(:forward)}
       >
         <Icon name={icons.redo_2}/>
       </button>
@@ -79,7 +79,7 @@ view Editor() {
         selection.follow_caret()
       }
       on.keyup={selection.follow_caret()}
-      on.click={selection.follow_caret()}
+      on.mount={selection.watch_caret()}
     ></textarea>
   </div>
 }
