@@ -58,7 +58,7 @@
 .paper {
   max-width: 46rem;
   margin-inline: auto;
-  padding: 2.25rem clamp(1rem, 6%, 3.5rem) 3rem;
+  padding: 1rem clamp(1rem, 6%, 3.5rem) 3rem;
   background: var(--card);
   box-shadow: 0 0 0 1px var(--border), 0 6px 18px -8px #0003;
   font: 1.0625rem / 1.7 var(--font-treaty);
@@ -79,4 +79,11 @@
   .app > main { flex: 1; min-height: 0 }
   .pane { height: 100% }
   .pane-body { overflow: auto }
+}
+
+/* A printout has only the preview, freed from the panes around it. */
+@media print {
+  .masthead, main :has(.preview) > :not(.preview, :has(.preview)) { display: none !important }
+  main :has(.preview) { display: contents !important }
+  .paper { box-shadow: none }
 }

@@ -5,18 +5,16 @@ import ./flags { Tally }
 import ./prose { Paragraph, Run }
 
 pub view Paper(paragraphs: [Paragraph]) {
-  <article class="paper">
-    for at, paragraph in paragraphs key at {
-      match paragraph.style {
-        :title => <h2><Runs runs={paragraph.runs}/></h2>
-        :heading => <h3><Runs runs={paragraph.runs}/></h3>
-        :plain | :clause | :item => <p class="as-{paragraph.style.name}">
-          <Runs runs={paragraph.runs}/>
-        </p>
-      }
+  for at, paragraph in paragraphs key at {
+    match paragraph.style {
+      :title => <h2><Runs runs={paragraph.runs}/></h2>
+      :heading => <h3><Runs runs={paragraph.runs}/></h3>
+      :plain | :clause | :item => <p class="as-{paragraph.style.name}">
+        <Runs runs={paragraph.runs}/>
+      </p>
     }
-    if paragraphs.is_empty() { <div class="empty">"There's no text to show here yet."</div> }
-  </article>
+  }
+  if paragraphs.is_empty() { <div class="empty">"There's no text to show here yet."</div> }
 }
 
 view Runs(runs: [Run]) {

@@ -1,10 +1,14 @@
 // The preview: the full draft, the agreed text, or one delegation's clean reading.
+import icons { Icon }
+import extra/diff_view
+import extra/prose_diff
 import widgets/tabs
+import widgets/toasts
 import ./desk
-import ./draft { Stance }
+import ./draft { Delegation, Stance }
 import ./flags { Flag }
 import ./paper { Paper }
-import ./prose { Paragraph }
+import ./prose { Paragraph, plain_text }
 import ./typeset
 
 table Mode | label: Str {
@@ -16,16 +20,44 @@ table Mode | label: Str {
 var mode = Mode.full
 var marks_open_points = true
 var reader_code = ""
+var rival_code = ""
 
 // If the chosen delegation leaves the draft, the first one takes its place.
 live reader = desk.draft.delegations.first_where(it => it.code == @reader_code)
   else desk.draft.delegations.first()
+
+live others = desk.draft.delegations.filter(it => it != @reader)
+
+live rival = if @mode == :reading {
+  @others.first_where(it => it.code == @rival_code)
+} else {
+  none
+}
 
 live paragraphs: List<Paragraph>? = match @mode {
   :full => typeset.full_draft(desk.draft)
   :agreed => typeset.clean(desk.draft, :everyone, marks_open_points: @marks_open_points)
   :reading if @reader is some(reader) => typeset.clean(desk.draft, :delegation(reader.code))
   :reading => List<Paragraph>()
+}
+
+// This goes wherever the text does, so that one delegation's wishes can't pass for the treaty.
+live caption: Text = match @mode {
+  :full => "Negotiating draft"
+  :agreed if @marks_open_points or desk.disputes.is_empty() => "As agreed by all"
+  :agreed => "As agreed by all, with open brackets left out"
+  :reading => "As preferred by {@reader?.name else "nobody"}"
+}
+
+action copy_text() {
+  skip if running
+
+  text = plain_text(@paragraphs else return)
+  if await Clipboard.write("({@caption})\n{text}") {
+    toasts.show("Copied.", kind: :success)
+  } else {
+    toasts.show("This browser wouldn't copy it.", kind: :error)
+  }
 }
 
 pub view Preview() {
@@ -40,11 +72,40 @@ pub view Preview() {
       >
         view label(mode) { {mode.label} }
       </tabs.Tabs>
+      if @mode != :full and @rival is none {
+        <button
+          class="small ghost icon"
+          aria-label="Copy"
+          data-tip="Copy"
+          disabled={@paragraphs is none}
+          on.click={copy_text()}
+        >
+          <Icon name={icons.clipboard_copy}/>
+        </button>
+      }
+      <button
+        class="small ghost icon"
+        aria-label="Print"
+        data-tip="Print"
+        on.click={Window.print()}
+      >
+        <Icon name={icons.printer}/>
+      </button>
     </header>
     <div class="options"><Options/></div>
     <tabs.Panel id="mode" class="pane-body sheets">
       if @paragraphs is some(paragraphs) {
-        <Paper paragraphs={paragraphs}/>
+        <article class="paper">
+          <header>
+            <span class="caption">{@caption}</span>
+            if @mode == :reading and not @others.is_empty() { <RivalPicker/> }
+          </header>
+          if @rival is some(rival) {
+            <Comparison ours={paragraphs} rival={rival}/>
+          } else {
+            <Paper paragraphs={paragraphs}/>
+          }
+        </article>
       } else {
         <p class="empty">"There's no clean text until the mistakes in the source are mended."</p>
       }
@@ -88,4 +149,33 @@ view Readers() {
     </button>
   }
   if @reader is none { "Name a delegation first, with a line such as @KOR Korvath." }
+}
+
+view RivalPicker() {
+  <select aria-label="Compare with" value={@rival?.code else ""} on.change={@rival_code = value}>
+    <option value="">
+      if @rival is none { "Compare with…" } else { "No comparison" }
+    </option>
+    for other in @others { <option value={other.code}>{other.name}</option> }
+  </select>
+}
+
+view Comparison(ours: [Paragraph], rival: Delegation) {
+  live theirs = typeset.clean(desk.draft, :delegation(rival.code)) else []
+
+  <div class="comparison">
+    <p class="muted">"{rival.name} would " <del>"strike out"</del> " and " <ins>"add"</ins> ":"</p>
+    <diff_view.Prose
+      before={ours.map(for_comparing)}
+      after={@theirs.map(for_comparing)}
+      whole_text={true}
+    />
+  </div>
+}
+
+fn for_comparing(paragraph: Paragraph) -> prose_diff.Paragraph {
+  prose_diff.Paragraph {
+    kind: if paragraph.style is :title | :heading { :heading(3) } else { :paragraph },
+    spans: [prose_diff.Span { text: paragraph.plain_text() }],
+  }
 }

@@ -1,4 +1,5 @@
 import test_tabs { css, open_tab, role }
+import ./helpers { open_with }
 
 with test_tabs
 
@@ -56,4 +57,28 @@ test "wording that has lost is struck out in the full draft" {
   tab = open_tab("/")
   expect tab.texts(css(".struck"))
     == ["alarmed by", "other than farmed prawn", "two", "at any time"]
+}
+
+test "a copied reading says whose it is" {
+  tab = open_with(`Nets [shall {+A} | may {+B}] go [now {+A}].`)
+  tab.click("Clean reading")
+  tab.click("Brin")
+  tab.click("Copy")
+  expect tab.copied() == "(As preferred by Brin)\nNets may go [undecided]."
+}
+
+test "two readings can be compared, but not one with itself" {
+  tab = open_with(`All the nets [shall {+A} | may {+B}] be marked.`)
+  tab.click("Clean reading")
+  tab.type("Compare with", "Brin")
+  expect tab.texts(css(".comparison del")) == ["strike out", "shall"]
+  expect tab.texts(css(".comparison ins")) == ["add", "may"]
+  tab.click(role(:button, "Brin"))
+  expect tab.texts(css(".paper p")) == ["All the nets may be marked."]
+}
+
+test "a printout has the preview alone" {
+  tab = open_tab("/")
+  tab.set_printing(true)
+  expect tab.is_visible(css(".paper")) and not tab.is_visible(css(".editor, .dispute, .options"))
 }
