@@ -81,6 +81,12 @@
   .pane-body { overflow: auto }
 }
 
+@media (max-width: 700px) {
+  .masthead { gap: 0 0.5rem; padding: 0.4rem 0.5rem 0.4rem 1rem }
+  .masthead h1 { font-size: 1.1rem }
+  .masthead .progress { order: 1; flex-basis: 100%; padding-right: 0.5rem }
+}
+
 /* A printout has only the preview, freed from the panes around it. */
 @media print {
   .masthead, main :has(.preview) > :not(.preview, :has(.preview)) { display: none !important }

@@ -1,20 +1,11 @@
-import extra/panes { Pane, Panes }
 import widgets/dialog
 import widgets/toasts
 import widgets/tooltips
-import ./agenda { Agenda }
+import ./workspace { Workspace }
 import ./desk
 import ./selection
 import ./files { DraftMenu }
 import ./progress { Progress }
-import ./preview { Preview }
-import ./source { Source }
-
-const layout = [
-  Pane { label: "Editor", size: 380, least: 280 },
-  Pane { label: "Preview", least: 360 },
-  Pane { label: "Disputes", size: 330, least: 280 },
-]
 
 view Page() {
   <div class="app" on.keydown={undo_by_keys(event)}>
@@ -23,13 +14,7 @@ view Page() {
       <Progress/>
       <div class="commands"><DraftMenu/></div>
     </header>
-    <main>
-      <Panes panes={layout}>
-        view pane(index) {
-          if index == 0 { <Source/> } else if index == 1 { <Preview/> } else { <Agenda/> }
-        }
-      </Panes>
-    </main>
+    <Workspace/>
     <dialog.ConfirmDialog/>
     <toasts.ToastList/>
     <tooltips.Tooltips/>

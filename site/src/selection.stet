@@ -1,6 +1,7 @@
 // The bracket that's being worked on, which is the one around the source's caret.
 import browser
 import ./desk
+import ./workspace
 import ./edits { Edit }
 import ./draft { Span }
 
@@ -68,6 +69,7 @@ pub action select(span: Span) {
   restart if running
 
   @caret = span.start
+  workspace.show_source()
   await next_draw()
   editor = field() else return
   editor.set_selection_range(units_before(span.start), units_before(span.end))

@@ -1,0 +1,70 @@
+// The three panes, side by side or, in a narrow window, one at a time.
+import extra/panes { Pane, Panes }
+import widgets/tabs
+import ./agenda { Agenda }
+import ./preview { Preview }
+import ./source { Source }
+
+table Part | label: Str {
+  source   | "Edit"
+  preview  | "Read"
+  agenda   | "Disputes"
+}
+
+// These are in the order of Part's cases.
+const layout = [
+  Pane { label: "Editor", size: 380, least: 280 },
+  Pane { label: "Preview", least: 380 },
+  Pane { label: "Disputes", size: 330, least: 280 },
+]
+
+const narrow_window = "screen and (max-width: 999px)"
+
+var is_narrow = Window.matches_media(narrow_window)
+var in_front = Part.preview
+
+task follow_window {
+  loop {
+    await Window.wait_for(["resize"])
+    @is_narrow = Window.matches_media(narrow_window)
+  }
+}
+
+pub fn show_source() { @in_front = :source }
+
+pub view Workspace() {
+  if @is_narrow {
+    <main class="one-at-a-time">
+      <tabs.Panel id="part" class="deck">
+        // They all stay drawn, so that each keeps its place.
+        for part in Part.all {
+          <div class="layer" class.behind={part != @in_front}><Content part={part}/></div>
+        }
+      </tabs.Panel>
+      <tabs.Tabs
+        id="part"
+        class="switcher"
+        aria-label="Panes"
+        items={Part.all}
+        selected={@in_front}
+        on.select={@in_front = value}
+      >
+        view label(part) { {part.label} }
+      </tabs.Tabs>
+    </main>
+  } else {
+    <main>
+      <Panes panes={layout}>
+        view pane(index) { <Content part={Part.all[index]}/> }
+      </Panes>
+    </main>
+  }
+}
+
+view Content(part: Part) {
+  match part {
+    :source => <Source/>
+    :preview => <Preview/>
+    :agenda => <Agenda/>
+  }
+}
