@@ -36,6 +36,9 @@
 
 .masthead h1 { margin: 0; font: 600 1.3rem var(--font-treaty); letter-spacing: 0; white-space: nowrap }
 .commands { display: flex; margin-left: auto }
+.commands > button { color: inherit }
+.commands > button:is(:hover, :active, [aria-expanded=true]) { background: #fff2 }
+.masthead .progress { background: none }
 .masthead h1 b { color: #f0b44c }
 
 .pane { display: flex; flex-direction: column; min-width: 0 }

@@ -1,6 +1,7 @@
 import widgets/dialog
 import widgets/toasts
 import widgets/tooltips
+import ./help { Help }
 import ./workspace { Workspace }
 import ./desk
 import ./selection
@@ -9,10 +10,10 @@ import ./progress { Progress }
 
 view Page() {
   <div class="app" on.keydown={undo_by_keys(event)}>
-    <header class="masthead dark">
+    <header class="masthead">
       <h1><b>"["</b>"Bracketed"<b>"]"</b>" Treaty Text"</h1>
       <Progress/>
-      <div class="commands"><DraftMenu/></div>
+      <div class="commands"><Help/><DraftMenu/></div>
     </header>
     <Workspace/>
     <dialog.ConfirmDialog/>

@@ -6,7 +6,7 @@ pub view Progress() {
   live total = desk.standings.size
   live closed = desk.standings.count(standing => standing.is_closed())
 
-  <div class="progress">
+  <div class="progress dark">
     if @total > 0 and desk.draft.problems.is_empty() {
       <p>"{@closed} of {@total.with_noun("bracket", "brackets")} settled"</p>
       <div class="notches">
