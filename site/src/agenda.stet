@@ -15,7 +15,7 @@ table heading_for(obstacle: Obstacle) -> Str {
 }
 
 live shown = desk.disputes.filter(dispute => {
-  disputes.divides(desk.draft.brackets[dispute.bracket], round_table.picked, desk.draft.delegations)
+  disputes.divides(desk.draft.brackets[dispute.bracket], round_table.picked, desk.room)
 })
 
 pub view Agenda() {
@@ -33,7 +33,7 @@ pub view Agenda() {
           <Icon name={icons.gavel}/>"Every bracket is settled. It is so decided."
         </p>
       } else {
-        if desk.draft.delegations.is_empty() {
+        if desk.room.is_empty() {
           <p class="empty">"Nobody is at the table. Add a line such as @KOR Korvath."</p>
         } else {
           <RoundTable/>
@@ -95,6 +95,6 @@ view Headline(holdup: Holdup) {
 view Wording(branch: Branch) {
   <span class="line">
     <span class="excerpt">{desk.excerpt(branch)}</span>
-    <Tally alternative={desk.draft.alternative(branch)} room={desk.draft.delegations}/>
+    <Tally branch={branch}/>
   </span>
 }

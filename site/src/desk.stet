@@ -25,6 +25,10 @@ live saved = storage.slot(
 
 pub live source = @saved.value.source
 pub live draft = parser.parse(@source)
+
+// A view that reads this, and not the whole draft, isn't drawn again at each key.
+pub live room = @draft.delegations
+
 pub live standings = standing.standings(@draft)
 pub live disputes = ranked(@draft)
 live excerpts = typeset.excerpts(@draft)

@@ -74,11 +74,6 @@ pub fn Draft.alternative(self, branch: Branch) -> edit Alternative {
   @brackets[branch.bracket].alternatives[branch.alternative]
 }
 
-// Says who stands where, as in "Alba supports, Brin is silent".
-pub fn Alternative.roll_call(self, room: [Delegation]) -> Text {
-  room.map(seat => "{seat.name} {@stance(seat.code).label}").join(", ")
-}
-
 pub fn Span.has(self, at: Int) -> Bool { @start <= at < @end }
 
 pub fn Token.span(self) -> Span { Span { start: @start, end: @start + @text.size } }

@@ -1,5 +1,6 @@
 // The colored discs by which delegations are known all over the page.
-import ./draft { Alternative, Delegation, Stance }
+import ./desk
+import ./draft { Branch, Stance }
 
 pub fn color_of(seat: Int) -> HtmlName { "seat-{seat % 8 + 1}" }
 
@@ -8,12 +9,13 @@ pub view Flag(seat: Int, code: Str, stance: Stance = :supports) {
   <span class="flag {color_of(seat)} is-{stance.name}" data-initial={code.first_chars(1)}></span>
 }
 
-pub view Tally(alternative: Alternative, room: [Delegation]) {
-  live summary = alternative.roll_call(room)
+pub view Tally(branch: Branch) {
+  live stances = desk.room.map(seat => (seat, desk.draft.alternative(branch).stance(seat.code)))
+  live summary = @stances.map(((seat, stance)) => "{seat.name} {stance.label}").join(", ")
 
   <span class="tally" role="img" aria-label={@summary} data-tip={@summary}>
-    for seat, delegation in room {
-      <Flag seat={seat} code={delegation.code} stance={alternative.stance(delegation.code)}/>
+    for seat, (delegation, stance) in @stances key seat {
+      <Flag seat={seat} code={delegation.code} stance={stance}/>
     }
   </span>
 }

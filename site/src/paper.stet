@@ -45,7 +45,7 @@ view Bracketed(run: Run, bracket: Int) {
       :bar | :close => <b>{run.text}</b>
       :undecided => <mark data-number={bracket + 1}>{run.text}</mark>
       :tag(branch) => <span class="backers">
-        <Tally alternative={desk.draft.alternative(branch)} room={desk.draft.delegations}/>
+        <Tally branch={branch}/>
       </span>
     }
   </span>

@@ -25,7 +25,7 @@ pub view Positions(bracket: Int) {
       <div class="alternative">
         <span class="excerpt">{desk.excerpt(branch)}</span>
         <div class="seats">
-          for delegation in desk.draft.delegations {
+          for delegation in desk.room {
             <StanceMenu branch={branch} delegation={delegation}/>
           }
         </div>
@@ -35,7 +35,7 @@ pub view Positions(bracket: Int) {
 }
 
 view StanceMenu(branch: Branch, delegation: Delegation) {
-  seat = desk.draft.delegations.find(delegation) else return
+  seat = desk.room.find(delegation) else return
   current = desk.draft.alternative(branch).stance(delegation.code)
 
   <menus.Menu

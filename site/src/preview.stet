@@ -23,10 +23,9 @@ var reader_code = ""
 var rival_code = ""
 
 // If the chosen delegation leaves the draft, the first one takes its place.
-live reader = desk.draft.delegations.first_where(it => it.code == @reader_code)
-  else desk.draft.delegations.first()
+live reader = desk.room.first_where(it => it.code == @reader_code) else desk.room.first()
 
-live others = desk.draft.delegations.filter(it => it != @reader)
+live others = desk.room.filter(it => it != @reader)
 
 live rival = if @mode == :reading {
   @others.first_where(it => it.code == @rival_code)
@@ -130,7 +129,7 @@ view Options() {
 }
 
 view Legend() {
-  example = desk.draft.delegations.first() else return
+  example = desk.room.first() else return
 
   for stance in Stance.all {
     <span class="key"><Flag seat={0} code={example.code} stance={stance}/>{stance.label}</span>
@@ -138,7 +137,7 @@ view Legend() {
 }
 
 view Readers() {
-  for seat, delegation in desk.draft.delegations {
+  for seat, delegation in desk.room {
     <button
       class="small ghost"
       aria-pressed={delegation == @reader}

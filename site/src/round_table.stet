@@ -12,14 +12,12 @@ const most_numbered_lines = 15
 var picked_codes: List<Text> = []
 
 // The one or two delegations to which the list of disputes is narrowed.
-pub live picked = desk.draft.delegations.filter(seat => @picked_codes.has(seat.code))
+pub live picked = desk.room.filter(seat => @picked_codes.has(seat.code))
 
 live rifts = disputes.rifts(desk.draft, desk.disputes)
 live lit = @rifts.filter(rift => @picked.all(seat => ends_of(rift).has(seat)))
 
-fn ends_of(rift: Rift) -> List<Delegation> {
-  [desk.draft.delegations[rift.one], desk.draft.delegations[rift.other]]
-}
+fn ends_of(rift: Rift) -> List<Delegation> { [desk.room[rift.one], desk.room[rift.other]] }
 
 fn names_of(seats: [Delegation]) -> Text { seats.map(seat => seat.name).join(" and ") }
 
@@ -37,7 +35,7 @@ fn toggle(code: Str) {
 
 // Where a seat is, in percent of the drawing's width and height.
 fn place_of(seat: Int) -> (F64, F64) {
-  angle = full_turn * F64(seat) / F64(desk.draft.delegations.size)
+  angle = full_turn * F64(seat) / F64(desk.room.size)
   (50.0 + 40.0 * angle.sin(), 50.0 - 42.0 * angle.cos())
 }
 
@@ -51,7 +49,7 @@ pub view RoundTable() {
       if @lit.size <= most_numbered_lines {
         for at, rift in @lit key at { <Count rift={rift}/> }
       }
-      for seat, delegation in desk.draft.delegations { <Seat seat={seat} delegation={delegation}/> }
+      for seat, delegation in desk.room { <Seat seat={seat} delegation={delegation}/> }
     </div>
     <figcaption><Caption/></figcaption>
   </figure>
@@ -75,7 +73,7 @@ view Count(rift: Rift) {
   ((x1, y1), (x2, y2)) = (place_of(rift.one), place_of(rift.other))
 
   // The lines straight across the table all have the same middle.
-  along = if (rift.other - rift.one) * 2 == desk.draft.delegations.size { 0.37 } else { 0.5 }
+  along = if (rift.other - rift.one) * 2 == desk.room.size { 0.37 } else { 0.5 }
   label = "{names_of(ends_of(rift))}: {rift.count.with_noun("dispute", "disputes")}"
 
   <span

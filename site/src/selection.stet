@@ -13,11 +13,13 @@ pub live bracket = if @caret is some(at) {
   none
 }
 
-// Whether this bracket is the selected one, or is inside it.
+// The selected bracket and those inside it are numbered one after another, up to this one.
+live last_covered = @bracket.map(outer => {
+  outer + desk.draft.brackets.count(inner => inner.within.any(branch => branch.bracket == outer))
+})
+
 pub fn covers(inner: Int) -> Bool {
-  outer = @bracket else return false
-  found = desk.draft.brackets.get(inner) else return false
-  inner == outer or found.within.any(branch => branch.bracket == outer)
+  @bracket is some(first) and @last_covered is some(last) and first <= inner <= last
 }
 
 fn field() -> HTMLTextAreaElement? {

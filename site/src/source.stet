@@ -7,7 +7,7 @@ import ./edits
 import ./notation { Notation }
 import ./positions { Positions }
 import ./selection
-import ./draft { Token }
+import ./draft { Draft, Kind }
 
 pub view Source() {
   <section class="pane" aria-label="Editor">
@@ -61,10 +61,24 @@ fn bracket_selection() {
   }
 }
 
+// How a token is drawn. It has no position, so typing doesn't change those after the caret.
+data Ink { kind: Kind, text: Text, bracket: Int?, is_wrong: Bool }
+
+fn inks_of(draft: Draft) -> List<Ink> {
+  draft.tokens.map(token => Ink {
+    kind: token.kind,
+    text: token.text,
+    bracket: token.marked_bracket() else token.within.last()?.bracket,
+    is_wrong: draft.problems.any(problem => token.span().has(problem.span.start)),
+  })
+}
+
 view Editor() {
+  live inks = inks_of(desk.draft)
+
   <div class="editor">
     <pre aria-hidden="true">
-      for at, token in desk.draft.tokens key at { <Colored id="token-{at}" token={token}/> }
+      for at, ink in @inks key at { <Colored at={at} ink={ink}/> }
       // Without this, an empty last line would have no height.
       " "
     </pre>
@@ -84,29 +98,21 @@ view Editor() {
   </div>
 }
 
-view Colored(id: HtmlName, token: Token) {
-  live standing = if token.marked_bracket() is some(bracket) {
-    desk.standings.get(bracket)
-  } else {
-    none
-  }
-
-  live is_wrong = desk.draft.problems.any(problem => token.span().has(problem.span.start))
-  live innermost = token.marked_bracket() else token.within.last()?.bracket
-  live is_selected = @innermost is some(bracket) and selection.covers(bracket)
+view Colored(at: Int, ink: Ink) {
+  standing = if ink.bracket is some(bracket) { desk.standings.get(bracket) } else { none }
 
   <span
-    id={id}
-    class.selected={@is_selected}
-    class="as-{token.kind.name} is-{@standing?.name else "plain"}"
-    class.wrong={@is_wrong}
+    id="token-{at}"
+    class="as-{ink.kind.name} is-{standing?.name else "plain"}"
+    class.selected={ink.bracket is some(bracket) and selection.covers(bracket)}
+    class.wrong={ink.is_wrong}
   >
-    if token.kind is :tag(_) {
-      for at, entry in token.text.split_inclusive(' ') key at {
+    if ink.kind is :tag(_) {
+      for place, entry in ink.text.split_inclusive(' ') key place {
         <span class.against={entry.has('-')}>{entry}</span>
       }
     } else {
-      "{token.text}"
+      "{ink.text}"
     }
   </span>
 }
