@@ -48,6 +48,9 @@ fn Parser.seat(edit self, piece: Piece) {
   code = unicode.upper(words.first() else "")
   if code.is_empty() or not code.char_list().all(unicode.is_word_char) {
     @report(piece, "Give a delegation a short code and then its name, as in @KOR Korvath.")
+  } else if piece.text.count("@") > 1 {
+    // Otherwise the second would be read as part of a name, and its consent wouldn't be needed.
+    @report(piece, "Give each delegation a line of its own.")
   } else if @draft.delegations.any(seat => seat.code == code) {
     @report(piece, "Another delegation already has the code {code}.")
   } else {

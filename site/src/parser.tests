@@ -53,6 +53,8 @@ test "a doubtful tag is reported, and never guessed at" {
 
 test "a doubtful delegation is reported" {
   expect problems_in("@a Again") == ["@a Again → Another delegation already has the code A."]
+  expect problems_in("@D Dune @E Eyre")
+    == ["@D Dune @E Eyre → Give each delegation a line of its own."]
   expect problems_in(each("@", "@D-E Dune")).size == 1
   expect problems_in("[a\n@D Dune\n]")
     == ["@D Dune → A delegation can't be named inside a bracket."]
