@@ -11,5 +11,6 @@ li { margin: 0 }
 .dispute[aria-current=true] { background: var(--selected) }
 .reference { flex: 0 0 1.75rem; color: var(--warning); font-size: 0.75rem; font-weight: 700 }
 .details { display: grid; flex: 1; gap: 0.2rem; min-width: 0 }
-.line { display: flex; justify-content: space-between; align-items: baseline; gap: 0.6rem }
+.line { display: flex; flex-wrap: wrap; justify-content: space-between; align-items: baseline; gap: 0.2rem 0.6rem }
+.excerpt { flex: 1 1 7rem }
 small { white-space: nowrap }

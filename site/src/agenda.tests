@@ -42,3 +42,9 @@ test "an empty list says why it's empty" {
   )
   expect broken.count(css(".progress p")) == 0
 }
+
+test "the list still fits with eighteen delegations" {
+  tab = open_with(List.filled_by(15, at => "@N{at}\n").join("") + `[Nets {+A -B}]`)
+  expect tab.bounding_box(css(".dispute .excerpt")).width > 100.0
+  expect not tab.overflows_horizontally(css(".dispute"))
+}

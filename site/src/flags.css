@@ -25,4 +25,4 @@
   color: var(--destructive);
 }
 
-.tally { --flag-size: 0.9rem; display: inline-flex; gap: 2px; vertical-align: 0.12em }
+.tally { --flag-size: 0.9rem; display: inline-flex; flex-wrap: wrap; gap: 2px; vertical-align: 0.12em }

@@ -8,6 +8,7 @@ p { margin: 0.55rem 0 }
 .label { display: inline-block; min-width: 1.9rem; text-indent: 0; white-space: pre }
 
 .bracketed { padding-block: 0.12em; background: var(--standing-soft); cursor: pointer }
+.bracketed.label { line-height: normal }
 .selected { box-shadow: 0 2px 0 var(--ring); scroll-margin-block: 5rem }
 .struck { background: var(--secondary); color: var(--muted-foreground); text-decoration: line-through }
 .backers { padding-inline: 0.3em 0.1em }

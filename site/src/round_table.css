@@ -18,6 +18,8 @@ line.lit { opacity: 0.55 }
   white-space: nowrap;
 }
 
+.crowded { height: 18rem }
+.crowded .placard { padding: 0.15rem 0.3rem; font-size: 0.625rem }
 .placard[aria-pressed=true] { box-shadow: 0 0 0 2px var(--background), 0 0 0 4px var(--seat) }
 
 figcaption { display: flex; justify-content: center; gap: 0.6rem; margin-top: 0.25rem; color: var(--muted-foreground); font-size: 0.75rem }

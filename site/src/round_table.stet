@@ -41,7 +41,7 @@ fn place_of(seat: Int) -> (F64, F64) {
 
 pub view RoundTable() {
   <figure>
-    <div class="room">
+    <div class="room" class.crowded={desk.room.size > 6}>
       <svg aria-hidden="true">
         <ellipse cx="50%" cy="50%" rx="40%" ry="42%"/>
         for at, rift in @rifts key at { <Line rift={rift}/> }

@@ -50,6 +50,6 @@ textarea::selection { background: #3b8fd440; color: transparent }
   background: var(--card);
 }
 
-.dock:has(.problems) { background: var(--destructive-soft) }
+.dock h3 { margin: 0.4rem 0; font-size: 0.875rem }
 .problems { margin: 0; padding: 0; color: var(--destructive); list-style: none }
-.problems button { padding-block: 0.3rem }
+.problems button { width: 100%; padding: 0.4rem 0.6rem; border-radius: 6px; background: var(--destructive-soft) }

@@ -118,6 +118,7 @@ view Colored(at: Int, ink: Ink) {
 }
 
 view Problems() {
+  <h3 class="danger">"{desk.draft.problems.size.with_noun("mistake", "mistakes")} to mend"</h3>
   <ul class="problems" aria-label="Mistakes">
     for at, problem in desk.draft.problems key at {
       <li>

@@ -1,5 +1,6 @@
 // The three panes, side by side or, in a narrow window, one at a time.
 import extra/panes { Pane, Panes }
+import extra/panes/sizes { Pixels }
 import widgets/tabs
 import ./agenda { Agenda }
 import ./preview { Preview }
@@ -12,23 +13,27 @@ table Part | label: Str {
 }
 
 // These are in the order of Part's cases.
-const layout = [
-  Pane { label: "Editor", size: 380, least: 280 },
+live layout = [
+  Pane { label: "Editor", size: share_of_window(30), least: 280 },
   Pane { label: "Preview", least: 380 },
-  Pane { label: "Disputes", size: 330, least: 280 },
+  Pane { label: "Disputes", size: share_of_window(25), least: 280 },
 ]
 
 const narrow_window = "screen and (max-width: 999px)"
 
 var is_narrow = Window.matches_media(narrow_window)
+var window_width = Window.size().0
 var in_front = Part.preview
 
 task follow_window {
   loop {
     await Window.wait_for(["resize"])
+    @window_width = Window.size().0
     @is_narrow = Window.matches_media(narrow_window)
   }
 }
+
+fn share_of_window(percent: Int) -> Pixels? { Pixels.of(@window_width * percent / 100) }
 
 pub fn show_source() { @in_front = :source }
 
@@ -54,7 +59,7 @@ pub view Workspace() {
     </main>
   } else {
     <main>
-      <Panes panes={layout}>
+      <Panes panes={@layout}>
         view pane(index) { <Content part={Part.all[index]}/> }
       </Panes>
     </main>

@@ -18,3 +18,10 @@ test "random use breaks nothing" {
   set_time_limit(120s)
   open_tab("/").run_random_steps(80)
 }
+
+test "a small laptop has room for all of the preview's tabs" {
+  tab = open_tab("/")
+  tab.resize(1024, 768)
+  tab.click("Agreed text")
+  expect tab.is_visible(css(".editor")) and tab.bounding_box(css(".preview")).width > 400.0
+}
