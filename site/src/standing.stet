@@ -1,7 +1,7 @@
 // Where each bracket stands, once the brackets around it are taken into account.
-import ./decisions { Decision, is_rejected }
+import ./decisions { Decision, is_rejected, is_unanimous }
 import ./draft { Branch, Draft }
-import ./reading { decide, is_reached }
+import ./reading { decide, has_accepted, is_reached }
 
 pub table Standing | label: Str | meaning: Str {
   agreed           | "Agreed"   | "Everyone has accepted one wording."
@@ -12,6 +12,21 @@ pub table Standing | label: Str | meaning: Str {
 }
 
 pub fn standings(draft: Draft) -> List<Standing> {
+  claim result.size == draft.brackets.size
+  claim every at, bracket in draft.brackets {
+    if result[at] == :agreed {
+      any alternative in bracket.alternatives { is_unanimous(alternative, draft.delegations) }
+    }
+  }
+
+  claim every at, bracket in draft.brackets {
+    if result[at] == :agreed {
+      every branch in bracket.within {
+        every seat in draft.delegations { has_accepted(draft, seat.code, branch) }
+      }
+    }
+  }
+
   decided = decide(draft, :everyone)
   List.filled_by(draft.brackets.size, at => standing_of(draft, decided, at))
 }

@@ -76,3 +76,26 @@ test "every reading matches a plain model" (strokes: List<Stroke>) {
       == model(text, it => model_choice(it, code))
   }
 }
+
+const scraps: List<Text> = [
+  "[",
+  "]",
+  "|",
+  `{+A}`,
+  `{-A -B -C}`,
+  `{`,
+  `\`,
+  "# ",
+  "(a) ",
+  "\n",
+  " ",
+  ",",
+  "é",
+  "@",
+]
+
+test "whatever is typed can be shown, and reads cleanly unless it has a mistake" (picks: List<u8>) {
+  draft = draft_of(picks.map(pick => scraps[Int(pick) % scraps.size]).join(""))
+  expect full_draft(draft).sum(it => it.runs.count(run => run.role == :open)) == draft.brackets.size
+  expect (clean(draft, :delegation("A")) is not none) == draft.problems.is_empty()
+}
