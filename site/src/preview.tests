@@ -82,3 +82,11 @@ test "a printout has the preview alone" {
   tab.set_printing(true)
   expect tab.is_visible(css(".paper")) and not tab.is_visible(css(".editor, .dispute, .options"))
 }
+
+test "each flag is drawn for its own delegation's stance" {
+  tab = open_with(`[Nets {*A -C}]`)
+  drawn = ["prefers", "silent", "opposes"].map(
+    it => tab.attribute(css(".paper .is-{it}"), "data-initial") else ""
+  )
+  expect drawn == ["A", "B", "C"]
+}
