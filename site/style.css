@@ -36,8 +36,8 @@
 
 .masthead h1 { margin: 0; font: 600 1.3rem var(--font-treaty); letter-spacing: 0; white-space: nowrap }
 .commands { display: flex; margin-left: auto }
-.commands > button { color: inherit }
-.commands > button:is(:hover, :active, [aria-expanded=true]) { background: #fff2 }
+.commands > .ghost { color: inherit }
+.commands > .ghost:is(:hover, :active, [aria-expanded=true]) { background: #fff2 }
 .masthead .progress { background: none }
 .masthead h1 b { color: #f0b44c }
 
@@ -86,7 +86,8 @@
 
 @media (max-width: 700px) {
   .masthead { gap: 0 0.5rem; padding: 0.4rem 0.5rem 0.4rem 1rem }
-  .masthead h1 { font-size: 1.1rem }
+  .masthead h1 { font-size: 1rem }
+  .commands > .ghost { padding-inline: 0.4rem }
   .masthead .progress { order: 1; flex-basis: 100%; padding-right: 0.5rem }
 }
 

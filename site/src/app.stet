@@ -5,7 +5,7 @@ import ./help { Help }
 import ./workspace { Workspace }
 import ./desk
 import ./selection
-import ./files { DraftMenu }
+import ./files { FileCommands }
 import ./progress { Progress }
 
 view Page() {
@@ -13,7 +13,7 @@ view Page() {
     <header class="masthead">
       <h1><b>"["</b>"Bracketed"<b>"]"</b>" Treaty Text"</h1>
       <Progress/>
-      <div class="commands"><Help/><DraftMenu/></div>
+      <div class="commands"><Help/><FileCommands/></div>
     </header>
     <Workspace/>
     <dialog.ConfirmDialog/>

@@ -1,6 +1,7 @@
-// The Draft menu, which starts, opens and downloads drafts.
+// The commands that start, open and download drafts.
 import browser
 import icons { Icon }
+import uploads
 import widgets/dialog
 import widgets/menus
 import widgets/toasts
@@ -16,31 +17,25 @@ const blank_draft = """
   The Parties [shall \{+EAS -WES} | may \{+WES}] cooperate.
   """
 
-// A new key replaces the file field, so that the same file can be chosen again.
-var files_read = 0
-
-pub view DraftMenu() {
+pub view FileCommands() {
+  <uploads.FileButton
+    class="small ghost"
+    multiple={false}
+    on.files={for file in value { open_file(file) }}
+  >
+    "Open"
+  </uploads.FileButton>
   <menus.Menu class="small ghost">
     view label() {
       "Draft"
       <Icon name={icons.chevron_down}/>
     }
     <menus.MenuItem on.click={start_from(blank_draft)}>"New draft"</menus.MenuItem>
-    <menus.MenuItem on.click={Window.click_match("#file", 0)}>"Open a file…"</menus.MenuItem>
     <menus.MenuItem on.click={Files.download(File([desk.source], "draft.txt"))}>
       "Download the source"
     </menus.MenuItem>
     <menus.MenuItem on.click={start_from(desk.sample)}>"Load the sample"</menus.MenuItem>
   </menus.Menu>
-  <input
-    type="file"
-    id="file"
-    class="sr-only"
-    tabindex="-1"
-    aria-label="Draft file"
-    key={@files_read}
-    on.change={for file in event.files { open_file(file) }}
-  />
 }
 
 action open_file(file: File) {
@@ -52,8 +47,6 @@ action open_file(file: File) {
   } else {
     toasts.show("That file isn't plain text.", kind: :error)
   }
-
-  @files_read += 1
 }
 
 action start_from(text: Text) {

@@ -27,7 +27,7 @@ test "the source is downloaded as it was typed" {
 test "in a file from Windows, a dispute still selects its own bracket" {
   tab = open_tab("/")
   tab.add_file("draft.txt", "text/plain", "@A\r\n@B\r\nOne [two] three".bytes)
-  tab.type("Draft file", "draft.txt")
+  tab.type("Open", "draft.txt")
   tab.click(css(".dispute"))
   tab.press("x")
   expect tab.value("Source") == "@A\n@B\nOne x three"
@@ -36,6 +36,6 @@ test "in a file from Windows, a dispute still selects its own bracket" {
 test "a file that isn't text leaves the draft alone" {
   tab = open_tab("/")
   tab.add_file("fish.png", "image/png", [0x89, 0xff, 0xfe])
-  tab.type("Draft file", "fish.png")
+  tab.type("Open", "fish.png")
   expect tab.is_visible("That file isn't plain text.") and tab.value("Source") == desk.sample
 }

@@ -20,7 +20,7 @@
 
 .paper > header { display: flex; align-items: center; justify-content: space-between; gap: 1rem; min-height: 2rem; margin-bottom: 0.75rem; font: 0.75rem var(--font-sans) }
 .caption { color: var(--muted-foreground); font-size: 0.6875rem; letter-spacing: 0.1em; text-transform: uppercase }
-.paper select { width: auto; min-height: 1.75rem; padding-block: 0; font-size: inherit }
+.paper select { flex: none; max-width: 60%; width: auto; min-height: 1.75rem; padding-block: 0; font-size: inherit }
 .comparison > p { margin: 0 0 1rem; font: 0.8125rem var(--font-sans) }
 del { color: var(--destructive) }
 ins { color: var(--success) }
