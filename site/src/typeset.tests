@@ -99,3 +99,38 @@ test "whatever is typed can be shown, and reads cleanly unless it has a mistake"
   expect full_draft(draft).sum(it => it.runs.count(run => run.role == :open)) == draft.brackets.size
   expect (clean(draft, :delegation("A")) is not none) == draft.problems.is_empty()
 }
+
+fn alba_reads(text: Str) -> Text { reading_of(text, :delegation("A")) }
+
+test "a full stop that's typed before a comma doesn't end the sentence" {
+  expect alba_reads(`This applies to Sebastes spp., [Merluccius spp. {-A}], hake and ling.`)
+    == "This applies to Sebastes spp., hake and ling."
+  expect alba_reads(
+    each(
+      `Halcyon Inc., [Korvath Trawlers {-A}], and their agents report.`,
+      `[Halcyon Inc. {+A}], [Korvath Trawlers {-A}], and their agents report.`,
+      `Halcyon Inc.[, Korvath Trawlers {-A}], and their agents report.`,
+    )
+  ) == "Halcyon Inc., and their agents report."
+}
+
+test "an abbreviation doesn't end the sentence" {
+  expect alba_reads(`Fishing stops at 6 p.m. [UTC {-A}], unless the Commission decides otherwise.`)
+    == "Fishing stops at 6 p.m., unless the Commission decides otherwise."
+  expect alba_reads(`Vessels of Halcyon Ltd. [Northern Division {-A}] shall report.`)
+    == "Vessels of Halcyon Ltd. shall report."
+  expect alba_reads(`(a) Sebastes spp. [north of the Bank {-A}];`) == "(a) Sebastes spp.;"
+}
+
+test "any other full stop ends the sentence" {
+  expect alba_reads(`It covers Sebastes spp. [and their eggs {-A}].`) == "It covers Sebastes spp."
+  expect alba_reads(`Nets are marked. [Where possible {-A}], pots are too.`)
+    == "Nets are marked. Pots are too."
+  expect alba_reads(`Say Yes or No [in writing {-A}]. [If asked {-A}], give reasons.`)
+    == "Say Yes or No. Give reasons."
+}
+
+test "a sentence still ends where its full stop has merged with an abbreviation's" {
+  expect alba_reads(`It covers Sebastes spp. [and eggs {-A}]. [If lost {-A}], pots are found.`)
+    == "It covers Sebastes spp. Pots are found."
+}
