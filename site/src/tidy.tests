@@ -62,3 +62,47 @@ test "no letter or digit is ever added or lost" (picks: List<u8>) {
   expect letters(text) == letters(pattern.replace("~Gone", "").replace("~gone", ""))
   expect text == text.trim() and not text.contains("  ")
 }
+
+table Mark  | text: Str {
+  no_mark   | ""
+  comma     | ","
+  semicolon | ";"
+  colon     | ":"
+  full_stop | "."
+}
+
+// A removed phrase, and the mark that's typed after it.
+data Cut { has_capital: Bool, mark: Mark }
+type Cuts = List<Cut> where 1 <= it.size <= 3
+
+fn tidied_after(opening: Str, cuts: Cuts) -> Text {
+  phrases = cuts.map(cut => " /~{if cut.has_capital { "Gone" } else { "gone" }}/{cut.mark.text}")
+  tidied("{opening}{phrases.join("")} hake")
+}
+
+// What's left once `word` has had the same tidying as a word with no full stop.
+fn as_a_plain_word(word: Str, typed: Str, cuts: Cuts) -> Text {
+  tidied_after("cod{typed}", cuts).replace("cod.", "cod").replace("cod", word.replace("/", ""))
+}
+
+test "a sentence runs on after a listed abbreviation, as after any word" (cuts: Cuts) {
+  for word in "etc. e.g. i.e. sp. spp. Art. No. para. Ltd. a.m. p.m. s/pp. Ltd/.".words() {
+    for lead in ["", "the ", "the (", "6\u{a0}"] {
+      expect tidied_after("{lead}{word}", cuts) == as_a_plain_word("{lead}{word}", "", cuts)
+    }
+  }
+}
+
+test "a sentence runs on after any full stop that's typed before a pause" (cuts: Cuts) {
+  for word in "Inc. Inc./ S.A. spp. 5.".words() {
+    for typed in [",", ";", ":"] {
+      expect tidied_after("{word}{typed}", cuts) == as_a_plain_word(word, typed, cuts)
+    }
+  }
+}
+
+test "every other full stop ends its sentence, as an exclamation mark does" (cuts: Cuts) {
+  for word in "marked Inc wasp wa/sp ésp no art LTD Etc fetc r.p.m 2sp".words() {
+    expect tidied_after("{word}.", cuts) == tidied_after("{word}!", cuts).replace("!", ".")
+  }
+}
