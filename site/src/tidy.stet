@@ -34,21 +34,36 @@ table edge_of(mark: Char) -> Edge {
   else              => :word
 }
 
-const abbreviations: List<Text> = ["etc.", "e.g.", "i.e."]
+const abbreviations: List<Text> = [
+  "etc.", "e.g.", "i.e.", "sp.", "spp.", "Art.", "No.", "para.", "Ltd.", "a.m.", "p.m.",
+]
 
 // No run here ends in a space. One that's due is held back until it's known what follows.
-type Line { runs: List<Run> = [], is_space_due: Bool = false, removed: Text? = none }
+type Line {
+  runs: List<Run> = [],
+  is_space_due: Bool = false,
+  removed: Text? = none,
+  // The wording before it was mended, where "No [in writing]." doesn't yet look like "No."
+  typed: Text = "",
+  // Whether the sentence runs on after the last full stop in `runs`.
+  is_abbreviated: Bool = false,
+}
 
 pub fn tidy(runs: [Run]) -> List<Run> {
   var line = Line {}
-  for run in runs {
-    if run.role != :gap { line.add(run) } else if line.removed is none { line.removed = run.text }
+  for at, run in runs {
+    if run.role != :gap {
+      line.add(run, runs.get(at + 1)?.text else "")
+    } else if line.removed is none {
+      line.removed = run.text
+    }
   }
 
   line.runs
 }
 
-fn Line.add(edit self, run: Run) {
+fn Line.add(edit self, run: Run, next: Str) {
+  @typed.add(run.text)
   rest = @mend(run.text)
   if rest.is_empty() { return }
   var text = rest.words().list().join(" ")
@@ -66,7 +81,20 @@ fn Line.add(edit self, run: Run) {
   @runs.push(Run { ..run, text })
   @is_space_due = rest.trim_end().size < rest.size
   @removed = none
+  if text.has('.') { @is_abbreviated = runs_on(@typed, next) }
 }
+
+// Whether the sentence runs on after the last full stop in `typed`, which `next` follows.
+fn runs_on(typed: Str, next: Str) -> Bool {
+  (before, some(after)) = typed.cut_last('.') else return false
+
+  // The points inside a word are part of it, so "r.p.m." isn't "p.m."
+  (_, word) = unicode.split_suffix_where(before, it => it == '.' or unicode.is_word_char(it))
+  begins_with_pause(if after.is_empty() { next } else { after })
+    or abbreviations.has("{word.trim_start_chars(ascii_set("."))}.")
+}
+
+fn begins_with_pause(text: Str) -> Bool { text.get(0) is some(',' | ';' | ':') }
 
 // Takes off the marks that would collide, and returns what's left of the text.
 fn Line.mend(edit self, text: Str) -> Text {
@@ -82,6 +110,12 @@ fn Line.mend(edit self, text: Str) -> Text {
 
     // The marks may have been all that kept two words apart.
     if mend == :drop_both { @is_space_due = true }
+
+    // The abbreviation's full stop now stands for the one that came after the removed phrase.
+    if left == :abbreviation {
+      @is_abbreviated = begins_with_pause(rest)
+      @removed = none
+    }
   }
 }
 
@@ -98,8 +132,8 @@ fn Line.drop_last_mark(edit self) {
 
 fn Line.left_edge(self) -> Edge {
   var text: Str = (@runs.last() else return :start).text
-  if abbreviations.any(it => text.ends_with(it)) { return :abbreviation }
   mark = text.next_back() else return :start
+  if mark == '.' and @is_abbreviated { return :abbreviation }
   if mark != '"' { edge_of(mark) } else if @is_in_quotes() { :opener } else { :closer }
 }
 
