@@ -134,3 +134,17 @@ test "a sentence still ends where its full stop has merged with an abbreviation'
   expect alba_reads(`It covers Sebastes spp. [and eggs {-A}]. [If lost {-A}], pots are found.`)
     == "It covers Sebastes spp. Pots are found."
 }
+
+test "the wording is tidied where no text was chosen" {
+  text = `[Where possible {-A} | {+A +B +C}], each Party marks its nets ([{+A +B +C} | other than pots {+B}]).`
+  expect reading_of(text, :everyone) == "Each Party marks its nets."
+  expect reading_of(text, :delegation(each("A", "B", "C"))) == "Each Party marks its nets."
+  expect standing.standings(draft_of(text)) == [:agreed, :agreed]
+}
+
+test "a paragraph goes for the delegation that chose no text" {
+  text = "1. [Nets shall be marked \{-A +B} | \{+A}].\n2. Pots."
+  expect alba_reads(text) == "2. Pots."
+  expect reading_of(text, :delegation("B")) == "1. Nets shall be marked.\n2. Pots."
+  expect reading_of(text, :delegation("C")) == "1. [undecided].\n2. Pots."
+}
