@@ -148,3 +148,32 @@ test "a paragraph goes for the delegation that chose no text" {
   expect reading_of(text, :delegation("B")) == "1. Nets shall be marked.\n2. Pots."
   expect reading_of(text, :delegation("C")) == "1. [undecided].\n2. Pots."
 }
+
+const phrases: List<Text> = [
+  "Nets", "pots", "Ltd.", " ", " ", ",", ".", ";", "(", ")", "—", "\n", "\n1. ", "\n3.1 ", "\n## ",
+  `[Gone {-A -B -C}]`, `[kept {+A +B +C}]`, "[open]",
+]
+
+type Picks = List<u8> where it.size <= 5
+
+fn phrase_of(picks: Picks) -> Text {
+  picks.map(pick => phrases[Int(pick) % phrases.size]).join("")
+}
+
+test "no text reads as removal does" (
+  before: Picks,
+  offered: Picks,
+  after: Picks,
+  is_nested: Bool,
+) {
+  line = "{phrase_of(before)}BRACKET{phrase_of(after)}"
+  around = if is_nested { "[{line} \{+A +B +C}]" } else { line }
+  rival = "{phrase_of(offered)} \{-A -B -C}"
+  for bracket in ["[{rival} | TAG]", "[TAG | {rival}]", "[ TAG | {rival} ]", "[{rival}\n| TAG\n]"] {
+    text = around.replace("BRACKET", bracket)
+    for reader in [Reader.everyone, :delegation("A")] {
+      expect reading_of(text.replace("TAG", `{+A +B +C}`), reader)
+        == reading_of(text.replace("TAG", `{-A -B -C}`), reader)
+    }
+  }
+}
