@@ -33,11 +33,13 @@ pub fn clean(draft: Draft, reader: Reader, marks_open_points: Bool = true) -> Li
     :everyone => if marks_open_points { some("[…]") } else { none }
   }
 
+  parts = try clean_reading(draft, reader)
   openings = opening_words(draft)
+  worded = worded_brackets(parts)
   var galley = Galley {}
-  for part in try clean_reading(draft, reader) {
+  for part in parts {
     if part.token.kind is :open(_) | :close(_) { galley.add_padding(part.token) }
-    if stand_in(part, marker, openings) is some(run) { galley.add(run) }
+    if stand_in(part, marker, openings, worded) is some(run) { galley.add(run) }
     galley.add_text(part.token)
   }
 
@@ -45,13 +47,29 @@ pub fn clean(draft: Draft, reader: Reader, marks_open_points: Bool = true) -> Li
 }
 
 // What takes the place of a bracket from which no wording was taken.
-fn stand_in(part: Part, marker: Str?, openings: Map<Int, Text>) -> Run? {
+fn stand_in(part: Part, marker: Str?, openings: Map<Int, Text>, worded: Set<Int>) -> Run? {
   :open(bracket) = part.token.kind else return none
   match part.fate {
-    :kept => none
+    :kept if worded.has(bracket) => none
     :undecided if marker is some(text) => Run { role: :undecided, text, bracket }
-    :undecided | :removed => Run { role: :gap, text: openings.get(bracket) else "", bracket }
+    :kept | :undecided | :removed => Run {
+      role: :gap,
+      text: openings.get(bracket) else "",
+      bracket,
+    }
   }
+}
+
+// The brackets from which something was taken. The "no text" alternative has only its tag.
+fn worded_brackets(parts: [Part]) -> Set<Int> {
+  var worded = Set<Int>()
+  for part in parts {
+    if part.token.kind is not :tag(_) and part.token.within.last() is some(branch) {
+      worded.add(branch.bracket)
+    }
+  }
+
+  worded
 }
 
 fn opening_words(draft: Draft) -> Map<Int, Text> {
