@@ -48,3 +48,8 @@ test "the list still fits with eighteen delegations" {
   expect tab.bounding_box(css(".dispute .excerpt")).width > 100.0
   expect not tab.overflows_horizontally(css(".dispute"))
 }
+
+test "an empty alternative is listed as no text, with or without a tag" {
+  tab = open_with(`[Nets {-A} | {+A} | ]`)
+  expect tab.texts(css(".dispute .excerpt")) == ["Nets", "(no text)", "(no text)"]
+}
