@@ -147,10 +147,11 @@ fn Galley.finish(take self) -> List<Paragraph> {
   @done
 }
 
-// Each alternative on one line, for lists. A bracket inside it is cut down to "[…]".
+// Each alternative that has text, on one line, for lists. A bracket inside it is cut down to "[…]".
 pub fn excerpts(draft: Draft) -> Map<Branch, Text> {
   var found = Map<Branch, Text>()
   for token in draft.tokens {
+    if token.kind is :tag(_) { continue }
     edit excerpt = found.get_or_insert(token.within.last() else continue, "")
     match token.kind {
       :words => excerpt.add(token.text)
