@@ -177,3 +177,20 @@ test "no text reads as removal does" (
     }
   }
 }
+
+test "an emptied paragraph takes any form of number with it" {
+  lines = [
+    `2 bis. [Pots shall be marked. {-A}]`,
+    `3.1 [Lines shall be marked. {-A}]`,
+    `3.2 [Where possible, {-A}] each Party reports.`,
+    `a) [nets {-A}];`,
+    `(b bis) [pots {-A}];`,
+  ]
+  expect alba_reads(lines.join("\n")) == "3.2 Each Party reports."
+}
+
+test "a measure isn't a paragraph's number" {
+  paragraphs = clean(draft_of(`2.5 km [or more {-A}] is the limit.`), :delegation("A")) else []
+  expect paragraphs.map(it => "{it.style.name}: {it.plain_text()}")
+    == ["plain: 2.5 km is the limit."]
+}
