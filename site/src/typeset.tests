@@ -194,3 +194,81 @@ test "a measure isn't a paragraph's number" {
   expect paragraphs.map(it => "{it.style.name}: {it.plain_text()}")
     == ["plain: 2.5 km is the limit."]
 }
+
+// How the full draft, the agreed text and Alba's reading each number their paragraphs.
+fn numbers_in(text: Str) -> List<Text> {
+  draft = draft_of(text)
+  views = [
+    full_draft(draft),
+    clean(draft, :everyone) else [],
+    clean(draft, :delegation("A")) else [],
+  ]
+  views.map(paragraphs => paragraphs.map(number_of).join("\n"))
+}
+
+fn number_of(paragraph: Paragraph) -> Text {
+  label = paragraph.runs.filter(run => run.role == :label).map(run => run.text).join("")
+  "{label}{paragraph.style.name}"
+}
+
+fn expect_number(number: Str, style: Style) {
+  expect numbers_in("{number} [Where possible, \{-A}] nets go.")
+    == List.filled(3, "{number} {style.name}")
+  expect alba_reads("{number} [Where possible, \{-A}] nets go.") == "{number} Nets go."
+  expect alba_reads("{number} [Nets \{-A}];\n[{number} [Pots \{-A} | \{+A}]. \{+A}]") == ""
+}
+
+test "every form of number is one in every view" (first: u16, more: List<u8>, pick: u8) {
+  letter = "abitzAé".char_list()[Int(pick) % 7]
+  for suffix in ["", "bis", "ter", "quater", " bis", " ter", " quater"] {
+    expect_number("{first}{suffix}.", :clause)
+    for numeral in ["{letter}", "{letter}{letter}", "{pick}", "viii", "XIV"] {
+      expect_number("({numeral}{suffix})", :item)
+    }
+  }
+
+  expect_number("{letter})", :item)
+  joined = "{first}.{pick}{more.map(it => ".{it}").join("")}"
+  expect_number(joined, :clause)
+  expect_number("{joined}.", :clause)
+}
+
+test "wording that only looks like a number is never lost" {
+  opening = each(
+    "(water)",
+    "(lobster)",
+    "(liter)",
+    "(alibis)",
+    "(whole bis)",
+    "ter.",
+    "2 bison.",
+    "2 bis",
+    "2bis ter.",
+    "cod)",
+    "5)",
+    "2",
+    ".5",
+    "3..1",
+    "3.1a",
+    "2,5",
+  )
+  text = "{opening} [Nets \{-A}]"
+  expect alba_reads(text) == opening
+  expect numbers_in(text) == ["plain", "plain", "plain"]
+}
+
+test "digits with points are a number if a capital follows in the source, whatever is taken" {
+  capital = each(
+    "Nets",
+    " Émigrés",
+    `[Nets {-A} | pots {+A}]`,
+    `[ [Nets {-A}] go {+A}]`,
+    `[{+A} | Nets {-A}] go`,
+  )
+  expect numbers_in("3.1 {capital}") == ["3.1 clause", "3.1 clause", "3.1 clause"]
+}
+
+test "digits with points are otherwise wording" {
+  other = each("km", `[km {-A} | Miles {+A}]`, `[km {-A}] North`, "5 Nets", `\[Nets`, "")
+  expect numbers_in("2.5 {other}\nNets") == ["plain\nplain", "plain\nplain", "plain\nplain"]
+}
