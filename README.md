@@ -41,6 +41,11 @@ Where the brief is silent, the page goes by these:
 - Tidying mends spaces, punctuation and a sentence's first capital, and never changes a word. An emptied paragraph goes with its number, and the rest aren't renumbered. Of two commas that meet, one stays, so put both inside the bracket if both should go.
 - Taking an empty alternative ("no text") reads just as removing the bracket does. It's chosen, and agreed, like any other.
 - A full stop that's typed directly before a comma, semicolon or colon never ends a sentence, even with a bracket's edge between them. Any other does, unless it closes one of these, as a whole word spelt just so: etc., e.g., i.e., sp., spp., Art., No., para., Ltd., a.m., p.m. The list has a limit either way. Before a removed phrase, "Inc." or "art." is taken to end its sentence, and a sentence that does end in "Ltd." is taken to run on.
+- A paragraph's number comes first, with a space after it, and is one of these:
+  - digits and a point, as in "2.", or up to four plain characters in parentheses, as in "(b)" or "(iii)";
+  - either of those with bis, ter or quater, as in "2 bis.", "2ter." or "(b bis)". With no space, it has to follow digits, a letter (which may be repeated) or a Roman numeral of i, v and x, so "(water)" stays wording;
+  - one letter and a closing parenthesis, as in "a)";
+  - digits joined by points, as in "3.1" or "7.1.1.", if the next wording in the source begins with a capital, past any "[" or empty alternative. So "2.5 km" stays wording, though "2.5 MW" doesn't.
 - A tag stays when its wording is edited. It's for the secretariat to ask again.
 
 ## What's proved, and what's tested

@@ -90,3 +90,29 @@ test "each flag is drawn for its own delegation's stance" {
   )
   expect drawn == ["A", "B", "C"]
 }
+
+test "a long number stays clear of its text, in every view" {
+  tab = open_with("12.10.11.1. Nets.\n128 quater. Pots.\n(viii quater) lines.")
+  for mode in ["Full draft", "Agreed text", "Clean reading"] {
+    tab.click(mode)
+    expect tab.texts(css(".paper .label")) == ["12.10.11.1.", "128 quater.", "(viii quater)"]
+    for line in 1..=3 {
+      label = ".paper p:nth-of-type({line}) .label"
+      (number, wording) = (tab.bounding_box(css(label)), tab.bounding_box(css("{label} + span")))
+      expect number.x < wording.x and not number.overlaps(wording)
+      expect not tab.overflows_horizontally(css(label))
+    }
+  }
+}
+
+test "what's copied and compared is tidied as the reading is" {
+  tab = open_with(
+    "2 bis. [Pots go \{+B} | \{+A}].\n3.1 Halcyon Ltd. [North \{-A +B}] shall report."
+  )
+  tab.click("Clean reading")
+  tab.click("Copy")
+  expect tab.copied() == "(As preferred by Alba)\n3.1 Halcyon Ltd. shall report."
+  tab.type("Compare with", "Brin")
+  expect tab.texts(css(".comparison del")) == ["strike out"]
+  expect tab.texts(css(".comparison ins")) == ["add", "2 bis. Pots go.", "North"]
+}

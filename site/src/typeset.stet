@@ -1,6 +1,7 @@
 // Lays tokens out as paragraphs, either with all their brackets or as a clean reading.
 import ./draft { Branch, Draft, Token }
-import ./prose { Paragraph, Run, Style }
+import ./numbering { split_number }
+import ./prose { Paragraph, Run }
 import ./reading { Part, Reader, clean_reading, decide }
 import ./standing { has_lost }
 import ./tidy { tidy }
@@ -17,8 +18,11 @@ pub fn full_draft(draft: Draft) -> List<Paragraph> {
       :bar(bracket) => galley.add(Run { role: :bar, text: " | ", bracket })
       :close(bracket) => galley.add(Run { role: :close, text: "]", bracket })
       :tag(branch) => galley.add(Run { role: :tag(branch), text: "", bracket: branch.bracket })
-      else =>
-        galley.add_text(token, is_struck: token.within.any(it => has_lost(draft, decided, it)))
+      else => galley.add_text(
+        token,
+        draft,
+        is_struck: token.within.any(it => has_lost(draft, decided, it)),
+      )
     }
   }
 
@@ -40,7 +44,7 @@ pub fn clean(draft: Draft, reader: Reader, marks_open_points: Bool = true) -> Li
   for part in parts {
     if part.token.kind is :open(_) | :close(_) { galley.add_padding(part.token) }
     if stand_in(part, marker, openings, worded) is some(run) { galley.add(run) }
-    galley.add_text(part.token)
+    galley.add_text(part.token, draft)
   }
 
   galley.finish().filter_map(tidied)
@@ -103,38 +107,41 @@ fn Galley.add_padding(edit self, token: Token) {
   }
 }
 
-fn Galley.add_text(edit self, token: Token, is_struck: Bool = false) {
+fn Galley.add_text(edit self, token: Token, draft: Draft, is_struck: Bool = false) {
   run = Run { role: :wording, text: token.text, bracket: token.within.last()?.bracket, is_struck }
   match token.kind {
-    :words | :mistake => @add_words(run)
-    :escape => @add_words(Run { ..run, text: token.text[1..] })
+    :words
+        if @is_at_start()
+          and split_number(token.text, wording_after(token, draft)) is some(found) => {
+      @current.style = found.style
+      @add(Run { ..run, role: :label, text: "{found.number} " })
+      @add(Run { ..run, text: found.wording })
+    }
+    :words | :mistake => @add(run)
+    :escape => @add(Run { ..run, text: token.text[1..] })
     :line_break => @end_paragraph()
     :heading => @current.style = if token.text.trim() == "#" { :title } else { :heading }
     :roll_call | :open(_) | :bar(_) | :close(_) | :tag(_) => {}
   }
 }
 
-fn Galley.add_words(edit self, words: Run) {
-  is_first = @current.style == :plain
+fn Galley.is_at_start(self) -> Bool {
+  @current.style == :plain
     and @current.runs.all(run => run.role is :open | :bar | :gap or run.text.is_blank())
-  if is_first
-      and words.text.trim_start().cut(' ') is (label, some(rest))
-      and style_for(label) is some(style) {
-    @current.style = style
-    @add(Run { ..words, role: :label, text: "{label} " })
-    @add(Run { ..words, text: rest })
-  } else {
-    @add(words)
-  }
 }
 
-// A paragraph that begins "2." is a clause, and one that begins "(b)" or "(iii)" is an item.
-fn style_for(label: Str) -> Style? {
-  if label.strip_suffix(".") is some(number) and number.parse_digits(10) is not none {
-    return :clause
+// The next wording on the token's line. It's from the source, so that every view has the same
+// numbers.
+fn wording_after(token: Token, draft: Draft) -> Str {
+  for next in draft.tokens[draft.tokens.partition_point(it => it.start <= token.start)..] {
+    match next.kind {
+      :line_break => break
+      :open(_) | :bar(_) | :close(_) | :tag(_) => {}
+      else => if not next.text.is_blank() { return next.text }
+    }
   }
 
-  if label.starts_with("(") and label.ends_with(")") and label.size <= 6 { :item } else { none }
+  ""
 }
 
 fn Galley.end_paragraph(edit self) {

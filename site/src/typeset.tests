@@ -1,5 +1,5 @@
 import ./helpers { Stroke, draft_of, text_of }
-import ./prose { plain_text }
+import ./prose { Style, plain_text }
 
 fn reading_of(text: Str, reader: Reader, marks_open_points: Bool = true) -> Text {
   plain_text(clean(draft_of(text), reader, marks_open_points) else panic("the draft has a mistake"))

@@ -1,0 +1,64 @@
+// Tells a paragraph's number from its wording.
+import unicode
+import ./prose { Style }
+
+pub data Numbered { number: Text, style: Style, wording: Text }
+
+// "quater" comes before "ter", which it ends with.
+const insertions: List<Text> = ["bis", "quater", "ter"]
+
+// `text` begins a paragraph, and `following` is the next wording in the source.
+pub fn split_number(text: Str, following: Str) -> Numbered? {
+  (first, some(rest)) = text.trim_start().cut(' ') else return none
+  if rest.cut(' ') is (second, some(wording)) and inserted_style(first, second) is some(style) {
+    return Numbered { number: "{first} {second}", style, wording }
+  }
+
+  // It takes a capital to tell "3.1 Nets" from "2.5 km".
+  if is_dotted(first) and begins_with_capital(if rest.is_blank() { following } else { rest }) {
+    return Numbered { number: first, style: :clause, wording: rest }
+  }
+
+  Numbered { number: first, style: try (simple_style(first) else joined_style(first)), wording: rest }
+}
+
+// A paragraph that begins "2." is a clause, and one that begins "(b)", "(iii)" or "a)" is an item.
+fn simple_style(number: Str) -> Style? {
+  if number.strip_suffix(".") is some(digits) and is_digits(digits) { return :clause }
+  inside = try number.strip_suffix(")")
+  if is_one_letter(inside) or (inside.starts_with("(") and number.size <= 6) { :item } else { none }
+}
+
+// For a number in two words, as in "2 bis." or "(b bis)".
+fn inserted_style(base: Str, ending: Str) -> Style? {
+  mark = try insertions.filter_map(it => ending.strip_prefix(it)).first()
+  if mark != if base.starts_with("(") { ")" } else { "." } { return none }
+  simple_style("{base}{mark}")
+}
+
+// For "2ter." or "(bbis)". These need a real numeral, or "(water)" would be one of them.
+fn joined_style(number: Str) -> Style? {
+  stem = number.trim_end_chars(ascii_set(".)"))
+  base = try insertions.filter_map(it => stem.strip_suffix(it)).first()
+  if is_numeral(base.trim_prefix("(")) { inserted_style(base, number[base.size..]) } else { none }
+}
+
+fn is_numeral(text: Str) -> Bool {
+  first = text.first_chars(1)
+  is_roman = text.trim_chars(ascii_set("ivxIVX")).is_empty()
+  is_digits(text) or (is_one_letter(first) and (is_roman or text.replace(first, "").is_empty()))
+}
+
+fn is_dotted(number: Str) -> Bool {
+  parts = number.trim_suffix(".").split_text(".")
+  parts.size > 1 and parts.all(is_digits)
+}
+
+fn is_digits(text: Str) -> Bool { not text.is_empty() and text.bytes.all(it => it.is_digit()) }
+
+fn is_one_letter(text: Str) -> Bool { text.char_list() is [only] and unicode.is_letter(only) }
+
+fn begins_with_capital(text: Str) -> Bool {
+  var rest = text.trim_start()
+  rest.next_char() is some(first) and unicode.is_upper(first)
+}
