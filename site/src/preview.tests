@@ -1,4 +1,4 @@
-import test_tabs { css, open_tab, role }
+import test_tabs { BrowserTab, css, open_tab, role }
 import ./helpers { open_with }
 
 with test_tabs
@@ -115,4 +115,20 @@ test "what's copied and compared is tidied as the reading is" {
   tab.type("Compare with", "Brin")
   expect tab.texts(css(".comparison del")) == ["strike out"]
   expect tab.texts(css(".comparison ins")) == ["add", "2 bis. Pots go.", "North"]
+}
+
+fn flags_of(tab: BrowserTab, tally: Str) -> List<Text> {
+  List.filled_by(tab.count(css("{tally} .flag")), at => {
+    tab.attribute(css("{tally} .flag:nth-child({at + 1})"), "data-initial") else ""
+  })
+}
+
+test "flags tell apart codes that share an initial" {
+  tab = open_tab("/")
+  expect flags_of(tab, ".by-one_silent .tally") == ["B", "K", "O", "S", "T"]
+  tab.type("Source", "@SAL\n@SEN\n@SKA\n@KOR\n[Nets \{+SAL -SKA +KOR}]")
+  expect flags_of(tab, ".paper .tally") == ["SA", "SE", "SK", "K"]
+  expect flags_of(tab, ".dispute .tally") == ["SA", "SE", "SK", "K"]
+  tab.type("Source", "@SKA\n@KOR\n[Nets \{-SKA +KOR}]")
+  expect flags_of(tab, ".paper .tally") == ["S", "K"]
 }
