@@ -46,6 +46,7 @@ Where the brief is silent, the page goes by these:
   - either of those with bis, ter or quater, as in "2 bis.", "2ter." or "(b bis)". With no space, it has to follow digits, a letter (which may be repeated) or a Roman numeral of i, v and x, so "(water)" stays wording;
   - one letter and a closing parenthesis, as in "a)";
   - digits joined by points, as in "3.1" or "7.1.1.", if the next wording in the source begins with a capital, past any "[" or empty alternative. So "2.5 km" stays wording, though "2.5 MW" doesn't.
+- A flag shows as much of its code as tells it from the others, so SAL, SEN and KOR are SA, SE and K. A code that begins another is shown whole.
 - A tag stays when its wording is edited. It's for the secretariat to ask again.
 
 ## What's proved, and what's tested

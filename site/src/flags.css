@@ -3,14 +3,16 @@
   place-items: center;
   flex: none;
   box-sizing: border-box;
-  width: var(--flag-size, 1.125rem);
+  min-width: var(--flag-size, 1.125rem);
   height: var(--flag-size, 1.125rem);
+  padding-inline: 0.15em;
   border: 1px solid var(--seat);
-  border-radius: 50%;
+  border-radius: var(--flag-size, 1.125rem);
   background: var(--seat);
   color: var(--card);
   font: 700 calc(var(--flag-size, 1.125rem) * 0.6) / 1 var(--font-sans);
   text-indent: 0;
+  white-space: nowrap;
   print-color-adjust: exact;
 }
 

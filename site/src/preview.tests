@@ -132,3 +132,11 @@ test "flags tell apart codes that share an initial" {
   tab.type("Source", "@SKA\n@KOR\n[Nets \{-SKA +KOR}]")
   expect flags_of(tab, ".paper .tally") == ["S", "K"]
 }
+
+test "a printed flag is as wide as its letters need" {
+  tab = open_with("@WESTMARK\n@WESTMARCH\n[Nets \{-WESTMARK +WESTMARCH}]")
+  tab.set_printing(true)
+  boxes = tab.bounding_boxes(css(".paper .flag"))
+  expect boxes[0].width == boxes[0].height
+  expect boxes[3].width > 3.0 * boxes[0].width and not boxes[3].overlaps(boxes[4])
+}
