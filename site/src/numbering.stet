@@ -19,7 +19,8 @@ pub fn split_number(text: Str, following: Str) -> Numbered? {
     return Numbered { number: first, style: :clause, wording: rest }
   }
 
-  Numbered { number: first, style: try (simple_style(first) else joined_style(first)), wording: rest }
+  style = try (simple_style(first) else joined_style(first))
+  Numbered { number: first, style, wording: rest }
 }
 
 // A paragraph that begins "2." is a clause, and one that begins "(b)", "(iii)" or "a)" is an item.

@@ -18,11 +18,10 @@ pub fn full_draft(draft: Draft) -> List<Paragraph> {
       :bar(bracket) => galley.add(Run { role: :bar, text: " | ", bracket })
       :close(bracket) => galley.add(Run { role: :close, text: "]", bracket })
       :tag(branch) => galley.add(Run { role: :tag(branch), text: "", bracket: branch.bracket })
-      else => galley.add_text(
-        token,
-        draft,
-        is_struck: token.within.any(it => has_lost(draft, decided, it)),
-      )
+      else => {
+        is_struck = token.within.any(it => has_lost(draft, decided, it))
+        galley.add_text(token, draft, is_struck: is_struck)
+      }
     }
   }
 
@@ -56,11 +55,7 @@ fn stand_in(part: Part, marker: Str?, openings: Map<Int, Text>, worded: Set<Int>
   match part.fate {
     :kept if worded.has(bracket) => none
     :undecided if marker is some(text) => Run { role: :undecided, text, bracket }
-    :kept | :undecided | :removed => Run {
-      role: :gap,
-      text: openings.get(bracket) else "",
-      bracket,
-    }
+    else => Run { role: :gap, text: openings.get(bracket) else "", bracket }
   }
 }
 
@@ -110,13 +105,7 @@ fn Galley.add_padding(edit self, token: Token) {
 fn Galley.add_text(edit self, token: Token, draft: Draft, is_struck: Bool = false) {
   run = Run { role: :wording, text: token.text, bracket: token.within.last()?.bracket, is_struck }
   match token.kind {
-    :words
-        if @is_at_start()
-          and split_number(token.text, wording_after(token, draft)) is some(found) => {
-      @current.style = found.style
-      @add(Run { ..run, role: :label, text: "{found.number} " })
-      @add(Run { ..run, text: found.wording })
-    }
+    :words if @is_at_start() => @add_first_words(run, wording_after(token, draft))
     :words | :mistake => @add(run)
     :escape => @add(Run { ..run, text: token.text[1..] })
     :line_break => @end_paragraph()
@@ -128,6 +117,16 @@ fn Galley.add_text(edit self, token: Token, draft: Draft, is_struck: Bool = fals
 fn Galley.is_at_start(self) -> Bool {
   @current.style == :plain
     and @current.runs.all(run => run.role is :open | :bar | :gap or run.text.is_blank())
+}
+
+fn Galley.add_first_words(edit self, words: Run, following: Str) {
+  if split_number(words.text, following) is some(found) {
+    @current.style = found.style
+    @add(Run { ..words, role: :label, text: "{found.number} " })
+    @add(Run { ..words, text: found.wording })
+  } else {
+    @add(words)
+  }
 }
 
 // The next wording on the token's line. It's from the source, so that every view has the same
