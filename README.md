@@ -58,13 +58,13 @@ These are proved of every draft, once it has been parsed:
 - A bracket is only called Agreed if everyone has accepted one of its alternatives, and those around it (`standing.stet`).
 - The search for a lone holdout finds one exactly when there is one, and the disputes are in order of their word counts (`disputes.stet`).
 
-All else is only tested. That includes parsing, and so which tags and brackets belong to which words; the choice among several supported alternatives; tidying and drawing the chosen wording and its marks; counting words and disputes; telling an objector from a silent holdout; and the page itself. Generated drafts are checked against a separate, plain model of the readings, and page tests read back figures that were worked out by hand.
+All else is only tested. That includes parsing, and so which tags and brackets belong to which words; the choice among several supported alternatives; tidying and drawing the chosen wording and its marks; paragraph numbers; the letters on flags; counting words and disputes; telling an objector from a silent holdout; and the page itself. Generated drafts are checked against a separate, plain model of the readings. They also check that tidying keeps every word, and that "no text" reads as removal does. Page tests read back figures that were worked out by hand.
 
 The whole draft is read again at each key. With 450 brackets, a key took about 0.14 seconds in a browser with no GPU.
 
 ## The code
 
-It's in site/src. `lexer` and `parser` make a `draft`. `decisions`, `reading`, `standing` and `disputes` are the rules, `typeset` and `tidy` make paragraphs, and `edits` rewrites the source. `desk` and `selection` hold the shared state, and `app` is where the views begin.
+It's in site/src. `lexer` and `parser` make a `draft`. `decisions`, `reading`, `standing` and `disputes` are the rules, `typeset`, `numbering` and `tidy` make paragraphs, `initials` letters the flags, and `edits` rewrites the source. `desk` and `selection` hold the shared state, and `app` is where the views begin.
 
 The page uses Stet's look, panes, diff_view, undo, uploads, icons, tabs, menus, dialog, toasts and tooltips. It leaves out these parts:
 

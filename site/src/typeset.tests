@@ -1,3 +1,4 @@
+import unicode
 import ./helpers { Stroke, draft_of, text_of }
 import ./prose { Style, plain_text }
 
@@ -271,4 +272,41 @@ test "digits with points are a number if a capital follows in the source, whatev
 test "digits with points are otherwise wording" {
   other = each("km", `[km {-A} | Miles {+A}]`, `[km {-A}] North`, "5 Nets", `\[Nets`, "")
   expect numbers_in("2.5 {other}\nNets") == ["plain\nplain", "plain\nplain", "plain\nplain"]
+}
+
+// Each scrap of source, and what Alba keeps of it before it's tidied.
+const scraps_kept: List<(Text, Text)> = [
+  ("water", "water"), (" émigré ", " émigré "), (" Ltd.", " Ltd."), (" Inc.", " Inc."),
+  (" 2.5 ", " 2.5 "), (" bis", " bis"), (" ", " "), (",", ","), (". ", ". "), (";", ";"),
+  ("(", "("), (")", ")"), ("—", "—"),
+  (`[Gone {-A}]`, ""), (`[, gone {-A}]`, ""), (`[Gone {-A} | {+A}]`, ""), (`[nets {+A}]`, "nets"),
+]
+
+fn words_of(text: Str) -> List<Text> {
+  unicode
+    .split_where(text, it => not unicode.is_word_char(it))
+    .filter(it => not it.is_empty())
+    .map(it => "{it}")
+}
+
+// For each word, whether it comes first or after a full stop.
+fn openers_of(text: Str) -> List<Bool> {
+  text.split_text(".").flat_map(part => List.filled_by(words_of(part).size, at => at == 0))
+}
+
+test "tidying keeps every word, but for a first capital or a lone number" (picks: List<u8>) {
+  picked = picks.map(pick => scraps_kept[Int(pick) % scraps_kept.size])
+  kept = words_of(picked.map(it => it.1).join(""))
+  for number in ["2.", "2 bis.", "a)", "(b ter)"] {
+    text = alba_reads("{number} {picked.map(it => it.0).join("")}")
+    expect text.starts_with("{number} ") or (text.is_empty() and kept.is_empty())
+    body = text.trim_prefix(number)
+    (words, openers) = (words_of(body), openers_of(body))
+    expect words.size == kept.size
+    for at, word in kept {
+      first = word.first_chars(1)
+      with_capital = "{unicode.upper(first)}{word[first.size..]}"
+      expect words[at] == word or (openers[at] and words[at] == with_capital)
+    }
+  }
 }
