@@ -50,6 +50,17 @@ pub fn consensus(bracket: Bracket, room: [Delegation]) -> Decision {
   if bracket.alternatives.all(it => is_rejected(it, room)) { :drops } else { :undecided }
 }
 
+// Whether this is the only alternative that the delegation has tagged "*".
+spec fn is_one_first_choice(offered: [Alternative], code: Str, at: Int) -> Bool {
+  every other in 0..offered.size {
+    (offered[other].stances.get(code) is some(:prefers)) == (other == at)
+  }
+}
+
+spec fn is_one_accepted(offered: [Alternative], code: Str, at: Int) -> Bool {
+  every other in 0..offered.size { offered[other].is_accepted_by(code) == (other == at) }
+}
+
 // A delegation stands by what the room has settled. Failing that, it takes the one alternative that
 // it prefers, or else the one that it accepts. Nothing is guessed from the order of the source.
 pub fn preference(bracket: Bracket, room: [Delegation], code: Str) -> Decision {
@@ -62,9 +73,24 @@ pub fn preference(bracket: Bracket, room: [Delegation], code: Str) -> Decision {
   }
 
   claim every at in 0..offered.size {
-    if every other in 0..offered.size { offered[other].is_accepted_by(code) == (other == at) } {
+    if is_one_accepted(offered, code, at) { result == :takes(at) }
+  }
+
+  // Unless the room has settled, a delegation gets its one first choice, whatever else it supports.
+  claim every at in 0..offered.size {
+    if consensus(bracket, room) == :undecided and is_one_first_choice(offered, code, at) {
       result == :takes(at)
     }
+  }
+
+  // In every other case the bracket is left undecided, so nothing is chosen on its behalf.
+  claim if is_seated {
+    (result == :undecided)
+      == (consensus(bracket, room) == :undecided
+        and (any alternative in offered { not alternative.is_opposed_by(code) })
+        and every at in 0..offered.size {
+          not is_one_first_choice(offered, code, at) and not is_one_accepted(offered, code, at)
+        })
   }
 
   alternatives = bracket.alternatives
@@ -72,10 +98,14 @@ pub fn preference(bracket: Bracket, room: [Delegation], code: Str) -> Decision {
     return :takes(at)
   }
 
-  if only_true(alternatives.map(it => it.stance(code) == :prefers)) is some(at) {
-    return :takes(at)
+  first_choices = alternatives.map(it => it.stance(code) == :prefers)
+  prove every at in 0..offered.size {
+    is_only(first_choices, at) == is_one_first_choice(offered, code, at)
   }
 
-  if only_true(alternatives.map(it => it.is_accepted_by(code))) is some(at) { return :takes(at) }
+  if only_true(first_choices) is some(at) { return :takes(at) }
+  accepted = alternatives.map(it => it.is_accepted_by(code))
+  prove every at in 0..offered.size { is_only(accepted, at) == is_one_accepted(offered, code, at) }
+  if only_true(accepted) is some(at) { return :takes(at) }
   if alternatives.all(it => it.is_opposed_by(code)) { :drops } else { :undecided }
 }

@@ -9,6 +9,15 @@ pub type Fate = kept | removed | undecided
 pub data Part { token: Token, fate: Fate }
 
 pub fn decide(draft: Draft, reader: Reader) -> List<Decision> {
+  // The claims below rely on this, and would otherwise hold if nothing were ever decided.
+  claim result.size == draft.brackets.size
+  claim every at, bracket in draft.brackets {
+    match reader {
+      :everyone => result[at] == consensus(bracket, draft.delegations)
+      :delegation(code) => result[at] == preference(bracket, draft.delegations, code)
+    }
+  }
+
   match reader {
     :everyone => draft.brackets.map(it => consensus(it, draft.delegations))
     :delegation(code) => draft.brackets.map(it => preference(it, draft.delegations, code))
@@ -16,6 +25,10 @@ pub fn decide(draft: Draft, reader: Reader) -> List<Decision> {
 }
 
 pub fn is_reached(within: [Branch], decided: [Decision]) -> Bool {
+  claim result == every branch in within {
+    0 <= branch.bracket < decided.size and decided[branch.bracket] == :takes(branch.alternative)
+  }
+
   within.all(branch => decided.get(branch.bracket) == Decision.takes(branch.alternative))
 }
 
