@@ -18,12 +18,26 @@ pub fn Dispute.words(self) -> Int { @holdups.first()?.words else 0 }
 // Every open bracket. Those where one delegation holds up the most words come first, and otherwise
 // they're in the draft's order.
 pub fn ranked(draft: Draft) -> List<Dispute> {
+  // Each open bracket is listed exactly once, and nothing else is.
+  claim every dispute in result { 0 <= dispute.bracket < draft.brackets.size }
+  claim every at, standing in standings(draft) {
+    result.count(dispute => dispute.bracket == at) == if standing == :open { 1 } else { 0 }
+  }
+
   claim every at in 1..result.size { result[at - 1].words() >= result[at].words() }
+  claim every at in 1..result.size {
+    if result[at - 1].words() == result[at].words() { result[at - 1].bracket < result[at].bracket }
+  }
 
   decided = decide(draft, :everyone)
   stakes = words_at_stake(draft, decided)
   var found = List<Dispute>()
   for at, standing in standings(draft) {
+    invariant every dispute in found { dispute.bracket < at }
+    invariant every later in 0..found.size {
+      every earlier in 0..later { found[earlier].bracket < found[later].bracket }
+    }
+
     if standing == :open { found.push(dispute_at(draft, decided, stakes, at)) }
   }
 
@@ -36,6 +50,8 @@ fn dispute_at(
   stakes: Map<Branch, Int>,
   bracket: Int,
 ) -> Dispute {
+  claim result.bracket == bracket
+
   if is_tied(draft, decided, bracket) { return Dispute { bracket, obstacle: :tie } }
 
   // No one delegation's consent would settle a bracket that's inside a tie.

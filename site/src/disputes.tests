@@ -31,6 +31,10 @@ test "whoever holds up the outer bracket holds up the inner one too" {
   expect listed(`[a [b {-A +B +C}] {-A +B +C}]`) == ["0 one_objector A:1", "1 one_objector A:1"]
 }
 
+test "a bracket that's settled in itself isn't listed, since its words count with the outer one" {
+  expect listed(`[a [b {+A +B +C} | c [d]] {*A -B +C}]`) == ["0 one_objector B:2"]
+}
+
 test "nobody is blamed for a tie" {
   expect listed(`[a [b {-A +B +C}] {+A +B +C} | c {+A +B +C} | d {-A +B +C}]`)
     == ["0 tie", "1 several"]
@@ -54,13 +58,13 @@ test "an objector is named exactly when its yielding would settle an open bracke
   strokes: List<Stroke>,
 ) {
   draft = draft_of(text_of(strokes))
-  for dispute in ranked(draft) {
-    for alternative in 0..draft.brackets[dispute.bracket].alternatives.size {
-      branch = Branch { bracket: dispute.bracket, alternative }
+  named = ranked(draft).filter(it => it.obstacle == :one_objector).flat_map(it => it.holdups)
+  for bracket, decision in decide(draft, :everyone) {
+    for alternative in 0..draft.brackets[bracket].alternatives.size {
+      branch = Branch { bracket, alternative }
       for seat in draft.delegations {
-        is_named = dispute.obstacle == :one_objector
-          and dispute.holdups.any(it => it.branch == branch and it.holdout == seat)
-        expect is_named == is_won_by_yielding(draft, branch, seat.code)
+        is_named = named.any(it => it.branch == branch and it.holdout == seat)
+        expect is_named == (decision == :undecided and is_won_by_yielding(draft, branch, seat.code))
       }
     }
   }
