@@ -1,8 +1,8 @@
 // What remains disputed, who holds it up, and between whom.
 import unicode
-import ./decisions { Decision, is_unanimous }
+import ./decisions { Decision, consensus, is_unanimous }
 import ./draft { Bracket, Branch, Delegation, Draft }
-import ./reading { decide, has_accepted }
+import ./reading { decide, has_accepted, has_opposed }
 import ./standing { standings }
 
 // An alternative that would be agreed but for one delegation, and the words that it would settle.
@@ -15,6 +15,72 @@ pub data Dispute { key bracket: Int, obstacle: Obstacle, holdups: List<Holdup> =
 
 pub fn Dispute.words(self) -> Int { @holdups.first()?.words else 0 }
 
+// An alternative, after those around it.
+spec fn path_to(draft: Draft, branch: Branch) -> [Branch] {
+  bracket = draft.brackets.get(branch.bracket) else return [branch]
+  bracket.within + [branch]
+}
+
+// Whether this is the only delegation that hasn't accepted every alternative on the path.
+spec fn is_alone(draft: Draft, path: [Branch], seat: Int) -> Bool {
+  room = draft.delegations
+  0 <= seat < room.size and every other in 0..room.size {
+    (other != seat) == every step in path { has_accepted(draft, room[other].code, step) }
+  }
+}
+
+spec fn objects(draft: Draft, path: [Branch], code: Str) -> Bool {
+  any step in path { has_opposed(draft, code, step) }
+}
+
+// Whether everyone accepts more than one of the bracket's alternatives.
+spec fn has_tie(draft: Draft, number: Int) -> Bool {
+  bracket = draft.brackets.get(number) else return false
+  consensus(bracket, draft.delegations) == :undecided
+    and any alternative in bracket.alternatives { is_unanimous(alternative, draft.delegations) }
+}
+
+// A holdup names a delegation that stands alone, and only says that it objects if a tag does.
+spec fn is_true_of(draft: Draft, holdup: Holdup) -> Bool {
+  path = path_to(draft, holdup.branch)
+  holdup.is_objection == objects(draft, path, holdup.holdout.code)
+    and any seat, delegation in draft.delegations {
+      delegation == holdup.holdout and is_alone(draft, path, seat)
+    }
+}
+
+// Nobody is blamed wrongly, or under the wrong heading.
+spec fn blames_fairly(draft: Draft, dispute: Dispute) -> Bool {
+  (dispute.obstacle == :tie) == has_tie(draft, dispute.bracket)
+    and (dispute.obstacle is :one_objector | :one_silent) == (dispute.holdups.size > 0)
+    and every holdup in dispute.holdups {
+      holdup.branch.bracket == dispute.bracket
+        and is_true_of(draft, holdup)
+        and holdup.is_objection == (dispute.obstacle == :one_objector)
+    }
+}
+
+// Every lone objector is named, and if there's none, so is every lone delegation that's silent.
+// That leaves out a tie, and what's inside one.
+spec fn names_each_holdout(draft: Draft, dispute: Dispute) -> Bool {
+  bracket = draft.brackets.get(dispute.bracket) else return false
+  if has_tie(draft, dispute.bracket)
+      or any branch in bracket.within { has_tie(draft, branch.bracket) } {
+    return dispute.holdups.size == 0
+  }
+
+  every alternative in 0..bracket.alternatives.size {
+    every seat, delegation in draft.delegations {
+      branch = Branch { bracket: dispute.bracket, alternative }
+      path = path_to(draft, branch)
+      if is_alone(draft, path, seat)
+          and (objects(draft, path, delegation.code) or dispute.obstacle != :one_objector) {
+        any holdup in dispute.holdups { holdup.branch == branch and holdup.holdout == delegation }
+      }
+    }
+  }
+}
+
 // Every open bracket. Those where one delegation holds up the most words come first, and otherwise
 // they're in the draft's order.
 pub fn ranked(draft: Draft) -> List<Dispute> {
@@ -22,6 +88,14 @@ pub fn ranked(draft: Draft) -> List<Dispute> {
   claim every dispute in result { 0 <= dispute.bracket < draft.brackets.size }
   claim every at, standing in standings(draft) {
     result.count(dispute => dispute.bracket == at) == if standing == :open { 1 } else { 0 }
+  }
+
+  claim every dispute in result { blames_fairly(draft, dispute) }
+  claim every dispute in result { names_each_holdout(draft, dispute) }
+
+  // A dispute is ranked by its largest holdup. Counting a holdup's words is only tested.
+  claim every dispute in result {
+    every holdup in dispute.holdups { holdup.words <= dispute.words() }
   }
 
   claim every at in 1..result.size { result[at - 1].words() >= result[at].words() }
@@ -50,7 +124,11 @@ fn dispute_at(
   stakes: Map<Branch, Int>,
   bracket: Int,
 ) -> Dispute {
+  proved require decided == decide(draft, :everyone)
   claim result.bracket == bracket
+  claim blames_fairly(draft, result)
+  claim names_each_holdout(draft, result)
+  claim every holdup in result.holdups { holdup.words <= result.words() }
 
   if is_tied(draft, decided, bracket) { return Dispute { bracket, obstacle: :tie } }
 
@@ -69,11 +147,31 @@ fn dispute_at(
 }
 
 fn is_tied(draft: Draft, decided: [Decision], bracket: Int) -> Bool {
+  proved require decided == decide(draft, :everyone)
+  claim result == has_tie(draft, bracket)
+
   decided[bracket] == :undecided
     and draft.brackets[bracket].alternatives.any(it => is_unanimous(it, draft.delegations))
 }
 
 fn holdups_at(draft: Draft, stakes: Map<Branch, Int>, bracket: Int) -> List<Holdup> {
+  claim every holdup in result {
+    holdup.branch.bracket == bracket and is_true_of(draft, holdup)
+  }
+
+  claim every alternative in 0..draft.brackets[bracket].alternatives.size {
+    every seat, delegation in draft.delegations {
+      branch = Branch { bracket, alternative }
+      if is_alone(draft, path_to(draft, branch), seat) {
+        any holdup in result { holdup.branch == branch and holdup.holdout == delegation }
+      }
+    }
+  }
+
+  claim every later in 0..result.size {
+    every earlier in 0..later { result[earlier].words >= result[later].words }
+  }
+
   var holdups = List<Holdup>()
   for alternative in 0..draft.brackets[bracket].alternatives.size {
     branch = Branch { bracket, alternative }
@@ -88,13 +186,8 @@ fn holdups_at(draft: Draft, stakes: Map<Branch, Int>, bracket: Int) -> List<Hold
 
 // The seat of the only delegation that hasn't accepted every alternative on the path.
 fn lone_holdout(draft: Draft, path: [Branch]) -> Int? {
-  spec room = draft.delegations
-  claim if result is some(seat) { 0 <= seat < room.size }
-  claim every seat in 0..room.size {
-    (result == seat) == every other in 0..room.size {
-      (other != seat) == every step in path { has_accepted(draft, room[other].code, step) }
-    }
-  }
+  claim if result is some(seat) { 0 <= seat < draft.delegations.size }
+  claim every seat in 0..draft.delegations.size { (result == seat) == is_alone(draft, path, seat) }
 
   decisions.only_true(
     draft.delegations.map(

@@ -41,11 +41,17 @@ fn fate_of(token: Token, decided: [Decision]) -> Fate {
   }
 }
 
-// These two look at the tags themselves, so that the claims share no rule with the code.
+// These look at the tags themselves, so that the claims share no rule with the code.
 pub spec fn has_accepted(draft: Draft, code: Str, branch: Branch) -> Bool {
   bracket = draft.brackets.get(branch.bracket) else return false
   alternative = bracket.alternatives.get(branch.alternative) else return false
   alternative.stances.get(code) is some(:supports) | some(:prefers)
+}
+
+pub spec fn has_opposed(draft: Draft, code: Str, branch: Branch) -> Bool {
+  bracket = draft.brackets.get(branch.bracket) else return false
+  alternative = bracket.alternatives.get(branch.alternative) else return false
+  alternative.stances.get(code) is some(:opposes)
 }
 
 spec fn has_refused(draft: Draft, code: Str, number: Int) -> Bool {
