@@ -1,4 +1,5 @@
 // Cuts the source into pieces that join up to exactly the source again.
+import unicode
 
 pub type Shape =
   | words
@@ -51,12 +52,19 @@ fn next_piece(source: Str, at: Int) -> (Shape, Int) {
 
 // A heading or a delegation begins a line, or else begins an alternative that does.
 fn line_opener(source: Str, at: Int) -> (Shape, Int)? {
+  if not begins_line(source, at) { return none }
+  line = source[at..].cut('\n').0
+  if names_delegation(line) { return (:roll_call, at + line.size) }
   mark = source.bytes.skip(at, ascii_set(" \t"))
-  sign = try source.get(mark)
-  if sign is not '@' | '#' or not begins_line(source, at) { return none }
-  if sign == '@' { return (:roll_call, at + source[at..].cut('\n').0.size) }
   end = source.bytes.skip(mark, heading_marks)
-  if source.get(end) == ' ' { (:heading, end + 1) } else { none }
+  if end > mark and source.get(end) == ' ' { (:heading, end + 1) } else { none }
+}
+
+// Pasted text can have a no-break space or a direction mark before the "@". If that made the line a
+// paragraph, wording would be agreed without its delegation.
+fn names_delegation(line: Str) -> Bool {
+  (indent, some(_)) = line.trim_start().cut('@') else return false
+  indent.char_list().all(it => it.is_space() or unicode.is_default_ignorable(it))
 }
 
 fn begins_line(source: Str, at: Int) -> Bool {

@@ -44,7 +44,7 @@ fn Parser.mistake(edit self, piece: Piece, message: Str) -> Kind {
 
 // Reads a line such as "@KOR Korvath".
 fn Parser.seat(edit self, piece: Piece) {
-  words = unicode.words(piece.text.trim().trim_prefix("@"))
+  words = unicode.words(piece.text.cut('@').1 else "")
   code = unicode.upper(words.first() else "")
   if code.is_empty() or not code.char_list().all(unicode.is_word_char) {
     @report(piece, "Give a delegation a short code and then its name, as in @KOR Korvath.")

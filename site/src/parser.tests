@@ -1,4 +1,5 @@
 import ./helpers { Stroke, draft_of, roll, text_of }
+import ./standing
 
 // Each problem's message, after the text that it points to.
 fn problems_in(text: Str) -> List<Text> {
@@ -12,6 +13,24 @@ test "delegations can be named anywhere outside brackets, and codes ignore case"
   expect found.delegations.map(it => "{it.code}={it.name}") == ["KOR=Republic of Korvath", "ØY=Øy"]
   expect found.brackets[0].alternatives[0].stance("KOR") == :supports
   expect found.brackets[0].alternatives[0].stance("ØY") == :opposes
+}
+
+test "a delegation keeps its seat behind an indent that can't be seen" {
+  indent =
+    each(" ", "\t", "\u{a0}", " \u{a0} ", "\u{3000}", "\u{c}", "\u{feff}", "\u{200b}", "\u{200f}")
+  for source in ["{indent}@D Dune\n@A Alba", "@A Alba\nNets\n{indent}@D Dune"] {
+    found = parse("{source}\n[shall \{+A}]")
+    expect found.problems.is_empty()
+    expect found.delegations.has(Delegation { code: "D", name: "Dune" })
+    expect standing.standings(found) == [:open]
+  }
+
+  expect problems_in("[a\n{indent}@D Dune\n]").size == 1
+}
+
+test "an @ after anything that can be seen is wording" {
+  found = draft_of(each("\u{a0}x@D Dune", "é @D Dune", "\u{a0}\\@D Dune"))
+  expect found.problems.is_empty() and found.delegations.size == 3
 }
 
 test "a tag belongs to the innermost alternative, and to no other" {
