@@ -20,9 +20,64 @@ const heading_marks = ascii_set("#")
 const notation = ascii_set(`[]|{}`)
 const escapable = ascii_set(`[]|{}\@#`)
 
+// These spell out their bytes, so that the claims share no set with the code.
+spec fn is_blank(byte: u8) -> Bool { byte is ' ' | '\t' | '\n' }
+spec fn is_mark(byte: u8) -> Bool { byte is '[' | ']' | '|' | '{' | '}' }
+
+spec fn is_just(text: [u8], mark: u8) -> Bool {
+  any at in 0..text.size {
+    text[at] == mark and every other in 0..text.size { other == at or is_blank(text[other]) }
+  }
+}
+
+// A mark is a piece of its own, unless it's escaped or in a delegation's name.
+pub spec fn is_spelt_as(text: [u8], shape: Shape) -> Bool {
+  match shape {
+    :words | :line_break | :heading => every byte in text { not is_mark(byte) }
+    :escape => text.size == 2 and text[0] == '\\'
+    :roll_call => text.has('@') and not text.has('\n')
+    :open => is_just(text, '[')
+    :bar => is_just(text, '|')
+    :close => is_just(text, ']')
+    :tag => any brace in 0..text.size - 1 {
+      text[brace] == '{'
+        and text[text.size - 1] == '}'
+        and (every at in 0..brace { is_blank(text[at]) })
+        and every at in brace + 1..text.size - 1 { not is_mark(text[at]) }
+    }
+    :stray_brace => text.size == 1 and text[0] is '{' | '}'
+  }
+}
+
+// Whether the line that begins at `line` has only spaces and tabs before an "@" at `sign`.
+pub spec fn is_roll_line(source: [u8], line: Int, sign: Int) -> Bool {
+  0 <= line <= sign < source.size
+    and (line == 0 or source[line - 1] == '\n')
+    and source[sign] == '@'
+    and every at in line..sign { source[at] is ' ' | '\t' }
+}
+
 pub fn split(source: Str) -> List<Piece> {
+  claim result.flat_map(piece => piece.text.bytes) == source.bytes
+  claim every at, piece in result { piece.start == result[..at].sum(it => it.text.size) }
+  claim every piece in result { is_spelt_as(piece.text, piece.shape) }
+
+  // No line that begins with "@" is taken for anything but a delegation's.
+  claim every sign in 0..source.size {
+    every line in 0..=sign {
+      if is_roll_line(source, line, sign) {
+        any piece in result {
+          piece.shape == :roll_call and piece.start <= sign < piece.start + piece.text.size
+        }
+      }
+    }
+  }
+
   var pieces = List<Piece>(), start = 0
   while start < source.size {
+    invariant start == pieces.sum(it => it.text.size)
+    invariant every at, piece in pieces { piece.start == pieces[..at].sum(it => it.text.size) }
+
     (shape, end) = next_piece(source, start)
     pieces.push(Piece { shape, text: source[start..end], start })
     start = end
@@ -33,6 +88,15 @@ pub fn split(source: Str) -> List<Piece> {
 
 // The blanks that lay a bracket out belong to its marks, and so aren't part of any alternative.
 fn next_piece(source: Str, at: Int) -> (Shape, Int) {
+  proved require 0 <= at < source.size
+  claim at < result.1 <= source.size
+  claim is_spelt_as(source.bytes[at..result.1], result.0)
+  claim every sign in at..result.1 {
+    every line in 0..=sign {
+      if is_roll_line(source, line, sign) { result.0 == :roll_call }
+    }
+  }
+
   mark = source.bytes.skip(at, blank)
   match source.get(mark) {
     some('|') => return (:bar, source.bytes.skip(mark + 1, blank))
@@ -52,6 +116,23 @@ fn next_piece(source: Str, at: Int) -> (Shape, Int) {
 
 // A heading or a delegation begins a line, or else begins an alternative that does.
 fn line_opener(source: Str, at: Int) -> (Shape, Int)? {
+  proved require 0 <= at < source.size
+  claim if result is some((shape, end)) {
+    shape is :roll_call | :heading
+      and at < end <= source.size
+      and is_spelt_as(source.bytes[at..end], shape)
+  }
+
+  claim if result is some((:heading, end)) {
+    every i in at..end { source[i] != '@' }
+  }
+
+  claim every sign in at..source.size {
+    every line in 0..=at {
+      if is_roll_line(source, line, sign) { result is some((:roll_call, _)) }
+    }
+  }
+
   if not begins_line(source, at) { return none }
   line = source[at..].cut('\n').0
   if names_delegation(line) { return (:roll_call, at + line.size) }
@@ -63,17 +144,35 @@ fn line_opener(source: Str, at: Int) -> (Shape, Int)? {
 // Pasted text can have a no-break space or a direction mark before the "@". If that made the line a
 // paragraph, wording would be agreed without its delegation.
 fn names_delegation(line: Str) -> Bool {
+  claim if result { line.has('@') }
+  claim every sign in 0..line.size {
+    if is_roll_line(line, 0, sign) { result }
+  }
+
   (indent, some(_)) = line.trim_start().cut('@') else return false
   indent.char_list().all(it => it.is_space() or unicode.is_default_ignorable(it))
 }
 
 fn begins_line(source: Str, at: Int) -> Bool {
+  claim every sign in at..source.size {
+    every line in 0..=at {
+      if is_roll_line(source, line, sign) { result }
+    }
+  }
+
   before = source[..at].trim_end_chars(ascii_set(" \t[|"))
   before.is_empty() or before.ends_with("\n")
 }
 
 // A tag stays on one line, so that one that's being typed doesn't swallow the rest of the draft.
 fn end_of_tag(source: Str, brace: Int) -> Int? {
+  proved require 0 <= brace
+  claim if result is some(end) {
+    brace + 1 < end <= source.size
+      and source[end - 1] == '}'
+      and every at in brace + 1..end - 1 { not is_mark(source[at]) and source[at] != '\n' }
+  }
+
   for at in brace + 1..source.size {
     if source[at] == '}' { return at + 1 }
     if source[at] == '\n' or notation.has(source[at]) { return none }
@@ -83,6 +182,10 @@ fn end_of_tag(source: Str, brace: Int) -> Int? {
 }
 
 fn end_of_words(source: Str, start: Int) -> Int {
+  proved require 0 <= start < source.size
+  claim start < result <= source.size
+  claim every at in start + 1..result { not is_mark(source[at]) and source[at] != '\n' }
+
   var end = start + 1
   while source.get(end) is some(byte) and byte is not '\n' | '\\' and not notation.has(byte) {
     end += 1
