@@ -16,14 +16,37 @@ type Parser {
   is_after_tag: Bool = false,
 }
 
+// Each line that names a delegation has a seat of its own, in order, and there are no others.
+pub spec fn seats_everyone(room: [Delegation], pieces: [Piece]) -> Bool {
+  roll = pieces.filter(piece => piece.shape == :roll_call)
+  room.size == roll.size
+    and (every seat in 0..room.size { room[seat].code == code_in(roll[seat].text) })
+    and every later in 0..room.size {
+      every earlier in 0..later { room[earlier].code != room[later].code }
+    }
+}
+
 pub fn parse(source: Str) -> Draft {
+  claim if result.problems.is_empty() { seats_everyone(result.delegations, lexer.split(source)) }
+
   pieces = lexer.split(source)
   var parser = Parser {}
-  for piece in pieces {
+  for at, piece in pieces {
+    invariant if parser.draft.problems.is_empty() {
+      seats_everyone(parser.draft.delegations, pieces[..at])
+    }
+
     if piece.shape == :roll_call { parser.seat(piece) }
   }
 
-  for piece in pieces { parser.add(piece) }
+  for piece in pieces {
+    invariant if parser.draft.problems.is_empty() {
+      seats_everyone(parser.draft.delegations, pieces)
+    }
+
+    parser.add(piece)
+  }
+
   parser.finish(source.size)
 }
 
@@ -42,10 +65,23 @@ fn Parser.mistake(edit self, piece: Piece, message: Str) -> Kind {
   :mistake
 }
 
+fn roll_words(line: Str) -> List<Str> { unicode.words(line.cut('@').1 else "") }
+
+fn code_in(line: Str) -> Text { unicode.upper(roll_words(line).first() else "") }
+
 // Reads a line such as "@KOR Korvath".
 fn Parser.seat(edit self, piece: Piece) {
-  words = unicode.words(piece.text.cut('@').1 else "")
-  code = unicode.upper(words.first() else "")
+  spec room = old @draft.delegations
+  claim if @draft.problems.is_empty() {
+    old @draft.problems.is_empty()
+      and @draft.delegations.size == room.size + 1
+      and @draft.delegations[..room.size] == room
+      and @draft.delegations[room.size].code == code_in(piece.text)
+      and every seat in room { seat.code != @draft.delegations[room.size].code }
+  }
+
+  words = roll_words(piece.text)
+  code = code_in(piece.text)
   if code.is_empty() or not code.char_list().all(unicode.is_word_char) {
     @report(piece, "Give a delegation a short code and then its name, as in @KOR Korvath.")
   } else if piece.text.count("@") > 1 {
@@ -60,6 +96,9 @@ fn Parser.seat(edit self, piece: Piece) {
 }
 
 fn Parser.add(edit self, piece: Piece) {
+  claim @draft.problems.size >= old @draft.problems.size
+  claim identical(@draft.delegations, old @draft.delegations)
+
   // Without this, a forgotten "|" would give one wording the backers of two.
   if @is_after_tag and piece.shape is not :bar | :close {
     @report(piece, "A tag ends its alternative, so | or ] has to come next.")
@@ -145,6 +184,9 @@ fn read_entry(entry: Str) -> (Text, Stance)? {
 }
 
 fn Parser.finish(take self, end: Int) -> Draft {
+  claim result.problems.is_empty() == (old @draft.problems.is_empty() and old @path.is_empty())
+  claim if result.problems.is_empty() { identical(result, old @draft) }
+
   for branch in @path {
     start = @draft.brackets[branch.bracket].span.start
     span = Span { start, end: start + 1 }
