@@ -5,6 +5,7 @@ import ./draft {
 }
 import unicode
 import ./lexer { Piece }
+import ./nesting { is_path_before, is_step, opened_before }
 
 // Each token lists the alternatives around it, so a "[" key that's held down has to stop somewhere.
 const deepest_nesting = 50
@@ -26,7 +27,54 @@ pub spec fn seats_everyone(room: [Delegation], pieces: [Piece]) -> Bool {
     }
 }
 
+pub spec fn is_read_from(token: Token, piece: Piece) -> Bool {
+  token.text == piece.text and token.start == piece.start and match token.kind {
+    :words => piece.shape == :words
+    :escape => piece.shape == :escape
+    :line_break => piece.shape == :line_break
+    :heading => piece.shape == :heading
+    :roll_call => piece.shape == :roll_call and token.within.is_empty()
+    :open(_) => piece.shape == :open
+    :bar(_) => piece.shape == :bar
+    :close(_) => piece.shape == :close
+    :tag(branch) => piece.shape == :tag and token.within.last() == branch
+    :mistake => false
+  }
+}
+
+// Whether each token knows every alternative around it. That leaves out "|" and "]", which have no
+// wording.
+pub spec fn are_placed(tokens: [Token], pieces: [Piece]) -> Bool {
+  tokens.size <= pieces.size and every at, token in tokens {
+    is_read_from(token, pieces[at])
+      and (token.kind is :bar(_) | :close(_) or is_path_before(pieces, at, token.within))
+      and if token.kind is :open(number) { number == opened_before(pieces, at) }
+  }
+}
+
+// Whether there's a bracket for each "[" and no other, with the same alternatives around it.
+pub spec fn lists_its_brackets(draft: Draft) -> Bool {
+  (every token in draft.tokens {
+    if token.kind is :open(number) {
+      draft.brackets.get(number) is some(bracket) and bracket.within == token.within
+    }
+  })
+    and every number in 0..draft.brackets.size {
+      any token in draft.tokens { token.kind == :open(number) }
+    }
+}
+
 pub fn parse(source: Str) -> Draft {
+  claim result.tokens.size == lexer.split(source).size
+  claim if result.problems.is_empty() { are_placed(result.tokens, lexer.split(source)) }
+
+  claim if result.problems.is_empty() { lists_its_brackets(result) }
+
+  // Every "[" is closed.
+  claim if result.problems.is_empty() {
+    nesting.depth_before(lexer.split(source), result.tokens.size) == 0
+  }
+
   claim if result.problems.is_empty() { seats_everyone(result.delegations, lexer.split(source)) }
 
   pieces = lexer.split(source)
@@ -36,15 +84,33 @@ pub fn parse(source: Str) -> Draft {
       seats_everyone(parser.draft.delegations, pieces[..at])
     }
 
+    invariant parser.draft.tokens.is_empty()
+      and parser.draft.brackets.is_empty()
+      and parser.path.is_empty()
+
     if piece.shape == :roll_call { parser.seat(piece) }
   }
 
-  for piece in pieces {
+  for at, piece in pieces {
+    invariant parser.draft.tokens.size == at
     invariant if parser.draft.problems.is_empty() {
       seats_everyone(parser.draft.delegations, pieces)
     }
 
+    invariant if parser.draft.problems.is_empty() {
+      parser.draft.brackets.size == opened_before(pieces, at)
+    }
+
+    invariant if parser.draft.problems.is_empty() { is_path_before(pieces, at, parser.path) }
+    invariant if parser.draft.problems.is_empty() { are_placed(parser.draft.tokens, pieces) }
+
+    invariant if parser.draft.problems.is_empty() { lists_its_brackets(parser.draft) }
+
+    spec before = parser.path
     parser.add(piece)
+    prove if parser.draft.problems.is_empty() { is_path_before(pieces, at + 1, parser.path) } by {
+      nesting.stack_follows_the_marks(pieces, at, before, parser.path)
+    }
   }
 
   parser.finish(source.size)
@@ -98,6 +164,24 @@ fn Parser.seat(edit self, piece: Piece) {
 fn Parser.add(edit self, piece: Piece) {
   claim @draft.problems.size >= old @draft.problems.size
   claim identical(@draft.delegations, old @draft.delegations)
+  claim if @draft.problems.is_empty() and lists_its_brackets(old @draft) {
+    lists_its_brackets(@draft)
+  }
+
+  spec count = old @draft.tokens.size
+  claim @draft.tokens.size == count + 1 and identical(@draft.tokens[..count], old @draft.tokens)
+  claim if @draft.problems.is_empty() {
+    token = @draft.tokens[count]
+    is_read_from(token, piece)
+      and (token.kind is :bar(_) | :close(_) or token.within == old @path)
+      and if token.kind is :open(number) { number == old @draft.brackets.size }
+  }
+
+  claim if @draft.problems.is_empty() {
+    @draft.brackets.size == old @draft.brackets.size + Int(piece.shape == :open)
+  }
+
+  claim if @draft.problems.is_empty() { is_step(piece, old @draft.brackets.size, old @path, @path) }
 
   // Without this, a forgotten "|" would give one wording the backers of two.
   if @is_after_tag and piece.shape is not :bar | :close {
@@ -185,6 +269,7 @@ fn read_entry(entry: Str) -> (Text, Stance)? {
 
 fn Parser.finish(take self, end: Int) -> Draft {
   claim result.problems.is_empty() == (old @draft.problems.is_empty() and old @path.is_empty())
+  claim identical(result.tokens, old @draft.tokens)
   claim if result.problems.is_empty() { identical(result, old @draft) }
 
   for branch in @path {
