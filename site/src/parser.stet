@@ -64,11 +64,64 @@ pub spec fn lists_its_brackets(draft: Draft) -> Bool {
     }
 }
 
+// Whether an entry such as "+kor" gives this delegation this stance. No entry gives silence.
+spec fn is_entry(entry: Str, code: Str, stance: Stance) -> Bool {
+  entry.size > 1
+    and (entry[0], stance) is ('+', :supports) | ('*', :prefers) | ('-', :opposes)
+    and unicode.upper(entry[1..]) == code
+}
+
+// Whether the stances are just those that the entries give.
+spec fn are_given_by(stances: Map<Text, Stance>, entries: [Text]) -> Bool {
+  (every code, stance in stances {
+    any entry in entries { is_entry(entry, code, stance) }
+  })
+    and every entry in entries {
+      any code, stance in stances { is_entry(entry, code, stance) }
+    }
+}
+
+// Whether each alternative has the stances that its own tag gives, or none if it has no tag.
+pub spec fn follows_its_tags(draft: Draft) -> Bool {
+  (every token in draft.tokens {
+    if token.kind is :tag(branch) {
+      draft.brackets.get(branch.bracket) is some(bracket)
+        and bracket.alternatives.get(branch.alternative) is some(alternative)
+        and are_given_by(alternative.stances, entries_in(token.text))
+    }
+  })
+    and every number, bracket in draft.brackets {
+      every at, alternative in bracket.alternatives {
+        alternative.stances.is_empty() or any token in draft.tokens {
+          token.kind == :tag(Branch { bracket: number, alternative: at })
+        }
+      }
+    }
+}
+
+// No alternative that has a tag can be given another, which would replace its stances.
+spec fn Parser.is_past_its_tags(self) -> Bool {
+  (every depth, step in @path {
+    step.bracket < @draft.brackets.size
+      and every outer in 0..depth { @path[outer].bracket < step.bracket }
+  })
+    and every token in @draft.tokens {
+      if token.kind is :tag(branch) {
+        branch.bracket < @draft.brackets.size and every depth, step in @path {
+          step.bracket != branch.bracket
+            or step.alternative > branch.alternative
+            or (step == branch and @is_after_tag and depth == @path.size - 1)
+        }
+      }
+    }
+}
+
 pub fn parse(source: Str) -> Draft {
   claim result.tokens.size == lexer.split(source).size
   claim if result.problems.is_empty() { are_placed(result.tokens, lexer.split(source)) }
 
   claim if result.problems.is_empty() { lists_its_brackets(result) }
+  claim if result.problems.is_empty() { follows_its_tags(result) }
 
   // Every "[" is closed.
   claim if result.problems.is_empty() {
@@ -105,6 +158,9 @@ pub fn parse(source: Str) -> Draft {
     invariant if parser.draft.problems.is_empty() { are_placed(parser.draft.tokens, pieces) }
 
     invariant if parser.draft.problems.is_empty() { lists_its_brackets(parser.draft) }
+
+    invariant if parser.draft.problems.is_empty() { parser.is_past_its_tags() }
+    invariant if parser.draft.problems.is_empty() { follows_its_tags(parser.draft) }
 
     spec before = parser.path
     parser.add(piece)
@@ -166,6 +222,13 @@ fn Parser.add(edit self, piece: Piece) {
   claim identical(@draft.delegations, old @draft.delegations)
   claim if @draft.problems.is_empty() and lists_its_brackets(old @draft) {
     lists_its_brackets(@draft)
+  }
+
+  claim if @draft.problems.is_empty() and (old self).is_past_its_tags() { @is_past_its_tags() }
+  claim if @draft.problems.is_empty()
+      and (old self).is_past_its_tags()
+      and follows_its_tags(old @draft) {
+    follows_its_tags(@draft)
   }
 
   spec count = old @draft.tokens.size
@@ -244,9 +307,29 @@ fn Parser.close(edit self, piece: Piece) -> Kind {
 
 fn Parser.tag(edit self, piece: Piece) -> Kind {
   branch = copy (@path.last() else return @mistake(piece, "This tag isn't in a bracket."))
-  entries = piece.text.trim().trim_prefix(`{`).trim_suffix(`}`).replace(",", " ")
+  stances = @read_stances(piece)
+  @draft.alternative(branch) = Alternative { stances, tag: span_of(piece) }
+  :tag(branch)
+}
+
+fn entries_in(tag: Str) -> List<Text> {
+  unicode.words(tag.trim().trim_prefix(`{`).trim_suffix(`}`).replace(",", " ")).map(it => "{it}")
+}
+
+fn Parser.read_stances(edit self, piece: Piece) -> Map<Text, Stance> {
+  claim @draft.problems.size >= old @draft.problems.size
+  claim identical(self, Parser {
+    ..old self,
+    draft: Draft { ..old @draft, problems: @draft.problems },
+  })
+
+  claim if @draft.problems.is_empty() { are_given_by(result, entries_in(piece.text)) }
+
+  entries = entries_in(piece.text)
   var stances = Map<Text, Stance>()
-  for entry in unicode.words(entries) {
+  for at, entry in entries {
+    invariant if @draft.problems.is_empty() { are_given_by(stances, entries[..at]) }
+
     match read_entry(entry) {
       none => @report(piece, "“{entry}” should be +, - or * and then a delegation's code.")
       some((code, _)) if not @draft.delegations.any(seat => seat.code == code) =>
@@ -256,12 +339,13 @@ fn Parser.tag(edit self, piece: Piece) -> Kind {
     }
   }
 
-  @draft.alternative(branch) = Alternative { stances, tag: span_of(piece) }
-  :tag(branch)
+  stances
 }
 
 // Reads an entry such as "+KOR".
 fn read_entry(entry: Str) -> (Text, Stance)? {
+  claim if result is some((code, stance)) { is_entry(entry, code, stance) }
+
   stance = try Stance.all.first_where(it => it != :silent and entry.starts_with(it.sign))
   code = entry.trim_prefix(stance.sign)
   if code.is_empty() { none } else { (unicode.upper(code), stance) }
