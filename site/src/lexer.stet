@@ -195,3 +195,13 @@ fn end_of_words(source: Str, start: Int) -> Int {
   trimmed = source[start..end].trim_end_chars(blank)
   if trimmed.is_empty() { end } else { start + trimmed.size }
 }
+
+// The code and the name on a delegation's line.
+pub fn roll_words(line: Str) -> List<Str> { unicode.words(line.cut('@').1 else "") }
+
+pub fn code_in(line: Str) -> Text { unicode.upper(roll_words(line).first() else "") }
+
+// The entries of a tag, such as "+KOR".
+pub fn entries_in(tag: Str) -> List<Text> {
+  unicode.words(tag.trim().trim_prefix(`{`).trim_suffix(`}`).replace(",", " ")).map(it => "{it}")
+}

@@ -4,8 +4,10 @@ import ./draft {
   Alternative, Bracket, Branch, Delegation, Draft, Kind, Problem, Span, Stance, Token,
 }
 import unicode
-import ./lexer { Piece }
-import ./nesting { is_path_before, is_step, opened_before }
+import ./lexer { Piece, code_in, entries_in, roll_words }
+import ./grammar { are_given_by, follows_its_tags, is_entry, is_path_before, lists_its_brackets }
+
+part proofs/parser
 
 // Each token lists the alternatives around it, so a "[" key that's held down has to stop somewhere.
 const deepest_nesting = 50
@@ -17,155 +19,32 @@ type Parser {
   is_after_tag: Bool = false,
 }
 
-// Each line that names a delegation has a seat of its own, in order, and there are no others.
-pub spec fn seats_everyone(room: [Delegation], pieces: [Piece]) -> Bool {
-  roll = pieces.filter(piece => piece.shape == :roll_call)
-  room.size == roll.size
-    and (every seat in 0..room.size { room[seat].code == code_in(roll[seat].text) })
-    and every later in 0..room.size {
-      every earlier in 0..later { room[earlier].code != room[later].code }
-    }
-}
-
-pub spec fn is_read_from(token: Token, piece: Piece) -> Bool {
-  token.text == piece.text and token.start == piece.start and match token.kind {
-    :words => piece.shape == :words
-    :escape => piece.shape == :escape
-    :line_break => piece.shape == :line_break
-    :heading => piece.shape == :heading
-    :roll_call => piece.shape == :roll_call and token.within.is_empty()
-    :open(_) => piece.shape == :open
-    :bar(_) => piece.shape == :bar
-    :close(_) => piece.shape == :close
-    :tag(branch) => piece.shape == :tag and token.within.last() == branch
-    :mistake => false
-  }
-}
-
-// Whether each token knows every alternative around it. That leaves out "|" and "]", which have no
-// wording.
-pub spec fn are_placed(tokens: [Token], pieces: [Piece]) -> Bool {
-  tokens.size <= pieces.size and every at, token in tokens {
-    is_read_from(token, pieces[at])
-      and (token.kind is :bar(_) | :close(_) or is_path_before(pieces, at, token.within))
-      and if token.kind is :open(number) { number == opened_before(pieces, at) }
-  }
-}
-
-// Whether there's a bracket for each "[" and no other, with the same alternatives around it.
-pub spec fn lists_its_brackets(draft: Draft) -> Bool {
-  (every token in draft.tokens {
-    if token.kind is :open(number) {
-      draft.brackets.get(number) is some(bracket) and bracket.within == token.within
-    }
-  })
-    and every number in 0..draft.brackets.size {
-      any token in draft.tokens { token.kind == :open(number) }
-    }
-}
-
-// Whether an entry such as "+kor" gives this delegation this stance. No entry gives silence.
-spec fn is_entry(entry: Str, code: Str, stance: Stance) -> Bool {
-  entry.size > 1
-    and (entry[0], stance) is ('+', :supports) | ('*', :prefers) | ('-', :opposes)
-    and unicode.upper(entry[1..]) == code
-}
-
-// Whether the stances are just those that the entries give.
-spec fn are_given_by(stances: Map<Text, Stance>, entries: [Text]) -> Bool {
-  (every code, stance in stances {
-    any entry in entries { is_entry(entry, code, stance) }
-  })
-    and every entry in entries {
-      any code, stance in stances { is_entry(entry, code, stance) }
-    }
-}
-
-// Whether each alternative has the stances that its own tag gives, or none if it has no tag.
-pub spec fn follows_its_tags(draft: Draft) -> Bool {
-  (every token in draft.tokens {
-    if token.kind is :tag(branch) {
-      draft.brackets.get(branch.bracket) is some(bracket)
-        and bracket.alternatives.get(branch.alternative) is some(alternative)
-        and are_given_by(alternative.stances, entries_in(token.text))
-    }
-  })
-    and every number, bracket in draft.brackets {
-      every at, alternative in bracket.alternatives {
-        alternative.stances.is_empty() or any token in draft.tokens {
-          token.kind == :tag(Branch { bracket: number, alternative: at })
-        }
-      }
-    }
-}
-
-// No alternative that has a tag can be given another, which would replace its stances.
-spec fn Parser.is_past_its_tags(self) -> Bool {
-  (every depth, step in @path {
-    step.bracket < @draft.brackets.size
-      and every outer in 0..depth { @path[outer].bracket < step.bracket }
-  })
-    and every token in @draft.tokens {
-      if token.kind is :tag(branch) {
-        branch.bracket < @draft.brackets.size and every depth, step in @path {
-          step.bracket != branch.bracket
-            or step.alternative > branch.alternative
-            or (step == branch and @is_after_tag and depth == @path.size - 1)
-        }
-      }
-    }
-}
-
+// A draft with a mistake has no clean text, so these say little about one.
 pub fn parse(source: Str) -> Draft {
-  claim result.tokens.size == lexer.split(source).size
-  claim if result.problems.is_empty() { are_placed(result.tokens, lexer.split(source)) }
-
+  spec written = lexer.split(source)
+  claim result.tokens.size == written.size
+  claim if result.problems.is_empty() { grammar.seats_everyone(result.delegations, written) }
+  claim if result.problems.is_empty() { grammar.are_placed(result.tokens, written) }
+  claim if result.problems.is_empty() { grammar.closes_every_bracket(written) }
   claim if result.problems.is_empty() { lists_its_brackets(result) }
   claim if result.problems.is_empty() { follows_its_tags(result) }
-
-  // Every "[" is closed.
-  claim if result.problems.is_empty() {
-    nesting.depth_before(lexer.split(source), result.tokens.size) == 0
-  }
-
-  claim if result.problems.is_empty() { seats_everyone(result.delegations, lexer.split(source)) }
 
   pieces = lexer.split(source)
   var parser = Parser {}
   for at, piece in pieces {
-    invariant if parser.draft.problems.is_empty() {
-      seats_everyone(parser.draft.delegations, pieces[..at])
-    }
-
-    invariant parser.draft.tokens.is_empty()
-      and parser.draft.brackets.is_empty()
-      and parser.path.is_empty()
+    invariant parser.has_seated(pieces[..at]) and parser.has_read(pieces, 0)
 
     if piece.shape == :roll_call { parser.seat(piece) }
   }
 
   for at, piece in pieces {
-    invariant parser.draft.tokens.size == at
-    invariant if parser.draft.problems.is_empty() {
-      seats_everyone(parser.draft.delegations, pieces)
-    }
-
-    invariant if parser.draft.problems.is_empty() {
-      parser.draft.brackets.size == opened_before(pieces, at)
-    }
-
-    invariant if parser.draft.problems.is_empty() { is_path_before(pieces, at, parser.path) }
-    invariant if parser.draft.problems.is_empty() { are_placed(parser.draft.tokens, pieces) }
-
-    invariant if parser.draft.problems.is_empty() { lists_its_brackets(parser.draft) }
-
-    invariant if parser.draft.problems.is_empty() { parser.is_past_its_tags() }
-    invariant if parser.draft.problems.is_empty() { follows_its_tags(parser.draft) }
+    invariant parser.has_seated(pieces) and parser.has_read(pieces, at)
+    invariant if parser.is_clean() { follows_its_tags(parser.draft) }
 
     spec before = parser.path
     parser.add(piece)
-    prove if parser.draft.problems.is_empty() { is_path_before(pieces, at + 1, parser.path) } by {
-      nesting.stack_follows_the_marks(pieces, at, before, parser.path)
+    prove if parser.is_clean() { is_path_before(pieces, at + 1, parser.path) } by {
+      stack_follows_the_marks(pieces, at, before, parser.path)
     }
   }
 
@@ -187,14 +66,10 @@ fn Parser.mistake(edit self, piece: Piece, message: Str) -> Kind {
   :mistake
 }
 
-fn roll_words(line: Str) -> List<Str> { unicode.words(line.cut('@').1 else "") }
-
-fn code_in(line: Str) -> Text { unicode.upper(roll_words(line).first() else "") }
-
 // Reads a line such as "@KOR Korvath".
 fn Parser.seat(edit self, piece: Piece) {
   spec room = old @draft.delegations
-  claim if @draft.problems.is_empty() {
+  claim if @is_clean() {
     old @draft.problems.is_empty()
       and @draft.delegations.size == room.size + 1
       and @draft.delegations[..room.size] == room
@@ -218,33 +93,16 @@ fn Parser.seat(edit self, piece: Piece) {
 }
 
 fn Parser.add(edit self, piece: Piece) {
-  claim @draft.problems.size >= old @draft.problems.size
-  claim identical(@draft.delegations, old @draft.delegations)
-  claim if @draft.problems.is_empty() and lists_its_brackets(old @draft) {
-    lists_its_brackets(@draft)
-  }
-
-  claim if @draft.problems.is_empty() and (old self).is_past_its_tags() { @is_past_its_tags() }
-  claim if @draft.problems.is_empty()
-      and (old self).is_past_its_tags()
-      and follows_its_tags(old @draft) {
+  spec was = old self
+  spec count = old @draft.tokens.size
+  claim identical(@draft.delegations, was.draft.delegations)
+  claim @draft.tokens.size == count + 1 and identical(@draft.tokens[..count], was.draft.tokens)
+  claim if @is_clean() { was.is_clean() and @has_added(piece, was) }
+  claim if @is_clean() and lists_its_brackets(was.draft) { lists_its_brackets(@draft) }
+  claim if @is_clean() and was.is_past_its_tags() { @is_past_its_tags() }
+  claim if @is_clean() and was.is_past_its_tags() and follows_its_tags(was.draft) {
     follows_its_tags(@draft)
   }
-
-  spec count = old @draft.tokens.size
-  claim @draft.tokens.size == count + 1 and identical(@draft.tokens[..count], old @draft.tokens)
-  claim if @draft.problems.is_empty() {
-    token = @draft.tokens[count]
-    is_read_from(token, piece)
-      and (token.kind is :bar(_) | :close(_) or token.within == old @path)
-      and if token.kind is :open(number) { number == old @draft.brackets.size }
-  }
-
-  claim if @draft.problems.is_empty() {
-    @draft.brackets.size == old @draft.brackets.size + Int(piece.shape == :open)
-  }
-
-  claim if @draft.problems.is_empty() { is_step(piece, old @draft.brackets.size, old @path, @path) }
 
   // Without this, a forgotten "|" would give one wording the backers of two.
   if @is_after_tag and piece.shape is not :bar | :close {
@@ -312,10 +170,6 @@ fn Parser.tag(edit self, piece: Piece) -> Kind {
   :tag(branch)
 }
 
-fn entries_in(tag: Str) -> List<Text> {
-  unicode.words(tag.trim().trim_prefix(`{`).trim_suffix(`}`).replace(",", " ")).map(it => "{it}")
-}
-
 fn Parser.read_stances(edit self, piece: Piece) -> Map<Text, Stance> {
   claim @draft.problems.size >= old @draft.problems.size
   claim identical(self, Parser {
@@ -323,12 +177,12 @@ fn Parser.read_stances(edit self, piece: Piece) -> Map<Text, Stance> {
     draft: Draft { ..old @draft, problems: @draft.problems },
   })
 
-  claim if @draft.problems.is_empty() { are_given_by(result, entries_in(piece.text)) }
+  claim if @is_clean() { are_given_by(result, entries_in(piece.text)) }
 
   entries = entries_in(piece.text)
   var stances = Map<Text, Stance>()
   for at, entry in entries {
-    invariant if @draft.problems.is_empty() { are_given_by(stances, entries[..at]) }
+    invariant if @is_clean() { are_given_by(stances, entries[..at]) }
 
     match read_entry(entry) {
       none => @report(piece, "“{entry}” should be +, - or * and then a delegation's code.")
