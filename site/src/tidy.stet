@@ -2,6 +2,9 @@
 // in a treaty even an "and" is somebody's position.
 import unicode
 import ./prose { Run }
+import ./wording { begins_with_separator, ended, is_wordless, with_text, words_in }
+
+part proofs/tidy
 
 // What's on one side of the place where two runs meet.
 type Edge = start | word | abbreviation | opener | closer | comma | dash | pause | stop
@@ -50,24 +53,73 @@ type Line {
 }
 
 pub fn tidy(runs: [Run]) -> List<Run> {
+  claim wording.keeps_words(result, runs)
+
   var line = Line {}
+  spec var progress: List<List<Int>> = [line.words()]
   for at, run in runs {
+    invariant line.has_text_last()
+      and wording.follows(progress, runs[..at])
+      and progress[at] == line.words()
+
     if run.role != :gap {
       line.add(run, runs.get(at + 1)?.text else "")
     } else if line.removed is none {
       line.removed = run.text
     }
+
+    spec progress += [line.words()]
   }
 
+  prove wording.follows(wording.Progress { words: progress }.words, runs)
   line.runs
 }
 
 fn Line.add(edit self, run: Run, next: Str) {
+  proved require @has_text_last()
+  claim @has_text_last()
+  claim wording.adds_words((old self).words(), run.text, @words())
+
   @typed.add(run.text)
   rest = @mend(run.text)
+  spec before = (old self).words()
+  spec cut = run.text.size - rest.size
+  spec led = if cut == 0 { before } else { ended(before) }
+  prove if rest.is_empty() { with_text(before, run.text) == led } by {
+    wording.wordless_ends(before, run.text)
+  }
+
+  prove if rest.is_empty() { wording.adds_words(before, run.text, @words()) }
   if rest.is_empty() { return }
   var text = rest.words().list().join(" ")
-  if @needs_capital() { text = capitalized(text) }
+  proof wording.closed_up_adds_words(before, run.text, rest, text)
+  prove with_text(@words(), text) == with_text(led, text) by {
+    if begins_with_separator(text) { wording.separator_comes_first(@words(), text) }
+  }
+
+  if @needs_capital() {
+    prove @words() == led
+    proof wording.capital_adds_words(
+      before,
+      run.text,
+      rest,
+      text,
+      text.first_chars(1),
+      unicode.upper(text.first_chars(1)),
+    )
+    text = capitalized(text)
+  }
+
+  prove wording.adds_words(before, run.text, wording.spaced_as(rest, with_text(@words(), text)))
+  spec due = @words()
+  prove if begins_with_separator(text) {
+    with_text(words_in(@runs), text) == with_text(due, text)
+  } by {
+    wording.separator_comes_first(words_in(@runs), text)
+  }
+
+  proof wording.spaces_are_wordless(" ")
+  proof wording.wordless_ends(words_in(@runs), " ")
   if @is_space_due and @allows_space_before(text) {
     bracket = if @runs.last() is some(last) and last.bracket == run.bracket {
       run.bracket
@@ -78,8 +130,11 @@ fn Line.add(edit self, run: Run, next: Str) {
     @runs.push(Run { role: :wording, text: " ", bracket })
   }
 
+  prove with_text(words_in(@runs), text) == with_text(due, text)
   @runs.push(Run { ..run, text })
+  prove words_in(@runs) == with_text(due, text)
   @is_space_due = rest.trim_end().size < rest.size
+  prove @words() == wording.spaced_as(rest, with_text(due, text))
   @removed = none
   if text.has('.') { @is_abbreviated = runs_on(@typed, next) }
 }
@@ -98,13 +153,26 @@ fn begins_with_pause(text: Str) -> Bool { text.get(0) is some(',' | ';' | ':') }
 
 // Takes off the marks that would collide, and returns what's left of the text.
 fn Line.mend(edit self, text: Str) -> Text {
+  proved require @has_text_last()
+  claim @has_text_last()
+  claim @has_mended((old self).words(), text, result)
+  claim result.size == 0 or not result[0].is_space()
+
   var rest = text
   loop {
+    invariant @has_text_last() and @has_mended((old self).words(), text, rest)
+
     if rest.trim_start().size < rest.size { @is_space_due = true }
+    proof wording.spaces_are_wordless(rest.bytes[..rest.size - rest.trim_start().size])
+    proof wording.stripped_again(text, rest, rest.trim_start())
     rest = rest.trim_start()
+    prove @has_mended((old self).words(), text, rest)
     (left, right) = (@left_edge(), @right_edge(rest))
     mend = if @removed is none { mend_seam(left, right) } else { mend_gap(left, right) }
     if mend == :keep_both { return rest }
+    prove left != :word and right != :word
+    proof wording.first_is_wordless(rest)
+    proof wording.stripped_again(text, rest, rest.bytes[utf8_width(rest[0])..])
     if mend != :drop_right { @drop_last_mark() }
     if mend != :drop_left { _ = rest.next_char() }
 
@@ -120,24 +188,44 @@ fn Line.mend(edit self, text: Str) -> Text {
 }
 
 fn Line.drop_last_mark(edit self) {
+  proved require @ends_with_mark()
+  claim @has_text_last()
+  claim ended(words_in(@runs)) == words_in(old @runs)
+
   var last = @runs.pop() else return
   _ = last.text.pop()
+  proof mark_ends_words(old @runs, last.text.size)
+  proof wording.spaces_are_wordless(last.text.bytes[last.text.trim_end().size..])
+  proof wording.tail_is_cut(words_in(@runs), last.text, last.text.trim_end().size)
   @is_space_due = last.text.ends_with(" ")
   @runs.push(Run { ..last, text: last.text.trim_end() })
   while @runs.last() is some(run) and run.text.is_blank() {
+    invariant ended(words_in(@runs)) == words_in(old @runs)
+
+    proof wording.blanks_are_wordless(run.text)
+    proof wording.wordless_ends(words_in(@runs[..@runs.size - 1]), run.text)
     if not run.text.is_empty() { @is_space_due = true }
     _ = @runs.pop()
   }
 }
 
 fn Line.left_edge(self) -> Edge {
+  claim if result is not :start | :word { @ends_with_mark() }
+  claim if result != :word and @has_text_last() { has_ended(words_in(@runs)) }
+
   var text: Str = (@runs.last() else return :start).text
   mark = text.next_back() else return :start
+  prove if wording.is_separator(Int(mark)) { has_ended(words_in(@runs)) } by {
+    mark_ends_words(@runs, text.size)
+  }
+
   if mark == '.' and @is_abbreviated { return :abbreviation }
   if mark != '"' { edge_of(mark) } else if @is_in_quotes() { :opener } else { :closer }
 }
 
 fn Line.right_edge(self, text: Str) -> Edge {
+  claim if result != :word { begins_with_separator(text) }
+
   var rest = text
   mark = rest.next_char() else return :word
 
@@ -160,6 +248,8 @@ fn Line.needs_capital(self) -> Bool {
 }
 
 fn capitalized(text: Str) -> Text {
+  claim if text.size > 0 { result.size > 0 }
+
   first = text.first_chars(1)
   "{unicode.upper(first)}{text[first.size..]}"
 }

@@ -1,0 +1,39 @@
+// What holds of a Line between one run and the next.
+part of tidy
+
+spec fn Line.words(self) -> [Int] {
+  if @is_space_due { ended(words_in(@runs)) } else { words_in(@runs) }
+}
+
+spec fn has_ended(words: [Int]) -> Bool { ended(words) == words }
+
+spec fn Line.has_text_last(self) -> Bool {
+  if @runs.last() is some(run) { run.text.size > 0 }
+}
+
+spec fn Line.ends_with_mark(self) -> Bool {
+  @runs.last() is some(run)
+    and any at in 0..run.text.size { wording.has_last_separator(run.text, at) }
+}
+
+// Whether only separators have been taken off `text` to leave `rest`, and the words that the line
+// had `before` are still there. If the last seems not to have ended, `rest` is about to end it.
+spec fn Line.has_mended(self, before: [Int], text: [u8], rest: [u8]) -> Bool {
+  due = if rest.size == text.size { before } else { ended(before) }
+  wording.is_stripped(text, rest)
+    and (@words() == due or (ended(@words()) == due and begins_with_separator(rest)))
+}
+
+proof fn mark_ends_words(runs: [Run], at: Int) {
+  require runs.size > 0
+
+  spec text = runs[runs.size - 1].text
+
+  require wording.has_last_separator(text, at)
+
+  claim text.is_boundary(at)
+  claim words_in(runs) == ended(with_text(words_in(runs[..runs.size - 1]), text.bytes[..at]))
+
+  wording.last_is_wordless(text, at)
+  wording.tail_is_cut(words_in(runs[..runs.size - 1]), text, at)
+}
