@@ -76,7 +76,6 @@ pub fn split(source: Str) -> List<Piece> {
   var pieces = List<Piece>(), start = 0
   while start < source.size {
     invariant start == pieces.sum(it => it.text.size)
-    invariant every at, piece in pieces { piece.start == pieces[..at].sum(it => it.text.size) }
 
     (shape, end) = next_piece(source, start)
     pieces.push(Piece { shape, text: source[start..end], start })

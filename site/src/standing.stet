@@ -109,19 +109,7 @@ pub proof fn nobody_is_overruled(draft: Draft, at: Int, seat: Int) {
     is_reached(within, common) and common[at] != :undecided and own[at] == common[at]
   }
 
-  code = draft.delegations[seat].code
-  prove every number in 0..common.size {
-    common[number] == :undecided or own[number] == common[number]
-  }
-
   prove every branch in within {
     if is_reached(within, own) { not is_set_aside(draft, branch) }
-  } by {
-    prove own[branch.bracket] == :takes(branch.alternative)
-    prove has_accepted(draft, code, branch)
-  }
-
-  prove every branch in within {
-    if is_carried(draft, branch) { common[branch.bracket] == :takes(branch.alternative) }
   }
 }

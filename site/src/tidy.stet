@@ -71,7 +71,6 @@ pub fn tidy(runs: [Run]) -> List<Run> {
     spec progress += [line.words()]
   }
 
-  prove wording.follows(wording.Progress { words: progress }.words, runs)
   line.runs
 }
 
@@ -83,43 +82,30 @@ fn Line.add(edit self, run: Run, next: Str) {
   @typed.add(run.text)
   rest = @mend(run.text)
   spec before = (old self).words()
-  spec cut = run.text.size - rest.size
-  spec led = if cut == 0 { before } else { ended(before) }
-  prove if rest.is_empty() { with_text(before, run.text) == led } by {
-    wording.wordless_ends(before, run.text)
-  }
-
-  prove if rest.is_empty() { wording.adds_words(before, run.text, @words()) }
+  proof what_is_left_adds_words(self, before, run.text, rest)
   if rest.is_empty() { return }
   var text = rest.words().list().join(" ")
-  proof wording.closed_up_adds_words(before, run.text, rest, text)
-  prove with_text(@words(), text) == with_text(led, text) by {
-    if begins_with_separator(text) { wording.separator_comes_first(@words(), text) }
-  }
-
   if @needs_capital() {
-    prove @words() == led
-    proof wording.capital_adds_words(
-      before,
-      run.text,
-      rest,
-      text,
-      text.first_chars(1),
-      unicode.upper(text.first_chars(1)),
-    )
+    spec first = text.first_chars(1)
+    proof wording.capital_adds_words(before, run.text, rest, text, first, unicode.upper(first))
     text = capitalized(text)
   }
 
   prove wording.adds_words(before, run.text, wording.spaced_as(rest, with_text(@words(), text)))
-  spec due = @words()
-  prove if begins_with_separator(text) {
-    with_text(words_in(@runs), text) == with_text(due, text)
-  } by {
-    wording.separator_comes_first(words_in(@runs), text)
-  }
+  @append(run, text)
+  @is_space_due = rest.trim_end().size < rest.size
+  @removed = none
+  if text.has('.') { @is_abbreviated = runs_on(@typed, next) }
+}
 
-  proof wording.spaces_are_wordless(" ")
+// Puts down a run's mended text, after any space that's due.
+fn Line.append(edit self, run: Run, text: Str) {
+  proved require @has_text_last() and text.size > 0
+  claim @has_text_last()
+  claim words_in(@runs) == with_text((old self).words(), text)
+
   proof wording.wordless_ends(words_in(@runs), " ")
+  proof if begins_with_separator(text) { wording.separator_comes_first(words_in(@runs), text) }
   if @is_space_due and @allows_space_before(text) {
     bracket = if @runs.last() is some(last) and last.bracket == run.bracket {
       run.bracket
@@ -130,13 +116,7 @@ fn Line.add(edit self, run: Run, next: Str) {
     @runs.push(Run { role: :wording, text: " ", bracket })
   }
 
-  prove with_text(words_in(@runs), text) == with_text(due, text)
   @runs.push(Run { ..run, text })
-  prove words_in(@runs) == with_text(due, text)
-  @is_space_due = rest.trim_end().size < rest.size
-  prove @words() == wording.spaced_as(rest, with_text(due, text))
-  @removed = none
-  if text.has('.') { @is_abbreviated = runs_on(@typed, next) }
 }
 
 // Whether the sentence runs on after the last full stop in `typed`, which `next` follows.
@@ -170,9 +150,7 @@ fn Line.mend(edit self, text: Str) -> Text {
     (left, right) = (@left_edge(), @right_edge(rest))
     mend = if @removed is none { mend_seam(left, right) } else { mend_gap(left, right) }
     if mend == :keep_both { return rest }
-    prove left != :word and right != :word
     proof wording.first_is_wordless(rest)
-    proof wording.stripped_again(text, rest, rest.bytes[utf8_width(rest[0])..])
     if mend != :drop_right { @drop_last_mark() }
     if mend != :drop_left { _ = rest.next_char() }
 
@@ -200,8 +178,6 @@ fn Line.drop_last_mark(edit self) {
   @is_space_due = last.text.ends_with(" ")
   @runs.push(Run { ..last, text: last.text.trim_end() })
   while @runs.last() is some(run) and run.text.is_blank() {
-    invariant ended(words_in(@runs)) == words_in(old @runs)
-
     proof wording.blanks_are_wordless(run.text)
     proof wording.wordless_ends(words_in(@runs[..@runs.size - 1]), run.text)
     if not run.text.is_empty() { @is_space_due = true }
@@ -243,6 +219,8 @@ fn Line.allows_space_before(self, text: Str) -> Bool {
 
 // A sentence that loses its first words passes its capital on.
 fn Line.needs_capital(self) -> Bool {
+  claim if result and @has_text_last() { has_ended(@words()) }
+
   var removed: Str = @removed else return false
   @left_edge() is :start | :stop and removed.next_char() is some(first) and unicode.is_upper(first)
 }

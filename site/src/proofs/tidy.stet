@@ -34,6 +34,29 @@ proof fn mark_ends_words(runs: [Run], at: Int) {
   claim text.is_boundary(at)
   claim words_in(runs) == ended(with_text(words_in(runs[..runs.size - 1]), text.bytes[..at]))
 
-  wording.last_is_wordless(text, at)
   wording.tail_is_cut(words_in(runs[..runs.size - 1]), text, at)
+}
+
+// What `mend` has left of a run still has that run's words, once its spaces are closed up.
+proof fn what_is_left_adds_words(line: Line, before: [Int], typed: Str, rest: Str) {
+  require line.has_mended(before, typed, rest), rest.size == 0 or not rest[0].is_space()
+
+  spec closed = rest.word_list().join(" ")
+  claim if rest.size == 0 {
+    wording.adds_words(before, typed, line.words())
+  } else {
+    closed.size > 0
+      and wording.adds_words(
+        before,
+        typed,
+        wording.spaced_as(rest, with_text(line.words(), closed)),
+      )
+  }
+
+  if rest.size == 0 {
+    wording.wordless_ends(before, typed)
+  } else {
+    wording.closed_up_adds_words(before, typed, rest, closed)
+    if begins_with_separator(closed) { wording.separator_comes_first(line.words(), closed) }
+  }
 }

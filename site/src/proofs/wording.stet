@@ -26,9 +26,6 @@ pub proof fn text_cut(words: [Int], text: [u8], at: Int) {
 pub proof fn text_join(words: [Int], one: [u8], other: [u8]) {
   require is_utf8(one)
   claim with_text(words, one + other) == with_text(with_text(words, one), other)
-
-  utf8_chars_join(one, other)
-  chars_join(words, utf8_chars(one), utf8_chars(other))
 }
 
 pub proof fn wordless_ends(words: [Int], text: [u8]) {
@@ -36,22 +33,17 @@ pub proof fn wordless_ends(words: [Int], text: [u8]) {
   claim with_text(words, text) == if text.size == 0 { words } else { ended(words) }
 
   separators_end(words, utf8_chars(text))
-  if text.size > 0 { utf8_rest(text) }
 }
 
 pub proof fn wordless_join(one: [u8], other: [u8]) {
   require is_wordless(one), is_wordless(other)
   claim is_wordless(one + other)
-
-  utf8_join(one, other)
-  utf8_chars_join(one, other)
 }
 
 pub proof fn spaces_are_wordless(text: [u8]) {
   require every byte in text { byte.is_space() }
   claim is_wordless(text)
 
-  utf8_ascii(text)
   if text.size > 0 { spaces_are_wordless(text[1..]) }
 }
 
@@ -66,11 +58,8 @@ pub proof fn separator_comes_first(words: [Int], text: [u8]) {
 
   first = [utf8_point(text, 0)]
   rest = utf8_chars(text)[1..]
-  prove utf8_chars(text) == first + rest
   chars_join(words, first, rest)
   chars_join(ended(words), first, rest)
-  separators_end(words, first)
-  separators_end(ended(words), first)
 }
 
 // Ends the last word if the text ends with a space.
@@ -96,11 +85,9 @@ pub proof fn spaces_close_up(words: [Int], text: [u8], from: Int) {
   spaces = text[first..next]
   rest = text[next..]
   utf8_part(text, 0, first)
-  utf8_part(text, from, first)
   utf8_part(text, next, text.size)
   spaces_are_wordless(spaces)
   after = with_text(words, word)
-  prove text[from..] == word + (spaces + rest)
   text_join(words, word, spaces + rest)
   text_join(after, spaces, rest)
   wordless_ends(after, spaces)
@@ -112,16 +99,9 @@ pub proof fn spaces_close_up(words: [Int], text: [u8], from: Int) {
     join_from_front(text[..first], rest.word_list())
     prove closed == text[..first] + (" ".bytes + tail)
     prove closed[from..] == word + (" ".bytes + tail)
-    spaces_are_wordless(" ")
     wordless_ends(after, " ")
     text_join(words, word, " ".bytes + tail)
     text_join(after, " ", tail)
-    utf8_join(" ", tail)
-    utf8_join(text[..first], " ".bytes + tail)
-  } else {
-    prove closed == text[..first]
-    prove closed[from..] == word
-    wordless_ends(with_text(after, spaces), rest)
   }
 }
 
@@ -149,18 +129,11 @@ pub proof fn first_is_wordless(text: [u8]) {
 
   spec width = utf8_width(text[0])
   claim width <= text.size and text.is_boundary(width) and is_wordless(text[..width])
-
-  utf8_rest(text)
-  utf8_part(text, 0, width)
-  prove utf8_chars(text[..width]) == [utf8_point(text, 0)]
 }
 
 pub proof fn last_is_wordless(text: [u8], at: Int) {
   require is_utf8(text), has_last_separator(text, at)
   claim text.is_boundary(at) and is_wordless(text[at..])
-
-  utf8_part(text, at, text.size)
-  first_is_wordless(text[at..])
 }
 
 // Separators can be cut off the end of a text.
@@ -204,12 +177,10 @@ pub proof fn stripped_again(text: [u8], rest: [u8], left: [u8]) {
   claim is_stripped(text, left)
 
   wordless_join(text[..text.size - rest.size], rest[..rest.size - left.size])
-  prove text[..text.size - left.size]
-    == text[..text.size - rest.size] + rest[..rest.size - left.size]
 }
 
 // A run's words are added, though it has lost its first separators and had its spaces closed up.
-pub proof fn closed_up_adds_words(before: [Int], typed: Str, rest: Str, closed: Str) {
+pub proof fn closed_up_adds_words(before: [Int], typed: Str, rest: Str, closed: [u8]) {
   require is_stripped(typed, rest), rest.size > 0, not rest[0].is_space()
   require closed == rest.word_list().join(" ")
 
@@ -220,10 +191,7 @@ pub proof fn closed_up_adds_words(before: [Int], typed: Str, rest: Str, closed: 
   cut = typed.size - rest.size
   wordless_ends(before, typed.bytes[..cut])
   text_join(before, typed.bytes[..cut], rest)
-  prove typed.bytes == typed.bytes[..cut] + rest.bytes
   spaces_close_up(led, rest, 0)
-  utf8_rest(rest)
-  prove utf8_width(rest[0]) <= rest.word_end(1)
 }
 
 // They're added too if its `first` character is then made a capital.
@@ -231,7 +199,7 @@ pub proof fn capital_adds_words(
   before: [Int],
   typed: Str,
   rest: Str,
-  closed: Str,
+  closed: [u8],
   first: Str,
   capital: Str,
 ) {
@@ -241,7 +209,7 @@ pub proof fn capital_adds_words(
   require capital == unicode.upper(first)
 
   spec led = if rest.size == typed.size { before } else { ended(before) }
-  spec after = spaced_as(rest, with_text(led, capital.bytes + closed.bytes[first.size..]))
+  spec after = spaced_as(rest, with_text(led, capital.bytes + closed[first.size..]))
   claim adds_words(before, typed, after)
 
   cut = typed.size - rest.size
@@ -251,7 +219,7 @@ pub proof fn capital_adds_words(
   prove first.size <= rest.word_end(1)
   prove rest.is_boundary(first.size)
   spaces_close_up(with_text(led, capital), rest, first.size)
-  text_join(led, capital, closed.bytes[first.size..])
+  text_join(led, capital, closed[first.size..])
   prove typed.bytes[cut..cut + first.size] == first
   prove typed.bytes[cut + first.size..] == rest.bytes[first.size..]
   prove adds_with_capital(before, typed, cut, cut + first.size, after)
