@@ -14,8 +14,28 @@ pub type Role =
 // `bracket` is the innermost one that the run comes from. Wording is struck once it has lost.
 pub data Run { role: Role, text: Text, bracket: Int? = none, is_struck: Bool = false }
 
+// Whether this is a bracketed word, such as "[undecided]", which can't be taken for a blank.
+pub spec fn is_mark(text: [u8]) -> Bool {
+  text.size > 2
+    and text[0] == '['
+    and text[text.size - 1] == ']'
+    and every byte in text { not byte.is_space() }
+}
+
+pub spec fn marks_in(runs: [Run]) -> [Run] { runs.filter(run => run.role == :undecided) }
+
+pub spec fn are_legible(runs: [Run]) -> Bool {
+  every run in runs {
+    if run.role == :undecided { is_mark(run.text) }
+  }
+}
+
 pub type Style = title | heading | plain | clause | item
 pub data Paragraph { style: Style = :plain, runs: List<Run> = [] }
+
+pub spec fn all_marks(paragraphs: [Paragraph]) -> [Run] {
+  paragraphs.flat_map(it => marks_in(it.runs))
+}
 
 pub fn Paragraph.plain_text(self) -> Text { @runs.map(run => run.text).join("") }
 

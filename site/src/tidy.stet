@@ -1,7 +1,7 @@
 // Mends the spacing, punctuation and capitals where brackets were. It leaves the words alone, since
 // in a treaty even an "and" is somebody's position.
 import unicode
-import ./prose { Run }
+import ./prose { Run, are_legible, is_mark, marks_in }
 import ./wording { begins_with_separator, ended, is_wordless, with_text, words_in }
 
 part proofs/tidy
@@ -53,14 +53,17 @@ type Line {
 }
 
 pub fn tidy(runs: [Run]) -> List<Run> {
+  proved require are_legible(runs)
   claim wording.keeps_words(result, runs)
+  claim marks_in(result) == marks_in(runs)
 
   var line = Line {}
   spec var progress: List<List<Int>> = [line.words()]
   for at, run in runs {
-    invariant line.has_text_last()
+    invariant line.is_sound()
       and wording.follows(progress, runs[..at])
       and progress[at] == line.words()
+    invariant marks_in(line.runs) == marks_in(runs[..at])
 
     if run.role != :gap {
       line.add(run, runs.get(at + 1)?.text else "")
@@ -75,14 +78,16 @@ pub fn tidy(runs: [Run]) -> List<Run> {
 }
 
 fn Line.add(edit self, run: Run, next: Str) {
-  proved require @has_text_last()
-  claim @has_text_last()
+  proved require @is_sound() and are_legible([run])
+  claim @is_sound()
   claim wording.adds_words((old self).words(), run.text, @words())
+  claim marks_in(@runs) == marks_in(old @runs + [run])
 
   @typed.add(run.text)
   rest = @mend(run.text)
   spec before = (old self).words()
   proof what_is_left_adds_words(self, before, run.text, rest)
+  prove if is_mark(rest) { rest.word_list().join(" ") == rest }
   if rest.is_empty() { return }
   var text = rest.words().list().join(" ")
   if @needs_capital() {
@@ -100,8 +105,10 @@ fn Line.add(edit self, run: Run, next: Str) {
 
 // Puts down a run's mended text, after any space that's due.
 fn Line.append(edit self, run: Run, text: Str) {
-  proved require @has_text_last() and text.size > 0
-  claim @has_text_last()
+  proved require @is_sound() and text.size > 0
+  proved require if run.role == :undecided { text == run.text and is_mark(text) }
+  claim marks_in(@runs) == marks_in(old @runs + [run])
+  claim @is_sound()
   claim words_in(@runs) == with_text((old self).words(), text)
 
   proof wording.wordless_ends(words_in(@runs), " ")
@@ -133,14 +140,17 @@ fn begins_with_pause(text: Str) -> Bool { text.get(0) is some(',' | ';' | ':') }
 
 // Takes off the marks that would collide, and returns what's left of the text.
 fn Line.mend(edit self, text: Str) -> Text {
-  proved require @has_text_last()
-  claim @has_text_last()
+  proved require @is_sound()
+  claim @is_sound()
   claim @has_mended((old self).words(), text, result)
   claim result.size == 0 or not result[0].is_space()
+  claim marks_in(@runs) == marks_in(old @runs)
+  claim if is_mark(text) { result == text }
 
   var rest = text
   loop {
-    invariant @has_text_last() and @has_mended((old self).words(), text, rest)
+    invariant @is_sound() and @has_mended((old self).words(), text, rest)
+    invariant marks_in(@runs) == marks_in(old @runs) and if is_mark(text) { rest == text }
 
     if rest.trim_start().size < rest.size { @is_space_due = true }
     proof wording.spaces_are_wordless(rest.bytes[..rest.size - rest.trim_start().size])
@@ -166,18 +176,21 @@ fn Line.mend(edit self, text: Str) -> Text {
 }
 
 fn Line.drop_last_mark(edit self) {
-  proved require @ends_with_mark()
-  claim @has_text_last()
+  proved require @is_sound() and @ends_with_separator()
+  claim @is_sound()
   claim ended(words_in(@runs)) == words_in(old @runs)
+  claim marks_in(@runs) == marks_in(old @runs)
 
   var last = @runs.pop() else return
   _ = last.text.pop()
-  proof mark_ends_words(old @runs, last.text.size)
+  proof separator_ends_words(old @runs, last.text.size)
   proof wording.spaces_are_wordless(last.text.bytes[last.text.trim_end().size..])
   proof wording.tail_is_cut(words_in(@runs), last.text, last.text.trim_end().size)
   @is_space_due = last.text.ends_with(" ")
   @runs.push(Run { ..last, text: last.text.trim_end() })
   while @runs.last() is some(run) and run.text.is_blank() {
+    invariant marks_in(@runs) == marks_in(old @runs) and are_legible(@runs)
+
     proof wording.blanks_are_wordless(run.text)
     proof wording.wordless_ends(words_in(@runs[..@runs.size - 1]), run.text)
     if not run.text.is_empty() { @is_space_due = true }
@@ -186,13 +199,13 @@ fn Line.drop_last_mark(edit self) {
 }
 
 fn Line.left_edge(self) -> Edge {
-  claim if result is not :start | :word { @ends_with_mark() }
-  claim if result != :word and @has_text_last() { has_ended(words_in(@runs)) }
+  claim if result is not :start | :word { @ends_with_separator() }
+  claim if result != :word and @is_sound() { has_ended(words_in(@runs)) }
 
   var text: Str = (@runs.last() else return :start).text
   mark = text.next_back() else return :start
   prove if wording.is_separator(Int(mark)) { has_ended(words_in(@runs)) } by {
-    mark_ends_words(@runs, text.size)
+    separator_ends_words(@runs, text.size)
   }
 
   if mark == '.' and @is_abbreviated { return :abbreviation }
@@ -219,7 +232,7 @@ fn Line.allows_space_before(self, text: Str) -> Bool {
 
 // A sentence that loses its first words passes its capital on.
 fn Line.needs_capital(self) -> Bool {
-  claim if result and @has_text_last() { has_ended(@words()) }
+  claim if result and @is_sound() { has_ended(@words()) }
 
   var removed: Str = @removed else return false
   @left_edge() is :start | :stop and removed.next_char() is some(first) and unicode.is_upper(first)
@@ -227,6 +240,7 @@ fn Line.needs_capital(self) -> Bool {
 
 fn capitalized(text: Str) -> Text {
   claim if text.size > 0 { result.size > 0 }
+  claim if is_mark(text) { result == text }
 
   first = text.first_chars(1)
   "{unicode.upper(first)}{text[first.size..]}"

@@ -1,10 +1,12 @@
 // Lays tokens out as paragraphs, either with all their brackets or as a clean reading.
 import ./draft { Branch, Draft, Token }
 import ./numbering { split_number }
-import ./prose { Paragraph, Run }
+import ./prose { Paragraph, Run, all_marks, are_legible, is_mark, marks_in }
 import ./reading { Part, Reader, clean_reading, decide }
 import ./standing { has_lost }
 import ./tidy { tidy }
+
+part proofs/typeset
 
 type Galley { done: List<Paragraph> = [], current: Paragraph = Paragraph {} }
 
@@ -28,8 +30,27 @@ pub fn full_draft(draft: Draft) -> List<Paragraph> {
   galley.finish()
 }
 
+// The brackets that a reading gets as far as, and leaves undecided.
+pub spec fn open_points(parts: [Part]) -> [Int?] {
+  parts
+    .filter(part => part.token.kind is :open(_) and part.fate == :undecided)
+    .map(part => part.token.marked_bracket())
+}
+
 // This is none if the draft has a mistake.
 pub fn clean(draft: Draft, reader: Reader, marks_open_points: Bool = true) -> List<Paragraph>? {
+  claim (result is none) == (draft.problems.size > 0)
+
+  // Each undecided bracket has one mark, in order, and no other bracket has one.
+  claim if result is some(paragraphs) and (marks_open_points or reader != :everyone) {
+    clean_reading(draft, reader) is some(parts)
+      and all_marks(paragraphs).map(mark => mark.bracket) == open_points(parts)
+  }
+
+  claim if result is some(paragraphs) {
+    every mark in all_marks(paragraphs) { is_mark(mark.text) }
+  }
+
   // Only the agreed text can go without its marks.
   marker = match reader {
     :delegation(_) => some("[undecided]")
@@ -37,16 +58,31 @@ pub fn clean(draft: Draft, reader: Reader, marks_open_points: Bool = true) -> Li
   }
 
   parts = try clean_reading(draft, reader)
+  all_tidied(laid_out(parts, draft, marker))
+}
+
+fn laid_out(parts: [Part], draft: Draft, marker: Str?) -> List<Paragraph> {
+  proved require if marker is some(text) { is_mark(text) }
+  claim every paragraph in result { are_legible(paragraph.runs) }
+  claim if marker is not none {
+    all_marks(result).map(mark => mark.bracket) == open_points(parts)
+  }
+
   openings = opening_words(draft)
   worded = worded_brackets(parts)
   var galley = Galley {}
-  for part in parts {
+  for at, part in parts {
+    invariant galley.is_legible()
+    invariant if marker is not none {
+      galley.marks().map(mark => mark.bracket) == open_points(parts[..at])
+    }
+
     if part.token.kind is :open(_) | :close(_) { galley.add_padding(part.token) }
     if stand_in(part, marker, openings, worded) is some(run) { galley.add(run) }
     galley.add_text(part.token, draft)
   }
 
-  galley.finish().filter_map(tidied)
+  galley.finish()
 }
 
 // What takes the place of a bracket from which no wording was taken.
@@ -83,18 +119,44 @@ fn opening_words(draft: Draft) -> Map<Int, Text> {
   openings
 }
 
+fn all_tidied(paragraphs: [Paragraph]) -> List<Paragraph> {
+  proved require every paragraph in paragraphs { are_legible(paragraph.runs) }
+  claim all_marks(result) == all_marks(paragraphs)
+
+  var kept = List<Paragraph>()
+  for at, paragraph in paragraphs {
+    invariant all_marks(kept) == all_marks(paragraphs[..at])
+
+    if tidied(paragraph) is some(found) { kept.push(found) }
+  }
+
+  kept
+}
+
 // A paragraph that has lost all its wording goes, and takes its number with it.
 fn tidied(paragraph: Paragraph) -> Paragraph? {
+  proved require are_legible(paragraph.runs)
+  claim marks_in(result?.runs else []) == marks_in(paragraph.runs)
+
   label = paragraph.runs.filter(run => run.role == :label)
   body = tidy(paragraph.runs.filter(run => run.role != :label))
+  proof labels_are_not_marks(paragraph.runs)
+  prove marks_in(label + body) == marks_in(label) + marks_in(body)
   if body.is_empty() and paragraph.runs.any(run => run.role == :gap) { return none }
   Paragraph { style: paragraph.style, runs: label + body }
 }
 
-fn Galley.add(edit self, take run: Run) { @current.runs.push(run) }
+fn Galley.add(edit self, take run: Run) {
+  claim @marks() == (old self).marks() + marks_in([old run])
+  claim if (old self).is_legible() and are_legible([old run]) { @is_legible() }
+
+  @current.runs.push(run)
+}
 
 // A blank just inside "[" or "]" counts as outside it, so it parts the words whichever is taken.
 fn Galley.add_padding(edit self, token: Token) {
+  claim @keeps_marks(old self)
+
   if token.text.has('\n') {
     @end_paragraph()
   } else if token.text.size > 1 {
@@ -103,6 +165,8 @@ fn Galley.add_padding(edit self, token: Token) {
 }
 
 fn Galley.add_text(edit self, token: Token, draft: Draft, is_struck: Bool = false) {
+  claim @keeps_marks(old self)
+
   run = Run { role: :wording, text: token.text, bracket: token.within.last()?.bracket, is_struck }
   match token.kind {
     :words if @is_at_start() => @add_first_words(run, wording_after(token, draft))
@@ -144,6 +208,8 @@ fn wording_after(token: Token, draft: Draft) -> Str {
 }
 
 fn Galley.end_paragraph(edit self) {
+  claim @keeps_marks(old self)
+
   ended = replace(edit @current, Paragraph {})
   if ended.runs.any(run => not run.text.is_blank()) { @done.push(ended) }
 }

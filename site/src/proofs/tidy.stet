@@ -7,11 +7,11 @@ spec fn Line.words(self) -> [Int] {
 
 spec fn has_ended(words: [Int]) -> Bool { ended(words) == words }
 
-spec fn Line.has_text_last(self) -> Bool {
-  if @runs.last() is some(run) { run.text.size > 0 }
+spec fn Line.is_sound(self) -> Bool {
+  are_legible(@runs) and if @runs.last() is some(run) { run.text.size > 0 }
 }
 
-spec fn Line.ends_with_mark(self) -> Bool {
+spec fn Line.ends_with_separator(self) -> Bool {
   @runs.last() is some(run)
     and any at in 0..run.text.size { wording.has_last_separator(run.text, at) }
 }
@@ -24,7 +24,7 @@ spec fn Line.has_mended(self, before: [Int], text: [u8], rest: [u8]) -> Bool {
     and (@words() == due or (ended(@words()) == due and begins_with_separator(rest)))
 }
 
-proof fn mark_ends_words(runs: [Run], at: Int) {
+proof fn separator_ends_words(runs: [Run], at: Int) {
   require runs.size > 0
 
   spec text = runs[runs.size - 1].text
