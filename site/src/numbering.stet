@@ -9,6 +9,10 @@ const insertions: List<Text> = ["bis", "quater", "ter"]
 
 // `text` begins a paragraph, and `following` is the next wording in the source.
 pub fn split_number(text: Str, following: Str) -> Numbered? {
+  claim if result is some(found) {
+    text.trim_start() == found.number.bytes + " ".bytes + found.wording.bytes
+  }
+
   (first, some(rest)) = text.trim_start().cut(' ') else return none
   if rest.cut(' ') is (second, some(wording)) and inserted_style(first, second) is some(style) {
     return Numbered { number: "{first} {second}", style, wording }

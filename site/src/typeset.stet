@@ -1,10 +1,12 @@
 // Lays tokens out as paragraphs, either with all their brackets or as a clean reading.
 import ./draft { Branch, Draft, Token }
+import ./layout
 import ./numbering { split_number }
 import ./prose { Paragraph, Run, all_marks, are_legible, is_mark, marks_in }
 import ./reading { Part, Reader, clean_reading, decide }
 import ./standing { has_lost }
 import ./tidy { tidy }
+import ./wording { ended, with_text, words_in }
 
 part proofs/typeset
 
@@ -44,11 +46,26 @@ pub fn clean(draft: Draft, reader: Reader, marks_open_points: Bool = true) -> Li
   // Each undecided bracket has one mark, in order, and no other bracket has one.
   claim if result is some(paragraphs) and (marks_open_points or reader != :everyone) {
     clean_reading(draft, reader) is some(parts)
-      and all_marks(paragraphs).map(mark => mark.bracket) == open_points(parts)
+      and all_marks(paragraphs).map(it => it.bracket) == open_points(parts)
   }
 
   claim if result is some(paragraphs) {
-    every mark in all_marks(paragraphs) { is_mark(mark.text) }
+    every run in all_marks(paragraphs) { is_mark(run.text) }
+  }
+
+  // The reading has the chosen words and no others. Only an emptied paragraph's number is lost.
+  spec mark = if reader != :everyone {
+    "[undecided]"
+  } else if marks_open_points {
+    "[…]"
+  } else {
+    ""
+  }
+
+  claim if result is some(paragraphs) {
+    clean_reading(draft, reader) is some(parts) and any untidied: List<Paragraph> {
+      layout.lays_out(untidied, parts, mark) and layout.are_tidied(paragraphs, untidied)
+    }
   }
 
   // Only the agreed text can go without its marks.
@@ -64,17 +81,19 @@ pub fn clean(draft: Draft, reader: Reader, marks_open_points: Bool = true) -> Li
 fn laid_out(parts: [Part], draft: Draft, marker: Str?) -> List<Paragraph> {
   proved require if marker is some(text) { is_mark(text) }
   claim every paragraph in result { are_legible(paragraph.runs) }
+  claim layout.lays_out(result, parts, marker else "")
   claim if marker is not none {
-    all_marks(result).map(mark => mark.bracket) == open_points(parts)
+    all_marks(result).map(it => it.bracket) == open_points(parts)
   }
 
   openings = opening_words(draft)
   worded = worded_brackets(parts)
   var galley = Galley {}
   for at, part in parts {
-    invariant galley.is_legible()
+    invariant galley.is_legible() and galley.is_in_order()
+    invariant galley.words() == layout.chosen_words(parts[..at], marker else "")
     invariant if marker is not none {
-      galley.marks().map(mark => mark.bracket) == open_points(parts[..at])
+      galley.marks().map(it => it.bracket) == open_points(parts[..at])
     }
 
     if part.token.kind is :open(_) | :close(_) { galley.add_padding(part.token) }
@@ -122,10 +141,12 @@ fn opening_words(draft: Draft) -> Map<Int, Text> {
 fn all_tidied(paragraphs: [Paragraph]) -> List<Paragraph> {
   proved require every paragraph in paragraphs { are_legible(paragraph.runs) }
   claim all_marks(result) == all_marks(paragraphs)
+  claim layout.are_tidied(result, paragraphs)
 
   var kept = List<Paragraph>()
   for at, paragraph in paragraphs {
     invariant all_marks(kept) == all_marks(paragraphs[..at])
+    invariant layout.are_tidied(kept, paragraphs[..at])
 
     if tidied(paragraph) is some(found) { kept.push(found) }
   }
@@ -137,6 +158,11 @@ fn all_tidied(paragraphs: [Paragraph]) -> List<Paragraph> {
 fn tidied(paragraph: Paragraph) -> Paragraph? {
   proved require are_legible(paragraph.runs)
   claim marks_in(result?.runs else []) == marks_in(paragraph.runs)
+  claim if result is some(kept) {
+    layout.is_tidied(kept, paragraph)
+  } else {
+    layout.is_emptied(paragraph)
+  }
 
   label = paragraph.runs.filter(run => run.role == :label)
   body = tidy(paragraph.runs.filter(run => run.role != :label))
@@ -149,14 +175,35 @@ fn tidied(paragraph: Paragraph) -> Paragraph? {
 fn Galley.add(edit self, take run: Run) {
   claim @marks() == (old self).marks() + marks_in([old run])
   claim if (old self).is_legible() and are_legible([old run]) { @is_legible() }
+  claim @words()
+    == if (old run).role == :gap {
+      (old self).words()
+    } else {
+      with_text((old self).words(), (old run).text)
+    }
 
+  claim identical(@done, old @done) and identical(@current.runs, old @current.runs + [old run])
+
+  proof wording.earlier_words_stay(
+    layout.all_words(@done),
+    words_in(layout.without_gaps(@current.runs)),
+    run.text,
+  )
   @current.runs.push(run)
 }
 
 // A blank just inside "[" or "]" counts as outside it, so it parts the words whichever is taken.
 fn Galley.add_padding(edit self, token: Token) {
   claim @keeps_marks(old self)
+  claim @keeps_order(old self)
+  claim @words()
+    == if token.text.size > 1 or token.text.has('\n') {
+      ended((old self).words())
+    } else {
+      (old self).words()
+    }
 
+  proof wording.wordless_ends(@words(), " ")
   if token.text.has('\n') {
     @end_paragraph()
   } else if token.text.size > 1 {
@@ -166,6 +213,12 @@ fn Galley.add_padding(edit self, token: Token) {
 
 fn Galley.add_text(edit self, token: Token, draft: Draft, is_struck: Bool = false) {
   claim @keeps_marks(old self)
+  claim @keeps_order(old self)
+  claim if (old self).is_in_order() and token.kind is not :open(_) | :close(_) {
+    @words() == layout.with_part((old self).words(), Part { token, fate: :kept }, "")
+  }
+
+  claim if token.kind is :open(_) | :close(_) { identical(self, old self) }
 
   run = Run { role: :wording, text: token.text, bracket: token.within.last()?.bracket, is_struck }
   match token.kind {
@@ -184,7 +237,19 @@ fn Galley.is_at_start(self) -> Bool {
 }
 
 fn Galley.add_first_words(edit self, words: Run, following: Str) {
+  proved require words.role == :wording
+  spec is_first = (old self).is_in_order() and layout.shows_nothing(old @current.runs)
+  claim @keeps_marks(old self)
+  claim if is_first {
+    @is_in_order() and @words() == with_text((old self).words(), words.text)
+  }
+
   if split_number(words.text, following) is some(found) {
+    proof blanks_have_no_words(@current.runs)
+    proof if is_first {
+      number_keeps_words(@words(), words.text, found.number, found.wording)
+    }
+
     @current.style = found.style
     @add(Run { ..words, role: :label, text: "{found.number} " })
     @add(Run { ..words, text: found.wording })
@@ -209,9 +274,12 @@ fn wording_after(token: Token, draft: Draft) -> Str {
 
 fn Galley.end_paragraph(edit self) {
   claim @keeps_marks(old self)
+  claim @keeps_order(old self)
+  claim @words() == ended((old self).words()) and @current.runs.is_empty()
 
-  ended = replace(edit @current, Paragraph {})
-  if ended.runs.any(run => not run.text.is_blank()) { @done.push(ended) }
+  last = replace(edit @current, Paragraph {})
+  proof blanks_have_no_words(last.runs)
+  if last.runs.any(run => not run.text.is_blank()) { @done.push(last) }
 }
 
 fn Galley.finish(take self) -> List<Paragraph> {

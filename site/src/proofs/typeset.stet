@@ -17,3 +17,41 @@ proof fn labels_are_not_marks(runs: [Run]) {
 
   if runs.size > 0 { labels_are_not_marks(runs[..runs.size - 1]) }
 }
+
+spec fn Galley.words(self) -> [Int] {
+  layout.all_words(@done) + words_in(layout.without_gaps(@current.runs))
+}
+
+// Only the full draft has runs for "[" and "|", which may come before a number.
+spec fn Galley.is_in_order(self) -> Bool {
+  layout.has_number_first(@current.runs)
+    and (every run in @current.runs { run.role is not :open | :bar })
+    and every paragraph in @done { layout.has_number_first(paragraph.runs) }
+}
+
+spec fn Galley.keeps_order(self, was: Galley) -> Bool {
+  if was.is_in_order() { @is_in_order() }
+}
+
+proof fn blanks_have_no_words(runs: [Run]) {
+  claim if layout.shows_nothing(runs) { words_in(layout.without_gaps(runs)).size == 0 }
+
+  if runs.last() is some(last) {
+    blanks_have_no_words(runs[..runs.size - 1])
+    if last.text.is_blank() {
+      wording.blanks_are_wordless(last.text)
+      wording.wordless_ends([], last.text)
+    }
+  }
+}
+
+proof fn number_keeps_words(words: [Int], text: Str, number: Str, rest: Str) {
+  require ended(words) == words, text.trim_start() == number.bytes + " ".bytes + rest.bytes
+  claim with_text(words, text) == with_text(with_text(words, number.bytes + " ".bytes), rest)
+
+  indent = text.bytes[..text.size - text.trim_start().size]
+  wording.spaces_are_wordless(indent)
+  wording.wordless_ends(words, indent)
+  wording.text_join(words, indent, text.trim_start())
+  wording.text_join(words, number.bytes + " ".bytes, rest)
+}

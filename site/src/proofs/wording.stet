@@ -224,3 +224,18 @@ pub proof fn capital_adds_words(
   prove typed.bytes[cut + first.size..] == rest.bytes[first.size..]
   prove adds_with_capital(before, typed, cut, cut + first.size, after)
 }
+
+proof fn earlier_chars_stay(earlier: [Int], words: [Int], chars: [Int]) {
+  require ended(earlier) == earlier
+  claim with_chars(earlier + words, chars) == earlier + with_chars(words, chars)
+
+  if chars.size > 0 { earlier_chars_stay(earlier, words, chars[..chars.size - 1]) }
+}
+
+// Words that have ended don't affect how a text is read.
+pub proof fn earlier_words_stay(earlier: [Int], words: [Int], text: [u8]) {
+  require ended(earlier) == earlier
+  claim with_text(earlier + words, text) == earlier + with_text(words, text)
+
+  earlier_chars_stay(earlier, words, utf8_chars(text))
+}

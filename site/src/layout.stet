@@ -1,0 +1,75 @@
+// What a typeset reading has to say, for typeset.stet's claims. None of this runs.
+import ./prose { Paragraph, Run }
+import ./reading { Part }
+import ./wording { ended, keeps_words, with_text, words_in }
+
+// The words so far, once this part has been read too. A blank just inside "[" or "]" parts words.
+pub spec fn with_part(words: [Int], part: Part, mark: [u8]) -> [Int] {
+  text = part.token.text.bytes
+  spaced = if text.size > 1 or text.has('\n') { ended(words) } else { words }
+  match part.token.kind {
+    :words | :mistake => with_text(words, text)
+    :escape => if text.size > 0 { with_text(words, text[1..]) } else { words }
+    :line_break => ended(words)
+    :open(_) => if part.fate == :undecided { with_text(spaced, mark) } else { spaced }
+    :close(_) => spaced
+    :heading | :roll_call | :bar(_) | :tag(_) => words
+  }
+}
+
+// The words that were chosen for a reading, with `mark` for each undecided bracket.
+pub spec fn chosen_words(parts: [Part], mark: [u8]) -> [Int] {
+  part = parts.last() else return []
+  with_part(chosen_words(parts[..parts.size - 1], mark), part, mark)
+}
+
+pub spec fn without_gaps(runs: [Run]) -> [Run] { runs.filter(run => run.role != :gap) }
+
+pub spec fn all_words(paragraphs: [Paragraph]) -> [Int] {
+  claim ended(result) == result
+
+  last = paragraphs.last() else return []
+  all_words(paragraphs[..paragraphs.size - 1]) + ended(words_in(without_gaps(last.runs)))
+}
+
+pub spec fn shows_nothing(runs: [Run]) -> Bool {
+  every run in runs { run.role == :gap or run.text.is_blank() }
+}
+
+// Whether nothing can be seen before a paragraph's number, so that it can be set apart.
+pub spec fn has_number_first(runs: [Run]) -> Bool {
+  every at, run in runs {
+    if run.role == :label { shows_nothing(runs[..at]) }
+  }
+}
+
+pub spec fn number_in(runs: [Run]) -> [Run] { runs.filter(run => run.role == :label) }
+pub spec fn body_in(runs: [Run]) -> [Run] { runs.filter(run => run.role != :label) }
+
+// Whether a paragraph has kept its number, and then its words.
+pub spec fn is_tidied(kept: Paragraph, paragraph: Paragraph) -> Bool {
+  number = number_in(paragraph.runs)
+  kept.runs.size >= number.size
+    and kept.runs[..number.size] == number
+    and keeps_words(kept.runs[number.size..], body_in(paragraph.runs))
+}
+
+// Whether something was removed from a paragraph, and it has no word left but for its number.
+pub spec fn is_emptied(paragraph: Paragraph) -> Bool {
+  keeps_words([], body_in(paragraph.runs)) and any run in paragraph.runs { run.role == :gap }
+}
+
+pub spec fn are_tidied(kept: [Paragraph], paragraphs: [Paragraph]) -> Bool {
+  last = paragraphs.last() else return kept.size == 0
+  earlier = paragraphs[..paragraphs.size - 1]
+  (is_emptied(last) and are_tidied(kept, earlier))
+    or (kept.size > 0
+      and is_tidied(kept[kept.size - 1], last)
+      and are_tidied(kept[..kept.size - 1], earlier))
+}
+
+// Whether the paragraphs, before they're tidied, have just the chosen words, in order.
+pub spec fn lays_out(paragraphs: [Paragraph], parts: [Part], mark: [u8]) -> Bool {
+  all_words(paragraphs) == ended(chosen_words(parts, mark))
+    and every paragraph in paragraphs { has_number_first(paragraph.runs) }
+}
