@@ -30,10 +30,13 @@ spec fn is_just(text: [u8], mark: u8) -> Bool {
   }
 }
 
-// A mark is a piece of its own, unless it's escaped or in a delegation's name.
+// A mark is a piece of its own, unless it's escaped or on a delegation's line. No mark, line break
+// or heading takes any wording with it.
 pub spec fn is_spelt_as(text: [u8], shape: Shape) -> Bool {
   match shape {
-    :words | :line_break | :heading => every byte in text { not is_mark(byte) }
+    :words => every byte in text { not is_mark(byte) }
+    :line_break => text.has('\n') and every byte in text { is_blank(byte) }
+    :heading => every byte in text { byte is '#' | ' ' | '\t' }
     :escape => text.size == 2 and text[0] == '\\'
     :roll_call => text.has('@') and not text.has('\n')
     :open => is_just(text, '[')
