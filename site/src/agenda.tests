@@ -53,3 +53,13 @@ test "an empty alternative is listed as no text, with or without a tag" {
   tab = open_with(`[Nets {-A} | {+A} | ]`)
   expect tab.texts(css(".dispute .excerpt")) == ["Nets", "(no text)", "(no text)"]
 }
+
+test "agreed, deleted and moot brackets count as settled, and open and waiting ones don't" {
+  tab = open_with(`[a {+A +B +C} | b [c]] [d {-A -B -C}] [e [f {+A +B +C}] {+A}]`)
+  for at, standing in ["agreed", "moot", "deleted", "open", "waiting"] {
+    expect tab.is_visible("Bracket {at + 1}: {standing}")
+  }
+
+  expect tab.texts(css(".progress p")) == ["3 of 5 brackets settled"]
+  expect tab.texts(css(".dispute .reference")) == ["[4]"]
+}

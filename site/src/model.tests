@@ -140,16 +140,19 @@ fn as_paragraphs(text: Str, mark: Str) -> Text {
   lines.filter(line => not line.is_empty()).join("\n")
 }
 
-// Each bracket's alternatives, in the order that the brackets open.
-fn brackets_in(nodes: [Node]) -> List<List<Offer>> {
-  var found = List<List<Offer>>()
+// In the order that they open.
+fn brackets_in(nodes: [Node]) -> List<Node> {
+  var found = List<Node>()
   for node in nodes {
-    :bracket(offers, _) = node else continue
-    found.push(offers)
-    for offer in offers { found.append(brackets_in(offer.nodes)) }
+    if node is :bracket(_, _) { found.push(node) }
+    for offer in offers_of(node) { found.append(brackets_in(offer.nodes)) }
   }
 
   found
+}
+
+fn offers_of(node: Node) -> List<Offer> {
+  if node is :bracket(offers, _) { offers } else { [] }
 }
 
 test "every reading matches a plain model, in a room of any size" (
@@ -174,7 +177,7 @@ test "a holdup's words are those that its alternative would add to the agreed te
   size: RoomSize,
 ) {
   nodes = drawn(strokes, size)
-  brackets = brackets_in(nodes)
+  brackets = brackets_in(nodes).map(offers_of)
   for holdup in ranked(parse(source_of(nodes, size, size))).flat_map(it => it.holdups) {
     offer = brackets[holdup.branch.bracket][holdup.branch.alternative]
     expect holdup.words == as_paragraphs(model(offer.nodes, none), "").words().list().size
@@ -186,7 +189,7 @@ test "a rift counts the open brackets where one side accepts what the other oppo
   size: RoomSize,
 ) {
   nodes = drawn(strokes, size)
-  brackets = brackets_in(nodes)
+  brackets = brackets_in(nodes).map(offers_of)
   draft = parse(source_of(nodes, size, size))
   open = ranked(draft)
   var expected = List<Rift>()
@@ -202,4 +205,14 @@ test "a rift counts the open brackets where one side accepts what the other oppo
   }
 
   expect rifts(draft, open) == expected.sorted_by(it => (-it.count, it.one, it.other))
+}
+
+test "what a click selects is the whole of its bracket, and no more" (
+  strokes: List<Stroke>,
+  size: RoomSize,
+) {
+  nodes = drawn(strokes, size)
+  source = source_of(nodes, size, size)
+  expect parse(source).brackets.map(it => "{source[it.span.start..it.span.end]}")
+    == brackets_in(nodes).map(it => "{written([it]).trim_start()}")
 }

@@ -1,5 +1,6 @@
 import test_tabs { BrowserTab, css, open_tab, role }
-import ./helpers { open_with }
+import ./helpers { open_with, roll }
+import ./parser
 
 with test_tabs
 
@@ -139,4 +140,71 @@ test "a printed flag is as wide as its letters need" {
   boxes = tab.bounding_boxes(css(".paper .flag"))
   expect boxes[0].width == boxes[0].height
   expect boxes[3].width > 3.0 * boxes[0].width and not boxes[3].overlaps(boxes[4])
+}
+
+test "an agreed text says so when its open brackets have been left out" {
+  tab = open_with(`Nets shall [not {+A}] go.`)
+  tab.click("Agreed text")
+  tab.click("Copy")
+  expect tab.copied() == "(As agreed by all)\nNets shall […] go."
+  tab.click("Mark the open brackets")
+  tab.click("Copy")
+  expect tab.copied() == "(As agreed by all, with open brackets left out)\nNets shall go."
+  tab.type("Source", "{roll}Nets shall [not \{+A +B +C}] go.")
+  expect tab.texts(css(".paper .caption")) == ["As agreed by all"]
+}
+
+test "the switch that hides the agreed text's marks doesn't hide a delegation's" {
+  tab = open_with(`Nets shall [not {+B}] go.`)
+  tab.click("Agreed text")
+  tab.click("Mark the open brackets")
+  tab.click("Clean reading")
+  expect tab.texts(css(".paper p")) == ["Nets shall [undecided] go."]
+}
+
+test "an undecided bracket is marked on either side of a comparison" {
+  tab = open_with("All the nets [shall \{+A}] be marked.\nAny Party to it [may \{+B}] withdraw.")
+  tab.click("Clean reading")
+  tab.type("Compare with", "Brin")
+  expect tab.texts(css(".comparison del")) == ["strike out", "shall", "[undecided]"]
+  expect tab.texts(css(".comparison ins")) == ["add", "[undecided]", "may"]
+}
+
+test "a mark has its bracket's number, and a click on it selects that bracket" {
+  tab = open_with(`[Nets {+A}] [shall [not] {-A}] go [now {+B}].`)
+  tab.click("Clean reading")
+  expect tab.attribute(css(".paper mark"), "data-number") == "4"
+  tab.click(css(".paper mark"))
+  tab.press("x")
+  expect tab.value("Source") == "{roll}[Nets \{+A}] [shall [not] \{-A}] go x."
+}
+
+test "a delegation gets its own reading when its code begins another's" {
+  tab = open_tab("/")
+  tab.type("Source", "@KORN North\n@KOR Korvath\n[Nets \{+KORN} | Pots \{+KOR}] go.")
+  tab.click("Clean reading")
+  tab.click(role(:button, "Korvath"))
+  expect tab.texts(css(".paper .caption, .paper p")) == ["As preferred by Korvath", "Pots go."]
+}
+
+test "while the source has a mistake, no clean text can be read or copied" {
+  tab = open_with(`Nets never {+A -B}] go.`)
+  for mode in ["Agreed text", "Clean reading"] {
+    tab.click(mode)
+    expect tab.count(css(".paper")) == 0 and tab.is_disabled("Copy")
+  }
+}
+
+test "the page draws all of each reading that's typeset, and nothing else" {
+  tab = open_tab("/")
+  sample = parser.parse(desk.sample)
+  drawn = css(".paper > h2, .paper > h3, .paper > p")
+  tab.click("Agreed text")
+  expect typeset.clean(sample, :everyone).map(plain_text) == tab.texts(drawn).join("\n")
+  tab.click("Clean reading")
+  for seat in sample.delegations {
+    tab.click(role(:button, seat.name))
+    expect typeset.clean(sample, :delegation(seat.code)).map(plain_text)
+      == tab.texts(drawn).join("\n")
+  }
 }
