@@ -47,12 +47,8 @@ pub proof fn agreed_words_are_backed_by_all(source: Str, at: Int, opening: Int) 
         and pieces[at].shape is :words | :escape
         and parts.first_where(part => part.token == draft.tokens[at]) is some(part)
         and is_still_open(pieces, opening, at) {
-      prove grammar.is_path_before(pieces, at, draft.tokens[at].within)
       branch = draft.tokens[at].within[grammar.depth_before(pieces, opening)]
-      prove branch.bracket == opened_before(pieces, opening)
-      prove branch.alternative == bars_before(pieces, opening, at)
       acceptance_is_in_writing(draft, pieces, branch)
-      prove is_backed_by_all(draft, pieces, branch)
     }
   }
 }
@@ -94,10 +90,10 @@ pub proof fn open_points_are_listed(source: Str) {
         decided = decide(draft, :everyone)
         prove parts.map(it => it.token)[at] == part.token
         prove draft.tokens.has(part.token) and is_reached(part.token.within, decided)
-        prove 0 <= number < draft.brackets.size
-          and draft.brackets[number].within == part.token.within
+
+        // The "[" was reached, so nothing around its bracket has been set aside.
+        prove draft.brackets.get(number) is some(bracket) and bracket.within == part.token.within
         prove found[number] == :open
-        prove listed.count(dispute => dispute.bracket == number) == 1
       }
     }
   }

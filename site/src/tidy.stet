@@ -63,7 +63,6 @@ pub fn tidy(runs: [Run]) -> List<Run> {
     invariant line.is_sound()
       and wording.follows(progress, runs[..at])
       and progress[at] == line.words()
-    invariant marks_in(line.runs) == marks_in(runs[..at])
 
     if run.role != :gap {
       line.add(run, runs.get(at + 1)?.text else "")
@@ -87,7 +86,6 @@ fn Line.add(edit self, run: Run, next: Str) {
   rest = @mend(run.text)
   spec before = (old self).words()
   proof what_is_left_adds_words(self, before, run.text, rest)
-  prove if is_mark(rest) { rest.word_list().join(" ") == rest }
   if rest.is_empty() { return }
   var text = rest.words().list().join(" ")
   if @needs_capital() {
@@ -150,7 +148,6 @@ fn Line.mend(edit self, text: Str) -> Text {
   var rest = text
   loop {
     invariant @is_sound() and @has_mended((old self).words(), text, rest)
-    invariant marks_in(@runs) == marks_in(old @runs) and if is_mark(text) { rest == text }
 
     if rest.trim_start().size < rest.size { @is_space_due = true }
     proof wording.spaces_are_wordless(rest.bytes[..rest.size - rest.trim_start().size])

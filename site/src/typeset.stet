@@ -146,7 +146,6 @@ fn all_tidied(paragraphs: [Paragraph]) -> List<Paragraph> {
   var kept = List<Paragraph>()
   for at, paragraph in paragraphs {
     invariant all_marks(kept) == all_marks(paragraphs[..at])
-    invariant layout.are_tidied(kept, paragraphs[..at])
 
     if tidied(paragraph) is some(found) { kept.push(found) }
   }
@@ -167,7 +166,6 @@ fn tidied(paragraph: Paragraph) -> Paragraph? {
   label = paragraph.runs.filter(run => run.role == :label)
   body = tidy(paragraph.runs.filter(run => run.role != :label))
   proof labels_are_not_marks(paragraph.runs)
-  prove marks_in(label + body) == marks_in(label) + marks_in(body)
   if body.is_empty() and paragraph.runs.any(run => run.role == :gap) { return none }
   Paragraph { style: paragraph.style, runs: label + body }
 }

@@ -38,10 +38,7 @@ proof fn blanks_have_no_words(runs: [Run]) {
 
   if runs.last() is some(last) {
     blanks_have_no_words(runs[..runs.size - 1])
-    if last.text.is_blank() {
-      wording.blanks_are_wordless(last.text)
-      wording.wordless_ends([], last.text)
-    }
+    if last.text.is_blank() { wording.wordless_ends([], last.text) }
   }
 }
 
@@ -53,5 +50,4 @@ proof fn number_keeps_words(words: [Int], text: Str, number: Str, rest: Str) {
   wording.spaces_are_wordless(indent)
   wording.wordless_ends(words, indent)
   wording.text_join(words, indent, text.trim_start())
-  wording.text_join(words, number.bytes + " ".bytes, rest)
 }

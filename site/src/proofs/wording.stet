@@ -85,13 +85,11 @@ pub proof fn spaces_close_up(words: [Int], text: [u8], from: Int) {
   spaces = text[first..next]
   rest = text[next..]
   utf8_part(text, 0, first)
-  utf8_part(text, next, text.size)
   spaces_are_wordless(spaces)
   after = with_text(words, word)
   text_join(words, word, spaces + rest)
   text_join(after, spaces, rest)
   wordless_ends(after, spaces)
-  spaces_are_skipped(text[first..])
   prove text.word_list() == [text[..first]] + rest.word_list()
   if rest.size > 0 {
     spaces_close_up(ended(after), rest, 0)
@@ -103,10 +101,6 @@ pub proof fn spaces_close_up(words: [Int], text: [u8], from: Int) {
     text_join(words, word, " ".bytes + tail)
     text_join(after, " ", tail)
   }
-}
-
-proof fn spaces_are_skipped(text: [u8]) {
-  claim text.word_list() == text[text.word_start(0)..].word_list()
 }
 
 proof fn join_from_front(first: [u8], rest: [[u8]]) {
