@@ -13,7 +13,16 @@ pub type Obstacle = one_objector | one_silent | tie | several
 // `holdups` has the largest first, and is empty unless the obstacle is one delegation.
 pub data Dispute { key bracket: Int, obstacle: Obstacle, holdups: List<Holdup> = [] }
 
-pub fn Dispute.words(self) -> Int { @holdups.first()?.words else 0 }
+pub fn Dispute.words(self) -> Int {
+  // The ranking's claims rely on this, and would otherwise hold if every dispute counted the same.
+  claim if @holdups.is_empty() {
+    result == 0
+  } else {
+    any holdup in @holdups { holdup.words == result }
+  }
+
+  @holdups.first()?.words else 0
+}
 
 // An alternative, after those around it.
 spec fn path_to(draft: Draft, branch: Branch) -> [Branch] {
