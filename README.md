@@ -52,20 +52,47 @@ Where the brief is silent, the page goes by these:
 
 ## What's proved, and what's tested
 
-These are proved of every draft, once it has been parsed:
+The proofs run from the source as it's typed to the paragraphs and the list that the page is handed. They're about calls that return, so they don't rule out a panic. No rule rests on a check at run time.
 
-- The three rules hold of the wording that's chosen for the agreed text and for each reading. No delegation is given bracketed wording that it hasn't accepted, a bracket only counts as removed if its reader opposes all of it, and a draft with a reported mistake has no clean text (`reading.stet`).
-- The room takes an alternative exactly when it's the only one that everyone accepts, and every delegation then takes it too (`decisions.stet`).
-- A bracket is only called Agreed if everyone has accepted one of its alternatives, and those around it (`standing.stet`).
-- The search for a lone holdout finds one exactly when there is one, and the disputes are in order of their word counts (`disputes.stet`).
+**The source** (`lexer.stet`, `parser.stet`, `grammar.stet`). Unless a mistake is reported:
 
-All else is only tested. That includes parsing, and so which tags and brackets belong to which words; the choice among several supported alternatives; tidying and drawing the chosen wording and its marks; paragraph numbers; the letters on flags; counting words and disputes; telling an objector from a silent holdout; and the page itself. Generated drafts are checked against a separate, plain model of the readings. They also check that tidying keeps every word, and that "no text" reads as removal does. Page tests read back figures that were worked out by hand.
+- Every line that begins with "@", after any spaces or tabs, has a seat of its own, with a code of its own.
+- No text is lost, and every "[" is closed. Each word knows every bracket around it, and which alternative it's in.
+- An alternative has just the stances that its own tag gives. With no tag, it has none.
+
+Only tested: that a sound source isn't refused, cutting a tag into its entries and finding the code on a delegation's line, which other lines count as a delegation's, and where a bracket begins and ends for a click.
+
+**The decisions** (`decisions.stet`, `reading.stet`, `guarantees.stet`):
+
+- Bracketed words are only in the agreed text if, for each bracket around them, their alternative's tag has "+" or "*" for every delegation. No delegation is given bracketed wording that it hasn't accepted.
+- The room takes an alternative exactly when it's the only one that everyone accepts, and every delegation then takes it too. Otherwise a delegation gets its one first choice, or else the one alternative that it supports. A bracket is removed exactly when its reader opposes all of it, and in every other case it's undecided.
+- A reading takes at most one alternative from each bracket, and all of the wording that it has chosen. There's a clean text exactly when no mistake is reported.
+
+**The typeset reading** (`typeset.stet`, `tidy.stet`, `layout.stet`, `wording.stet`):
+
+- Each undecided bracket that a reading gets as far as has one mark, in order, and no other bracket has one. That leaves out the agreed text with its marks switched off.
+- A reading has the chosen words, in order, with none lost, added, joined or split. There are two exceptions. A stretch of wording may gain a first capital, and a paragraph that's left with only its number may go.
+
+Only tested: what counts as a number, where a capital is due, where paragraphs break, their styles, and the full draft. To the proof, blanks and the marks `( ) “ ” ‘ ’ " , — – ; : . ? !` only part words, so which of those stay is only tested too, even in "2.5".
+
+**The disputes** (`standing.stet`, `disputes.stet`, `guarantees.stet`):
+
+- The claims say exactly when a bracket is Open, Moot, Deleted or Agreed. None is called settled while a delegation's reading gets as far as it and differs there from the agreed text.
+- Each open bracket is listed exactly once, and nothing else is. Every […] in the agreed text is on the list.
+- A delegation is only named if it stands alone, and is said to object exactly when a tag says so. Outside a tie, every single objector is named.
+- The list is in order of its word counts, and then in the draft's order.
+
+Only tested: counting the words, who is at odds with whom, and narrowing the list to them.
+
+**The page** is only tested. That covers drawing all of the above, comparing and copying readings, the buttons that edit the source, the letters on flags, and saving.
+
+`model.tests` draws treaties with up to five delegations, several lines and empty alternatives, and checks their readings, word counts, rifts and selections against a separate, plain model. Other drawn drafts check the tidying, and that "no text" reads as removal does. Page tests read back figures that were worked out by hand.
 
 The whole draft is read again at each key. With 450 brackets, a key took about 0.14 seconds in a browser with no GPU.
 
 ## The code
 
-It's in site/src. `lexer` and `parser` make a `draft`. `decisions`, `reading`, `standing` and `disputes` are the rules, `typeset`, `numbering` and `tidy` make paragraphs, `initials` letters the flags, and `edits` rewrites the source. `desk` and `selection` hold the shared state, and `app` is where the views begin.
+It's in site/src. `lexer` and `parser` make a `draft`. `decisions`, `reading`, `standing` and `disputes` are the rules, `typeset`, `numbering` and `tidy` make paragraphs, `initials` letters the flags, and `edits` rewrites the source. `desk` and `selection` hold the shared state, and `app` is where the views begin. `grammar`, `wording` and `layout` define the terms that the claims use, `guarantees` joins the claims up, and proofs/ has the lemmas. None of those runs.
 
 The page uses Stet's look, panes, diff_view, undo, uploads, icons, tabs, menus, dialog, toasts and tooltips. It leaves out these parts:
 
