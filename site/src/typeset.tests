@@ -310,3 +310,13 @@ test "tidying keeps every word, but for a first capital or a lone number" (picks
     }
   }
 }
+
+test "a figure keeps its sign and its point after a removed phrase" {
+  expect alba_reads(`Fish is kept frozen: [at about {-A}] –18 °C.`)
+    == "Fish is kept frozen: –18 °C."
+  expect alba_reads(`[At least {-A}] –5 °C is the limit.`) == "–5 °C is the limit."
+  expect alba_reads(`It is frozen ([about {-A}] –[18 {+A} | 20] °C).`) == "It is frozen (–18 °C)."
+  expect alba_reads(`It is frozen ([about {-A}] –[18 | 20] °C).`)
+    == "It is frozen (–[undecided] °C)."
+  expect alba_reads(`Mesh: [about {-A}] .[5 {+A} | 8] m.`) == "Mesh: .5 m."
+}
