@@ -106,3 +106,39 @@ test "every other full stop ends its sentence, as an exclamation mark does" (cut
     expect tidied_after("{word}.", cuts) == tidied_after("{word}!", cuts).replace("!", ".")
   }
 }
+
+const surroundings: List<Text> = [
+  "/~Gone/", "/~gone/", "/~gone/", "/", " ", "cod", ",", ". ", ";", ":", "(", ")", " — ", " – ",
+]
+
+type Surroundings = List<u8> where it.size <= 4
+
+fn pattern_of(picks: Surroundings) -> Text {
+  picks.map(pick => surroundings[Int(pick) % surroundings.size]).join("")
+}
+
+const figures: List<Text> = [
+  "–18", "-18", "−18", "±2", ".5", "–.5", "–½", "–$9", "2.5", "1,000", "10–20", "12:30", "’90",
+]
+
+test "a figure stays whole, and is tidied around as a lone digit is" (
+  before: Surroundings,
+  after: Surroundings,
+) {
+  (lead, tail) = ("{pattern_of(before)}/~gone/ ", pattern_of(after))
+  for figure in figures {
+    expected = tidied("{lead}7{tail}").replace("7", figure)
+
+    // A bracket may begin anywhere in the figure.
+    for (at, _) in unicode.char_indices(figure) {
+      for edge in ["", "/", "/~8/"] {
+        expect tidied("{lead}{figure[..at]}{edge}{figure[at..]}{tail}") == expected
+      }
+    }
+  }
+}
+
+test "a mark with a space after it is no part of the figure that follows" {
+  expect tidied("cod /~whole/. /5 more") == "cod. 5 more"
+  expect tidied("ships – /~of any size/ – /5 at most") == "ships 5 at most"
+}
