@@ -65,7 +65,7 @@ pub fn tidy(runs: [Run]) -> List<Run> {
       and progress[at] == line.words()
 
     if run.role != :gap {
-      line.add(run, runs.get(at + 1)?.text else "")
+      line.add(run, runs[at + 1..])
     } else if line.removed is none {
       line.removed = run.text
     }
@@ -76,14 +76,15 @@ pub fn tidy(runs: [Run]) -> List<Run> {
   line.runs
 }
 
-fn Line.add(edit self, run: Run, next: Str) {
+fn Line.add(edit self, run: Run, later: [Run]) {
   proved require @is_sound() and are_legible([run])
   claim @is_sound()
   claim wording.adds_words((old self).words(), run.text, @words())
   claim marks_in(@runs) == marks_in(old @runs + [run])
 
   @typed.add(run.text)
-  rest = @mend(run.text)
+  attached = attached_to(run, later)
+  rest = @mend(run.text, attached)
   spec before = (old self).words()
   proof what_is_left_adds_words(self, before, run.text, rest)
   if rest.is_empty() { return }
@@ -95,14 +96,22 @@ fn Line.add(edit self, run: Run, next: Str) {
   }
 
   prove wording.adds_words(before, run.text, wording.spaced_as(rest, with_text(@words(), text)))
-  @append(run, text)
+  @append(run, text, attached)
   @is_space_due = rest.trim_end().size < rest.size
   @removed = none
-  if text.has('.') { @is_abbreviated = runs_on(@typed, next) }
+  if text.has('.') {
+    @is_abbreviated = runs_on(@typed, later.first()?.text else "")
+  }
+}
+
+// The kept text that follows `run`, unless that ends with a space.
+fn attached_to(run: Run, later: [Run]) -> Text {
+  if run.text.trim_end().size < run.text.size { return "" }
+  later.first_where(it => it.role != :gap)?.text else ""
 }
 
 // Puts down a run's mended text, after any space that's due.
-fn Line.append(edit self, run: Run, text: Str) {
+fn Line.append(edit self, run: Run, text: Str, attached: Str) {
   proved require @is_sound() and text.size > 0
   proved require if run.role == :undecided { text == run.text and is_mark(text) }
   claim marks_in(@runs) == marks_in(old @runs + [run])
@@ -111,7 +120,7 @@ fn Line.append(edit self, run: Run, text: Str) {
 
   proof wording.wordless_ends(words_in(@runs), " ")
   proof if begins_with_separator(text) { wording.separator_comes_first(words_in(@runs), text) }
-  if @is_space_due and @allows_space_before(text) {
+  if @is_space_due and @allows_space_before(text, attached) {
     bracket = if @runs.last() is some(last) and last.bracket == run.bracket {
       run.bracket
     } else {
@@ -137,7 +146,7 @@ fn runs_on(typed: Str, next: Str) -> Bool {
 fn begins_with_pause(text: Str) -> Bool { text.get(0) is some(',' | ';' | ':') }
 
 // Takes off the marks that would collide, and returns what's left of the text.
-fn Line.mend(edit self, text: Str) -> Text {
+fn Line.mend(edit self, text: Str, attached: Str) -> Text {
   proved require @is_sound()
   claim @is_sound()
   claim @has_mended((old self).words(), text, result)
@@ -154,7 +163,7 @@ fn Line.mend(edit self, text: Str) -> Text {
     proof wording.stripped_again(text, rest, rest.trim_start())
     rest = rest.trim_start()
     prove @has_mended((old self).words(), text, rest)
-    (left, right) = (@left_edge(), @right_edge(rest))
+    (left, right) = (@left_edge(), @right_edge(rest, attached))
     mend = if @removed is none { mend_seam(left, right) } else { mend_gap(left, right) }
     if mend == :keep_both { return rest }
     proof wording.first_is_wordless(rest)
@@ -209,22 +218,35 @@ fn Line.left_edge(self) -> Edge {
   if mark != '"' { edge_of(mark) } else if @is_in_quotes() { :opener } else { :closer }
 }
 
-fn Line.right_edge(self, text: Str) -> Edge {
+fn Line.right_edge(self, text: Str, attached: Str) -> Edge {
   claim if result != :word { begins_with_separator(text) }
 
   var rest = text
   mark = rest.next_char() else return :word
-
-  // The point in ".5" is part of a number.
-  if mark == '.' and rest.get(0) is some('0'..='9') { return :word }
+  if begins_figure(mark, "{rest.first_chars(2)}{attached.first_chars(2)}") { return :word }
   if mark != '"' { edge_of(mark) } else if @is_in_quotes() { :closer } else { :opener }
+}
+
+// The marks in ".5", "’90", "–18" and "–[undecided]" aren't punctuation.
+fn begins_figure(mark: Char, after: Str) -> Bool {
+  var rest = after
+  next = rest.next_char() else return false
+  match mark {
+    '.' | '’' => next.is_digit()
+    '–' if next == '.' => rest.get(0) is some('0'..='9')
+    '–' => edge_of(next) == :word
+      and next != '"'
+      and not next.is_space()
+      and not unicode.is_letter(next)
+    else => false
+  }
 }
 
 fn Line.is_in_quotes(self) -> Bool { @runs.sum(run => run.text.count("\"")) % 2 == 1 }
 
-fn Line.allows_space_before(self, text: Str) -> Bool {
+fn Line.allows_space_before(self, text: Str, attached: Str) -> Bool {
   @left_edge() is not :start | :opener
-    and @right_edge(text) is not :closer | :comma | :pause | :stop
+    and @right_edge(text, attached) is not :closer | :comma | :pause | :stop
 }
 
 // A sentence that loses its first words passes its capital on.
