@@ -320,3 +320,15 @@ test "a figure keeps its sign and its point after a removed phrase" {
     == "It is frozen (–[undecided] °C)."
   expect alba_reads(`Mesh: [about {-A}] .[5 {+A} | 8] m.`) == "Mesh: .5 m."
 }
+
+test "the mark for inches or seconds doesn't open a quotation" {
+  expect alba_reads(`Small mesh (under 6" [when wet {-A}]) is banned.`)
+    == `Small mesh (under 6") is banned.`
+  expect alba_reads(`It bans mesh of 6" [when wet {-A}], hooks and pots.`)
+    == `It bans mesh of 6", hooks and pots.`
+  expect alba_reads(`It ends at 48°30'15" [north {+A}].`) == `It ends at 48°30'15" north.`
+}
+
+test "nor does the mark that closes one from an earlier paragraph" {
+  expect alba_reads(`Pots are marked." [So are nets. {+A}]`) == `Pots are marked." So are nets.`
+}
