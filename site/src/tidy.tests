@@ -109,6 +109,7 @@ test "every other full stop ends its sentence, as an exclamation mark does" (cut
 
 const surroundings: List<Text> = [
   "/~Gone/", "/~gone/", "/~gone/", "/", " ", "cod", ",", ". ", ";", ":", "(", ")", " — ", " – ",
+  ` "cod"`, ` "/~gone/"`, ` "cod /~gone/"`,
 ]
 
 type Surroundings = List<u8> where it.size <= 4
@@ -119,6 +120,7 @@ fn pattern_of(picks: Surroundings) -> Text {
 
 const figures: List<Text> = [
   "–18", "-18", "−18", "±2", ".5", "–.5", "–½", "–$9", "2.5", "1,000", "10–20", "12:30", "’90",
+  `6"`, `6½"`, `48°30'15"`,
 ]
 
 test "a figure stays whole, and is tidied around as a lone digit is" (
