@@ -242,7 +242,22 @@ fn begins_figure(mark: Char, after: Str) -> Bool {
   }
 }
 
-fn Line.is_in_quotes(self) -> Bool { @runs.sum(run => run.text.count("\"")) % 2 == 1 }
+fn Line.is_in_quotes(self) -> Bool {
+  var is_open = false, previous: Char = ' '
+  for run in @runs {
+    for char in run.text.chars {
+      if char == '"' { is_open = not is_open and may_precede_quotation(previous) }
+      previous = char
+    }
+  }
+
+  is_open
+}
+
+// After anything else, a straight mark closes a quotation, or stands for inches or seconds.
+fn may_precede_quotation(char: Char) -> Bool {
+  char.is_space() or char is '/' | '\'' or edge_of(char) is :opener | :dash | :pause
+}
 
 fn Line.allows_space_before(self, text: Str, attached: Str) -> Bool {
   @left_edge() is not :start | :opener
