@@ -332,3 +332,12 @@ test "the mark for inches or seconds doesn't open a quotation" {
 test "nor does the mark that closes one from an earlier paragraph" {
   expect alba_reads(`Pots are marked." [So are nets. {+A}]`) == `Pots are marked." So are nets.`
 }
+
+test "a short word in parentheses isn't lost with the phrase after it" {
+  word = each("(cod)", "(EEZ)", "(or)", "(50%)", "(1982)", "(5km)")
+  expect alba_reads("{word} [and hake \{-A}]") == word
+}
+
+test "a long Roman numeral goes with its paragraph" {
+  expect alba_reads(`(xviii) [nets {-A}];`) == ""
+}
