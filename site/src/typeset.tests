@@ -341,3 +341,24 @@ test "a short word in parentheses isn't lost with the phrase after it" {
 test "a long Roman numeral goes with its paragraph" {
   expect alba_reads(`(xviii) [nets {-A}];`) == ""
 }
+
+type Letters = List<u8> where it.size <= 3
+
+test "no word in parentheses is a number" (before: Letters, after: Letters) {
+  spelt = (before + after).map(pick => "aeivxZé%5".char_list()[Int(pick) % 9]).map(it => "{it}")
+
+  // No numeral has both of these letters.
+  word = "({spelt[..before.size].join("")}od{spelt[before.size..].join("")})"
+  expect alba_reads("{word} [Nets \{-A}]") == word
+  expect numbers_in("{word} Nets") == ["plain", "plain", "plain"]
+}
+
+test "every numeral in parentheses is a number" {
+  units = ["", "i", "ii", "iii", "iv", "v", "vi", "vii", "viii", "ix"]
+  for count in 1..40 {
+    roman = "x".repeat(count / 10) + units[count % 10]
+    for numeral in [roman, unicode.upper(roman), "{count}", "{count}a", "{count + 100}"] {
+      expect_number("({numeral})", :item)
+    }
+  }
+}
