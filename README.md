@@ -43,8 +43,9 @@ Where the brief is silent, the page goes by these:
 - Taking an empty alternative ("no text") reads just as removing the bracket does. It's chosen, and agreed, like any other.
 - A full stop that's typed directly before a comma, semicolon or colon never ends a sentence, even with a bracket's edge between them. Any other does, unless it closes one of these, as a whole word spelt just so: etc., e.g., i.e., sp., spp., Art., No., para., Ltd., a.m., p.m. The list has a limit either way. Before a removed phrase, "Inc." or "art." is taken to end its sentence, and a sentence that does end in "Ltd." is taken to run on.
 - A paragraph's number comes first, with a space after it, and is one of these:
-  - digits and a point, as in "2.", or up to four plain characters in parentheses, as in "(b)" or "(iii)";
-  - either of those with bis, ter or quater, as in "2 bis.", "2ter." or "(b bis)". With no space, it has to follow digits, a letter (which may be repeated) or a Roman numeral of i, v and x, so "(water)" stays wording;
+  - digits and a point, as in "2.";
+  - in parentheses, a letter (which may be repeated), a Roman numeral of i, v and x, or up to three digits and perhaps a letter, as in "(b)", "(xviii)" or "(1a)". So "(cod)" and "(1982)" stay wording, and so do "(ab)" and "(xl)";
+  - either of those with bis, ter or quater, as in "2 bis.", "2ter." or "(b bis)". "(water)" stays wording;
   - one letter and a closing parenthesis, as in "a)";
   - digits joined by points, as in "3.1" or "7.1.1.", if the next wording in the source begins with a capital, past any "[" or empty alternative. So "2.5 km" stays wording, though "2.5 MW" doesn't.
 - A flag shows as much of its code as tells it from the others, so SAL, SEN and KOR are SA, SE and K. A code that begins another is shown whole.

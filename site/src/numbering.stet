@@ -31,7 +31,15 @@ pub fn split_number(text: Str, following: Str) -> Numbered? {
 fn simple_style(number: Str) -> Style? {
   if number.strip_suffix(".") is some(digits) and is_digits(digits) { return :clause }
   inside = try number.strip_suffix(")")
-  if is_one_letter(inside) or (inside.starts_with("(") and number.size <= 6) { :item } else { none }
+  is_item = if inside.strip_prefix("(") is some(enclosed) { counts_items(enclosed) } else { is_one_letter(inside) }
+  if is_item { :item } else { none }
+}
+
+// A number can be lost with its paragraph, so "cod", "50%" and "1982" mustn't pass for one.
+fn counts_items(text: Str) -> Bool {
+  (digits, rest) = unicode.split_prefix_where(text, it => it.is_digit())
+  if digits.is_empty() { return is_numeral(text) }
+  digits.size <= 3 and (rest.is_empty() or is_one_letter(rest))
 }
 
 // For a number in two words, as in "2 bis." or "(b bis)".
