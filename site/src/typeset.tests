@@ -362,3 +362,8 @@ test "every numeral in parentheses is a number" {
     }
   }
 }
+
+test "a figure that follows a removed phrase isn't a paragraph's number" {
+  expect alba_reads(`[The quota is {-A}] 500. [It is set yearly. {-A}]`) == "500."
+  expect numbers_in(`[The limit is {-A}] 2.5 MW for each vessel.`) == ["plain", "plain", "plain"]
+}
