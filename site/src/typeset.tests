@@ -367,3 +367,28 @@ test "a figure that follows a removed phrase isn't a paragraph's number" {
   expect alba_reads(`[The quota is {-A}] 500. [It is set yearly. {-A}]`) == "500."
   expect numbers_in(`[The limit is {-A}] 2.5 MW for each vessel.`) == ["plain", "plain", "plain"]
 }
+
+const lead_ins: List<Text> = [
+  `[Gone {-A -B -C}]`,
+  `[Gone {-A -B -C} | {+A +B +C}]`,
+  `[ [gone {-A -B -C}] {+A +B +C} ]`,
+  "[open]",
+  " ",
+]
+
+test "common ground is numbered in a reading just as in the full draft" (picks: Picks) {
+  lead_in = picks.map(pick => lead_ins[Int(pick) % lead_ins.size]).join("")
+  for figure in ["500.", "2.5", "(b)", "a)", "2 bis."] {
+    [in_full, agreed, albas] =
+      numbers_in("{lead_in} {figure} Nets") else panic("there are three views")
+    expect agreed == in_full and albas == in_full
+    if in_full == "plain" {
+      expect alba_reads("{lead_in} {figure} [Nets \{-A}]").ends_with(figure)
+    }
+  }
+}
+
+test "each of two rival paragraphs has its own number" {
+  expect alba_reads(`[1. Nets go. {-A}] [2. [Pots go. {-A}] {+A}]`) == ""
+  expect alba_reads("[1. Nets go. \{-A}\n]2. [Pots go. \{-A}]") == ""
+}
