@@ -220,7 +220,8 @@ fn Galley.add_text(edit self, token: Token, draft: Draft, is_struck: Bool = fals
 
   run = Run { role: :wording, text: token.text, bracket: token.within.last()?.bracket, is_struck }
   match token.kind {
-    :words if @is_at_start() => @add_first_words(run, wording_after(token, draft))
+    :words if @is_at_start() and not follows_a_bracket(token, draft) =>
+      @add_first_words(run, wording_after(token, draft))
     :words | :mistake => @add(run)
     :escape => @add(Run { ..run, text: token.text[1..] })
     :line_break => @end_paragraph()
@@ -254,6 +255,12 @@ fn Galley.add_first_words(edit self, words: Run, following: Str) {
   } else {
     @add(words)
   }
+}
+
+// Such wording can come first in a reading, but it wasn't typed as the paragraph's number.
+fn follows_a_bracket(token: Token, draft: Draft) -> Bool {
+  earlier = draft.tokens[..draft.tokens.partition_point(it => it.start < token.start)]
+  earlier.last() is some(previous) and previous.kind is :close(_) and not previous.text.has('\n')
 }
 
 // The next wording on the token's line. It's from the source, so that every view has the same

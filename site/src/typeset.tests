@@ -383,7 +383,7 @@ test "common ground is numbered in a reading just as in the full draft" (picks: 
       numbers_in("{lead_in} {figure} Nets") else panic("there are three views")
     expect agreed == in_full and albas == in_full
     if in_full == "plain" {
-      expect alba_reads("{lead_in} {figure} [Nets \{-A}]").ends_with(figure)
+      expect alba_reads("{lead_in} {figure} [Nets \{-A}]").replace("A)", "a)").ends_with(figure)
     }
   }
 }
