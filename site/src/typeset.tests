@@ -392,3 +392,14 @@ test "each of two rival paragraphs has its own number" {
   expect alba_reads(`[1. Nets go. {-A}] [2. [Pots go. {-A}] {+A}]`) == ""
   expect alba_reads("[1. Nets go. \{-A}\n]2. [Pots go. \{-A}]") == ""
 }
+
+test "a term that's spelt with a small first letter keeps it" {
+  expect alba_reads(`[Where possible {-A}], eDNA is sampled. [The {-A}] pH is taken.`)
+    == "eDNA is sampled. pH is taken."
+  expect alba_reads(`[The {-A}] mW figure is given.`) == "mW figure is given."
+}
+
+test "a capital is passed on from behind a number or a quotation mark" {
+  expect alba_reads(`[“Nets” aside {-A}], each Party reports.`) == "Each Party reports."
+  expect alba_reads(`[1. Nets go. {-A}] [2. [Where possible, {-A}] pots go. {+A}]`) == "2. Pots go."
+}
