@@ -403,3 +403,17 @@ test "a capital is passed on from behind a number or a quotation mark" {
   expect alba_reads(`[“Nets” aside {-A}], each Party reports.`) == "Each Party reports."
   expect alba_reads(`[1. Nets go. {-A}] [2. [Where possible, {-A}] pots go. {+A}]`) == "2. Pots go."
 }
+
+test "a sentence keeps its capital behind any opening, and a term keeps its spelling" {
+  before = each("", "1. ", "Nets go. ")
+  opening = each("", "(", "“", "‘", `"`, "(“", "2. ", "2 bis. ", "(b) ", "3.1 ")
+  for (word, at_start) in [
+    ("cod", "Cod"), ("élan", "Élan"), ("a", "A"), ("non-Party", "Non-Party"), ("pH", "pH"),
+    ("éDNA", "éDNA"),
+  ] {
+    for (removed, expected) in [("Gone", at_start), ("[Gone]", at_start), ("gone", word)] {
+      expect alba_reads("{before}[{opening}{removed} \{-A}] {word} stays.")
+        == "{before}{expected} stays."
+    }
+  }
+}
