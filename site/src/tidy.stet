@@ -89,7 +89,7 @@ fn Line.add(edit self, run: Run, later: [Run]) {
   proof what_is_left_adds_words(self, before, run.text, rest)
   if rest.is_empty() { return }
   var text = rest.words().list().join(" ")
-  if @needs_capital() {
+  if @needs_capital() and not keeps_its_case(text) {
     spec first = text.first_chars(1)
     proof wording.capital_adds_words(before, run.text, rest, text, first, unicode.upper(first))
     text = capitalized(text)
@@ -268,8 +268,14 @@ fn Line.allows_space_before(self, text: Str, attached: Str) -> Bool {
 fn Line.needs_capital(self) -> Bool {
   claim if result and @is_sound() { has_ended(@words()) }
 
-  var removed: Str = @removed else return false
-  @left_edge() is :start | :stop and removed.next_char() is some(first) and unicode.is_upper(first)
+  removed: Str = @removed else return false
+  first = removed.char_list().first_where(it => it is not '"' | '“' | '‘')
+  @left_edge() is :start | :stop and first is some(letter) and unicode.is_upper(letter)
+}
+
+// A capital would make another word of "pH" or "mW".
+fn keeps_its_case(text: Str) -> Bool {
+  text.first_chars(2).char_list() is [_, second] and unicode.is_upper(second)
 }
 
 fn capitalized(text: Str) -> Text {

@@ -1,4 +1,5 @@
 // Lays tokens out as paragraphs, either with all their brackets or as a clean reading.
+import unicode
 import ./draft { Branch, Draft, Token }
 import ./layout
 import ./numbering { split_number }
@@ -126,12 +127,15 @@ fn worded_brackets(parts: [Part]) -> Set<Int> {
   worded
 }
 
+// How each bracket's wording begins, from after any number to at least its first word.
 fn opening_words(draft: Draft) -> Map<Int, Text> {
   var openings = Map<Int, Text>()
   for token in draft.tokens {
-    if token.kind != :words { continue }
+    if token.kind != :words or token.within.is_empty() { continue }
+    words = split_number(token.text, wording_after(token, draft))?.wording else token.text
     for branch in token.within {
-      if not openings.has(branch.bracket) { openings[branch.bracket] = token.text }
+      edit opening = openings.get_or_insert(branch.bracket, "")
+      if not opening.chars.any(unicode.is_word_char) { opening.add(words.trim_start()) }
     }
   }
 

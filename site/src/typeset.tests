@@ -406,7 +406,7 @@ test "a capital is passed on from behind a number or a quotation mark" {
 
 test "a sentence keeps its capital behind any opening, and a term keeps its spelling" {
   before = each("", "1. ", "Nets go. ")
-  opening = each("", "(", "“", "‘", `"`, "(“", "2. ", "2 bis. ", "(b) ", "3.1 ")
+  opening = each("", "“", "‘", `"`, "“‘", "2. ", "2 bis. ", "(b) ", "3.1 ")
   for (word, at_start) in [
     ("cod", "Cod"), ("élan", "Élan"), ("a", "A"), ("non-Party", "Non-Party"), ("pH", "pH"),
     ("éDNA", "éDNA"),
@@ -416,4 +416,8 @@ test "a sentence keeps its capital behind any opening, and a term keeps its spel
         == "{before}{expected} stays."
     }
   }
+}
+
+test "an aside in parentheses has no capital to pass on" {
+  expect alba_reads(`Halcyon Inc. [(North) {-A}] shall report.`) == "Halcyon Inc. shall report."
 }
