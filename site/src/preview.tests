@@ -208,3 +208,14 @@ test "the page draws all of each reading that's typeset, and nothing else" {
       == tab.texts(drawn).join("\n")
   }
 }
+
+test "while the source has a mistake, no wording is struck out as if it had lost" {
+  tab = open_with("Nets [shall \{+A +B +C} | may] go.\nPots stay.")
+  expect tab.texts(css(".struck")) == ["may"]
+  tab.type("Source", "{roll}Nets [shall \{+A +B +C} | may go.\nPots stay.")
+  expect tab.count(css(".struck")) == 0
+
+  // Dune has no seat, and so hasn't been asked.
+  tab.type("Source", "{roll}@D, Dune\nNets [shall \{+A +B +C} | may] go.")
+  expect tab.count(css(".struck")) == 0
+}
