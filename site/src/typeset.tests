@@ -421,3 +421,19 @@ test "a sentence keeps its capital behind any opening, and a term keeps its spel
 test "an aside in parentheses has no capital to pass on" {
   expect alba_reads(`Halcyon Inc. [(North) {-A}] shall report.`) == "Halcyon Inc. shall report."
 }
+
+fn struck_words(text: Str) -> List<Text> {
+  runs = full_draft(draft_of(text)).flat_map(it => it.runs)
+  runs.filter(run => run.is_struck).flat_map(run => words_of(run.text))
+}
+
+test "wording is only struck out of a sound draft, and only if no reading has it" (
+  strokes: List<Stroke>,
+) {
+  text = text_of(strokes)
+  wanted = ["A", "B", "C"].flat_map(code => words_of(reading_of(text, :delegation(code))))
+  expect not struck_words(text).any(word => wanted.has(word))
+  for mistake in ["[", "]", "|", `{`, `[{+Z}]`, "@A Again"] {
+    expect struck_words("{mistake}\n{text}").is_empty()
+  }
+}
