@@ -38,7 +38,7 @@ Where the brief is silent, the page goes by these:
 - The agreed text shows […] for each open bracket, since a missing "not" reverses a sentence. A switch takes those marks out.
 - A dispute has a *single objector* when one delegation opposes an alternative, or wording around it, and all the others have accepted both. These are ranked by the words that would become agreed, and then by their order. One that only waits for a silent delegation is listed apart.
 - Two delegations are *at odds* over an open bracket if one accepts an alternative that the other opposes.
-- While the source has a mistake, such as a lost bracket or an unknown code, only the full draft is shown. Brackets nest up to 50 deep.
+- While the source has a mistake, such as a lost bracket or an unknown code, only the full draft is shown, with nothing struck out. Brackets nest up to 50 deep.
 - Tidying mends spaces, punctuation and a sentence's first capital, and never changes a word, so "pH" gains no capital. An emptied paragraph goes with its number, and the rest aren't renumbered. Of two commas that meet, one stays, so put both inside the bracket if both should go.
 - Taking an empty alternative ("no text") reads just as removing the bracket does. It's chosen, and agreed, like any other.
 - A full stop that's typed directly before a comma, semicolon or colon never ends a sentence, even with a bracket's edge between them. Any other does, unless it closes one of these, as a whole word spelt just so: etc., e.g., i.e., sp., spp., Art., No., para., Ltd., a.m., p.m. The list has a limit either way. Before a removed phrase, "Inc." or "art." is taken to end its sentence, and a sentence that does end in "Ltd." is taken to run on.

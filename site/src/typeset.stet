@@ -24,7 +24,8 @@ pub fn full_draft(draft: Draft) -> List<Paragraph> {
       :close(bracket) => galley.add(Run { role: :close, text: "]", bracket })
       :tag(branch) => galley.add(Run { role: :tag(branch), text: "", bracket: branch.bracket })
       else => {
-        is_struck = token.within.any(it => has_lost(draft, decided, it))
+        is_struck =
+          draft.problems.is_empty() and token.within.any(it => has_lost(draft, decided, it))
         galley.add_text(token, draft, is_struck: is_struck)
       }
     }
