@@ -94,3 +94,9 @@ test "losing any one bracket or brace is noticed" (strokes: List<Stroke>) {
     }
   }
 }
+
+test "a paragraph that has run on to a delegation's line is reported" {
+  expect problems_in(`@D Dune Nets shall [not {+A}] go.`) == [
+    `@D Dune Nets shall [not {+A}] go. → A delegation's line can't have a bracket or a tag on it.`,
+  ]
+}
