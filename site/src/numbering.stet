@@ -31,7 +31,12 @@ pub fn split_number(text: Str, following: Str) -> Numbered? {
 fn simple_style(number: Str) -> Style? {
   if number.strip_suffix(".") is some(digits) and is_digits(digits) { return :clause }
   inside = try number.strip_suffix(")")
-  is_item = if inside.strip_prefix("(") is some(enclosed) { counts_items(enclosed) } else { is_one_letter(inside) }
+  is_item = if inside.strip_prefix("(") is some(enclosed) {
+    counts_items(enclosed)
+  } else {
+    is_one_letter(inside)
+  }
+
   if is_item { :item } else { none }
 }
 
