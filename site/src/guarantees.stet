@@ -63,6 +63,17 @@ proof fn acceptance_is_in_writing(draft: Draft, pieces: [Piece], branch: Branch)
   prove any tag in draft.tokens { tag.kind == :tag(branch) }
 }
 
+// Unless a mistake is reported, no "[" is passed over. It opens a bracket, or else it's escaped.
+pub proof fn no_bracket_is_hidden(source: Str) {
+  claim if lexer.split(source) returns pieces
+      and parse(source) returns draft
+      and draft.problems.is_empty() {
+    every piece in pieces {
+      if piece.text.has('[') { piece.shape is :open | :escape }
+    }
+  }
+}
+
 // Each "[…]" in the agreed text is on the list of disputes. So once that list is empty, the agreed
 // text has no open point.
 pub proof fn open_points_are_listed(source: Str) {
