@@ -32,7 +32,7 @@ It's written in Stet, whose pages are experimental, and has only been tried in C
 
 Where the brief is silent, the page goes by these:
 
-- A line names a delegation if "@" is the first thing on it that can be seen, even after a no-break space or a direction mark.
+- A line names a delegation if "@" is the first thing on it that can be seen, even after a no-break space or a direction mark. A bracket, bar or brace on that line is a mistake.
 - Text outside brackets is common ground. A bracket is deleted once everyone opposes all of it. If everyone accepts two alternatives, it stays open.
 - A delegation reads what the room has settled, or else its one first choice, or else the one alternative that it supports. If it opposes them all, the bracket goes. Anything else is undecided.
 - The agreed text shows […] for each open bracket, since a missing "not" reverses a sentence. A switch takes those marks out.
@@ -58,7 +58,7 @@ The proofs run from the source as it's typed to the paragraphs and the list that
 **The source** (`lexer.stet`, `parser.stet`, `grammar.stet`). Unless a mistake is reported:
 
 - Every line that begins with "@", after any spaces or tabs, has a seat of its own, with a code of its own.
-- No text is lost, and every "[" is closed. Each word knows every bracket around it, and which alternative it's in.
+- No text is lost, and every "[" is either escaped, or opens a bracket that's closed. Each word knows every bracket around it, and which alternative it's in.
 - An alternative has just the stances that its own tag gives. With no tag, it has none.
 
 Only tested: that a sound source isn't refused, cutting a tag into its entries and finding the code on a delegation's line, which other lines count as a delegation's, and where a bracket begins and ends for a click.

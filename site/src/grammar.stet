@@ -62,6 +62,12 @@ pub spec fn seats_everyone(room: [Delegation], pieces: [Piece]) -> Bool {
     }
 }
 
+pub spec fn has_plain_roll(pieces: [Piece]) -> Bool {
+  every piece in pieces {
+    if piece.shape == :roll_call { not piece.text.has('[') }
+  }
+}
+
 pub spec fn is_read_from(token: Token, piece: Piece) -> Bool {
   token.text == piece.text and token.start == piece.start and match token.kind {
     :words => piece.shape == :words

@@ -24,6 +24,7 @@ pub fn parse(source: Str) -> Draft {
   spec written = lexer.split(source)
   claim result.tokens.size == written.size
   claim if result.problems.is_empty() { grammar.seats_everyone(result.delegations, written) }
+  claim if result.problems.is_empty() { grammar.has_plain_roll(written) }
   claim if result.problems.is_empty() { grammar.are_placed(result.tokens, written) }
   claim if result.problems.is_empty() { grammar.closes_every_bracket(written) }
   claim if result.problems.is_empty() { lists_its_brackets(result) }
@@ -71,6 +72,7 @@ fn Parser.seat(edit self, piece: Piece) {
   spec room = old @draft.delegations
   claim if @is_clean() {
     old @draft.problems.is_empty()
+      and not piece.text.has('[')
       and @draft.delegations.size == room.size + 1
       and @draft.delegations[..room.size] == room
       and @draft.delegations[room.size].code == code_in(piece.text)
@@ -84,6 +86,9 @@ fn Parser.seat(edit self, piece: Piece) {
   } else if piece.text.count("@") > 1 {
     // Otherwise the second would be read as part of a name, and its consent wouldn't be needed.
     @report(piece, "Give each delegation a line of its own.")
+  } else if piece.text.bytes.any(byte => byte is '[' | ']' | '|' | '{' | '}') {
+    // Otherwise a paragraph that had run on to this line would be lost, along with its disputes.
+    @report(piece, "A delegation's line can't have a bracket or a tag on it.")
   } else if @draft.delegations.any(seat => seat.code == code) {
     @report(piece, "Another delegation already has the code {code}.")
   } else {

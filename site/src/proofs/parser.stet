@@ -4,7 +4,9 @@ part of parser
 spec fn Parser.is_clean(self) -> Bool { @draft.problems.is_empty() }
 
 spec fn Parser.has_seated(self, pieces: [Piece]) -> Bool {
-  if @is_clean() { grammar.seats_everyone(@draft.delegations, pieces) }
+  if @is_clean() {
+    grammar.seats_everyone(@draft.delegations, pieces) and grammar.has_plain_roll(pieces)
+  }
 }
 
 spec fn Parser.has_read(self, pieces: [Piece], count: Int) -> Bool {
