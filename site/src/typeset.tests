@@ -437,3 +437,8 @@ test "wording is only struck out of a sound draft, and only if no reading has it
     expect struck_words("{mistake}\n{text}").is_empty()
   }
 }
+
+test "a heading can have a rival on the same line" {
+  expect alba_reads(`[## Fund {-A} | ## Levy {+A}]`) == "Levy"
+  expect alba_reads("[\{-A} | ## Levy\nFleets pay. \{+A}]") == "Levy\nFleets pay."
+}
