@@ -442,3 +442,38 @@ test "a heading can have a rival on the same line" {
   expect alba_reads(`[## Fund {-A} | ## Levy {+A}]`) == "Levy"
   expect alba_reads("[\{-A} | ## Levy\nFleets pay. \{+A}]") == "Levy\nFleets pay."
 }
+
+fn styled(paragraphs: [Paragraph]) -> List<Text> {
+  paragraphs.map(it => "{it.style.name}: {it.plain_text()}")
+}
+
+const rivals: List<Text> = [
+  "",
+  "Nets",
+  "## Fund",
+  "# Pact",
+  "## Fund\nFleets pay.",
+  "[## Levy | x]",
+  "(a) [cod]",
+]
+
+test "an alternative of a bracket that begins a line reads as it would alone" (earlier: Picks) {
+  others = earlier.map(pick => "{rivals[Int(pick) % rivals.size]} \{-A} | ").join("")
+  for chosen in rivals {
+    alone = clean(draft_of("One.\n{chosen}\nTwo."), :delegation("A"))
+    draft = draft_of("One.\n[{others.trim_start()}{chosen} \{+A}]\nTwo.")
+    expect clean(draft, :delegation("A")).map(styled) == alone.map(styled)
+
+    // In the full draft, no marks show, and no heading takes in the wording before it.
+    for paragraph in full_draft(draft) {
+      expect not paragraph.plain_text().has('#')
+      expect paragraph.style == :plain or not paragraph.plain_text().contains("pay.")
+    }
+  }
+}
+
+test "a bracket in the middle of a line has no headings" {
+  expect alba_reads(`See [# 4 {-A} | # 5 {+A}].`) == "See # 5."
+  expect alba_reads(`[See [# 4 {-A} | # 5 {+A}] {+A}]`) == "See # 5"
+  expect alba_reads(`[See {+A}] [# 4 {-A} | # 5 {+A}]`) == "See # 5"
+}
