@@ -77,10 +77,16 @@ pub fn split(source: Str) -> List<Piece> {
   }
 
   var pieces = List<Piece>(), start = 0
+
+  // Whether each open bracket begins a line, and whether an alternative of such a one begins here.
+  var leading = List<Bool>(), is_leading = false
   while start < source.size {
     invariant start == pieces.sum(it => it.text.size)
 
-    (shape, end) = next_piece(source, start)
+    (shape, end) = next_piece(source, start, is_leading)
+    if shape == :open { leading.push(is_leading or begins_line(source, end)) }
+    if shape == :close { _ = leading.pop() }
+    is_leading = shape is :open | :bar and leading.last() == true
     pieces.push(Piece { shape, text: source[start..end], start })
     start = end
   }
@@ -89,7 +95,7 @@ pub fn split(source: Str) -> List<Piece> {
 }
 
 // The blanks that lay a bracket out belong to its marks, and so aren't part of any alternative.
-fn next_piece(source: Str, at: Int) -> (Shape, Int) {
+fn next_piece(source: Str, at: Int, is_leading: Bool) -> (Shape, Int) {
   proved require 0 <= at < source.size
   claim at < result.1 <= source.size
   claim is_spelt_as(source.bytes[at..result.1], result.0)
@@ -112,12 +118,13 @@ fn next_piece(source: Str, at: Int) -> (Shape, Int) {
     '\n' => (:line_break, mark)
     '{' | '}' => (:stray_brace, at + 1)
     '\\' if source.get(at + 1) is some(next) and escapable.has(next) => (:escape, at + 2)
-    else => line_opener(source, at) else (:words, end_of_words(source, at))
+    else => line_opener(source, at, is_leading) else (:words, end_of_words(source, at))
   }
 }
 
-// A heading or a delegation begins a line, or else begins an alternative that does.
-fn line_opener(source: Str, at: Int) -> (Shape, Int)? {
+// A heading or a delegation begins a line, or else begins an alternative that does. A heading can
+// also begin any alternative of a bracket that begins a line.
+fn line_opener(source: Str, at: Int, is_leading: Bool) -> (Shape, Int)? {
   proved require 0 <= at < source.size
   claim if result is some((shape, end)) {
     shape is :roll_call | :heading
@@ -135,9 +142,13 @@ fn line_opener(source: Str, at: Int) -> (Shape, Int)? {
     }
   }
 
-  if not begins_line(source, at) { return none }
-  line = source[at..].cut('\n').0
-  if names_delegation(line) { return (:roll_call, at + line.size) }
+  if begins_line(source, at) {
+    line = source[at..].cut('\n').0
+    if names_delegation(line) { return (:roll_call, at + line.size) }
+  } else if not is_leading {
+    return none
+  }
+
   mark = source.bytes.skip(at, ascii_set(" \t"))
   end = source.bytes.skip(mark, heading_marks)
   if end > mark and source.get(end) == ' ' { (:heading, end + 1) } else { none }

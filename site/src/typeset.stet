@@ -18,6 +18,7 @@ pub fn full_draft(draft: Draft) -> List<Paragraph> {
   var galley = Galley {}
   for token in draft.tokens {
     if token.kind is :open(_) | :bar(_) and token.text.has('\n') { galley.end_paragraph() }
+    if token.kind == :heading and galley.has_body_text() { galley.end_paragraph() }
     match token.kind {
       :open(bracket) => galley.add(Run { role: :open, text: "[", bracket })
       :bar(bracket) => galley.add(Run { role: :bar, text: " | ", bracket })
@@ -238,6 +239,11 @@ fn Galley.add_text(edit self, token: Token, draft: Draft, is_struck: Bool = fals
 fn Galley.is_at_start(self) -> Bool {
   @current.style == :plain
     and @current.runs.all(run => run.role is :open | :bar | :gap or run.text.is_blank())
+}
+
+fn Galley.has_body_text(self) -> Bool {
+  @current.style is not :title | :heading
+    and @current.runs.any(run => run.role == :wording and not run.text.is_blank())
 }
 
 fn Galley.add_first_words(edit self, words: Run, following: Str) {
