@@ -72,3 +72,13 @@ test "a selection that would upset another bracket is refused" {
 }
 
 test "a new bracket never unseats a delegation" { expect bracketed("<>@D Dune") is none }
+
+fn read_by_alba(source: Str) -> Text? {
+  typeset.clean(parse(source), :delegation("A")).map(plain_text)
+}
+
+test "withdrawing from no text doesn't split a word or a paragraph" {
+  expect read_by_alba(roll + tagged(`sub-[{+B} | sea {+A}]bed`, "B", :silent)) == "sub-seabed"
+  expect read_by_alba(roll + tagged("Nets [\{+B}\n| all \{+A}] go.", "B", :silent))
+    == "Nets all go."
+}
