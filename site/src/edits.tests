@@ -82,3 +82,34 @@ test "withdrawing from no text doesn't split a word or a paragraph" {
   expect read_by_alba(roll + tagged("Nets [\{+B}\n| all \{+A}] go.", "B", :silent))
     == "Nets all go."
 }
+
+const blanks: List<Text> = ["", " ", "\n"]
+const wordings: List<Text> = ["", "", "cod", "#", "## ", "## Fund", "@", `a\`, `\[`, `\|`, "[x]"]
+const tags: List<Text> = ["", `{+B}`, `{+A}`, `{*A -B}`]
+
+// One alternative, with the blanks before its wording, its tag and its end.
+type Offer = [u8; 5]
+type Offers = List<Offer> where 1 <= it.size <= 3
+
+fn written(offer: Offer) -> Text {
+  choices = [blanks, wordings, blanks, tags, blanks]
+  List.filled_by(5, at => choices[at][Int(offer[at]) % choices[at].size]).join("")
+}
+
+// Cora is always silent, so nothing that Brin does can settle the bracket for Alba.
+test "no stance or new alternative changes another delegation's treaty" (
+  offers: Offers,
+  begins_line: Bool,
+  stance: Stance,
+) {
+  source = "{roll}{if begins_line { "" } else { "sub-" }}[{offers.map(written).join("|")}]bed"
+  draft = parse(source)
+  expected = read_by_alba(source) else return
+  bracket = draft.brackets.first() else return
+  for alternative in 0..bracket.alternatives.size {
+    expect read_by_alba(with_stance(source, Branch { bracket: 0, alternative }, "B", stance))
+      == expected
+  }
+
+  expect read_by_alba(with_alternative(source, 0).source) == expected
+}
