@@ -33,7 +33,7 @@ It's written in Stet, whose pages are experimental, and has only been tried in C
 Where the brief is silent, the page goes by these:
 
 - A line names a delegation if "@" is the first thing on it that can be seen, even after a no-break space or a direction mark. A bracket, bar or brace on that line is a mistake.
-- "#" makes a heading at the start of a line, or of any alternative of a bracket that starts one.
+- "#" makes a heading at the start of a line. Once an alternative has begun a line, it and its later rivals can begin with one too.
 - Text outside brackets is common ground. A bracket is deleted once everyone opposes all of it. If everyone accepts two alternatives, it stays open.
 - A delegation reads what the room has settled, or else its one first choice, or else the one alternative that it supports. If it opposes them all, the bracket goes. Anything else is undecided.
 - The agreed text shows […] for each open bracket, since a missing "not" reverses a sentence. A switch takes those marks out.

@@ -19,21 +19,27 @@ pub fn with_stance(source: Str, branch: Branch, code: Str, stance: Stance) -> Te
     .filter(seat => alternative.stance(seat.code) != :silent)
     .map(seat => "{alternative.stance(seat.code).sign}{seat.code}")
 
-  // An empty tag goes, unless a backslash would then escape the mark after it.
+  // An empty tag goes, unless it's all that keeps a mark from the blank or the mark after it.
   before = source[..alternative.tag.start]
-  if entries.is_empty() and not before.ends_with(`\`) {
+  if entries.is_empty()
+      and before.bytes.last() is not some('[' | '|' | '#' | '\\' | ' ' | '\t' | '\n') {
     return spliced(source, alternative.tag, "")
   }
 
-  // A space straight after "[" would become part of the text.
-  space = if before.ends_with("[") or before.ends_with(" ") { "" } else { " " }
-  spliced(source, alternative.tag, "{space}\{{entries.join(" ")}}")
+  typed = source[alternative.tag.start..alternative.tag.end]
+  blanks = if typed.is_empty() { space_after(before) } else { typed.cut('{').0 }
+  spliced(source, alternative.tag, "{blanks}\{{entries.join(" ")}}")
+}
+
+// A space straight after "[" would become part of the text, and one after "#" would make a heading.
+fn space_after(before: Str) -> Str {
+  if before.bytes.last() is some('[' | '#' | ' ') { "" } else { " " }
 }
 
 pub fn with_alternative(source: Str, bracket: Int) -> Edit {
   draft = parse(source)
   last = draft.brackets[bracket].alternatives.last() else panic("a bracket has an alternative")
-  added = " | {placeholder}"
+  added = "{space_after(source[..last.tag.end])}| {placeholder}"
   end = last.tag.end + added.size
   Edit {
     source: spliced(source, Span { start: last.tag.end, end: last.tag.end }, added),

@@ -78,15 +78,16 @@ pub fn split(source: Str) -> List<Piece> {
 
   var pieces = List<Piece>(), start = 0
 
-  // Whether each open bracket begins a line, and whether an alternative of such a one begins here.
+  // Whether each open bracket has had an alternative that began a line, and whether an alternative
+  // of such a bracket begins here.
   var leading = List<Bool>(), is_leading = false
   while start < source.size {
     invariant start == pieces.sum(it => it.text.size)
 
     (shape, end) = next_piece(source, start, is_leading)
-    if shape == :open { leading.push(is_leading or begins_line(source, end)) }
-    if shape == :close { _ = leading.pop() }
-    is_leading = shape is :open | :bar and leading.last() == true
+    if shape is :bar | :close { is_leading = leading.pop() == true }
+    is_leading = shape is :open | :bar and (is_leading or begins_line(source, end))
+    if shape is :open | :bar { leading.push(is_leading) }
     pieces.push(Piece { shape, text: source[start..end], start })
     start = end
   }
@@ -123,7 +124,7 @@ fn next_piece(source: Str, at: Int, is_leading: Bool) -> (Shape, Int) {
 }
 
 // A heading or a delegation begins a line, or else begins an alternative that does. A heading can
-// also begin any alternative of a bracket that begins a line.
+// also begin any later alternative of that bracket.
 fn line_opener(source: Str, at: Int, is_leading: Bool) -> (Shape, Int)? {
   proved require 0 <= at < source.size
   claim if result is some((shape, end)) {
