@@ -69,3 +69,8 @@ test "an objector is named exactly when its yielding would settle an open bracke
     }
   }
 }
+
+test "a word counts once, even with a bracket or an escape inside it" {
+  expect listed(`[fish[es {+A +B +C}] {-A +B +C}] [kor\@sea.org {-A +B +C}] [all nets {-A +B +C}]`)
+    == ["3 one_objector A:2", "0 one_objector A:1", "2 one_objector A:1"]
+}
