@@ -1,4 +1,6 @@
 import ./helpers { Stroke, draft_of, text_of }
+import ./prose
+import ./typeset
 
 fn listed(text: Str) -> List<Text> {
   ranked(draft_of(text)).map(dispute => {
@@ -73,4 +75,19 @@ test "an objector is named exactly when its yielding would settle an open bracke
 test "a word counts once, even with a bracket or an escape inside it" {
   expect listed(`[fish[es {+A +B +C}] {-A +B +C}] [kor\@sea.org {-A +B +C}] [all nets {-A +B +C}]`)
     == ["3 one_objector A:2", "0 one_objector A:1", "2 one_objector A:1"]
+}
+
+const scraps: List<Text> = [
+  "cod", "é", " ", "\n", `\@`, `[es {+A +B +C}]`, `[ es {+A +B +C}]`, `[es {+A +B +C} ]`,
+  `[s {-A -B -C}]`, `[x | y z {+A +B +C}]`, "[open]", "[ open ]",
+]
+
+test "a holdup has as many words as the agreed text gains when the objector yields" (
+  picks: List<u8>,
+) {
+  wording = picks.map(pick => scraps[Int(pick) % scraps.size]).join("")
+  agreed = typeset.clean(draft_of("[{wording} \{+A +B +C}]"), :everyone, marks_open_points: false)
+  words = unicode.words(prose.plain_text(agreed else []))
+    .count(word => not word.replace("@", "").is_empty())
+  expect listed("[{wording} \{-A +B +C}]")[0] == "0 one_objector A:{words}"
 }
