@@ -1,7 +1,7 @@
 // What remains disputed, who holds it up, and between whom.
 import unicode
 import ./decisions { Decision, consensus, is_unanimous }
-import ./draft { Bracket, Branch, Delegation, Draft }
+import ./draft { Bracket, Branch, Delegation, Draft, Token }
 import ./reading { decide, has_accepted, has_opposed }
 import ./standing { standings }
 
@@ -207,17 +207,29 @@ fn lone_holdout(draft: Draft, path: [Branch]) -> Int? {
 
 // An alternative's words are its own, and those of the settled brackets inside it.
 fn words_at_stake(draft: Draft, decided: [Decision]) -> Map<Branch, Int> {
-  var stakes = Map<Branch, Int>()
+  var wordings = Map<Branch, Text>()
   for token in draft.tokens {
-    if token.kind != :words or token.within.is_empty() { continue }
-    count = unicode.words(token.text).count(word => word.char_list().any(unicode.is_word_char))
     for branch in reverse token.within {
-      stakes.get_or_insert(branch, 0) += count
+      wordings.get_or_insert(branch, "").add(wording_of(token))
       if decided[branch.bracket] != :takes(branch.alternative) { break }
     }
   }
 
+  var stakes = Map<Branch, Int>()
+  for branch, wording in wordings {
+    stakes[branch] = unicode.words(wording).count(word => word.chars.any(unicode.is_word_char))
+  }
+
   stakes
+}
+
+// A bracket only parts two words if it has a blank just inside it.
+fn wording_of(token: Token) -> Str {
+  match token.kind {
+    :words | :escape | :line_break => token.text
+    :open(_) | :close(_) if token.text.size > 1 => " "
+    else => ""
+  }
 }
 
 // Two delegations are at odds where one accepts wording that the other opposes. Silence takes no
