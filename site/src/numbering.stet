@@ -43,7 +43,7 @@ fn simple_style(number: Str) -> Style? {
 // A number can be lost with its paragraph, so "cod", "50%" and "1982" mustn't pass for one.
 fn counts_items(text: Str) -> Bool {
   (digits, rest) = unicode.split_prefix_where(text, it => it.is_digit())
-  if digits.is_empty() { return is_numeral(text) }
+  if digits.is_empty() { return is_letter_numeral(text) }
   digits.size <= 3 and (rest.is_empty() or is_one_letter(rest))
 }
 
@@ -54,17 +54,18 @@ fn inserted_style(base: Str, ending: Str) -> Style? {
   simple_style("{base}{mark}")
 }
 
-// For "2ter." or "(bbis)". These need a real numeral, or "(water)" would be one of them.
+// For "2ter." or "(bbis)".
 fn joined_style(number: Str) -> Style? {
   stem = number.trim_end_chars(ascii_set(".)"))
   base = try insertions.filter_map(it => stem.strip_suffix(it)).first()
-  if is_numeral(base.trim_prefix("(")) { inserted_style(base, number[base.size..]) } else { none }
+  inserted_style(base, number[base.size..])
 }
 
-fn is_numeral(text: Str) -> Bool {
+// A letter, which may be repeated, or a Roman numeral.
+fn is_letter_numeral(text: Str) -> Bool {
   first = text.first_chars(1)
   is_roman = text.trim_chars(ascii_set("ivxIVX")).is_empty()
-  is_digits(text) or (is_one_letter(first) and (is_roman or text.replace(first, "").is_empty()))
+  is_one_letter(first) and (is_roman or text.replace(first, "").is_empty())
 }
 
 fn is_dotted(number: Str) -> Bool {
