@@ -9,6 +9,14 @@ It's written in Stet, whose pages are experimental, and has only been tried in C
     stet test           # needs Chromium
     stet release        # writes the site to site/dist
 
+## Open questions for the owner
+
+1. **Is a lone backer a single objector?** When everyone else wants `[cod {+A -B -C}]` deleted, A alone holds that up. It's listed under "Further from agreement", and could be ranked with the objectors.
+2. **Should an objector be named inside a tie?** Where everyone accepts two alternatives, nobody is named for that bracket or any inside it, since one yes wouldn't put the words in the agreed text.
+3. **Should a first choice beat a settled bracket?** A delegation that marks one wording `*`, but accepts another along with everyone else, reads the one that everyone accepts.
+4. **Does a full stop inside a closing quotation mark or parenthesis end the sentence?** It's taken not to, so `“Area.” [Where possible], each` reads `“Area.”, each`. The other way, `(Halcyon Inc.) [North], and` would be broken in two.
+5. **Should tidying know more typography?** It leaves these behind, where they can be seen: an emptied pair of `'` or `«»`, a no-break space beside a removed phrase, and an emptied paragraph's number if it has a tab after it or is a second one, as in "1. (a)". It passes no capital on to a word straight after "(" or a quotation mark. It drops a dash that's used as a bullet if a comma comes to follow it.
+
 ## Using it
 
     @KOR Korvath
@@ -37,10 +45,11 @@ Where the brief is silent, the page goes by these:
 - Text outside brackets is common ground. A bracket is deleted once everyone opposes all of it. If everyone accepts two alternatives, it stays open.
 - A delegation reads what the room has settled, or else its one first choice, or else the one alternative that it supports. If it opposes them all, the bracket goes. Anything else is undecided.
 - The agreed text shows […] for each open bracket, since a missing "not" reverses a sentence. A switch takes those marks out.
-- A dispute has a *single objector* when one delegation opposes an alternative, or wording around it, and all the others have accepted both. These are ranked by the words that would become agreed, and then by their order. One that only waits for a silent delegation is listed apart.
+- A dispute has a *single objector* when one delegation opposes an alternative, or wording around it, and all the others have accepted both. These are ranked by the words that would become agreed, and then by their order. One that only waits for a silent delegation is listed apart, and nobody is named in or inside a tie.
 - Two delegations are *at odds* over an open bracket if one accepts an alternative that the other opposes.
 - While the source has a mistake, such as a lost bracket or an unknown code, only the full draft is shown, with nothing struck out. Brackets nest up to 50 deep.
 - Tidying mends spaces, punctuation and a sentence's first capital, and never changes a word, so "pH" gains no capital. An emptied paragraph goes with its number, and the rest aren't renumbered. Of two commas that meet, one stays, so put both inside the bracket if both should go.
+- An en dash straight before a figure or an undecided bracket is a sign, and stays. So write `[10–]20` if the dash should go with the 10. A straight `"` after a word or a figure, as in 6", never opens a quotation.
 - Taking an empty alternative ("no text") reads just as removing the bracket does. It's chosen, and agreed, like any other.
 - A full stop that's typed directly before a comma, semicolon or colon never ends a sentence, even with a bracket's edge between them. Any other does, unless it closes one of these, as a whole word spelt just so: etc., e.g., i.e., sp., spp., Art., No., para., Ltd., a.m., p.m. The list has a limit either way. Before a removed phrase, "Inc." or "art." is taken to end its sentence, and a sentence that does end in "Ltd." is taken to run on.
 - A paragraph's number comes first, and not after a "]" on its line. It has a space after it, and is one of these:
@@ -75,7 +84,7 @@ Only tested: that a sound source isn't refused, cutting a tag into its entries a
 - Each undecided bracket that a reading gets as far as has one mark, in order, and no other bracket has one. That leaves out the agreed text with its marks switched off.
 - A reading has the chosen words, in order, with none lost, added, joined or split. There are two exceptions. A stretch of wording may gain a first capital, and a paragraph that's left with only its number may go.
 
-Only tested: what counts as a number, where a capital is due, where paragraphs break, their styles, and the full draft. To the proof, blanks and the marks `( ) “ ” ‘ ’ " , — – ; : . ? !` only part words, so which of those stay is only tested too, even in "2.5".
+Only tested: what counts as a number, where a capital is due, where paragraphs break, their styles, and the full draft. To the proof, blanks and the marks `( ) “ ” ‘ ’ " , — – ; : . ? !` only part words, so which of those stay is only tested too, even in "2.5", "–18" or `6"`.
 
 **The disputes** (`standing.stet`, `disputes.stet`, `guarantees.stet`):
 
@@ -88,7 +97,7 @@ Only tested: counting the words, who is at odds with whom, and narrowing the lis
 
 **The page** is only tested. That covers drawing all of the above, comparing and copying readings, the buttons that edit the source, the letters on flags, and saving.
 
-`model.tests` draws treaties with up to five delegations, several lines and empty alternatives, and checks their readings, word counts, rifts and selections against a separate, plain model. Other drawn drafts check the tidying, and that "no text" reads as removal does. Page tests read back figures that were worked out by hand.
+`model.tests` draws treaties with up to five delegations, several lines and empty alternatives, and checks their readings, word counts, rifts and selections against a separate, plain model. Other drawn drafts check the tidying, that figures stay whole, that "no text" reads as removal does, and that recording a stance changes no wording. Page tests read back figures that were worked out by hand.
 
 The whole draft is read again at each key. With 450 brackets, a key took about 0.14 seconds in a browser with no GPU.
 
