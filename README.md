@@ -9,14 +9,6 @@ It's written in Stet, whose pages are experimental, and has only been tried in C
     stet test           # needs Chromium
     stet release        # writes the site to site/dist
 
-## Open questions for the owner
-
-1. **Is a lone backer a single objector?** When everyone else wants `[cod {+A -B -C}]` deleted, A alone holds that up. It's listed under "Further from agreement", and could be ranked with the objectors.
-2. **Should an objector be named inside a tie?** Where everyone accepts two alternatives, nobody is named for that bracket or any inside it, since one yes wouldn't put the words in the agreed text.
-3. **Should a first choice beat a settled bracket?** A delegation that marks one wording `*`, but accepts another along with everyone else, reads the one that everyone accepts.
-4. **Does a full stop inside a closing quotation mark or parenthesis end the sentence?** It's taken not to, so `“Area.” [Where possible], each` reads `“Area.”, each`. The other way, `(Halcyon Inc.) [North], and` would be broken in two.
-5. **Should tidying know more typography?** It leaves these behind, where they can be seen: an emptied pair of `'` or `«»`, a no-break space beside a removed phrase, and an emptied paragraph's number if it has a tab after it or is a second one, as in "1. (a)". It passes no capital on to a word straight after "(" or a quotation mark. It drops a dash that's used as a bullet if a comma comes to follow it.
-
 ## Using it
 
     @KOR Korvath
@@ -43,15 +35,17 @@ Where the brief is silent, the page goes by these:
 - A line names a delegation if "@" is the first thing on it that can be seen, even after a no-break space or a direction mark. A bracket, bar or brace on that line is a mistake.
 - "#" makes a heading at the start of a line. Once an alternative has begun a line, it and its later rivals can begin with one too.
 - Text outside brackets is common ground. A bracket is deleted once everyone opposes all of it. If everyone accepts two alternatives, it stays open.
-- A delegation reads what the room has settled, or else its one first choice, or else the one alternative that it supports. If it opposes them all, the bracket goes. Anything else is undecided.
+- A delegation reads what the room has settled, or else its one first choice, or else the one alternative that it supports. So a wording that everyone accepts beats its own first choice. If it opposes them all, the bracket goes. Anything else is undecided.
 - The agreed text shows […] for each open bracket, since a missing "not" reverses a sentence. A switch takes those marks out.
-- A dispute has a *single objector* when one delegation opposes an alternative, or wording around it, and all the others have accepted both. These are ranked by the words that would become agreed, and then by their order. One that only waits for a silent delegation is listed apart, and nobody is named in or inside a tie.
+- A dispute has a *single objector* when one delegation opposes an alternative, or wording around it, and all the others have accepted both. These are ranked by the words that would become agreed, and then by their order. One that only waits for a silent delegation is listed apart. Nobody is named in or inside a tie, since one yes wouldn't put the words in the agreed text.
+- A *lone backer* is a single objector too. In a room of two or more, all the others oppose every alternative of an open bracket, and have accepted the wording around it. The last delegation "objects to deletion" if it accepts an alternative or opposes wording around it, and otherwise "is silent". The bracket is shown and ranked by the longest alternative that it accepts, or else the longest that it hasn't opposed, and by the first of two that are as long. In a room of two, one entry can name both sides.
 - Two delegations are *at odds* over an open bracket if one accepts an alternative that the other opposes.
 - While the source has a mistake, such as a lost bracket or an unknown code, only the full draft is shown, with nothing struck out. Brackets nest up to 50 deep.
 - Tidying mends spaces, punctuation and a sentence's first capital, and never changes a word, so "pH" gains no capital. An emptied paragraph goes with its number, and the rest aren't renumbered. Of two commas that meet, one stays, so put both inside the bracket if both should go.
 - An en dash straight before a figure or an undecided bracket is a sign, and stays. So write `[10–]20` if the dash should go with the 10. A straight `"` after a word or a figure, as in 6", never opens a quotation.
 - Taking an empty alternative ("no text") reads just as removing the bracket does. It's chosen, and agreed, like any other.
 - A full stop that's typed directly before a comma, semicolon or colon never ends a sentence, even with a bracket's edge between them. Any other does, unless it closes one of these, as a whole word spelt just so: etc., e.g., i.e., sp., spp., Art., No., para., Ltd., a.m., p.m. The list has a limit either way. Before a removed phrase, "Inc." or "art." is taken to end its sentence, and a sentence that does end in "Ltd." is taken to run on.
+- A full stop inside a closing quotation mark or parenthesis doesn't end the sentence, or else `(Halcyon Inc.) [North], and` would be broken in two. The limit is that `“Area.” [Where possible], each` reads `“Area.”, each`.
 - A paragraph's number comes first, and not after a "]" on its line. It has a space after it, and is one of these:
   - digits and a point, as in "2.";
   - in parentheses, a letter (which may be repeated), a Roman numeral of i, v and x, or up to three digits and perhaps a letter, as in "(b)", "(xviii)" or "(1a)". So "(cod)" and "(1982)" stay wording, and so do "(ab)" and "(xl)";
