@@ -2,7 +2,7 @@
 import icons { Icon }
 import ./desk
 import ./round_table { RoundTable }
-import ./disputes { Dispute, Holdup, Obstacle }
+import ./disputes { Dispute, Holdup, Obstacle, Outcome }
 import ./draft { Branch }
 import ./flags { Tally }
 import ./selection
@@ -12,6 +12,12 @@ table heading_for(obstacle: Obstacle) -> Str {
   :one_silent   => "Waiting for one answer"
   :tie          => "Two wordings suit everyone"
   :several      => "Further from agreement"
+}
+
+table verb_for(is_objection: Bool, outcome: Outcome) -> Str {
+  true  | :agreement => "objects"
+  true  | :deletion  => "objects to deletion"
+  false | _          => "is silent"
 }
 
 live shown = desk.disputes.filter(dispute => {
@@ -84,10 +90,8 @@ view Entry(dispute: Dispute) {
 }
 
 view Headline(holdup: Holdup) {
-  verb = if holdup.is_objection { "objects" } else { "is silent" }
-
   <span class="line">
-    <strong>"{holdup.holdout.name} {verb}"</strong>
+    <strong>"{holdup.holdout.name} {verb_for(holdup.is_objection, holdup.outcome)}"</strong>
     <small class="muted">{holdup.words.with_noun("word", "words")}</small>
   </span>
 }

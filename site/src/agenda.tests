@@ -63,3 +63,27 @@ test "agreed, deleted and moot brackets count as settled, and open and waiting o
   expect tab.texts(css(".progress p")) == ["3 of 5 brackets settled"]
   expect tab.texts(css(".dispute .reference")) == ["[4]"]
 }
+
+test "a lone backer is ranked among the objectors, and one that's silent is waited for" {
+  tab = open_with(
+    `Nets [and all drifting gear {+A -B -C}] are [clearly marked {+A -B +C}] [at sea {-B -C}].`
+  )
+
+  expect tab.texts(css(".by-one_objector .reference")) == ["[1]", "[2]"]
+  expect tab.texts(css(".by-one_objector strong")) == ["Alba objects to deletion", "Brin objects"]
+  expect tab.texts(css(".by-one_objector small")) == ["4 words", "2 words"]
+  expect tab.texts(css(".by-one_silent .reference")) == ["[3]"]
+  expect tab.texts(css(".by-one_silent strong")) == ["Alba is silent"]
+  expect tab.texts(css(".by-one_silent small")) == ["2 words"]
+  expect tab.texts(css(".dispute .excerpt"))
+    == ["and all drifting gear", "clearly marked", "at sea"]
+  tab.click("Agreed text")
+  expect tab.texts(css(".paper p")) == ["Nets […] are […] […]."]
+}
+
+test "in a room of two, one entry names both the objector and the backer" {
+  tab = open_tab("/")
+  tab.type("Source", "@A Alba\n@B Brin\n[cod \{+A -B}]")
+  expect tab.texts(css(".dispute .reference")) == ["[1]"]
+  expect tab.texts(css(".by-one_objector strong")) == ["Brin objects", "Alba objects to deletion"]
+}

@@ -5,8 +5,17 @@ import ./draft { Bracket, Branch, Delegation, Draft, Token }
 import ./reading { decide, has_accepted, has_opposed }
 import ./standing { standings }
 
-// An alternative that would be agreed but for one delegation, and the words that it would settle.
-pub data Holdup { branch: Branch, holdout: Delegation, is_objection: Bool, words: Int }
+// What all the others want: to agree on an alternative, or to delete its whole bracket.
+pub type Outcome = agreement | deletion
+
+// An alternative that would be settled but for one delegation, and the words that it has.
+pub data Holdup {
+  branch: Branch,
+  outcome: Outcome,
+  holdout: Delegation,
+  is_objection: Bool,
+  words: Int,
+}
 
 pub type Obstacle = one_objector | one_silent | tie | several
 
@@ -49,8 +58,36 @@ spec fn has_tie(draft: Draft, number: Int) -> Bool {
     and any alternative in bracket.alternatives { is_unanimous(alternative, draft.delegations) }
 }
 
+// Whether this is the only delegation that hasn't opposed all of the bracket, and there are others,
+// who have accepted the wording around it.
+spec fn is_lone_backer(draft: Draft, bracket: Bracket, seat: Int) -> Bool {
+  room = draft.delegations
+  room.size >= 2 and 0 <= seat < room.size and every other in 0..room.size {
+    (other != seat)
+        == (every offer in bracket.alternatives { offer.is_opposed_by(room[other].code) })
+      and (other == seat
+        or every step in bracket.within { has_accepted(draft, room[other].code, step) })
+  }
+}
+
+// A lone backer's holdup shows an alternative that it accepts, or if there's none, one that it
+// hasn't opposed.
+spec fn is_true_of_deletion(draft: Draft, holdup: Holdup) -> Bool {
+  bracket = draft.brackets.get(holdup.branch.bracket) else return false
+  shown = bracket.alternatives.get(holdup.branch.alternative) else return false
+  code = holdup.holdout.code
+  backs_any = any offer in bracket.alternatives { offer.is_accepted_by(code) }
+  holdup.is_objection == (backs_any or objects(draft, bracket.within, code))
+    and shown.is_accepted_by(code) == backs_any
+    and not shown.is_opposed_by(code)
+    and any seat, delegation in draft.delegations {
+      delegation == holdup.holdout and is_lone_backer(draft, bracket, seat)
+    }
+}
+
 // A holdup names a delegation that stands alone, and only says that it objects if a tag does.
 spec fn is_true_of(draft: Draft, holdup: Holdup) -> Bool {
+  if holdup.outcome == :deletion { return is_true_of_deletion(draft, holdup) }
   path = path_to(draft, holdup.branch)
   holdup.is_objection == objects(draft, path, holdup.holdout.code)
     and any seat, delegation in draft.delegations {
@@ -84,10 +121,25 @@ spec fn names_each_holdout(draft: Draft, dispute: Dispute) -> Bool {
       path = path_to(draft, branch)
       if is_alone(draft, path, seat)
           and (objects(draft, path, delegation.code) or dispute.obstacle != :one_objector) {
-        any holdup in dispute.holdups { holdup.branch == branch and holdup.holdout == delegation }
+        any holdup in dispute.holdups {
+          holdup.branch == branch and holdup.outcome == :agreement and holdup.holdout == delegation
+        }
       }
     }
   }
+}
+
+// So is every lone backer, whether it objects or is silent.
+spec fn names_lone_backer(draft: Draft, dispute: Dispute) -> Bool {
+  bracket = draft.brackets.get(dispute.bracket) else return false
+  (any branch in bracket.within { has_tie(draft, branch.bracket) })
+    or every seat, delegation in draft.delegations {
+      if is_lone_backer(draft, bracket, seat) {
+        any holdup in dispute.holdups {
+          holdup.outcome == :deletion and holdup.holdout == delegation
+        }
+      }
+    }
 }
 
 // Every open bracket. Those where one delegation holds up the most words come first, and otherwise
@@ -101,6 +153,7 @@ pub fn ranked(draft: Draft) -> List<Dispute> {
 
   claim every dispute in result { blames_fairly(draft, dispute) }
   claim every dispute in result { names_each_holdout(draft, dispute) }
+  claim every dispute in result { names_lone_backer(draft, dispute) }
 
   // A dispute is ranked by its largest holdup. Counting a holdup's words is only tested.
   claim every dispute in result {
@@ -137,6 +190,7 @@ fn dispute_at(
   claim result.bracket == bracket
   claim blames_fairly(draft, result)
   claim names_each_holdout(draft, result)
+  claim names_lone_backer(draft, result)
   claim every holdup in result.holdups { holdup.words <= result.words() }
 
   if is_tied(draft, decided, bracket) { return Dispute { bracket, obstacle: :tie } }
@@ -172,8 +226,16 @@ fn holdups_at(draft: Draft, stakes: Map<Branch, Int>, bracket: Int) -> List<Hold
     every seat, delegation in draft.delegations {
       branch = Branch { bracket, alternative }
       if is_alone(draft, path_to(draft, branch), seat) {
-        any holdup in result { holdup.branch == branch and holdup.holdout == delegation }
+        any holdup in result {
+          holdup.branch == branch and holdup.outcome == :agreement and holdup.holdout == delegation
+        }
       }
+    }
+  }
+
+  claim every seat, delegation in draft.delegations {
+    if is_lone_backer(draft, draft.brackets[bracket], seat) {
+      any holdup in result { holdup.outcome == :deletion and holdup.holdout == delegation }
     }
   }
 
@@ -187,10 +249,57 @@ fn holdups_at(draft: Draft, stakes: Map<Branch, Int>, bracket: Int) -> List<Hold
     path = draft.brackets[bracket].within + [branch]
     holdout = draft.delegations[lone_holdout(draft, path) else continue]
     is_objection = path.any(step => draft.alternative(step).is_opposed_by(holdout.code))
-    holdups.push(Holdup { branch, holdout, is_objection, words: stakes.get(branch) else 0 })
+    words = stakes.get(branch) else 0
+    holdups.push(Holdup { branch, outcome: :agreement, holdout, is_objection, words })
   }
 
+  if held_up_deletion(draft, stakes, bracket) is some(holdup) { holdups.push(holdup) }
   holdups.sorted_by(holdup => -holdup.words)
+}
+
+fn held_up_deletion(draft: Draft, stakes: Map<Branch, Int>, bracket: Int) -> Holdup? {
+  holdout = draft.delegations[try lone_backer(draft, draft.brackets[bracket])]
+  offered = List.filled_by(draft.brackets[bracket].alternatives.size, alternative => Branch {
+    bracket,
+    alternative,
+  })
+
+  backed = offered.filter(it => draft.alternative(it).is_accepted_by(holdout.code))
+  unopposed = offered.filter(it => not draft.alternative(it).is_opposed_by(holdout.code))
+  branch = try (longest(backed, stakes) else longest(unopposed, stakes))
+  is_objection = not backed.is_empty()
+    or draft.brackets[bracket].within.any(
+      step => draft.alternative(step).is_opposed_by(holdout.code)
+    )
+  Holdup { branch, outcome: :deletion, holdout, is_objection, words: stakes.get(branch) else 0 }
+}
+
+// Of two that are as long, this is the first.
+fn longest(branches: [Branch], stakes: Map<Branch, Int>) -> Branch? {
+  branches.min_by(it => -(stakes.get(it) else 0))
+}
+
+// The seat of the only delegation that stands in the way of deleting the bracket.
+fn lone_backer(draft: Draft, bracket: Bracket) -> Int? {
+  claim if result is some(seat) { 0 <= seat < draft.delegations.size }
+  claim every seat in 0..draft.delegations.size {
+    (result == seat) == is_lone_backer(draft, bracket, seat)
+  }
+
+  room = draft.delegations
+  if room.size < 2 { return none }
+  backer = try decisions.only_true(
+    room.map(seat => not bracket.alternatives.all(it => it.is_opposed_by(seat.code)))
+  )
+
+  for at, seat in room {
+    if at != backer
+        and not bracket.within.all(step => draft.alternative(step).is_accepted_by(seat.code)) {
+      return none
+    }
+  }
+
+  backer
 }
 
 // The seat of the only delegation that hasn't accepted every alternative on the path.

@@ -1,12 +1,16 @@
 import ./helpers { Stroke, draft_of, text_of }
+import ./parser
 import ./prose
 import ./typeset
 
 fn listed(text: Str) -> List<Text> {
   ranked(draft_of(text)).map(dispute => {
-    holdups = dispute.holdups.map(it => " {it.holdout.code}:{it.words}").join("")
-    "{dispute.bracket} {dispute.obstacle.name}{holdups}"
+    "{dispute.bracket} {dispute.obstacle.name}{dispute.holdups.map(summary_of).join("")}"
   })
+}
+
+fn summary_of(holdup: Holdup) -> Text {
+  " {holdup.holdout.code}:{holdup.words}{if holdup.outcome == :deletion { " to delete" } else { "" }}"
 }
 
 test "lone objections are ranked by their words, and then by their place" {
@@ -60,7 +64,9 @@ test "an objector is named exactly when its yielding would settle an open bracke
   strokes: List<Stroke>,
 ) {
   draft = draft_of(text_of(strokes))
-  named = ranked(draft).filter(it => it.obstacle == :one_objector).flat_map(it => it.holdups)
+  named = ranked(draft)
+    .flat_map(it => it.holdups)
+    .filter(it => it.is_objection and it.outcome == :agreement)
   for bracket, decision in decide(draft, :everyone) {
     for alternative in 0..draft.brackets[bracket].alternatives.size {
       branch = Branch { bracket, alternative }
@@ -69,6 +75,56 @@ test "an objector is named exactly when its yielding would settle an open bracke
         expect is_named == (decision == :undecided and is_won_by_yielding(draft, branch, seat.code))
       }
     }
+  }
+}
+
+test "a lone backer is ranked by the longest wording that it accepts, or else hasn't opposed" {
+  expect listed(`[a {+A -B -C} | b c {*A -B -C} | d e f {-B -C} | g h i j {-A -B -C}]`)
+    == ["0 one_objector A:2 to delete"]
+  expect listed(`[a {-A -C} | b c {-A -C} | d e f {-A -B -C}]`) == ["0 one_silent B:2 to delete"]
+  expect listed(`[a b {-B -C} | {+A -B -C}]`) == ["0 one_objector A:0 to delete"]
+  expect ranked(draft_of(`[a {+A -B -C} | b {+A -B -C}]`))[0].holdups[0].branch.alternative == 0
+}
+
+test "a backer is only alone once the others oppose it all, and accept the wording around it" {
+  expect listed(each(`[a {+A -B}]`, `[a {+A -B -C} | b {-A -B}]`)) == ["0 several"]
+  expect listed(`[Pots [and traps {+A -B -C}] are marked. {+A +B}]`)
+    == ["0 one_silent C:3", "1 several"]
+  expect listed(`[Pots [and traps {+A -B -C}] are marked. {+A +B +C}]`)
+    == ["1 one_objector A:2 to delete"]
+}
+
+test "a delegation that backs nothing objects to deletion if it opposes the wording around it" {
+  expect listed(`[a [b {-B -C}] {-A +B +C}]`)[1] == "1 one_objector A:1 to delete"
+  expect listed(`[a [b {-B -C}] {+B +C}]`)[1] == "1 one_silent A:1 to delete"
+}
+
+test "no backer is named inside a tie, or in a room of one" {
+  expect listed(`[a [b {+A -B -C}] {+A +B +C} | c {+A +B +C}]`) == ["0 tie", "1 several"]
+  expect ranked(parser.parse("@A Alba\n[cod]")).flat_map(it => it.holdups).map(summary_of)
+    == [" A:1"]
+}
+
+// Whether the bracket would be deleted, if a delegation gave it up and took the wording around it.
+fn is_deleted_by_yielding(take draft: Draft, bracket: Int, code: Str) -> Bool {
+  for step in copy draft.brackets[bracket].within {
+    draft.alternative(step).stances[code] = :supports
+  }
+
+  for edit alternative in draft.brackets[bracket].alternatives {
+    alternative.stances[code] = :opposes
+  }
+
+  standings(draft)[bracket] == :deleted
+}
+
+test "a backer is named exactly when its yielding would delete an open bracket" (
+  strokes: List<Stroke>,
+) {
+  draft = draft_of(text_of(strokes))
+  for dispute in ranked(draft) {
+    expect dispute.holdups.filter(it => it.outcome == :deletion).map(it => it.holdout)
+      == draft.delegations.filter(it => is_deleted_by_yielding(draft, dispute.bracket, it.code))
   }
 }
 

@@ -14,6 +14,8 @@ pub table Vote | tag: Str {
   alba_objects | `{-A +B +C}`
   brin_objects | `{*A -B +C}`
   alba_silent  | `{+B +C}`
+  alba_backs   | `{+A -B -C}`
+  alba_unsure  | `{-B -C}`
   divided      | `{+A -C}`
   untagged     | ""
 }

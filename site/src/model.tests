@@ -18,6 +18,7 @@ type Vote =
   | rejected
   | one_objects(u8)
   | all_but(u8, Stance)
+  | rejected_but(u8, Stance)
   | mixed([Stance; 5])
   | untagged
 
@@ -35,6 +36,7 @@ fn stances_of(vote: Vote, size: Int) -> List<Stance> {
     :rejected => :opposes
     :one_objects(odd) => if Int(odd) % size == seat { :opposes } else { :supports }
     :all_but(odd, stance) => if Int(odd) % size == seat { stance } else { :supports }
+    :rejected_but(odd, stance) => if Int(odd) % size == seat { stance } else { :opposes }
     :mixed(stances) => stances[seat]
     :untagged => :silent
   })
@@ -180,7 +182,51 @@ test "a holdup's words are those that its alternative would add to the agreed te
   brackets = brackets_in(nodes).map(offers_of)
   for holdup in ranked(parse(source_of(nodes, size, size))).flat_map(it => it.holdups) {
     offer = brackets[holdup.branch.bracket][holdup.branch.alternative]
-    expect holdup.words == as_paragraphs(model(offer.nodes, none), "").words().list().size
+    expect holdup.words == words_of(offer)
+  }
+}
+
+fn words_of(offer: Offer) -> Int {
+  as_paragraphs(model(offer.nodes, none), "").words().list().size
+}
+
+// The seat of a lone backer, whether it objects, and the words that it's ranked by.
+fn model_backer(offers: [Offer], around: [Offer], size: Int) -> (Int, Bool, Int)? {
+  seats = List.filled_by(size, seat => seat)
+  [last] = seats.filter(seat => offers.any(it => it.stances[seat] != :opposes)) else return none
+  others = seats.filter(seat => seat != last)
+  if others.is_empty() or not others.all(seat => around.all(it => is_for(it.stances[seat]))) {
+    return none
+  }
+
+  if offers.filter(it => is_for(it.stances[last])).map(words_of).max() is some(words) {
+    return (last, true, words)
+  }
+
+  words = try offers.filter(it => it.stances[last] == :silent).map(words_of).max()
+  (last, around.any(it => it.stances[last] == :opposes), words)
+}
+
+test "a lone backer is named, headed and ranked as a plain model says" (
+  strokes: List<Stroke>,
+  size: RoomSize,
+) {
+  nodes = drawn(strokes, size)
+  brackets = brackets_in(nodes).map(offers_of)
+  draft = parse(source_of(nodes, size, size))
+  for dispute in ranked(draft) {
+    within = draft.brackets[dispute.bracket].within
+    around = within.map(it => brackets[it.bracket][it.alternative])
+    is_in_tie = within.any(it => brackets[it.bracket].count(offer => offer.stances.all(is_for)) > 1)
+    named = dispute.holdups.filter(it => it.outcome == :deletion)
+    if not is_in_tie and model_backer(brackets[dispute.bracket], around, size) is some(backer) {
+      (seat, objects, words) = backer
+      expect named.map(it => (it.holdout.code, it.words)) == [(codes[seat], words)]
+      expect dispute.obstacle == if objects { :one_objector } else { :one_silent }
+      expect dispute.words() == words
+    } else {
+      expect named.is_empty()
+    }
   }
 }
 
