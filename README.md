@@ -61,7 +61,7 @@ The proofs run from the source as it's typed to the paragraphs and the list that
 
 **The source** (`lexer.stet`, `parser.stet`, `grammar.stet`). Unless a mistake is reported:
 
-- Every line that begins with "@", after any spaces or tabs, has a seat of its own, with a code of its own.
+- Every line that begins with "@", after any spaces or tabs, has a seat of its own, with a code of its own. No delegation's line has a bracket, a bar or a brace on it.
 - No text is lost, and every "[" is either escaped, or opens a bracket that's closed. Each word knows every bracket around it, and which alternative it's in.
 - An alternative has just the stances that its own tag gives. With no tag, it has none.
 

@@ -22,7 +22,7 @@ const escapable = ascii_set(`[]|{}\@#`)
 
 // These spell out their bytes, so that the claims share no set with the code.
 spec fn is_blank(byte: u8) -> Bool { byte is ' ' | '\t' | '\n' }
-spec fn is_mark(byte: u8) -> Bool { byte is '[' | ']' | '|' | '{' | '}' }
+pub spec fn is_mark(byte: u8) -> Bool { byte is '[' | ']' | '|' | '{' | '}' }
 
 spec fn is_just(text: [u8], mark: u8) -> Bool {
   any at in 0..text.size {

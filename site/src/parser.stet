@@ -72,7 +72,7 @@ fn Parser.seat(edit self, piece: Piece) {
   spec room = old @draft.delegations
   claim if @is_clean() {
     old @draft.problems.is_empty()
-      and not piece.text.has('[')
+      and grammar.is_plain(piece.text)
       and @draft.delegations.size == room.size + 1
       and @draft.delegations[..room.size] == room
       and @draft.delegations[room.size].code == code_in(piece.text)

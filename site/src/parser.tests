@@ -100,3 +100,16 @@ test "a paragraph that has run on to a delegation's line is reported" {
     `@D Dune Nets shall [not {+A}] go. → A delegation's line can't have a bracket or a tag on it.`,
   ]
 }
+
+test "so is one with only a tag, a bar or any other mark of the notation" {
+  line = each(
+    `@D Dune Nets shall be marked. {+A}`,
+    "@D Dune | Dunes",
+    "@D Dune [",
+    "@D Dune]",
+    `@D {Dune`,
+    `@D Du}ne`,
+  )
+
+  expect problems_in(line) == ["{line} → A delegation's line can't have a bracket or a tag on it."]
+}
