@@ -27,6 +27,19 @@ table mend_seam(left: Edge, right: Edge) -> Mend {
   _      | _                                    => :keep_both
 }
 
+// A mark only goes if it has met another. A full stop or a closing mark never gives way to what
+// comes after it, and an opening mark only goes along with a closing one.
+claim every left: Edge {
+  every right: Edge {
+    every mend in [mend_gap(left, right), mend_seam(left, right)] {
+      (if left is :word | :closer or right is :word | :opener { mend == :keep_both })
+        and (if left is :stop | :abbreviation { mend is :keep_both | :drop_right })
+        and (if left == :opener and mend is :drop_left | :drop_both { right == :closer })
+        and (if right == :closer and mend is :drop_right | :drop_both { left == :opener })
+    }
+  }
+}
+
 table edge_of(mark: Char) -> Edge {
   '(' or '“' or '‘' => :opener
   ')' or '”' or '’' => :closer

@@ -50,6 +50,25 @@ test "punctuation away from a bracket is left as it was typed" {
   expect tidied("so ,, be it () /~now/ ok") == "so ,, be it () ok"
 }
 
+// No two marks collide in these, or where one follows another.
+const sound_phrases: List<Text> = [
+  "cod", "cod,", "cod;", "cod:", "cod.", "cod?", "cod — cod", "spp.,", "spp.;", "(cod)",
+  "(cod),", "(cod).", "(cod.)", "(cod!)", "(spp.)", "(spp.).", "“cod.”", "‘cod’;", `"cod."`,
+  "(“cod?”)", "“(cod)” — cod",
+]
+
+type Picks = List<u8> where it.size <= 4
+
+test "prose that's soundly punctuated loses no mark, wherever a bracket was" (picks: Picks) {
+  prose = picks.map(pick => sound_phrases[Int(pick) % sound_phrases.size]).join(" ")
+  for (at, _) in unicode.char_indices(prose) {
+    (before, after) = (prose[..at], prose[at..])
+    expect tidied("{before}/{after}") == prose
+    expect tidied("{before}/~gone/{after}") == prose
+    expect tidied("{before} /~gone/ {after}").replace(" ", "") == prose.replace(" ", "")
+  }
+}
+
 const bits: List<Text> = [
   "/", "/~Gone/", "/~gone/", " ", ",", ".", ";", "(", ")", "—", "\"", "é", "cod", "5",
 ]

@@ -131,6 +131,11 @@ test "any other full stop ends the sentence" {
     == "Say Yes or No. Give reasons."
 }
 
+test "a full stop stays when the last sentence in parentheses goes" {
+  expect alba_reads(`Nets are marked. (See Annex I. [It lists the gear. {-A}])`)
+    == "Nets are marked. (See Annex I.)"
+}
+
 test "a sentence still ends where its full stop has merged with an abbreviation's" {
   expect alba_reads(`It covers Sebastes spp. [and eggs {-A}]. [If lost {-A}], pots are found.`)
     == "It covers Sebastes spp. Pots are found."
