@@ -482,3 +482,12 @@ test "a bracket in the middle of a line has no headings" {
   expect alba_reads(`[See [# 4 {-A} | # 5 {+A}] {+A}]`) == "See # 5"
   expect alba_reads(`[See {+A}] [# 4 {-A} | # 5 {+A}]`) == "See # 5"
 }
+
+test "a number goes with its paragraph when a tab or a no-break space follows it" {
+  lines = [
+    "(a)\t[nets \{-A}];",
+    "(b)\t[Where possible \{-A}], pots;",
+    "2.\u{a0}[Lines are marked. \{-A}]",
+  ]
+  expect alba_reads(lines.join("\n")) == "(b) Pots;"
+}
