@@ -491,3 +491,22 @@ test "a number goes with its paragraph when a tab or a no-break space follows it
   ]
   expect alba_reads(lines.join("\n")) == "(b) Pots;"
 }
+
+const blanks: List<Text> = [" ", "\t", "\u{a0}", "\u{202f}"]
+
+fn styled_readings(text: Str) -> List<List<Text>> {
+  draft = draft_of(text)
+  [Reader.everyone, :delegation("A")].map(reader => styled(clean(draft, reader) else []))
+}
+
+test "any blanks after a number read as one space does" (first: u8, more: Picks) {
+  blank = blanks[Int(first) % blanks.size]
+  gap = blank + more.map(pick => blanks[Int(pick) % blanks.size]).join("")
+  for number in ["2.", "(b)", "a)", "3.1", "2 bis.", "(b ter)"] {
+    for wording in ["Nets go.", `[Nets {-A}];`, `[Where possible {-A}], nets go.`, `[Nets {+A}]`] {
+      (pasted, typed) = ("{number.replace(" ", blank)}{gap}{wording}", "{number} {wording}")
+      expect styled_readings(pasted) == styled_readings(typed)
+      expect styled(full_draft(draft_of(pasted))) == styled(full_draft(draft_of(typed)))
+    }
+  }
+}
