@@ -46,7 +46,7 @@ Where the brief is silent, the page goes by these:
 - Taking an empty alternative ("no text") reads just as removing the bracket does. It's chosen, and agreed, like any other.
 - A full stop that's typed directly before a comma, semicolon or colon never ends a sentence, even with a bracket's edge between them. Any other does, unless it closes one of these, as a whole word spelt just so: etc., e.g., i.e., sp., spp., Art., No., para., Ltd., a.m., p.m. The list has a limit either way. Before a removed phrase, "Inc." or "art." is taken to end its sentence, and a sentence that does end in "Ltd." is taken to run on.
 - A full stop inside a closing quotation mark or parenthesis doesn't end the sentence, or else `(Halcyon Inc.) [North], and` would be broken in two. The limit is that `“Area.” [Where possible], each` reads `“Area.”, each`.
-- A paragraph's number comes first, and not after a "]" on its line. It has a space after it, and is one of these:
+- A paragraph's number comes first, and not after a "]" on its line. It has a blank after it, such as a space, a tab or a no-break space, which is shown as one space. It's one of these:
   - digits and a point, as in "2.";
   - in parentheses, a letter (which may be repeated), a Roman numeral of i, v and x, or up to three digits and perhaps a letter, as in "(b)", "(xviii)" or "(1a)". So "(cod)" and "(1982)" stay wording, and so do "(ab)" and "(xl)";
   - either of those with bis, ter or quater, as in "2 bis.", "2ter." or "(b bis)". "(water)" stays wording;

@@ -1,6 +1,7 @@
 // Tells a paragraph's number from its wording.
 import unicode
 import ./prose { Style }
+import ./wording { with_text }
 
 pub data Numbered { number: Text, style: Style, wording: Text }
 
@@ -10,11 +11,11 @@ const insertions: List<Text> = ["bis", "quater", "ter"]
 // `text` begins a paragraph, and `following` is the next wording in the source.
 pub fn split_number(text: Str, following: Str) -> Numbered? {
   claim if result is some(found) {
-    text.trim_start() == found.number.bytes + " ".bytes + found.wording.bytes
+    with_text([], text) == with_text(with_text([], found.number.bytes + " ".bytes), found.wording)
   }
 
-  (first, some(rest)) = text.trim_start().cut(' ') else return none
-  if rest.cut(' ') is (second, some(wording)) and inserted_style(first, second) is some(style) {
+  (first, rest) = try cut_word(text.trim_start())
+  if cut_word(rest) is some((second, wording)) and inserted_style(first, second) is some(style) {
     return Numbered { number: "{first} {second}", style, wording }
   }
 
@@ -26,6 +27,14 @@ pub fn split_number(text: Str, following: Str) -> Numbered? {
   style = try (simple_style(first) else joined_style(first))
   Numbered { number: first, style, wording: rest }
 }
+
+// What comes before and after the first blanks. In pasted text those may be tabs or no-break spaces.
+fn cut_word(text: Str) -> (Str, Str)? {
+  (word, rest) = unicode.split_prefix_where(text, it => not it.is_space())
+  if rest.is_empty() { none } else { (word, past_blanks(rest)) }
+}
+
+fn past_blanks(text: Str) -> Str { unicode.split_prefix_where(text, it => it.is_space()).1 }
 
 // A paragraph that begins "2." is a clause, and one that begins "(b)", "(iii)" or "a)" is an item.
 fn simple_style(number: Str) -> Style? {
@@ -78,6 +87,6 @@ fn is_digits(text: Str) -> Bool { not text.is_empty() and text.bytes.all(it => i
 fn is_one_letter(text: Str) -> Bool { text.char_list() is [only] and unicode.is_letter(only) }
 
 fn begins_with_capital(text: Str) -> Bool {
-  var rest = text.trim_start()
+  var rest = past_blanks(text)
   rest.next_char() is some(first) and unicode.is_upper(first)
 }
