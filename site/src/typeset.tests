@@ -510,3 +510,15 @@ test "any blanks after a number read as one space does" (first: u8, more: Picks)
     }
   }
 }
+
+test "an item's number after a clause's goes with its wording" {
+  text = [
+    `1. (a) [Nets are marked {-A +B}];`,
+    "(b) Pots are marked.",
+    `2. (a) [Lines are marked {-A +B}].`,
+  ].join("\n")
+
+  expect alba_reads(text) == "1.\n(b) Pots are marked."
+  expect reading_of(text, :delegation("B"))
+    == "1. (a) Nets are marked;\n(b) Pots are marked.\n2. (a) Lines are marked."
+}
