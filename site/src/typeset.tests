@@ -522,3 +522,50 @@ test "an item's number after a clause's goes with its wording" {
   expect reading_of(text, :delegation("B"))
     == "1. (a) Nets are marked;\n(b) Pots are marked.\n2. (a) Lines are marked."
 }
+
+// A line of an outline, and what Alba reads of it. "?" stands for a clause's number that waits for
+// an item.
+table Entry          | source: Str                               | reading: Str {
+  clause             | "# Nets"                                  | "# Nets"
+  emptied_clause     | `# [Nets {-A}].`                          | ""
+  item               | "@ Pots"                                  | "@ Pots"
+  emptied_item       | `@ [Pots {-A}];`                          | ""
+  both               | `# @ [Where possible, {-A}] lines`        | "# @ Lines"
+  both_in_bracket    | `# [@ [Where possible, {-A}] lines {+A}]` | "# @ Lines"
+  both_emptied       | `# @ [Lines {-A}];`                       | "?"
+  emptied_in_bracket | `# [@ Lines [go {-A}] {-A}];`             | "?"
+  emptied_as_chosen  | `# [Nets {-A} | @ [Lines {-A}]; {+A}]`    | "?"
+  both_removed       | `[# @ Lines. {-A}]`                       | ""
+  wording_after_both | `[# @ Where possible, {-A}] traps`        | "Traps"
+  third_number       | `# @ (i) [Lines {-A}]`                    | "# @ (i)"
+  two_items          | `@ (i) [Lines {-A}]`                      | "@ (i)"
+  two_clauses        | `# 500. [Lines {-A}]`                     | "# 500."
+  item_after_bracket | `# [Lines {-A}] @ [go {-A}]`              | "# @"
+  unnumbered         | "Traps"                                   | "Traps"
+}
+
+test "a clause's number outlasts its first item just when another comes next" (
+  entries: List<Entry>,
+  pick: u8,
+) {
+  clause = ["1.", "2 bis.", "3ter."][Int(pick) % 3]
+  item = ["(a)", "(iv)", "b)", "(b ter)"][Int(pick) % 4]
+  var expected = List<Text>()
+  for entry in reverse entries {
+    if entry.reading == "?" {
+      if expected.first() is some(next) and next.starts_with("@") { expected.insert(0, "#") }
+    } else if not entry.reading.is_empty() {
+      expected.insert(0, entry.reading)
+    }
+  }
+
+  source = entries.map(it => it.source).join("\n")
+  expect alba_reads(source.replace("#", clause).replace("@", item))
+    == expected.join("\n").replace("#", clause).replace("@", item)
+}
+
+test "digits with points are a number if a capital follows their item's" {
+  expect alba_reads(each(`3.1 (a) [Nets {-A}];`, `3.1 [(a) Nets {-A}];`) + "\n(b) Pots")
+    == "3.1\n(b) Pots"
+  expect alba_reads(`2.5 (t) [a year {-A}]`) == "2.5 (t)"
+}
