@@ -52,6 +52,7 @@ Where the brief is silent, the page goes by these:
   - either of those with bis, ter or quater, as in "2 bis.", "2ter." or "(b bis)". "(water)" stays wording;
   - one letter and a closing parenthesis, as in "a)";
   - digits joined by points, as in "3.1" or "7.1.1.", if the next wording in the source begins with a capital, past any "[" or empty alternative. So "2.5 km" stays wording, though "2.5 MW" doesn't.
+- An item's number straight after a clause's, as in "1. (a)" or "1. [(a)", is a number too, but a third isn't. If the wording goes, so does "(a)". Then "1." stays, alone on its line, only if an item comes next in that reading. "3.1 (a)" needs its capital after the "(a)".
 - A flag shows as much of its code as tells it from the others, so SAL, SEN and KOR are SA, SE and K. A code that begins another is shown whole.
 - A tag stays when its wording is edited. It's for the secretariat to ask again.
 
@@ -76,9 +77,9 @@ Only tested: that a sound source isn't refused, cutting a tag into its entries a
 **The typeset reading** (`typeset.stet`, `tidy.stet`, `layout.stet`, `wording.stet`):
 
 - Each undecided bracket that a reading gets as far as has one mark, in order, and no other bracket has one. That leaves out the agreed text with its marks switched off.
-- A reading has the chosen words, in order, with none lost, added, joined or split. There are two exceptions. A stretch of wording may gain a first capital, and a paragraph that's left with only its number may go.
+- A reading has the chosen words, in order, with none lost, added, joined or split. There are two exceptions. A stretch of wording may gain a first capital, and a paragraph that's left with only its numbers may go, or keep just the first.
 
-Only tested: what counts as a number, where a capital is due, where paragraphs break, their styles, and the full draft. To the proof, blanks and the marks `( ) “ ” ‘ ’ " , — – ; : . ? !` only part words, so which of those stay is only tested too, even in "2.5", "–18" or `6"`.
+Only tested: what counts as a number, when a clause's stays alone, where a capital is due, where paragraphs break, their styles, and the full draft. To the proof, blanks and the marks `( ) “ ” ‘ ’ " , — – ; : . ? !` only part words, so which of those stay is only tested too, even in "2.5", "–18" or `6"`.
 
 **The disputes** (`standing.stet`, `disputes.stet`, `guarantees.stet`):
 

@@ -36,10 +36,10 @@ pub spec fn shows_nothing(runs: [Run]) -> Bool {
   every run in runs { run.role == :gap or run.text.is_blank() }
 }
 
-// Whether nothing can be seen before a paragraph's number, so that it can be set apart.
+// Whether no wording can be seen before a paragraph's numbers, so that they can be set apart.
 pub spec fn has_number_first(runs: [Run]) -> Bool {
   every at, run in runs {
-    if run.role == :label { shows_nothing(runs[..at]) }
+    if run.role == :label { shows_nothing(body_in(runs[..at])) }
   }
 }
 
@@ -59,12 +59,20 @@ pub spec fn is_emptied(paragraph: Paragraph) -> Bool {
   keeps_words([], body_in(paragraph.runs)) and any run in paragraph.runs { run.role == :gap }
 }
 
+// Whether an emptied paragraph has left just its first number.
+pub spec fn is_bare_number(kept: Paragraph, paragraph: Paragraph) -> Bool {
+  is_emptied(paragraph)
+    and number_in(paragraph.runs).first() is some(number)
+    and kept.runs.size == 1
+    and kept.runs[0].text == number.text.trim_end()
+}
+
 pub spec fn are_tidied(kept: [Paragraph], paragraphs: [Paragraph]) -> Bool {
   last = paragraphs.last() else return kept.size == 0
   earlier = paragraphs[..paragraphs.size - 1]
   (is_emptied(last) and are_tidied(kept, earlier))
     or (kept.size > 0
-      and is_tidied(kept[kept.size - 1], last)
+      and (is_tidied(kept[kept.size - 1], last) or is_bare_number(kept[kept.size - 1], last))
       and are_tidied(kept[..kept.size - 1], earlier))
 }
 

@@ -5,23 +5,41 @@ import ./wording { with_text }
 
 pub data Numbered { number: Text, style: Style, wording: Text }
 
+pub spec fn has_words_of(found: Numbered, text: [u8]) -> Bool {
+  with_text([], text) == with_text(with_text([], found.number.bytes + " ".bytes), found.wording)
+}
+
 // "quater" comes before "ter", which it ends with.
 const insertions: List<Text> = ["bis", "quater", "ter"]
 
 // `text` begins a paragraph, and `following` is the next wording in the source.
 pub fn split_number(text: Str, following: Str) -> Numbered? {
-  claim if result is some(found) {
-    with_text([], text) == with_text(with_text([], found.number.bytes + " ".bytes), found.wording)
-  }
+  claim if result is some(found) { has_words_of(found, text) }
+
+  (first, rest) = try cut_word(text.trim_start())
+  if not is_dotted(first) { return split_undotted(text) }
+
+  // It takes a capital to tell "3.1 Nets" from "2.5 km".
+  next = past_item(if past_item(rest).is_blank() { following } else { rest })
+  if begins_with_capital(next) { Numbered { number: first, style: :clause, wording: rest } } else { none }
+}
+
+// An item's number may also come straight after a clause's, as in "1. (a)".
+pub fn split_item(text: Str) -> Numbered? {
+  claim if result is some(found) { has_words_of(found, text) }
+
+  found = try split_undotted(text)
+  if found.style == :item { found } else { none }
+}
+
+pub fn past_item(text: Str) -> Text { split_item(text)?.wording else text }
+
+fn split_undotted(text: Str) -> Numbered? {
+  claim if result is some(found) { has_words_of(found, text) }
 
   (first, rest) = try cut_word(text.trim_start())
   if cut_word(rest) is some((second, wording)) and inserted_style(first, second) is some(style) {
     return Numbered { number: "{first} {second}", style, wording }
-  }
-
-  // It takes a capital to tell "3.1 Nets" from "2.5 km".
-  if is_dotted(first) and begins_with_capital(if rest.is_blank() { following } else { rest }) {
-    return Numbered { number: first, style: :clause, wording: rest }
   }
 
   style = try (simple_style(first) else joined_style(first))

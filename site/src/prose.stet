@@ -31,7 +31,9 @@ pub spec fn are_legible(runs: [Run]) -> Bool {
 }
 
 pub type Style = title | heading | plain | clause | item
-pub data Paragraph { style: Style = :plain, runs: List<Run> = [] }
+
+// A clause `has_item` if its first item was typed on the same line, as in "1. (a)".
+pub data Paragraph { style: Style = :plain, has_item: Bool = false, runs: List<Run> = [] }
 
 pub spec fn all_marks(paragraphs: [Paragraph]) -> [Run] {
   paragraphs.flat_map(it => marks_in(it.runs))

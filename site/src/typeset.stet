@@ -2,7 +2,7 @@
 import unicode
 import ./draft { Branch, Draft, Token }
 import ./layout
-import ./numbering { split_number }
+import ./numbering { Numbered, past_item, split_item, split_number }
 import ./prose { Paragraph, Run, all_marks, are_legible, is_mark, marks_in }
 import ./reading { Part, Reader, clean_reading, decide }
 import ./standing { has_lost }
@@ -134,7 +134,12 @@ fn opening_words(draft: Draft) -> Map<Int, Text> {
   var openings = Map<Int, Text>()
   for token in draft.tokens {
     if token.kind != :words or token.within.is_empty() { continue }
-    words = split_number(token.text, wording_after(token, draft))?.wording else token.text
+    words = match split_number(token.text, wording_after(token, draft)) {
+      some(found) if found.style == :clause => past_item(found.wording)
+      some(found) => found.wording
+      none => token.text
+    }
+
     for branch in token.within {
       edit opening = openings.get_or_insert(branch.bracket, "")
       if not opening.chars.any(unicode.is_word_char) { opening.add(words.trim_start()) }
@@ -153,10 +158,27 @@ fn all_tidied(paragraphs: [Paragraph]) -> List<Paragraph> {
   for at, paragraph in paragraphs {
     invariant all_marks(kept) == all_marks(paragraphs[..at])
 
-    if tidied(paragraph) is some(found) { kept.push(found) }
+    if tidied(paragraph) is some(found) {
+      kept.push(found)
+    } else if paragraph.has_item and begins_with_item(paragraphs[at + 1..]) {
+      kept.push(bare_number(paragraph))
+    }
   }
 
   kept
+}
+
+// Whether an item is the first thing left of these. An emptied "2. (a)" would head it instead.
+fn begins_with_item(paragraphs: [Paragraph]) -> Bool {
+  proved require every paragraph in paragraphs { are_legible(paragraph.runs) }
+
+  paragraphs.first_where(it => it.has_item or tidied(it) is not none)?.style == :item
+}
+
+// A clause's number on a line of its own, to head the items that are left.
+fn bare_number(clause: Paragraph) -> Paragraph {
+  number = clause.runs.filter(run => run.role == :label)[0]
+  Paragraph { style: clause.style, runs: [Run { ..number, text: number.text.trim_end() }] }
 }
 
 // A paragraph that has lost all its wording goes, and takes its number with it.
@@ -173,7 +195,7 @@ fn tidied(paragraph: Paragraph) -> Paragraph? {
   body = tidy(paragraph.runs.filter(run => run.role != :label))
   proof labels_are_not_marks(paragraph.runs)
   if body.is_empty() and paragraph.runs.any(run => run.role == :gap) { return none }
-  Paragraph { style: paragraph.style, runs: label + body }
+  Paragraph { ..paragraph, runs: label + body }
 }
 
 fn Galley.add(edit self, take run: Run) {
@@ -236,9 +258,11 @@ fn Galley.add_text(edit self, token: Token, draft: Draft, is_struck: Bool = fals
   }
 }
 
+// Whether the paragraph has nothing yet, or only a clause's number.
 fn Galley.is_at_start(self) -> Bool {
-  @current.style == :plain
-    and @current.runs.all(run => run.role is :open | :bar | :gap or run.text.is_blank())
+  @current.style is :plain | :clause
+    and @current.runs.all(run => run.role is :open | :bar | :gap | :label or run.text.is_blank())
+    and @current.runs.count(run => run.role == :label) < 2
 }
 
 fn Galley.has_body_text(self) -> Bool {
@@ -248,24 +272,38 @@ fn Galley.has_body_text(self) -> Bool {
 
 fn Galley.add_first_words(edit self, words: Run, following: Str) {
   proved require words.role == :wording
-  spec is_first = (old self).is_in_order() and layout.shows_nothing(old @current.runs)
+  spec is_first =
+    (old self).is_in_order() and layout.shows_nothing(layout.body_in(old @current.runs))
   claim @keeps_marks(old self)
   claim if is_first {
     @is_in_order() and @words() == with_text((old self).words(), words.text)
   }
 
-  if split_number(words.text, following) is some(found) {
-    proof blanks_have_no_words(@current.runs)
-    proof if is_first {
-      number_keeps_words(@words(), words.text, found.number, found.wording)
-    }
-
+  var rest = words
+  if @current.style == :plain and split_number(rest.text, following) is some(found) {
     @current.style = found.style
-    @add(Run { ..words, role: :label, text: "{found.number} " })
-    @add(Run { ..words, text: found.wording })
-  } else {
-    @add(words)
+    rest = @add_number(rest, found)
+
+    // The item may be in a bracket that this reading leaves out.
+    @current.has_item =
+      found.style == :clause and rest.text.is_blank() and split_item(following) is not none
   }
+
+  if @current.style == :clause and split_item(rest.text) is some(found) {
+    @current.has_item = true
+    rest = @add_number(rest, found)
+  }
+
+  @add(rest)
+}
+
+// Returns what's left of the run.
+fn Galley.add_number(edit self, words: Run, found: Numbered) -> Run {
+  proved require numbering.has_words_of(found, words.text)
+
+  proof if ended(@words()) == @words() { number_keeps_words(@words(), words.text, found) }
+  @add(Run { ..words, role: :label, text: "{found.number} " })
+  Run { ..words, text: found.wording }
 }
 
 // Such wording can come first in a reading, but it wasn't typed as the paragraph's number.

@@ -540,7 +540,7 @@ table Entry          | source: Str                               | reading: Str 
   third_number       | `# @ (i) [Lines {-A}]`                    | "# @ (i)"
   two_items          | `@ (i) [Lines {-A}]`                      | "@ (i)"
   two_clauses        | `# 500. [Lines {-A}]`                     | "# 500."
-  item_after_bracket | `# [Lines {-A}] @ [go {-A}]`              | "# @"
+  item_after_bracket | `# [lines {-A}] @ [go {-A}]`              | "# @"
   unnumbered         | "Traps"                                   | "Traps"
 }
 

@@ -42,12 +42,13 @@ proof fn blanks_have_no_words(runs: [Run]) {
   }
 }
 
-proof fn number_keeps_words(words: [Int], text: Str, number: Str, rest: Str) {
-  require ended(words) == words, text.trim_start() == number.bytes + " ".bytes + rest.bytes
-  claim with_text(words, text) == with_text(with_text(words, number.bytes + " ".bytes), rest)
+proof fn number_keeps_words(words: [Int], text: Str, found: Numbered) {
+  require ended(words) == words, numbering.has_words_of(found, text)
 
-  indent = text.bytes[..text.size - text.trim_start().size]
-  wording.spaces_are_wordless(indent)
-  wording.wordless_ends(words, indent)
-  wording.text_join(words, indent, text.trim_start())
+  spec label = found.number.bytes + " ".bytes
+  claim with_text(words, text) == with_text(with_text(words, label), found.wording)
+
+  wording.earlier_words_stay(words, [], text)
+  wording.earlier_words_stay(words, [], label)
+  wording.earlier_words_stay(words, with_text([], label), found.wording)
 }
