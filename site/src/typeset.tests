@@ -569,3 +569,7 @@ test "digits with points are a number if a capital follows their item's" {
     == "3.1\n(b) Pots"
   expect alba_reads(`2.5 (t) [a year {-A}]`) == "2.5 (t)"
 }
+
+test "a no-break space beside a removed phrase is tidied, and any other stays" {
+  expect alba_reads("500\u{a0}[tonnes \{-A}], or [about \{-A}]\u{a0}5\u{a0}t") == "500, or 5\u{a0}t"
+}
