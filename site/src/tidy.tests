@@ -163,3 +163,28 @@ test "a mark with a space after it is no part of the figure that follows" {
   expect tidied("cod /~whole/. /5 more") == "cod. 5 more"
   expect tidied("ships – /~of any size/ – /5 at most") == "ships 5 at most"
 }
+
+// The "_" is a blank beside a removed phrase, or beside a mark that goes with it.
+const blanks_at_gaps: List<Text> = [
+  "_/~gone/", "/~Gone/_", "_/~Gone/_", "_ _/~gone/ _", "_/ /~gone/", "/~gone/ /_", "_/~gone/_/~gone/",
+  "_(_/~gone/_)_", "_—/~gone/—_",
+]
+
+test "any blank beside a removed phrase is tidied as a space is" (
+  before: Surroundings,
+  after: Surroundings,
+) {
+  for gap in blanks_at_gaps {
+    pattern = "{pattern_of(before)}/{gap}/{pattern_of(after)}"
+    for blank in ["\t", "\u{a0}", "\u{202f}"] {
+      expect tidied(pattern.replace("_", blank)) == tidied(pattern.replace("_", " "))
+    }
+  }
+}
+
+test "a no-break space stays anywhere else" (before: Surroundings, after: Surroundings) {
+  for kept in ["5_t", "5_/t", "5/_t", "5/_/t", "5,_t", "5_; t", "5/_; t"] {
+    text = tidied("{pattern_of(before)}{kept.replace("_", "\u{a0}")}{pattern_of(after)}")
+    expect text.contains(kept.replace("_", "\u{a0}").replace("/", ""))
+  }
+}
