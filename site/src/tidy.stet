@@ -7,11 +7,14 @@ import ./wording { begins_with_separator, ended, is_wordless, with_text, words_i
 part proofs/tidy
 
 // What's on one side of the place where two runs meet.
-type Edge = start | word | abbreviation | opener | closer | comma | dash | pause | stop
+// A `blank` is one that doesn't close up by itself, such as a no-break space.
+type Edge = start | blank | word | abbreviation | opener | closer | comma | dash | pause | stop
 type Mend = keep_both | drop_left | drop_right | drop_both
 
 // Two commas become one, and not none, because they may be part of a list.
 table mend_gap(left: Edge, right: Edge) -> Mend {
+  :blank | _ => :drop_left
+  _ | :blank => :drop_right
   :opener                              | :closer                            => :drop_both
   :dash                                | :dash                              => :drop_both
   :comma or :dash                      | :comma or :dash or :pause          => :drop_left
@@ -31,7 +34,7 @@ table mend_seam(left: Edge, right: Edge) -> Mend {
 // comes after it, and an opening mark only goes along with a closing one.
 claim every left: Edge {
   every right: Edge {
-    every mend in [mend_gap(left, right), mend_seam(left, right)] {
+    left == :blank or right == :blank or every mend in [mend_gap(left, right), mend_seam(left, right)] {
       (if left is :word | :closer or right is :word | :opener { mend == :keep_both })
         and (if left is :stop | :abbreviation { mend is :keep_both | :drop_right })
         and (if left == :opener and mend is :drop_left | :drop_both { right == :closer })
@@ -47,7 +50,7 @@ table edge_of(mark: Char) -> Edge {
   '—' or '–'        => :dash
   ';' or ':'        => :pause
   '.' or '?' or '!' => :stop
-  else              => :word
+  else              => if mark.is_space() { :blank } else { :word }
 }
 
 const abbreviations: List<Text> = [
@@ -81,6 +84,9 @@ pub fn tidy(runs: [Run]) -> List<Run> {
       line.add(run, runs[at + 1..])
     } else if line.removed is none {
       line.removed = run.text
+
+      // The blanks before it go even if nothing follows.
+      _ = line.mend("", "")
     }
 
     spec progress += [line.words()]
@@ -184,10 +190,10 @@ fn Line.mend(edit self, text: Str, attached: Str) -> Text {
     if mend != :drop_left { _ = rest.next_char() }
 
     // The marks may have been all that kept two words apart.
-    if mend == :drop_both { @is_space_due = true }
+    if mend == :drop_both or left == :blank or right == :blank { @is_space_due = true }
 
     // The abbreviation's full stop now stands for the one that came after the removed phrase.
-    if left == :abbreviation {
+    if left == :abbreviation and right == :stop {
       @is_abbreviated = begins_with_pause(rest)
       @removed = none
     }
@@ -249,7 +255,6 @@ fn begins_figure(mark: Char, after: Str) -> Bool {
     '–' if next == '.' => rest.get(0) is some('0'..='9')
     '–' => edge_of(next) == :word
       and next != '"'
-      and not next.is_space()
       and not unicode.is_letter(next)
     else => false
   }
@@ -282,7 +287,7 @@ fn Line.needs_capital(self) -> Bool {
   claim if result and @is_sound() { has_ended(@words()) }
 
   removed: Str = @removed else return false
-  first = removed.char_list().first_where(it => it is not '"' | '“' | '‘')
+  first = removed.char_list().first_where(it => it is not '"' | '“' | '‘' and not it.is_space())
   @left_edge() is :start | :stop and first is some(letter) and unicode.is_upper(letter)
 }
 

@@ -167,7 +167,7 @@ test "a mark with a space after it is no part of the figure that follows" {
 // The "_" is a blank beside a removed phrase, or beside a mark that goes with it.
 const blanks_at_gaps: List<Text> = [
   "_/~gone/", "/~Gone/_", "_/~Gone/_", "_ _/~gone/ _", "_/ /~gone/", "/~gone/ /_", "_/~gone/_/~gone/",
-  "_(_/~gone/_)_", "_—/~gone/—_",
+  "_(_/~gone/_)_", "cod_—/~gone/—_",
 ]
 
 test "any blank beside a removed phrase is tidied as a space is" (
