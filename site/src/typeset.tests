@@ -573,3 +573,8 @@ test "digits with points are a number if a capital follows their item's" {
 test "a no-break space beside a removed phrase is tidied, and any other stays" {
   expect alba_reads("500\u{a0}[tonnes \{-A}], or [about \{-A}]\u{a0}5\u{a0}t") == "500, or 5\u{a0}t"
 }
+
+test "a bullet stays unless its paragraph is emptied" {
+  lines = [`– [nets {-A}], pots and lines;`, `• [traps {-A}];`, `–18 °C [or less {-A}].`]
+  expect alba_reads(lines.join("\n")) == "– pots and lines;\n–18 °C."
+}
