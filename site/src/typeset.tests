@@ -578,3 +578,26 @@ test "a bullet stays unless its paragraph is emptied" {
   lines = [`– [nets {-A}], pots and lines;`, `• [traps {-A}];`, `–18 °C [or less {-A}].`]
   expect alba_reads(lines.join("\n")) == "– pots and lines;\n–18 °C."
 }
+
+const bullets: List<Text> = ["–", "—", "-", "•"]
+
+test "a line with a bullet reads as it would with a number" (picks: Picks, blank: u8) {
+  wording = "{phrase_of(picks)};"
+  for line in ["@{wording}", "[@Gone \{-A}]{wording}", "[@Gone \{-A}] [@{wording} \{+A}]"] {
+    for bullet in bullets {
+      expect alba_reads(line.replace("@", bullet + blanks[Int(blank) % blanks.size]))
+        == alba_reads(line.replace("@", "(b) ")).replace("(b)", bullet)
+    }
+  }
+}
+
+test "only a line's opening mark is a bullet, and only with a blank after it" {
+  bullet = each(bullets)
+  expect numbers_in("{bullet} Nets") == List.filled(3, "{bullet} bullet")
+  for other in ["{bullet}Nets", "{bullet}[5]", "[Gone \{-A}] {bullet} Nets"] {
+    expect numbers_in(other) == ["plain", "plain", "plain"]
+  }
+
+  expect alba_reads("Halcyon Inc. [{bullet} North \{-A}] reports.") == "Halcyon Inc. reports."
+  expect alba_reads("1. (a) [Nets \{-A}]\n{bullet} pots") == "{bullet} pots"
+}
