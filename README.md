@@ -54,6 +54,7 @@ Where the brief is silent, the page goes by these:
   - one letter and a closing parenthesis, as in "a)";
   - digits joined by points, as in "3.1" or "7.1.1.", if the next wording in the source begins with a capital, past any "[" or empty alternative. So "2.5 km" stays wording, though "2.5 MW" doesn't.
 - An item's number straight after a clause's, as in "1. (a)" or "1. [(a)", is a number too, but a third isn't. If the wording goes, so does "(a)". Then "1." stays, alone on its line, only if an item comes next in that reading. "3.1 (a)" needs its capital after the "(a)".
+- A line's opening –, —, - or •, with a blank after it, is a bullet. Like a number, it stays unless its paragraph is emptied. It isn't an item, so it keeps no "1." above it. "– 18 °C" at the start of a line is taken for a bullet too, so type a sign with no blank.
 - A flag shows as much of its code as tells it from the others, so SAL, SEN and KOR are SA, SE and K. A code that begins another is shown whole.
 - A tag stays when its wording is edited. It's for the secretariat to ask again.
 

@@ -1,4 +1,4 @@
-// Tells a paragraph's number from its wording.
+// Tells a paragraph's number from its wording. A bullet counts as a number.
 import unicode
 import ./prose { Style }
 import ./wording { with_text }
@@ -56,6 +56,7 @@ fn past_blanks(text: Str) -> Str { unicode.split_prefix_where(text, it => it.is_
 
 // A paragraph that begins "2." is a clause, and one that begins "(b)", "(iii)" or "a)" is an item.
 fn simple_style(number: Str) -> Style? {
+  if number is "–" | "—" | "-" | "•" { return :bullet }
   if number.strip_suffix(".") is some(digits) and is_digits(digits) { return :clause }
   inside = try number.strip_suffix(")")
   is_item = if inside.strip_prefix("(") is some(enclosed) {

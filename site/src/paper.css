@@ -3,8 +3,8 @@ h2 { margin: 0 0 1.5rem; padding-bottom: 1.25rem; border-bottom: 3px double var(
 h3 { margin: 1.6rem 0 0.5rem; font-size: 1em; font-variant: small-caps; letter-spacing: 0.05em }
 p { margin: 0.55rem 0 }
 
-.as-clause, .as-item { padding-left: 1.9rem; text-indent: -1.9rem }
-.as-item { margin-left: 0.75rem }
+.as-clause, .as-item, .as-bullet { padding-left: 1.9rem; text-indent: -1.9rem }
+.as-item, .as-bullet { margin-left: 0.75rem }
 .label { display: inline-block; min-width: 1.9rem; text-indent: 0; white-space: pre }
 
 .bracketed { padding-block: 0.12em; background: var(--standing-soft); cursor: pointer }

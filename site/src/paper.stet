@@ -9,7 +9,7 @@ pub view Paper(paragraphs: [Paragraph]) {
     match paragraph.style {
       :title => <h2><Runs runs={paragraph.runs}/></h2>
       :heading => <h3><Runs runs={paragraph.runs}/></h3>
-      :plain | :clause | :item => <p class="as-{paragraph.style.name}">
+      :plain | :clause | :item | :bullet => <p class="as-{paragraph.style.name}">
         <Runs runs={paragraph.runs}/>
       </p>
     }

@@ -3,7 +3,7 @@ import ./draft { Branch }
 
 pub type Role =
   | wording
-  | label  // A paragraph's number, such as "2." or "(b)".
+  | label  // A paragraph's number, such as "2." or "(b)", or its bullet.
   | undecided
   | gap  // A removed phrase, until it's tidied away. Its text is how that phrase began.
   | open
@@ -30,7 +30,7 @@ pub spec fn are_legible(runs: [Run]) -> Bool {
   }
 }
 
-pub type Style = title | heading | plain | clause | item
+pub type Style = title | heading | plain | clause | item | bullet
 
 // A clause `has_item` if its first item was typed on the same line, as in "1. (a)".
 pub data Paragraph { style: Style = :plain, has_item: Bool = false, runs: List<Run> = [] }

@@ -131,13 +131,17 @@ fn worded_brackets(parts: [Part]) -> Set<Int> {
 
 // How each bracket's wording begins, from after any number to at least its first word.
 fn opening_words(draft: Draft) -> Map<Int, Text> {
-  var openings = Map<Int, Text>()
+  var openings = Map<Int, Text>(), is_line_empty = true
   for token in draft.tokens {
-    if token.kind != :words or token.within.is_empty() { continue }
+    if token.text.has('\n') { is_line_empty = true }
+    if token.kind != :words { continue }
+    opens_line = is_line_empty
+    is_line_empty = opens_line and token.text.is_blank()
+    if token.within.is_empty() { continue }
     words = match split_number(token.text, wording_after(token, draft)) {
       some(found) if found.style == :clause => past_item(found.wording)
-      some(found) => found.wording
-      none => token.text
+      some(found) if found.style != :bullet or opens_line => found.wording
+      else => token.text
     }
 
     for branch in token.within {
