@@ -601,3 +601,10 @@ test "only a line's opening mark is a bullet, and only with a blank after it" {
   expect alba_reads("Halcyon Inc. [{bullet} North \{-A}] reports.") == "Halcyon Inc. reports."
   expect alba_reads("1. (a) [Nets \{-A}]\n{bullet} pots") == "{bullet} pots"
 }
+
+test "an emptied pair of straight single marks or guillemets goes, and an apostrophe stays" {
+  text = `The Parties' [own {-A}] limit of 500_[tonnes {-A}], or [about {-A}]_5_t, `
+    + `covers '[drift {-A}]' nets « [at sea {-A}] ».`
+  expect alba_reads(text.replace("_", "\u{a0}"))
+    == "The Parties' limit of 500, or 5\u{a0}t, covers nets."
+}
