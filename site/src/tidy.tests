@@ -54,7 +54,8 @@ test "punctuation away from a bracket is left as it was typed" {
 const sound_phrases: List<Text> = [
   "cod", "cod,", "cod;", "cod:", "cod.", "cod?", "cod — cod", "spp.,", "spp.;", "(cod)",
   "(cod),", "(cod).", "(cod.)", "(cod!)", "(spp.)", "(spp.).", "“cod.”", "‘cod’;", `"cod."`,
-  "(“cod?”)", "“(cod)” — cod",
+  "(“cod?”)", "“(cod)” — cod", "'cod.'", "'cod', cod", "cods',", "cod's", "'cod's cod'.", "«cod»,",
+  "« cod. »", "« 'cod' »;", "»cod«,", "15'',",
 ]
 
 type Picks = List<u8> where it.size <= 4
@@ -187,4 +188,44 @@ test "a no-break space stays anywhere else" (before: Surroundings, after: Surrou
     text = tidied("{pattern_of(before)}{kept.replace("_", "\u{a0}")}{pattern_of(after)}")
     expect text.contains(kept.replace("_", "\u{a0}").replace("/", ""))
   }
+}
+
+const quoted: List<Text> = ["/~gone/", "/~gone/", "/kept/", " ", " ", ",", "cod", "(/~gone/)"]
+
+test "any pair of quotation marks is tidied as “ and ” are" (
+  before: Surroundings,
+  inside: Picks,
+  after: Surroundings,
+) {
+  wording = inside.map(pick => quoted[Int(pick) % quoted.size]).join("")
+  pattern = "{pattern_of(before)} Parties' cod's “/~gone/{wording}/~gone/” {pattern_of(after)}"
+  for (opening, closing) in [("'", "'"), ("«", "»"), ("‘", "’")] {
+    expect tidied(pattern.replace("“", opening).replace("”", closing))
+      == tidied(pattern).replace("“", opening).replace("”", closing)
+  }
+
+  // A quotation that was typed with blanks inside its marks keeps them.
+  for (opening, closing) in [("' ", " '"), ("« ", " »")] {
+    expect tidied(pattern.replace("“", opening).replace("”", closing))
+      == tidied(pattern).replace("“", opening).replace("”", closing)
+  }
+}
+
+const possessives: List<Text> = [
+  " Parties'", " Party's", " /~Party/'s", " /~Parties/'", " (/~Parties/' nets)", " “/~Party/'s”",
+  " /Parties/'", " 30'", " /~gone/", "/~gone/", ",", " cod",
+]
+
+test "an apostrophe is never lost, and takes no opening mark with it" (picks: List<u8>) {
+  pattern = "The" + picks.map(pick => possessives[Int(pick) % possessives.size]).join("")
+  for apostrophe in ["'", "’"] {
+    text = tidied(pattern.replace("'", apostrophe))
+    expect text.count(apostrophe) == pattern.count("'")
+    for mark in ["(", ")", "“", "”"] { expect text.count(mark) == pattern.count(mark) }
+  }
+}
+
+test "an apostrophe before a letter doesn't close a quotation" {
+  expect tidied("the '/~Party/'s nets'") == "the ''s nets'"
+  expect tidied("the ‘/~Party/’s nets’") == "the ‘’s nets’"
 }
