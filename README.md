@@ -44,6 +44,7 @@ Where the brief is silent, the page goes by these:
 - Tidying mends spaces, punctuation and a sentence's first capital, and never changes a word, so "pH" gains no capital. An emptied paragraph goes with its number, and the rest aren't renumbered. Of two commas that meet, one stays, so put both inside the bracket if both should go.
 - Beside a removed phrase, a no-break space or any other blank is tidied as a space is. Elsewhere it stays, so one that indents a line keeps a number there from being one.
 - An en dash straight before a figure or an undecided bracket is a sign, and stays. So write `[10–]20` if the dash should go with the 10. A straight `"` after a word or a figure, as in 6", never opens a quotation.
+- An emptied pair of parentheses or quotation marks goes, including `''` and `«»`. A straight `'` or a `«` opens a quotation after a blank or an opening mark, and the next `'` or `»` that has no letter or digit after it closes that. Any other is an apostrophe, and stays. So `'90s` is taken to open a quotation, and `Parties'` inside one to close it. Either can leave a later pair behind, and `'[Parties]' nets'` loses its first two marks. A quotation that was typed with a blank inside, as in « nets », keeps it.
 - Taking an empty alternative ("no text") reads just as removing the bracket does. It's chosen, and agreed, like any other.
 - A full stop that's typed directly before a comma, semicolon or colon never ends a sentence, even with a bracket's edge between them. Any other does, unless it closes one of these, as a whole word spelt just so: etc., e.g., i.e., sp., spp., Art., No., para., Ltd., a.m., p.m. The list has a limit either way. Before a removed phrase, "Inc." or "art." is taken to end its sentence, and a sentence that does end in "Ltd." is taken to run on.
 - A full stop inside a closing quotation mark or parenthesis doesn't end the sentence, or else `(Halcyon Inc.) [North], and` would be broken in two. The limit is that `“Area.” [Where possible], each` reads `“Area.”, each`.
@@ -81,7 +82,7 @@ Only tested: that a sound source isn't refused, cutting a tag into its entries a
 - Each undecided bracket that a reading gets as far as has one mark, in order, and no other bracket has one. That leaves out the agreed text with its marks switched off.
 - A reading has the chosen words, in order, with none lost, added, joined or split. There are two exceptions. A stretch of wording may gain a first capital, and a paragraph that's left with only its numbers may go, or keep just the first.
 
-Only tested: what counts as a number, when a clause's stays alone, where a capital is due, where paragraphs break, their styles, and the full draft. To the proof, blanks and the marks `( ) “ ” ‘ ’ " , — – ; : . ? !` only part words, so which of those stay is only tested too, even in "2.5", "–18" or `6"`.
+Only tested: what counts as a number, when a clause's stays alone, where a capital is due, where paragraphs break, their styles, and the full draft. To the proof, blanks and the marks `( ) “ ” ‘ ’ " ' « » , — – ; : . ? !` only part words, so which of those stay is only tested too, even in "2.5", "–18" or `6"`.
 
 **The disputes** (`standing.stet`, `disputes.stet`, `guarantees.stet`):
 
@@ -100,7 +101,7 @@ The whole draft is read again at each key. With 450 brackets, a key took about 0
 
 ## The code
 
-It's in site/src. `lexer` and `parser` make a `draft`. `decisions`, `reading`, `standing` and `disputes` are the rules, `typeset`, `numbering` and `tidy` make paragraphs, `initials` letters the flags, and `edits` rewrites the source. `desk` and `selection` hold the shared state, and `app` is where the views begin. `grammar`, `wording` and `layout` define the terms that the claims use, `guarantees` joins the claims up, and proofs/ has the lemmas. None of those runs.
+It's in site/src. `lexer` and `parser` make a `draft`. `decisions`, `reading`, `standing` and `disputes` are the rules, `typeset`, `numbering`, `quotes` and `tidy` make paragraphs, `initials` letters the flags, and `edits` rewrites the source. `desk` and `selection` hold the shared state, and `app` is where the views begin. `grammar`, `wording` and `layout` define the terms that the claims use, `guarantees` joins the claims up, and proofs/ has the lemmas. None of those runs.
 
 The page uses Stet's look, panes, diff_view, undo, uploads, icons, tabs, menus, dialog, toasts and tooltips. It leaves out these parts:
 

@@ -2,6 +2,7 @@
 // in a treaty even an "and" is somebody's position.
 import unicode
 import ./prose { Run, are_legible, is_mark, marks_in }
+import ./quotes { Quotation, are_paired, may_precede_quotation }
 import ./wording { begins_with_separator, ended, is_wordless, with_text, words_in }
 
 part proofs/tidy
@@ -66,6 +67,8 @@ type Line {
   typed: Text = "",
   // Whether the sentence runs on after the last full stop in `runs`.
   is_abbreviated: Bool = false,
+  // These have read as far as the mending has got.
+  quotations: List<Quotation> = [Quotation('\'', '\''), Quotation('«', '»')],
 }
 
 pub fn tidy(runs: [Run]) -> List<Run> {
@@ -82,17 +85,32 @@ pub fn tidy(runs: [Run]) -> List<Run> {
 
     if run.role != :gap {
       line.add(run, runs[at + 1..])
-    } else if line.removed is none {
-      line.removed = run.text
-
-      // The blanks before it go even if nothing follows.
-      _ = line.mend("", "")
+    } else {
+      line.leave_out(run.text)
     }
 
     spec progress += [line.words()]
   }
 
   line.runs
+}
+
+fn Line.leave_out(edit self, phrase: Str) {
+  proved require @is_sound()
+  claim @is_sound() and @words() == (old self).words()
+  claim marks_in(@runs) == marks_in(old @runs)
+
+  if @removed is none { @removed = phrase }
+  @read("[]")
+
+  // The blanks before it go even if nothing follows.
+  _ = @mend("", "")
+}
+
+fn Line.read(edit self, text: Str) {
+  claim identical(self, Line { ..old self, quotations: @quotations })
+
+  for edit quotation in @quotations { quotation.read(text) }
 }
 
 fn Line.add(edit self, run: Run, later: [Run]) {
@@ -116,6 +134,7 @@ fn Line.add(edit self, run: Run, later: [Run]) {
 
   prove wording.adds_words(before, run.text, wording.spaced_as(rest, with_text(@words(), text)))
   @append(run, text, attached)
+  @read(rest)
   @is_space_due = rest.trim_end().size < rest.size
   @removed = none
   if text.has('.') {
@@ -177,7 +196,11 @@ fn Line.mend(edit self, text: Str, attached: Str) -> Text {
   loop {
     invariant @is_sound() and @has_mended((old self).words(), text, rest)
 
-    if rest.trim_start().size < rest.size { @is_space_due = true }
+    if rest.trim_start().size < rest.size {
+      @is_space_due = true
+      @read(" ")
+    }
+
     proof wording.spaces_are_wordless(rest.bytes[..rest.size - rest.trim_start().size])
     proof wording.stripped_again(text, rest, rest.trim_start())
     rest = rest.trim_start()
@@ -185,12 +208,13 @@ fn Line.mend(edit self, text: Str, attached: Str) -> Text {
     (left, right) = (@left_edge(), @right_edge(rest, attached))
     mend = if @removed is none { mend_seam(left, right) } else { mend_gap(left, right) }
     if mend == :keep_both { return rest }
+    if left == :opener and right == :closer and not @is_closed_by(rest) { return rest }
     proof wording.first_is_wordless(rest)
     if mend != :drop_right { @drop_last_mark() }
-    if mend != :drop_left { _ = rest.next_char() }
+    if mend != :drop_left and rest.next_char() is some(mark) { @read("{mark}") }
 
-    // The marks may have been all that kept two words apart.
-    if mend == :drop_both or left == :blank or right == :blank { @is_space_due = true }
+    // What has gone may have been all that kept two words apart, or the blank in « nets ».
+    if mend == :drop_both or left == :blank or right is :blank | :closer { @is_space_due = true }
 
     // The abbreviation's full stop now stands for the one that came after the removed phrase.
     if left == :abbreviation and right == :stop {
@@ -233,8 +257,12 @@ fn Line.left_edge(self) -> Edge {
     separator_ends_words(@runs, text.size)
   }
 
-  if mark == '.' and @is_abbreviated { return :abbreviation }
-  if mark != '"' { edge_of(mark) } else if @is_in_quotes() { :opener } else { :closer }
+  match mark {
+    '.' if @is_abbreviated => :abbreviation
+    '"' => if @is_in_quotes() { :opener } else { :closer }
+    '\'' | '«' if @has_open_quotation(mark) => :opener
+    else => edge_of(mark)
+  }
 }
 
 fn Line.right_edge(self, text: Str, attached: Str) -> Edge {
@@ -242,19 +270,42 @@ fn Line.right_edge(self, text: Str, attached: Str) -> Edge {
 
   var rest = text
   mark = rest.next_char() else return :word
-  if begins_figure(mark, "{rest.first_chars(2)}{attached.first_chars(2)}") { return :word }
-  if mark != '"' { edge_of(mark) } else if @is_in_quotes() { :closer } else { :opener }
+  if begins_word(mark, "{rest.first_chars(2)}{attached.first_chars(2)}") { return :word }
+  match mark {
+    '"' => if @is_in_quotes() { :closer } else { :opener }
+    '\'' | '»' if @has_open_quotation(mark) => :closer
+    else => edge_of(mark)
+  }
 }
 
-// The marks in ".5", "’90", "–18" and "–[undecided]" aren't punctuation.
-fn begins_figure(mark: Char, after: Str) -> Bool {
+fn Line.last_char(self) -> Char? {
+  var text: Str = (try @runs.last()).text
+  text.next_back()
+}
+
+fn first_char(text: Str) -> Char? {
+  var rest = text
+  rest.next_char()
+}
+
+fn Line.is_closed_by(self, text: Str) -> Bool {
+  @last_char() is some(opening) and first_char(text) is some(closing) and are_paired(opening, closing)
+}
+
+fn Line.has_open_quotation(self, mark: Char) -> Bool {
+  @quotations.any(it => it.is_open and it.has_mark(mark))
+}
+
+// The marks in ".5", "’90", "’s", "–18" and "–[undecided]" aren't punctuation.
+fn begins_word(mark: Char, after: Str) -> Bool {
   var rest = after
   next = rest.next_char() else return false
   match mark {
-    '.' | '’' => next.is_digit()
+    '.' => next.is_digit()
+    '’' | '\'' | '»' => unicode.is_word_char(next)
     '–' if next == '.' => rest.get(0) is some('0'..='9')
     '–' => edge_of(next) == :word
-      and next != '"'
+      and next is not '"' | '\'' | '«' | '»'
       and not unicode.is_letter(next)
     else => false
   }
@@ -272,14 +323,17 @@ fn Line.is_in_quotes(self) -> Bool {
   is_open
 }
 
-// After anything else, a straight mark closes a quotation, or stands for inches or seconds.
-fn may_precede_quotation(char: Char) -> Bool {
-  char.is_space() or char is '/' | '\'' or edge_of(char) is :opener | :dash | :pause
+fn Line.allows_space_before(self, text: Str, attached: Str) -> Bool {
+  match (@left_edge(), @right_edge(text, attached)) {
+    (:start, _) | (_, :comma | :pause | :stop) => false
+    (:opener, _) => @is_padded(@last_char())
+    (_, :closer) => @is_padded(first_char(text))
+    else => true
+  }
 }
 
-fn Line.allows_space_before(self, text: Str, attached: Str) -> Bool {
-  @left_edge() is not :start | :opener
-    and @right_edge(text, attached) is not :closer | :comma | :pause | :stop
+fn Line.is_padded(self, mark: Char?) -> Bool {
+  mark is some(char) and @quotations.any(it => it.has_mark(char) and it.is_padded)
 }
 
 // A sentence that loses its first words passes its capital on.
@@ -287,7 +341,7 @@ fn Line.needs_capital(self) -> Bool {
   claim if result and @is_sound() { has_ended(@words()) }
 
   removed: Str = @removed else return false
-  first = removed.char_list().first_where(it => it is not '"' | '“' | '‘' and not it.is_space())
+  first = removed.char_list().first_where(it => it is not '"' | '“' | '‘' | '\'' | '«' and not it.is_space())
   @left_edge() is :start | :stop and first is some(letter) and unicode.is_upper(letter)
 }
 

@@ -65,8 +65,12 @@ test "prose that's soundly punctuated loses no mark, wherever a bracket was" (pi
   for (at, _) in unicode.char_indices(prose) {
     (before, after) = (prose[..at], prose[at..])
     expect tidied("{before}/{after}") == prose
-    expect tidied("{before}/~gone/{after}") == prose
-    expect tidied("{before} /~gone/ {after}").replace(" ", "") == prose.replace(" ", "")
+
+    // A phrase that touches the « makes that a quotation with no blanks inside its marks.
+    if not before.ends_with("«") { expect tidied("{before}/~gone/{after}") == prose }
+    for gap in ["/~gone/", " /~gone/ "] {
+      expect tidied("{before}{gap}{after}").replace(" ", "") == prose.replace(" ", "")
+    }
   }
 }
 

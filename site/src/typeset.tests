@@ -411,7 +411,7 @@ test "a capital is passed on from behind a number or a quotation mark" {
 
 test "a sentence keeps its capital behind any opening, and a term keeps its spelling" {
   before = each("", "1. ", "Nets go. ")
-  opening = each("", "“", "‘", `"`, "“‘", "\u{a0}", "2. ", "2 bis. ", "(b) ", "3.1 ")
+  opening = each("", "“", "‘", `"`, "“‘", "'", "« ", "\u{a0}", "2. ", "2 bis. ", "(b) ", "3.1 ")
   for (word, at_start) in [
     ("cod", "Cod"), ("élan", "Élan"), ("a", "A"), ("non-Party", "Non-Party"), ("pH", "pH"),
     ("éDNA", "éDNA"),

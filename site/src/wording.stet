@@ -10,8 +10,8 @@ pub spec fn is_separator(char: Int) -> Bool {
   opaque
 
   is_blank_char(char)
-    or char is '(' | ')' | '“' | '”' | '‘' | '’' | '"' | ',' | '—' | '–' | ';' | ':' | '.' | '?'
-      | '!'
+    or char is '(' | ')' | '“' | '”' | '‘' | '’' | '"' | '\'' | '«' | '»'
+    or char is ',' | '—' | '–' | ';' | ':' | '.' | '?' | '!'
 }
 
 // Words are written out as characters, with one space after each word that has ended.
