@@ -608,3 +608,12 @@ test "an emptied pair of straight single marks or guillemets goes, and an apostr
   expect alba_reads(text.replace("_", "\u{a0}"))
     == "The Parties' limit of 500, or 5\u{a0}t, covers nets."
 }
+
+test "a capital is passed on behind a sentence's opening mark, but not into a later quotation" {
+  lines = [
+    `“[Coastal {-A}] fishing” covers cod. ([Where possible, {-A}] see Annex I.)`,
+    `[In this Part, {-A}] “gear” means nets ([Annex {-A}] types only).`,
+  ]
+  expect alba_reads(lines.join("\n"))
+    == "“Fishing” covers cod. (See Annex I.)\n“gear” means nets (types only)."
+}
