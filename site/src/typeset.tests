@@ -617,3 +617,46 @@ test "a capital is passed on behind a sentence's opening mark, but not into a la
   expect alba_reads(lines.join("\n"))
     == "“Fishing” covers cod. (See Annex I.)\n“gear” means nets (types only)."
 }
+
+const opening_marks: List<Text> = [
+  "(",
+  "“",
+  "‘",
+  `"`,
+  "'",
+  "«",
+  "« ",
+  "(“",
+  `("`,
+  `"'`,
+  "“(",
+  "(« ",
+]
+
+test "opening marks before a removed phrase make no difference to the capital" {
+  lead_in = each(
+    "",
+    "1. ",
+    "– ",
+    "Nets go. ",
+    "Nets go?\u{a0}",
+    `[Nets go. {-A}] `,
+    `It covers spp. [and eggs {-A}]. `,
+    "Nets ",
+    "Nets: ",
+    "Nets, etc. ",
+    "(Nets go.) ",
+    `"Nets go." `,
+    "'Nets go.' ",
+  )
+
+  for (removed, word) in [("Gone", "cod"), ("gone", "cod"), ("Gone", "pH")] {
+    bare = alba_reads("{lead_in}[{removed} \{-A}] {word}")
+    has_capital = bare.ends_with("Cod") and removed == "Gone"
+    for marks in opening_marks {
+      expect alba_reads("{lead_in}{marks}[{removed} \{-A}] {word}")
+        .ends_with("{marks}{if has_capital { "Cod" } else { word }}")
+      expect alba_reads("{lead_in}[{removed} \{-A}] {marks}{word}").ends_with("{marks}{word}")
+    }
+  }
+}
