@@ -38,6 +38,8 @@ pub fn may_precede_quotation(char: Char) -> Bool {
   char.is_space() or char is '/' | '\'' | '(' | '“' | '‘' | '«' | '—' | '–' | ';' | ':'
 }
 
+pub fn can_open_quotation(char: Char) -> Bool { char is '“' | '‘' | '"' | '\'' | '«' }
+
 pub table are_paired(opening: Char, closing: Char) -> Bool {
   '(' | ')' => true
   '“' or '"' | '”' or '"' => true

@@ -2,7 +2,7 @@
 // in a treaty even an "and" is somebody's position.
 import unicode
 import ./prose { Run, are_legible, is_mark, marks_in }
-import ./quotes { Quotation, are_paired, may_precede_quotation }
+import ./quotes { Quotation, are_paired, can_open_quotation, may_precede_quotation }
 import ./wording { begins_with_separator, ended, is_wordless, with_text, words_in }
 
 part proofs/tidy
@@ -278,9 +278,11 @@ fn Line.right_edge(self, text: Str, attached: Str) -> Edge {
   }
 }
 
-fn Line.last_char(self) -> Char? {
-  var text: Str = (try @runs.last()).text
-  text.next_back()
+fn Line.last_char(self) -> Char? { last_char((try @runs.last()).text) }
+
+fn last_char(text: Str) -> Char? {
+  var rest = text
+  rest.next_back()
 }
 
 fn first_char(text: Str) -> Char? {
@@ -341,8 +343,24 @@ fn Line.needs_capital(self) -> Bool {
   claim if result and @is_sound() { has_ended(@words()) }
 
   removed: Str = @removed else return false
-  first = removed.char_list().first_where(it => it is not '"' | '“' | '‘' | '\'' | '«' and not it.is_space())
-  @left_edge() is :start | :stop and first is some(letter) and unicode.is_upper(letter)
+  first = removed.char_list().first_where(it => not it.is_space() and not can_open_quotation(it))
+  first is some(letter) and unicode.is_upper(letter) and match @left_edge() {
+    :start | :stop => true
+    :opener => @opens_sentence()
+    else => false
+  }
+}
+
+// Whether the opening marks that the line ends with are the first thing in their sentence.
+fn Line.opens_sentence(self) -> Bool {
+  text = @runs.map(run => run.text).join("")
+  (before, marks) =
+    unicode.split_suffix_where(text, it => it == '(' or it.is_space() or can_open_quotation(it))
+  stop = last_char(before) else return true
+
+  // A straight mark that touches the stop closes a quotation, and the sentence runs on after that.
+  if marks[0] is '"' | '\'' { return false }
+  edge_of(stop) == :stop and not (stop == '.' and @is_abbreviated)
 }
 
 // A capital would make another word of "pH" or "mW".
