@@ -660,3 +660,14 @@ test "opening marks before a removed phrase make no difference to the capital" {
     }
   }
 }
+
+test "of two full stops that meet at a bracket's edge, one stays" {
+  expect alba_reads(`It covers [Sebastes spp. {+A} | cod].`) == "It covers Sebastes spp."
+  expect alba_reads(
+    `“[Coastal {-A}] fishing” covers [Sebastes spp. {+A} | cod]. ([Where possible, {-A}] see Annex I.)`
+  ) == "“Fishing” covers Sebastes spp. (See Annex I.)"
+}
+
+test "an ellipsis after a removed phrase stays whole" {
+  expect alba_reads(`[Where possible {-A}]... and so on`) == "... and so on"
+}
