@@ -233,3 +233,30 @@ test "an apostrophe before a letter doesn't close a quotation" {
   expect tidied("the '/~Party/'s nets'") == "the ''s nets'"
   expect tidied("the ‘/~Party/’s nets’") == "the ‘’s nets’"
 }
+
+// What may come between two marks that meet.
+const edges: List<Text> = ["/", "/ ", "/ /", "/~gone/", " /~gone/ ", "/~gone//~Gone/"]
+
+test "two full stops that meet read as one that ends its sentence" (cuts: Cuts) {
+  for word in ["cod", "spp", "Inc", "5", "e.g", "wait.."] {
+    for edge in edges {
+      expect tidied_after("{word}.{edge}.", cuts) == tidied_after("{word}!", cuts).replace("!", ".")
+    }
+  }
+}
+
+test "no other stop is dropped beside kept wording" {
+  kept = each("spp./?", "spp./!", "cod?/.", "cod!/?", "spp./.5", "cod./).")
+  expect tidied(kept) == kept.replace("/", "")
+}
+
+test "an ellipsis stays whole, whatever it meets" (before: Surroundings, after: Surroundings) {
+  for lead in ["", "spp.", "cod?"] {
+    for edge in edges {
+      for ellipsis in ["...", ". . ."] {
+        text = tidied("{pattern_of(before)}{lead}{edge}{ellipsis}{edge}{pattern_of(after)}")
+        expect text.contains("{lead}{ellipsis}")
+      }
+    }
+  }
+}
