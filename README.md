@@ -43,6 +43,7 @@ Where the brief is silent, the page goes by these:
 - While the source has a mistake, such as a lost bracket or an unknown code, only the full draft is shown, with nothing struck out. Brackets nest up to 50 deep.
 - Tidying mends spaces, punctuation and a sentence's first capital, and never changes a word, so "pH" gains no capital. An emptied paragraph goes with its number, and the rest aren't renumbered. Of two commas that meet, one stays, so put both inside the bracket if both should go.
 - A removed phrase passes its capital on if it began a sentence, even behind "(" or a quotation mark. A quotation that comes after the phrase keeps its case, since it may be a defined term, and so does an aside in parentheses.
+- Of two full stops that meet at a bracket's edge, one stays, and ends the sentence. A typed "..." or ". . ." stays whole. It takes in a full stop that follows it there, but not one before it, so `[spp.]...` has four.
 - Beside a removed phrase, a no-break space or any other blank is tidied as a space is. Elsewhere it stays, so one that indents a line keeps a number there from being one.
 - An en dash straight before a figure or an undecided bracket is a sign, and stays. So write `[10–]20` if the dash should go with the 10. A straight `"` after a word or a figure, as in 6", never opens a quotation.
 - An emptied pair of parentheses or quotation marks goes, including `''` and `«»`. A straight `'` or a `«` opens a quotation after a blank or an opening mark, and the next `'` or `»` that has no letter or digit after it closes that. Any other is an apostrophe, and stays. So `'90s` is taken to open a quotation, and `Parties'` inside one to close it. Either can leave a later pair behind, and `'[Parties]' nets'` loses its first two marks. A quotation that was typed with a blank inside, as in « nets », keeps it.

@@ -62,6 +62,7 @@ const abbreviations: List<Text> = [
 type Line {
   runs: List<Run> = [],
   is_space_due: Bool = false,
+  // How the first phrase that's just been removed began. It's empty once its sentence has ended.
   removed: Text? = none,
   // The wording before it was mended, where "No [in writing]." doesn't yet look like "No."
   typed: Text = "",
@@ -100,7 +101,7 @@ fn Line.leave_out(edit self, phrase: Str) {
   claim @is_sound() and @words() == (old self).words()
   claim marks_in(@runs) == marks_in(old @runs)
 
-  if @removed is none { @removed = phrase }
+  if @removed is none | some("") { @removed = phrase }
   @read("[]")
 
   // The blanks before it go even if nothing follows.
@@ -206,9 +207,8 @@ fn Line.mend(edit self, text: Str, attached: Str) -> Text {
     rest = rest.trim_start()
     prove @has_mended((old self).words(), text, rest)
     (left, right) = (@left_edge(), @right_edge(rest, attached))
-    mend = if @removed is none { mend_seam(left, right) } else { mend_gap(left, right) }
+    mend = @mend_between(left, right, rest)
     if mend == :keep_both { return rest }
-    if left == :opener and right == :closer and not @is_closed_by(rest) { return rest }
     proof wording.first_is_wordless(rest)
     if mend != :drop_right { @drop_last_mark() }
     if mend != :drop_left and rest.next_char() is some(mark) { @read("{mark}") }
@@ -216,13 +216,27 @@ fn Line.mend(edit self, text: Str, attached: Str) -> Text {
     // What has gone may have been all that kept two words apart, or the blank in « nets ».
     if mend == :drop_both or left == :blank or right is :blank | :closer { @is_space_due = true }
 
-    // The abbreviation's full stop now stands for the one that came after the removed phrase.
+    // The abbreviation's full stop now stands for the one that came after the bracket.
     if left == :abbreviation and right == :stop {
       @is_abbreviated = begins_with_pause(rest)
       @removed = none
+    } else if right == :stop and @removed is not none and not @needs_capital() {
+      @removed = ""
     }
   }
 }
+
+// The tables go by the kinds of marks, and these exceptions by the marks themselves.
+fn Line.mend_between(self, left: Edge, right: Edge, text: Str) -> Mend {
+  match (left, right) {
+    (:opener, :closer) if not @is_closed_by(text) => :keep_both
+    (:start | :opener | :stop | :abbreviation, :stop) if begins_with_ellipsis(text) => :keep_both
+    (:stop | :abbreviation, :stop) if @last_char() == '.' and text.starts_with(".") => :drop_right
+    else => if @removed is none { mend_seam(left, right) } else { mend_gap(left, right) }
+  }
+}
+
+fn begins_with_ellipsis(text: Str) -> Bool { text.starts_with("...") or text.starts_with(". . .") }
 
 fn Line.drop_last_mark(edit self) {
   proved require @is_sound() and @ends_with_separator()

@@ -255,7 +255,7 @@ test "an ellipsis stays whole, whatever it meets" (before: Surroundings, after: 
     for edge in edges {
       for ellipsis in ["...", ". . ."] {
         text = tidied("{pattern_of(before)}{lead}{edge}{ellipsis}{edge}{pattern_of(after)}")
-        expect text.contains("{lead}{ellipsis}")
+        expect unicode.lower(text).contains("{lead}{ellipsis}")
       }
     }
   }

@@ -668,6 +668,11 @@ test "of two full stops that meet at a bracket's edge, one stays" {
   ) == "“Fishing” covers Sebastes spp. (See Annex I.)"
 }
 
+test "the next sentence has its capital after any full stop that has merged" {
+  expect alba_reads(`It binds Halcyon Inc. [north {-A}]. [If lost {-A}], pots are found.`)
+    == "It binds Halcyon Inc. Pots are found."
+}
+
 test "an ellipsis after a removed phrase stays whole" {
   expect alba_reads(`[Where possible {-A}]... and so on`) == "... and so on"
 }
