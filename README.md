@@ -46,7 +46,7 @@ Where the brief is silent, the page goes by these:
 - Of two full stops that meet at a bracket's edge, one stays, and ends the sentence. A typed "..." or ". . ." stays whole. It takes in a full stop that follows it there, but not one before it, so `[spp.]...` has four.
 - Beside a removed phrase, a no-break space or any other blank is tidied as a space is. Elsewhere it stays, so one that indents a line keeps a number there from being one.
 - An en dash straight before a figure or an undecided bracket is a sign, and stays. So write `[10–]20` if the dash should go with the 10. A straight `"` after a word or a figure, as in 6", never opens a quotation.
-- An emptied pair of parentheses or quotation marks goes, including `''` and `«»`. A straight `'` or a `«` opens a quotation after a blank or an opening mark, and the next `'` or `»` that has no letter or digit after it closes that. Any other is an apostrophe, and stays. So `'90s` is taken to open a quotation, and `Parties'` inside one to close it. Either can leave a later pair behind, and `'[Parties]' nets'` loses its first two marks. A quotation that was typed with a blank inside, as in « nets », keeps it.
+- An emptied pair of parentheses or quotation marks goes, including `''` and `«»`. A straight `'` opens a quotation after a blank or an opening mark, and the next one with no letter after it closes that, as `«` and `»` do. Any other `'` is an apostrophe and stays, as does one before a digit. The limit is that `'tis` is taken to open a quotation, which can leave a later pair behind, and a plural's apostrophe to close one, so `'[Parties]' nets'` loses its first two marks. A quotation that was typed with a blank inside, as in « nets », keeps it.
 - Taking an empty alternative ("no text") reads just as removing the bracket does. It's chosen, and agreed, like any other.
 - A full stop that's typed directly before a comma, semicolon or colon never ends a sentence, even with a bracket's edge between them. Any other does, unless it closes one of these, as a whole word spelt just so: etc., e.g., i.e., sp., spp., Art., No., para., Ltd., a.m., p.m. The list has a limit either way. Before a removed phrase, "Inc." or "art." is taken to end its sentence, and a sentence that does end in "Ltd." is taken to run on.
 - A full stop inside a closing quotation mark or parenthesis doesn't end the sentence, or else `(Halcyon Inc.) [North], and` would be broken in two. The limit is that `“Area.” [Where possible], each` reads `“Area.”, each`.

@@ -20,8 +20,11 @@ pub fn Quotation.read(edit self, text: Str) {
   for char in text.chars {
     if @is_open and not @was_open { @is_padded = char.is_space() }
 
-    // What seemed to close the quotation was an apostrophe.
-    if @was_open and unicode.is_word_char(char) { @is_open = true }
+    // The last mark was an apostrophe after all, as in "Party's" or "'90s".
+    if @previous == @closing and (char.is_digit() or (@was_open and unicode.is_letter(char))) {
+      @is_open = @was_open
+    }
+
     @was_open = @is_open
     @is_open = if @is_open { char != @closing } else { char == @opening and @may_open() }
     @previous = char
@@ -30,7 +33,7 @@ pub fn Quotation.read(edit self, text: Str) {
 
 // The second mark in 15'' opens nothing.
 fn Quotation.may_open(self) -> Bool {
-  @previous != @opening and (@previous == '"' or may_precede_quotation(@previous))
+  @previous != @opening and (@previous is '"' | '’' or may_precede_quotation(@previous))
 }
 
 // After anything else, a straight mark closes a quotation, or stands for inches or seconds.

@@ -202,7 +202,7 @@ test "any pair of quotation marks is tidied as “ and ” are" (
   after: Surroundings,
 ) {
   wording = inside.map(pick => quoted[Int(pick) % quoted.size]).join("")
-  pattern = "{pattern_of(before)} Parties' cod's “/~gone/{wording}/~gone/” {pattern_of(after)}"
+  pattern = "{pattern_of(before)} Parties' '90s cod's “/~gone/{wording}/~gone/” {pattern_of(after)}"
   for (opening, closing) in [("'", "'"), ("«", "»"), ("‘", "’")] {
     expect tidied(pattern.replace("“", opening).replace("”", closing))
       == tidied(pattern).replace("“", opening).replace("”", closing)
@@ -227,6 +227,11 @@ test "an apostrophe is never lost, and takes no opening mark with it" (picks: Li
     expect text.count(apostrophe) == pattern.count("'")
     for mark in ["(", ")", "“", "”"] { expect text.count(mark) == pattern.count(mark) }
   }
+}
+
+test "a quotation can open inside another, or after an apostrophe" {
+  expect tidied(`the "'/~drift/'" nets`) == "the nets"
+  expect tidied("d’« /~abord/ »") == "d’"
 }
 
 test "an apostrophe before a letter doesn't close a quotation" {
