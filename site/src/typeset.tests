@@ -676,3 +676,8 @@ test "the next sentence has its capital after any full stop that has merged" {
 test "an ellipsis after a removed phrase stays whole" {
   expect alba_reads(`[Where possible {-A}]... and so on`) == "... and so on"
 }
+
+test "a question keeps its mark after an abbreviation" {
+  expect alba_reads(`Does it cover Sebastes spp. [and eggs {-A}]?`)
+    == "Does it cover Sebastes spp.?"
+}
