@@ -52,7 +52,7 @@ test "punctuation away from a bracket is left as it was typed" {
 
 // No two marks collide in these, or where one follows another.
 const sound_phrases: List<Text> = [
-  "cod", "cod,", "cod;", "cod:", "cod.", "cod?", "cod — cod", "spp.,", "spp.;", "(cod)",
+  "cod", "cod,", "cod;", "cod:", "cod.", "cod?", "cod — cod", "spp.,", "spp.;", "spp.?", "etc.!", "(cod)",
   "(cod),", "(cod).", "(cod.)", "(cod!)", "(spp.)", "(spp.).", "“cod.”", "‘cod’;", `"cod."`,
   "(“cod?”)", "“(cod)” — cod", "'cod.'", "'cod', cod", "cods',", "cod's", "'cod's cod'.", "«cod»,",
   "« cod. »", "« 'cod' »;", "»cod«,", "15'',",
