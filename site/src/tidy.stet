@@ -14,14 +14,13 @@ type Mend = keep_both | drop_left | drop_right | drop_both
 
 // Two commas become one, and not none, because they may be part of a list.
 table mend_gap(left: Edge, right: Edge) -> Mend {
-  :blank | _ => :drop_left
-  _ | :blank => :drop_right
+  :blank                               | _                                  => :drop_left
+  _                                    | :blank                             => :drop_right
   :opener                              | :closer                            => :drop_both
   :dash                                | :dash                              => :drop_both
   :comma or :dash                      | :comma or :dash or :pause          => :drop_left
   :comma or :dash or :pause            | :stop or :closer                   => :drop_left
   :start or :opener or :pause or :stop | :comma or :dash or :pause or :stop => :drop_right
-  :abbreviation                        | :stop                              => :drop_right
   _                                    | _                                  => :keep_both
 }
 
