@@ -63,7 +63,9 @@ pub spec fn seats_everyone(room: [Delegation], pieces: [Piece]) -> Bool {
 }
 
 // Whether a text has no bracket, bar or brace.
-pub spec fn is_plain(text: [u8]) -> Bool { every byte in text { not lexer.is_mark(byte) } }
+pub spec fn is_plain(text: [u8]) -> Bool {
+  every byte in text { not lexer.is_mark(byte) }
+}
 
 pub spec fn has_plain_roll(pieces: [Piece]) -> Bool {
   every piece in pieces {

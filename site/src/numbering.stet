@@ -17,11 +17,16 @@ pub fn split_number(text: Str, following: Str) -> Numbered? {
   claim if result is some(found) { has_words_of(found, text) }
 
   (first, rest) = try cut_word(text.trim_start())
+  proof wording.cut_keeps_words(text, first, rest)
   if not is_dotted(first) { return split_undotted(text) }
 
   // It takes a capital to tell "3.1 Nets" from "2.5 km".
   next = past_item(if past_item(rest).is_blank() { following } else { rest })
-  if begins_with_capital(next) { Numbered { number: first, style: :clause, wording: rest } } else { none }
+  if begins_with_capital(next) {
+    Numbered { number: first, style: :clause, wording: rest }
+  } else {
+    none
+  }
 }
 
 // An item's number may also come straight after a clause's, as in "1. (a)".
@@ -38,21 +43,41 @@ fn split_undotted(text: Str) -> Numbered? {
   claim if result is some(found) { has_words_of(found, text) }
 
   (first, rest) = try cut_word(text.trim_start())
-  if cut_word(rest) is some((second, wording)) and inserted_style(first, second) is some(style) {
-    return Numbered { number: "{first} {second}", style, wording }
+  proof wording.cut_keeps_words(text, first, rest)
+  if cut_word(rest) is some((second, after)) and inserted_style(first, second) is some(style) {
+    proof wording.second_cut_keeps_words(first, rest, second, after)
+    return Numbered { number: "{first} {second}", style, wording: after }
   }
 
   style = try (simple_style(first) else joined_style(first))
   Numbered { number: first, style, wording: rest }
 }
 
-// What comes before and after the first blanks. In pasted text those may be tabs or no-break spaces.
+// What comes before and after the first blanks. In pasted text those may be tabs or no-break
+// spaces.
 fn cut_word(text: Str) -> (Str, Str)? {
+  claim if result is some((word, after)) { wording.is_cut_into(text, word, after) }
+
   (word, rest) = unicode.split_prefix_where(text, it => not it.is_space())
-  if rest.is_empty() { none } else { (word, past_blanks(rest)) }
+  after = past_blanks(rest)
+  if after.size == rest.size { none } else { (word, after) }
 }
 
-fn past_blanks(text: Str) -> Str { unicode.split_prefix_where(text, it => it.is_space()).1 }
+fn past_blanks(text: Str) -> Str {
+  claim wording.is_stripped(text, result)
+
+  var rest = text
+  loop {
+    invariant wording.is_stripped(text, rest)
+
+    var after = rest
+    char = after.next_char() else return rest
+    if not char.is_space() { return rest }
+    proof wording.first_is_wordless(rest)
+    proof wording.stripped_again(text, rest, after)
+    rest = after
+  }
+}
 
 // A paragraph that begins "2." is a clause, and one that begins "(b)", "(iii)" or "a)" is an item.
 fn simple_style(number: Str) -> Style? {

@@ -44,9 +44,9 @@ pub fn may_precede_quotation(char: Char) -> Bool {
 pub fn can_open_quotation(char: Char) -> Bool { char is '“' | '‘' | '"' | '\'' | '«' }
 
 pub table are_paired(opening: Char, closing: Char) -> Bool {
-  '(' | ')' => true
-  '“' or '"' | '”' or '"' => true
+  '('         | ')'         => true
+  '“' or '"'  | '”' or '"'  => true
   '‘' or '\'' | '’' or '\'' => true
-  '«' | '»' => true
-  _ | _ => false
+  '«'         | '»'         => true
+  _           | _           => false
 }

@@ -34,12 +34,14 @@ table mend_seam(left: Edge, right: Edge) -> Mend {
 // comes after it, and an opening mark only goes along with a closing one.
 claim every left: Edge {
   every right: Edge {
-    left == :blank or right == :blank or every mend in [mend_gap(left, right), mend_seam(left, right)] {
-      (if left is :word | :closer or right is :word | :opener { mend == :keep_both })
-        and (if left is :stop | :abbreviation { mend is :keep_both | :drop_right })
-        and (if left == :opener and mend is :drop_left | :drop_both { right == :closer })
-        and (if right == :closer and mend is :drop_right | :drop_both { left == :opener })
-    }
+    left == :blank
+      or right == :blank
+      or every mend in [mend_gap(left, right), mend_seam(left, right)] {
+        (if left is :word | :closer or right is :word | :opener { mend == :keep_both })
+          and (if left is :stop | :abbreviation { mend is :keep_both | :drop_right })
+          and (if left == :opener and mend is :drop_left | :drop_both { right == :closer })
+          and (if right == :closer and mend is :drop_right | :drop_both { left == :opener })
+      }
   }
 }
 
@@ -83,11 +85,7 @@ pub fn tidy(runs: [Run]) -> List<Run> {
       and wording.follows(progress, runs[..at])
       and progress[at] == line.words()
 
-    if run.role != :gap {
-      line.add(run, runs[at + 1..])
-    } else {
-      line.leave_out(run.text)
-    }
+    if run.role != :gap { line.add(run, runs[at + 1..]) } else { line.leave_out(run.text) }
 
     spec progress += [line.words()]
   }
@@ -208,7 +206,7 @@ fn Line.mend(edit self, text: Str, attached: Str) -> Text {
     (left, right) = (@left_edge(), @right_edge(rest, attached))
     mend = @mend_between(left, right, rest)
     if mend == :keep_both { return rest }
-    proof wording.first_is_wordless(rest)
+    proof if mend != :drop_left { wording.first_is_wordless(rest) }
     if mend != :drop_right { @drop_last_mark() }
     if mend != :drop_left and rest.next_char() is some(mark) { @read("{mark}") }
 
@@ -304,7 +302,9 @@ fn first_char(text: Str) -> Char? {
 }
 
 fn Line.is_closed_by(self, text: Str) -> Bool {
-  @last_char() is some(opening) and first_char(text) is some(closing) and are_paired(opening, closing)
+  @last_char() is some(opening)
+    and first_char(text) is some(closing)
+    and are_paired(opening, closing)
 }
 
 fn Line.has_open_quotation(self, mark: Char) -> Bool {

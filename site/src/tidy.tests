@@ -52,10 +52,39 @@ test "punctuation away from a bracket is left as it was typed" {
 
 // No two marks collide in these, or where one follows another.
 const sound_phrases: List<Text> = [
-  "cod", "cod,", "cod;", "cod:", "cod.", "cod?", "cod — cod", "spp.,", "spp.;", "spp.?", "etc.!", "(cod)",
-  "(cod),", "(cod).", "(cod.)", "(cod!)", "(spp.)", "(spp.).", "“cod.”", "‘cod’;", `"cod."`,
-  "(“cod?”)", "“(cod)” — cod", "'cod.'", "'cod', cod", "cods',", "cod's", "'cod's cod'.", "«cod»,",
-  "« cod. »", "« 'cod' »;", "»cod«,", "15'',",
+  "cod",
+  "cod,",
+  "cod;",
+  "cod:",
+  "cod.",
+  "cod?",
+  "cod — cod",
+  "spp.,",
+  "spp.;",
+  "spp.?",
+  "etc.!",
+  "(cod)",
+  "(cod),",
+  "(cod).",
+  "(cod.)",
+  "(cod!)",
+  "(spp.)",
+  "(spp.).",
+  "“cod.”",
+  "‘cod’;",
+  `"cod."`,
+  "(“cod?”)",
+  "“(cod)” — cod",
+  "'cod.'",
+  "'cod', cod",
+  "cods',",
+  "cod's",
+  "'cod's cod'.",
+  "«cod»,",
+  "« cod. »",
+  "« 'cod' »;",
+  "»cod«,",
+  "15'',",
 ]
 
 type Picks = List<u8> where it.size <= 4
@@ -171,8 +200,8 @@ test "a mark with a space after it is no part of the figure that follows" {
 
 // The "_" is a blank beside a removed phrase, or beside a mark that goes with it.
 const blanks_at_gaps: List<Text> = [
-  "_/~gone/", "/~Gone/_", "_/~Gone/_", "_ _/~gone/ _", "_/ /~gone/", "/~gone/ /_", "_/~gone/_/~gone/",
-  "_(_/~gone/_)_", "cod_—/~gone/—_",
+  "_/~gone/", "/~Gone/_", "_/~Gone/_", "_ _/~gone/ _", "_/ /~gone/", "/~gone/ /_",
+  "_/~gone/_/~gone/", "_(_/~gone/_)_", "cod_—/~gone/—_",
 ]
 
 test "any blank beside a removed phrase is tidied as a space is" (

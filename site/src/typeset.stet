@@ -276,10 +276,8 @@ fn Galley.has_body_text(self) -> Bool {
 
 fn Galley.add_first_words(edit self, words: Run, following: Str) {
   proved require words.role == :wording
-  spec is_first =
-    (old self).is_in_order() and layout.shows_nothing(layout.body_in(old @current.runs))
   claim @keeps_marks(old self)
-  claim if is_first {
+  claim if (old self).awaits_number() {
     @is_in_order() and @words() == with_text((old self).words(), words.text)
   }
 
@@ -303,9 +301,18 @@ fn Galley.add_first_words(edit self, words: Run, following: Str) {
 
 // Returns what's left of the run.
 fn Galley.add_number(edit self, words: Run, found: Numbered) -> Run {
-  proved require numbering.has_words_of(found, words.text)
+  proved require words.role == :wording and numbering.has_words_of(found, words.text)
+  claim @keeps_marks(old self) and result.role == :wording
+  claim if (old self).awaits_number() {
+    @awaits_number()
+      and with_text(@words(), result.text) == with_text((old self).words(), words.text)
+  }
 
-  proof if ended(@words()) == @words() { number_keeps_words(@words(), words.text, found) }
+  proof if @awaits_number() {
+    numbers_have_ended(@current.runs)
+    number_keeps_words(@words(), words.text, found)
+  }
+
   @add(Run { ..words, role: :label, text: "{found.number} " })
   Run { ..words, text: found.wording }
 }

@@ -25,8 +25,19 @@ spec fn Galley.words(self) -> [Int] {
 // Only the full draft has runs for "[" and "|", which may come before a number.
 spec fn Galley.is_in_order(self) -> Bool {
   layout.has_number_first(@current.runs)
+    and are_numbers_spaced(@current.runs)
     and (every run in @current.runs { run.role is not :open | :bar })
     and every paragraph in @done { layout.has_number_first(paragraph.runs) }
+}
+
+spec fn are_numbers_spaced(runs: [Run]) -> Bool {
+  every run in runs {
+    if run.role == :label { run.text.size > 0 and run.text[run.text.size - 1] == ' ' }
+  }
+}
+
+spec fn Galley.awaits_number(self) -> Bool {
+  @is_in_order() and layout.shows_nothing(layout.body_in(@current.runs))
 }
 
 spec fn Galley.keeps_order(self, was: Galley) -> Bool {
@@ -39,6 +50,25 @@ proof fn blanks_have_no_words(runs: [Run]) {
   if runs.last() is some(last) {
     blanks_have_no_words(runs[..runs.size - 1])
     if last.text.is_blank() { wording.wordless_ends([], last.text) }
+  }
+}
+
+proof fn numbers_have_ended(runs: [Run]) {
+  require are_numbers_spaced(runs)
+  require every run in runs { run.role is :label | :gap or run.text.is_blank() }
+
+  spec words = words_in(layout.without_gaps(runs))
+  claim ended(words) == words
+
+  if runs.last() is some(last) {
+    earlier = words_in(layout.without_gaps(runs[..runs.size - 1]))
+    numbers_have_ended(runs[..runs.size - 1])
+    if last.role == :label {
+      wording.spaces_are_wordless(last.text.bytes[last.text.size - 1..])
+      wording.tail_is_cut(earlier, last.text, last.text.size - 1)
+    } else if last.text.is_blank() {
+      wording.wordless_ends(earlier, last.text)
+    }
   }
 }
 

@@ -173,6 +173,49 @@ pub proof fn stripped_again(text: [u8], rest: [u8], left: [u8]) {
   wordless_join(text[..text.size - rest.size], rest[..rest.size - left.size])
 }
 
+// Whether the text is `word`, then one separator or more, and then `after`.
+pub spec fn is_cut_into(text: [u8], word: [u8], after: [u8]) -> Bool {
+  word.size + after.size < text.size
+    and text[..word.size] == word
+    and is_stripped(text[word.size..], after)
+}
+
+// One space parts words just as those separators do.
+proof fn space_parts_words(words: [Int], text: Str, word: Str, after: Str) {
+  require is_cut_into(text, word, after)
+  claim with_text(words, text) == with_text(with_text(words, word.bytes + " ".bytes), after)
+
+  gap = text.bytes[word.size..text.size - after.size]
+  prove text.bytes == word.bytes + (gap + after.bytes)
+  text_join(words, word, gap + after.bytes)
+  text_join(with_text(words, word), gap, after)
+  wordless_ends(with_text(words, word), gap)
+  text_join(words, word, " ")
+  wordless_ends(with_text(words, word), " ")
+}
+
+pub proof fn cut_keeps_words(text: Str, word: Str, after: Str) {
+  require is_cut_into(text.trim_start(), word, after)
+  claim with_text([], text) == with_text(with_text([], word.bytes + " ".bytes), after)
+
+  indent = text.bytes[..text.size - text.trim_start().size]
+  spaces_are_wordless(indent)
+  wordless_ends([], indent)
+  text_join([], indent, text.trim_start())
+  space_parts_words([], text.trim_start(), word, after)
+}
+
+pub proof fn second_cut_keeps_words(first: Str, rest: Str, second: Str, after: Str) {
+  require is_cut_into(rest, second, after)
+
+  spec led = first.bytes + " ".bytes
+  claim with_text(with_text([], led), rest)
+    == with_text(with_text([], led + second.bytes + " ".bytes), after)
+
+  space_parts_words(with_text([], led), rest, second, after)
+  text_join([], led, second.bytes + " ".bytes)
+}
+
 // A run's words are added, though it has lost its first separators and had its spaces closed up.
 pub proof fn closed_up_adds_words(before: [Int], typed: Str, rest: Str, closed: [u8]) {
   require is_stripped(typed, rest), rest.size > 0, not rest[0].is_space()
