@@ -217,19 +217,13 @@ fn dispute_at(
   Dispute { bracket, obstacle: if holdups.is_empty() { :several } else { :one_silent }, holdups }
 }
 
-// So a lone backer isn't lost when only the objections are listed.
+// A lone backer isn't lost when only the objections are listed: another holdup on its bracket needs
+// a room of two, in which the backer accepts that alternative.
 proof fn objections_leave_no_backer_silent(draft: Draft, one: Holdup, other: Holdup) {
   require is_true_of(draft, one),
     is_true_of(draft, other),
     one.branch.bracket == other.branch.bracket
   claim if one.is_objection and other.outcome == :deletion { other.is_objection }
-
-  if one.outcome == :agreement and other.outcome == :deletion {
-    prove path_to(draft, one.branch).has(one.branch)
-    prove not has_accepted(draft, draft.delegations[0].code, one.branch)
-      or not has_accepted(draft, draft.delegations[1].code, one.branch)
-    prove has_accepted(draft, other.holdout.code, one.branch)
-  }
 }
 
 fn is_tied(draft: Draft, decided: [Decision], bracket: Int) -> Bool {

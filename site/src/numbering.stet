@@ -68,12 +68,9 @@ fn past_blanks(text: Str) -> Str {
 
   var rest = text
   loop {
-    invariant wording.is_stripped(text, rest)
-
     var after = rest
     char = after.next_char() else return rest
     if not char.is_space() { return rest }
-    proof wording.first_is_wordless(rest)
     proof wording.stripped_again(text, rest, after)
     rest = after
   }

@@ -63,12 +63,7 @@ proof fn numbers_have_ended(runs: [Run]) {
   if runs.last() is some(last) {
     earlier = words_in(layout.without_gaps(runs[..runs.size - 1]))
     numbers_have_ended(runs[..runs.size - 1])
-    if last.role == :label {
-      wording.spaces_are_wordless(last.text.bytes[last.text.size - 1..])
-      wording.tail_is_cut(earlier, last.text, last.text.size - 1)
-    } else if last.text.is_blank() {
-      wording.wordless_ends(earlier, last.text)
-    }
+    if last.role == :label { wording.tail_is_cut(earlier, last.text, last.text.size - 1) }
   }
 }
 

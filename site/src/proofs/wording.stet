@@ -186,11 +186,8 @@ proof fn space_parts_words(words: [Int], text: Str, word: Str, after: Str) {
   claim with_text(words, text) == with_text(with_text(words, word.bytes + " ".bytes), after)
 
   gap = text.bytes[word.size..text.size - after.size]
-  prove text.bytes == word.bytes + (gap + after.bytes)
   text_join(words, word, gap + after.bytes)
   text_join(with_text(words, word), gap, after)
-  wordless_ends(with_text(words, word), gap)
-  text_join(words, word, " ")
   wordless_ends(with_text(words, word), " ")
 }
 
