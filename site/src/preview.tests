@@ -219,3 +219,18 @@ test "while the source has a mistake, no wording is struck out as if it had lost
   tab.type("Source", "{roll}@D, Dune\nNets [shall \{+A +B +C} | may] go.")
   expect tab.count(css(".struck")) == 0
 }
+
+test "a reading sets its numbers and bullets apart, even a clause's that's left alone" {
+  lines = [
+    "1.\t(a)\t[Nets \{-A}];",
+    "(b) Pots.",
+    `2. (a) [Lines {+A}]:`,
+    `– [long {-A}], short;`,
+    `• [traps {-A}];`,
+  ]
+
+  tab = open_with(lines.join("\n"))
+  tab.click("Clean reading")
+  expect tab.texts(css(".paper p")) == ["1.", "(b) Pots.", "2. (a) Lines:", "– short;"]
+  expect tab.texts(css(".paper .label")) == ["1.", "(b)", "2.", "(a)", "–"]
+}
