@@ -35,18 +35,18 @@ Where the brief is silent, the page goes by these:
 - A line names a delegation if "@" is the first thing on it that can be seen, even after a no-break space or a direction mark. A bracket, bar or brace on that line is a mistake.
 - "#" makes a heading at the start of a line. Once an alternative has begun a line, it and its later rivals can begin with one too.
 - Text outside brackets is common ground. A bracket is deleted once everyone opposes all of it. If everyone accepts two alternatives, it stays open.
-- A delegation reads what the room has settled, or else its one first choice, or else the one alternative that it supports. So a wording that everyone accepts beats its own first choice. If it opposes them all, the bracket goes. Anything else is undecided.
+- A delegation reads what the room has settled, or else its one first choice, or else the one alternative that it supports. If it opposes them all, the bracket goes. Anything else is undecided. So a wording that everyone accepts beats a delegation's first choice.
 - The agreed text shows […] for each open bracket, since a missing "not" reverses a sentence. A switch takes those marks out.
 - A dispute has a *single objector* when one delegation opposes an alternative, or wording around it, and all the others have accepted both. These are ranked by the words that would become agreed, and then by their order. One that only waits for a silent delegation is listed apart. Nobody is named in or inside a tie, since one yes wouldn't put the words in the agreed text.
 - A *lone backer* is a single objector too. In a room of two or more, all the others oppose every alternative of an open bracket, and have accepted the wording around it. The last delegation "objects to deletion" if it accepts an alternative or opposes wording around it, and otherwise "is silent". The bracket is shown and ranked by the longest alternative that it accepts, or else the longest that it hasn't opposed, and by the first of two that are as long. In a room of two, one entry can name both sides.
 - Two delegations are *at odds* over an open bracket if one accepts an alternative that the other opposes.
 - While the source has a mistake, such as a lost bracket or an unknown code, only the full draft is shown, with nothing struck out. Brackets nest up to 50 deep.
 - Tidying mends spaces, punctuation and a sentence's first capital, and never changes a word, so "pH" gains no capital. An emptied paragraph goes with its number, and the rest aren't renumbered. Of two commas that meet, one stays, so put both inside the bracket if both should go.
-- A removed phrase passes its capital on if it began a sentence, even behind "(" or a quotation mark. A quotation that comes after the phrase keeps its case, since it may be a defined term, and so does an aside in parentheses.
+- A removed phrase passes its capital on if it began a sentence, even behind "(" or a quotation mark. A quotation that comes after the phrase keeps its case, since it may be a defined term. So do words in parentheses that come after it.
 - Of two full stops that meet at a bracket's edge, one stays, and ends the sentence. A typed "..." or ". . ." stays whole. It takes in a full stop that follows it there, but not one before it, so `[spp.]...` has four.
-- Beside a removed phrase, a no-break space or any other blank is tidied as a space is. Elsewhere it stays, so one that indents a line keeps a number there from being one.
+- Beside a removed phrase, a no-break space or any other blank is tidied as a space is. Elsewhere it stays, so a number or a bullet that's indented by a no-break space is wording.
 - An en dash straight before a figure or an undecided bracket is a sign, and stays. So write `[10–]20` if the dash should go with the 10. A straight `"` after a word or a figure, as in 6", never opens a quotation.
-- An emptied pair of parentheses or quotation marks goes, including `''` and `«»`. A straight `'` opens a quotation after a blank or an opening mark, and the next one with no letter after it closes that, as `«` and `»` do. Any other `'` is an apostrophe and stays, as does one before a digit. The limit is that `'tis` is taken to open a quotation, which can leave a later pair behind, and a plural's apostrophe to close one, so `'[Parties]' nets'` loses its first two marks. A quotation that was typed with a blank inside, as in « nets », keeps it.
+- An emptied pair of parentheses or quotation marks goes, including `''` and `«»`. A straight `'` opens a quotation after a blank or an opening mark, and the next one with no letter after it closes that, as `«` and `»` do. Any other `'` is an apostrophe and stays, as does one before a digit, or a `’` before a letter. The limit is that `'tis` is taken to open a quotation, which can leave a later pair behind, and a plural's apostrophe to close one, so `'[Parties]' nets'` loses its first two marks. A quotation that was typed with a blank inside, as in « nets », keeps it.
 - Taking an empty alternative ("no text") reads just as removing the bracket does. It's chosen, and agreed, like any other.
 - A full stop that's typed directly before a comma, semicolon or colon never ends a sentence, even with a bracket's edge between them. Any other does, unless it closes one of these, as a whole word spelt just so: etc., e.g., i.e., sp., spp., Art., No., para., Ltd., a.m., p.m. The list has a limit either way. Before a removed phrase, "Inc." or "art." is taken to end its sentence, and a sentence that does end in "Ltd." is taken to run on.
 - A full stop inside a closing quotation mark or parenthesis doesn't end the sentence, or else `(Halcyon Inc.) [North], and` would be broken in two. The limit is that `“Area.” [Where possible], each` reads `“Area.”, each`.
@@ -84,20 +84,20 @@ Only tested: that a sound source isn't refused, cutting a tag into its entries a
 - Each undecided bracket that a reading gets as far as has one mark, in order, and no other bracket has one. That leaves out the agreed text with its marks switched off.
 - A reading has the chosen words, in order, with none lost, added, joined or split. There are two exceptions. A stretch of wording may gain a first capital, and a paragraph that's left with only its numbers may go, or keep just the first.
 
-Only tested: what counts as a number, when a clause's stays alone, where a capital is due, where paragraphs break, their styles, and the full draft. To the proof, blanks and the marks `( ) “ ” ‘ ’ " ' « » , — – ; : . ? !` only part words, so which of those stay is only tested too, even in "2.5", "–18" or `6"`.
+Only tested: what counts as a number, when a clause's stays alone, where a capital is due, where paragraphs break, their styles, and the full draft. To the proof, blanks and the marks `( ) “ ” ‘ ’ " ' « » , — – ; : . ? !` only part words, so which of those stay is only tested too, even in "2.5", "–18", "Party's" or `6"`. A claim does cover tidying's two tables of colliding marks, but not how a mark is sorted into them.
 
 **The disputes** (`standing.stet`, `disputes.stet`, `guarantees.stet`):
 
 - The claims say exactly when a bracket is Open, Moot, Deleted or Agreed. None is called settled while a delegation's reading gets as far as it and differs there from the agreed text.
 - Each open bracket is listed exactly once, and nothing else is. Every […] in the agreed text is on the list.
-- A delegation is only named if it stands alone, and is said to object exactly when a tag says so. Outside a tie, every single objector is named.
+- A delegation is only named if it stands alone, and is said to object exactly when a tag says so. Outside a tie, every single objector is named, and so is every lone backer. A backer is shown with an alternative that it accepts, or if there's none, one that it hasn't opposed.
 - The list is in order of its word counts, and then in the draft's order.
 
-Only tested: counting the words, who is at odds with whom, and narrowing the list to them.
+Only tested: counting the words, picking a backer's longest alternative, who is at odds with whom, and narrowing the list to them.
 
 **The page** is only tested. That covers drawing all of the above, comparing and copying readings, the buttons that edit the source, the letters on flags, and saving.
 
-`model.tests` draws treaties with up to five delegations, several lines and empty alternatives, and checks their readings, word counts, rifts and selections against a separate, plain model. Other drawn drafts check the tidying, that figures stay whole, that "no text" reads as removal does, and that recording a stance changes no wording. Page tests read back figures that were worked out by hand.
+`model.tests` draws treaties with up to five delegations, several lines and empty alternatives, and checks their readings, word counts, lone backers, rifts and selections against a separate, plain model. Other drawn drafts check the tidying, that sound punctuation loses no mark, that figures and apostrophes stay, that "no text" reads as removal does, and that recording a stance changes no wording. Page tests read back figures that were worked out by hand.
 
 The whole draft is read again at each key. With 450 brackets, a key took about 0.14 seconds in a browser with no GPU.
 
