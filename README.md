@@ -17,18 +17,22 @@ It's written in Stet, whose pages are experimental, and has only been tried in C
     # Title
     ## Article 1
     1. Nets [shall {+TAM -KOR} | may {*KOR}] be marked[, if [very {+KOR}] long {+KOR +TAM}].
+    2. <Paragraph 1> is subject to <Article 4, paragraphs 2 and 3>.
 
-`@` names a delegation, and any other line is a paragraph. A tag ends its alternative: `+` supports, `-` opposes, and `*` supports as a first choice. A backslash makes any mark plain text.
+`@` names a delegation, and any other line is a paragraph. A tag ends its alternative: `+` supports, `-` opposes, and `*` supports as a first choice. A reference goes in angle brackets, with the source's numbers. A backslash makes any mark plain text.
 
 - **Click a dispute,** or a bracket in the preview, to select it in the source. The card under the source then records stances for you.
 - **Pick one or two delegations** at the round table to see only what divides them.
 - **A clean reading** can be compared with another delegation's, copied or printed.
+- **Renumber** closes the holes in the agreed text or a clean reading, and its references follow. Those that can't are marked, and listed above it. Click one to select it in the source.
 
 ## The rules
 
 1. Wording is agreed only when every delegation has accepted it, and all the brackets around it.
 2. Silence is never support.
 3. A clean reading takes at most one alternative from each bracket, and marks any that's undecided.
+4. In every reading, a reference leads to the provision that it named in the source, or is marked.
+5. Renumbering changes only numbers, and never the source or the full draft.
 
 Where the brief is silent, the page goes by these:
 
@@ -41,7 +45,7 @@ Where the brief is silent, the page goes by these:
 - A *lone backer* is a single objector too. In a room of two or more, all the others oppose every alternative of an open bracket, and have accepted the wording around it. The last delegation "objects to deletion" if it accepts an alternative or opposes wording around it, and otherwise "is silent". The bracket is shown and ranked by the longest alternative that it accepts, or else the longest that it hasn't opposed, and by the first of two that are as long. In a room of two, one entry can name both sides.
 - Two delegations are *at odds* over an open bracket if one accepts an alternative that the other opposes.
 - While the source has a mistake, such as a lost bracket or an unknown code, only the full draft is shown, with nothing struck out. Brackets nest up to 50 deep.
-- Tidying mends spaces, punctuation and a sentence's first capital, and never changes a word, so "pH" gains no capital. An emptied paragraph goes with its number, and the rest aren't renumbered. Of two commas that meet, one stays, so put both inside the bracket if both should go.
+- Tidying mends spaces, punctuation and a sentence's first capital, and never changes a word, so "pH" gains no capital. An emptied paragraph goes with its number. Of two commas that meet, one stays, so put both inside the bracket if both should go.
 - A removed phrase passes its capital on if it began a sentence, even behind "(" or a quotation mark. A quotation that comes after the phrase keeps its case, since it may be a defined term. So do words in parentheses that come after it.
 - Of two full stops that meet at a bracket's edge, one stays, and ends the sentence. A typed "..." or ". . ." stays whole. It takes in a full stop that follows it there, but not one before it, so `[spp.]...` has four.
 - Beside a removed phrase, a no-break space or any other blank is tidied as a space is. Elsewhere it stays, so a number or a bullet that's indented by a no-break space is wording.
@@ -56,10 +60,27 @@ Where the brief is silent, the page goes by these:
   - either of those with bis, ter or quater, as in "2 bis.", "2ter." or "(b bis)". "(water)" stays wording;
   - one letter and a closing parenthesis, as in "a)";
   - digits joined by points, as in "3.1" or "7.1.1.", if the next wording in the source begins with a capital, past any "[" or empty alternative. So "2.5 km" stays wording, though "2.5 MW" doesn't.
-- An item's number straight after a clause's, as in "1. (a)" or "1. [(a)", is a number too, but a third isn't. If the wording goes, so does "(a)". Then "1." stays, alone on its line, only if an item comes next in that reading. "3.1 (a)" needs its capital after the "(a)".
-- A line's opening –, —, - or •, with a blank after it, is a bullet. Like a number, it stays unless its paragraph is emptied. It isn't an item, so it keeps no "1." above it. "– 18 °C" at the start of a line is taken for a bullet too, so type a sign with no blank.
+- An item's number straight after a clause's, as in "1. (a)" or "1. [(a)", is a number too, but a third isn't. If the wording goes, so does "(a)". "3.1 (a)" needs its capital after the "(a)".
+- A line's opening –, —, - or •, with a blank after it, is a bullet. Like a number, it stays unless its paragraph is emptied. "– 18 °C" at the start of a line is taken for a bullet too, so type a sign with no blank.
 - A flag shows as much of its code as tells it from the others, so SAL, SEN and KOR are SA, SE and K. A code that begins another is shown whole.
 - A tag stays when its wording is edited. It's for the secretariat to ask again.
+
+### Numbers
+
+- An article is a "##" heading that begins like "Article 5" or "Article 5 bis", in either case. It runs to the next "#" or "##". A clause runs to the next clause or heading, so the items, bullets and unnumbered paragraphs up to there are its own, and "3.1" isn't 3's. That's decided in the source, whatever a reading removes.
+- A clause or article that removals leave with only its number goes, unless something of its own is left under it, such as an undecided item's mark. Then its number stays, alone on its line. An emptied item always goes, and any Roman items under it join the letter before.
+- With Renumber on, articles count from 1 under each title, clauses from 1 under each heading, lettered items from (a), and Roman ones from (i). A bis, ter or quater gets an ordinary number, "b)" keeps its form, and (aa) follows (z). "3.1", "(1)", "(A)" and "Article 5A" stay as typed, and take no place in the count. So does a number with a bracket inside it, or one that a reading runs on after other wording. A changed number has a note, which isn't copied or printed.
+- A provision that's hidden only because a bracket is undecided keeps its place, and such a heading still restarts the clauses. So with the agreed text's marks off, a count can skip or restart with nothing to show why. One that its reader opposes has no place, even in an undecided bracket. Rivals in one bracket with the same number share a place.
+- A list ends at a clause or a heading. Any other paragraph ends it only if the next item is typed "(a)", or for a Roman list, "(i)". So a second list that's typed from "(b)" runs on from the first. Letters are always taken to be above Roman numerals, so a list that's nested the other way is miscounted.
+- "(i)" is a letter if its list's last letter was (h), unless (ii) comes next. So are "(v)" after (u) and "(x)" after (w), unless they carry on a Roman list. Any other is Roman. The limit is that a lone Roman (i) under (h) is taken for a letter, and the (i) of "(g), (i), (j)" for a Roman one. In "(b) (i) Nets", the "(i)" has its place in the count, though it's tidied as wording.
+- A dispute gives the place of its bracket's first wording, by the source's numbers. An unnumbered paragraph after a list is placed in its clause, and an item with no clause as in "Article 3, subparagraph (b)".
+
+### References
+
+- A reference is `<Article 5>`, `<Article 5, paragraph 2(b)(ii)>`, `<paragraph 2>` of this article, or `<subparagraph (b)>` of this clause. An item with no clause is `<Article 3, subparagraph (b)>`. The last part may be plural, as in `<Articles 2, 3 and 5>`, `<paragraphs 2 to 4>` or `<paragraphs 1(a) and (b)>`, and a range names only its ends. `<paragraph 3.1>` can be cited, but "(1)" and "(A)" can't.
+- A "<" is plain text unless "Article", "paragraph" or "subparagraph" comes straight after it, with its first letter in either case. `\<` always is. A reference that's malformed, has a bracket inside it, or names something that the source lacks is a mistake. Its words are tidied and counted as wording.
+- A reference reads "[removed: …]", with its words as typed, if the reading has removed anything that it names. Otherwise it's "ambiguous" if two places in the count were typed with that number, or else "undecided" if the provision is hidden as undecided. Neither switch hides these marks.
+- An article is looked for under the reference's own title, and only then under the others. A reference is also "ambiguous" if the numbers that it would show could lead elsewhere, as when two parts each have an Article 1 once they're renumbered.
 
 ## What's proved, and what's tested
 
