@@ -14,3 +14,4 @@ li { margin: 0 }
 .line { display: flex; flex-wrap: wrap; justify-content: space-between; align-items: baseline; gap: 0.2rem 0.6rem }
 .excerpt { flex: 1 1 7rem }
 small { white-space: nowrap }
+.address { color: var(--muted-foreground); font-size: 0.75rem }

@@ -5,6 +5,7 @@ import ./round_table { RoundTable }
 import ./disputes { Dispute, Holdup, Obstacle, Outcome }
 import ./draft { Branch }
 import ./flags { Tally }
+import ./outline { address_of_bracket }
 import ./selection
 
 table heading_for(obstacle: Obstacle) -> Str {
@@ -68,6 +69,7 @@ view Group(obstacle: Obstacle) {
 
 view Entry(dispute: Dispute) {
   bracket = desk.draft.brackets.get(dispute.bracket) else return
+  address = address_of_bracket(desk.draft, dispute.bracket)
 
   <button
     class="plain dispute"
@@ -76,6 +78,7 @@ view Entry(dispute: Dispute) {
   >
     <span class="reference">"[{dispute.bracket + 1}]"</span>
     <span class="details">
+      if not address.is_empty() { <span class="address">{address}</span> }
       for at, holdup in dispute.holdups key at {
         <Headline holdup={holdup}/>
         <Wording branch={holdup.branch}/>

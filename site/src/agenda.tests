@@ -1,5 +1,5 @@
 import test_tabs { css, open_tab }
-import ./helpers { open_with, roll }
+import ./helpers { hake, open_with, roll }
 
 with test_tabs
 
@@ -86,4 +86,11 @@ test "in a room of two, one entry names both the objector and the backer" {
   tab.type("Source", "@A Alba\n@B Brin\n[cod \{+A -B}]")
   expect tab.texts(css(".dispute .reference")) == ["[1]"]
   expect tab.texts(css(".by-one_objector strong")) == ["Brin objects", "Alba objects to deletion"]
+}
+
+test "each dispute says where it is, unless it's under no number" {
+  tab = open_with("[Whereas]\n{hake}")
+  expect tab.texts(css(".dispute .reference")) == ["[3]", "[2]", "[5]", "[1]"]
+  expect tab.texts(css(".dispute .address"))
+    == ["Article 2", "Article 1, paragraph 1 bis", "Article 3, paragraph 2"]
 }

@@ -1,5 +1,7 @@
 // What a negotiating draft is made of. The text is a flat list of tokens, each of which knows the
 // alternatives around it, so a bracket can hold half a word or several articles.
+import ./outline { Outline }
+import ./provisions { Provision }
 
 pub table Stance | sign: Str | label: Str {
   prefers        | "*"       | "prefers"
@@ -53,6 +55,9 @@ pub data Draft {
   brackets: List<Bracket> = [],
   tokens: List<Token> = [],
   problems: List<Problem> = [],
+  // These are in the source's order, and the outline counts them all.
+  provisions: List<Provision> = [],
+  outline: Outline = Outline {},
 }
 
 pub fn Alternative.stance(self, code: Str) -> Stance { @stances.get(code) else :silent }

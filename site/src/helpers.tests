@@ -7,6 +7,27 @@ pub const roll = "@A Alba\n@B Brin\n@C Cora\n"
 
 pub fn draft_of(text: Str) -> Draft { parser.parse("{roll}{text}") }
 
+// A short treaty with holes in its numbers, and references across them.
+pub const hake: Text = [
+  "## Article 1. Scope",
+  "1. This covers hake.",
+  `[1 bis. It covers squid. {+A -B -C}]`,
+  "2. It is subject to <Article 4, paragraph 3> and to Article 4 of the Code.",
+  "[## Article 2. Rights",
+  `Islanders keep their rights. {+A -B +C}]`,
+  "## Article 3. Gear",
+  "1. No Party shall permit:",
+  `[(a) drift nets; {-A -B -C}]`,
+  "(b) explosives;",
+  "(c) poison.",
+  `[2. Trawling is banned. {-A +B -C}]`,
+  "3. <Paragraph 1(b)> and <paragraph 2> bind boats <12 m.",
+  "## Article 4. Research",
+  `[1. Research is open. {-A -B -C}]`,
+  "2. It is subject to <Articles 2 and 3>.",
+  "3. It is exempt from <Article 3, paragraph 1(c)>.",
+].join("\n")
+
 // Random stances would seldom agree, so most of these are at or near a consensus.
 pub table Vote | tag: Str {
   carried      | `{+A +B *C}`

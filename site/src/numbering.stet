@@ -10,7 +10,7 @@ pub spec fn has_words_of(found: Numbered, text: [u8]) -> Bool {
 }
 
 // "quater" comes before "ter", which it ends with.
-const insertions: List<Text> = ["bis", "quater", "ter"]
+pub const insertions: List<Text> = ["bis", "quater", "ter"]
 
 // `text` begins a paragraph, and `following` is the next wording in the source.
 pub fn split_number(text: Str, following: Str) -> Numbered? {
@@ -63,7 +63,7 @@ fn cut_word(text: Str) -> (Str, Str)? {
   if after.size == rest.size { none } else { (word, after) }
 }
 
-fn past_blanks(text: Str) -> Str {
+pub fn past_blanks(text: Str) -> Str {
   claim wording.is_stripped(text, result)
 
   var rest = text

@@ -6,6 +6,8 @@ import ./draft {
 import unicode
 import ./lexer { Piece, code_in, entries_in, roll_words }
 import ./grammar { are_given_by, follows_its_tags, is_entry, is_path_before, lists_its_brackets }
+import ./outline { outline_of }
+import ./provisions { provisions_in }
 
 part proofs/parser
 
@@ -49,7 +51,13 @@ pub fn parse(source: Str) -> Draft {
     }
   }
 
-  parser.finish(source.size)
+  outlined(parser.finish(source.size))
+}
+
+fn outlined(take draft: Draft) -> Draft {
+  draft.provisions = provisions_in(draft)
+  draft.outline = outline_of(draft.provisions, _ => true)
+  draft
 }
 
 fn span_of(piece: Piece) -> Span {

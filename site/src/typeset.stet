@@ -4,6 +4,7 @@ import ./draft { Branch, Draft, Token }
 import ./layout
 import ./numbering { Numbered, past_item, split_item, split_number }
 import ./prose { Paragraph, Run, all_marks, are_legible, is_mark, marks_in }
+import ./provisions { follows_a_bracket, wording_after }
 import ./reading { Part, Reader, clean_reading, decide }
 import ./standing { has_lost }
 import ./tidy { tidy }
@@ -315,26 +316,6 @@ fn Galley.add_number(edit self, words: Run, found: Numbered) -> Run {
 
   @add(Run { ..words, role: :label, text: "{found.number} " })
   Run { ..words, text: found.wording }
-}
-
-// Such wording can come first in a reading, but it wasn't typed as the paragraph's number.
-fn follows_a_bracket(token: Token, draft: Draft) -> Bool {
-  earlier = draft.tokens[..draft.tokens.partition_point(it => it.start < token.start)]
-  earlier.last() is some(previous) and previous.kind is :close(_) and not previous.text.has('\n')
-}
-
-// The next wording on the token's line. It's from the source, so that every view has the same
-// numbers.
-fn wording_after(token: Token, draft: Draft) -> Str {
-  for next in draft.tokens[draft.tokens.partition_point(it => it.start <= token.start)..] {
-    match next.kind {
-      :line_break => break
-      :open(_) | :bar(_) | :close(_) | :tag(_) => {}
-      else => if not next.text.is_blank() { return next.text }
-    }
-  }
-
-  ""
 }
 
 fn Galley.end_paragraph(edit self) {

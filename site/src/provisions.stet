@@ -1,0 +1,222 @@
+// Finds the headings, clauses, items and other paragraphs of the source, in all its alternatives.
+import ./draft { Branch, Draft, Token }
+import ./numbering { Numbered, split_item, split_number }
+import ./numerals { base_of, plain_number, position_of_letters, position_of_roman, split_article }
+
+// A provision belongs to the last one before it that's less deep. A `point` has a bullet, or a
+// number such as "(1)", and a `passage` has neither. An article comes after its `heading`, since a
+// reading can have the heading without the number.
+pub table Level | depth: Int {
+  draft         | 0
+  title         | 1
+  heading       | 2
+  article       | 2
+  subheading    | 3
+  clause        | 3
+  dotted_clause | 3
+  letter        | 4
+  roman         | 5
+  point         | 6
+  passage       | 6
+}
+
+pub data Provision {
+  level: Level,
+  // This is plain, as in "1 bis" or "b", or else empty.
+  number: Text = "",
+  // These are of the token that it begins in.
+  start: Int = 0,
+  within: List<Branch> = [],
+  // The level whose count starts again after it, as after the words that lead in to a list.
+  restarts: Level? = none,
+}
+
+// Whether two things are in different alternatives of one bracket, so that no reading has both.
+pub fn are_rivals(one: [Branch], other: [Branch]) -> Bool {
+  shared = one.common_prefix(other).size
+  shared < min(one.size, other.size) and one[shared].bracket == other[shared].bracket
+}
+
+// What a line has so far.
+type Stage = nothing | heading_mark | clause_number | item_number | wording
+
+// A line can be at several stages, since they depend on what a reading takes from its brackets.
+type Scan {
+  found: List<Provision> = [Provision { level: :draft }],
+  stages: List<Stage> = [:nothing],
+  // For each open bracket, the stages before it, and those that it can end at.
+  open: List<(List<Stage>, List<Stage>)> = [],
+}
+
+// The first stands for the draft itself, so that all wording belongs to some provision.
+pub fn provisions_in(draft: Draft) -> List<Provision> {
+  var scan = Scan {}
+  for token in draft.tokens { scan.read(token, draft) }
+  var found = take scan.found
+  for at in 0..found.size {
+    if found[at].level == :roman and is_a_letter(found, at) { found[at].level = :letter }
+    if (found[at].level, found[at].number[..]) is (:letter, "a") | (:roman, "i") {
+      mark_lead_in(edit found, at)
+    }
+  }
+
+  found
+}
+
+fn Scan.read(edit self, token: Token, draft: Draft) {
+  match token.kind {
+    :line_break => @stages = [:nothing]
+    :open(_) => {
+      if token.text.has('\n') { @stages = [:nothing] }
+      @open.push((@stages, @stages))
+    }
+    :bar(_) | :close(_) => @end_alternative(token)
+    :heading => @add_heading(token)
+    :words if not follows_a_bracket(token, draft) => @add_wording(token, @add_numbers(token, draft))
+    :words | :escape | :mistake => @add_wording(token, token.text)
+    :roll_call | :tag(_) => {}
+  }
+}
+
+fn Scan.end_alternative(edit self, token: Token) {
+  (before, earlier) = @open.pop() else panic("the parser only marks a bracket that's open")
+  ends = earlier + @stages.filter(it => not earlier.has(it))
+  if token.kind is :bar(_) {
+    @stages = before
+    @open.push((before, ends))
+  } else {
+    @stages = if token.text.has('\n') { [:nothing] } else { ends }
+  }
+}
+
+fn Scan.add(edit self, token: Token, level: Level, number: Str = "") {
+  @found.push(Provision {
+    level,
+    number: plain_number(number),
+    start: token.start,
+    within: token.within,
+    restarts: if level == :subheading { some(:clause) } else { none },
+  })
+}
+
+fn Scan.add_heading(edit self, token: Token) {
+  level: Level = match token.text.trim() {
+    "#" => :title
+    "##" => :heading
+    else => :subheading
+  }
+
+  @add(token, level)
+  @stages = if level == :heading { [:heading_mark] } else { [:wording] }
+}
+
+fn Scan.add_wording(edit self, token: Token, text: Str) {
+  if text.is_blank() { return }
+  if @stages == [:nothing] { @add(token, :passage) }
+  @stages = [:wording]
+}
+
+// Returns the wording that follows them.
+fn Scan.add_numbers(edit self, token: Token, draft: Draft) -> Text {
+  if @stages.has(:heading_mark) and split_article(token.text) is some((number, _)) {
+    @add(token, :article, number: number)
+    return token.text
+  }
+
+  var rest = token.text
+  if @stages.has(:nothing) and split_number(rest, wording_after(token, draft)) is some(found) {
+    rest = @add_number(token, found)
+  }
+
+  if @stages.has(:clause_number) and split_item(rest) is some(found) {
+    rest = @add_number(token, found)
+  }
+
+  // This is typeset as wording, but without a place, the "(ii)" below it would become "(i)".
+  if @stages.has(:item_number) and split_item(rest)?.number == "(i)" {
+    @add(token, :roman, number: "i")
+  }
+
+  rest
+}
+
+fn Scan.add_number(edit self, token: Token, found: Numbered) -> Text {
+  @add(token, level_of(found), number: found.number)
+  @stages = match found.style {
+    :clause => [:clause_number]
+    :item => [:item_number]
+    else => [:wording]
+  }
+
+  found.wording
+}
+
+// An "(i)" is Roman until its neighbors are known.
+fn level_of(found: Numbered) -> Level {
+  number = plain_number(found.number)
+  match found.style {
+    :clause => if number.has('.') { :dotted_clause } else { :clause }
+    :item if position_of_roman(base_of(number)) is not none => :roman
+    :item if position_of_letters(base_of(number)) is not none => :letter
+    else => :point
+  }
+}
+
+// Whether a numeral such as "(i)" carries on the letters, and not a Roman list.
+fn is_a_letter(found: [Provision], at: Int) -> Bool {
+  item = found[at]
+  position = position_of_letters(base_of(item.number)) else return false
+  last_letter = found[..at].last_where(it => is_beside(it, item, :letter)) else return false
+  is_inserted = item.number.has(' ')
+  if last_letter.level != :letter
+      or last_letter.start == item.start
+      or position_of_letters(base_of(last_letter.number)) != position - Int(not is_inserted) {
+    return false
+  }
+
+  before: read Provision? = found[..at].last_where(it => is_beside(it, item, :roman))
+  after: read Provision? = found[at + 1..].first_where(it => is_beside(it, item, :roman))
+  not (before is some(previous) and are_roman_neighbors(previous, item))
+    and not (after is some(next) and are_roman_neighbors(item, next))
+}
+
+// Whether `other` can be read with `item`, and is no deeper than `level`.
+fn is_beside(other: Provision, item: Provision, level: Level) -> Bool {
+  other.level.depth <= level.depth and not are_rivals(other.within, item.within)
+}
+
+fn are_roman_neighbors(first: Provision, second: Provision) -> Bool {
+  first.level == :roman
+    and second.level == :roman
+    and position_of_roman(base_of(first.number)).map(it => it + 1)
+      == position_of_roman(second.number)
+}
+
+// The paragraphs just before a list's first item part it from any list before them.
+fn mark_lead_in(edit found: List<Provision>, first: Int) {
+  for at in reverse 0..first {
+    if are_rivals(found[at].within, found[first].within) { continue }
+    if found[at].level is not :point | :passage { return }
+    found[at].restarts = found[first].level
+  }
+}
+
+// Such wording can come first in a reading, but it wasn't typed as the paragraph's number.
+pub fn follows_a_bracket(token: Token, draft: Draft) -> Bool {
+  earlier = draft.tokens[..draft.tokens.partition_point(it => it.start < token.start)]
+  earlier.last() is some(previous) and previous.kind is :close(_) and not previous.text.has('\n')
+}
+
+// The next wording on the token's line. It's from the source, so that every view has the same
+// numbers.
+pub fn wording_after(token: Token, draft: Draft) -> Str {
+  for next in draft.tokens[draft.tokens.partition_point(it => it.start <= token.start)..] {
+    match next.kind {
+      :line_break => break
+      :open(_) | :bar(_) | :close(_) | :tag(_) => {}
+      else => if not next.text.is_blank() { return next.text }
+    }
+  }
+
+  ""
+}
