@@ -28,6 +28,16 @@ pub const hake: Text = [
   "3. It is exempt from <Article 3, paragraph 1(c)>.",
 ].join("\n")
 
+// Alba opposes nearly all of this one.
+pub const hollow: Text = [
+  `## Article 1. [Fund {-A}]`,
+  `[Fleets pay. {-A}]`,
+  `## Article 2. [Gear {-A}]`,
+  `1. (a) [Lines {-A}].`,
+  `2. [Each Party marks {-A}]:`,
+  "(a) nets, as <paragraph 2> says.",
+].join("\n")
+
 // Random stances would seldom agree, so most of these are at or near a consensus.
 pub table Vote | tag: Str {
   carried      | `{+A +B *C}`

@@ -30,7 +30,7 @@ pub fn outline_of(provisions: [Provision], is_counted: fn(Int) -> Bool) -> Outli
     }
 
     provision = provisions[at]
-    previous = outline.last_place(provisions[..at], provision.within)
+    previous = outline.place(outline.last_counted(provisions[..at], provision.within))
     if provision.restarts is some(level) { counts[(outline.above(previous, level), level)] = 0 }
     (level, number) = (provision.level, provision.number)
     parent = outline.above(previous, level)
@@ -59,19 +59,27 @@ fn Outline.rivals_place(self, places: [Int], provisions: [Provision], newcomer: 
   })
 }
 
-// The place of the last of `earlier` that's counted, and can be read along with `within`.
-fn Outline.last_place(self, earlier: [Provision], within: [Branch]) -> Int {
+// The last of `earlier` that's counted, and can be read along with `within`.
+fn Outline.last_counted(self, earlier: [Provision], within: [Branch]) -> Int {
   for at, provision in reverse earlier {
-    if @place_of[at] is some(place) and not are_rivals(provision.within, within) { return place }
+    if @place_of[at] is not none and not are_rivals(provision.within, within) { return at }
   }
 
   0
 }
 
-// The place that a token's wording is in.
-pub fn Outline.place_at(self, token: Token, draft: Draft) -> Int {
+// The provision that a token's wording is in.
+pub fn Outline.provision_at(self, token: Token, draft: Draft) -> Int {
   begun = draft.provisions.partition_point(it => it.start <= token.start)
-  @last_place(draft.provisions[..begun], token.within)
+  @last_counted(draft.provisions[..begun], token.within)
+}
+
+pub fn Outline.place(self, provision: Int) -> Int {
+  @place_of[provision] else panic("the provision is counted")
+}
+
+pub fn Outline.place_at(self, token: Token, draft: Draft) -> Int {
+  @place(@provision_at(token, draft))
 }
 
 // The place that something of this level would belong to, if it came next after `place`.

@@ -4,6 +4,7 @@ import ./draft { Branch }
 pub type Role =
   | wording
   | label  // A paragraph's number, such as "2." or "(b)", or its bullet.
+  | article  // The start of a heading, such as "Article 5.". It's tidied as wording.
   | undecided
   | gap  // A removed phrase, until it's tidied away. Its text is how that phrase began.
   | open
@@ -12,7 +13,14 @@ pub type Role =
   | tag(Branch)
 
 // `bracket` is the innermost one that the run comes from. Wording is struck once it has lost.
-pub data Run { role: Role, text: Text, bracket: Int? = none, is_struck: Bool = false }
+pub data Run {
+  role: Role,
+  text: Text,
+  bracket: Int? = none,
+  is_struck: Bool = false,
+  // In a clean reading, the provision that it was typed in.
+  provision: Int = 0,
+}
 
 // Whether this is a bracketed word, such as "[undecided]", which can't be taken for a blank.
 pub spec fn is_mark(text: [u8]) -> Bool {
@@ -32,8 +40,18 @@ pub spec fn are_legible(runs: [Run]) -> Bool {
 
 pub type Style = title | heading | plain | clause | item | bullet
 
-// A clause `has_item` if its first item was typed on the same line, as in "1. (a)".
-pub data Paragraph { style: Style = :plain, has_item: Bool = false, runs: List<Run> = [] }
+pub data Paragraph { style: Style = :plain, has_removal: Bool = false, runs: List<Run> = [] }
+
+// Whether a tidied paragraph is just a clause's or an article's number, and its punctuation.
+pub fn is_number_alone(paragraph: Paragraph) -> Bool {
+  first = paragraph.runs.first() else return false
+  (first.role == :article or (first.role == :label and paragraph.style == :clause))
+    and paragraph.runs[1..].all(run => run.role == :wording and run.text.chars.all(sets_off_a_number))
+}
+
+pub fn sets_off_a_number(char: Char) -> Bool {
+  char.is_space() or char is '.' | ',' | ':' | '-' | '–' | '—'
+}
 
 pub spec fn all_marks(paragraphs: [Paragraph]) -> [Run] {
   paragraphs.flat_map(it => marks_in(it.runs))

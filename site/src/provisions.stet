@@ -1,4 +1,5 @@
 // Finds the headings, clauses, items and other paragraphs of the source, in all its alternatives.
+import unicode
 import ./draft { Branch, Draft, Token }
 import ./numbering { Numbered, split_item, split_number }
 import ./numerals { base_of, plain_number, position_of_letters, position_of_roman, split_article }
@@ -27,6 +28,8 @@ pub data Provision {
   // These are of the token that it begins in.
   start: Int = 0,
   within: List<Branch> = [],
+  // Whether that token has a word after the number.
+  has_words: Bool = false,
   // The level whose count starts again after it, as after the words that lead in to a list.
   restarts: Level? = none,
 }
@@ -36,6 +39,8 @@ pub fn are_rivals(one: [Branch], other: [Branch]) -> Bool {
   shared = one.common_prefix(other).size
   shared < min(one.size, other.size) and one[shared].bracket == other[shared].bracket
 }
+
+pub fn has_words(text: Str) -> Bool { text.chars.any(unicode.is_word_char) }
 
 // What a line has so far.
 type Stage = nothing | heading_mark | clause_number | item_number | wording
@@ -89,12 +94,13 @@ fn Scan.end_alternative(edit self, token: Token) {
   }
 }
 
-fn Scan.add(edit self, token: Token, level: Level, number: Str = "") {
+fn Scan.add(edit self, token: Token, level: Level, number: Str = "", wording: Str = "") {
   @found.push(Provision {
     level,
     number: plain_number(number),
     start: token.start,
     within: token.within,
+    has_words: has_words(wording),
     restarts: if level == :subheading { some(:clause) } else { none },
   })
 }
@@ -112,14 +118,14 @@ fn Scan.add_heading(edit self, token: Token) {
 
 fn Scan.add_wording(edit self, token: Token, text: Str) {
   if text.is_blank() { return }
-  if @stages == [:nothing] { @add(token, :passage) }
+  if @stages == [:nothing] { @add(token, :passage, wording: text) }
   @stages = [:wording]
 }
 
 // Returns the wording that follows them.
 fn Scan.add_numbers(edit self, token: Token, draft: Draft) -> Text {
-  if @stages.has(:heading_mark) and split_article(token.text) is some((number, _)) {
-    @add(token, :article, number: number)
+  if @stages.has(:heading_mark) and split_article(token.text) is some((number, wording)) {
+    @add(token, :article, number: number, wording: wording)
     return token.text
   }
 
@@ -134,14 +140,14 @@ fn Scan.add_numbers(edit self, token: Token, draft: Draft) -> Text {
 
   // This is typeset as wording, but without a place, the "(ii)" below it would become "(i)".
   if @stages.has(:item_number) and split_item(rest)?.number == "(i)" {
-    @add(token, :roman, number: "i")
+    @add(token, :roman, number: "i", wording: rest)
   }
 
   rest
 }
 
 fn Scan.add_number(edit self, token: Token, found: Numbered) -> Text {
-  @add(token, level_of(found), number: found.number)
+  @add(token, level_of(found), number: found.number, wording: found.wording)
   @stages = match found.style {
     :clause => [:clause_number]
     :item => [:item_number]

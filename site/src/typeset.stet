@@ -3,8 +3,12 @@ import unicode
 import ./draft { Branch, Draft, Token }
 import ./layout
 import ./numbering { Numbered, past_item, split_item, split_number }
-import ./prose { Paragraph, Run, all_marks, are_legible, is_mark, marks_in }
-import ./provisions { follows_a_bracket, wording_after }
+import ./numerals { split_article }
+import ./presence { absences_in, vacant_numbers }
+import ./prose {
+  Paragraph, Run, all_marks, are_legible, is_mark, is_number_alone, marks_in, sets_off_a_number,
+}
+import ./provisions { Provision, follows_a_bracket, wording_after }
 import ./reading { Part, Reader, clean_reading, decide }
 import ./standing { has_lost }
 import ./tidy { tidy }
@@ -79,7 +83,28 @@ pub fn clean(draft: Draft, reader: Reader, marks_open_points: Bool = true) -> Li
   }
 
   parts = try clean_reading(draft, reader)
-  all_tidied(laid_out(parts, draft, marker))
+  paragraphs = all_tidied(laid_out(parts, draft, marker))
+  if not paragraphs.any(is_number_alone) { return paragraphs }
+  vacant = vacant_numbers(paragraphs, draft, absences_in(draft, reader), marker is not none)
+  pruned(paragraphs, vacant)
+}
+
+fn pruned(paragraphs: [Paragraph], vacant: Set<Int>) -> List<Paragraph> {
+  var kept = List<Paragraph>()
+  for at, paragraph in paragraphs {
+    if vacant.has(at) { continue }
+    is_bared = paragraph.has_removal and is_number_alone(paragraph)
+    kept.push(if is_bared { without_loose_marks(paragraph) } else { paragraph })
+  }
+
+  kept
+}
+
+// The dash in "Article 5 –" has nothing left to lead to.
+fn without_loose_marks(paragraph: Paragraph) -> Paragraph {
+  number = paragraph.runs[0]
+  (text, _) = unicode.split_suffix_where(number.text, it => it != '.' and sets_off_a_number(it))
+  Paragraph { ..paragraph, runs: [Run { ..number, text }] }
 }
 
 fn laid_out(parts: [Part], draft: Draft, marker: Str?) -> List<Paragraph> {
@@ -102,7 +127,7 @@ fn laid_out(parts: [Part], draft: Draft, marker: Str?) -> List<Paragraph> {
 
     if part.token.kind is :open(_) | :close(_) { galley.add_padding(part.token) }
     if stand_in(part, marker, openings, worded) is some(run) { galley.add(run) }
-    galley.add_text(part.token, draft)
+    galley.add_text(part.token, draft, provision: draft.outline.provision_at(part.token, draft))
   }
 
   galley.finish()
@@ -165,7 +190,7 @@ fn all_tidied(paragraphs: [Paragraph]) -> List<Paragraph> {
 
     if tidied(paragraph) is some(found) {
       kept.push(found)
-    } else if paragraph.has_item and begins_with_item(paragraphs[at + 1..]) {
+    } else if paragraph.style == :clause {
       kept.push(bare_number(paragraph))
     }
   }
@@ -173,17 +198,10 @@ fn all_tidied(paragraphs: [Paragraph]) -> List<Paragraph> {
   kept
 }
 
-// Whether an item is the first thing left of these. An emptied "2. (a)" would head it instead.
-fn begins_with_item(paragraphs: [Paragraph]) -> Bool {
-  proved require every paragraph in paragraphs { are_legible(paragraph.runs) }
-
-  paragraphs.first_where(it => it.has_item or tidied(it) is not none)?.style == :item
-}
-
-// A clause's number on a line of its own, to head the items that are left.
+// A clause's number on a line of its own, to head whatever is left under it.
 fn bare_number(clause: Paragraph) -> Paragraph {
   number = clause.runs.filter(run => run.role == :label)[0]
-  Paragraph { style: clause.style, runs: [Run { ..number, text: number.text.trim_end() }] }
+  Paragraph { ..clause, has_removal: true, runs: [Run { ..number, text: number.text.trim_end() }] }
 }
 
 // A paragraph that has lost all its wording goes, and takes its number with it.
@@ -199,8 +217,9 @@ fn tidied(paragraph: Paragraph) -> Paragraph? {
   label = paragraph.runs.filter(run => run.role == :label)
   body = tidy(paragraph.runs.filter(run => run.role != :label))
   proof labels_are_not_marks(paragraph.runs)
-  if body.is_empty() and paragraph.runs.any(run => run.role == :gap) { return none }
-  Paragraph { ..paragraph, runs: label + body }
+  has_removal = paragraph.runs.any(run => run.role == :gap)
+  if body.is_empty() and has_removal { return none }
+  Paragraph { ..paragraph, has_removal, runs: label + body }
 }
 
 fn Galley.add(edit self, take run: Run) {
@@ -242,7 +261,13 @@ fn Galley.add_padding(edit self, token: Token) {
   }
 }
 
-fn Galley.add_text(edit self, token: Token, draft: Draft, is_struck: Bool = false) {
+fn Galley.add_text(
+  edit self,
+  token: Token,
+  draft: Draft,
+  is_struck: Bool = false,
+  provision: Int = 0,
+) {
   claim @keeps_marks(old self)
   claim @keeps_order(old self)
   claim if (old self).is_in_order() and token.kind is not :open(_) | :close(_) {
@@ -251,10 +276,18 @@ fn Galley.add_text(edit self, token: Token, draft: Draft, is_struck: Bool = fals
 
   claim if token.kind is :open(_) | :close(_) { identical(self, old self) }
 
-  run = Run { role: :wording, text: token.text, bracket: token.within.last()?.bracket, is_struck }
+  run = Run {
+    role: :wording,
+    text: token.text,
+    bracket: token.within.last()?.bracket,
+    is_struck,
+    provision,
+  }
+
   match token.kind {
     :words if @is_at_start() and not follows_a_bracket(token, draft) =>
       @add_first_words(run, wording_after(token, draft))
+    :words if @begins_article(token, draft.provisions[provision]) => @add_article(run)
     :words | :mistake => @add(run)
     :escape => @add(Run { ..run, text: token.text[1..] })
     :line_break => @end_paragraph()
@@ -268,6 +301,21 @@ fn Galley.is_at_start(self) -> Bool {
   @current.style is :plain | :clause
     and @current.runs.all(run => run.role is :open | :bar | :gap | :label or run.text.is_blank())
     and @current.runs.count(run => run.role == :label) < 2
+}
+
+fn Galley.begins_article(self, token: Token, provision: Provision) -> Bool {
+  provision.level == :article
+    and provision.start == token.start
+    and @current.runs.all(run => run.role == :gap or run.text.is_blank())
+}
+
+// The marks after the number go with it, so that tidying finds no seam before them.
+fn Galley.add_article(edit self, words: Run) {
+  (_, after) = split_article(words.text) else panic("the source has an article here")
+  (_, title) = unicode.split_prefix_where(after, sets_off_a_number)
+  cut = words.text.size - title.size
+  @add(Run { ..words, role: :article, text: words.text[..cut] })
+  @add(Run { ..words, text: words.text[cut..] })
 }
 
 fn Galley.has_body_text(self) -> Bool {
@@ -286,14 +334,9 @@ fn Galley.add_first_words(edit self, words: Run, following: Str) {
   if @current.style == :plain and split_number(rest.text, following) is some(found) {
     @current.style = found.style
     rest = @add_number(rest, found)
-
-    // The item may be in a bracket that this reading leaves out.
-    @current.has_item =
-      found.style == :clause and rest.text.is_blank() and split_item(following) is not none
   }
 
   if @current.style == :clause and split_item(rest.text) is some(found) {
-    @current.has_item = true
     rest = @add_number(rest, found)
   }
 

@@ -524,10 +524,10 @@ test "an item's number after a clause's goes with its wording" {
 }
 
 // A line of an outline, and what Alba reads of it. "?" stands for a clause's number that waits for
-// an item.
+// something of its own.
 table Entry          | source: Str                               | reading: Str {
   clause             | "# Nets"                                  | "# Nets"
-  emptied_clause     | `# [Nets {-A}].`                          | ""
+  emptied_clause     | `# [Nets {-A}].`                          | "?"
   item               | "@ Pots"                                  | "@ Pots"
   emptied_item       | `@ [Pots {-A}];`                          | ""
   both               | `# @ [Where possible, {-A}] lines`        | "# @ Lines"
@@ -544,19 +544,21 @@ table Entry          | source: Str                               | reading: Str 
   unnumbered         | "Traps"                                   | "Traps"
 }
 
-test "a clause's number outlasts its first item just when another comes next" (
+test "a clause's number outlasts its wording just when something of its own is left" (
   entries: List<Entry>,
   pick: u8,
 ) {
   clause = ["1.", "2 bis.", "3ter."][Int(pick) % 3]
   item = ["(a)", "(iv)", "b)", "(b ter)"][Int(pick) % 4]
-  var expected = List<Text>()
+  var expected = List<Text>(), has_own = false
   for entry in reverse entries {
     if entry.reading == "?" {
-      if expected.first() is some(next) and next.starts_with("@") { expected.insert(0, "#") }
+      if has_own { expected.insert(0, "#") }
     } else if not entry.reading.is_empty() {
       expected.insert(0, entry.reading)
     }
+
+    has_own = not entry.source.has('#') and (has_own or not entry.reading.is_empty())
   }
 
   source = entries.map(it => it.source).join("\n")
@@ -599,7 +601,7 @@ test "only a line's opening mark is a bullet, and only with a blank after it" {
   }
 
   expect alba_reads("Halcyon Inc. [{bullet} North \{-A}] reports.") == "Halcyon Inc. reports."
-  expect alba_reads("1. (a) [Nets \{-A}]\n{bullet} pots") == "{bullet} pots"
+  expect alba_reads("1. (a) [Nets \{-A}]\n{bullet} pots") == "1.\n{bullet} pots"
 }
 
 test "an emptied pair of straight single marks or guillemets goes, and an apostrophe stays" {
@@ -680,4 +682,35 @@ test "an ellipsis after a removed phrase stays whole" {
 test "a question keeps its mark after an abbreviation" {
   expect alba_reads(`Does it cover Sebastes spp. [and eggs {-A}]?`)
     == "Does it cover Sebastes spp.?"
+}
+
+test "a clause or an article that's left with only its number goes, unless it heads something" {
+  expect alba_reads(helpers.hollow) == "Article 2.\n2.\n(a) nets, as <paragraph 2> says."
+}
+
+test "an article's number is alone however its title was set off" {
+  for (title, number) in [
+    (`. [Fund {-A}]`, "Article 2 bis."), (`. [Fund {-A}].`, "Article 2 bis."),
+    (` – [Fund {-A}]`, "Article 2 bis"), (`: [{+A} | Fund]`, "Article 2 bis"),
+    (` ([Fund {-A}])`, "Article 2 bis"), ("", "Article 2 bis"),
+  ] {
+    expect alba_reads("## Article 2 bis{title}\n1. [Fleets pay. \{-A}]\n## Annex") == "Annex"
+    expect alba_reads("## Article 2 bis{title}\n### Fleets") == "{number}\nFleets"
+  }
+}
+
+test "a number that was typed alone stays, and so does an article with a title" {
+  expect alba_reads("## Article 1\n1. \n[2. Nets \{-A}]\n## Article 2 –\n[## Article 3 \{-A}]")
+    == "Article 1\n1. \nArticle 2 –"
+  expect alba_reads("## Article 1 : Fund\n[Fleets pay. \{-A}]") == "Article 1 : Fund"
+}
+
+test "an undecided bracket's mark keeps only its own clause's number" {
+  text = "1. [Nets \{-A -B -C}]:\n[(a) drifting]\n2. [Pots \{-A -B -C}]\n[3. Lines]"
+  expect alba_reads(text) == "1.\n[undecided]\n[undecided]"
+  expect reading_of(text, :everyone, marks_open_points: false) == ""
+}
+
+test "what follows rivals with one number is their own" {
+  expect alba_reads("[1. [Nets \{-A}]: \{+A} | 1. Pots:]\n(a) fixed") == "1.\n(a) fixed"
 }

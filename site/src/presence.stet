@@ -1,0 +1,102 @@
+// What a reading has made of each provision.
+import ./decisions { Decision, is_rejected }
+import ./draft { Branch, Draft, Token }
+import ./numerals { plain_number }
+import ./prose { Paragraph, Run, is_number_alone }
+import ./provisions { Provision, has_words }
+import ./reading { Fate, Reader, decide }
+
+// The places of the source's outline that have wording which a reading doesn't show.
+pub data Absences { removed: Set<Int> = Set(), undecided: Set<Int> = Set() }
+
+// Wording that its reader opposes is removed, however the rest of its bracket is decided.
+fn fate_within(within: [Branch], draft: Draft, reader: Reader, decided: [Decision]) -> Fate {
+  var fate = Fate.kept
+  for branch in within {
+    match decided[branch.bracket] {
+      :takes(taken) if taken == branch.alternative => {}
+      :undecided if not is_opposed(draft, reader, branch) => fate = :undecided
+      else => return :removed
+    }
+  }
+
+  fate
+}
+
+fn is_opposed(draft: Draft, reader: Reader, branch: Branch) -> Bool {
+  match reader {
+    :everyone => is_rejected(draft.alternative(branch), draft.delegations)
+    :delegation(code) => draft.alternative(branch).is_opposed_by(code)
+  }
+}
+
+pub fn absences_in(draft: Draft, reader: Reader) -> Absences {
+  decided = decide(draft, reader)
+  var absences = Absences {}
+  for token in draft.tokens {
+    if token.kind is not :words | :escape { continue }
+    fate = fate_within(token.within, draft, reader, decided)
+    if fate == :kept { continue }
+    provision = draft.outline.provision_at(token, draft)
+    if not has_wording(token, draft.provisions[provision]) { continue }
+    edit places = if fate == :removed { absences.removed } else { absences.undecided }
+    add_owners(edit places, draft, provision)
+  }
+
+  absences
+}
+
+fn has_wording(token: Token, owner: Provision) -> Bool {
+  if owner.start == token.start { owner.has_words } else { has_words(token.text) }
+}
+
+// Adds a provision's place, and those of the clause and the article that it's in.
+fn add_owners(edit places: Set<Int>, draft: Draft, provision: Int) {
+  var place = draft.outline.place(provision)
+  if not places.add(place) { return }
+  while place != 0 {
+    place = draft.outline.places[place].parent
+    if draft.outline.places[place].level is :article | :clause | :dotted_clause { places.add(place) }
+  }
+}
+
+// The positions of the paragraphs that removals have left with only a number, and with nothing of
+// their own under them.
+pub fn vacant_numbers(
+  paragraphs: [Paragraph],
+  draft: Draft,
+  absences: Absences,
+  shows_marks: Bool,
+) -> Set<Int> {
+  claim every at in result { 0 <= at < paragraphs.size and is_number_alone(paragraphs[at]) }
+
+  var vacant = Set<Int>(), occupied = Set<Int>()
+  for at, paragraph in reverse paragraphs {
+    if is_number_alone(paragraph) and numbered_by(paragraph.runs[0], draft) is some(provision) {
+      place = draft.outline.place(provision)
+      is_open = absences.undecided.has(place)
+      has_lost = paragraph.has_removal or is_open or absences.removed.has(place)
+      if has_lost and not occupied.has(place) and not (is_open and shows_marks) {
+        vacant.add(at)
+        continue
+      }
+    }
+
+    for run in paragraph.runs { add_owners(edit occupied, draft, run.provision) }
+  }
+
+  vacant
+}
+
+// The provision whose number this run is. In "1. (a)", two begin in one token.
+fn numbered_by(run: Run, draft: Draft) -> Int? {
+  if run.role == :article { return run.provision }
+  if run.role != :label { return none }
+  start = draft.provisions[run.provision].start
+  number = plain_number(run.text)
+  for at in draft.provisions.partition_point(it => it.start < start)..=run.provision {
+    if draft.provisions[at].number == number { return at }
+  }
+
+  none
+}
