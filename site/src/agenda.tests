@@ -94,3 +94,9 @@ test "each dispute says where it is, unless it's under no number" {
   expect tab.texts(css(".dispute .address"))
     == ["Article 2", "Article 1, paragraph 1 bis", "Article 3, paragraph 2"]
 }
+
+test "a reference's words are shown and counted in its dispute" {
+  tab = open_with(`1. Nets go [under <paragraph 1> {+A +B -C}].`)
+  expect tab.texts(css(".dispute .excerpt")) == ["under paragraph 1"]
+  expect tab.texts(css(".dispute small")) == ["3 words"]
+}

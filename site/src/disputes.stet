@@ -352,7 +352,7 @@ fn words_at_stake(draft: Draft, decided: [Decision]) -> Map<Branch, Int> {
 // A bracket only parts two words if it has a blank just inside it.
 fn wording_of(token: Token) -> Str {
   match token.kind {
-    :words | :escape | :line_break => token.text
+    :words | :escape | :reference | :line_break => token.wording()
     :open(_) | :close(_) if token.text.size > 1 => " "
     else => ""
   }

@@ -35,6 +35,7 @@ pub data Bracket {
 pub type Kind =
   | words
   | escape
+  | reference
   | line_break
   | heading
   | roll_call
@@ -82,6 +83,11 @@ pub fn Draft.alternative(self, branch: Branch) -> edit Alternative {
 pub fn Span.has(self, at: Int) -> Bool { @start <= at < @end }
 
 pub fn Token.span(self) -> Span { Span { start: @start, end: @start + @text.size } }
+
+// A reference's words are those between its angle brackets.
+pub fn Token.wording(self) -> Str {
+  if @kind == :reference { @text[1..@text.size - 1] } else { @text }
+}
 
 // The bracket of which this is the "[", a "|" or the "]".
 pub fn Token.marked_bracket(self) -> Int? {

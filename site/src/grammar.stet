@@ -77,6 +77,7 @@ pub spec fn is_read_from(token: Token, piece: Piece) -> Bool {
   token.text == piece.text and token.start == piece.start and match token.kind {
     :words => piece.shape == :words
     :escape => piece.shape == :escape
+    :reference => piece.shape == :reference
     :line_break => piece.shape == :line_break
     :heading => piece.shape == :heading
     :roll_call => piece.shape == :roll_call and token.within.is_empty()

@@ -29,7 +29,7 @@ pub proof fn agreed_words_are_backed_by_all(source: Str, at: Int, opening: Int) 
       and parse(source) returns draft
       and clean_reading(draft, :everyone) returns some(parts) {
     if 0 <= opening < at < pieces.size
-        and pieces[at].shape is :words | :escape
+        and pieces[at].shape is :words | :escape | :reference
         and (any part in parts { part.token == draft.tokens[at] })
         and is_still_open(pieces, opening, at) {
       any branch in draft.tokens[at].within {
@@ -44,7 +44,7 @@ pub proof fn agreed_words_are_backed_by_all(source: Str, at: Int, opening: Int) 
       and parse(source) returns draft
       and clean_reading(draft, :everyone) returns some(parts) {
     if 0 <= opening < at < pieces.size
-        and pieces[at].shape is :words | :escape
+        and pieces[at].shape is :words | :escape | :reference
         and parts.first_where(part => part.token == draft.tokens[at]) is some(part)
         and is_still_open(pieces, opening, at) {
       branch = draft.tokens[at].within[grammar.depth_before(pieces, opening)]

@@ -10,6 +10,7 @@ pub spec fn with_part(words: [Int], part: Part, mark: [u8]) -> [Int] {
   match part.token.kind {
     :words | :mistake => with_text(words, text)
     :escape => if text.size > 0 { with_text(words, text[1..]) } else { words }
+    :reference => if text.size > 1 { with_text(words, text[1..text.size - 1]) } else { words }
     :line_break => ended(words)
     :open(_) => if part.fate == :undecided { with_text(spaced, mark) } else { spaced }
     :close(_) => spaced

@@ -1,5 +1,6 @@
 // Cuts the source into pieces that join up to exactly the source again.
 import unicode
+import ./citations { split_division }
 
 pub type Shape =
   | words
@@ -12,13 +13,15 @@ pub type Shape =
   | close
   | tag
   | stray_brace
+  | reference
+  | stray_angle
 
 pub data Piece { shape: Shape, text: Text, start: Int }
 
 const blank = ascii_set(" \t\n")
 const heading_marks = ascii_set("#")
 const notation = ascii_set(`[]|{}`)
-const escapable = ascii_set(`[]|{}\@#`)
+const escapable = ascii_set(`[]|{}\@#<`)
 
 // These spell out their bytes, so that the claims share no set with the code.
 spec fn is_blank(byte: u8) -> Bool { byte is ' ' | '\t' | '\n' }
@@ -49,6 +52,11 @@ pub spec fn is_spelt_as(text: [u8], shape: Shape) -> Bool {
         and every at in brace + 1..text.size - 1 { not is_mark(text[at]) }
     }
     :stray_brace => text.size == 1 and text[0] is '{' | '}'
+    :reference => text.size >= 2
+      and text[0] == '<'
+      and text[text.size - 1] == '>'
+      and every byte in text { not is_mark(byte) }
+    :stray_angle => text.size == 1 and text[0] == '<'
   }
 }
 
@@ -118,6 +126,11 @@ fn next_piece(source: Str, at: Int, is_leading: Bool) -> (Shape, Int) {
     '[' => (:open, source.bytes.skip(at + 1, blank))
     '\n' => (:line_break, mark)
     '{' | '}' => (:stray_brace, at + 1)
+    '<' if begins_reference(source, at) => if end_of_reference(source, at) is some(end) {
+      (:reference, end)
+    } else {
+      (:stray_angle, at + 1)
+    }
     '\\' if source.get(at + 1) is some(next) and escapable.has(next) => (:escape, at + 2)
     else => line_opener(source, at, is_leading) else (:words, end_of_words(source, at))
   }
@@ -195,6 +208,26 @@ fn end_of_tag(source: Str, brace: Int) -> Int? {
   none
 }
 
+fn begins_reference(source: Str, at: Int) -> Bool {
+  source[at] == '<' and split_division(source[at + 1..]) is not none
+}
+
+fn end_of_reference(source: Str, angle: Int) -> Int? {
+  proved require 0 <= angle
+  claim if result is some(end) {
+    angle + 1 < end <= source.size
+      and source[end - 1] == '>'
+      and every at in angle + 1..end - 1 { not is_mark(source[at]) and source[at] != '\n' }
+  }
+
+  for at in angle + 1..source.size {
+    if source[at] == '>' { return at + 1 }
+    if source[at] is '\n' | '<' or notation.has(source[at]) { return none }
+  }
+
+  none
+}
+
 fn end_of_words(source: Str, start: Int) -> Int {
   proved require 0 <= start < source.size
   claim start < result <= source.size
@@ -202,6 +235,7 @@ fn end_of_words(source: Str, start: Int) -> Int {
 
   var end = start + 1
   while source.get(end) is some(byte) and byte is not '\n' | '\\' and not notation.has(byte) {
+    if byte == '<' and begins_reference(source, end) { break }
     end += 1
   }
 

@@ -25,7 +25,24 @@ test "a tag that's left open takes nothing with it" {
     == `words<a> words< > stray_brace<{> words<+X> close<]> words< b> stray_brace<}>`
 }
 
-const keys: List<Text> = ["[", "]", "|", `{`, `}`, `\`, "@", "#", " ", "\n", "é", "🐟", "a"]
+const keys: List<Text> = [
+  "[",
+  "]",
+  "|",
+  `{`,
+  `}`,
+  `\`,
+  "@",
+  "#",
+  " ",
+  "\n",
+  "é",
+  "🐟",
+  "a",
+  "<",
+  ">",
+  "<Article",
+]
 
 test "the pieces join up to the source" (presses: List<u8>) {
   source = presses.map(press => keys[Int(press) % keys.size]).join("")

@@ -40,7 +40,7 @@ view Bracketed(run: Run, bracket: Int) {
     class.label={run.role == :label}
   >
     match run.role {
-      :wording | :label | :article | :gap => "{run.text}"
+      :wording | :label | :article | :reference(_) | :gap => "{run.text}"
       :open => <b data-number={bracket + 1}>{run.text}</b>
       :bar | :close => <b>{run.text}</b>
       :undecided => <mark data-number={bracket + 1}>{run.text}</mark>

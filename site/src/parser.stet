@@ -6,6 +6,7 @@ import ./draft {
 import unicode
 import ./lexer { Piece, code_in, entries_in, roll_words }
 import ./grammar { are_given_by, follows_its_tags, is_entry, is_path_before, lists_its_brackets }
+import ./directory { faulty_references }
 import ./outline { outline_of }
 import ./provisions { provisions_in }
 
@@ -57,6 +58,8 @@ pub fn parse(source: Str) -> Draft {
 fn outlined(take draft: Draft) -> Draft {
   draft.provisions = provisions_in(draft)
   draft.outline = outline_of(draft.provisions, _ => true)
+  draft.problems.append(faulty_references(draft))
+  draft.problems.sort_by(problem => problem.span.start)
   draft
 }
 
@@ -125,6 +128,7 @@ fn Parser.add(edit self, piece: Piece) {
   kind: Kind = match piece.shape {
     :words => :words
     :escape => :escape
+    :reference => :reference
     :line_break => :line_break
     :heading => :heading
     :roll_call if @path.is_empty() => :roll_call
@@ -134,6 +138,8 @@ fn Parser.add(edit self, piece: Piece) {
     :close => @close(piece)
     :tag => @tag(piece)
     :stray_brace => @mistake(piece, `A tag needs both of its braces on one line, as in {+KOR}.`)
+    :stray_angle =>
+      @mistake(piece, "A reference needs its > on the same line, and no bracket inside it.")
   }
 
   depth = if kind is :open(_) | :bar(_) { @path.size - 1 } else { @path.size }
@@ -230,6 +236,5 @@ fn Parser.finish(take self, end: Int) -> Draft {
     @draft.brackets[branch.bracket].span.end = end
   }
 
-  @draft.problems.sort_by(problem => problem.span.start)
   @draft
 }

@@ -1,4 +1,4 @@
-import ./helpers { Stroke, draft_of, roll, text_of }
+import ./helpers { Stroke, draft_of, hake, roll, text_of }
 import ./standing
 
 // Each problem's message, after the text that it points to.
@@ -112,4 +112,24 @@ test "so is one with only a tag, a bar or any other mark of the notation" {
   )
 
   expect problems_in(line) == ["{line} → A delegation's line can't have a bracket or a tag on it."]
+}
+
+test "a reference that's malformed, bracketed or leads nowhere is reported" {
+  expect problems_in(hake).is_empty()
+  for lacking in [
+    "<Article 9>", "<paragraph 4>", "<subparagraph (a)>", "<Articles 1 to 5>",
+    "<Article 3, paragraph 2(a)>", "<Article 3, paragraph 1(b)(i)>", "<Article 1 bis>",
+  ] {
+    expect problems_in("{hake}\nSee {lacking}.")
+      == ["{lacking} → This reference names something that the source lacks."]
+  }
+
+  for line in ["See <Article [1 | 3]>.", "See <Article 3 of the Code.", "See <Article 3\n>."] {
+    expect problems_in("{hake}\n{line}")
+      == ["< → A reference needs its > on the same line, and no bracket inside it."]
+  }
+
+  expect problems_in("{hake}\nSee <Article 3 of the Code>.") == [
+    `<Article 3 of the Code> → Write a reference as in <Article 5, paragraph 2(b)>, or type \< for a plain <.`,
+  ]
 }

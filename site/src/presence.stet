@@ -34,7 +34,7 @@ pub fn absences_in(draft: Draft, reader: Reader) -> Absences {
   decided = decide(draft, reader)
   var absences = Absences {}
   for token in draft.tokens {
-    if token.kind is not :words | :escape { continue }
+    if token.kind is not :words | :escape | :reference { continue }
     fate = fate_within(token.within, draft, reader, decided)
     if fate == :kept { continue }
     provision = draft.outline.provision_at(token, draft)

@@ -5,6 +5,7 @@ pub type Role =
   | wording
   | label  // A paragraph's number, such as "2." or "(b)", or its bullet.
   | article  // The start of a heading, such as "Article 5.". It's tidied as wording.
+  | reference(token: Int)
   | undecided
   | gap  // A removed phrase, until it's tidied away. Its text is how that phrase began.
   | open

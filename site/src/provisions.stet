@@ -78,7 +78,7 @@ fn Scan.read(edit self, token: Token, draft: Draft) {
     :bar(_) | :close(_) => @end_alternative(token)
     :heading => @add_heading(token)
     :words if not follows_a_bracket(token, draft) => @add_wording(token, @add_numbers(token, draft))
-    :words | :escape | :mistake => @add_wording(token, token.text)
+    :words | :escape | :reference | :mistake => @add_wording(token, token.text)
     :roll_call | :tag(_) => {}
   }
 }
@@ -220,7 +220,7 @@ pub fn wording_after(token: Token, draft: Draft) -> Str {
     match next.kind {
       :line_break => break
       :open(_) | :bar(_) | :close(_) | :tag(_) => {}
-      else => if not next.text.is_blank() { return next.text }
+      else => if not next.text.is_blank() { return next.wording() }
     }
   }
 

@@ -34,7 +34,7 @@
 textarea::selection { background: #3b8fd440; color: transparent }
 .pane:has(textarea:focus) > header { border-color: var(--ring) }
 
-.as-heading, .as-roll_call, .as-escape { color: var(--primary-text) }
+.as-heading, .as-roll_call, .as-escape, .as-reference { color: var(--primary-text) }
 .as-open, .as-bar, .as-close { color: var(--standing); -webkit-text-stroke: 0.7px }
 .as-tag { color: var(--success) }
 .against { color: var(--destructive) }

@@ -57,7 +57,7 @@ fn bracket_selection() {
   if edits.with_bracket(desk.source, selection.selected_span() else return) is some(change) {
     selection.apply(change)
   } else {
-    toasts.show("Select wording that doesn't cut across a bracket or a tag.")
+    toasts.show("Select wording that doesn't cut across a bracket, a tag or a reference.")
   }
 }
 

@@ -160,14 +160,14 @@ fn opening_words(draft: Draft) -> Map<Int, Text> {
   var openings = Map<Int, Text>(), is_line_empty = true
   for token in draft.tokens {
     if token.text.has('\n') { is_line_empty = true }
-    if token.kind != :words { continue }
+    if token.kind is not :words | :reference { continue }
     opens_line = is_line_empty
     is_line_empty = opens_line and token.text.is_blank()
     if token.within.is_empty() { continue }
     words = match split_number(token.text, wording_after(token, draft)) {
       some(found) if found.style == :clause => past_item(found.wording)
       some(found) if found.style != :bullet or opens_line => found.wording
-      else => token.text
+      else => token.wording()
     }
 
     for branch in token.within {
@@ -290,6 +290,10 @@ fn Galley.add_text(
     :words if @begins_article(token, draft.provisions[provision]) => @add_article(run)
     :words | :mistake => @add(run)
     :escape => @add(Run { ..run, text: token.text[1..] })
+    :reference => {
+      at = draft.tokens.partition_point(it => it.start < token.start)
+      @add(Run { ..run, role: :reference(at), text: token.wording() })
+    }
     :line_break => @end_paragraph()
     :heading => @current.style = if token.text.trim() == "#" { :title } else { :heading }
     :roll_call | :open(_) | :bar(_) | :close(_) | :tag(_) => {}
@@ -383,7 +387,7 @@ pub fn excerpts(draft: Draft) -> Map<Branch, Text> {
     if token.kind is :tag(_) { continue }
     edit excerpt = found.get_or_insert(token.within.last() else continue, "")
     match token.kind {
-      :words => excerpt.add(token.text)
+      :words | :reference => excerpt.add(token.wording())
       :escape => excerpt.add(token.text[1..])
       :line_break => excerpt.add(" ¶ ")
       :open(_) => excerpt.add("[…]")

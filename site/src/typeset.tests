@@ -93,6 +93,9 @@ const scraps: List<Text> = [
   ",",
   "é",
   "@",
+  "<",
+  "<subparagraph (a)>",
+  "## Article 1",
 ]
 
 test "whatever is typed can be shown, and reads cleanly unless it has a mistake" (picks: List<u8>) {
@@ -685,7 +688,7 @@ test "a question keeps its mark after an abbreviation" {
 }
 
 test "a clause or an article that's left with only its number goes, unless it heads something" {
-  expect alba_reads(helpers.hollow) == "Article 2.\n2.\n(a) nets, as <paragraph 2> says."
+  expect alba_reads(helpers.hollow) == "Article 2.\n2.\n(a) nets, as paragraph 2 says."
 }
 
 test "an article's number is alone however its title was set off" {
@@ -713,4 +716,19 @@ test "an undecided bracket's mark keeps only its own clause's number" {
 
 test "what follows rivals with one number is their own" {
   expect alba_reads("[1. [Nets \{-A}]: \{+A} | 1. Pots:]\n(a) fixed") == "1.\n(a) fixed"
+}
+
+test "a reference is shown without its angle brackets, and is tidied as wording" {
+  expect alba_reads(`1. [Where possible, {-A}] <paragraph  1> [too {-A}].`) == "1. Paragraph 1."
+  expect alba_reads(`1. [<Paragraph 1> aside, {-A}] nets go.`) == "1. Nets go."
+  expect numbers_in("3.1 <Paragraph 3.1> applies.") == List.filled(3, "3.1 clause")
+  expect plain_text(full_draft(draft_of(helpers.hake)))
+    .lines()
+    .has("3. Paragraph 1(b) and paragraph 2 bind boats <12 m.")
+}
+
+test "any other angle bracket is plain text" {
+  text = each("<12 m", "a <b> c <", "< Article 9>", "<Articled> clerks", "<ARTICLE 9>", "5 < ;")
+  expect alba_reads(text) == text
+  expect alba_reads(`See \<Article 9>.`) == "See <Article 9>."
 }
