@@ -40,6 +40,17 @@ pub fn split_article(heading: Str) -> (Str, Str)? {
   if is_compound { none } else { (number, after) }
 }
 
+pub fn with_article_number(heading: Str, number: Str) -> Text {
+  (typed, after) = split_article(heading) else panic("the heading is an article's")
+  "{heading[..heading.size - after.size - typed.size]}{number}{after}"
+}
+
+// Puts another number in a label such as "2 bis. " or "(b) ".
+pub fn with_label_number(label: Str, number: Str) -> Text {
+  opening = if label.starts_with("(") { "(" } else { "" }
+  "{opening}{number}{label[label.trim_end_chars(ascii_set(".) ")).size..]}"
+}
+
 // The first is "a", and "aa" follows "z".
 pub fn letters(position: Int) -> Text {
   letter = (position - 1) % 26

@@ -1,6 +1,7 @@
 // Counts provisions, and says which belongs to which. The source has an outline of them all, and
 // each reading has one of those that it hasn't removed.
 import ./draft { Branch, Draft, Token }
+import ./numerals { letters, roman }
 import ./provisions { Level, Provision, are_rivals }
 
 // A place in the count. It has one provision, or several rivals that were typed with one number.
@@ -49,6 +50,19 @@ pub fn outline_of(provisions: [Provision], is_counted: fn(Int) -> Bool) -> Outli
   }
 
   outline
+}
+
+pub fn Outline.renumbered(take self) -> Outline {
+  for edit place in @places {
+    match place.level {
+      :article | :clause => place.number = "{place.position}"
+      :letter => place.number = letters(place.position)
+      :roman => place.number = roman(place.position)
+      else => {}
+    }
+  }
+
+  self
 }
 
 // The first of these places that has only rivals of `newcomer`.

@@ -21,3 +21,18 @@ mark { background: none; color: var(--standing); font-style: italic; font-weight
   font: 700 0.62rem / 0 var(--font-sans);
   vertical-align: 0.65em;
 }
+
+.was {
+  padding: 0.1rem 0.4rem;
+  border-radius: 4px;
+  background: var(--secondary);
+  color: var(--muted-foreground);
+  font: 0.6875rem var(--font-sans);
+  letter-spacing: 0;
+  white-space: nowrap;
+  user-select: none;
+}
+
+@media print {
+  .was { display: none }
+}

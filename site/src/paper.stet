@@ -25,6 +25,9 @@ view Runs(runs: [Run]) {
       <span class.label={run.role == :label}>{run.text}</span>
     }
   }
+  for at, run in runs key at {
+    if run.was is some(number) { " " <small class="was">"was {number}"</small> }
+  }
 }
 
 view Bracketed(run: Run, bracket: Int) {

@@ -6,6 +6,9 @@ import ./prose { Paragraph, Run, is_number_alone }
 import ./provisions { Provision, has_words }
 import ./reading { Fate, Reader, decide }
 
+// An `undecided` provision is hidden, but only because a bracket is undecided.
+pub type Presence = shown | undecided | removed
+
 // The places of the source's outline that have wording which a reading doesn't show.
 pub data Absences { removed: Set<Int> = Set(), undecided: Set<Int> = Set() }
 
@@ -88,8 +91,36 @@ pub fn vacant_numbers(
   vacant
 }
 
+// By provision. One is only shown if the typeset reading has its number, so the two can't disagree.
+pub fn presences_in(paragraphs: [Paragraph], draft: Draft, reader: Reader) -> List<Presence> {
+  var seen = Set.of([0]), occupied = Set<Int>()
+  for paragraph in paragraphs {
+    if paragraph.heading is some(provision) { seen.add(provision) }
+    for run in paragraph.runs {
+      add_owners(edit occupied, draft, run.provision)
+      owner = draft.provisions[run.provision]
+      if owner.level == :passage or owner.is_inline { seen.add(run.provision) }
+      if numbered_by(run, draft) is some(provision) { seen.add(provision) }
+    }
+  }
+
+  decided = decide(draft, reader)
+  absences = absences_in(draft, reader)
+  List.filled_by(draft.provisions.size, at => {
+    provision = draft.provisions[at]
+    place = draft.outline.place(at)
+    is_open = absences.undecided.has(place)
+    match fate_within(provision.within, draft, reader, decided) {
+      fate if seen.has(at) and (fate == :kept or not provision.is_inline) => Presence.shown
+      :kept if is_open => :undecided
+      :undecided if is_open or occupied.has(place) or not absences.removed.has(place) => :undecided
+      else => :removed
+    }
+  })
+}
+
 // The provision whose number this run is. In "1. (a)", two begin in one token.
-fn numbered_by(run: Run, draft: Draft) -> Int? {
+pub fn numbered_by(run: Run, draft: Draft) -> Int? {
   if run.role == :article { return run.provision }
   if run.role != :label { return none }
   start = draft.provisions[run.provision].start

@@ -6,9 +6,11 @@ import widgets/tabs
 import widgets/toasts
 import ./desk
 import ./draft { Delegation, Stance }
+import ./fair_copy { fair_copy }
 import ./flags { Flag }
 import ./paper { Paper }
 import ./prose { Paragraph, plain_text }
+import ./reading { Reader }
 import ./typeset
 
 table Mode | label: Str {
@@ -19,6 +21,7 @@ table Mode | label: Str {
 
 var mode = Mode.full
 var marks_open_points = true
+var renumbers = false
 var reader_code = ""
 var rival_code = ""
 
@@ -35,9 +38,13 @@ live rival = if @mode == :reading {
 
 live paragraphs: List<Paragraph>? = match @mode {
   :full => typeset.full_draft(desk.draft)
-  :agreed => typeset.clean(desk.draft, :everyone, marks_open_points: @marks_open_points)
-  :reading if @reader is some(reader) => typeset.clean(desk.draft, :delegation(reader.code))
+  :agreed => reading_for(:everyone)
+  :reading if @reader is some(reader) => reading_for(:delegation(reader.code))
   :reading => List<Paragraph>()
+}
+
+fn reading_for(chosen: Reader) -> List<Paragraph>? {
+  fair_copy(desk.draft, chosen, marks_open_points: @marks_open_points, renumbers: @renumbers)
 }
 
 // This goes wherever the text does, so that one delegation's wishes can't pass for the treaty.
@@ -126,6 +133,9 @@ view Options() {
     }
     :reading => <Readers/>
   }
+  if @mode != :full {
+    <label><input type="checkbox" role="switch" checked={edit @renumbers}/>"Renumber"</label>
+  }
 }
 
 view Legend() {
@@ -160,7 +170,7 @@ view RivalPicker() {
 }
 
 view Comparison(ours: [Paragraph], rival: Delegation) {
-  live theirs = typeset.clean(desk.draft, :delegation(rival.code)) else []
+  live theirs = reading_for(:delegation(rival.code)) else []
 
   <div class="comparison">
     <p class="muted">"{rival.name} would " <del>"strike out"</del> " and " <ins>"add"</ins> ":"</p>

@@ -234,3 +234,33 @@ test "a reading sets its numbers and bullets apart, even a clause's that's left 
   expect tab.texts(css(".paper p")) == ["1.", "(b) Pots.", "2. (a) Lines:", "– short;"]
   expect tab.texts(css(".paper .label")) == ["1.", "(b)", "2.", "(a)", "–"]
 }
+
+const holed = "## Article 2. Gear\n[1. Nets. \{-A -B -C}]\n2 bis. (b) Pots [go \{+A} | stay \{+B}]."
+
+test "renumbering is off at first, and leaves the source and the full draft alone" {
+  tab = open_with(holed)
+  (source, in_full) = (tab.value("Source"), tab.texts(css(".paper > *")))
+  expect not tab.is_visible("Renumber")
+  tab.click("Agreed text")
+  expect tab.texts(css(".paper h3, .paper p")) == ["Article 2. Gear", "2 bis. (b) Pots […]."]
+  tab.click("Renumber")
+  expect tab.texts(css(".paper h3, .paper p"))
+    == ["Article 1. Gear was 2", "1. (a) Pots […]. was 2 bis was (b)"]
+  tab.click("Full draft")
+  expect tab.value("Source") == source and tab.texts(css(".paper > *")) == in_full
+}
+
+test "copying, printing and comparing follow the switch, and leave out its notes" {
+  tab = open_with(holed)
+  tab.click("Clean reading")
+  tab.click("Renumber")
+  tab.click("Copy")
+  expect tab.copied() == "(As preferred by Alba)\nArticle 1. Gear\n1. (a) Pots go."
+  expect tab.is_visible("was 2 bis")
+  tab.set_printing(true)
+  expect tab.texts(css(".paper h3, .paper p")) == ["Article 1. Gear", "1. (a) Pots go."]
+  tab.set_printing(false)
+  tab.type("Compare with", "Brin")
+  expect tab.texts(css(".comparison del")) == ["strike out", "go"]
+  expect tab.has_text(css(".comparison"), "1. (a) Pots") and tab.count(css(".was")) == 0
+}

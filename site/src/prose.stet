@@ -21,6 +21,8 @@ pub data Run {
   is_struck: Bool = false,
   // In a clean reading, the provision that it was typed in.
   provision: Int = 0,
+  // The number that was typed, if renumbering has changed it.
+  was: Text? = none,
 }
 
 // Whether this is a bracketed word, such as "[undecided]", which can't be taken for a blank.
@@ -41,7 +43,13 @@ pub spec fn are_legible(runs: [Run]) -> Bool {
 
 pub type Style = title | heading | plain | clause | item | bullet
 
-pub data Paragraph { style: Style = :plain, has_removal: Bool = false, runs: List<Run> = [] }
+pub data Paragraph {
+  style: Style = :plain,
+  has_removal: Bool = false,
+  // In a clean reading, the provision that its "#" begins.
+  heading: Int? = none,
+  runs: List<Run> = [],
+}
 
 // Whether a tidied paragraph is just a clause's or an article's number, and its punctuation.
 pub fn is_number_alone(paragraph: Paragraph) -> Bool {

@@ -30,6 +30,8 @@ pub data Provision {
   within: List<Branch> = [],
   // Whether that token has a word after the number.
   has_words: Bool = false,
+  // Whether its number is typeset as wording, as the last in "(b) (i)" is.
+  is_inline: Bool = false,
   // The level whose count starts again after it, as after the words that lead in to a list.
   restarts: Level? = none,
 }
@@ -138,9 +140,10 @@ fn Scan.add_numbers(edit self, token: Token, draft: Draft) -> Text {
     rest = @add_number(token, found)
   }
 
-  // This is typeset as wording, but without a place, the "(ii)" below it would become "(i)".
+  // If this had no place, the "(ii)" below it would become "(i)".
   if @stages.has(:item_number) and split_item(rest)?.number == "(i)" {
     @add(token, :roman, number: "i", wording: rest)
+    @found[@found.size - 1].is_inline = true
   }
 
   rest

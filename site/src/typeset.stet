@@ -295,7 +295,10 @@ fn Galley.add_text(
       @add(Run { ..run, role: :reference(at), text: token.wording() })
     }
     :line_break => @end_paragraph()
-    :heading => @current.style = if token.text.trim() == "#" { :title } else { :heading }
+    :heading => {
+      @current.style = if token.text.trim() == "#" { :title } else { :heading }
+      @current.heading = provision
+    }
     :roll_call | :open(_) | :bar(_) | :close(_) | :tag(_) => {}
   }
 }
