@@ -1,14 +1,12 @@
-// A reading as it's shown, copied and compared, with its numbers made consecutive if that's wanted.
+// A reading as it's shown, copied and compared. Its references are made true or else marked, and
+// its numbers are made consecutive if that's wanted.
+import ./count { Count }
 import ./draft { Draft }
 import ./numerals { with_article_number, with_label_number }
-import ./outline { Outline, outline_of }
-import ./presence { Presence, numbered_by, presences_in }
+import ./presence { numbered_by, presences_in }
 import ./prose { Paragraph, Run }
 import ./reading { Reader }
 import ./typeset
-
-// The provisions that have a place in one reading.
-type Count { presences: List<Presence>, typed: Outline, shown: Outline }
 
 // This is none if the draft has a mistake.
 pub fn fair_copy(
@@ -18,19 +16,28 @@ pub fn fair_copy(
   renumbers: Bool = false,
 ) -> List<Paragraph>? {
   paragraphs = try typeset.clean(draft, reader, marks_open_points)
-  if not renumbers { return paragraphs }
+  if not renumbers and not draft.tokens.any(it => it.kind == :reference) { return paragraphs }
   count = Count(draft, presences_in(paragraphs, draft, reader), renumbers)
-  paragraphs.map(it => Paragraph { ..it, runs: it.runs.map(run => count.applied_to(run, draft)) })
+  paragraphs.map(it => Paragraph { ..it, runs: it.runs.map(run => counted(run, count, draft)) })
 }
 
-fn Count.new(draft: Draft, take presences: List<Presence>, renumbers: Bool) -> Count {
-  typed = outline_of(draft.provisions, at => presences[at] != :removed)
-  Count { presences, shown: if renumbers { typed.renumbered() } else { typed }, typed }
+fn counted(run: Run, count: Count, draft: Draft) -> Run {
+  match run.role {
+    :label | :article => renumbered(run, count, draft)
+    :reference(at) => match count.follow(draft.tokens[at], run.text, draft) {
+      :reads(text) => Run { ..run, text }
+      :marked(flaw) => {
+        typed = draft.tokens[at].wording().words().list().join(" ")
+        Run { ..run, role: :marked(at), text: "[{flaw.name}: {typed}]" }
+      }
+    }
+    else => run
+  }
 }
 
-fn Count.applied_to(self, run: Run, draft: Draft) -> Run {
-  place = @typed.place(numbered_by(run, draft) else return run)
-  (was, number) = (@typed.places[place].number, @shown.places[place].number)
+fn renumbered(run: Run, count: Count, draft: Draft) -> Run {
+  place = count.typed.place(numbered_by(run, draft) else return run)
+  (was, number) = (count.typed.places[place].number, count.shown.places[place].number)
   if number == was { return run }
   text = if run.role == :article {
     with_article_number(run.text, number)
@@ -38,6 +45,22 @@ fn Count.applied_to(self, run: Run, draft: Draft) -> Run {
     with_label_number(run.text, number)
   }
 
-  is_item = @typed.places[place].level is :letter | :roman
+  is_item = count.typed.places[place].level is :letter | :roman
   Run { ..run, text, was: if is_item { "({was})" } else { was } }
+}
+
+// A marked reference as it reads, with its token and its place in the source.
+pub data Marked { key token: Int, text: Text, address: Text }
+
+pub fn marked_in(paragraphs: [Paragraph], draft: Draft) -> List<Marked> {
+  var found = List<Marked>()
+  for paragraph in paragraphs {
+    for run in paragraph.runs {
+      :marked(token) = run.role else continue
+      address = draft.outline.address(draft.outline.place(run.provision))
+      found.push(Marked { token, text: run.text, address })
+    }
+  }
+
+  found
 }

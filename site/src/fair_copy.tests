@@ -1,4 +1,4 @@
-import ./helpers { draft_of }
+import ./helpers { draft_of, hake, hollow }
 import ./prose { plain_text }
 
 // In these, " / " parts the lines.
@@ -71,4 +71,121 @@ test "rivals share a place just when they have one bracket and one number" {
   expect read("[1. A] / [1. B] / 9. F", alba) == "[undecided] / [undecided] / 3. F"
   expect read("[## Article 1 / 1. A | ## Article 1 / 1. B] / 9. C / ## Article 9", alba)
     == "[undecided] / 2. C / Article 2"
+}
+
+test "references follow their provisions, and one to a removed article is marked" {
+  expect read(hake, :delegation("B")).split_text(" / ") == [
+    "Article 1. Scope",
+    "1. This covers hake.",
+    "2. It is subject to Article 3, paragraph 2 and to Article 4 of the Code.",
+    "Article 2. Gear",
+    "1. No Party shall permit:",
+    "(a) explosives;",
+    "(b) poison.",
+    "2. Trawling is banned.",
+    "3. Paragraph 1(a) and paragraph 2 bind boats <12 m.",
+    "Article 3. Research",
+    "1. It is subject to [removed: Articles 2 and 3].",
+    "2. It is exempt from Article 2, paragraph 1(b).",
+  ]
+}
+
+test "a reference is marked whether or not the reading is renumbered" {
+  for (on, off) in [
+    ("2. It covers squid.", "1 bis. It covers squid."),
+    (
+      "2. Paragraph 1(a) and [removed: paragraph 2] bind boats <12 m.",
+      "3. Paragraph 1(b) and [removed: paragraph 2] bind boats <12 m.",
+    ),
+    ("1. It is subject to Articles 2 and 3.", "2. It is subject to Articles 2 and 3."),
+  ] {
+    expect read(hake, alba).split_text(" / ").has(on)
+    expect read(hake, alba, renumbers: false).split_text(" / ").has(off)
+  }
+}
+
+test "the agreed text marks its references to undecided provisions, even with no other marks" {
+  lines = read(hake, :everyone).split_text(" / ").map(it => "{it}")
+  expect lines == [
+    "Article 1. Scope",
+    "1. This covers hake.",
+    "[…]",
+    "3. It is subject to Article 4, paragraph 2 and to Article 4 of the Code.",
+    "[…]",
+    "Article 3. Gear",
+    "1. No Party shall permit:",
+    "(a) explosives;",
+    "(b) poison.",
+    "[…]",
+    "3. Paragraph 1(a) and [undecided: paragraph 2] bind boats <12 m.",
+    "Article 4. Research",
+    "1. It is subject to [undecided: Articles 2 and 3].",
+    "2. It is exempt from Article 3, paragraph 1(b).",
+  ]
+  expect read(hake, :everyone, marks: false) == lines.filter(it => it != "[…]").join(" / ")
+}
+
+test "a reference leads to either of two rivals, but not to either of two places" {
+  rivals = `[1. Nets. {+A} | 1. Pots. {+B}] / [2. Lines. {-A -B -C}] / 3. See <paragraph 1>.`
+  expect read(rivals, alba) == "1. Nets. / 2. See paragraph 1."
+  expect read(rivals, :delegation("C")) == "[undecided] / 2. See [undecided: paragraph 1]."
+  expect read("1. Nets. / 1. Pots. / 2. See <paragraph 1>.", alba)
+    == "1. Nets. / 2. Pots. / 3. See [ambiguous: paragraph 1]."
+  expect read(`[1. Nets. {-A}] / 1. Pots. / 2. See <paragraph 1>.`, alba)
+    == "1. Pots. / 2. See paragraph 1."
+}
+
+test "a number that's left alone can be cited, and one that has gone can't" {
+  expect read(hollow, alba, renumbers: false) == "Article 2. / 2. / (a) nets, as paragraph 2 says."
+  expect read(hollow, alba) == "Article 1. / 1. / (a) nets, as paragraph 1 says."
+  expect read("{hollow} / <Article 1>, <paragraph 1>", alba)
+    .ends_with("[removed: Article 1], [removed: paragraph 1]")
+}
+
+test "a reference takes a capital that's passed on, unless it's marked" {
+  text = `1. Each Party marks: / [(a) pots; {-A}] / (b) nets that are: / [(i) fixed; {-A}] / `
+    + `(ii) drifting. / 2. [Where possible, {-A}] <paragraph 1(b)(ii)> applies.`
+  expect read(text, alba)
+    == "1. Each Party marks: / (a) nets that are: / (i) drifting. / 2. Paragraph 1(a)(i) applies."
+  expect read(text.replace("1(b)(ii)", "1(a)"), alba)
+    .ends_with("2. [removed: paragraph 1(a)] applies.")
+}
+
+test "removed comes before ambiguous, and ambiguous before undecided" {
+  text = `[1. A {-A}] / [2. B] / [2. C] / [3. D] / 4. <paragraphs 3, 2 and 1>; <paragraphs 3 and 2>`
+  expect read(text, alba, renumbers: each(true, false))
+    .ends_with("[removed: paragraphs 3, 2 and 1]; [ambiguous: paragraphs 3 and 2]")
+}
+
+test "a range names only its ends" {
+  expect read(`2. A / [3. B {-A}] / 4bis. <paragraphs 2 to 4 bis>`, alba)
+    == "1. A / 2. paragraphs 1 to 2"
+}
+
+test "a clause that only the agreed text's switch hides is undecided" {
+  text = "1. [Nets]. / 2. See <paragraph 1>."
+  expect read(text, :everyone) == "1. […]. / 2. See paragraph 1."
+  expect read(text, :everyone, marks: false) == "2. See [undecided: paragraph 1]."
+}
+
+test "a clause that has lost its heading isn't taken for another article's" {
+  text = `## Article 1 / 1. A / [## Article 2 {-A}] / 1. B / 2. <paragraph 1>, <paragraph 2>, <Article 2, paragraph 2>`
+  expect read(text, alba)
+    .ends_with("3. [ambiguous: paragraph 1], paragraph 3, [removed: Article 2, paragraph 2]")
+}
+
+test "an article is looked for under the reference's own title first" {
+  text =
+    `# One / ## Article 1 / # Two / [## Article 1 {-A}] / ## Article 2 / <Article 1>, <Article 2>`
+  expect read(text, alba).ends_with("[removed: Article 1], Article 1")
+  expect read(text, :delegation("B")).ends_with("[undecided: Article 1], Article 2")
+}
+
+test "a reference is marked if renumbering gives another provision its number" {
+  parts = "# One / ## Article 1 / ## Article 2 / # Two / ## Article 3 / <Article 1>, <Article 2>"
+  expect read(parts, alba, renumbers: false).ends_with("Article 1, Article 2")
+  expect read(parts, alba).ends_with("[ambiguous: Article 1], Article 2")
+  sections = "## Article 1 / 1. A / ### Boats / 2. <paragraph 2>"
+  expect read(sections, alba, renumbers: false).ends_with("2. paragraph 2")
+  expect read(sections, alba).ends_with("1. [ambiguous: paragraph 2]")
 }

@@ -11,6 +11,7 @@ p { margin: 0.55rem 0 }
 .bracketed.label { line-height: normal }
 .selected { box-shadow: 0 2px 0 var(--ring); scroll-margin-block: 5rem }
 .struck { background: var(--secondary); color: var(--muted-foreground); text-decoration: line-through }
+.marked { color: var(--destructive); font-style: italic }
 .backers { padding-inline: 0.3em 0.1em }
 b { color: var(--standing) }
 mark { background: none; color: var(--standing); font-style: italic; font-weight: 600; white-space: nowrap }

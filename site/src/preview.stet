@@ -6,11 +6,12 @@ import widgets/tabs
 import widgets/toasts
 import ./desk
 import ./draft { Delegation, Stance }
-import ./fair_copy { fair_copy }
+import ./fair_copy { fair_copy, marked_in }
 import ./flags { Flag }
 import ./paper { Paper }
 import ./prose { Paragraph, plain_text }
 import ./reading { Reader }
+import ./selection
 import ./typeset
 
 table Mode | label: Str {
@@ -101,6 +102,7 @@ pub view Preview() {
     <div class="options"><Options/></div>
     <tabs.Panel id="mode" class="pane-body sheets">
       if @paragraphs is some(paragraphs) {
+        <MarkedReferences paragraphs={paragraphs}/>
         <article class="paper">
           <header>
             <span class="caption">{@caption}</span>
@@ -116,6 +118,27 @@ pub view Preview() {
         <p class="empty">"There's no clean text until the mistakes in the source are mended."</p>
       }
     </tabs.Panel>
+  </section>
+}
+
+view MarkedReferences(paragraphs: [Paragraph]) {
+  live marked = marked_in(paragraphs, desk.draft)
+
+  if @marked.is_empty() { return }
+  <section class="to-mend" aria-label="Marked references">
+    <h3>"{@marked.size.with_noun("reference", "references")} to mend in this reading"</h3>
+    <ul>
+      for reference in @marked {
+        <li>
+          <button class="plain" on.click={selection.select_token(reference.token)}>
+            <span class="danger">{reference.text}</span>
+            if not reference.address.is_empty() {
+              " " <span class="muted">"in {reference.address}"</span>
+            }
+          </button>
+        </li>
+      }
+    </ul>
   </section>
 }
 

@@ -1,5 +1,5 @@
 import test_tabs { BrowserTab, css, open_tab, role }
-import ./helpers { open_with, roll }
+import ./helpers { hake, open_with, roll }
 import ./parser
 
 with test_tabs
@@ -263,4 +263,49 @@ test "copying, printing and comparing follow the switch, and leave out its notes
   tab.type("Compare with", "Brin")
   expect tab.texts(css(".comparison del")) == ["strike out", "go"]
   expect tab.has_text(css(".comparison"), "1. (a) Pots") and tab.count(css(".was")) == 0
+}
+
+test "a reading's marked references are listed on screen, and a click selects one" {
+  tab = open_with(hake)
+  expect tab.count(css(".to-mend")) == 0
+  tab.click("Clean reading")
+  tab.click("Renumber")
+  expect tab.is_visible("2. It covers squid. was 1 bis")
+  tab.click(role(:button, "Brin"))
+  expect tab.texts(css(".paper .marked")) == ["[removed: Articles 2 and 3]"]
+  expect tab.texts(css(".to-mend li")) == ["[removed: Articles 2 and 3] in Article 4, paragraph 2"]
+  tab.click("Copy")
+  expect tab.copied()
+    == [
+      "(As preferred by Brin)",
+      "Article 1. Scope",
+      "1. This covers hake.",
+      "2. It is subject to Article 3, paragraph 2 and to Article 4 of the Code.",
+      "Article 2. Gear",
+      "1. No Party shall permit:",
+      "(a) explosives;",
+      "(b) poison.",
+      "2. Trawling is banned.",
+      "3. Paragraph 1(a) and paragraph 2 bind boats <12 m.",
+      "Article 3. Research",
+      "1. It is subject to [removed: Articles 2 and 3].",
+      "2. It is exempt from Article 2, paragraph 1(b).",
+    ].join("\n")
+  expect tab.texts(css(".dispute .address"))
+    == ["Article 2", "Article 1, paragraph 1 bis", "Article 3, paragraph 2"]
+
+  tab.set_printing(true)
+  expect tab.is_visible(css(".paper .marked")) and not tab.is_visible(css(".to-mend"))
+  tab.set_printing(false)
+  tab.click(css(".to-mend button"))
+  tab.press("x")
+  expect tab.value("Source") == roll + hake.replace("<Articles 2 and 3>", "x")
+  expect tab.count(css(".to-mend")) == 0
+}
+
+test "a reference is marked on either side of a comparison" {
+  tab = open_with("[1. Nets. \{+A -B}]\n2. All of this is subject to <paragraph 1> at sea.")
+  tab.click("Clean reading")
+  tab.type("Compare with", "Brin")
+  expect tab.texts(css(".comparison ins")).join(" ").contains("[removed:")
 }

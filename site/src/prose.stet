@@ -6,6 +6,7 @@ pub type Role =
   | label  // A paragraph's number, such as "2." or "(b)", or its bullet.
   | article  // The start of a heading, such as "Article 5.". It's tidied as wording.
   | reference(token: Int)
+  | marked(token: Int)  // A reference that leads to no one provision in its reading.
   | undecided
   | gap  // A removed phrase, until it's tidied away. Its text is how that phrase began.
   | open

@@ -59,6 +59,8 @@ pub fn retrace(direction: desk.Direction, is_typing: Bool = false) {
 
 pub fn select_bracket(bracket: Int) { select(desk.draft.brackets[bracket].span) }
 
+pub fn select_token(token: Int) { select(desk.draft.tokens[token].span()) }
+
 // Keeps a bracket selected while the text inside it changes.
 pub fn hold(bracket: Int) { @caret = desk.draft.brackets[bracket].span.start }
 

@@ -1,0 +1,89 @@
+// The count of one reading's provisions, and where its references lead.
+import ./citations { Cited, cited_in }
+import ./directory { Directory }
+import ./draft { Draft, Token }
+import ./outline { Outline, outline_of }
+import ./presence { Presence }
+
+pub type Flaw = removed | ambiguous | undecided
+
+// What a reference says in a reading, or else why it's marked.
+pub type Outcome = reads(Text) | marked(Flaw)
+
+// The two outlines have the same places, under the source's numbers and under the reading's.
+pub type Count {
+  pub readonly typed: Outline,
+  pub readonly shown: Outline,
+  presences: List<Presence>,
+  in_source: Directory,
+  as_typed: Directory,
+  as_shown: Directory,
+}
+
+pub fn Count.new(draft: Draft, take presences: List<Presence>, renumbers: Bool) -> Count {
+  typed = outline_of(draft.provisions, at => presences[at] != :removed)
+  shown = if renumbers { typed.renumbered() } else { typed }
+  Count {
+    in_source: Directory(draft.outline),
+    as_typed: Directory(typed),
+    as_shown: Directory(shown),
+    typed,
+    shown,
+    presences,
+  }
+}
+
+// `words` are the reference's, once they've been tidied.
+pub fn Count.follow(self, reference: Token, words: Str, draft: Draft) -> Outcome {
+  cited = cited_in(words) else panic("a malformed reference is a mistake")
+  named = cited.map(it => @named_by(it, reference, draft))
+  if named.any(it => it.is_empty()) { return :marked(:removed) }
+  from = @typed.place_at(reference, draft)
+  if named.any(it => it.size > 1) or found_by(cited, @as_typed, @typed, from) != named {
+    return :marked(:ambiguous)
+  }
+
+  if named.any(it => not @is_shown(it[0])) { return :marked(:undecided) }
+
+  // Two numbers that were typed apart can become one, as under two titles.
+  rewritten = @rewritten(words, cited, named)
+  if found_by(cited_in(rewritten) else [], @as_shown, @shown, from) != named {
+    return :marked(:ambiguous)
+  }
+
+  :reads(rewritten)
+}
+
+// The places that this reading has for the provisions that a number named in the source.
+fn Count.named_by(self, cited: Cited, reference: Token, draft: Draft) -> List<Int> {
+  var places = List<Int>()
+  from = draft.outline.place_at(reference, draft)
+  for in_source in @in_source.find(draft.outline, from, cited.path) {
+    for provision in draft.outline.places[in_source].provisions {
+      if @typed.place_of[provision] is some(place) and not places.has(place) { places.push(place) }
+    }
+  }
+
+  places
+}
+
+fn found_by(cited: [Cited], directory: Directory, outline: Outline, from: Int) -> List<List<Int>> {
+  cited.map(it => directory.find(outline, from, it.path))
+}
+
+fn Count.is_shown(self, place: Int) -> Bool {
+  @typed.places[place].provisions.any(it => @presences[it] == :shown)
+}
+
+fn Count.rewritten(self, words: Str, cited: [Cited], named: [List<Int>]) -> Text {
+  var text = "", copied = 0
+  for at, number in cited {
+    place = named[at][0]
+    if @shown.places[place].number == @typed.places[place].number { continue }
+    text.add(words[copied..number.span.start])
+    text.add(@shown.places[place].number)
+    copied = number.span.end
+  }
+
+  text + words[copied..]
+}
