@@ -63,6 +63,7 @@ Where the brief is silent, the page goes by these:
 - An item's number straight after a clause's, as in "1. (a)" or "1. [(a)", is a number too, but a third isn't. If the wording goes, so does "(a)". "3.1 (a)" needs its capital after the "(a)".
 - A line's opening –, —, - or •, with a blank after it, is a bullet. Like a number, it stays unless its paragraph is emptied. "– 18 °C" at the start of a line is taken for a bullet too, so type a sign with no blank.
 - A flag shows as much of its code as tells it from the others, so SAL, SEN and KOR are SA, SE and K. A code that begins another is shown whole.
+- The editor shows a tag's "-" as a non-breaking hyphen, since a textarea has no other way to keep it with its code. What's saved, downloaded, copied or cut has the plain one. The limit is that the browser's own search may not find "-KOR" there.
 - A tag stays when its wording is edited. It's for the secretariat to ask again.
 
 ### Numbers

@@ -4,6 +4,7 @@ import storage
 import extra/undo
 import ./disputes { ranked }
 import ./draft { Branch }
+import ./hyphens
 import ./parser
 import ./typeset
 import ./standing
@@ -25,6 +26,9 @@ live saved = storage.slot(
 
 pub live source = @saved.value.source
 pub live draft = parser.parse(@source)
+
+// The source as the editor has it.
+pub live shown = @draft.tokens.map(hyphens.as_shown).join("")
 
 // A view that reads this, and not the whole draft, isn't drawn again at each key.
 pub live room = @draft.delegations
@@ -49,7 +53,8 @@ action keep_typing() {
   await sleep(1s)
 }
 
-pub fn type_source(text: Str) {
+pub fn type_source(typed: Str) {
+  text = hyphens.retyped(@source, @shown, typed)
   if not keep_typing.running { @history.record(@source) }
   keep_typing()
   @saved.set(Saved { source: text })

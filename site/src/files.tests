@@ -1,5 +1,5 @@
 import test_tabs { css, open_tab }
-import ./helpers { open_with, roll }
+import ./helpers { open_with, roll, source_in }
 
 with test_tabs
 
@@ -37,5 +37,5 @@ test "a file that isn't text leaves the draft alone" {
   tab = open_tab("/")
   tab.add_file("fish.png", "image/png", [0x89, 0xff, 0xfe])
   tab.type("Open", "fish.png")
-  expect tab.is_visible("That file isn't plain text.") and tab.value("Source") == desk.sample
+  expect tab.is_visible("That file isn't plain text.") and source_in(tab) == desk.sample
 }

@@ -80,3 +80,6 @@ pub fn open_with(text: Str) -> BrowserTab {
   tab.type("Source", "{roll}{text}")
   tab
 }
+
+// The editor's text, with a plain "-" for each that a tag shows as non-breaking.
+pub fn source_in(tab: BrowserTab) -> Text { tab.value("Source").replace("\u{2011}", "-") }

@@ -1,5 +1,5 @@
 import test_tabs { css, open_tab }
-import ./helpers { open_with, roll }
+import ./helpers { open_with, roll, source_in }
 
 with test_tabs
 
@@ -15,7 +15,7 @@ test "when the lone objector yields, its bracket and the one waiting inside it a
   expect tab.is_visible("5 of 15 brackets settled")
   expect tab.texts(css(".by-one_objector .reference")) == ["[2]", "[12]", "[3]"]
   tab.click("Undo")
-  expect tab.value("Source") == desk.sample
+  expect source_in(tab) == desk.sample
 }
 
 test "an objector that only falls silent still holds its bracket up" {
@@ -52,5 +52,5 @@ test "a selection that crosses a bracket is refused, with a reason" {
   for _ in 0..3 { tab.press("shift+left") }
   tab.click("Bracket selection")
   expect tab.value("Source") == "{roll}[a] b"
-  expect tab.is_visible("Select wording that doesn't cut across a bracket or a tag.")
+  expect tab.is_visible("Select wording that doesn't cut across a bracket, a tag or a reference.")
 }

@@ -59,7 +59,9 @@ fn add_owners(edit places: Set<Int>, draft: Draft, provision: Int) {
   if not places.add(place) { return }
   while place != 0 {
     place = draft.outline.places[place].parent
-    if draft.outline.places[place].level is :article | :clause | :dotted_clause { places.add(place) }
+    if draft.outline.places[place].level is :article | :clause | :dotted_clause {
+      places.add(place)
+    }
   }
 }
 
@@ -71,7 +73,9 @@ pub fn vacant_numbers(
   absences: Absences,
   shows_marks: Bool,
 ) -> Set<Int> {
-  claim every at in result { 0 <= at < paragraphs.size and is_number_alone(paragraphs[at]) }
+  claim every at in result {
+    0 <= at < paragraphs.size and is_number_alone(paragraphs[at])
+  }
 
   var vacant = Set<Int>(), occupied = Set<Int>()
   for at, paragraph in reverse paragraphs {

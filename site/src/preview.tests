@@ -1,5 +1,5 @@
 import test_tabs { BrowserTab, css, open_tab, role }
-import ./helpers { hake, open_with, roll }
+import ./helpers { hake, open_with, roll, source_in }
 import ./parser
 
 with test_tabs
@@ -176,7 +176,7 @@ test "a mark has its bracket's number, and a click on it selects that bracket" {
   expect tab.attribute(css(".paper mark"), "data-number") == "4"
   tab.click(css(".paper mark"))
   tab.press("x")
-  expect tab.value("Source") == "{roll}[Nets \{+A}] [shall [not] \{-A}] go x."
+  expect source_in(tab) == "{roll}[Nets \{+A}] [shall [not] \{-A}] go x."
 }
 
 test "a delegation gets its own reading when its code begins another's" {
@@ -299,7 +299,7 @@ test "a reading's marked references are listed on screen, and a click selects on
   tab.set_printing(false)
   tab.click(css(".to-mend button"))
   tab.press("x")
-  expect tab.value("Source") == roll + hake.replace("<Articles 2 and 3>", "x")
+  expect source_in(tab) == roll + hake.replace("<Articles 2 and 3>", "x")
   expect tab.count(css(".to-mend")) == 0
 }
 

@@ -3,7 +3,7 @@ import ./draft { Branch }
 
 pub type Role =
   | wording
-  | label  // A paragraph's number, such as "2." or "(b)", or its bullet.
+  | label    // A paragraph's number, such as "2." or "(b)", or its bullet.
   | article  // The start of a heading, such as "Article 5.". It's tidied as wording.
   | reference(token: Int)
   | marked(token: Int)  // A reference that leads to no one provision in its reading.
@@ -56,7 +56,9 @@ pub data Paragraph {
 pub fn is_number_alone(paragraph: Paragraph) -> Bool {
   first = paragraph.runs.first() else return false
   (first.role == :article or (first.role == :label and paragraph.style == :clause))
-    and paragraph.runs[1..].all(run => run.role == :wording and run.text.chars.all(sets_off_a_number))
+    and paragraph.runs[1..].all(
+      run => run.role == :wording and run.text.chars.all(sets_off_a_number)
+    )
 }
 
 pub fn sets_off_a_number(char: Char) -> Bool {

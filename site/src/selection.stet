@@ -29,10 +29,37 @@ fn field() -> HTMLTextAreaElement? {
 // The browser counts in UTF-16 units, and a Span in bytes.
 pub fn selected_span() -> Span? {
   editor = try field()
-  text = editor.value
   Span {
-    start: String.slice(text, 0, editor.selection_start).size,
-    end: String.slice(text, 0, editor.selection_end).size,
+    start: String.slice(desk.source, 0, editor.selection_start).size,
+    end: String.slice(desk.source, 0, editor.selection_end).size,
+  }
+}
+
+// A key can make or unmake a tag, whose hyphens are then shown differently. If that were left for
+// the next draw, the caret would jump to the end.
+pub fn take_typing() {
+  editor = field() else return
+  desk.type_source(editor.value)
+  if editor.value != desk.shown {
+    (start, end) = (editor.selection_start, editor.selection_end)
+    editor.value = desk.shown
+    if editor.selection_start != start { editor.set_selection_range(start, end) }
+  }
+
+  follow_caret()
+}
+
+// The clipboard gets the source's own hyphens, and not those that the editor shows.
+pub fn copy_selected(handled: Event?, cuts: Bool = false) {
+  event = handled?.as<ClipboardEvent>() else return
+  clipboard = event.clipboard_data else return
+  span = selected_span() else return
+  if span.start == span.end { return }
+  clipboard.set_data("text/plain", desk.source[span.start..span.end])
+  event.prevent_default()
+  if cuts and field() is some(editor) {
+    editor.set_range_text("")
+    take_typing()
   }
 }
 

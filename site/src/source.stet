@@ -1,9 +1,11 @@
 // The source editor. It's a textarea with clear text, over a colored copy that wraps the same way.
+import browser
 import icons { Icon }
 import scan
 import widgets/toasts
 import ./desk
 import ./edits
+import ./hyphens
 import ./notation { Notation }
 import ./positions { Positions }
 import ./selection
@@ -67,7 +69,7 @@ data Ink { kind: Kind, text: Text, bracket: Int?, is_wrong: Bool }
 fn inks_of(draft: Draft) -> List<Ink> {
   draft.tokens.map(token => Ink {
     kind: token.kind,
-    text: token.text,
+    text: hyphens.as_shown(token),
     bracket: token.marked_bracket() else token.within.last()?.bracket,
     is_wrong: draft.problems.any(problem => token.span().has(problem.span.start)),
   })
@@ -87,11 +89,10 @@ view Editor() {
       aria-label="Source"
       spellcheck="false"
       autocapitalize="off"
-      value={desk.source}
-      on.input={
-        desk.type_source(value)
-        selection.follow_caret()
-      }
+      value={desk.shown}
+      on.input={selection.take_typing()}
+      on.copy={selection.copy_selected(browser.event_of(event.handle))}
+      on.cut={selection.copy_selected(browser.event_of(event.handle), cuts: true)}
       on.keyup={selection.follow_caret()}
       on.mount={selection.watch_caret()}
     ></textarea>
@@ -109,7 +110,7 @@ view Colored(at: Int, ink: Ink) {
   >
     if ink.kind is :tag(_) {
       for place, entry in ink.text.split_inclusive(' ') key place {
-        <span class.against={entry.has('-')}>{entry}</span>
+        <span class.against={entry.contains(hyphens.unbreaking)}>{entry}</span>
       }
     } else {
       "{ink.text}"

@@ -1,12 +1,12 @@
 import test_tabs { css, open_tab, wait }
-import ./helpers { open_with, roll }
+import ./helpers { open_with, roll, source_in }
 
 with test_tabs
 
 test "the preview follows the source, and so does the colored copy under it" {
   tab = open_with(`Nets [shall {+A -B}] go.`)
   expect tab.texts(css(".paper p")) == ["Nets [shall ] go."]
-  expect tab.texts(css(".editor .against")) == [`-B}`]
+  expect tab.texts(css(".editor .against")) == ["\u{2011}B}"]
   tab.type("Source", "")
   expect tab.is_visible("There's no text to show here yet.")
 }
@@ -37,7 +37,7 @@ test "a burst of typing is undone as one step, by button or by keys" {
   tab.press("ctrl+z")
   expect tab.value("Source") == "{roll}One"
   tab.click("Undo")
-  expect tab.value("Source") == desk.sample and tab.is_disabled("Undo")
+  expect source_in(tab) == desk.sample and tab.is_disabled("Undo")
   tab.click("Redo")
   tab.press_in("Source", "ctrl+shift+z")
   expect tab.value("Source") == "Two" and tab.is_disabled("Redo")
@@ -58,4 +58,37 @@ test "typing goes on when the browser can't save" {
   tab.set_storage_full(true)
   tab.type("Source", "This is rather longer than what was saved before it.")
   expect tab.texts(css(".paper p")) == ["This is rather longer than what was saved before it."]
+}
+
+test "no line of the source ends between a tag's minus and its code" {
+  set_time_limit(120s)
+
+  // One of these lines is sure to reach the edge at its "-".
+  tab = open_with(
+    List.filled_by(16, at => "[{"x".repeat(at + 30)} \{+A -B}]\n").join("") + "[five]"
+  )
+  expect tab.bounding_boxes(css(".editor .against")).all(it => it.height < 22.0)
+
+  // The textarea has wrapped in the same places, so a click lands on the letter that's drawn.
+  tab.click(css(".dispute", showing: "[17]"))
+  drawn = tab.bounding_box(css(".editor .as-words", text: "five"))
+  field = tab.bounding_box("Source")
+  tab.point_at("Source", drawn.x - field.x + 1.0, drawn.y - field.y + 5.0)
+  tab.pointer_down()
+  tab.pointer_up()
+  tab.press("y")
+  expect tab.value("Source").ends_with("\n[yfive]")
+}
+
+test "a minus can be typed in a tag, is kept as a plain one, and can be cut" {
+  set_time_limit(120s)
+  tab = open_with(`[Nets {+A}] go`)
+  for key in ["left", "left", "left", "left", "left", "space", "-", "B"] { tab.press(key) }
+  expect tab.value("Source") == "{roll}[Nets \{+A \u{2011}B}] go"
+  tab.click("Draft")
+  tab.click("Download the source")
+  expect tab.downloads().map(file => file.text()) == ["{roll}[Nets \{+A -B}] go"]
+  tab.click(css(".dispute"))
+  tab.press("ctrl+x")
+  expect tab.value("Source") == "{roll} go"
 }
