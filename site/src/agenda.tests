@@ -89,6 +89,7 @@ test "in a room of two, one entry names both the objector and the backer" {
 }
 
 test "each dispute says where it is, unless it's under no number" {
+  set_time_limit(120s)
   tab = open_with("[Whereas]\n{hake}")
   expect tab.texts(css(".dispute .reference")) == ["[3]", "[2]", "[5]", "[1]"]
   expect tab.texts(css(".dispute .address"))

@@ -307,11 +307,9 @@ test "however numbers and brackets are jumbled, renumbering leaves the wording a
       (before, after) = (wording_of(off[at]).join(" "), wording_of(paragraph).join(" "))
 
       // Renumbering can make a reference ambiguous, and a mark takes no capital and parts words.
-      if paragraph.plain_text().contains("[ambiguous") {
-        expect after.replace(" ", "").lower_ascii() == before.replace(" ", "").lower_ascii()
-      } else {
-        expect after == before
-      }
+      expect after == before
+        or (paragraph.plain_text().contains("[ambiguous")
+          and after.replace(" ", "").equals_no_case_ascii(before.replace(" ", "")))
     }
 
     // A number that the outline had missed would be left as it was typed.

@@ -20,6 +20,16 @@ pub view Help() {
           "else its first choice, or else the one wording that it supports. If it opposes every "
           "wording, the bracket goes. Otherwise the bracket is marked undecided."
         </li>
+        <li>
+          "Type a reference in angle brackets, with the source's numbers: "
+          <code>"<Article 5>"</code> ", " <code>"<Article 5, paragraph 2(b)(ii)>"</code> ", "
+          <code>"<paragraph 2>"</code> " of this article, " <code>"<subparagraph (b)>"</code>
+          " of this clause, or " <code>"<Articles 2, 3 and 5>"</code> "."
+        </li>
+        <li>
+          "Renumber gives a reading consecutive numbers, and its references follow. With it on or "
+          "off, a reference is marked if what it names is removed, ambiguous or undecided."
+        </li>
       </ol>
       <dl>
         for standing in Standing.all {

@@ -6,7 +6,8 @@ const notes: List<(Text, Text)> = [
   (`[may {+KOR -TAM}]`, "who supports and opposes"),
   (`{*KOR}`, "supports, as a first choice"),
   ("# Title, ## Article", "headings"),
-  (`\[`, "a bracket that's just text"),
+  ("<Article 2, paragraph 1>", "a reference"),
+  (`\[ \<`, "marks that are just text"),
 ]
 
 pub view Notation() {

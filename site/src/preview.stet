@@ -133,7 +133,7 @@ view MarkedReferences(paragraphs: [Paragraph]) {
           <button class="plain" on.click={selection.select_token(reference.token)}>
             <span class="danger">{reference.text}</span>
             if not reference.address.is_empty() {
-              " " <span class="muted">"in {reference.address}"</span>
+              " " <span class="muted">"typed in {reference.address}"</span>
             }
           </button>
         </li>

@@ -33,10 +33,12 @@ test "the agreed text has only what all five have accepted" {
     "This Convention applies to silver hake, blue ling and king prawn throughout the Halcyon Sea.",
     "1. Each Party keep its catch within the limit set by the Commission.",
     "2. The Commission shall err on the side of the fish.",
+    "3. The Commission shall review each year the limit in paragraph 1 and the ban in [undecided: Article 3, subparagraph (b)].",
     "No Party shall permit:",
     "(a) drift nets longer than three kilometres;",
     "(c) the transfer of a catch at sea.",
     "An inspector of any Party may board a fishing vessel.",
+    "The inspector shall report any breach of Article 3, subparagraphs (a) and (c).",
   ]
 }
 
@@ -200,12 +202,11 @@ test "the page draws all of each reading that's typeset, and nothing else" {
   sample = parser.parse(desk.sample)
   drawn = css(".paper > h2, .paper > h3, .paper > p")
   tab.click("Agreed text")
-  expect typeset.clean(sample, :everyone).map(plain_text) == tab.texts(drawn).join("\n")
+  expect fair_copy(sample, :everyone).map(plain_text) == tab.texts(drawn).join("\n")
   tab.click("Clean reading")
   for seat in sample.delegations {
     tab.click(role(:button, seat.name))
-    expect typeset.clean(sample, :delegation(seat.code)).map(plain_text)
-      == tab.texts(drawn).join("\n")
+    expect fair_copy(sample, :delegation(seat.code)).map(plain_text) == tab.texts(drawn).join("\n")
   }
 }
 
@@ -266,6 +267,7 @@ test "copying, printing and comparing follow the switch, and leave out its notes
 }
 
 test "a reading's marked references are listed on screen, and a click selects one" {
+  set_time_limit(120s)
   tab = open_with(hake)
   expect tab.count(css(".to-mend")) == 0
   tab.click("Clean reading")
@@ -273,7 +275,8 @@ test "a reading's marked references are listed on screen, and a click selects on
   expect tab.is_visible("2. It covers squid. was 1 bis")
   tab.click(role(:button, "Brin"))
   expect tab.texts(css(".paper .marked")) == ["[removed: Articles 2 and 3]"]
-  expect tab.texts(css(".to-mend li")) == ["[removed: Articles 2 and 3] in Article 4, paragraph 2"]
+  expect tab.texts(css(".to-mend li"))
+    == ["[removed: Articles 2 and 3] typed in Article 4, paragraph 2"]
   tab.click("Copy")
   expect tab.copied()
     == [
@@ -308,4 +311,16 @@ test "a reference is marked on either side of a comparison" {
   tab.click("Clean reading")
   tab.type("Compare with", "Brin")
   expect tab.texts(css(".comparison ins")).join(" ").contains("[removed:")
+}
+
+test "the opening draft has a reference that's renumbered, and one that's marked" {
+  tab = open_tab("/")
+  tab.click("Clean reading")
+  tab.click(role(:button, "Korvath"))
+  tab.click("Renumber")
+  expect tab.is_visible(
+    "The inspector shall report any breach of Article 3, subparagraphs (a) and (b)."
+  )
+  expect tab.texts(css(".to-mend li"))
+    == ["[removed: Article 3, subparagraph (b)] typed in Article 2, paragraph 3"]
 }

@@ -18,6 +18,8 @@ This Convention applies to silver hake, [lantern squid {+BEL -KOR +ORS +SKA +TAM
 
 2. [Where the science is uncertain {+BEL +KOR +ORS +TAM}], the Commission shall err on the side of the fish.
 
+3. The Commission shall review each year the limit in <paragraph 1> and the ban in <Article 3, subparagraph (b)>.
+
 ## Article 3. Prohibited practices
 
 No Party shall permit:
@@ -31,6 +33,8 @@ No Party shall permit:
 ## Article 4. Inspection
 
 An inspector of any Party may board a fishing vessel [without notice {-KOR +ORS -SKA +TAM} | with the consent of its flag State {+KOR -ORS +SKA}].
+
+The inspector shall report any breach of <Article 3, subparagraphs (a) and (c)>.
 
 [## Article 5. Recovery Fund
 Distant-water fleets shall pay [two {+BEL +ORS +SKA -TAM} | five {-BEL *ORS +TAM}] per cent of the value of their catch into a fund for the recovery of the stock. {+BEL -KOR +ORS +TAM}]

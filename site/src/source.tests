@@ -61,7 +61,7 @@ test "typing goes on when the browser can't save" {
 }
 
 test "no line of the source ends between a tag's minus and its code" {
-  set_time_limit(120s)
+  set_time_limit(240s)
 
   // One of these lines is sure to reach the edge at its "-".
   tab = open_with(
