@@ -35,6 +35,21 @@ pub fn Count.new(draft: Draft, take presences: List<Presence>, renumbers: Bool) 
 
 // `words` are the reference's, once they've been tidied.
 pub fn Count.follow(self, reference: Token, words: Str, draft: Draft) -> Outcome {
+  // Each number that's shown leads to one place, which can be seen, and is the one that was named.
+  claim if result is :reads(text) {
+    cited_in(words) is some(typed_numbers)
+      and cited_in(text) is some(shown_numbers)
+      and shown_numbers.size == typed_numbers.size
+      and every at, number in shown_numbers {
+        found = @as_shown.find(@shown, @typed.place_at(reference, draft), number.path)
+        found.size == 1
+          and found == @named_by(typed_numbers[at], reference, draft)
+          and any provision in @typed.places[found[0]].provisions {
+            @presences.get(provision) is some(:shown)
+          }
+      }
+  }
+
   cited = cited_in(words) else panic("a malformed reference is a mistake")
   named = cited.map(it => @named_by(it, reference, draft))
   if named.any(it => it.is_empty()) { return :marked(:removed) }
@@ -47,9 +62,8 @@ pub fn Count.follow(self, reference: Token, words: Str, draft: Draft) -> Outcome
 
   // Two numbers that were typed apart can become one, as under two titles.
   rewritten = @rewritten(words, cited, named)
-  if found_by(cited_in(rewritten) else [], @as_shown, @shown, from) != named {
-    return :marked(:ambiguous)
-  }
+  recited = cited_in(rewritten) else return :marked(:ambiguous)
+  if found_by(recited, @as_shown, @shown, from) != named { return :marked(:ambiguous) }
 
   :reads(rewritten)
 }

@@ -2,6 +2,7 @@
 // its numbers are made consecutive if that's wanted.
 import ./count { Count }
 import ./draft { Draft }
+import ./layout
 import ./numerals { with_article_number, with_label_number }
 import ./presence { numbered_by, presences_in }
 import ./prose { Paragraph, Run }
@@ -15,6 +16,15 @@ pub fn fair_copy(
   marks_open_points: Bool = true,
   renumbers: Bool = false,
 ) -> List<Paragraph>? {
+  claim (result is none) == (draft.problems.size > 0)
+
+  // Whatever the switch says, no wording or mark of the typeset reading is lost, added or moved.
+  claim if result is some(fair) {
+    typeset.clean(draft, reader, marks_open_points) is some(typeset_reading)
+      and fair.size == typeset_reading.size
+      and every at, paragraph in typeset_reading { layout.has_same_wording(fair[at], paragraph) }
+  }
+
   paragraphs = try typeset.clean(draft, reader, marks_open_points)
   if not renumbers and not draft.tokens.any(it => it.kind == :reference) { return paragraphs }
   count = Count(draft, presences_in(paragraphs, draft, reader), renumbers)
@@ -22,6 +32,8 @@ pub fn fair_copy(
 }
 
 fn counted(run: Run, count: Count, draft: Draft) -> Run {
+  claim layout.has_same_role(result, run)
+
   match run.role {
     :label | :article => renumbered(run, count, draft)
     :reference(at) => match count.follow(draft.tokens[at], run.text, draft) {

@@ -82,3 +82,44 @@ pub spec fn lays_out(paragraphs: [Paragraph], parts: [Part], mark: [u8]) -> Bool
   all_words(paragraphs) == ended(chosen_words(parts, mark))
     and every paragraph in paragraphs { has_number_first(paragraph.runs) }
 }
+
+// Whether a tidied paragraph has a number, and after it only blanks and the marks that set it off.
+pub spec fn has_only_number(paragraph: Paragraph) -> Bool {
+  paragraph.runs.size > 0
+    and paragraph.runs[0].role is :label | :article
+    and every run in paragraph.runs[1..] { run.role == :wording and wording.is_wordless(run.text) }
+}
+
+// Whether such a paragraph has left just its number.
+pub spec fn is_cut_to_number(kept: Paragraph, paragraph: Paragraph) -> Bool {
+  has_only_number(paragraph)
+    and kept.runs.size == 1
+    and kept.runs[0].role == paragraph.runs[0].role
+    and paragraph.runs[0].text.starts_with(kept.runs[0].text)
+}
+
+// Whether the only paragraphs that have gone or changed had nothing but a number.
+pub spec fn are_pruned(kept: [Paragraph], paragraphs: [Paragraph]) -> Bool {
+  last = paragraphs.last() else return kept.size == 0
+  earlier = paragraphs[..paragraphs.size - 1]
+  (has_only_number(last) and are_pruned(kept, earlier))
+    or (kept.size > 0
+      and (kept[kept.size - 1] == last or is_cut_to_number(kept[kept.size - 1], last))
+      and are_pruned(kept[..kept.size - 1], earlier))
+}
+
+// Whether `fair` is `typeset` but for its numbers and references, which have stayed where they
+// were.
+pub spec fn has_same_wording(fair: Paragraph, typeset: Paragraph) -> Bool {
+  fair.style == typeset.style
+    and fair.runs.size == typeset.runs.size
+    and every at, run in typeset.runs { has_same_role(fair.runs[at], run) }
+}
+
+pub spec fn has_same_role(fair: Run, run: Run) -> Bool {
+  match run.role {
+    :label | :article => fair.role == run.role
+    :reference(token) => fair.role == run.role or fair.role == :marked(token)
+    else => fair == run
+  }
+}

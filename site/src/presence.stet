@@ -1,6 +1,7 @@
 // What a reading has made of each provision.
 import ./decisions { Decision, is_rejected }
 import ./draft { Branch, Draft, Token }
+import ./layout
 import ./numerals { plain_number }
 import ./prose { Paragraph, Run, is_number_alone }
 import ./provisions { Provision, has_words }
@@ -10,7 +11,7 @@ import ./reading { Fate, Reader, decide }
 pub type Presence = shown | undecided | removed
 
 // The places of the source's outline that have wording which a reading doesn't show.
-pub data Absences { removed: Set<Int> = Set(), undecided: Set<Int> = Set() }
+data Absences { removed: Set<Int> = Set(), undecided: Set<Int> = Set() }
 
 // Wording that its reader opposes is removed, however the rest of its bracket is decided.
 fn fate_within(within: [Branch], draft: Draft, reader: Reader, decided: [Decision]) -> Fate {
@@ -33,7 +34,7 @@ fn is_opposed(draft: Draft, reader: Reader, branch: Branch) -> Bool {
   }
 }
 
-pub fn absences_in(draft: Draft, reader: Reader) -> Absences {
+fn absences_in(draft: Draft, reader: Reader) -> Absences {
   decided = decide(draft, reader)
   var absences = Absences {}
   for token in draft.tokens {
@@ -70,14 +71,16 @@ fn add_owners(edit places: Set<Int>, draft: Draft, provision: Int) {
 pub fn vacant_numbers(
   paragraphs: [Paragraph],
   draft: Draft,
-  absences: Absences,
+  reader: Reader,
   shows_marks: Bool,
 ) -> Set<Int> {
   claim every at in result {
-    0 <= at < paragraphs.size and is_number_alone(paragraphs[at])
+    0 <= at < paragraphs.size and layout.has_only_number(paragraphs[at])
   }
 
   var vacant = Set<Int>(), occupied = Set<Int>()
+  if not paragraphs.any(is_number_alone) { return vacant }
+  absences = absences_in(draft, reader)
   for at, paragraph in reverse paragraphs {
     if is_number_alone(paragraph) and numbered_by(paragraph.runs[0], draft) is some(provision) {
       place = draft.outline.place(provision)

@@ -1,5 +1,7 @@
 // Text that's ready to show.
 import ./draft { Branch }
+import ./layout
+import ./wording
 
 pub type Role =
   | wording
@@ -54,11 +56,26 @@ pub data Paragraph {
 
 // Whether a tidied paragraph is just a clause's or an article's number, and its punctuation.
 pub fn is_number_alone(paragraph: Paragraph) -> Bool {
+  claim if result { layout.has_only_number(paragraph) }
+
   first = paragraph.runs.first() else return false
   (first.role == :article or (first.role == :label and paragraph.style == :clause))
-    and paragraph.runs[1..].all(
-      run => run.role == :wording and run.text.chars.all(sets_off_a_number)
-    )
+    and paragraph.runs[1..].all(run => run.role == :wording and is_punctuation(run.text))
+}
+
+fn is_punctuation(text: Str) -> Bool {
+  claim if result { wording.is_wordless(text) }
+
+  var rest = text
+  loop {
+    invariant wording.is_stripped(text, rest)
+
+    var after = rest
+    char = after.next_char() else return true
+    if char == '-' or not sets_off_a_number(char) { return false }
+    proof wording.stripped_again(text, rest, after)
+    rest = after
+  }
 }
 
 pub fn sets_off_a_number(char: Char) -> Bool {

@@ -4,7 +4,7 @@ import ./draft { Branch, Draft, Token }
 import ./layout
 import ./numbering { Numbered, past_item, split_item, split_number }
 import ./numerals { split_article }
-import ./presence { absences_in, vacant_numbers }
+import ./presence { vacant_numbers }
 import ./prose {
   Paragraph, Run, all_marks, are_legible, is_mark, is_number_alone, marks_in, sets_off_a_number,
 }
@@ -61,7 +61,7 @@ pub fn clean(draft: Draft, reader: Reader, marks_open_points: Bool = true) -> Li
     every run in all_marks(paragraphs) { is_mark(run.text) }
   }
 
-  // The reading has the chosen words and no others. Only an emptied paragraph's number is lost.
+  // The reading has the chosen words and no others. Only a number that's left alone is lost.
   spec mark = if reader != :everyone {
     "[undecided]"
   } else if marks_open_points {
@@ -72,7 +72,9 @@ pub fn clean(draft: Draft, reader: Reader, marks_open_points: Bool = true) -> Li
 
   claim if result is some(paragraphs) {
     clean_reading(draft, reader) is some(parts) and any untidied: List<Paragraph> {
-      layout.lays_out(untidied, parts, mark) and layout.are_tidied(paragraphs, untidied)
+      layout.lays_out(untidied, parts, mark) and any unpruned: List<Paragraph> {
+        layout.are_tidied(unpruned, untidied) and layout.are_pruned(paragraphs, unpruned)
+      }
     }
   }
 
@@ -84,14 +86,22 @@ pub fn clean(draft: Draft, reader: Reader, marks_open_points: Bool = true) -> Li
 
   parts = try clean_reading(draft, reader)
   paragraphs = all_tidied(laid_out(parts, draft, marker))
-  if not paragraphs.any(is_number_alone) { return paragraphs }
-  vacant = vacant_numbers(paragraphs, draft, absences_in(draft, reader), marker is not none)
-  pruned(paragraphs, vacant)
+  pruned(paragraphs, vacant_numbers(paragraphs, draft, reader, marker is not none))
 }
 
 fn pruned(paragraphs: [Paragraph], vacant: Set<Int>) -> List<Paragraph> {
+  proved require every at in vacant {
+    0 <= at < paragraphs.size and layout.has_only_number(paragraphs[at])
+  }
+
+  claim all_marks(result) == all_marks(paragraphs)
+  claim layout.are_pruned(result, paragraphs)
+
   var kept = List<Paragraph>()
   for at, paragraph in paragraphs {
+    invariant all_marks(kept) == all_marks(paragraphs[..at])
+    invariant layout.are_pruned(kept, paragraphs[..at])
+
     if vacant.has(at) { continue }
     is_bared = paragraph.has_removal and is_number_alone(paragraph)
     kept.push(if is_bared { without_loose_marks(paragraph) } else { paragraph })
@@ -102,6 +112,9 @@ fn pruned(paragraphs: [Paragraph], vacant: Set<Int>) -> List<Paragraph> {
 
 // The dash in "Article 5 –" has nothing left to lead to.
 fn without_loose_marks(paragraph: Paragraph) -> Paragraph {
+  proved require layout.has_only_number(paragraph)
+  claim layout.is_cut_to_number(result, paragraph)
+
   number = paragraph.runs[0]
   (text, _) = unicode.split_suffix_where(number.text, it => it != '.' and sets_off_a_number(it))
   Paragraph { ..paragraph, runs: [Run { ..number, text }] }
@@ -318,10 +331,17 @@ fn Galley.begins_article(self, token: Token, provision: Provision) -> Bool {
 
 // The marks after the number go with it, so that tidying finds no seam before them.
 fn Galley.add_article(edit self, words: Run) {
+  proved require words.role == :wording
+  claim @keeps_marks(old self)
+  claim @keeps_order(old self)
+  claim @words() == with_text((old self).words(), words.text)
+
   (_, after) = split_article(words.text) else panic("the source has an article here")
   (_, title) = unicode.split_prefix_where(after, sets_off_a_number)
   cut = words.text.size - title.size
-  @add(Run { ..words, role: :article, text: words.text[..cut] })
+  number = words.text[..cut]
+  proof wording.text_cut(@words(), words.text, cut)
+  @add(Run { ..words, role: :article, text: number })
   @add(Run { ..words, text: words.text[cut..] })
 }
 
