@@ -68,13 +68,15 @@ pub fn Count.follow(self, reference: Token, words: Str, draft: Draft) -> Outcome
   :reads(rewritten)
 }
 
-// The places that this reading has for the provisions that a number named in the source.
+// The places that this reading has for the provisions that a number named in the source. Two are
+// enough to make it ambiguous.
 fn Count.named_by(self, cited: Cited, reference: Token, draft: Draft) -> List<Int> {
   var places = List<Int>()
   from = draft.outline.place_at(reference, draft)
   for in_source in @in_source.find(draft.outline, from, cited.path) {
     for provision in draft.outline.places[in_source].provisions {
       if @typed.place_of[provision] is some(place) and not places.has(place) { places.push(place) }
+      if places.size > 1 { return places }
     }
   }
 
