@@ -70,7 +70,8 @@ Where the brief is silent, the page goes by these:
 
 - An article is a "##" heading that begins like "Article 5" or "Article 5 bis", in either case. It runs to the next "#" or "##". A clause runs to the next clause or heading, so the items, bullets and unnumbered paragraphs up to there are its own, and "3.1" isn't 3's. That's decided in the source, whatever a reading removes.
 - A clause or article that removals leave with only its number goes, unless something of its own is left under it, such as an undecided item's mark. Then its number stays, alone on its line. An emptied item always goes, and any Roman items under it join the letter before.
-- With Renumber on, articles count from 1 under each title, clauses from 1 under each heading, lettered items from (a), and Roman ones from (i). A bis, ter or quater gets an ordinary number, "b)" keeps its form, and (aa) follows (z). "3.1", "(1)", "(A)" and "Article 5A" stay as typed, and take no place in the count. So does a number with a bracket inside it, or one that a reading runs on after other wording. A changed number has a note, which isn't copied or printed.
+- With Renumber on, articles count from 1 under each title, clauses from 1 under each heading, lettered items from (a), and Roman ones from (i). A bis, ter or quater gets an ordinary number, "b)" keeps its form, and (aa) follows (z). "3.1", "(1)", "(A)" and "Article 5A" stay as typed, and take no place in the count. A changed number has a note, which isn't copied or printed.
+- Only what the rules above call a number is counted or can be cited. So put a bracket around a whole number and its wording, as in `[2. Nets | 3. Nets]` and not `Article [2 | 3]`, and type a blank after a "2." that's alone on its line. A number that a reading runs on after other wording counts as removed.
 - A provision that's hidden only because a bracket is undecided keeps its place, and such a heading still restarts the clauses. So with the agreed text's marks off, a count can skip or restart with nothing to show why. One that its reader opposes has no place, even in an undecided bracket. Rivals in one bracket with the same number share a place.
 - A list ends at a clause or a heading. Any other paragraph ends it only if the next item is typed "(a)", or for a Roman list, "(i)". So a second list that's typed from "(b)" runs on from the first. Letters are always taken to be above Roman numerals, so a list that's nested the other way is miscounted.
 - "(i)" is a letter if its list's last letter was (h), unless (ii) comes next. So are "(v)" after (u) and "(x)" after (w), unless they carry on a Roman list. Any other is Roman. The limit is that a lone Roman (i) under (h) is taken for a letter, and the (i) of "(g), (i), (j)" for a Roman one. In "(b) (i) Nets", the "(i)" has its place in the count, though it's tidied as wording.
@@ -81,11 +82,11 @@ Where the brief is silent, the page goes by these:
 - A reference is `<Article 5>`, `<Article 5, paragraph 2(b)(ii)>`, `<paragraph 2>` of this article, or `<subparagraph (b)>` of this clause. An item with no clause is `<Article 3, subparagraph (b)>`. The last part may be plural, as in `<Articles 2, 3 and 5>`, `<paragraphs 2 to 4>` or `<paragraphs 1(a) and (b)>`, and a range names only its ends. `<paragraph 3.1>` can be cited, but "(1)" and "(A)" can't.
 - A "<" is plain text unless "Article", "paragraph" or "subparagraph" comes straight after it, with its first letter in either case. `\<` always is. A reference that's malformed, has a bracket inside it, or names something that the source lacks is a mistake. Its words are tidied and counted as wording.
 - A reference reads "[removed: …]", with its words as typed, if the reading has removed anything that it names. Otherwise it's "ambiguous" if two places in the count were typed with that number, or else "undecided" if the provision is hidden as undecided. Neither switch hides these marks.
-- An article is looked for under the reference's own title, and only then under the others. A reference is also "ambiguous" if the numbers that it would show could lead elsewhere, as when two parts each have an Article 1 once they're renumbered.
+- An article is looked for under the reference's own title, and only then under the others. A reference is also "ambiguous" if the numbers that it would show could lead elsewhere. So with Renumber on, one to another title's Article 1 is marked, since its own title then has an Article 1 too.
 
 ## What's proved, and what's tested
 
-The proofs run from the source as it's typed to the paragraphs and the list that the page is handed. They're about calls that return, so they don't rule out a panic. No rule rests on a check at run time.
+The proofs run from the source as it's typed to the paragraphs and the list that the page is handed. They're about calls that return, so they don't rule out a panic. Only the rule on references rests on a check at run time.
 
 **The source** (`lexer.stet`, `parser.stet`, `grammar.stet`). Unless a mistake is reported:
 
@@ -93,7 +94,7 @@ The proofs run from the source as it's typed to the paragraphs and the list that
 - No text is lost, and every "[" is either escaped, or opens a bracket that's closed. Each word knows every bracket around it, and which alternative it's in.
 - An alternative has just the stances that its own tag gives. With no tag, it has none.
 
-Only tested: that a sound source isn't refused, cutting a tag into its entries and finding the code on a delegation's line, which other lines count as a delegation's, and where a bracket begins and ends for a click.
+Only tested: that a sound source isn't refused, cutting a tag into its entries and finding the code on a delegation's line, which other lines count as a delegation's, which "<" begins a reference, which references are mistakes, and where a bracket begins and ends for a click.
 
 **The decisions** (`decisions.stet`, `reading.stet`, `guarantees.stet`):
 
@@ -104,9 +105,16 @@ Only tested: that a sound source isn't refused, cutting a tag into its entries a
 **The typeset reading** (`typeset.stet`, `tidy.stet`, `layout.stet`, `wording.stet`):
 
 - Each undecided bracket that a reading gets as far as has one mark, in order, and no other bracket has one. That leaves out the agreed text with its marks switched off.
-- A reading has the chosen words, in order, with none lost, added, joined or split. There are two exceptions. A stretch of wording may gain a first capital, and a paragraph that's left with only its numbers may go, or keep just the first.
+- A reading has the chosen words, in order, with none lost, added, joined or split. There are two exceptions. A stretch of wording may gain a first capital, and a paragraph that's left with only its numbers may go, or keep just the first. That includes an article's heading.
 
-Only tested: what counts as a number, when a clause's stays alone, where a capital is due, where paragraphs break, their styles, and the full draft. To the proof, blanks and the marks `( ) “ ” ‘ ’ " ' « » , — – ; : . ? !` only part words, so which of those stay is only tested too, even in "2.5", "–18", "Party's" or `6"`. A claim does cover tidying's two tables of colliding marks, but not how a mark is sorted into them.
+Only tested: what counts as a number, when a clause's or an article's stays alone, where a capital is due, where paragraphs break, their styles, and the full draft. To the proof, blanks and the marks `( ) “ ” ‘ ’ " ' « » , — – ; : . ? !` only part words, so which of those stay is only tested too, even in "2.5", "–18", "Party's" or `6"`. A claim does cover tidying's two tables of colliding marks, but not how a mark is sorted into them.
+
+**Numbers and references** (`fair_copy.stet`, `count.stet`):
+
+- With Renumber on or off, the page is handed the typeset reading's paragraphs, in order, with all their wording and marks. Only a paragraph's number, an article's and a reference may be rewritten, and each stays where it was.
+- Each reference is checked on every call: it's only left unmarked if each number that it shows finds just one place in the reading's count, which is shown, and is where the provision that it named has gone.
+
+Only tested: finding the provisions, which belongs to which, which of them a reading shows, the count itself, reading a reference and looking it up, which mark it gets, and that rewriting one, or a paragraph's number, changes only its numerals.
 
 **The disputes** (`standing.stet`, `disputes.stet`, `guarantees.stet`):
 
@@ -115,17 +123,17 @@ Only tested: what counts as a number, when a clause's stays alone, where a capit
 - A delegation is only named if it stands alone, and is said to object exactly when a tag says so. Outside a tie, every single objector is named, and so is every lone backer. A backer is shown with an alternative that it accepts, or if there's none, one that it hasn't opposed.
 - The list is in order of its word counts, and then in the draft's order.
 
-Only tested: counting the words, picking a backer's longest alternative, who is at odds with whom, and narrowing the list to them.
+Only tested: a dispute's place, counting the words, picking a backer's longest alternative, who is at odds with whom, and narrowing the list to them.
 
-**The page** is only tested. That covers drawing all of the above, comparing and copying readings, the buttons that edit the source, the letters on flags, and saving.
+**The page** is only tested. That covers drawing all of the above, comparing and copying readings, the buttons that edit the source, the letters on flags, and saving. The tests can't see the editor's clipboard, so its plain hyphens were only checked by hand.
 
-`model.tests` draws treaties with up to five delegations, several lines and empty alternatives, and checks their readings, word counts, lone backers, rifts and selections against a separate, plain model. Other drawn drafts check the tidying, that sound punctuation loses no mark, that figures and apostrophes stay, that "no text" reads as removal does, and that recording a stance changes no wording. Page tests read back figures that were worked out by hand.
+`model.tests` draws treaties with up to five delegations, several lines and empty alternatives, and checks their readings, word counts, lone backers, rifts and selections against a separate, plain model. `count_model.tests` draws numbered treaties, checks their numbers and references against another model, and follows each unmarked reference through the finished text as a reader would. Other drawn drafts check the tidying, that sound punctuation loses no mark, that figures and apostrophes stay, that "no text" reads as removal does, and that recording a stance changes no wording. Page tests read back figures that were worked out by hand.
 
-The whole draft is read again at each key. With 450 brackets, a key took about 0.14 seconds in a browser with no GPU.
+The whole draft is read again at each key. With 450 brackets, a key took 0.15 to 0.25 seconds in a browser with no GPU.
 
 ## The code
 
-It's in site/src. `lexer` and `parser` make a `draft`. `decisions`, `reading`, `standing` and `disputes` are the rules, `typeset`, `numbering`, `quotes` and `tidy` make paragraphs, `initials` letters the flags, and `edits` rewrites the source. `desk` and `selection` hold the shared state, and `app` is where the views begin. `grammar`, `wording` and `layout` define the terms that the claims use, `guarantees` joins the claims up, and proofs/ has the lemmas. None of those runs.
+It's in site/src. `lexer` and `parser` make a `draft`. `decisions`, `reading`, `standing` and `disputes` are the rules, `typeset`, `numbering`, `quotes` and `tidy` make paragraphs, `initials` letters the flags, and `edits` rewrites the source. `provisions`, `numerals` and `outline` find and count the source's provisions, `citations` and `directory` read a reference and look it up, and `presence`, `count` and `fair_copy` apply all that to a reading. `hyphens` is for the editor. `desk` and `selection` hold the shared state, and `app` is where the views begin. `grammar`, `wording` and `layout` define the terms that the claims use, `guarantees` joins the claims up, and proofs/ has the lemmas. None of those runs.
 
 The page uses Stet's look, panes, diff_view, undo, uploads, icons, tabs, menus, dialog, toasts and tooltips. It leaves out these parts:
 
