@@ -82,7 +82,7 @@ Where the brief is silent, the page goes by these:
 - A reference is `<Article 5>`, `<Article 5, paragraph 2(b)(ii)>`, `<paragraph 2>` of this article, or `<subparagraph (b)>` of this clause. An item with no clause is `<Article 3, subparagraph (b)>`. The last part may be plural, as in `<Articles 2, 3 and 5>`, `<paragraphs 2 to 4>` or `<paragraphs 1(a) and (b)>`, and a range names only its ends. `<paragraph 3.1>` can be cited, but "(1)" and "(A)" can't.
 - A "<" is plain text unless "Article", "paragraph" or "subparagraph" comes straight after it, with its first letter in either case. `\<` always is. A reference that's malformed, has a bracket inside it, or names something that the source lacks is a mistake. Its words are tidied and counted as wording.
 - A reference reads "[removed: …]", with its words as typed, if the reading has removed anything that it names. Otherwise it's "ambiguous" if two places in the count were typed with that number, or else "undecided" if the provision is hidden as undecided. Neither switch hides these marks.
-- An article is looked for under the reference's own title, and only then under the others. A reference is also "ambiguous" if the numbers that it would show could lead elsewhere. So with Renumber on, one to another title's Article 1 is marked, since its own title then has an Article 1 too.
+- An article is looked for under the reference's own title, and only then under the others. A reference is also "ambiguous" if the numbers that it would show could lead elsewhere. So with Renumber on, one to another title's Article 1 is marked if its own title then has an Article 1 too.
 
 ## What's proved, and what's tested
 

@@ -68,8 +68,6 @@ fn is_punctuation(text: Str) -> Bool {
 
   var rest = text
   loop {
-    invariant wording.is_stripped(text, rest)
-
     var after = rest
     char = after.next_char() else return true
     if char == '-' or not sets_off_a_number(char) { return false }

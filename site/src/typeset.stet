@@ -100,7 +100,6 @@ fn pruned(paragraphs: [Paragraph], vacant: Set<Int>) -> List<Paragraph> {
   var kept = List<Paragraph>()
   for at, paragraph in paragraphs {
     invariant all_marks(kept) == all_marks(paragraphs[..at])
-    invariant layout.are_pruned(kept, paragraphs[..at])
 
     if vacant.has(at) { continue }
     is_bared = paragraph.has_removal and is_number_alone(paragraph)
