@@ -33,6 +33,8 @@ It's written in Stet, whose pages are experimental, and has only been tried in C
 3. A clean reading takes at most one alternative from each bracket, and marks any that's undecided.
 4. In every reading, a reference leads to the provision that it named in the source, or is marked.
 5. Renumbering changes only numbers, and never the source or the full draft.
+6. A list that loses no item reads as it would without closing up.
+7. Closing up a list never turns an "and" into an "or", or an "or" into an "and". Apart from joining words and the numbers of emptied items, it keeps every word, in order.
 
 Where the brief is silent, the page goes by these:
 
@@ -76,6 +78,27 @@ Where the brief is silent, the page goes by these:
 - A list ends at a clause or a heading. Any other paragraph ends it only if the next item is typed "(a)", or for a Roman list, "(i)". So a second list that's typed from "(b)" runs on from the first. Letters are always taken to be above Roman numerals, so a list that's nested the other way is miscounted.
 - "(i)" is a letter if its list's last letter was (h), unless (ii) comes next. So are "(v)" after (u) and "(x)" after (w), unless they carry on a Roman list. Any other is Roman. The limit is that a lone Roman (i) under (h) is taken for a letter, and the (i) of "(g), (i), (j)" for a Roman one. In "(b) (i) Nets", the "(i)" has its place in the count, though it's tidied as wording.
 - A dispute gives the place of its bracket's first wording, by the source's numbers. An unnumbered paragraph after a list is placed in its clause, and an item with no clause as in "Article 3, subparagraph (b)".
+
+### The end of a list
+
+A lettered or Roman list's *joining word* is an "and", "or" or "and/or" that ends its last item but one, after a semicolon or a comma. The agreed text and the clean readings close up a list that loses an item, with Renumber on or off, and copying, printing and comparing follow them.
+
+- An item that removals leave with only its number, punctuation and a joining word goes, like any emptied item.
+- The joining word moves to the item that's now last but one, after that item's own semicolon or comma. If only one item is left, the word goes.
+- If the last item has gone, the new last item ends as that one did, in place of its own semicolon or comma.
+- An item with a list under it ends where that list does.
+- An item that's shown as undecided is still one of its list. With the agreed text's marks off, the list closes up without it, though it keeps its place in the count.
+
+**Type the joining word outside the item's bracket,** as in `(b) [lines]; and` or `[(b) lines]; and`. In `[(b) lines; and]` it goes with the item, and the list is left with none, since rule 1 outranks these and no reading is given a word that its reader hasn't accepted. Punctuation is taken from inside a removed bracket too.
+
+For a list that's typed in some other way:
+
+- The list is the one that the reader would have with the removed wording put back, from each bracket's first alternative that has any. An item in a rival to wording that was taken isn't lost.
+- A joining word is in small letters, so "AND", "nor" and "but" stay where they are. So does one with no semicolon or comma before it, on a line of its own, or shown as undecided.
+- If earlier items end with the same word, as in "; or" after each, those are joining words too, and stay unless their item is emptied or is now the last. If an item that would take the word or a new ending already ends in another "and" or "or", the list is left for the secretariat to mend.
+- An item with no semicolon or comma of its own takes the joining word's, unless it ends in a colon. If it's now the last and already ends in a full stop or a colon, it keeps that. An undecided mark counts as one item, however many it hides, so it can read "[…]; and".
+- What follows a last item is its own if it's a Roman list, or bullets or numbers such as "(1)" up to a full stop. An unnumbered paragraph never is. Between two items, such a paragraph only ends the first if it ends in a semicolon, a comma or a joining word.
+- Lists of bullets, "(1)" or "(A)" aren't closed up. The "(i)" of "(b) (i) Nets" is tidied as wording, so it stays when it's emptied, unless its bracket holds it too.
 
 ### References
 
