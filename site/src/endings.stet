@@ -42,6 +42,20 @@ pub fn ending_of(paragraph: Paragraph) -> Ending {
   Ending { mark: last_mark(before), word }
 }
 
+// Whether removals have left a paragraph with only its numbers, punctuation and a conjunction.
+pub fn has_only_conjunction(paragraph: Paragraph) -> Bool {
+  body = paragraph.runs.filter(run => run.role != :label)
+  if not paragraph.has_removal or body.any(run => run.role != :wording) { return false }
+  text = " {last_wording(body)}"
+  split_word(text) is some((before, _)) and before.chars.all(is_punctuation)
+}
+
+fn is_punctuation(char: Char) -> Bool {
+  char.is_space()
+    or char is '(' | ')' | '“' | '”' | '‘' | '’' | '"' | '\'' | '«' | '»'
+    or char is ',' | '—' | '–' | ';' | ':' | '.' | '?' | '!'
+}
+
 // The conjunction that a text ends with, and what comes before the blanks that set it off.
 fn split_word(text: Str) -> (Str, Conjunction)? {
   for word in Conjunction.all {

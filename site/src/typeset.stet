@@ -1,6 +1,8 @@
 // Lays tokens out as paragraphs, either with all their brackets or as a clean reading.
 import unicode
+import ./closing { Plan, plans_for }
 import ./draft { Branch, Draft, Token }
+import ./endings { Ending, ending_of, has_only_conjunction, with_ending }
 import ./layout
 import ./numbering { Numbered, past_item, split_item, split_number }
 import ./numerals { split_article }
@@ -85,8 +87,33 @@ pub fn clean(draft: Draft, reader: Reader, marks_open_points: Bool = true) -> Li
   }
 
   parts = try clean_reading(draft, reader)
-  paragraphs = all_tidied(laid_out(parts, draft, marker))
+  unclosed = all_tidied(laid_out(parts, draft, marker))
+  paragraphs = closed_up(unclosed, plans_for(unclosed, draft, reader))
   pruned(paragraphs, vacant_numbers(paragraphs, draft, reader, marker is not none))
+}
+
+fn closed_up(paragraphs: [Paragraph], plans: [Plan]) -> List<Paragraph> {
+  var kept = List<Paragraph>()
+  for at, paragraph in paragraphs {
+    plan = plans[at]
+    if plan.word_from is not none or not has_only_conjunction(paragraph) {
+      kept.push(as_planned(paragraph, plan, paragraphs))
+    } else if paragraph.style == :clause {
+      kept.push(bare_number(paragraph))
+    }
+  }
+
+  kept
+}
+
+fn as_planned(paragraph: Paragraph, plan: Plan, paragraphs: [Paragraph]) -> Paragraph {
+  var ending = Ending { mark: plan.mark }, bracket: Int? = none
+  if plan.word_from is some(from) {
+    (ending.word, bracket) =
+      (ending_of(paragraphs[from]).word, paragraphs[from].runs.last()?.bracket)
+  }
+
+  if ending == ending_of(paragraph) { paragraph } else { with_ending(paragraph, ending, bracket) }
 }
 
 fn pruned(paragraphs: [Paragraph], vacant: Set<Int>) -> List<Paragraph> {

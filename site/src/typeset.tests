@@ -527,24 +527,24 @@ test "an item's number after a clause's goes with its wording" {
 }
 
 // A line of an outline, and what Alba reads of it. "?" stands for a clause's number that waits for
-// something of its own.
-table Entry          | source: Str                               | reading: Str {
-  clause             | "# Nets"                                  | "# Nets"
-  emptied_clause     | `# [Nets {-A}].`                          | "?"
-  item               | "@ Pots"                                  | "@ Pots"
-  emptied_item       | `@ [Pots {-A}];`                          | ""
-  both               | `# @ [Where possible, {-A}] lines`        | "# @ Lines"
-  both_in_bracket    | `# [@ [Where possible, {-A}] lines {+A}]` | "# @ Lines"
-  both_emptied       | `# @ [Lines {-A}];`                       | "?"
-  emptied_in_bracket | `# [@ Lines [go {-A}] {-A}];`             | "?"
-  emptied_as_chosen  | `# [Nets {-A} | @ [Lines {-A}]; {+A}]`    | "?"
-  both_removed       | `[# @ Lines. {-A}]`                       | ""
-  wording_after_both | `[# @ Where possible, {-A}] traps`        | "Traps"
-  third_number       | `# @ (i) [Lines {-A}]`                    | "# @ (i)"
-  two_items          | `@ (i) [Lines {-A}]`                      | "@ (i)"
-  two_clauses        | `# 500. [Lines {-A}]`                     | "# 500."
-  item_after_bracket | `# [lines {-A}] @ [go {-A}]`              | "# @"
-  unnumbered         | "Traps"                                   | "Traps"
+// something of its own. Each item ends in a semicolon, so closing up its list changes nothing.
+table Entry          | source: Str                                | reading: Str {
+  clause             | "# Nets"                                   | "# Nets"
+  emptied_clause     | `# [Nets {-A}].`                           | "?"
+  item               | "@ Pots;"                                  | "@ Pots;"
+  emptied_item       | `@ [Pots {-A}];`                           | ""
+  both               | `# @ [Where possible, {-A}] lines;`        | "# @ Lines;"
+  both_in_bracket    | `# [@ [Where possible, {-A}] lines {+A}];` | "# @ Lines;"
+  both_emptied       | `# @ [Lines {-A}];`                        | "?"
+  emptied_in_bracket | `# [@ Lines [go {-A}] {-A}];`              | "?"
+  emptied_as_chosen  | `# [Nets {-A} | @ [Lines {-A}]; {+A}]`     | "?"
+  both_removed       | `[# @ Lines. {-A}]`                        | ""
+  wording_after_both | `[# @ Where possible, {-A}] traps`         | "Traps"
+  third_number       | `# @ (i) [Lines {-A}];`                    | "# @ (i);"
+  two_items          | `@ (i) [Lines {-A}];`                      | "@ (i);"
+  two_clauses        | `# 500. [Lines {-A}]`                      | "# 500."
+  item_after_bracket | `# [lines {-A}] @ [go {-A}]`               | "# @"
+  unnumbered         | "Traps"                                    | "Traps"
 }
 
 test "a clause's number outlasts its wording just when something of its own is left" (

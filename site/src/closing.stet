@@ -1,0 +1,158 @@
+// Works out how each paragraph of a reading should end, once its lists have lost items.
+import ./decisions { Decision }
+import ./draft { Draft }
+import ./endings { Mark, ending_of, has_only_conjunction }
+import ./lists { Item, Lists }
+import ./presence { numbered_by }
+import ./prose { Paragraph }
+import ./provisions { Level }
+import ./reading { Reader, decide, is_reached }
+
+// A paragraph's last mark, and the paragraph whose conjunction is to come after it. So a word can
+// be moved, but never made up.
+pub data Plan { mark: Mark, word_from: Int? }
+
+// A tidied paragraph. It ends in `provision`, and `is_bare` if it has no word but a conjunction.
+data Line { provision: Int, is_bare: Bool, plan: Plan }
+
+fn Line.is_gone(self) -> Bool { @is_bare and @plan.word_from is none }
+
+type Closer {
+  lists: Lists,
+  lines: List<Line> = [],
+  // By provision, the line that has its number, or else an undecided mark in its place.
+  shown_at: Map<Int, Int> = Map(),
+  // By provision, the line that has the conjunction which was typed after its semicolon or comma.
+  word_at: Map<Int, Int> = Map(),
+}
+
+// There's a plan for each paragraph.
+pub fn plans_for(paragraphs: [Paragraph], draft: Draft, reader: Reader) -> List<Plan> {
+  decided = decide(draft, reader)
+  var closer = Closer { lists: Lists(draft, decided) }
+  for paragraph in paragraphs { closer.add(paragraph, draft, decided) }
+
+  // A Roman list comes first, since its letter ends where it does.
+  for level in [Level.roman, :letter] {
+    for items in closer.lists.at_level(level, draft) { closer.close_up(items, draft) }
+  }
+
+  closer.lines.map(it => it.plan)
+}
+
+fn Closer.add(edit self, paragraph: Paragraph, draft: Draft, decided: [Decision]) {
+  at = @lines.size
+  var last = @lines.last()?.provision else 0
+  for run in paragraph.runs {
+    last = max(last, run.provision)
+    owner = draft.provisions[run.provision]
+    if numbered_by(run, draft) is some(provision) { @shown_at[provision] = at }
+    if owner.is_inline and is_reached(owner.within, decided) { @shown_at[run.provision] = at }
+    if run.role == :undecided and run.bracket is some(bracket) {
+      span = draft.brackets[bracket].span
+      end = draft.provisions.partition_point(it => it.start < span.end)
+      for hidden in draft.provisions.partition_point(it => it.start <= span.start)..end {
+        @shown_at[hidden] = at
+      }
+
+      last = max(last, end - 1)
+    }
+  }
+
+  (provision, ending) = (@lists.line_of(last), ending_of(paragraph))
+  if ending.word is some(word) and @lists.kept_ending(provision).word == word {
+    @word_at[provision] = at
+  }
+
+  plan = Plan { mark: ending.mark, word_from: ending.word.map(_ => at) }
+  @lines.push(Line { provision, is_bare: has_only_conjunction(paragraph), plan })
+}
+
+fn Closer.close_up(edit self, items: [Item], draft: Draft) {
+  last_item = items[items.size - 1]
+  joined = @joined_lines(items)
+
+  // The last item may have nothing left but the joining word of a list around it.
+  passed = @bare_word_of(last_item)
+  var emptied = Set.of(joined.filter(at => @lines[at].is_bare))
+  if passed is some(at) { emptied.add(at) }
+  starts = items
+    .filter_map(item => @shown_at.get(item.first))
+    .filter(at => not @lines[at].is_gone() and not emptied.has(at))
+
+  // A letter that has lost its whole Roman list takes back the word that ended it.
+  has_lost_romans = emptied.any(at => draft.provisions[@lines[at].provision].level == :roman)
+  if starts.size == items.size and not has_lost_romans { return }
+
+  ends = @ends_of(starts, @lines.partition_point(it => it.provision <= last_item.last), emptied)
+  last_but_one = ends.get(ends.size - 2)
+  leaving = joined.filter(at => emptied.has(at) or at > (last_but_one else -1))
+
+  // If an item that has to change ends in some other conjunction, the list is left as it is.
+  var moved: (Int, Int)? = none, new_last: Int? = none
+  if last_but_one is some(to)
+      and not joined.has(to)
+      and leaving.last() is some(from)
+      and from > to {
+    if @lines[to].plan.word_from is not none { return }
+    moved = (from, to)
+  }
+
+  if ends.last() is some(at) and (passed is not none or @lines[at].provision < last_item.first) {
+    if @lines[at].plan.word_from is not none and not joined.has(at) { return }
+    new_last = at
+  }
+
+  if moved is some((from, to)) { @move_word(from, to) }
+  for at in leaving { @lines[at].plan.word_from = none }
+  if new_last is some(at) { @end_as(at, last_item, passed) }
+}
+
+// The lines with the list's joining word, which may have been typed after every item.
+fn Closer.joined_lines(self, items: [Item]) -> List<Int> {
+  last_but_one = items.get(items.size - 2) else return []
+  word = @lists.ending(last_but_one.last).word else return []
+  items[..items.size - 1]
+    .filter(item => @lists.ending(item.last).word == word)
+    .filter_map(item => @word_at.get(item.last))
+}
+
+fn Closer.bare_word_of(self, item: Item) -> Int? {
+  at = try @word_at.get(item.last)
+  if @lines[at].is_bare { at } else { none }
+}
+
+// The line that each item now ends on. One undecided mark can be the start of several.
+fn Closer.ends_of(self, starts: [Int], end: Int, emptied: Set<Int>) -> List<Int> {
+  var ends = List<Int>()
+  for index, start in starts {
+    next = starts.get(index + 1) else max(end, start + 1)
+    if next == start { continue }
+    var at = next - 1
+    while at > start
+        and (@lines[at].is_gone() or emptied.has(at) or @lists.is_aside(@lines[at].provision)) {
+      at -= 1
+    }
+
+    ends.push(at)
+  }
+
+  ends
+}
+
+fn Closer.move_word(edit self, from: Int, to: Int) {
+  origin = @lines[from].plan.word_from.take() else panic("the line has a conjunction")
+  typed_in = @lines[origin].provision
+  @word_at[typed_in] = to
+  edit plan = @lines[to].plan
+  plan.word_from = origin
+  if not plan.mark.parts_items() and plan.mark != :colon {
+    plan.mark = @lists.ending(typed_in).mark
+  }
+}
+
+fn Closer.end_as(edit self, at: Int, lost: Item, passed: Int?) {
+  edit plan = @lines[at].plan
+  if plan.mark.parts_items() or plan.mark == :unmarked { plan.mark = @lists.ending(lost.last).mark }
+  if passed is some(from) { @move_word(from, at) }
+}
