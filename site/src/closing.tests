@@ -59,3 +59,96 @@ test "a word inside an item joins nothing" {
   expect read(`(a) nets and floats; / (b) pots or traps; / (c) [lines {-A}].`)
     == "(a) nets and floats; / (b) pots or traps."
 }
+
+test "the joining word is found however the item is bracketed" {
+  item = each(
+    `[(b) lines {-A}]; or`,
+    `(b) [Lines {-A}]; or`,
+    `(b) [lines; {-A}] or`,
+    `(b) “[lines {-A}]” ([long {-A}]); or`,
+    `(b) [lines {-A}]; [and {-A} | or {+A}]`,
+    `(b) [lines {-A}]; [and {-A}] [or {+A}]`,
+    `(b) [lines {-A}]; [and/ {-A}]or`,
+    `[(b) lines: / (i) long; and / (ii) lost {-A}]; or`,
+    `(b) [lines {-A}]: / (i) [long {-A}]; and / (ii) [lost {-A}]; or`,
+  )
+  expect read("(a) nets; / {item} / (c) pots.") == "(a) nets; or / (c) pots."
+}
+
+test "a joining word that its reader hasn't accepted isn't brought back" {
+  text = `(a) nets; / [(b) lines; or {-A +B}] / (c) pots.`
+  expect read(text, each(alba, Reader.everyone), marks: false) == "(a) nets; / (c) pots."
+  expect read(`(a) nets; / (b) lines; [and | or] / (c) [pots {-A}].`)
+    == "(a) nets; / (b) lines; [undecided]."
+}
+
+test "a word that's typed after every item stays between those that are left" {
+  expect read(`(a) [nets {-A}]; or / (b) lines; or / (c) traps; or / (d) [pots {-A}].`)
+    == "(b) lines; or / (c) traps."
+  expect read(`(a) nets; or / [(b) lines; or {-A}] / [(c) pots. {-A}]`) == "(a) nets."
+}
+
+test "one conjunction is never written over another" {
+  expect read(`(a) nets; or / (b) lines; and / (c) [pots {-A}].`) == "(a) nets; or / (b) lines; and"
+  expect read(`(a) nets; or / (b) [lines {-A}]; and / (c) pots.`)
+    == "(a) nets; or / (b) and / (c) pots."
+  expect read(`(a) nets; / (b) lines: / – long; or / [– lost; and {-A}] / (c) [pots {-A}].`)
+    == "(a) nets; / (b) lines: / – long; or"
+}
+
+test "a word with no semicolon or comma before it stays where it is" {
+  expect read(`(a) nets; / (b) [lines {-A}] and / (c) pots.`) == "(a) nets; / (b) and / (c) pots."
+  expect read(`(a) nets; / (b) lines; / or / (c) [pots {-A}].`) == "(a) nets; / (b) lines; / or"
+}
+
+test "an item with no semicolon or comma of its own takes the word's" {
+  expect read(`[(a) nets;] / (b) [lines {-A}], and / (c) pots.`) == "[undecided], and / (c) pots."
+  expect read(`(a) nets / (b) [pots {-A}].`) == "(a) nets."
+  expect read(`(a) Nets go. / (b) [Pots {-A}];`) == "(a) Nets go."
+}
+
+test "an emptied item leaves its clause's number just as any other does" {
+  expect read(`1. (a) [nets {-A}]; and / (b) pots.`) == "1. / (b) pots."
+  expect read(`1. (a) [nets {-A}]; and / (b) [pots {-A}]. / 2. See <paragraph 1>.`)
+    == "2. See [removed: paragraph 1]."
+}
+
+test "references follow a closed-up list, and can end an item" {
+  text =
+    `(a) see <subparagraph (c)>; / (b) [lines {-A}]; and / (c) not <subparagraph (b)>; / [Also.]`
+  expect read(text, renumbers: true)
+    == "(a) see subparagraph (b); and / (b) not [removed: subparagraph (b)]; / [undecided]"
+}
+
+test "a list passes up the word that joins its clause to the next" {
+  expect read(`1. (a) nets; / (b) lines; or / (c) [pots {-A}]; and / 2. Traps.`)
+    == "1. (a) nets; or / (b) lines; and / 2. Traps."
+}
+
+test "a list can begin on its letter's line" {
+  expect read(`(a) (i) nets; / (ii) lines; or / (iii) [pots {-A}]; and / (b) traps.`)
+    == "(a) (i) nets; or / (ii) lines; and / (b) traps."
+}
+
+test "the Roman items of an emptied letter end the letter before" {
+  expect read(`(a) nets; / (b) [lines {-A}]: / (i) long; or / (ii) lost; and / (c) pots.`)
+    == "(a) nets; / (i) long; or / (ii) lost; and / (c) pots."
+  expect read(`(a) nets; / (b) lines; and / (c) [pots {-A}]: / (i) big; or / (ii) lost.`)
+    == "(a) nets; and / (b) lines; / (i) big; or / (ii) lost."
+}
+
+test "bullets can end an item, but a note or the next paragraph can't" {
+  expect read(`(a) nets; / (b) lines: / – long; or / – lost; and / (c) [pots {-A}].`)
+    == "(a) nets; and / (b) lines: / – long; or / – lost."
+  expect read(`(a) nets; / A note. / (b) [lines {-A}]; and / (c) pots.`)
+    == "(a) nets; and / A note. / (c) pots."
+  expect read(`(1) Gear: / (a) nets; and / (b) [pots {-A}]. / (2) Boats;`)
+    == "(1) Gear: / (a) nets. / (2) Boats;"
+}
+
+test "a list hasn't lost the items of a longer rival, or of the list before it" {
+  expect read(`[(a) nets; and / (b) lines, {+A} | (a) cod; / (b) ling; or / (c) hake.] / if lost.`)
+    == "(a) nets; and / (b) lines, / if lost."
+  expect read(`(a) nets; and / (b) lines; / [Also: / (a) cod; or / (b) ling. {-A}]`)
+    == "(a) nets; and / (b) lines;"
+}

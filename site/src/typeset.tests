@@ -732,3 +732,84 @@ test "any other angle bracket is plain text" {
   expect alba_reads(text) == text
   expect alba_reads(`See \<Article 9>.`) == "See <Article 9>."
 }
+
+// Alba's reading and the agreed text, each before and after its lists are closed up.
+fn closings_of(text: Str, marker: Str?) -> List<(List<Paragraph>, List<Paragraph>)> {
+  draft = draft_of(text)
+  [Reader.everyone, :delegation("A")].map(reader => {
+    parts = clean_reading(draft, reader) else panic("the draft has a mistake")
+    before = all_tidied(laid_out(parts, draft, marker))
+    (before, closed_up(before, plans_for(before, draft, reader)))
+  })
+}
+
+const list_scraps: List<Text> = [
+  "\n(a) ", "\n(b) ", "\n(c) ", "\n(i) ", "\n(ii) ", "\n(b) (i) ", "\n1. (a) ", "\n– ", "\n",
+  "Nets", " vendor", ";", ",", ".", ":", "; and", "; and", ", or", " and/or", " or",
+]
+
+// A piece of a list, and the bracket that it opens or closes.
+data Scrawl { scraps: Picks, stroke: Stroke }
+
+fn scrawled(scrawls: [Scrawl]) -> Text {
+  var text = "", depth = 0
+  for scrawl in scrawls {
+    text.add(scrawl.scraps.map(pick => list_scraps[Int(pick) % list_scraps.size]).join(""))
+    match scrawl.stroke {
+      :open if depth < 3 => (text, depth) = ("{text}[", depth + 1)
+      :bar(vote) if depth > 0 => text.add(" {vote.tag} | ")
+      :close(vote) if depth > 0 => (text, depth) = ("{text} {vote.tag}]", depth - 1)
+      else => {}
+    }
+  }
+
+  text + " {helpers.Vote.rejected.tag}]".repeat(depth)
+}
+
+fn words_beside_numbers(paragraphs: [Paragraph]) -> List<Text> {
+  paragraphs.flat_map(paragraph => {
+    body = paragraph.runs.filter(run => run.role != :label).map(run => run.text).join("")
+    words_of(body.lower_ascii().replace("and/or", "and_or"))
+  })
+}
+
+test "however a list is typed, closing it up only moves or drops conjunctions" (
+  scrawls: List<Scrawl>,
+  has_marks: Bool,
+) {
+  conjunctions = ["and", "or", "and_or"]
+  for (before, after) in closings_of(
+    scrawled(scrawls),
+    if has_marks { some("[…]") } else { none },
+  ) {
+    (had, has) = (words_beside_numbers(before), words_beside_numbers(after))
+    expect has.filter(it => not conjunctions.has(it)) == had.filter(it => not conjunctions.has(it))
+    for word in conjunctions {
+      expect has.count(it => it == word) <= had.count(it => it == word)
+    }
+  }
+}
+
+// Each keeps a word of its own, or an undecided mark.
+const kept_items: List<Text> = [
+  "N Nets#",
+  `N [Nets {-A -B -C}] go#`,
+  `N Nets[# {-A -B -C}]`,
+  `[N Nets# {+A +B +C}]`,
+  "[N Nets#]",
+  "N [Nets]#",
+  `[N Nets# {+A +B +C} | N Pots; or\n(z) Lines.]`,
+  `N Nets#\n– [lost {-A -B -C}]#`,
+  `N Nets#\n[A note# {-A -B -C}]`,
+]
+
+test "a list that loses no item is left as it is" (items: List<(u8, u8, u8)>) {
+  lines = items.map(((form, number, end)) => {
+    kept_items[Int(form) % kept_items.size]
+      .replace(`\n`, "\n")
+      .replace("N ", ["(a) ", "(b) ", "(i) ", "(ii) ", "1. (a) "][Int(number) % 5])
+      .replace("#", ["", ";", ".", ":", "; and", ", or", " and"][Int(end) % 7])
+  })
+
+  for (before, after) in closings_of(lines.join("\n"), "[…]") { expect after == before }
+}
