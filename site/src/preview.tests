@@ -324,3 +324,38 @@ test "the opening draft has a reference that's renumbered, and one that's marked
   expect tab.texts(css(".to-mend li"))
     == ["[removed: Article 3, subparagraph (b)] typed in Article 2, paragraph 3"]
 }
+
+test "a closed-up list is shown, copied, printed and compared, but not in the full draft" {
+  lines = [
+    "1. Each Party marks:",
+    `(a) [nets {+A +B -C}];`,
+    `(b) [lines {-A +B +C}]; and`,
+    `(c) [pots {+A -B +C}].`,
+  ]
+
+  tab = open_with(lines.join("\n"))
+  tab.click("Clean reading")
+  expect tab.texts(css(".paper p")) == ["1. Each Party marks:", "(a) nets; and", "(c) pots."]
+  tab.click("Renumber")
+  expect tab.texts(css(".paper .as-item")) == ["(a) nets; and", "(b) pots. was (c)"]
+  tab.click("Copy")
+  expect tab.copied() == "(As preferred by Alba)\n1. Each Party marks:\n(a) nets; and\n(b) pots."
+  tab.set_printing(true)
+  expect tab.texts(css(".paper .as-item")) == ["(a) nets; and", "(b) pots."]
+  tab.set_printing(false)
+  tab.type("Compare with", "Brin")
+  expect tab.texts(css(".comparison del")) == ["strike out", "pots"]
+  expect tab.texts(css(".comparison ins")) == ["add", "lines"]
+  tab.click("Full draft")
+  expect tab.texts(css(".paper .as-item")) == ["(a) [nets ];", "(b) [lines ]; and", "(c) [pots ]."]
+  expect source_in(tab) == roll + lines.join("\n")
+}
+
+test "a joining word that has moved still leads to the bracket that it was typed in" {
+  tab = open_with("(a) nets;\n(b) lines; [and \{-A} | or \{+A}]\n(c) [pots \{-A}].")
+  tab.click("Clean reading")
+  expect tab.texts(css(".paper p")) == ["(a) nets; or", "(b) lines."]
+  tab.click(css(".paper .bracketed"))
+  tab.press("x")
+  expect source_in(tab).contains("(b) lines; x\n")
+}
