@@ -13,7 +13,7 @@ import ./reading { Reader, decide, is_reached }
 pub data Plan { mark: Mark, word_from: Int? }
 
 // A tidied paragraph. It ends in `provision`, and `is_bare` if it has no word but a conjunction.
-data Line { provision: Int, is_bare: Bool, plan: Plan }
+data Line { provision: Int, is_bare: Bool, as_tidied: Plan, plan: Plan }
 
 fn Line.is_gone(self) -> Bool { @is_bare and @plan.word_from is none }
 
@@ -26,8 +26,10 @@ type Closer {
   word_at: Map<Int, Int> = Map(),
 }
 
-// There's a plan for each paragraph.
-pub fn plans_for(paragraphs: [Paragraph], draft: Draft, reader: Reader) -> List<Plan> {
+// These are by position, for just the paragraphs that have to change.
+pub fn plans_for(paragraphs: [Paragraph], draft: Draft, reader: Reader) -> Map<Int, Plan> {
+  var plans = Map<Int, Plan>()
+  if not draft.provisions.any(it => it.level is :letter | :roman) { return plans }
   decided = decide(draft, reader)
   var closer = Closer { lists: Lists(draft, decided) }
   for paragraph in paragraphs { closer.add(paragraph, draft, decided) }
@@ -37,7 +39,11 @@ pub fn plans_for(paragraphs: [Paragraph], draft: Draft, reader: Reader) -> List<
     for items in closer.lists.at_level(level, draft) { closer.close_up(items, draft) }
   }
 
-  closer.lines.map(it => it.plan)
+  for at, line in closer.lines {
+    if line.plan != line.as_tidied { plans[at] = line.plan }
+  }
+
+  plans
 }
 
 fn Closer.add(edit self, paragraph: Paragraph, draft: Draft, decided: [Decision]) {
@@ -65,7 +71,7 @@ fn Closer.add(edit self, paragraph: Paragraph, draft: Draft, decided: [Decision]
   }
 
   plan = Plan { mark: ending.mark, word_from: ending.word.map(_ => at) }
-  @lines.push(Line { provision, is_bare: has_only_conjunction(paragraph), plan })
+  @lines.push(Line { provision, is_bare: has_only_conjunction(paragraph), as_tidied: plan, plan })
 }
 
 fn Closer.close_up(edit self, items: [Item], draft: Draft) {

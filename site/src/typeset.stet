@@ -92,14 +92,14 @@ pub fn clean(draft: Draft, reader: Reader, marks_open_points: Bool = true) -> Li
   pruned(paragraphs, vacant_numbers(paragraphs, draft, reader, marker is not none))
 }
 
-fn closed_up(paragraphs: [Paragraph], plans: [Plan]) -> List<Paragraph> {
+fn closed_up(paragraphs: [Paragraph], plans: Map<Int, Plan>) -> List<Paragraph> {
   var kept = List<Paragraph>()
   for at, paragraph in paragraphs {
-    plan = plans[at]
-    if plan.word_from is not none or not has_only_conjunction(paragraph) {
-      kept.push(as_planned(paragraph, plan, paragraphs))
-    } else if paragraph.style == :clause {
-      kept.push(bare_number(paragraph))
+    match plans.get(at) {
+      none => kept.push(paragraph)
+      some(plan) if plan.word_from is not none or not has_only_conjunction(paragraph) =>
+        kept.push(as_planned(paragraph, plan, paragraphs))
+      some(_) => if paragraph.style == :clause { kept.push(bare_number(paragraph)) }
     }
   }
 
@@ -107,13 +107,9 @@ fn closed_up(paragraphs: [Paragraph], plans: [Plan]) -> List<Paragraph> {
 }
 
 fn as_planned(paragraph: Paragraph, plan: Plan, paragraphs: [Paragraph]) -> Paragraph {
-  var ending = Ending { mark: plan.mark }, bracket: Int? = none
-  if plan.word_from is some(from) {
-    (ending.word, bracket) =
-      (ending_of(paragraphs[from]).word, paragraphs[from].runs.last()?.bracket)
-  }
-
-  if ending == ending_of(paragraph) { paragraph } else { with_ending(paragraph, ending, bracket) }
+  from = plan.word_from else return with_ending(paragraph, Ending { mark: plan.mark }, none)
+  ending = Ending { mark: plan.mark, word: ending_of(paragraphs[from]).word }
+  with_ending(paragraph, ending, paragraphs[from].runs.last()?.bracket)
 }
 
 fn pruned(paragraphs: [Paragraph], vacant: Set<Int>) -> List<Paragraph> {
