@@ -1,6 +1,10 @@
 // Reads and rewrites how an item of a list ends, as in "; and".
 import unicode
-import ./prose { Paragraph, Run }
+import ./layout { ends_in, fixed_in, text_in }
+import ./prose { Paragraph, Run, marks_in }
+import ./wording { is_wordless }
+
+part proofs/endings
 
 pub table Mark | text: Str {
   unmarked     | ""
@@ -37,20 +41,42 @@ pub fn typed_ending(text: Str) -> Ending {
 
 // How a tidied paragraph ends.
 pub fn ending_of(paragraph: Paragraph) -> Ending {
-  text = " {paragraph.plain_text()}"
+  claim if result.word is some(word) { layout.has_last_word(paragraph, word.text) }
+
+  text = " {text_of(paragraph.runs)}"
   (before, word) = split_word(text) else return Ending { mark: last_mark(text) }
   Ending { mark: last_mark(before), word }
 }
 
 // Whether removals have left a paragraph with only its numbers, punctuation and a conjunction.
 pub fn has_only_conjunction(paragraph: Paragraph) -> Bool {
+  claim if result {
+    layout.is_left_dangling(paragraph) and marks_in(paragraph.runs).size == 0
+  }
+
   body = paragraph.runs.filter(run => run.role != :label)
   if not paragraph.has_removal or body.any(run => run.role != :wording) { return false }
-  text = " {last_wording(body)}"
-  split_word(text) is some((before, _)) and before.chars.all(is_punctuation)
+  text = " {text_of(body)}"
+  (before, word) = split_word(text) else return false
+  if not has_no_words(before) { return false }
+  proof ending_begins_earlier(text, 0, before.size, word.text)
+  true
 }
 
-fn is_punctuation(char: Char) -> Bool {
+fn has_no_words(text: Str) -> Bool {
+  claim if result { is_wordless(text) }
+
+  var rest = text
+  loop {
+    var after = rest
+    char = after.next_char() else return true
+    if not parts_words(char) { return false }
+    proof wording.stripped_again(text, rest, after)
+    rest = after
+  }
+}
+
+fn parts_words(char: Char) -> Bool {
   char.is_space()
     or char is '(' | ')' | '“' | '”' | '‘' | '’' | '"' | '\'' | '«' | '»'
     or char is ',' | '—' | '–' | ';' | ':' | '.' | '?' | '!'
@@ -58,6 +84,10 @@ fn is_punctuation(char: Char) -> Bool {
 
 // The conjunction that a text ends with, and what comes before the blanks that set it off.
 fn split_word(text: Str) -> (Str, Conjunction)? {
+  claim if result is some((before, word)) {
+    text.starts_with(before) and ends_in(text, before.size, word.text)
+  }
+
   for word in Conjunction.all {
     rest = text.strip_suffix(word.text) else text.strip_suffix(word.capitalized) else continue
     before = before_blanks(rest)
@@ -72,6 +102,8 @@ fn last_mark(text: Str) -> Mark {
 }
 
 fn before_blanks(text: Str) -> Str {
+  claim text.starts_with(result) and is_wordless(text.bytes[result.size..])
+
   var rest = text
   loop {
     var before = rest
@@ -84,40 +116,82 @@ fn before_blanks(text: Str) -> Str {
 // Gives a paragraph another ending, in place of its own conjunction, semicolon or comma. `bracket`
 // is the one that the new conjunction was typed in.
 pub fn with_ending(paragraph: Paragraph, ending: Ending, bracket: Int?) -> Paragraph {
-  wording = last_wording(paragraph.runs)
-  var stem: Str = if split_word(wording) is some((before, _)) { before } else { wording }
-  var mark = Mark.unmarked
-  if last_mark(stem) != ending.mark {
-    if last_mark(stem).parts_items() { stem = before_blanks(stem[..stem.size - 1]) }
-
-    // The full stop of "spp." can end the sentence too.
-    if ending.mark != :full_stop or not last_mark(stem).is_stop() { mark = ending.mark }
+  claim marks_in(result.runs) == marks_in(paragraph.runs)
+  claim any kept in 0..=text_in(result.runs).size {
+    layout.keeps_stem(result.runs, paragraph.runs, kept) and match ending.word {
+      some(word) => ends_in(text_in(result.runs), kept, word.text)
+      none => is_wordless(text_in(result.runs)[kept..])
+    }
   }
 
-  added = Run {
-    role: :wording,
-    text: mark.text,
-    provision: paragraph.runs.last()?.provision else 0,
-  }
+  first = (paragraph.runs.find_last_where(run => run.role != :wording) else -1) + 1
+  tail = text_of(paragraph.runs[first..])
+  stem = stem_of(tail, ending.mark)
+  var runs = paragraph.runs[..first] + shortened(paragraph.runs[first..], tail.size - stem.size)
 
-  var runs = shortened(paragraph.runs, wording.size - stem.size)
-  if mark != :unmarked { runs.push(added) }
-  if ending.word is some(word) {
-    runs.push(Run { ..added, text: " " })
-    runs.push(Run { ..added, text: word.text, bracket })
-  }
-
+  // The full stop of "spp." can end the sentence too.
+  has_mark =
+    last_mark(stem) == ending.mark or (ending.mark == :full_stop and last_mark(stem).is_stop())
+  added = Ending { ..ending, mark: if has_mark { :unmarked } else { ending.mark } }
+  more = runs_of(added, paragraph.runs.last()?.provision else 0, bracket)
+  runs.extend(more)
+  spec head = text_in(paragraph.runs[..first]) + stem.bytes
+  prove paragraph.runs == paragraph.runs[..first] + paragraph.runs[first..]
+  prove text_in(runs) == head + text_in(more)
+  proof stem_is_kept(runs, paragraph.runs[..first], paragraph.runs[first..], stem, text_in(more))
+  proof if ending.word is some(word) { ending_stays_last(head, text_in(more), 0, word.text) }
+  prove layout.keeps_stem(runs, paragraph.runs, head.size)
+    and text_in(runs)[head.size..] == text_in(more)
   Paragraph { ..paragraph, runs }
 }
 
-// The wording after a paragraph's last number, reference or undecided mark.
-fn last_wording(runs: [Run]) -> Text {
-  last = runs.last() else return ""
-  if last.role == :wording { last_wording(runs[..runs.size - 1]) + last.text } else { "" }
+// Takes off a last conjunction, and a semicolon or a comma too unless it's the one that's `wanted`.
+fn stem_of(text: Str, wanted: Mark) -> Str {
+  claim text.starts_with(result)
+  claim is_wordless(text.bytes[result.size..]) or layout.ends_in_conjunction(text, result.size)
+
+  before: Str = if split_word(text) is some((found, _)) { found } else { text }
+  if last_mark(before) == wanted or not last_mark(before).parts_items() { return before }
+  stem = before_blanks(before[..before.size - 1])
+  proof wording.wordless_join(
+    before.bytes[stem.size..before.size - 1],
+    before.bytes[before.size - 1..],
+  )
+  prove is_wordless(text.bytes[stem.size..before.size])
+  proof if split_word(text) is some((_, word)) {
+    ending_begins_earlier(text, stem.size, before.size, word.text)
+  }
+
+  stem
+}
+
+fn runs_of(ending: Ending, provision: Int, bracket: Int?) -> List<Run> {
+  claim every run in result { run.role == :wording }
+  claim match ending.word {
+    some(word) => ends_in(text_in(result), 0, word.text)
+    none => is_wordless(text_in(result))
+  }
+
+  mark = Run { role: :wording, text: ending.mark.text, provision }
+  word = ending.word else return if mark.text.is_empty() { [] } else { [mark] }
+  [Run { ..mark, text: "{mark.text} " }, Run { ..mark, text: word.text, bracket }]
+}
+
+fn text_of(runs: [Run]) -> Text {
+  claim result.bytes == text_in(runs)
+
+  var text = ""
+  for run in runs { text.add(run.text) }
+  text
 }
 
 // A cut can go through several runs, as in "and[/or]".
 fn shortened(runs: [Run], bytes: Int) -> List<Run> {
+  proved require 0 <= bytes <= text_in(runs).size
+  proved require every run in runs { run.role == :wording }
+  claim text_in(result) == text_in(runs)[..text_in(runs).size - bytes]
+  claim every run in result { run.role == :wording }
+
   if bytes == 0 { return runs }
   (earlier, last) = (runs[..runs.size - 1], runs[runs.size - 1])
   if bytes >= last.text.size { return shortened(earlier, bytes - last.text.size) }

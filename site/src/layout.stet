@@ -62,10 +62,7 @@ pub spec fn is_emptied(paragraph: Paragraph) -> Bool {
 
 // Whether an emptied paragraph has left just its first number.
 pub spec fn is_bare_number(kept: Paragraph, paragraph: Paragraph) -> Bool {
-  is_emptied(paragraph)
-    and number_in(paragraph.runs).first() is some(number)
-    and kept.runs.size == 1
-    and kept.runs[0].text == number.text.trim_end()
+  is_emptied(paragraph) and keeps_first_number(kept, paragraph)
 }
 
 pub spec fn are_tidied(kept: [Paragraph], paragraphs: [Paragraph]) -> Bool {
@@ -81,6 +78,89 @@ pub spec fn are_tidied(kept: [Paragraph], paragraphs: [Paragraph]) -> Bool {
 pub spec fn lays_out(paragraphs: [Paragraph], parts: [Part], mark: [u8]) -> Bool {
   all_words(paragraphs) == ended(chosen_words(parts, mark))
     and every paragraph in paragraphs { has_number_first(paragraph.runs) }
+}
+
+pub spec fn text_in(runs: [Run]) -> [u8] { runs.flat_map(run => run.text.bytes) }
+
+// A paragraph's numbers, references and undecided marks.
+pub spec fn fixed_in(runs: [Run]) -> [Run] { runs.filter(run => run.role != :wording) }
+
+pub spec fn is_spelling(text: [u8], word: [u8]) -> Bool {
+  (word == "and" and (text == "and" or text == "And"))
+    or (word == "or" and (text == "or" or text == "Or"))
+    or (word == "and/or" and (text == "and/or" or text == "And/or"))
+}
+
+// Whether from `at` on, a text has only blanks and punctuation, and then `word`, as a whole word.
+pub spec fn ends_in(text: [u8], at: Int, word: [u8]) -> Bool {
+  cut = text.size - word.size
+  0 <= at <= cut
+    and wording.is_wordless(text[at..cut])
+    and is_spelling(text[cut..], word)
+    and (at < cut or (cut > 0 and text[cut - 1] is ';' | ','))
+}
+
+pub spec fn ends_in_conjunction(text: [u8], at: Int) -> Bool {
+  ends_in(text, at, "and") or ends_in(text, at, "or") or ends_in(text, at, "and/or")
+}
+
+pub spec fn has_last_word(paragraph: Paragraph, word: [u8]) -> Bool {
+  any at: Int { ends_in(" ".bytes + text_in(paragraph.runs), at, word) }
+}
+
+// Whether a paragraph has kept all its text up to `stem`, and lost no word but a last conjunction.
+pub spec fn keeps_stem(kept: [Run], runs: [Run], stem: Int) -> Bool {
+  (was, now) = (text_in(runs), text_in(kept))
+  0 <= stem <= min(was.size, now.size)
+    and now[..stem] == was[..stem]
+    and (wording.is_wordless(was[stem..]) or ends_in_conjunction(was, stem))
+    and fixed_in(kept) == fixed_in(runs)
+}
+
+// Whether it has also gained no word, but for a conjunction that ends a paragraph of the `reading`.
+pub spec fn is_reended(kept: Paragraph, paragraph: Paragraph, reading: [Paragraph]) -> Bool {
+  now = text_in(kept.runs)
+  any stem in 0..=now.size {
+    keeps_stem(kept.runs, paragraph.runs, stem)
+      and (wording.is_wordless(now[stem..]) or any word: Text {
+        ends_in(now, stem, word) and any other in reading { has_last_word(other, word) }
+      })
+  }
+}
+
+// Whether removals have left a paragraph with only its numbers, punctuation and a conjunction.
+pub spec fn is_left_dangling(paragraph: Paragraph) -> Bool {
+  body = body_in(paragraph.runs)
+  paragraph.has_removal
+    and (every run in body { run.role == :wording })
+    and ends_in_conjunction(" ".bytes + text_in(body), 0)
+}
+
+pub spec fn keeps_first_number(kept: Paragraph, paragraph: Paragraph) -> Bool {
+  number_in(paragraph.runs).first() is some(number)
+    and kept.runs.size == 1
+    and kept.runs[0].text == number.text.trim_end()
+}
+
+pub spec fn is_closed_up(kept: Paragraph, paragraph: Paragraph, reading: [Paragraph]) -> Bool {
+  kept == paragraph
+    or is_reended(kept, paragraph, reading)
+    or (is_left_dangling(paragraph) and keeps_first_number(kept, paragraph))
+}
+
+// Whether the only words that have gone or come are last conjunctions, and the numbers of
+// paragraphs that had nothing else. `paragraphs` are the first of the `reading`.
+pub spec fn are_closed_up(
+  kept: [Paragraph],
+  paragraphs: [Paragraph],
+  reading: [Paragraph],
+) -> Bool {
+  last = paragraphs.last() else return kept.size == 0
+  earlier = paragraphs[..paragraphs.size - 1]
+  (is_left_dangling(last) and are_closed_up(kept, earlier, reading))
+    or (kept.size > 0
+      and is_closed_up(kept[kept.size - 1], last, reading)
+      and are_closed_up(kept[..kept.size - 1], earlier, reading))
 }
 
 // Whether a tidied paragraph has a number, and after it only blanks and the marks that set it off.

@@ -63,7 +63,8 @@ pub fn clean(draft: Draft, reader: Reader, marks_open_points: Bool = true) -> Li
     every run in all_marks(paragraphs) { is_mark(run.text) }
   }
 
-  // The reading has the chosen words and no others. Only a number that's left alone is lost.
+  // The reading has the chosen words and no others. Only a number that's left alone is lost, and
+  // only a paragraph's last conjunction is moved or dropped.
   spec mark = if reader != :everyone {
     "[undecided]"
   } else if marks_open_points {
@@ -74,8 +75,11 @@ pub fn clean(draft: Draft, reader: Reader, marks_open_points: Bool = true) -> Li
 
   claim if result is some(paragraphs) {
     clean_reading(draft, reader) is some(parts) and any untidied: List<Paragraph> {
-      layout.lays_out(untidied, parts, mark) and any unpruned: List<Paragraph> {
-        layout.are_tidied(unpruned, untidied) and layout.are_pruned(paragraphs, unpruned)
+      layout.lays_out(untidied, parts, mark) and any open_ended: List<Paragraph> {
+        layout.are_tidied(open_ended, untidied) and any unpruned: List<Paragraph> {
+          layout.are_closed_up(unpruned, open_ended, open_ended)
+            and layout.are_pruned(paragraphs, unpruned)
+        }
       }
     }
   }
@@ -93,8 +97,14 @@ pub fn clean(draft: Draft, reader: Reader, marks_open_points: Bool = true) -> Li
 }
 
 fn closed_up(paragraphs: [Paragraph], plans: Map<Int, Plan>) -> List<Paragraph> {
+  claim all_marks(result) == all_marks(paragraphs)
+  claim layout.are_closed_up(result, paragraphs, paragraphs)
+
   var kept = List<Paragraph>()
   for at, paragraph in paragraphs {
+    invariant all_marks(kept) == all_marks(paragraphs[..at])
+    invariant layout.are_closed_up(kept, paragraphs[..at], paragraphs)
+
     match plans.get(at) {
       none => kept.push(paragraph)
       some(plan) if plan.word_from is not none or not has_only_conjunction(paragraph) =>
@@ -107,6 +117,9 @@ fn closed_up(paragraphs: [Paragraph], plans: Map<Int, Plan>) -> List<Paragraph> 
 }
 
 fn as_planned(paragraph: Paragraph, plan: Plan, paragraphs: [Paragraph]) -> Paragraph {
+  claim marks_in(result.runs) == marks_in(paragraph.runs)
+  claim layout.is_reended(result, paragraph, paragraphs)
+
   from = plan.word_from else return with_ending(paragraph, Ending { mark: plan.mark }, none)
   ending = Ending { mark: plan.mark, word: ending_of(paragraphs[from]).word }
   with_ending(paragraph, ending, paragraphs[from].runs.last()?.bracket)
