@@ -157,7 +157,6 @@ fn stem_of(text: Str, wanted: Mark) -> Str {
     before.bytes[stem.size..before.size - 1],
     before.bytes[before.size - 1..],
   )
-  prove is_wordless(text.bytes[stem.size..before.size])
   proof if split_word(text) is some((_, word)) {
     ending_begins_earlier(text, stem.size, before.size, word.text)
   }

@@ -6,9 +6,7 @@ proof fn ending_begins_earlier(text: [u8], earlier: Int, at: Int, word: [u8]) {
   claim ends_in(text, earlier, word)
 
   cut = text.size - word.size
-  prove is_wordless(text[at..cut])
   wording.wordless_join(text[earlier..at], text[at..cut])
-  prove text[earlier..cut] == text[earlier..at] + text[at..cut]
 }
 
 proof fn ending_stays_last(head: [u8], text: [u8], at: Int, word: [u8]) {
@@ -21,10 +19,4 @@ proof fn stem_is_kept(kept: [Run], head: [Run], tail: [Run], stem: [u8], added: 
     or layout.ends_in_conjunction(text_in(tail), stem.size)
   require text_in(kept) == text_in(head) + stem + added, fixed_in(kept) == fixed_in(head + tail)
   claim layout.keeps_stem(kept, head + tail, text_in(head).size + stem.size)
-
-  prove text_in(head + tail) == text_in(head) + text_in(tail)
-
-  ending_stays_last(text_in(head), text_in(tail), stem.size, "and")
-  ending_stays_last(text_in(head), text_in(tail), stem.size, "or")
-  ending_stays_last(text_in(head), text_in(tail), stem.size, "and/or")
 }
