@@ -24,6 +24,7 @@ It's written in Stet, whose pages are experimental, and has only been tried in C
 - **Click a dispute,** or a bracket in the preview, to select it in the source. The card under the source then records stances for you.
 - **Pick one or two delegations** at the round table to see only what divides them.
 - **A clean reading** can be compared with another delegation's, copied or printed.
+- **A list that loses an item** is closed up, so its "; and" and its last full stop are where they belong.
 - **Renumber** closes the holes in the agreed text or a clean reading, and its references follow. Those that can't are marked, and listed above it. Click one to select it in the source.
 
 ## The rules
@@ -86,7 +87,7 @@ A lettered or Roman list's *joining word* is an "and", "or" or "and/or" that end
 - An item that removals leave with only its number, punctuation and a joining word goes, like any emptied item.
 - The joining word moves to the item that's now last but one, after that item's own semicolon or comma. If only one item is left, the word goes.
 - If the last item has gone, the new last item ends as that one did, in place of its own semicolon or comma.
-- An item with a list under it ends where that list does.
+- An item with a list under it ends where that list does. So if that whole list goes, a word that ended it comes back to the item's own line.
 - An item that's shown as undecided is still one of its list. With the agreed text's marks off, the list closes up without it, though it keeps its place in the count.
 
 **Type the joining word outside the item's bracket,** as in `(b) [lines]; and` or `[(b) lines]; and`. In `[(b) lines; and]` it goes with the item, and the list is left with none, since rule 1 outranks these and no reading is given a word that its reader hasn't accepted. Punctuation is taken from inside a removed bracket too.
@@ -94,10 +95,11 @@ A lettered or Roman list's *joining word* is an "and", "or" or "and/or" that end
 For a list that's typed in some other way:
 
 - The list is the one that the reader would have with the removed wording put back, from each bracket's first alternative that has any. An item in a rival to wording that was taken isn't lost.
-- A joining word is in small letters, so "AND", "nor" and "but" stay where they are. So does one with no semicolon or comma before it, on a line of its own, or shown as undecided.
+- A joining word is in small letters, so "AND", "nor" and "but" stay where they are. So does one with no semicolon or comma before it, on a line of its own, or shown as undecided. The limit is that a new last item can then read "lines; but." or "lines; […].".
 - If earlier items end with the same word, as in "; or" after each, those are joining words too, and stay unless their item is emptied or is now the last. If an item that would take the word or a new ending already ends in another "and" or "or", the list is left for the secretariat to mend.
-- An item with no semicolon or comma of its own takes the joining word's, unless it ends in a colon. If it's now the last and already ends in a full stop or a colon, it keeps that. An undecided mark counts as one item, however many it hides, so it can read "[…]; and".
+- An item with no semicolon or comma of its own takes the joining word's, unless it ends in a colon. If it's now the last, it takes the lost ending, unless it already ends in a full stop or a colon. An undecided mark counts as one item, however many it hides, so it can read "[…]; and".
 - What follows a last item is its own if it's a Roman list, or bullets or numbers such as "(1)" up to a full stop. An unnumbered paragraph never is. Between two items, such a paragraph only ends the first if it ends in a semicolon, a comma or a joining word.
+- An emptied letter has gone even if its Roman items stay, so they end the letter before, and the joining word moves or goes as it would without them. A last item's own "; and", which joins its clause to the next, is part of its ending.
 - Lists of bullets, "(1)" or "(A)" aren't closed up. The "(i)" of "(b) (i) Nets" is tidied as wording, so it stays when it's emptied, unless its bracket holds it too.
 
 ### References
@@ -125,12 +127,13 @@ Only tested: that a sound source isn't refused, cutting a tag into its entries a
 - The room takes an alternative exactly when it's the only one that everyone accepts, and every delegation then takes it too. Otherwise a delegation gets its one first choice, or else the one alternative that it supports. A bracket is removed exactly when its reader opposes all of it, and in every other case it's undecided.
 - A reading takes at most one alternative from each bracket, and all of the wording that it has chosen. There's a clean text exactly when no mistake is reported.
 
-**The typeset reading** (`typeset.stet`, `tidy.stet`, `layout.stet`, `wording.stet`):
+**The typeset reading** (`typeset.stet`, `tidy.stet`, `endings.stet`, `layout.stet`, `wording.stet`):
 
 - Each undecided bracket that a reading gets as far as has one mark, in order, and no other bracket has one. That leaves out the agreed text with its marks switched off.
-- A reading has the chosen words, in order, with none lost, added, joined or split. There are two exceptions. A stretch of wording may gain a first capital, and a paragraph that's left with only its numbers may go, or keep just the first. That includes an article's heading.
+- A reading has the chosen words, in order, with none lost, added, joined or split. There are three exceptions. A stretch of wording may gain a first capital. A paragraph that's left with only its numbers may go, or keep just the first, and that includes an article's heading. Closing up may change a paragraph's last "and", "or" or "and/or".
+- Closing up may drop such a word, along with a paragraph that removals left with nothing else but its numbers. It may also add one at a paragraph's end, but only one that already ended a paragraph of that reading. So it never brings in a word that the reader hasn't accepted.
 
-Only tested: what counts as a number, when a clause's or an article's stays alone, where a capital is due, where paragraphs break, their styles, and the full draft. To the proof, blanks and the marks `( ) “ ” ‘ ’ " ' « » , — – ; : . ? !` only part words, so which of those stay is only tested too, even in "2.5", "–18", "Party's" or `6"`. A claim does cover tidying's two tables of colliding marks, but not how a mark is sorted into them.
+Only tested: finding the lists and their joining words, which paragraph loses or gains one, and how an item then ends. So it's only tested that a list which loses no item is left alone, and that no list ends up with another's "and" or "or". Also only tested: what counts as a number, when a clause's or an article's stays alone, where a capital is due, where paragraphs break, their styles, and the full draft. To the proof, blanks and the marks `( ) “ ” ‘ ’ " ' « » , — – ; : . ? !` only part words, so which of those stay is only tested too, even in "2.5", "–18", "Party's" or `6"`. A claim does cover tidying's two tables of colliding marks, but not how a mark is sorted into them.
 
 **Numbers and references** (`fair_copy.stet`, `count.stet`):
 
@@ -150,13 +153,13 @@ Only tested: a dispute's place, counting the words, picking a backer's longest a
 
 **The page** is only tested. That covers drawing all of the above, comparing and copying readings, the buttons that edit the source, the letters on flags, and saving. The tests can't see the editor's clipboard, so its plain hyphens were only checked by hand.
 
-`model.tests` draws treaties with up to five delegations, several lines and empty alternatives, and checks their readings, word counts, lone backers, rifts and selections against a separate, plain model. `count_model.tests` draws numbered treaties, checks their numbers and references against another model, and follows each unmarked reference through the finished text as a reader would. Other drawn drafts check the tidying, that sound punctuation loses no mark, that figures and apostrophes stay, that "no text" reads as removal does, and that recording a stance changes no wording. Page tests read back figures that were worked out by hand.
+`model.tests` draws treaties with up to five delegations, several lines and empty alternatives, and checks their readings, word counts, lone backers, rifts and selections against a separate, plain model. `count_model.tests` draws numbered treaties, checks their numbers and references against another model, and follows each unmarked reference through the finished text as a reader would. `closing_model.tests` draws lettered lists with Roman ones under them, and checks how they close up against a third. Other drawn drafts check the tidying, that closing up a jumbled list multiplies no conjunction, that sound punctuation loses no mark, that figures and apostrophes stay, that "no text" reads as removal does, and that recording a stance changes no wording. Page tests read back figures that were worked out by hand.
 
 The whole draft is read again at each key. With 450 brackets, a key took 0.15 to 0.25 seconds in a browser with no GPU.
 
 ## The code
 
-It's in site/src. `lexer` and `parser` make a `draft`. `decisions`, `reading`, `standing` and `disputes` are the rules, `typeset`, `numbering`, `quotes` and `tidy` make paragraphs, `initials` letters the flags, and `edits` rewrites the source. `provisions`, `numerals` and `outline` find and count the source's provisions, `citations` and `directory` read a reference and look it up, and `presence`, `count` and `fair_copy` apply all that to a reading. `hyphens` is for the editor. `desk` and `selection` hold the shared state, and `app` is where the views begin. `grammar`, `wording` and `layout` define the terms that the claims use, `guarantees` joins the claims up, and proofs/ has the lemmas. None of those runs.
+It's in site/src. `lexer` and `parser` make a `draft`. `decisions`, `reading`, `standing` and `disputes` are the rules, `typeset`, `numbering`, `quotes` and `tidy` make paragraphs, `initials` letters the flags, and `edits` rewrites the source. `provisions`, `numerals` and `outline` find and count the source's provisions, `citations` and `directory` read a reference and look it up, and `presence`, `count` and `fair_copy` apply all that to a reading. `lists` finds a reader's lists, `closing` plans how they close up, and `endings` reads and rewrites an item's end. `hyphens` is for the editor. `desk` and `selection` hold the shared state, and `app` is where the views begin. `grammar`, `wording` and `layout` define the terms that the claims use, `guarantees` joins the claims up, and proofs/ has the lemmas. None of those runs.
 
 The page uses Stet's look, panes, diff_view, undo, uploads, icons, tabs, menus, dialog, toasts and tooltips. It leaves out these parts:
 
