@@ -36,7 +36,7 @@ pub fn plans_for(paragraphs: [Paragraph], draft: Draft, reader: Reader) -> Map<I
 
   // A Roman list comes first, since its letter ends where it does.
   for level in [Level.roman, :letter] {
-    for items in closer.lists.at_level(level, draft) { closer.close_up(items, draft) }
+    for items in closer.lists.at_level(level, draft) { closer.close_up(items) }
   }
 
   for at, line in closer.lines {
@@ -74,7 +74,7 @@ fn Closer.add(edit self, paragraph: Paragraph, draft: Draft, decided: [Decision]
   @lines.push(Line { provision, is_bare: has_only_conjunction(paragraph), as_tidied: plan, plan })
 }
 
-fn Closer.close_up(edit self, items: [Item], draft: Draft) {
+fn Closer.close_up(edit self, items: [Item]) {
   last_item = items[items.size - 1]
   joined = @joined_lines(items)
 
@@ -82,13 +82,13 @@ fn Closer.close_up(edit self, items: [Item], draft: Draft) {
   passed = @bare_word_of(last_item)
   var emptied = Set.of(joined.filter(at => @lines[at].is_bare))
   if passed is some(at) { emptied.add(at) }
-  starts = items
-    .filter_map(item => @shown_at.get(item.first))
-    .filter(at => not @lines[at].is_gone() and not emptied.has(at))
+  var starts = @starts_of(items.map(it => it.first), emptied)
+  if starts.size == items.size { return }
 
-  // A letter that has lost its whole Roman list takes back the word that ended it.
-  has_lost_romans = emptied.any(at => draft.provisions[@lines[at].provision].level == :roman)
-  if starts.size == items.size and not has_lost_romans { return }
+  // If no item is left to take that word, it goes back to the letter that they were under.
+  if starts.is_empty() and passed is not none and @lists.letter_above(last_item) is some(letter) {
+    starts = @starts_of([letter], emptied)
+  }
 
   ends = @ends_of(starts, @lines.partition_point(it => it.provision <= last_item.last), emptied)
   last_but_one = ends.get(ends.size - 2)
@@ -126,6 +126,13 @@ fn Closer.joined_lines(self, items: [Item]) -> List<Int> {
 fn Closer.bare_word_of(self, item: Item) -> Int? {
   at = try @word_at.get(item.last)
   if @lines[at].is_bare { at } else { none }
+}
+
+// The first line of each of these items that's left.
+fn Closer.starts_of(self, provisions: [Int], emptied: Set<Int>) -> List<Int> {
+  provisions
+    .filter_map(it => @shown_at.get(it))
+    .filter(at => not @lines[at].is_gone() and not emptied.has(at))
 }
 
 // The line that each item now ends on. One undecided mark can be the start of several.

@@ -152,3 +152,10 @@ test "a list hasn't lost the items of a longer rival, or of the list before it" 
   expect read(`(a) nets; and / (b) lines; / [Also: / (a) cod; or / (b) ling. {-A}]`)
     == "(a) nets; and / (b) lines;"
 }
+
+test "a letter that loses its whole Roman list takes back the word that ended it" {
+  romans = `(i) [fixed {-A}]; and / (ii) [towed {-A}]`
+  expect read("(a) nets: / {romans}; or / (b) pots.") == "(a) nets: or / (b) pots."
+  expect read("(a) nets: / {romans}; or / (b) lines; or / (c) pots.")
+    == "(a) nets: or / (b) lines; or / (c) pots."
+}

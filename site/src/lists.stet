@@ -76,6 +76,11 @@ pub fn Lists.is_aside(self, provision: Int) -> Bool {
     and typed_ending(" {@wordings[provision].whole}").word is none
 }
 
+pub fn Lists.letter_above(self, item: Item) -> Int? {
+  parent = @outline.places[@outline.places[@outline.place(item.first)].parent]
+  if parent.level == :letter { parent.provisions[0] } else { none }
+}
+
 // The lists of one level. With no rivals in the outline, each place has one provision.
 pub fn Lists.at_level(self, level: Level, draft: Draft) -> List<List<Item>> {
   var found = List<List<Item>>()
