@@ -87,7 +87,7 @@ A lettered or Roman list's *joining word* is an "and", "or" or "and/or" that end
 - An item that removals leave with only its number, punctuation and a joining word goes, like any emptied item.
 - The joining word moves to the item that's now last but one, after that item's own semicolon or comma. If only one item is left, the word goes.
 - If the last item has gone, the new last item ends as that one did, in place of its own semicolon or comma.
-- An item with a list under it ends where that list does. So if that whole list goes, a word that ended it comes back to the item's own line.
+- An item with a list under it ends where that list does. So if a letter's whole Roman list goes, a word that ended it comes back to the letter's own line.
 - An item that's shown as undecided is still one of its list. With the agreed text's marks off, the list closes up without it, though it keeps its place in the count.
 
 **Type the joining word outside the item's bracket,** as in `(b) [lines]; and` or `[(b) lines]; and`. In `[(b) lines; and]` it goes with the item, and the list is left with none, since rule 1 outranks these and no reading is given a word that its reader hasn't accepted. Punctuation is taken from inside a removed bracket too.
