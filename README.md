@@ -111,12 +111,12 @@ For a list that's typed in some other way:
 
 ## What's proved, and what's tested
 
-The proofs run from the source as it's typed to the paragraphs and the list that the page is handed. They're about calls that return, so they don't rule out a panic. Only the rule on references rests on a check at run time.
+The proofs cover the steps from the typed source to a reading's paragraphs and the list of disputes, but not how the page draws them. They don't rule out a panic. The rule on references is checked on every call. [REVIEWS.md](REVIEWS.md) has the known bugs.
 
 **The source** (`lexer.stet`, `parser.stet`, `grammar.stet`). Unless a mistake is reported:
 
 - Every line that begins with "@", after any spaces or tabs, has a seat of its own, with a code of its own. No delegation's line has a bracket, a bar or a brace on it.
-- No text is lost, and every "[" is either escaped, or opens a bracket that's closed. Each word knows every bracket around it, and which alternative it's in.
+- No text is lost, and every "[" is either escaped, or opens a bracket that's closed. Each word is placed in the right alternative of every bracket around it.
 - An alternative has just the stances that its own tag gives. With no tag, it has none.
 
 Only tested: that a sound source isn't refused, cutting a tag into its entries and finding the code on a delegation's line, which other lines count as a delegation's, which "<" begins a reference, which references are mistakes, and where a bracket begins and ends for a click.
@@ -129,24 +129,33 @@ Only tested: that a sound source isn't refused, cutting a tag into its entries a
 
 **The typeset reading** (`typeset.stet`, `tidy.stet`, `endings.stet`, `layout.stet`, `wording.stet`):
 
-- Each undecided bracket that a reading gets as far as has one mark, in order, and no other bracket has one. That leaves out the agreed text with its marks switched off.
-- A reading has the chosen words, in order, with none lost, added, joined or split. There are three exceptions. A stretch of wording may gain a first capital. A paragraph that's left with only its numbers may go, or keep just the first, and that includes an article's heading. Closing up may change a paragraph's last "and", "or" or "and/or".
-- Closing up may drop such a word, along with a paragraph that removals left with nothing else but its numbers. It may also add one at a paragraph's end, but only one that already ended a paragraph of that reading. So it never brings in a word that the reader hasn't accepted.
+- Each undecided bracket in the wording that a reading takes has one mark, in order, and no other bracket has one. That leaves out the agreed text with its marks switched off.
+- A reading keeps the chosen words, in order, and adds, joins and splits none. There are three exceptions:
+  - A stretch of wording may gain a first capital.
+  - A paragraph or an article's heading that's left with only its numbers may go, or keep just the first.
+  - Closing up may drop a paragraph's last "and", "or" or "and/or", and the paragraph too if only its numbers are left. It may end a paragraph with one of those words, but only one that already ended a paragraph of that reading.
 
-Only tested: finding the lists and their joining words, which paragraph loses or gains one, and how an item then ends. So it's only tested that a list which loses no item is left alone, and that no list ends up with another's "and" or "or". Also only tested: what counts as a number, when a clause's or an article's stays alone, where a capital is due, where paragraphs break, their styles, and the full draft. To the proof, blanks and the marks `( ) “ ” ‘ ’ " ' « » , — – ; : . ? !` only part words, so which of those stay is only tested too, even in "2.5", "–18", "Party's" or `6"`. A claim does cover tidying's two tables of colliding marks, but not how a mark is sorted into them.
+A blank beside a "|", or before a tag, doesn't count as parting two words. So `sea[, at night | by day]` can read "seaby day", and the proof allows it. `sea [, at night | by day]` reads properly.
+
+Only tested:
+
+- **Rule 6, and that an "and" never becomes an "or", or the reverse.** The proof doesn't say which paragraph loses or gains a joining word, or which word it gets.
+- **What counts as a number,** and so that wording is never taken for one, and then dropped or renumbered.
+- **Punctuation.** The proof ignores which blanks and which of `( ) “ ” ‘ ’ " ' « » , — – ; : . ? !` stand between words, even in "2.5", "–18", "Party's" or `6"`. Tidying's tables are proved to drop only marks that collide, but not that each mark is looked up rightly.
+- **Layout:** when a clause's or an article's number stays alone, where a capital is due, where paragraphs break, their styles, and the full draft.
 
 **Numbers and references** (`fair_copy.stet`, `count.stet`):
 
-- With Renumber on or off, the page is handed the typeset reading's paragraphs, in order, with all their wording and marks. Only a paragraph's number, an article's and a reference may be rewritten, and each stays where it was.
-- Each reference is checked on every call: it's only left unmarked if each number that it shows finds just one place in the reading's count, which is shown, and is where the provision that it named has gone.
+- With Renumber on or off, a reading keeps its paragraphs, wording and marks, in order. Only a paragraph's number, an article's number or a reference may be rewritten, and each stays where it was.
+- A reference only passes its check if each number in it leads to just one provision of the reading, which is shown, and is the one that it named in the source.
 
-Only tested: finding the provisions, which belongs to which, which of them a reading shows, the count itself, reading a reference and looking it up, which mark it gets, and that rewriting one, or a paragraph's number, changes only its numerals.
+Only tested: that every reference goes through that check, that a sound one isn't marked, and which mark the others get. The check relies on finding the provisions, counting them, telling which a reading shows, and reading and looking up a reference, which are all only tested. So is that a rewritten number or reference changes only in its numerals.
 
 **The disputes** (`standing.stet`, `disputes.stet`, `guarantees.stet`):
 
-- The claims say exactly when a bracket is Open, Moot, Deleted or Agreed. None is called settled while a delegation's reading gets as far as it and differs there from the agreed text.
+- A bracket is called Open, Moot, Deleted or Agreed exactly when its own tags and those around it make it so. None is called settled while a delegation's reading differs there from the agreed text.
 - Each open bracket is listed exactly once, and nothing else is. Every […] in the agreed text is on the list.
-- A delegation is only named if it stands alone, and is said to object exactly when a tag says so. Outside a tie, every single objector is named, and so is every lone backer. A backer is shown with an alternative that it accepts, or if there's none, one that it hasn't opposed.
+- A delegation is only named if it stands alone, and is said to object exactly when a tag says so. Every single objector and lone backer is named, except in or inside a tie. A backer is shown with an alternative that it accepts, or if there's none, one that it hasn't opposed.
 - The list is in order of its word counts, and then in the draft's order.
 
 Only tested: a dispute's place, counting the words, picking a backer's longest alternative, who is at odds with whom, and narrowing the list to them.
