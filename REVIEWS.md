@@ -49,3 +49,54 @@ README.md now says these, which its claims leave out:
 - No claim says what a number is. The one on `typeset.clean` even lets any paragraph go, by calling it a number, and it's the claims on its steps that keep the words.
 - The claim on closing up lets a paragraph's last "and" become an "or", if any paragraph ends in "or". So bug 2 meets it.
 - No claim says that every reference goes through the check, or that a sound one is left unmarked.
+
+## 2027-01-08, a second review, at 0fb4979
+
+The room and " / " are as above, and a reading is Alba's unless it says otherwise. The code hasn't changed since the first review.
+
+**Tried,** all on the built page in Chromium. About 160 drafts by hand: brackets that run across lines and headings, rival numbers, lists nested in other ways, escapes, other languages' punctuation, and comparisons. About 2,000 random clicks, edits, undos and resizes raised no error, and each run left the page as a reload draws it. After each of 1,200 edits with emoji, Arabic and odd blanks, the saved source and the caret were right. Downloading, cutting and pasting, reloading straight after a key, going Back to the page after another tab's edit, and printing from a narrow window lost nothing. With 165 delegations and 100 brackets, a key took up to 2.5 s, and deleting all their lines took 21 s once. Nothing put unaccepted wording in a reading.
+
+### Bugs
+
+1. **An article in a later alternative turns the paragraph before it into a heading.**
+   - Input: `## Article 1. Reports` / `1. Fleets report yearly. [They pay a levy. {-A -B -C} |` / `## Article 2. Levy` / `Fleets pay a levy. {+A +B +C}]` / `## Article 3. Review` / `The levy in <Article 2> is reviewed.`
+   - Right: the agreed text has the clause "1. Fleets report yearly.", then the heading "Article 2. Levy", and a sound reference. README.md says that "#" makes a heading at the start of a line, and the full draft shows it as one.
+   - Seen: one heading, "**1. Fleets report yearly. Article 2. Levy**". The reference reads "**[removed: Article 2]**", though everyone has accepted that article. With Renumber on, Article 3 becomes a second "Article 2".
+   - A clause is run on too. `1. Fleets report yearly. [They pay a levy. {-A -B -C} |` / `2. Fleets pay a levy. {+A +B +C}]` reads "1. Fleets report yearly. 2. Fleets pay a levy.", where the full draft has two paragraphs.
+   - "Add alternative" on the opening draft's dispute [13], then Enter and a heading, leads there. This is near the first review's bug 1, but a blank between the words wouldn't mend it.
+
+2. **Renumber rewrites the "(1)" of "1. (1)".**
+   - Input, with Renumber on: `[1. Fleets report. {+A}]` / `1. (1) Nets are marked.` / `(2) Lines are marked.`
+   - Right: "1. Fleets report." / "2. (1) Nets are marked." / "(2) Lines are marked." README.md says that "(1)" stays as typed.
+   - Seen: "2. **(2)** Nets are marked." / "(2) Lines are marked.", so there's no (1), and (2) comes twice.
+   - Likewise `[1. Old. {-A}]` / `2. (2) Nets.` / `(3) Lines.` reads "1. (1) Nets." / "(3) Lines."
+
+3. **In a large room, a clean reading can't be read on the screen.**
+   - Input: 110 delegations, named as countries are, in a window of 1366 by 768. Click "Clean reading". In a window of 390 by 800, 60 are enough.
+   - Right: the reading can be scrolled into view. README.md sets no limit on the room.
+   - Seen: the delegations' buttons fill the pane. Scrolled to their end, they leave the reading a strip 32 pixels high, which is about one line.
+
+4. **The full draft runs two paragraphs together when a line begins with "]".** This is minor, since the readings are right.
+   - Input: `(a) nets;` / `[(b) lines; {+A}` / `](c) hooks; and` / `(d) pots.`
+   - Right: (c) is a paragraph of its own, as it is in the source and in Alba's reading.
+   - Seen: "[(b) lines;](c) hooks; and" is one paragraph. With `[## Article 1. Scope {+A}` / `]The Parties agree.`, the sentence is drawn as part of the heading.
+
+5. **An escaped ">" keeps its backslash.** This is minor, since a plain ">" works.
+   - Input: `Write \<Article 5\> here.`
+   - Right: `Write <Article 5> here.` README.md says that a reference goes in angle brackets, and that "a backslash makes any mark plain text".
+   - Seen: the full draft and the agreed text have `<Article 5\>`.
+
+### For the owner to decide
+
+Each of these follows README.md or looks deliberate, but could hurt a user.
+
+1. **"Paragraph 2 of Article 2", the usual way to cite, is renumbered wrongly with no mark.** `## Article 1` / `[1. Old. {-A}]` / `2. Nets are marked.` / `3. See <paragraph 2> of <Article 2>.` / `## Article 2` / `1. Lines are cut.` / `2. Pots are tagged.` reads "See paragraph **1** of Article 2" with Renumber on, since `<paragraph 2>` always means this article's. Should that form be understood, or be a mistake?
+2. **Two proposals for item (i) break the count.** After (a) to (h), take `[(i) pots; {-A}]` / `[(i) traps; {+A}]` / `(j) hooks.` / `See <subparagraph (j)>.` The second (i) is taken for a Roman one. With Renumber on, that reads "(i) traps;" / "(i) hooks." / "See subparagraph (i).", with no mark.
+3. **An item can be left as just "or".** `(a) nets;` / `(b) lines; and` / `(c) [pots {-A}] or [traps {-A}].` ends in "(c) or.", since that "or" isn't a joining word. Should such an item go, or be marked?
+4. **Closing up can damage a list that's typed in some other way,** with no warning.
+   - With letters under Roman numerals, the joining word is lost. `(i) gear that is:` / `(a) fixed; or` / `(b) towed;` / `(ii) lines; and` / `(iii) [pots {-A}].` has no "and".
+   - With letters that run on into a second list, the word crosses into the first. `(a) nets; or` / `(b) lines.` / `Parties also ban:` / `(c) pots; and` / `(d) [traps {-A}].` has "(b) lines.; and".
+   - With "a." for a lower level, `(a) nets;` / `(b) lines; and` / `(c) [pots that are:` / `a. fixed;` / `b. towed {-A}].` ends in "(b) lines:".
+5. **"No open bracket divides them" can be said of two delegations that want different treaties.** Pick Alba and Brin with `Nets [shall {+A} | may {+B}] be marked.` Neither has opposed anything, so they aren't at odds, though one reads "shall" and the other "may".
+6. **A "no text" alternative sends a lone backer to the foot of the ranking.** `[Drift nets longer than two kilometres are banned. {+A -B -C} | {-A +B +C}]` is listed as "Alba objects", "0 words", "(no text)", below a dispute of two words. The entry doesn't show the wording that's at stake.
+7. **Tidying only knows English punctuation, and README.md doesn't say so.** `„Area“ [are {+A}]` reads "„Area“are", though nothing was removed. Two Arabic commas that meet both stay.
