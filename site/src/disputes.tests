@@ -32,6 +32,11 @@ test "the words at stake include settled inner brackets, but not open ones" {
     == ["0 one_objector A:3", "2 several"]
 }
 
+test "a settled rival to a phrase with a comma counts as words of its own" {
+  expect listed(`[trawlers[, in winter | and seiners {+A +B +C}] {-A +B +C}]`)
+    == ["0 one_objector A:3"]
+}
+
 test "whoever holds up the outer bracket holds up the inner one too" {
   expect listed(`[a [b {+A -B +C}] {-A +B +C}]`) == ["0 one_objector A:1", "1 several"]
   expect listed(`[a [b {-A +B +C}] {-A +B +C}]`) == ["0 one_objector A:1", "1 one_objector A:1"]

@@ -1,4 +1,4 @@
-import test_tabs { css, open_tab }
+import test_tabs { css, open_tab, role }
 import ./helpers { open_with, roll, source_in }
 
 with test_tabs
@@ -53,4 +53,20 @@ test "a selection that crosses a bracket is refused, with a reason" {
   tab.click("Bracket selection")
   expect tab.value("Source") == "{roll}[a] b"
   expect tab.is_visible("Select wording that doesn't cut across a bracket, a tag or a reference.")
+}
+
+test "an alternative that's added to a phrase with a comma reads as words of its own" {
+  tab = open_tab("/")
+  tab.click(css(".dispute", showing: "[12]"))
+  tab.click("Add alternative")
+  for letter in "without a permit".chars {
+    tab.press(if letter == ' ' { "space" } else { "{letter}" })
+  }
+
+  tab.click("Orsenne is silent: alternative 2")
+  tab.click("Orsenne supports")
+  tab.click("Clean reading")
+  tab.click(role(:button, "Orsenne"))
+  expect tab.texts(css(".paper .as-item"))[2]
+    == "(c) the transfer of a catch at sea without a permit."
 }

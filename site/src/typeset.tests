@@ -813,3 +813,16 @@ test "a list that loses no item is left as it is" (items: List<(u8, u8, u8)>) {
 
   for (before, after) in closings_of(lines.join("\n"), "[…]") { expect after == before }
 }
+
+test "a rival to a phrase that begins with a comma is a word of its own" {
+  text = `The ban covers trawlers[, except in winter {-A +B} | and seiners {+A -B}].`
+  expect alba_reads(text) == "The ban covers trawlers and seiners."
+  expect reading_of(text, :delegation("B")) == "The ban covers trawlers, except in winter."
+}
+
+test "a rival to part of a word or a figure joins on" {
+  expect alba_reads(`sub-[sea {-A} | soil {+A}]`) == "sub-soil"
+  expect alba_reads(`each State[’s {-A} | s’ {+A}] nets`) == "each States’ nets"
+  expect alba_reads(`1[,000 {-A} | 00 {+A}] tonnes`) == "100 tonnes"
+  expect alba_reads(`1[, {-A} | . {+A}]5 tonnes`) == "1.5 tonnes"
+}
