@@ -140,7 +140,7 @@ test "a word counts once, even with a bracket or an escape inside it" {
 
 const scraps: List<Text> = [
   "cod", "é", " ", "\n", `\@`, `[es {+A +B +C}]`, `[ es {+A +B +C}]`, `[es {+A +B +C} ]`,
-  `[s {-A -B -C}]`, `[x | y z {+A +B +C}]`, "[open]", "[ open ]",
+  `[s {-A -B -C}]`, `[x | y z {+A +B +C}]`, `[, x | y {+A +B +C}]`, "[open]", "[ open ]",
 ]
 
 test "a holdup has as many words as the agreed text gains when the objector yields" (

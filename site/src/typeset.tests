@@ -826,3 +826,41 @@ test "a rival to part of a word or a figure joins on" {
   expect alba_reads(`1[,000 {-A} | 00 {+A}] tonnes`) == "100 tonnes"
   expect alba_reads(`1[, {-A} | . {+A}]5 tonnes`) == "1.5 tonnes"
 }
+
+// An alternative, and whether it begins with a mark that needs no space before it.
+table Offer     | source: Str               | hangs: Bool {
+  no_text       | ""                        | false
+  empty_bracket | `[{+A}]`                  | false
+  word          | "and pots"                | false
+  suffix        | "’s"                      | false
+  thousands     | ",000"                    | false
+  domain        | ".éu"                     | false
+  nested_figure | `.[5 {+A}]`               | false
+  dash          | "— or pots"               | false
+  escaped       | `\[sic\]`                 | false
+  open          | "[pots]"                  | false
+  comma         | ", if lost"               | true
+  semicolon     | "; and"                   | true
+  colon         | ":"                       | true
+  full_stop     | ". Pots"                  | true
+  quoted        | ",“pots”"                 | true
+  nested_comma  | `[, if lost {+A}] at sea` | true
+  padded_figure | `,[ 5 {+A}]`              | true
+}
+
+test "an alternative reads as it would alone, after a space if its bracket hangs on a mark" (
+  earlier: List<Offer>,
+  chosen: Offer,
+  later: List<Offer>,
+  pick: u8,
+) {
+  bar = [" | ", "| ", " |", "|", "|\t", " |\n", "\n| ", "\n|"][Int(pick) % 8]
+  others = earlier.map(it => "{it.source}\{-A}{bar}").join("")
+  rest = later.map(it => "{bar}{it.source}\{-A}").join("")
+  worded = earlier.filter(it => it is not :no_text | :empty_bracket)
+  is_spaced = worded.first()?.hangs == true
+    and chosen is not :no_text | :empty_bracket
+    and not bar.ends_with("|")
+  expect alba_reads("Nets[{others}{chosen.source}\{+A}{rest}]-x go.")
+    == alba_reads("Nets{if is_spaced { " " } else { "" }}[{chosen.source}\{+A}]-x go.")
+}
