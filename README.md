@@ -54,6 +54,7 @@ Where the brief is silent, the page goes by these:
 - Beside a removed phrase, a no-break space or any other blank is tidied as a space is. Elsewhere it stays, so a number or a bullet that's indented by a no-break space is wording.
 - An en dash straight before a figure or an undecided bracket is a sign, and stays. So write `[10–]20` if the dash should go with the 10. A straight `"` after a word or a figure, as in 6", never opens a quotation.
 - An emptied pair of parentheses or quotation marks goes, including `''` and `«»`. A straight `'` opens a quotation after a blank or an opening mark, and the next one with no letter after it closes that, as `«` and `»` do. Any other `'` is an apostrophe and stays, as does one before a digit, or a `’` before a letter. The limit is that `'tis` is taken to open a quotation, which can leave a later pair behind, and a plural's apostrophe to close one, so `'[Parties]' nets'` loses its first two marks. A quotation that was typed with a blank inside, as in « nets », keeps it.
+- A blank just inside "[" or "]" parts two words. One after a "|" does so only if the bracket's first alternative with wording begins with a comma, semicolon, colon or full stop that has no letter or figure straight after it, even across a bracket's edge. So `trawlers[, if lost | and seiners]` can read "trawlers and seiners", while `sub-[sea | soil]` and `1[,000 | 00]` join on. The limit is that `sea[—at night | by day]` joins on too, so type a blank before such a bracket. To join on after a comma's rival, type none after the "|", as in `net[, if lost |s]`.
 - Taking an empty alternative ("no text") reads just as removing the bracket does. It's chosen, and agreed, like any other.
 - A full stop that's typed directly before a comma, semicolon or colon never ends a sentence, even with a bracket's edge between them. Any other does, unless it closes one of these, as a whole word spelt just so: etc., e.g., i.e., sp., spp., Art., No., para., Ltd., a.m., p.m. The list has a limit either way. Before a removed phrase, "Inc." or "art." is taken to end its sentence, and a sentence that does end in "Ltd." is taken to run on.
 - A full stop inside a closing quotation mark or parenthesis doesn't end the sentence, or else `(Halcyon Inc.) [North], and` would be broken in two. The limit is that `“Area.” [Where possible], each` reads `“Area.”, each`.
@@ -135,10 +136,9 @@ Only tested: that a sound source isn't refused, cutting a tag into its entries a
   - A paragraph or an article's heading that's left with only its numbers may go, or keep just the first.
   - Closing up may drop a paragraph's last "and", "or" or "and/or", and the paragraph too if only its numbers are left. It may end a paragraph with one of those words, but only one that already ended a paragraph of that reading.
 
-A blank beside a "|", or before a tag, doesn't count as parting two words. So `sea[, at night | by day]` can read "seaby day", and the proof allows it. `sea [, at night | by day]` reads properly.
-
 Only tested:
 
+- **Which later alternatives are parted from the word before their bracket.** Those that were found are proved to begin a new word.
 - **Rule 6, and that an "and" never becomes an "or", or the reverse.** The proof doesn't say which paragraph loses or gains a joining word, or which word it gets.
 - **What counts as a number,** and so that wording is never taken for one, and then dropped or renumbered.
 - **Punctuation.** The proof ignores which blanks and which of `( ) “ ” ‘ ’ " ' « » , — – ; : . ? !` stand between words, even in "2.5", "–18", "Party's" or `6"`. Tidying's tables are proved to drop only marks that collide, but not that each mark is looked up rightly.
@@ -168,7 +168,7 @@ The whole draft is read again at each key. With 450 brackets, a key took 0.15 to
 
 ## The code
 
-It's in site/src. `lexer` and `parser` make a `draft`. `decisions`, `reading`, `standing` and `disputes` are the rules, `typeset`, `numbering`, `quotes` and `tidy` make paragraphs, `initials` letters the flags, and `edits` rewrites the source. `provisions`, `numerals` and `outline` find and count the source's provisions, `citations` and `directory` read a reference and look it up, and `presence`, `count` and `fair_copy` apply all that to a reading. `lists` finds a reader's lists, `closing` plans how they close up, and `endings` reads and rewrites an item's end. `hyphens` is for the editor. `desk` and `selection` hold the shared state, and `app` is where the views begin. `grammar`, `wording` and `layout` define the terms that the claims use, `guarantees` joins the claims up, and proofs/ has the lemmas. None of those runs.
+It's in site/src. `lexer` and `parser` make a `draft`, and `leads` finds what comes before a later alternative. `decisions`, `reading`, `standing` and `disputes` are the rules, `typeset`, `numbering`, `quotes` and `tidy` make paragraphs, `initials` letters the flags, and `edits` rewrites the source. `provisions`, `numerals` and `outline` find and count the source's provisions, `citations` and `directory` read a reference and look it up, and `presence`, `count` and `fair_copy` apply all that to a reading. `lists` finds a reader's lists, `closing` plans how they close up, and `endings` reads and rewrites an item's end. `hyphens` is for the editor. `desk` and `selection` hold the shared state, and `app` is where the views begin. `grammar`, `wording` and `layout` define the terms that the claims use, `guarantees` joins the claims up, and proofs/ has the lemmas. None of those runs.
 
 The page uses Stet's look, panes, diff_view, undo, uploads, icons, tabs, menus, dialog, toasts and tooltips. It leaves out these parts:
 

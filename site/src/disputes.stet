@@ -335,8 +335,9 @@ fn lone_holdout(draft: Draft, path: [Branch]) -> Int? {
 fn words_at_stake(draft: Draft, decided: [Decision]) -> Map<Branch, Int> {
   var wordings = Map<Branch, Text>()
   for token in draft.tokens {
+    lead = if draft.leads.has(token.start) { " " } else { "" }
     for branch in reverse token.within {
-      wordings.get_or_insert(branch, "").add(wording_of(token))
+      wordings.get_or_insert(branch, "").add("{lead}{wording_of(token)}")
       if decided[branch.bracket] != :takes(branch.alternative) { break }
     }
   }
@@ -349,7 +350,7 @@ fn words_at_stake(draft: Draft, decided: [Decision]) -> Map<Branch, Int> {
   stakes
 }
 
-// A bracket only parts two words if it has a blank just inside it.
+// A bracket's own marks only part two words if it has a blank just inside it.
 fn wording_of(token: Token) -> Str {
   match token.kind {
     :words | :escape | :reference | :line_break => token.wording()

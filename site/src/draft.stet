@@ -48,6 +48,9 @@ pub type Kind =
 // A bracket's own marks aren't `within` any of its alternatives.
 pub data Token { kind: Kind, text: Text, start: Int = 0, within: List<Branch> = [] }
 
+// What parts a later alternative from the wording before its bracket.
+pub type Lead = space
+
 pub data Problem { span: Span, message: Text }
 
 pub data Draft {
@@ -56,6 +59,8 @@ pub data Draft {
   brackets: List<Bracket> = [],
   tokens: List<Token> = [],
   problems: List<Problem> = [],
+  // These are by the start of the alternative's first token.
+  leads: Map<Int, Lead> = Map(),
   // These are in the source's order, and the outline counts them all.
   provisions: List<Provision> = [],
   outline: Outline = Outline {},
@@ -87,6 +92,10 @@ pub fn Token.span(self) -> Span { Span { start: @start, end: @start + @text.size
 // A reference's words are those between its angle brackets.
 pub fn Token.wording(self) -> Str {
   if @kind == :reference { @text[1..@text.size - 1] } else { @text }
+}
+
+pub fn Token.has_wording(self) -> Bool {
+  @kind is :words | :escape | :reference | :heading and not @text.is_blank()
 }
 
 // The bracket of which this is the "[", a "|" or the "]".

@@ -1,4 +1,5 @@
 // What a typeset reading has to say, for typeset.stet's claims. None of this runs.
+import ./draft { Draft }
 import ./prose { Paragraph, Run }
 import ./reading { Part }
 import ./wording { ended, keeps_words, with_text, words_in }
@@ -18,10 +19,12 @@ pub spec fn with_part(words: [Int], part: Part, mark: [u8]) -> [Int] {
   }
 }
 
-// The words that were chosen for a reading, with `mark` for each undecided bracket.
-pub spec fn chosen_words(parts: [Part], mark: [u8]) -> [Int] {
+// The words that were chosen for a reading, with `mark` for each undecided bracket. An
+// alternative with a lead begins a new word.
+pub spec fn chosen_words(parts: [Part], draft: Draft, mark: [u8]) -> [Int] {
   part = parts.last() else return []
-  with_part(chosen_words(parts[..parts.size - 1], mark), part, mark)
+  before = chosen_words(parts[..parts.size - 1], draft, mark)
+  with_part(if draft.leads.has(part.token.start) { ended(before) } else { before }, part, mark)
 }
 
 pub spec fn without_gaps(runs: [Run]) -> [Run] { runs.filter(run => run.role != :gap) }
@@ -75,8 +78,8 @@ pub spec fn are_tidied(kept: [Paragraph], paragraphs: [Paragraph]) -> Bool {
 }
 
 // Whether the paragraphs, before they're tidied, have just the chosen words, in order.
-pub spec fn lays_out(paragraphs: [Paragraph], parts: [Part], mark: [u8]) -> Bool {
-  all_words(paragraphs) == ended(chosen_words(parts, mark))
+pub spec fn lays_out(paragraphs: [Paragraph], parts: [Part], draft: Draft, mark: [u8]) -> Bool {
+  all_words(paragraphs) == ended(chosen_words(parts, draft, mark))
     and every paragraph in paragraphs { has_number_first(paragraph.runs) }
 }
 

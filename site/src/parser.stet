@@ -7,6 +7,7 @@ import unicode
 import ./lexer { Piece, code_in, entries_in, roll_words }
 import ./grammar { are_given_by, follows_its_tags, is_entry, is_path_before, lists_its_brackets }
 import ./directory { faulty_references }
+import ./leads { leads_in }
 import ./outline { outline_of }
 import ./provisions { provisions_in }
 
@@ -56,6 +57,7 @@ pub fn parse(source: Str) -> Draft {
 }
 
 fn outlined(take draft: Draft) -> Draft {
+  draft.leads = leads_in(draft)
   draft.provisions = provisions_in(draft)
   draft.outline = outline_of(draft.provisions, _ => true)
   draft.problems.append(faulty_references(draft))

@@ -1,7 +1,7 @@
 // Lays tokens out as paragraphs, either with all their brackets or as a clean reading.
 import unicode
 import ./closing { Plan, plans_for }
-import ./draft { Branch, Draft, Token }
+import ./draft { Branch, Draft, Lead, Token }
 import ./endings { Ending, ending_of, has_only_conjunction, with_ending }
 import ./layout
 import ./numbering { Numbered, past_item, split_item, split_number }
@@ -75,7 +75,7 @@ pub fn clean(draft: Draft, reader: Reader, marks_open_points: Bool = true) -> Li
 
   claim if result is some(paragraphs) {
     clean_reading(draft, reader) is some(parts) and any untidied: List<Paragraph> {
-      layout.lays_out(untidied, parts, mark) and any open_ended: List<Paragraph> {
+      layout.lays_out(untidied, parts, draft, mark) and any open_ended: List<Paragraph> {
         layout.are_tidied(open_ended, untidied) and any unpruned: List<Paragraph> {
           layout.are_closed_up(unpruned, open_ended, open_ended)
             and layout.are_pruned(paragraphs, unpruned)
@@ -158,7 +158,7 @@ fn without_loose_marks(paragraph: Paragraph) -> Paragraph {
 fn laid_out(parts: [Part], draft: Draft, marker: Str?) -> List<Paragraph> {
   proved require if marker is some(text) { is_mark(text) }
   claim every paragraph in result { are_legible(paragraph.runs) }
-  claim layout.lays_out(result, parts, marker else "")
+  claim layout.lays_out(result, parts, draft, marker else "")
   claim if marker is not none {
     all_marks(result).map(it => it.bracket) == open_points(parts)
   }
@@ -168,11 +168,12 @@ fn laid_out(parts: [Part], draft: Draft, marker: Str?) -> List<Paragraph> {
   var galley = Galley {}
   for at, part in parts {
     invariant galley.is_legible() and galley.is_in_order()
-    invariant galley.words() == layout.chosen_words(parts[..at], marker else "")
+    invariant galley.words() == layout.chosen_words(parts[..at], draft, marker else "")
     invariant if marker is not none {
       galley.marks().map(it => it.bracket) == open_points(parts[..at])
     }
 
+    if draft.leads.get(part.token.start) is some(lead) { galley.add_lead(lead) }
     if part.token.kind is :open(_) | :close(_) { galley.add_padding(part.token) }
     if stand_in(part, marker, openings, worded) is some(run) { galley.add(run) }
     galley.add_text(part.token, draft, provision: draft.outline.provision_at(part.token, draft))
@@ -288,6 +289,17 @@ fn Galley.add(edit self, take run: Run) {
     run.text,
   )
   @current.runs.push(run)
+}
+
+fn Galley.add_lead(edit self, lead: Lead) {
+  claim @keeps_marks(old self)
+  claim @keeps_order(old self)
+  claim @words() == ended((old self).words())
+
+  proof wording.wordless_ends(@words(), " ")
+  match lead {
+    :space => @add(Run { role: :wording, text: " " })
+  }
 }
 
 // A blank just inside "[" or "]" counts as outside it, so it parts the words whichever is taken.

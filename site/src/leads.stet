@@ -1,0 +1,50 @@
+// Finds the later alternatives that don't join straight on to the wording before their bracket.
+import unicode
+import ./draft { Draft, Lead, Token }
+import ./provisions { are_rivals }
+
+pub fn leads_in(draft: Draft) -> Map<Int, Lead> {
+  var leads = Map<Int, Lead>()
+
+  // By bracket, whether its first wording hangs on the word before.
+  var hangs = Map<Int, Bool>()
+  for at, mark in draft.tokens {
+    (:open(bracket) | :bar(bracket)) = mark.kind else continue
+    first = first_wording(draft, at) else continue
+    if hangs.get(bracket) == true and not mark.text.ends_with("|") {
+      leads[draft.tokens[at + 1].start] = :space
+    }
+
+    if not hangs.has(bracket) { hangs[bracket] = begins_with_punctuation(draft, first) }
+  }
+
+  leads
+}
+
+// The first token with wording in the alternative that a "[" or a "|" begins, however deep it is.
+fn first_wording(draft: Draft, mark: Int) -> Int? {
+  for at in mark + 1..draft.tokens.size {
+    if draft.tokens[at].within.size <= draft.tokens[mark].within.size { break }
+    if draft.tokens[at].has_wording() { return at }
+  }
+
+  none
+}
+
+// The marks in ",000" and ".[5 | 8]" are part of a figure.
+fn begins_with_punctuation(draft: Draft, at: Int) -> Bool {
+  token = draft.tokens[at]
+  if token.text[0] is not ',' | ';' | ':' | '.' { return false }
+  after: Str = if token.text.size > 1 { token.text[1..] } else { text_after(draft, at) }
+  not after.first_chars(1).chars.any(unicode.is_word_char)
+}
+
+// What comes straight after a token, past its rivals and any bracket's edge that has no blank.
+fn text_after(draft: Draft, at: Int) -> Str {
+  for next in draft.tokens[at + 1..] {
+    if next.kind is :bar(_) | :tag(_) or next.text is "[" | "]" { continue }
+    if not are_rivals(next.within, draft.tokens[at].within) { return next.wording() }
+  }
+
+  ""
+}
