@@ -189,3 +189,35 @@ test "a reference is marked if renumbering gives another provision its number" {
   expect read(sections, alba, renumbers: false).ends_with("2. paragraph 2")
   expect read(sections, alba).ends_with("1. [ambiguous: paragraph 2]")
 }
+
+// REFERENCE is in Article 1, whose paragraphs aren't renumbered as Article 2's are.
+const two_articles = `## Article 1 / [1. Old. {-A +B}] / 2. Nets are marked. / 3. See REFERENCE. / `
+  + `## Article 2 / [1. Lines are cut. {+A -B}] / 2. Pots are tagged.`
+
+fn citing(reference: Str, code: Str) -> Text {
+  lines = read(two_articles.replace("REFERENCE", reference), :delegation(code)).split_text(" / ")
+  lines.first_where(it => it.contains("See")) else panic("the reference is common ground")
+}
+
+test "a paragraph of another article follows that article, in the order that it was typed" {
+  expect citing("<paragraph 2 of Article 2>", "A") == "2. See paragraph 2 of Article 2."
+  expect citing("<paragraph 2 of Article 2>", "B") == "3. See paragraph 1 of Article 2."
+  expect citing("<paragraphs 1 and 2 of Article 2>", "B")
+    == "3. See [removed: paragraphs 1 and 2 of Article 2]."
+}
+
+test "a paragraph of another article can't be cited in two parts" {
+  reference = each(
+    "<paragraph 2> of <Article 2>",
+    "<paragraph 2> of Article 2",
+    "<paragraph 2> of [<Article 1> | <Article 2>]",
+  )
+
+  text = two_articles.replace("REFERENCE", reference).replace(" / ", "\n")
+  expect draft_of(text).problems.map(it => it.message)
+    == ["Write it as one reference, as in <paragraph 2 of Article 2> or <paragraph 2(b)>."]
+}
+
+test "a paragraph of this article can" {
+  expect citing("<paragraph 2> of this Article", "A") == "2. See paragraph 1 of this Article."
+}
