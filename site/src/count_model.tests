@@ -23,8 +23,9 @@ table Form      | source: Str {
   rivals_open   | "[N W | N Rival]"
 }
 
-// A line cites another, by its whole address unless it `is_local` and they share an article.
-data Line { rank: Rank, form: Form, number: u8, cites: u8, is_local: Bool }
+// A line cites another, by its whole address unless it `is_local` and they share an article. The
+// article comes last if it `says_of`.
+data Line { rank: Rank, form: Form, number: u8, cites: u8, is_local: Bool, says_of: Bool = false }
 type Lines = List<Line> where it.size <= 24
 
 const first_line = Line { rank: :article, form: :plain, number: 0, cites: 0, is_local: false }
@@ -69,6 +70,11 @@ fn citation(lines: [Line], steps: [Int], numbers: [Text]) -> Text {
   text.trim_prefix(", ")
 }
 
+fn as_said(line: Line, citation: Str) -> Text {
+  (article, some(rest)) = citation.cut_text(", ") else return citation
+  if line.says_of { "{rest} of {article}" } else { citation }
+}
+
 fn indexes(lines: [Line]) -> List<Int> { List.filled_by(lines.size, at => at) }
 
 // The lines that a line's reference names, and how many of the first it leaves unsaid.
@@ -85,7 +91,7 @@ fn source_of(lines: [Line]) -> Text {
       (line, (steps, unsaid)) = (lines[at], cited_by(lines, at))
       number =
         "{if line.rank == :article { "## " } else { "" }}{label(line.rank, typed_number(line))}"
-      reference = citation(lines, steps[unsaid..], lines.map(typed_number))
+      reference = as_said(line, citation(lines, steps[unsaid..], lines.map(typed_number)))
       line.form.source.replace("W", "W{at} cites <{reference}>").replace("N", number)
     })
     .join("\n")
@@ -147,7 +153,7 @@ fn has_twin(lines: [Line], present: [Int], numbers: [Text], at: Int) -> Bool {
 fn model_reference(lines: [Line], statuses: [Status], numbers: [Text], at: Int) -> Text {
   (steps, unsaid) = cited_by(lines, at)
   present = indexes(lines).filter(it => statuses[it] != :gone)
-  typed = citation(lines, steps[unsaid..], lines.map(typed_number))
+  typed = as_said(lines[at], citation(lines, steps[unsaid..], lines.map(typed_number)))
   var flaws = List<Text>(), reached = List<Int>()
   for end in unsaid + 1..=steps.size {
     named = namesakes(lines, indexes(lines), steps[..end], unsaid, at).filter(it => present.has(it))
@@ -167,7 +173,7 @@ fn model_reference(lines: [Line], statuses: [Status], numbers: [Text], at: Int) 
 
   // A ninth letter can be given the same "(i)" as a Roman item beside it.
   if reached.any(it => has_twin(lines, present, numbers, it)) { return "[ambiguous: {typed}]" }
-  citation(lines, reached, numbers)
+  as_said(lines[at], citation(lines, reached, numbers))
 }
 
 fn model(lines: [Line], has_marks: Bool, renumbers: Bool) -> List<Text> {
@@ -233,8 +239,14 @@ test "a reference that isn't marked leads to one line, with the number that it n
   if page.any(it => it.starts_with("(h)")) { return }
   addresses = addresses_on_page(page)
   for at, line in page {
-    (own, some(reference)) = line.cut_text(" cites ") else continue
-    if reference.starts_with("[") { continue }
+    (own, some(said)) = line.cut_text(" cites ") else continue
+    if said.starts_with("[") { continue }
+    reference: Text = if said.cut_text(" of ") is (part, some(whole)) {
+      "{whole}, {part}"
+    } else {
+      said
+    }
+
     article =
       page[..at + 1].find_last_where(it => it.starts_with("Article")) else panic("it's first")
     reached_lines = List.filled_by(page.size, it => it).filter(other => {

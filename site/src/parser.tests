@@ -133,3 +133,35 @@ test "a reference that's malformed, bracketed or leads nowhere is reported" {
     `<Article 3 of the Code> → Write a reference as in <Article 5, paragraph 2(b)>, or type \< for a plain <.`,
   ]
 }
+
+// What can follow a reference. Each is made of whole words, so that a bracket's edge parts none.
+const sequels: List<Text> = [
+  "", " of", " of", " of Article 2", " Article 2", " articles 1 and 2", " <Article 2>",
+  " <paragraph 1>", " this", " often", " Articled", ",", "\nof",
+]
+
+// Each step offers one of these as common ground, or else a bracket of several.
+type Step = List<u8> where 1 <= it.size <= 3
+type Steps = List<(Step, Bool)> where it.size <= 4
+
+test "a reference with no article is a mistake just if some reading goes on to name another" (
+  steps: Steps,
+  is_in_bracket: Bool,
+) {
+  var source: Text = if is_in_bracket { "[<paragraph 2> | of]" } else { "<paragraph 2>" }
+  var readings: List<Text> = [""]
+  for (picks, is_bracket) in steps {
+    offers = picks.map(pick => sequels[Int(pick) % sequels.size])
+    source.add(if is_bracket { " [{offers.join(" |")}]" } else { offers[0] })
+    choices: List<Text> = if is_bracket { offers + [""] } else { [offers[0]] }
+    readings = readings.flat_map(reading => choices.map(choice => reading + choice))
+  }
+
+  misleads = readings.any(reading => {
+    reading.replace(",", " ,").words().list() is ["of", next, ..]
+      and (next is "Article" | "articles" or next.starts_with("<"))
+  })
+
+  problems = problems_in("## Article 2\n1. Nets.\n2. See {source}")
+  expect problems.any(it => it.starts_with("<paragraph 2> → Write it as one")) == misleads
+}
