@@ -1,4 +1,5 @@
-// Reads the words of a reference, such as "Article 3, paragraphs 2(a) and 4".
+// Reads the words of a reference, such as "Article 3, paragraph 2" or "paragraph 2 of Article 3".
+import unicode
 import ./draft { Span }
 import ./numbering { past_blanks }
 import ./numerals {
@@ -27,9 +28,25 @@ pub fn split_division(text: Str) -> (Division, Bool, Str)? {
   (try Division.from_name(name.trim_suffix("s")), name.ends_with("s"), rest)
 }
 
-// This is none if the reference is malformed.
+// These are in the order that they were typed. It's none if the reference is malformed.
 pub fn cited_in(words: Str) -> List<Cited>? {
-  var reader = Reader { words, rest: words }, path = List<Step>()
+  (part, whole) = split_at_of(words) else return read_parts(words, words, [])
+  [article] = (try read_parts(words, whole, [])) else return none
+  if article.path[0].division != :article { return none }
+  (try read_parts(part, part, article.path)) + [article]
+}
+
+// The two sides of "paragraph 2 of Article 5".
+fn split_at_of(words: Str) -> (Str, Str)? {
+  (before, some(after)) = words.cut_text("of") else return none
+  whole = past_blanks(after)
+  has_blanks = unicode.trim(before).size < before.size and whole.size < after.size
+  if has_blanks { (before, whole) } else { none }
+}
+
+// Reads `rest`, which is the end of `words`, from the outermost part in.
+fn read_parts(words: Str, rest: Str, above: [Step]) -> List<Cited>? {
+  var reader = Reader { words, rest }, path = above.list()
   loop {
     (division, is_plural, after) = try split_division(reader.rest)
     reader.rest = past_blanks(after)

@@ -23,8 +23,33 @@ test "the last part may be plural, and a range names only its ends" {
   expect paths_in("subparagraphs (h)(ii) and (i)") == "h=h, ii=h/ii, i=i"
 }
 
+test "whatever may follow an article may come before it, with the same paths" {
+  part = each(
+    "paragraph 2 ter(b)(ii)",
+    "Paragraph 3.1",
+    "subparagraph (b)",
+    "paragraph 2, subparagraphs (a) to (c)",
+    "paragraphs 1(a) and (b)",
+  )
+
+  (article, some(parts)) =
+    (paths_in("Article 5 bis, {part}") else "").cut_text(", ") else panic("it has several numbers")
+  expect paths_in("{part} of Article 5 bis") == "{parts}, {article}"
+  expect paths_in("{part}\u{a0}of\u{a0}article 5 bis ") == "{parts}, {article}"
+}
+
 test "anything else is malformed" {
   words = each(
+    "paragraph 2 of",
+    "paragraph 2, of Article 5",
+    "paragraph 2(b)of Article 5",
+    "paragraph 2 ofArticle 5",
+    "paragraph 2 of Articles 5 and 6",
+    "paragraph 2 of Article 5 of Article 6",
+    "subparagraph (b) of paragraph 2",
+    "subparagraph (b) of Article 5, paragraph 2",
+    "Article 4 of Article 5",
+    "Article 4, paragraph 2 of Article 5",
     "Article",
     "Article5",
     "Article V",

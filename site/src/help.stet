@@ -23,6 +23,7 @@ pub view Help() {
         <li>
           "Type a reference in angle brackets, with the source's numbers: "
           <code>"<Article 5>"</code> ", " <code>"<Article 5, paragraph 2(b)(ii)>"</code> ", "
+          <code>"<paragraph 2 of Article 5>"</code> ", "
           <code>"<paragraph 2>"</code> " of this article, " <code>"<subparagraph (b)>"</code>
           " of this clause, or " <code>"<Articles 2, 3 and 5>"</code> "."
         </li>

@@ -165,3 +165,22 @@ test "a reference with no article is a mistake just if some reading goes on to n
   problems = problems_in("## Article 2\n1. Nets.\n2. See {source}")
   expect problems.any(it => it.starts_with("<paragraph 2> → Write it as one")) == misleads
 }
+
+test "it's the two parts that are reported, even if this article lacks the paragraph" {
+  reference = each("<paragraph 9>", "<subparagraph (b)>")
+  expect problems_in("{hake}\nSee {reference}\u{a0}of\u{a0}<Article 3, paragraph 1>.") == [
+    "{reference} → Write it as one reference, as in <paragraph 2 of Article 2> or <paragraph 2(b)>.",
+  ]
+}
+
+test "a reference can be of this article, or go on to anything if it names its own" {
+  line = each(
+    "<paragraph 2> of [this | the present] Article.",
+    "<paragraph 2> of [this] Article [and no other].",
+    "[<paragraph 2> of | <Article 3>]",
+    "<Article 3, paragraph 1> of Article 4 of the Code",
+    "<paragraph 1 of Article 3> of <Article 4>",
+  )
+
+  expect problems_in("{hake}\nSee {line}").is_empty()
+}
