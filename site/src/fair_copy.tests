@@ -221,3 +221,43 @@ test "a paragraph of another article can't be cited in two parts" {
 test "a paragraph of this article can" {
   expect citing("<paragraph 2> of this Article", "A") == "2. See paragraph 1 of this Article."
 }
+
+test "an article that begins a later alternative leaves the clause before it a clause" {
+  lines = [
+    "## Article 1. Reports",
+    `1. Fleets report yearly. [They pay a levy. {-A -B -C} |`,
+    "## Article 2. Levy",
+    `Fleets pay a levy. {+A +B +C}]`,
+    "## Article 3. Review",
+    "The levy in <Article 2> is reviewed.",
+  ]
+
+  agreed = fair_copy(draft_of(lines.join("\n")), :everyone, renumbers: each(true, false)) else []
+  expect agreed.map(it => "{it.style.name}: {it.plain_text()}") == [
+    "heading: Article 1. Reports",
+    "clause: 1. Fleets report yearly.",
+    "heading: Article 2. Levy",
+    "plain: Fleets pay a levy.",
+    "heading: Article 3. Review",
+    "plain: The levy in Article 2 is reviewed.",
+  ]
+}
+
+test "a clause that begins a later alternative is counted and cited" {
+  text = `1. Fleets report yearly. [They pay a levy. {-A +B} / | 2. Fleets pay a levy. {+A -B}] / `
+    + "3. See <paragraph 2>."
+  expect read(text, alba)
+    == "1. Fleets report yearly. / 2. Fleets pay a levy. / 3. See paragraph 2."
+  expect read(text, :delegation("B"))
+    == "1. Fleets report yearly. They pay a levy. / 2. See [removed: paragraph 2]."
+}
+
+test "an item that's left with only its number before a later alternative goes" {
+  expect read(`(a) [nets; {-A} | / (b) pots; {+A}] / (c) lines.`, alba) == "(a) pots; / (b) lines."
+}
+
+test "any other later alternative runs on" {
+  expect read(`Nets [shall {-A} | / may {+A}] be marked.`, alba) == "Nets may be marked."
+  expect read(`It ends in [2029. {-A} | 2030. Then it falls. {+A}]`, alba)
+    == "It ends in 2030. Then it falls."
+}
