@@ -270,7 +270,7 @@ fn line_number(text: Str) -> Int { text.cut(' ').0.to_int() else panic("each W h
 const scraps: List<Text> = [
   "[", "[", " | ", "]", ` {+A}]`, ` {-A}]`, ` {-A} | `, "\n", "\n", " ", ".", ",", "Nets", " pots",
   "# ", "## ", "### ", "## Article 2", "Article 3 bis. ", "2. ", "2ter. ", "3.1 ", "(a) ", "(h) ",
-  "(i) ", "(ii) ", "c) ", "– ", "<Article 2>", "<paragraph 2>", "<subparagraph (a)>",
+  "(i) ", "(ii) ", "c) ", "– ", "<Article 2>", "<paragraph 2>", "<subparagraph (a)>", " \{-A} |\n",
 ]
 
 // Its brackets are balanced, and it's left with only the references that lead somewhere.
@@ -327,6 +327,18 @@ test "however numbers and brackets are jumbled, renumbering leaves the wording a
     // A number that the outline had missed would be left as it was typed.
     for run in off.flat_map(it => it.runs) {
       expect run.role != :label or presence.numbered_by(run, draft) is not none
+    }
+  }
+}
+
+test "however numbers and brackets are jumbled, no heading has wording from before its mark" (
+  picks: List<u8>,
+) {
+  draft = jumbled(picks)
+  for paragraph in fair_copy(draft, :delegation("A")) else panic("the draft has a mistake") {
+    heading = paragraph.heading else continue
+    for run in paragraph.runs {
+      expect run.role == :undecided or run.text.is_blank() or run.provision >= heading
     }
   }
 }

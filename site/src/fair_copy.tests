@@ -261,3 +261,50 @@ test "any other later alternative runs on" {
   expect read(`It ends in [2029. {-A} | 2030. Then it falls. {+A}]`, alba)
     == "It ends in 2030. Then it falls."
 }
+
+// How an alternative can begin, and whether that's with a heading or a paragraph's number.
+table Start     | source: Str                      | is_paragraph: Bool {
+  title         | "# Pact"                         | true
+  article       | "## Article 7. Levy\nFleets pay" | true
+  clause        | "7 bis. Fleets pay"              | true
+  dotted_clause | `7.1 [Fleets {+A}] pay`          | true
+  item          | "(g) fleets"                     | true
+  point         | "(1) fleets"                     | true
+  nested        | `[7. Fleets {+A}] pay`           | true
+  nested_open   | "[7. Fleets pay]"                | true
+  nested_lost   | `[(g) fleets {-A}] pay`          | true
+  nested_rival  | `[{-A} | ## Article 7 {+A}]`     | true
+  word          | "fleets pay"                     | false
+  measure       | "2.5 km"                         | false
+  year          | "2030."                          | false
+  bullet        | "- fleets"                       | false
+  after_bracket | `[{-A}] 7. Fleets`               | false
+}
+
+fn styled(text: Str, renumbers: Bool) -> List<Text> {
+  paragraphs = fair_copy(draft_of(text), alba, renumbers: renumbers)
+  (paragraphs else panic("the draft has a mistake")).map(it => "{it.style.name}: {it.plain_text()}")
+}
+
+test "a later alternative on a new line reads as a paragraph typed there would, if it's one" (
+  earlier: List<Start>,
+  chosen: Start,
+  picks: (u8, u8),
+  renumbers: Bool,
+) {
+  line = ["", "Boats", "3. Boats go,", "3.", "(c)", "## Article 3.", "## Annex"][Int(picks.0) % 7]
+  bar = [" |\n", "\n| ", "\n|", "\n\n|\n  "][Int(picks.1) % 4]
+  rivals = "[Gone \{-A}{earlier.map(it => "{bar}{it.source} \{-A}").join("")}"
+  before = "## Article 2\n2. Nets:\n(b) cod\n{line} "
+  cited = match chosen {
+    :article | :nested_rival => "<Article 7>"
+    :clause => "<paragraph 7 bis>"
+    :nested | :nested_open => "<paragraph 7>"
+    else => "<Article 2>"
+  }
+
+  after = "\n9. See {cited}.\n## Article 9"
+  alone = if chosen.is_paragraph { "[Gone \{-A}]\n[" } else { "[" }
+  expect styled("{before}{rivals}{bar}{chosen.source} \{+A}]{after}", renumbers)
+    == styled("{before}{alone}{chosen.source} \{+A}]{after}", renumbers)
+}
