@@ -41,6 +41,7 @@ Where the brief is silent, the page goes by these:
 
 - A line names a delegation if "@" is the first thing on it that can be seen, even after a no-break space or a direction mark. A bracket, bar or brace on that line is a mistake.
 - "#" makes a heading at the start of a line. Once an alternative has begun a line, it and its later rivals can begin with one too.
+- A later alternative that starts on a new line, with a heading or a paragraph's number, starts a paragraph in every reading that takes it, and is counted and cited like any other. The "|" may be on either line, and the number may be inside a further bracket. The paragraph before reads as if the bracket were removed. A heading starts one even on its rival's line. Any other alternative runs on, so the limit is that a bullet does, and so does a number on its rival's line. A year that's typed as "2030. It…" at the start of such a line is taken for a number.
 - Text outside brackets is common ground. A bracket is deleted once everyone opposes all of it. If everyone accepts two alternatives, it stays open.
 - A delegation reads what the room has settled, or else its one first choice, or else the one alternative that it supports. If it opposes them all, the bracket goes. Anything else is undecided. So a wording that everyone accepts beats a delegation's first choice.
 - The agreed text shows […] for each open bracket, since a missing "not" reverses a sentence. A switch takes those marks out.
@@ -140,7 +141,7 @@ Only tested: that a sound source isn't refused, cutting a tag into its entries a
 
 Only tested:
 
-- **Which later alternatives are parted from the word before their bracket.** Those that were found are proved to begin a new word.
+- **Which later alternatives are parted from the wording before their bracket,** by a space or as a new paragraph. Those that were found are proved to begin a new word.
 - **Rule 6, and that an "and" never becomes an "or", or the reverse.** The proof doesn't say which paragraph loses or gains a joining word, or which word it gets.
 - **What counts as a number,** and so that wording is never taken for one, and then dropped or renumbered.
 - **Punctuation.** The proof ignores which blanks and which of `( ) “ ” ‘ ’ " ' « » , — – ; : . ? !` stand between words, even in "2.5", "–18", "Party's" or `6"`. Tidying's tables are proved to drop only marks that collide, but not that each mark is looked up rightly.

@@ -49,7 +49,7 @@ pub type Kind =
 pub data Token { kind: Kind, text: Text, start: Int = 0, within: List<Branch> = [] }
 
 // What parts a later alternative from the wording before its bracket.
-pub type Lead = space
+pub type Lead = space | new_paragraph
 
 pub data Problem { span: Span, message: Text }
 

@@ -1,7 +1,8 @@
 // Finds the later alternatives that don't join straight on to the wording before their bracket.
 import unicode
 import ./draft { Draft, Lead, Token }
-import ./provisions { are_rivals }
+import ./numbering { split_number }
+import ./provisions { are_rivals, follows_a_bracket, wording_after }
 
 pub fn leads_in(draft: Draft) -> Map<Int, Lead> {
   var leads = Map<Int, Lead>()
@@ -11,7 +12,9 @@ pub fn leads_in(draft: Draft) -> Map<Int, Lead> {
   for at, mark in draft.tokens {
     (:open(bracket) | :bar(bracket)) = mark.kind else continue
     first = first_wording(draft, at) else continue
-    if hangs.get(bracket) == true and not mark.text.ends_with("|") {
+    if mark.kind is :bar(_) and starts_paragraph(draft, at, first) {
+      leads[draft.tokens[at + 1].start] = :new_paragraph
+    } else if hangs.get(bracket) == true and not mark.text.ends_with("|") {
       leads[draft.tokens[at + 1].start] = :space
     }
 
@@ -29,6 +32,17 @@ fn first_wording(draft: Draft, mark: Int) -> Int? {
   }
 
   none
+}
+
+fn starts_paragraph(draft: Draft, bar: Int, first: Int) -> Bool {
+  if draft.tokens[bar + 1..first].any(it => it.text.has('\n')) { return false }
+  token = draft.tokens[first]
+
+  // A heading can follow its rival on one line, and would make a heading of what it ran on from.
+  if token.kind == :heading { return true }
+  draft.tokens[bar].text.has('\n')
+    and not follows_a_bracket(token, draft)
+    and split_number(token.text, wording_after(token, draft))?.style is some(:clause | :item)
 }
 
 // The marks in ",000" and ".[5 | 8]" are part of a figure.

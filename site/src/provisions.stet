@@ -71,6 +71,7 @@ pub fn provisions_in(draft: Draft) -> List<Provision> {
 }
 
 fn Scan.read(edit self, token: Token, draft: Draft) {
+  if draft.leads.get(token.start) is some(:new_paragraph) { @stages = [:nothing] }
   match token.kind {
     :line_break => @stages = [:nothing]
     :open(_) => {

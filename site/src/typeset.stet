@@ -299,6 +299,11 @@ fn Galley.add_lead(edit self, lead: Lead) {
   proof wording.wordless_ends(@words(), " ")
   match lead {
     :space => @add(Run { role: :wording, text: " " })
+    :new_paragraph => {
+      // The paragraph before has lost the bracket, and may be left with only its number.
+      @add(Run { role: :gap, text: "" })
+      @end_paragraph()
+    }
   }
 }
 
