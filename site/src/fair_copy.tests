@@ -308,3 +308,17 @@ test "a later alternative on a new line reads as a paragraph typed there would, 
   expect styled("{before}{rivals}{bar}{chosen.source} \{+A}]{after}", renumbers)
     == styled("{before}{alone}{chosen.source} \{+A}]{after}", renumbers)
 }
+
+const banned = "1. These are banned: / (a) nets; and / (b) lines."
+
+test "a list that loses its clause's opening stays a list of its own" {
+  text = banned + ` / [2. These are allowed: {-A}] / (a) pots; and / (b) traps.`
+  expect read(text, alba, renumbers: each(true, false))
+    == "{banned} / [opening removed] / (a) pots; and / (b) traps."
+}
+
+test "a list that's typed to run on joins the one before when its opening goes" {
+  text = `1. These are banned: / (a) nets; / [2. So are these: {-A}] / (b) pots; and / (c) traps.`
+  expect read(text, alba, renumbers: each(true, false))
+    == "1. These are banned: / (a) nets; / (b) pots; and / (c) traps."
+}

@@ -359,3 +359,32 @@ test "a joining word that has moved still leads to the bracket that it was typed
   tab.press("x")
   expect source_in(tab).contains("(b) lines; x\n")
 }
+
+test "a removed opening is marked whatever the switches say, and is copied, printed and compared" {
+  lines = [
+    "1. These are banned:",
+    "(a) nets.",
+    `[2. These are allowed: {-A -B -C} | 2. These are licensed: {-A +B -C}]`,
+    "(a) pots.",
+    `[3. These are tagged: {-A -B -C}]`,
+    "(a) traps.",
+  ]
+
+  tab = open_with(lines.join("\n"))
+  tab.click("Agreed text")
+  tab.click("Mark the open brackets")
+  tab.click("Renumber")
+  expect tab.texts(css(".paper p"))
+    == ["1. These are banned:", "(a) nets.", "(a) pots.", "[opening removed]", "(a) traps."]
+  tab.click("Clean reading")
+  tab.click("Copy")
+  expect tab.copied()
+    == "(As preferred by Alba)\n1. These are banned:\n(a) nets.\n[opening removed]\n(a) pots.\n"
+      + "[opening removed]\n(a) traps."
+  tab.set_printing(true)
+  expect tab.texts(css(".paper .marked")) == ["[opening removed]", "[opening removed]"]
+  tab.set_printing(false)
+  tab.type("Compare with", "Brin")
+  expect tab.texts(css(".comparison del")) == ["strike out", "[opening removed]"]
+  expect tab.texts(css(".comparison ins")) == ["add", "2. These are licensed:"]
+}

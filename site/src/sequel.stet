@@ -4,7 +4,8 @@ import ./numbering { past_blanks }
 import ./numerals { past_figures, split_word }
 import ./provisions { are_rivals }
 
-// What's left to read of a token. It `is_past_removal` if other wording has to go for it to be next.
+// What's left to read of a token. It `is_past_removal` if other wording has to go for it to be
+// next.
 data Sequel { token: Int, text: Text, is_past_removal: Bool = false }
 
 // Whether "of" can come next after this token, and then "Article" or a reference.
