@@ -79,6 +79,7 @@ Where the brief is silent, the page goes by these:
 - Only what the rules above call a number is counted or can be cited. So put a bracket around a whole number and its wording, as in `[2. Nets | 3. Nets]` and not `Article [2 | 3]`, and type a blank after a "2." that's alone on its line. A number that a reading runs on after other wording counts as removed.
 - A provision that's hidden only because a bracket is undecided keeps its place, and such a heading still restarts the clauses. So with the agreed text's marks off, a count can skip or restart with nothing to show why. One that its reader opposes has no place, even in an undecided bracket. Rivals in one bracket with the same number share a place.
 - A list ends at a clause or a heading. Any other paragraph ends it only if the next item is typed "(a)", or for a Roman list, "(i)". So a second list that's typed from "(b)" runs on from the first. Letters are always taken to be above Roman numerals, so a list that's nested the other way is miscounted.
+- Where a clause's removed opening line is all that parted two lettered lists, and the second is typed from "(a)", a line that says "[opening removed]" takes its place, and the second list counts from (a). No switch hides that mark, and it's copied, printed and compared. It's there even if the second list has lost its "(a)", or the first has lost every item and kept its opening. A closing paragraph of the first clause doesn't part them. Wording that's left of the opening, or taken in its place, does, so that list counts from (a) with no mark. The limit is that items still join what's before them, unmarked, if they're typed to run on, if no lettered list comes before, or if what they lose is only a heading or an unnumbered line. For a reference, both lists are in the first clause, so a letter that both have is "ambiguous".
 - "(i)" is a letter if its list's last letter was (h), unless (ii) comes next. So are "(v)" after (u) and "(x)" after (w), unless they carry on a Roman list. Any other is Roman. The limit is that a lone Roman (i) under (h) is taken for a letter, and the (i) of "(g), (i), (j)" for a Roman one. In "(b) (i) Nets", the "(i)" has its place in the count, though it's tidied as wording.
 - A dispute gives the place of its bracket's first wording, by the source's numbers. An unnumbered paragraph after a list is placed in its clause, and an item with no clause as in "Article 3, subparagraph (b)".
 
@@ -149,10 +150,10 @@ Only tested:
 
 **Numbers and references** (`fair_copy.stet`, `count.stet`):
 
-- With Renumber on or off, a reading keeps its paragraphs, wording and marks, in order. Only a paragraph's number, an article's number or a reference may be rewritten, and each stays where it was.
+- With Renumber on or off, a reading keeps its paragraphs, wording and marks, in order. Only a paragraph's number, an article's number or a reference may be rewritten, and each stays where it was. All that may be added is lines that say "[opening removed]".
 - A reference only passes its check if each number in it leads to just one provision of the reading, which is shown, and is the one that it named in the source.
 
-Only tested: that every reference goes through that check, that a sound one isn't marked, and which mark the others get. The check relies on finding the provisions, counting them, telling which a reading shows, and reading and looking up a reference, which are all only tested. So is that a rewritten number or reference changes only in its numerals.
+Only tested: where "[opening removed]" is due, that every reference goes through that check, that a sound one isn't marked, and which mark the others get. The check relies on finding the provisions, counting them, telling which a reading shows, and reading and looking up a reference, which are all only tested. So is that a rewritten number or reference changes only in its numerals.
 
 **The disputes** (`standing.stet`, `disputes.stet`, `guarantees.stet`):
 
@@ -165,13 +166,13 @@ Only tested: a dispute's place, counting the words, picking a backer's longest a
 
 **The page** is only tested. That covers drawing all of the above, comparing and copying readings, the buttons that edit the source, the letters on flags, and saving. The tests can't see the editor's clipboard, so its plain hyphens were only checked by hand.
 
-`model.tests` draws treaties with up to five delegations, several lines and empty alternatives, and checks their readings, word counts, lone backers, rifts and selections against a separate, plain model. `count_model.tests` draws numbered treaties, checks their numbers and references against another model, and follows each unmarked reference through the finished text as a reader would. `closing_model.tests` draws lettered lists with Roman ones under them, and checks how they close up against a third. Other drawn drafts check the tidying, that closing up a jumbled list multiplies no conjunction, that sound punctuation loses no mark, that figures and apostrophes stay, that "no text" reads as removal does, and that recording a stance changes no wording. Page tests read back figures that were worked out by hand.
+`model.tests` draws treaties with up to five delegations, several lines and empty alternatives, and checks their readings, word counts, lone backers, rifts and selections against a separate, plain model. `count_model.tests` draws numbered treaties, checks their numbers and references against another model, and follows each unmarked reference through the finished text as a reader would. `closing_model.tests` draws lettered lists with Roman ones under them, and checks how they close up against a third. `openings_model.tests` draws clauses that lose their openings, and checks which lists stay apart against a fourth. Other drawn drafts check the tidying, that closing up a jumbled list multiplies no conjunction, that sound punctuation loses no mark, that figures and apostrophes stay, that "no text" reads as removal does, and that recording a stance changes no wording. Page tests read back figures that were worked out by hand.
 
 The whole draft is read again at each key. With 450 brackets, a key took 0.15 to 0.25 seconds in a browser with no GPU.
 
 ## The code
 
-It's in site/src. `lexer` and `parser` make a `draft`, and `leads` finds what comes before a later alternative. `decisions`, `reading`, `standing` and `disputes` are the rules, `typeset`, `numbering`, `quotes` and `tidy` make paragraphs, `initials` letters the flags, and `edits` rewrites the source. `provisions`, `numerals` and `outline` find and count the source's provisions, `citations`, `sequel` and `directory` read a reference and what follows it, and look it up, and `presence`, `count` and `fair_copy` apply all that to a reading. `lists` finds a reader's lists, `closing` plans how they close up, and `endings` reads and rewrites an item's end. `hyphens` is for the editor. `desk` and `selection` hold the shared state, and `app` is where the views begin. `grammar`, `wording` and `layout` define the terms that the claims use, `guarantees` joins the claims up, and proofs/ has the lemmas. None of those runs.
+It's in site/src. `lexer` and `parser` make a `draft`, and `leads` finds what comes before a later alternative. `decisions`, `reading`, `standing` and `disputes` are the rules, `typeset`, `numbering`, `quotes` and `tidy` make paragraphs, `initials` letters the flags, and `edits` rewrites the source. `provisions`, `numerals` and `outline` find and count the source's provisions, `citations`, `sequel` and `directory` read a reference and what follows it, and look it up, and `presence`, `openings`, `count` and `fair_copy` apply all that to a reading. `lists` finds a reader's lists, `closing` plans how they close up, and `endings` reads and rewrites an item's end. `hyphens` is for the editor. `desk` and `selection` hold the shared state, and `app` is where the views begin. `grammar`, `wording` and `layout` define the terms that the claims use, `guarantees` joins the claims up, and proofs/ has the lemmas. None of those runs.
 
 The page uses Stet's look, panes, diff_view, undo, uploads, icons, tabs, menus, dialog, toasts and tooltips. It leaves out these parts:
 

@@ -20,8 +20,13 @@ pub type Count {
   as_shown: Directory,
 }
 
-pub fn Count.new(draft: Draft, take presences: List<Presence>, renumbers: Bool) -> Count {
-  typed = outline_of(draft.provisions, at => presences[at] != :removed)
+pub fn Count.new(
+  draft: Draft,
+  take presences: List<Presence>,
+  fresh_items: Set<Int>,
+  renumbers: Bool,
+) -> Count {
+  typed = outline_of(draft.provisions, at => presences[at] != :removed, fresh_items)
   shown = if renumbers { typed.renumbered() } else { typed }
   Count {
     in_source: Directory(draft.outline),

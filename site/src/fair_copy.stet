@@ -1,12 +1,13 @@
-// A reading as it's shown, copied and compared. Its references are made true or else marked, and
-// its numbers are made consecutive if that's wanted.
+// A reading as it's shown, copied and compared. Its references are made true or else marked, its
+// lists are kept apart, and its numbers are made consecutive if that's wanted.
 import ./count { Count }
 import ./draft { Draft }
 import ./layout
 import ./numerals { with_article_number, with_label_number }
+import ./openings { bracketed_openings, lost_openings, with_marks }
 import ./presence { numbered_by, presences_in }
 import ./prose { Paragraph, Run }
-import ./reading { Reader }
+import ./reading { Reader, decide }
 import ./typeset
 
 // This is none if the draft has a mistake.
@@ -18,17 +19,29 @@ pub fn fair_copy(
 ) -> List<Paragraph>? {
   claim (result is none) == (draft.problems.size > 0)
 
-  // Whatever the switch says, no wording or mark of the typeset reading is lost, added or moved.
-  claim if result is some(fair) {
+  // Whatever the switch says, no wording or mark of the typeset reading is lost or moved, and all
+  // that's added is lines that say "[opening removed]".
+  claim if result is some(marked) {
     typeset.clean(draft, reader, marks_open_points) is some(typeset_reading)
-      and fair.size == typeset_reading.size
-      and every at, paragraph in typeset_reading { layout.has_same_wording(fair[at], paragraph) }
+      and any fair: List<Paragraph> {
+        layout.adds_only_openings(marked, fair)
+          and fair.size == typeset_reading.size
+          and every at, paragraph in typeset_reading {
+            layout.has_same_wording(fair[at], paragraph)
+          }
+      }
   }
 
   paragraphs = try typeset.clean(draft, reader, marks_open_points)
-  if not renumbers and not draft.tokens.any(it => it.kind == :reference) { return paragraphs }
-  count = Count(draft, presences_in(paragraphs, draft, reader), renumbers)
-  paragraphs.map(it => Paragraph { ..it, runs: it.runs.map(run => counted(run, count, draft)) })
+  openings = bracketed_openings(draft)
+  has_references = draft.tokens.any(it => it.kind == :reference)
+  if not renumbers and not has_references and openings.is_empty() { return paragraphs }
+  presences = presences_in(paragraphs, draft, reader)
+  lost = lost_openings(openings, paragraphs, presences, draft, decide(draft, reader))
+  count = Count(draft, presences, Set.of(lost.map(it => it.item)), renumbers)
+  fair =
+    paragraphs.map(it => Paragraph { ..it, runs: it.runs.map(run => counted(run, count, draft)) })
+  with_marks(fair, lost.filter(it => it.is_marked).map(it => it.opening), draft)
 }
 
 fn counted(run: Run, count: Count, draft: Draft) -> Run {

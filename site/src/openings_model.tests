@@ -20,12 +20,13 @@ table Opening  | source: Str                                  | status: Status |
   rival_after  | `[N. These: | Also: {+A +B +C}]`             | :lost          | "Also:"
 }
 
+// Each ends in a semicolon, so closing up its list changes nothing.
 table Item  | source: Str            | status: Status {
   plain     | "N Fish;"              | :kept
   carried   | `[N Fish; {+A +B +C}]` | :kept
   struck    | `[N Fish; {-A -B -C}]` | :lost
   emptied   | `N [Fish {-A -B -C}];` | :lost
-  undecided | "[N Fish;]"            | :open
+  undecided | "[N Fish];"            | :open
 }
 
 type Items = List<Item> where it.size <= 2
@@ -71,6 +72,7 @@ fn model(clauses: [Clause], has_marks: Bool, renumbers: Bool) -> List<Text> {
       :lost => if not opening.left.is_empty() { lines.push(opening.left) }
     }
 
+    if not opening.left.is_empty() and not clause.items.is_empty() { follows_list = true }
     for at, item in clause.items {
       if item.status == :lost { continue }
       if is_apart and mark_at is some(line) { lines.insert(line, "[opening removed]") }
@@ -78,7 +80,7 @@ fn model(clauses: [Clause], has_marks: Bool, renumbers: Bool) -> List<Text> {
       if item.status == :kept {
         lines.push("{if renumbers { letter(item_count) } else { typed_letter(clause, at) }} Fish;")
       } else if has_marks {
-        lines.push("[…]")
+        lines.push("[…];")
       }
 
       (item_count, follows_list, is_apart) = (item_count + 1, true, false)

@@ -22,7 +22,9 @@ view Runs(runs: [Run]) {
     if run.bracket is some(bracket) {
       <Bracketed run={run} bracket={bracket}/>
     } else {
-      <span class.label={run.role == :label} class.marked={run.role is :marked(_)}>{run.text}</span>
+      <span class.label={run.role == :label} class.marked={run.role is :marked(_) | :lost_opening}>
+        {run.text}
+      </span>
     }
   }
   for at, run in runs key at {
@@ -41,10 +43,16 @@ view Bracketed(run: Run, bracket: Int) {
     on.click={selection.select_bracket(bracket)}
     class.struck={run.is_struck}
     class.label={run.role == :label}
-    class.marked={run.role is :marked(_)}
+    class.marked={run.role is :marked(_) | :lost_opening}
   >
     match run.role {
-      :wording | :label | :article | :reference(_) | :marked(_) | :gap => "{run.text}"
+      :wording
+        | :label
+        | :article
+        | :reference(_)
+        | :marked(_)
+        | :lost_opening
+        | :gap => "{run.text}"
       :open => <b data-number={bracket + 1}>{run.text}</b>
       :bar | :close => <b>{run.text}</b>
       :undecided => <mark data-number={bracket + 1}>{run.text}</mark>

@@ -10,7 +10,8 @@ pub type Role =
   | reference(token: Int)
   | marked(token: Int)  // A reference that leads to no one provision in its reading.
   | undecided
-  | gap  // A removed phrase, until it's tidied away. Its text is how that phrase began.
+  | lost_opening  // The mark that parts two lists, in place of a clause's removed opening line.
+  | gap           // A removed phrase, until it's tidied away. Its text is how that phrase began.
   | open
   | bar
   | close
