@@ -159,3 +159,15 @@ test "a letter that loses its whole Roman list takes back the word that ended it
   expect read("(a) nets: / {romans}; or / (b) lines; or / (c) pots.")
     == "(a) nets: or / (b) lines; or / (c) pots."
 }
+
+test "a word that only ends its item because what followed was removed joins nothing" {
+  expect read(`(a) nets; / (b) lines, or [hooks; and {-A}] / (c) [pots {-A}].`)
+    == "(a) nets; / (b) lines, or"
+  expect read(`(a) nets / (b) lines, or [hooks {-A}] / (c) [pots {-A}]`)
+    == "(a) nets / (b) lines, or"
+}
+
+test "a joining word whose rival was removed still moves" {
+  item = each(`(b) lines; [and {+A}] [or {-A}]`, `(b) lines; and[/or {-A}]`)
+  expect read("(a) nets; / {item} / (c) [pots \{-A}].") == "(a) nets; and / (b) lines."
+}
