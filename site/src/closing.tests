@@ -171,3 +171,43 @@ test "a joining word whose rival was removed still moves" {
   item = each(`(b) lines; [and {+A}] [or {-A}]`, `(b) lines; and[/or {-A}]`)
   expect read("(a) nets; / {item} / (c) [pots \{-A}].") == "(a) nets; and / (b) lines."
 }
+
+// What's removed from straight after a conjunction, and whether that's only its rival.
+table Loss     | source: Str                  | is_rival: Bool {
+  nothing      | ""                           | true
+  rival        | ` [or {-A}]`                 | true
+  long_rival   | ` [and/or {-A}]`             | true
+  slash        | `[/or {-A}]`                 | true
+  word         | ` [hooks {-A}]`              | false
+  like_a_rival | ` [oars {-A}]`               | false
+  ending       | ` [hooks; and {-A}]`         | false
+  other_ending | ` [hooks, or {-A}]`          | false
+  after_rival  | ` [or hooks {-A}]`           | false
+  no_text      | ` [hooks {-A} | {+A}]`       | false
+  nested       | ` [[hooks {-A}] {+A}]`       | false
+  reference    | ` [<subparagraph (a)> {-A}]` | false
+  figure       | ` [5% {-A}]`                 | false
+}
+
+test "a conjunction only moves if its item was typed to end in it, or in its rivals" (
+  losses: List<Loss>,
+  picks: (u8, u8, u8),
+  is_roman: Bool,
+) {
+  word = ["and", "or", "and/or"][Int(picks.0) % 3]
+  pause = [";", ","][Int(picks.1) % 2]
+  typed = ["lines# W", `lines# [W {+A}]`, `lines [too {-A}]# W`][Int(picks.2) % 3]
+  (first, second, third) = if is_roman {
+    ("(a) Gear: / (i)", "(ii)", "(iii)")
+  } else {
+    ("(a)", "(b)", "(c)")
+  }
+
+  item = typed.replace("#", pause).replace("W", word) + losses.map(it => it.source).join("")
+  expect read("{first} nets; / {second} {item} / {third} [pots \{-A}].")
+    == if losses.all(it => it.is_rival) {
+      "{first} nets; {word} / {second} lines."
+    } else {
+      "{first} nets; / {second} lines{pause} {word}"
+    }
+}
