@@ -99,6 +99,7 @@ For a list that's typed in some other way:
 
 - The list is the one that the reader would have with the removed wording put back, from each bracket's first alternative that has any. An item in a rival to wording that was taken isn't lost.
 - A joining word is in small letters, so "AND", "nor" and "but" stay where they are. So does one with no semicolon or comma before it, on a line of its own, or shown as undecided. The limit is that a new last item can then read "lines; but." or "lines; […].".
+- A word that only ends its item because wording after it was removed is no joining word, so `(b) lines, or [hooks; and]` can read "(b) lines, or", for the secretariat to mend. A removed rival, as in `[and] [or]` or `and[/or]`, doesn't count as such wording, and nor does punctuation. The limit is that a rival is only ever "and", "or" or "and/or", so `[and] [but]` leaves its "and" where it is.
 - If earlier items end with the same word, as in "; or" after each, those are joining words too, and stay unless their item is emptied or is now the last. If an item that would take the word or a new ending already ends in another "and" or "or", the list is left for the secretariat to mend.
 - An item with no semicolon or comma of its own takes the joining word's, unless it ends in a colon. If it's now the last, it takes the lost ending, unless it already ends in a full stop or a colon. An undecided mark counts as one item, however many it hides, so it can read "[…]; and".
 - What follows a last item is its own if it's a Roman list, or bullets or numbers such as "(1)" up to a full stop. An unnumbered paragraph never is. Between two items, such a paragraph only ends the first if it ends in a semicolon, a comma or a joining word.

@@ -63,6 +63,16 @@ pub fn has_only_conjunction(paragraph: Paragraph) -> Bool {
   true
 }
 
+// Whether some wording of the source is more than conjunctions and punctuation, as "/or" isn't.
+pub fn has_other_words(text: Str) -> Bool {
+  unicode
+    .split_where(text, it => it == '/' or parts_words(it))
+    .any(
+      word => not word.is_empty()
+        and not Conjunction.all.any(it => word.equals_no_case_ascii(it.text))
+    )
+}
+
 fn has_no_words(text: Str) -> Bool {
   claim if result { is_wordless(text) }
 

@@ -1,16 +1,17 @@
 // The lettered and Roman lists that a reader would have if their removed wording were put back.
 import ./decisions { Decision }
 import ./draft { Draft }
-import ./endings { Ending, typed_ending }
+import ./endings { Ending, has_other_words, typed_ending }
 import ./outline { Outline, outline_of }
-import ./provisions { Level, Provision }
+import ./provisions { Level, Provision, has_words }
 import ./reading { is_reached }
 
 // These are the provisions that an item begins and ends in.
 pub data Item { first: Int, last: Int }
 
-// A provision's wording, with and without what the reading removes.
-data Wording { whole: Text = "", kept: Text = "" }
+// A provision's wording, with and without what the reading removes. It `is_cut_short` if more than
+// a conjunction's rivals has been removed from after its last word.
+data Wording { whole: Text = "", kept: Text = "", is_cut_short: Bool = false }
 
 pub type Lists { outline: Outline, wordings: List<Wording> }
 
@@ -25,8 +26,14 @@ pub fn Lists.new(draft: Draft, decided: [Decision]) -> Lists {
     wording.whole.add(token.text)
     if is_reached(token.within, decided) {
       wording.kept.add(token.text)
-    } else if token.text.ends_with(";") or token.text.ends_with(",") {
-      // In "[lines;] and", the word still comes after a semicolon.
+      if has_words(token.text) { wording.is_cut_short = false }
+      continue
+    }
+
+    if has_other_words(token.text) { wording.is_cut_short = true }
+
+    // In "[lines;] and", the word still comes after a semicolon.
+    if token.text.ends_with(";") or token.text.ends_with(",") {
       wording.kept.push(token.text[token.text.size - 1])
     }
   }
@@ -60,9 +67,11 @@ pub fn Lists.ending(self, provision: Int) -> Ending {
   if kept.word is not none or whole.mark == :unmarked { kept } else { if_joining(whole) }
 }
 
-// The same, by only the words that the reading has.
+// The same, by only the words that the reading has. The "or" of "lines, or [hooks]" ends nothing.
 pub fn Lists.kept_ending(self, provision: Int) -> Ending {
-  if_joining(typed_ending(@wordings[provision].kept))
+  wording = @wordings[provision]
+  ending = typed_ending(wording.kept)
+  if ending.word is not none and wording.is_cut_short { Ending {} } else { if_joining(ending) }
 }
 
 fn if_joining(ending: Ending) -> Ending {
