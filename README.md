@@ -110,7 +110,7 @@ For a list that's typed in some other way:
 
 - A reference is `<Article 5>`, `<Article 5, paragraph 2(b)(ii)>`, `<paragraph 2>` of this article, or `<subparagraph (b)>` of this clause. An item with no clause is `<Article 3, subparagraph (b)>`. The last part may be plural, as in `<Articles 2, 3 and 5>`, `<paragraphs 2 to 4>` or `<paragraphs 1(a) and (b)>`, and a range names only its ends. `<paragraph 3.1>` can be cited, but "(1)" and "(A)" can't.
 - Whatever may follow "Article 5," may come before "of Article 5" instead, as in `<paragraphs 1 and 2 of Article 5>`, and keeps that order when it's renumbered or marked. Only one article can follow "of", so write `<subparagraph (b) of paragraph 2>` as `<paragraph 2(b)>`.
-- A reference that names no article is a mistake if "of" can come next, and then "Article", "Articles" or another reference. That goes for either case, across a line break, and however the brackets could be decided. `<paragraph 2> of this Article` is sound, and so is `of [this | that] Article`, with no number. The limit is that any other wording between them hides the mistake, so `<paragraph 2> above of Article 5` and `<paragraph 2> of the Annex` still mean this article's paragraph.
+- A reference that names no article is a mistake if "of" can come next, and then "Article", "Articles" or another reference. That goes for either case, across one line break, and however the brackets could be decided. `<paragraph 2> of this Article` is sound, and so is `of [this | that] Article`, with no number. The limit is that any other wording between them hides the mistake, so `<paragraph 2> above of Article 5` and `<paragraph 2> of the Annex` still mean this article's paragraph.
 - A "<" is plain text unless "Article", "paragraph" or "subparagraph" comes straight after it, with its first letter in either case. `\<` always is. A reference that's malformed, has a bracket inside it, or names something that the source lacks is a mistake. Its words are tidied and counted as wording.
 - A reference reads "[removed: …]", with its words as typed, if the reading has removed anything that it names. Otherwise it's "ambiguous" if two places in the count were typed with that number, or else "undecided" if the provision is hidden as undecided. Neither switch hides these marks.
 - An article is looked for under the reference's own title, and only then under the others. A reference is also "ambiguous" if the numbers that it would show could lead elsewhere. So with Renumber on, one to another title's Article 1 is marked if its own title then has an Article 1 too.

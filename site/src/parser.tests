@@ -173,6 +173,10 @@ test "it's the two parts that are reported, even if this article lacks the parag
   ]
 }
 
+test "a reference's two parts may be on two lines" {
+  expect problems_in("{hake}\nSee <paragraph 2> [above]\n\nof [draft] Article 3.").size == 1
+}
+
 test "a reference can be of this article, or go on to anything if it names its own" {
   line = each(
     "<paragraph 2> of [this | the present] Article.",

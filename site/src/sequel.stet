@@ -26,13 +26,16 @@ fn cites(next: Sequel, draft: Draft) -> Bool {
     or sequels(draft, next.token, rest).any(it => past_figures(it.text) is not none)
 }
 
-// The wording that can come next, once only `rest` is left of the token `at`.
+// The wording that can come next, on this line or the one below, once only `rest` is left of the
+// token `at`.
 fn sequels(draft: Draft, at: Int, rest: Str) -> List<Sequel> {
   if not past_blanks(rest).is_empty() { return [Sequel { token: at, text: past_blanks(rest) }] }
   within = draft.tokens[at].within
-  var found = List<Sequel>()
+  var found = List<Sequel>(), line_breaks = 0
   for next in at + 1..draft.tokens.size {
     token = draft.tokens[next]
+    if token.kind == :line_break and within.starts_with(token.within) { line_breaks += 1 }
+    if line_breaks > 1 { break }
     text = past_blanks(token.text)
     if not token.has_wording() or text.is_empty() or are_rivals(token.within, within) { continue }
 
