@@ -321,6 +321,7 @@ test "a removed opening is marked however its list begins, and whatever ends the
   for (typed, reading) in [
     (`[2. Allowed: / (a) pots; {-A}] / (b) traps.`, "[opening removed] / (a) traps."),
     (`[2. (a) Pots; {-A}] / (b) traps.`, "[opening removed] / (a) traps."),
+    (`[2. Allowed: {-A}] / [(a) pots. | (a) cod.]`, "[opening removed] / [undecided]"),
     (`[2.1 Allowed: {-A}] / a) pots.`, "[opening removed] / a) pots."),
     (`[2. Allowed: {-A}] / [(c) cod. {-A} | (a) pots. {+A}]`, "[opening removed] / (a) pots."),
     (

@@ -59,10 +59,13 @@ pub fn lost_openings(
   var waiting = List<(Opening, Bool)>(), lost = List<LostOpening>()
 
   // The last line that's left and isn't an item, and whether it stands for the latest opening.
-  var last_line = 0, has_line = true, follows_list = false
+  var last_line = 0, has_line = true
+  var last_item = 0, follows_list = false
   for at, provision in draft.provisions {
     if follows_list and clauses.get(at) is some(clause) and presences[clause] == :removed {
-      waiting.push((Opening { clause, first: at }, has_line))
+      // An undecided rival of this "(a)" may have begun the list already.
+      has_begun = last_item > clause and not are_apart(draft, last_item, clause)
+      if not has_begun { waiting.push((Opening { clause, first: at }, has_line)) }
     }
 
     if presences[at] == :removed {
@@ -83,6 +86,7 @@ pub fn lost_openings(
       }
 
       waiting.clear()
+      last_item = at
       if provision.level == :letter { follows_list = true }
     } else {
       (last_line, has_line) = (at, true)

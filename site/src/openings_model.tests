@@ -21,12 +21,14 @@ table Opening  | source: Str                                  | status: Status |
 }
 
 // Each ends in a semicolon, so closing up its list changes nothing.
-table Item  | source: Str            | status: Status {
-  plain     | "N Fish;"              | :kept
-  carried   | `[N Fish; {+A +B +C}]` | :kept
-  struck    | `[N Fish; {-A -B -C}]` | :lost
-  emptied   | `N [Fish {-A -B -C}];` | :lost
-  undecided | "[N Fish];"            | :open
+table Item    | source: Str                    | status: Status {
+  plain       | "N Fish;"                      | :kept
+  carried     | `[N Fish; {+A +B +C}]`         | :kept
+  struck      | `[N Fish; {-A -B -C}]`         | :lost
+  emptied     | `N [Fish {-A -B -C}];`         | :lost
+  undecided   | "[N Fish];"                    | :open
+  rivals_open | "[N Fish | N Cod];"            | :open
+  rival_taken | `[N Cod | N Fish {+A +B +C}];` | :kept
 }
 
 type Items = List<Item> where it.size <= 2
