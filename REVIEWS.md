@@ -1,5 +1,7 @@
 # Reviews
 
+Five of these findings have since been mended: the first review's bugs 1 and 2, and the removed opening in its question 1, and the second review's bug 1 and question 1. The rest stand.
+
 ## 2027-01-08, at 0e2fa05
 
 The room is `@A Alba`, `@B Brin` and `@C Cora`, and " / " parts lines.
