@@ -1,5 +1,5 @@
 import ./fair_copy { fair_copy }
-import ./helpers { draft_of }
+import ./helpers { draft_of, picked }
 import ./prose { plain_text }
 
 const alba = Reader.delegation("A")
@@ -194,9 +194,9 @@ test "a conjunction only moves if its item was typed to end in it, or in its riv
   picks: (u8, u8, u8),
   is_roman: Bool,
 ) {
-  word = ["and", "or", "and/or"][Int(picks.0) % 3]
-  pause = [";", ","][Int(picks.1) % 2]
-  typed = ["lines# W", `lines# [W {+A}]`, `lines [too {-A}]# W`][Int(picks.2) % 3]
+  word = picked(["and", "or", "and/or"], picks.0)
+  pause = picked([";", ","], picks.1)
+  typed = picked(["lines# W", `lines# [W {+A}]`, `lines [too {-A}]# W`], picks.2)
   (first, second, third) = if is_roman {
     ("(a) Gear: / (i)", "(ii)", "(iii)")
   } else {

@@ -57,7 +57,7 @@ fn typed_ends(leaves: [Leaf], word: Word, whole: End) -> List<End> {
   })
 }
 
-// How the items that are left end, by the ticket's words.
+// The last item that's left ends as the whole list did, and the one before has the joining word.
 fn closed_ends(leaves: [Leaf], word: Str, left: [Int], whole: End) -> List<End> {
   List.filled_by(left.size, at => {
     if at == left.size - 1 { return whole }

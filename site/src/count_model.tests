@@ -3,7 +3,7 @@
 import unicode
 import ./draft { Draft }
 import ./fair_copy { fair_copy }
-import ./helpers { draft_of, roll }
+import ./helpers { draft_of, picked, roll }
 import ./parser
 import ./presence
 import ./prose { Paragraph }
@@ -38,7 +38,7 @@ fn typed_number(line: Line) -> Text {
     :passage => [""]
   }
 
-  numbers[Int(line.number) % numbers.size]
+  picked(numbers, line.number)
 }
 
 fn label(rank: Rank, number: Str) -> Text {
@@ -80,7 +80,7 @@ fn indexes(lines: [Line]) -> List<Int> { List.filled_by(lines.size, at => at) }
 // The lines that a line's reference names, and how many of the first it leaves unsaid.
 fn cited_by(lines: [Line], at: Int) -> (List<Int>, Int) {
   citable = indexes(lines).filter(it => lines[it].rank != :passage)
-  steps = chain(lines, indexes(lines), citable[Int(lines[at].cites) % citable.size])
+  steps = chain(lines, indexes(lines), picked(citable, lines[at].cites))
   is_local = lines[at].is_local and steps.size > 1 and lines[steps[1]].rank == :clause
   (steps, Int(is_local and chain(lines, indexes(lines), at)[0] == steps[0]))
 }
@@ -277,7 +277,7 @@ const scraps: List<Text> = [
 fn jumbled(picks: [u8]) -> Draft {
   var text = "", depth = 0
   for pick in picks {
-    scrap = scraps[Int(pick) % scraps.size]
+    scrap = picked(scraps, pick)
     if depth == if scrap == "[" { 5 } else if scrap.has(']') or scrap.has('|') { 0 } else { -1 } {
       continue
     }

@@ -1,4 +1,4 @@
-import ./helpers { Stroke, draft_of, text_of }
+import ./helpers { Stroke, draft_of, strung, text_of }
 import ./parser
 import ./prose
 import ./typeset
@@ -146,7 +146,7 @@ const scraps: List<Text> = [
 test "a holdup has as many words as the agreed text gains when the objector yields" (
   picks: List<u8>,
 ) {
-  wording = picks.map(pick => scraps[Int(pick) % scraps.size]).join("")
+  wording = strung(scraps, picks)
   agreed = typeset.clean(draft_of("[{wording} \{+A +B +C}]"), :everyone, marks_open_points: false)
   words = unicode.words(prose.plain_text(agreed else []))
     .count(word => not word.replace("@", "").is_empty())

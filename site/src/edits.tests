@@ -1,4 +1,4 @@
-import ./helpers { Stroke, roll, text_of }
+import ./helpers { Stroke, picked, roll, text_of }
 import ./prose { plain_text }
 import ./typeset { full_draft }
 
@@ -25,7 +25,7 @@ test "setting one stance changes no other, and no wording" (
   source = "{roll}{text_of([Stroke.open] + strokes)}"
   before = parse(source)
   branches = before.tokens.flat_map(token => token.within)
-  chosen = branches[Int(pick) % branches.size]
+  chosen = picked(branches, pick)
   after = parse(with_stance(source, chosen, "B", stance))
   expect after.problems.is_empty()
   expect plain_text(full_draft(after)) == plain_text(full_draft(before))
@@ -93,7 +93,7 @@ type Offers = List<Offer> where 1 <= it.size <= 3
 
 fn written(offer: Offer) -> Text {
   choices = [blanks, wordings, blanks, tags, blanks]
-  List.filled_by(5, at => choices[at][Int(offer[at]) % choices[at].size]).join("")
+  List.filled_by(5, at => picked(choices[at], offer[at])).join("")
 }
 
 // Cora is always silent, so nothing that Brin does can settle the bracket for Alba.

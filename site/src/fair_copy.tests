@@ -1,4 +1,4 @@
-import ./helpers { draft_of, hake, hollow }
+import ./helpers { draft_of, hake, hollow, picked }
 import ./prose { plain_text }
 
 // In these, " / " parts the lines.
@@ -292,8 +292,8 @@ test "a later alternative on a new line reads as a paragraph typed there would, 
   picks: (u8, u8),
   renumbers: Bool,
 ) {
-  line = ["", "Boats", "3. Boats go,", "3.", "(c)", "## Article 3.", "## Annex"][Int(picks.0) % 7]
-  bar = [" |\n", "\n| ", "\n|", "\n\n|\n  "][Int(picks.1) % 4]
+  line = picked(["", "Boats", "3. Boats go,", "3.", "(c)", "## Article 3.", "## Annex"], picks.0)
+  bar = picked([" |\n", "\n| ", "\n|", "\n\n|\n  "], picks.1)
   rivals = "[Gone \{-A}{earlier.map(it => "{bar}{it.source} \{-A}").join("")}"
   before = "## Article 2\n2. Nets:\n(b) cod\n{line} "
   cited = match chosen {

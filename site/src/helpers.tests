@@ -7,6 +7,12 @@ pub const roll = "@A Alba\n@B Brin\n@C Cora\n"
 
 pub fn draft_of(text: Str) -> Draft { parser.parse("{roll}{text}") }
 
+// The choice that a drawn byte stands for.
+pub fn picked<T: Copy>(choices: [T], pick: u8) -> T { choices[Int(pick) % choices.size] }
+
+// The scraps that some drawn bytes stand for, one after another.
+pub fn strung(scraps: [Text], picks: [u8]) -> Text { picks.map(it => picked(scraps, it)).join("") }
+
 // A short treaty with holes in its numbers, and references across them.
 pub const hake: Text = [
   "## Article 1. Scope",

@@ -1,4 +1,4 @@
-import ./helpers { draft_of, roll }
+import ./helpers { draft_of, picked, roll, strung }
 
 fn shown_for(text: Str) -> Text { draft_of(text).tokens.map(as_shown).join("") }
 
@@ -14,10 +14,10 @@ test "an edit to what's shown is the same edit to the source" (
   length: u8,
   key: u8,
 ) {
-  text = picks.map(pick => scraps[Int(pick) % scraps.size]).join("")
+  text = strung(scraps, picks)
   (source, shown) = (roll + text, shown_for(text))
   start = roll.size + Int(from) % (text.char_count() + 1)
-  inserted = ["", "x", "-", `}`, "é"][Int(key) % 5]
+  inserted = picked(["", "x", "-", `}`, "é"], key)
   [expected, typed] = [source, shown].map(it => {
     "{it.first_chars(start)}{inserted}{it[it.first_chars(start + Int(length) % 4).size..]}"
   }) else panic("there are two")

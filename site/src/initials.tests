@@ -1,9 +1,11 @@
+import ./helpers { picked }
+
 // With few letters, codes often share a start. The last two share their first byte.
 type Spelling = List<u8> where 1 <= it.size <= 4
 type Spellings = List<Spelling> where it.size <= 8
 
 fn code_of(spelling: Spelling) -> Text {
-  spelling.map(pick => "{"SAÉÈ".char_list()[Int(pick) % 4]}").join("")
+  spelling.map(pick => "{picked("SAÉÈ".char_list(), pick)}").join("")
 }
 
 test "no two delegations have the same flag" (spellings: Spellings) {

@@ -1,3 +1,5 @@
+import ./helpers { strung }
+
 fn shapes(source: Str) -> Text {
   split(source).map(it => "{it.shape.name}<{it.text}>").join(" ")
 }
@@ -45,7 +47,7 @@ const keys: List<Text> = [
 ]
 
 test "the pieces join up to the source" (presses: List<u8>) {
-  source = presses.map(press => keys[Int(press) % keys.size]).join("")
+  source = strung(keys, presses)
   var joined = ""
   for piece in split(source) {
     expect piece.start == joined.size and not piece.text.is_empty()

@@ -1,4 +1,4 @@
-import ./helpers { Stroke, draft_of, hake, roll, text_of }
+import ./helpers { Stroke, draft_of, hake, picked, roll, text_of }
 import ./standing
 
 // Each problem's message, after the text that it points to.
@@ -151,7 +151,7 @@ test "a reference with no article is a mistake just if some reading goes on to n
   var source: Text = if is_in_bracket { "[<paragraph 2> | of]" } else { "<paragraph 2>" }
   var readings: List<Text> = [""]
   for (picks, is_bracket) in steps {
-    offers = picks.map(pick => sequels[Int(pick) % sequels.size])
+    offers = picks.map(pick => picked(sequels, pick))
     source.add(if is_bracket { " [{offers.join(" |")}]" } else { offers[0] })
     choices: List<Text> = if is_bracket { offers + [""] } else { [offers[0]] }
     readings = readings.flat_map(reading => choices.map(choice => reading + choice))

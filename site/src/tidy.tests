@@ -1,3 +1,5 @@
+import ./helpers { picked, strung }
+
 // In these patterns, "/" divides the runs, and one that begins with "~" was removed.
 fn tidied(pattern: Str) -> Text {
   runs = pattern.split_text("/").map(text => match text.strip_prefix("~") {
@@ -90,7 +92,7 @@ const sound_phrases: List<Text> = [
 type Picks = List<u8> where it.size <= 4
 
 test "prose that's soundly punctuated loses no mark, wherever a bracket was" (picks: Picks) {
-  prose = picks.map(pick => sound_phrases[Int(pick) % sound_phrases.size]).join(" ")
+  prose = picks.map(pick => picked(sound_phrases, pick)).join(" ")
   for (at, _) in unicode.char_indices(prose) {
     (before, after) = (prose[..at], prose[at..])
     expect tidied("{before}/{after}") == prose
@@ -110,7 +112,7 @@ const bits: List<Text> = [
 fn letters(text: Str) -> List<Char> { unicode.lower(text).char_list().filter(unicode.is_word_char) }
 
 test "no letter or digit is ever added or lost" (picks: List<u8>) {
-  pattern = picks.map(pick => bits[Int(pick) % bits.size]).join("")
+  pattern = strung(bits, picks)
   text = tidied(pattern)
   expect letters(text) == letters(pattern.replace("~Gone", "").replace("~gone", ""))
   expect text == text.trim() and not text.contains("  ")
@@ -167,9 +169,7 @@ const surroundings: List<Text> = [
 
 type Surroundings = List<u8> where it.size <= 4
 
-fn pattern_of(picks: Surroundings) -> Text {
-  picks.map(pick => surroundings[Int(pick) % surroundings.size]).join("")
-}
+fn pattern_of(picks: Surroundings) -> Text { strung(surroundings, picks) }
 
 const figures: List<Text> = [
   "–18", "-18", "−18", "±2", ".5", "–.5", "–½", "–$9", "2.5", "1,000", "10–20", "12:30", "’90",
@@ -230,7 +230,7 @@ test "any pair of quotation marks is tidied as “ and ” are" (
   inside: Picks,
   after: Surroundings,
 ) {
-  wording = inside.map(pick => quoted[Int(pick) % quoted.size]).join("")
+  wording = strung(quoted, inside)
   pattern = "{pattern_of(before)} Parties' '90s cod's “/~gone/{wording}/~gone/” {pattern_of(after)}"
   for (opening, closing) in [("'", "'"), ("«", "»"), ("‘", "’")] {
     expect tidied(pattern.replace("“", opening).replace("”", closing))
@@ -250,7 +250,7 @@ const possessives: List<Text> = [
 ]
 
 test "an apostrophe is never lost, and takes no opening mark with it" (picks: List<u8>) {
-  pattern = "The" + picks.map(pick => possessives[Int(pick) % possessives.size]).join("")
+  pattern = "The" + strung(possessives, picks)
   for apostrophe in ["'", "’"] {
     text = tidied(pattern.replace("'", apostrophe))
     expect text.count(apostrophe) == pattern.count("'")

@@ -1,5 +1,5 @@
 import unicode
-import ./helpers { Stroke, draft_of, text_of }
+import ./helpers { Stroke, draft_of, picked, strung, text_of }
 import ./prose { Style, plain_text }
 
 fn reading_of(text: Str, reader: Reader, marks_open_points: Bool = true) -> Text {
@@ -99,7 +99,7 @@ const scraps: List<Text> = [
 ]
 
 test "whatever is typed can be shown, and reads cleanly unless it has a mistake" (picks: List<u8>) {
-  draft = draft_of(picks.map(pick => scraps[Int(pick) % scraps.size]).join(""))
+  draft = draft_of(strung(scraps, picks))
   expect full_draft(draft).sum(it => it.runs.count(run => run.role == :open)) == draft.brackets.size
   expect (clean(draft, :delegation("A")) is not none) == draft.problems.is_empty()
 }
@@ -165,9 +165,7 @@ const phrases: List<Text> = [
 
 type Picks = List<u8> where it.size <= 5
 
-fn phrase_of(picks: Picks) -> Text {
-  picks.map(pick => phrases[Int(pick) % phrases.size]).join("")
-}
+fn phrase_of(picks: Picks) -> Text { strung(phrases, picks) }
 
 test "no text reads as removal does" (
   before: Picks,
@@ -228,7 +226,7 @@ fn expect_number(number: Str, style: Style) {
 }
 
 test "every form of number is one in every view" (first: u16, more: List<u8>, pick: u8) {
-  letter = "abitzAé".char_list()[Int(pick) % 7]
+  letter = picked("abitzAé".char_list(), pick)
   for suffix in ["", "bis", "ter", "quater", " bis", " ter", " quater"] {
     expect_number("{first}{suffix}.", :clause)
     for numeral in ["{letter}", "{letter}{letter}", "{pick}", "viii", "XIV"] {
@@ -303,10 +301,10 @@ fn openers_of(text: Str) -> List<Bool> {
 }
 
 test "tidying keeps every word, but for a first capital or a lone number" (picks: List<u8>) {
-  picked = picks.map(pick => scraps_kept[Int(pick) % scraps_kept.size])
-  kept = words_of(picked.map(it => it.1).join(""))
+  chosen = picks.map(pick => picked(scraps_kept, pick))
+  kept = words_of(chosen.map(it => it.1).join(""))
   for number in ["2.", "2 bis.", "a)", "(b ter)"] {
-    text = alba_reads("{number} {picked.map(it => it.0).join("")}")
+    text = alba_reads("{number} {chosen.map(it => it.0).join("")}")
     expect text.starts_with("{number} ") or (text.is_empty() and kept.is_empty())
     body = text.trim_prefix(number)
     (words, openers) = (words_of(body), openers_of(body))
@@ -353,7 +351,7 @@ test "a long Roman numeral goes with its paragraph" {
 type Letters = List<u8> where it.size <= 3
 
 test "no word in parentheses is a number" (before: Letters, after: Letters) {
-  spelt = (before + after).map(pick => "aeivxZé%5".char_list()[Int(pick) % 9]).map(it => "{it}")
+  spelt = (before + after).map(pick => picked("aeivxZé%5".char_list(), pick)).map(it => "{it}")
 
   // No numeral has both of these letters.
   word = "({spelt[..before.size].join("")}od{spelt[before.size..].join("")})"
@@ -385,7 +383,7 @@ const lead_ins: List<Text> = [
 ]
 
 test "common ground is numbered in a reading just as in the full draft" (picks: Picks) {
-  lead_in = picks.map(pick => lead_ins[Int(pick) % lead_ins.size]).join("")
+  lead_in = strung(lead_ins, picks)
   for figure in ["500.", "2.5", "(b)", "a)", "2 bis."] {
     [in_full, agreed, albas] =
       numbers_in("{lead_in} {figure} Nets") else panic("there are three views")
@@ -466,7 +464,7 @@ const rivals: List<Text> = [
 ]
 
 test "an alternative of a bracket that begins a line reads as it would alone" (earlier: Picks) {
-  others = earlier.map(pick => "{rivals[Int(pick) % rivals.size]} \{-A} | ").join("")
+  others = earlier.map(pick => "{picked(rivals, pick)} \{-A} | ").join("")
   for chosen in rivals {
     alone = clean(draft_of("One.\n{chosen}\nTwo."), :delegation("A"))
     draft = draft_of("One.\n[{others.trim_start()}{chosen} \{+A}]\nTwo.")
@@ -503,8 +501,8 @@ fn styled_readings(text: Str) -> List<List<Text>> {
 }
 
 test "any blanks after a number read as one space does" (first: u8, more: Picks) {
-  blank = blanks[Int(first) % blanks.size]
-  gap = blank + more.map(pick => blanks[Int(pick) % blanks.size]).join("")
+  blank = picked(blanks, first)
+  gap = blank + strung(blanks, more)
   for number in ["2.", "(b)", "a)", "3.1", "2 bis.", "(b ter)"] {
     for wording in ["Nets go.", `[Nets {-A}];`, `[Where possible {-A}], nets go.`, `[Nets {+A}]`] {
       (pasted, typed) = ("{number.replace(" ", blank)}{gap}{wording}", "{number} {wording}")
@@ -551,8 +549,8 @@ test "a clause's number outlasts its wording just when something of its own is l
   entries: List<Entry>,
   pick: u8,
 ) {
-  clause = ["1.", "2 bis.", "3ter."][Int(pick) % 3]
-  item = ["(a)", "(iv)", "b)", "(b ter)"][Int(pick) % 4]
+  clause = picked(["1.", "2 bis.", "3ter."], pick)
+  item = picked(["(a)", "(iv)", "b)", "(b ter)"], pick)
   var expected = List<Text>(), has_own = false
   for entry in reverse entries {
     if entry.reading == "?" {
@@ -590,7 +588,7 @@ test "a line with a bullet reads as it would with a number" (picks: Picks, blank
   wording = "{phrase_of(picks)};"
   for line in ["@{wording}", "[@Gone \{-A}]{wording}", "[@Gone \{-A}] [@{wording} \{+A}]"] {
     for bullet in bullets {
-      expect alba_reads(line.replace("@", bullet + blanks[Int(blank) % blanks.size]))
+      expect alba_reads(line.replace("@", bullet + picked(blanks, blank)))
         == alba_reads(line.replace("@", "(b) ")).replace("(b)", bullet)
     }
   }
@@ -754,7 +752,7 @@ data Scrawl { scraps: Picks, stroke: Stroke }
 fn scrawled(scrawls: [Scrawl]) -> Text {
   var text = "", depth = 0
   for scrawl in scrawls {
-    text.add(scrawl.scraps.map(pick => list_scraps[Int(pick) % list_scraps.size]).join(""))
+    text.add(strung(list_scraps, scrawl.scraps))
     match scrawl.stroke {
       :open if depth < 3 => (text, depth) = ("{text}[", depth + 1)
       :bar(vote) if depth > 0 => text.add(" {vote.tag} | ")
@@ -805,10 +803,10 @@ const kept_items: List<Text> = [
 
 test "a list that loses no item is left as it is" (items: List<(u8, u8, u8)>) {
   lines = items.map(((form, number, end)) => {
-    kept_items[Int(form) % kept_items.size]
+    picked(kept_items, form)
       .replace(`\n`, "\n")
-      .replace("N ", ["(a) ", "(b) ", "(i) ", "(ii) ", "1. (a) "][Int(number) % 5])
-      .replace("#", ["", ";", ".", ":", "; and", ", or", " and"][Int(end) % 7])
+      .replace("N ", picked(["(a) ", "(b) ", "(i) ", "(ii) ", "1. (a) "], number))
+      .replace("#", picked(["", ";", ".", ":", "; and", ", or", " and"], end))
   })
 
   for (before, after) in closings_of(lines.join("\n"), "[…]") { expect after == before }
@@ -854,7 +852,7 @@ test "an alternative reads as it would alone, after a space if its bracket hangs
   later: List<Offer>,
   pick: u8,
 ) {
-  bar = [" | ", "| ", " |", "|", "|\t", " |\n", "\n| ", "\n|"][Int(pick) % 8]
+  bar = picked([" | ", "| ", " |", "|", "|\t", " |\n", "\n| ", "\n|"], pick)
   others = earlier.map(it => "{it.source}\{-A}{bar}").join("")
   rest = later.map(it => "{bar}{it.source}\{-A}").join("")
   worded = earlier.filter(it => it is not :no_text | :empty_bracket)
