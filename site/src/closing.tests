@@ -1,14 +1,4 @@
-import ./fair_copy { fair_copy }
-import ./helpers { draft_of, picked }
-import ./prose { plain_text }
-
-const alba = Reader.delegation("A")
-
-// In these, " / " parts the lines.
-fn read(text: Str, reader: Reader = alba, renumbers: Bool = false, marks: Bool = true) -> Text {
-  paragraphs = fair_copy(draft_of(text.replace(" / ", "\n")), reader, marks, renumbers)
-  plain_text(paragraphs else panic("the draft has a mistake")).replace("\n", " / ")
-}
+import ./helpers { alba, picked, read }
 
 test "a list closes up, whichever item it loses" {
   text = `1. Each Party marks: / (a) [nets {+A +B -C}]; / (b) [lines {-A +B +C}]; and / `
@@ -46,7 +36,7 @@ test "an undecided item is one of its list for as long as it's shown" {
 
 test "a hidden item keeps its place in the count" {
   text = `(a) nets; / (b) [lines {+A}]; and / (c) pots, as in <subparagraph (b)>.`
-  expect read(text, :everyone, renumbers: true, marks: false)
+  expect read(text, :everyone, marks: false, renumbers: true)
     == "(a) nets; and / (c) pots, as in [undecided: subparagraph (b)]."
 }
 

@@ -1,8 +1,6 @@
 // Draws a lettered list with Roman lists under it, and checks how it closes up against a plain
 // model, which goes by the list's shape and reads no text.
-import ./fair_copy { fair_copy }
-import ./helpers { draft_of }
-import ./reading { Reader }
+import ./helpers { paragraphs_of }
 
 type Status = kept | lost | open
 
@@ -152,8 +150,7 @@ test "lists close up as a plain model does" (
   last: Last,
   switches: Switches,
 ) {
-  draft = draft_of(source_of(letters, word, last))
-  paragraphs = fair_copy(draft, Reader.everyone, switches.marks, switches.renumbers)
-  expect (paragraphs else panic("the draft has a mistake")).map(it => it.plain_text())
-    == model(letters, word, last, switches)
+  source = source_of(letters, word, last)
+  paragraphs = paragraphs_of(source, :everyone, switches.marks, switches.renumbers)
+  expect paragraphs.map(it => it.plain_text()) == model(letters, word, last, switches)
 }

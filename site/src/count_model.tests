@@ -3,7 +3,7 @@
 import unicode
 import ./draft { Draft }
 import ./fair_copy { fair_copy }
-import ./helpers { draft_of, picked, roll }
+import ./helpers { alba, paragraphs_of, picked, roll }
 import ./parser
 import ./presence
 import ./prose { Paragraph }
@@ -196,8 +196,7 @@ fn model(lines: [Line], has_marks: Bool, renumbers: Bool) -> List<Text> {
 }
 
 fn agreed_text(lines: [Line], has_marks: Bool, renumbers: Bool) -> List<Text> {
-  paragraphs = fair_copy(draft_of(source_of(lines)), Reader.everyone, has_marks, renumbers)
-  (paragraphs else panic("the draft has a mistake")).map(it => it.plain_text())
+  paragraphs_of(source_of(lines), :everyone, has_marks, renumbers).map(it => it.plain_text())
 }
 
 test "numbers and references match a plain model" (more: Lines, has_marks: Bool, renumbers: Bool) {
@@ -311,7 +310,7 @@ test "however numbers and brackets are jumbled, renumbering leaves the wording a
   has_marks: Bool,
 ) {
   draft = jumbled(picks)
-  for reader in [Reader.everyone, :delegation("A")] {
+  for reader in [Reader.everyone, alba] {
     off = fair_copy(draft, reader, has_marks) else panic("the draft has a mistake")
     on = fair_copy(draft, reader, has_marks, renumbers: true) else panic("the draft has a mistake")
     expect on.size == off.size
@@ -335,7 +334,7 @@ test "however numbers and brackets are jumbled, no heading has wording from befo
   picks: List<u8>,
 ) {
   draft = jumbled(picks)
-  for paragraph in fair_copy(draft, :delegation("A")) else panic("the draft has a mistake") {
+  for paragraph in fair_copy(draft, alba) else panic("the draft has a mistake") {
     heading = paragraph.heading else continue
     for run in paragraph.runs {
       expect run.role == :undecided or run.text.is_blank() or run.provision >= heading

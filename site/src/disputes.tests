@@ -1,7 +1,6 @@
-import ./helpers { Stroke, draft_of, strung, text_of }
+import ./helpers { Stroke, draft_of, paragraphs_of, strung, text_of }
 import ./parser
 import ./prose
-import ./typeset
 
 fn listed(text: Str) -> List<Text> {
   ranked(draft_of(text)).map(dispute => {
@@ -147,8 +146,8 @@ test "a holdup has as many words as the agreed text gains when the objector yiel
   picks: List<u8>,
 ) {
   wording = strung(scraps, picks)
-  agreed = typeset.clean(draft_of("[{wording} \{+A +B +C}]"), :everyone, marks_open_points: false)
-  words = unicode.words(prose.plain_text(agreed else []))
-    .count(word => not word.replace("@", "").is_empty())
+  agreed = paragraphs_of("[{wording} \{+A +B +C}]", :everyone, marks: false)
+  words =
+    unicode.words(prose.plain_text(agreed)).count(word => not word.replace("@", "").is_empty())
   expect listed("[{wording} \{-A +B +C}]")[0] == "0 one_objector A:{words}"
 }

@@ -1,4 +1,4 @@
-import ./helpers { Stroke, picked, roll, text_of }
+import ./helpers { Stroke, picked, read, roll, text_of }
 import ./prose { plain_text }
 import ./typeset { full_draft }
 
@@ -73,14 +73,9 @@ test "a selection that would upset another bracket is refused" {
 
 test "a new bracket never unseats a delegation" { expect bracketed("<>@D Dune") is none }
 
-fn read_by_alba(source: Str) -> Text? {
-  typeset.clean(parse(source), :delegation("A")).map(plain_text)
-}
-
 test "withdrawing from no text doesn't split a word or a paragraph" {
-  expect read_by_alba(roll + tagged(`sub-[{+B} | sea {+A}]bed`, "B", :silent)) == "sub-seabed"
-  expect read_by_alba(roll + tagged("Nets [\{+B}\n| all \{+A}] go.", "B", :silent))
-    == "Nets all go."
+  expect read(tagged(`sub-[{+B} | sea {+A}]bed`, "B", :silent)) == "sub-seabed"
+  expect read(tagged("Nets [\{+B}\n| all \{+A}] go.", "B", :silent)) == "Nets all go."
 }
 
 const blanks: List<Text> = ["", " ", "\n"]
@@ -104,12 +99,13 @@ test "no stance or new alternative changes another delegation's treaty" (
 ) {
   source = "{roll}{if begins_line { "" } else { "sub-" }}[{offers.map(written).join("|")}]bed"
   draft = parse(source)
-  expected = read_by_alba(source) else return
+  if not draft.problems.is_empty() { return }
+  expected = read(source.trim_prefix(roll))
   bracket = draft.brackets.first() else return
   for alternative in 0..bracket.alternatives.size {
-    expect read_by_alba(with_stance(source, Branch { bracket: 0, alternative }, "B", stance))
-      == expected
+    edited = with_stance(source, Branch { bracket: 0, alternative }, "B", stance)
+    expect read(edited.trim_prefix(roll)) == expected
   }
 
-  expect read_by_alba(with_alternative(source, 0).source) == expected
+  expect read(with_alternative(source, 0).source.trim_prefix(roll)) == expected
 }

@@ -1,11 +1,49 @@
-// Drafts for the other tests to use.
+// Drafts for the other tests to use, and ways to read them.
 import test_tabs { BrowserTab, open_tab }
+import unicode
 import ./draft { Draft, Stance }
+import ./fair_copy { fair_copy }
 import ./parser
+import ./prose { Paragraph, plain_text }
+import ./reading { Reader }
 
 pub const roll = "@A Alba\n@B Brin\n@C Cora\n"
 
-pub fn draft_of(text: Str) -> Draft { parser.parse("{roll}{text}") }
+pub const alba = Reader.delegation("A")
+
+// In the tests' drafts, " / " parts two lines just as "\n" does.
+pub fn draft_of(text: Str) -> Draft { parser.parse(roll + text.replace(" / ", "\n")) }
+
+// A reading as the page shows it. Both switches start as they do there.
+pub fn paragraphs_of(
+  text: Str,
+  reader: Reader = alba,
+  marks: Bool = true,
+  renumbers: Bool = false,
+) -> List<Paragraph> {
+  fair_copy(draft_of(text), reader, marks, renumbers) else panic("the draft has a mistake")
+}
+
+// The same as one text, with " / " between its lines.
+pub fn read(text: Str, reader: Reader = alba, marks: Bool = true, renumbers: Bool = false) -> Text {
+  plain_text(paragraphs_of(text, reader, marks, renumbers)).replace("\n", " / ")
+}
+
+pub fn read_renumbered(text: Str, reader: Reader = alba, marks: Bool = true) -> Text {
+  read(text, reader, marks, renumbers: true)
+}
+
+// Each paragraph after its style, as in "clause: 1. Nets".
+pub fn styled(paragraphs: [Paragraph]) -> List<Text> {
+  paragraphs.map(it => "{it.style.name}: {it.plain_text()}")
+}
+
+pub fn words_of(text: Str) -> List<Text> {
+  unicode
+    .split_where(text, it => not unicode.is_word_char(it))
+    .filter(it => not it.is_empty())
+    .map(it => "{it}")
+}
 
 // The choice that a drawn byte stands for.
 pub fn picked<T: Copy>(choices: [T], pick: u8) -> T { choices[Int(pick) % choices.size] }

@@ -1,10 +1,10 @@
-import ./helpers { draft_of }
+import ./helpers { alba, draft_of }
 import ./reading { decide }
 
-// Each of Alba's lists at one level, as its items' numbers and endings. " / " parts the lines.
+// Each of Alba's lists at one level, as its items' numbers and endings.
 fn lists_in(text: Str, level: Level = :letter) -> List<Text> {
-  draft = draft_of(text.replace(" / ", "\n"))
-  lists = Lists(draft, decide(draft, :delegation("A")))
+  draft = draft_of(text)
+  lists = Lists(draft, decide(draft, alba))
   lists.at_level(level, draft).map(items => {
     items
       .map(item => {

@@ -1,8 +1,6 @@
 // Draws clauses with lettered lists under them, and checks against a plain model that no item comes
 // to stand in another clause's list, unless it was typed to run on.
-import ./fair_copy { fair_copy }
-import ./helpers { draft_of }
-import ./reading { Reader }
+import ./helpers { paragraphs_of }
 
 type Status = kept | lost | open
 
@@ -97,7 +95,6 @@ test "two lists stay apart, or join, as a plain model says" (
   has_marks: Bool,
   renumbers: Bool,
 ) {
-  paragraphs = fair_copy(draft_of(source_of(clauses)), Reader.everyone, has_marks, renumbers)
-  expect (paragraphs else panic("the draft has a mistake")).map(it => it.plain_text())
-    == model(clauses, has_marks, renumbers)
+  paragraphs = paragraphs_of(source_of(clauses), :everyone, has_marks, renumbers)
+  expect paragraphs.map(it => it.plain_text()) == model(clauses, has_marks, renumbers)
 }

@@ -1,24 +1,22 @@
 import unicode
-import ./helpers { Stroke, draft_of, picked, strung, text_of }
-import ./prose { Style, plain_text }
-
-fn reading_of(text: Str, reader: Reader, marks_open_points: Bool = true) -> Text {
-  plain_text(clean(draft_of(text), reader, marks_open_points) else panic("the draft has a mistake"))
+import ./helpers {
+  Stroke, alba, draft_of, paragraphs_of, picked, read, strung, styled, text_of, words_of,
 }
+import ./prose { Style, plain_text }
 
 const nets =
   `Nets [shall {+A -B} | may {+B}] be marked[, if [over 2 km {+A -C}] long, {+A -B +C}] at sea.`
 
 test "each reader gets their own text" {
-  expect reading_of(nets, :delegation("A")) == "Nets shall be marked, if over 2 km long, at sea."
-  expect reading_of(nets, :delegation("B")) == "Nets may be marked at sea."
-  expect reading_of(nets, :delegation("C")) == "Nets [undecided] be marked, if long, at sea."
-  expect reading_of(nets, :everyone) == "Nets […] be marked[…] at sea."
+  expect read(nets) == "Nets shall be marked, if over 2 km long, at sea."
+  expect read(nets, :delegation("B")) == "Nets may be marked at sea."
+  expect read(nets, :delegation("C")) == "Nets [undecided] be marked, if long, at sea."
+  expect read(nets, :everyone) == "Nets […] be marked[…] at sea."
 }
 
 test "marks can be left off the agreed text, but not off a delegation's" {
-  expect reading_of(nets, :everyone, marks_open_points: false) == "Nets be marked at sea."
-  expect reading_of(nets, :delegation("C"), marks_open_points: false).contains("[undecided]")
+  expect read(nets, :everyone, marks: false) == "Nets be marked at sea."
+  expect read(nets, :delegation("C"), marks: false).contains("[undecided]")
 }
 
 test "the full draft keeps every alternative, even with a mistake" {
@@ -28,26 +26,25 @@ test "the full draft keeps every alternative, even with a mistake" {
 }
 
 test "a blank just inside a bracket parts the words, and none is made up" {
-  expect reading_of(`nets[ and | or {+A} ]pots, sub-[sea | soil {+A}]`, :delegation("A"))
-    == "nets or pots, sub-soil"
+  expect read(`nets[ and | or {+A} ]pots, sub-[sea | soil {+A}]`) == "nets or pots, sub-soil"
 }
 
 test "headings, clauses and items are recognized, and escapes are read" {
   paragraphs = full_draft(draft_of("# T\n\n## H\n1. C\n(iii) I\n2.5 km \\[sic\\]"))
-  expect paragraphs.map(it => "{it.style.name}: {it.plain_text()}")
+  expect styled(paragraphs)
     == ["title: T", "heading: H", "clause: 1. C", "item: (iii) I", "plain: 2.5 km [sic]"]
 }
 
 test "a removed paragraph takes its number, and the others keep theirs" {
   text = "(a) [Nets \{-A}];\n(b) [Lost \{-A}] pots."
-  expect reading_of(text, :delegation("A")) == "(b) Pots."
+  expect read(text) == "(b) Pots."
 }
 
 test "a bracket can hold a whole article" {
   text = "One.\n[## Bis\n1. Two. \{+A -B}\n| ## Ter\nThree. \{+C -B}]\nFour."
-  expect reading_of(text, :delegation("A")) == "One.\nBis\n1. Two.\nFour."
-  expect reading_of(text, :delegation("B")) == "One.\nFour."
-  expect reading_of(text, :delegation("C")) == "One.\nTer\nThree.\nFour."
+  expect read(text) == "One. / Bis / 1. Two. / Four."
+  expect read(text, :delegation("B")) == "One. / Four."
+  expect read(text, :delegation("C")) == "One. / Ter / Three. / Four."
 }
 
 // This model shares nothing with the real code. It rewrites the innermost bracket until none is
@@ -70,10 +67,9 @@ fn model_choice(offered: [Str], code: Str?) -> Text {
 
 test "every reading matches a plain model" (strokes: List<Stroke>) {
   text = text_of(strokes)
-  expect reading_of(text, :everyone).replace("[…]", "?")
-    == model(text, it => model_choice(it, none))
+  expect read(text, :everyone).replace("[…]", "?") == model(text, it => model_choice(it, none))
   for code in ["A", "B", "C"] {
-    expect reading_of(text, :delegation(code)).replace("[undecided]", "?")
+    expect read(text, :delegation(code)).replace("[undecided]", "?")
       == model(text, it => model_choice(it, code))
   }
 }
@@ -101,15 +97,13 @@ const scraps: List<Text> = [
 test "whatever is typed can be shown, and reads cleanly unless it has a mistake" (picks: List<u8>) {
   draft = draft_of(strung(scraps, picks))
   expect full_draft(draft).sum(it => it.runs.count(run => run.role == :open)) == draft.brackets.size
-  expect (clean(draft, :delegation("A")) is not none) == draft.problems.is_empty()
+  expect (clean(draft, alba) is not none) == draft.problems.is_empty()
 }
 
-fn alba_reads(text: Str) -> Text { reading_of(text, :delegation("A")) }
-
 test "a full stop that's typed before a comma doesn't end the sentence" {
-  expect alba_reads(`This applies to Sebastes spp., [Merluccius spp. {-A}], hake and ling.`)
+  expect read(`This applies to Sebastes spp., [Merluccius spp. {-A}], hake and ling.`)
     == "This applies to Sebastes spp., hake and ling."
-  expect alba_reads(
+  expect read(
     each(
       `Halcyon Inc., [Korvath Trawlers {-A}], and their agents report.`,
       `[Halcyon Inc. {+A}], [Korvath Trawlers {-A}], and their agents report.`,
@@ -119,43 +113,43 @@ test "a full stop that's typed before a comma doesn't end the sentence" {
 }
 
 test "an abbreviation doesn't end the sentence" {
-  expect alba_reads(`Fishing stops at 6 p.m. [UTC {-A}], unless the Commission decides otherwise.`)
+  expect read(`Fishing stops at 6 p.m. [UTC {-A}], unless the Commission decides otherwise.`)
     == "Fishing stops at 6 p.m., unless the Commission decides otherwise."
-  expect alba_reads(`Vessels of Halcyon Ltd. [Northern Division {-A}] shall report.`)
+  expect read(`Vessels of Halcyon Ltd. [Northern Division {-A}] shall report.`)
     == "Vessels of Halcyon Ltd. shall report."
-  expect alba_reads(`(a) Sebastes spp. [north of the Bank {-A}];`) == "(a) Sebastes spp.;"
+  expect read(`(a) Sebastes spp. [north of the Bank {-A}];`) == "(a) Sebastes spp.;"
 }
 
 test "any other full stop ends the sentence" {
-  expect alba_reads(`It covers Sebastes spp. [and their eggs {-A}].`) == "It covers Sebastes spp."
-  expect alba_reads(`Nets are marked. [Where possible {-A}], pots are too.`)
+  expect read(`It covers Sebastes spp. [and their eggs {-A}].`) == "It covers Sebastes spp."
+  expect read(`Nets are marked. [Where possible {-A}], pots are too.`)
     == "Nets are marked. Pots are too."
-  expect alba_reads(`Say Yes or No [in writing {-A}]. [If asked {-A}], give reasons.`)
+  expect read(`Say Yes or No [in writing {-A}]. [If asked {-A}], give reasons.`)
     == "Say Yes or No. Give reasons."
 }
 
 test "a full stop stays when the last sentence in parentheses goes" {
-  expect alba_reads(`Nets are marked. (See Annex I. [It lists the gear. {-A}])`)
+  expect read(`Nets are marked. (See Annex I. [It lists the gear. {-A}])`)
     == "Nets are marked. (See Annex I.)"
 }
 
 test "a sentence still ends where its full stop has merged with an abbreviation's" {
-  expect alba_reads(`It covers Sebastes spp. [and eggs {-A}]. [If lost {-A}], pots are found.`)
+  expect read(`It covers Sebastes spp. [and eggs {-A}]. [If lost {-A}], pots are found.`)
     == "It covers Sebastes spp. Pots are found."
 }
 
 test "the wording is tidied where no text was chosen" {
   text = `[Where possible {-A} | {+A +B +C}], each Party marks its nets ([{+A +B +C} | other than pots {+B}]).`
-  expect reading_of(text, :everyone) == "Each Party marks its nets."
-  expect reading_of(text, :delegation(each("A", "B", "C"))) == "Each Party marks its nets."
+  expect read(text, :everyone) == "Each Party marks its nets."
+  expect read(text, :delegation(each("A", "B", "C"))) == "Each Party marks its nets."
   expect standing.standings(draft_of(text)) == [:agreed, :agreed]
 }
 
 test "a paragraph goes for the delegation that chose no text" {
   text = "1. [Nets shall be marked \{-A +B} | \{+A}].\n2. Pots."
-  expect alba_reads(text) == "2. Pots."
-  expect reading_of(text, :delegation("B")) == "1. Nets shall be marked.\n2. Pots."
-  expect reading_of(text, :delegation("C")) == "1. [undecided].\n2. Pots."
+  expect read(text) == "2. Pots."
+  expect read(text, :delegation("B")) == "1. Nets shall be marked. / 2. Pots."
+  expect read(text, :delegation("C")) == "1. [undecided]. / 2. Pots."
 }
 
 const phrases: List<Text> = [
@@ -178,9 +172,9 @@ test "no text reads as removal does" (
   rival = "{phrase_of(offered)} \{-A -B -C}"
   for bracket in ["[{rival} | TAG]", "[TAG | {rival}]", "[ TAG | {rival} ]", "[{rival}\n| TAG\n]"] {
     text = around.replace("BRACKET", bracket)
-    for reader in [Reader.everyone, :delegation("A")] {
-      expect reading_of(text.replace("TAG", `{+A +B +C}`), reader)
-        == reading_of(text.replace("TAG", `{-A -B -C}`), reader)
+    for reader in [Reader.everyone, alba] {
+      expect read(text.replace("TAG", `{+A +B +C}`), reader)
+        == read(text.replace("TAG", `{-A -B -C}`), reader)
     }
   }
 }
@@ -193,24 +187,18 @@ test "an emptied paragraph takes any form of number with it" {
     `a) [nets {-A}];`,
     `(b bis) [pots {-A}];`,
   ]
-  expect alba_reads(lines.join("\n")) == "3.2 Each Party reports."
+  expect read(lines.join("\n")) == "3.2 Each Party reports."
 }
 
 test "a measure isn't a paragraph's number" {
-  paragraphs = clean(draft_of(`2.5 km [or more {-A}] is the limit.`), :delegation("A")) else []
-  expect paragraphs.map(it => "{it.style.name}: {it.plain_text()}")
-    == ["plain: 2.5 km is the limit."]
+  paragraphs = paragraphs_of(`2.5 km [or more {-A}] is the limit.`)
+  expect styled(paragraphs) == ["plain: 2.5 km is the limit."]
 }
 
 // How the full draft, the agreed text and Alba's reading each number their paragraphs.
 fn numbers_in(text: Str) -> List<Text> {
-  draft = draft_of(text)
-  views = [
-    full_draft(draft),
-    clean(draft, :everyone) else [],
-    clean(draft, :delegation("A")) else [],
-  ]
-  views.map(paragraphs => paragraphs.map(number_of).join("\n"))
+  views = [full_draft(draft_of(text)), paragraphs_of(text, :everyone), paragraphs_of(text)]
+  views.map(paragraphs => paragraphs.map(number_of).join(" / "))
 }
 
 fn number_of(paragraph: Paragraph) -> Text {
@@ -221,8 +209,8 @@ fn number_of(paragraph: Paragraph) -> Text {
 fn expect_number(number: Str, style: Style) {
   expect numbers_in("{number} [Where possible, \{-A}] nets go.")
     == List.filled(3, "{number} {style.name}")
-  expect alba_reads("{number} [Where possible, \{-A}] nets go.") == "{number} Nets go."
-  expect alba_reads("{number} [Nets \{-A}];\n[{number} [Pots \{-A} | \{+A}]. \{+A}]") == ""
+  expect read("{number} [Where possible, \{-A}] nets go.") == "{number} Nets go."
+  expect read("{number} [Nets \{-A}];\n[{number} [Pots \{-A} | \{+A}]. \{+A}]") == ""
 }
 
 test "every form of number is one in every view" (first: u16, more: List<u8>, pick: u8) {
@@ -260,7 +248,7 @@ test "wording that only looks like a number is never lost" {
     "2,5",
   )
   text = "{opening} [Nets \{-A}]"
-  expect alba_reads(text) == opening
+  expect read(text) == opening
   expect numbers_in(text) == ["plain", "plain", "plain"]
 }
 
@@ -277,7 +265,7 @@ test "digits with points are a number if a capital follows in the source, whatev
 
 test "digits with points are otherwise wording" {
   other = each("km", `[km {-A} | Miles {+A}]`, `[km {-A}] North`, "5 Nets", `\[Nets`, "")
-  expect numbers_in("2.5 {other}\nNets") == ["plain\nplain", "plain\nplain", "plain\nplain"]
+  expect numbers_in("2.5 {other}\nNets") == ["plain / plain", "plain / plain", "plain / plain"]
 }
 
 // Each scrap of source, and what Alba keeps of it before it's tidied.
@@ -288,13 +276,6 @@ const scraps_kept: List<(Text, Text)> = [
   (`[Gone {-A}]`, ""), (`[, gone {-A}]`, ""), (`[Gone {-A} | {+A}]`, ""), (`[nets {+A}]`, "nets"),
 ]
 
-fn words_of(text: Str) -> List<Text> {
-  unicode
-    .split_where(text, it => not unicode.is_word_char(it))
-    .filter(it => not it.is_empty())
-    .map(it => "{it}")
-}
-
 // For each word, whether it comes first or after a full stop.
 fn openers_of(text: Str) -> List<Bool> {
   text.split_text(".").flat_map(part => List.filled_by(words_of(part).size, at => at == 0))
@@ -304,7 +285,7 @@ test "tidying keeps every word, but for a first capital or a lone number" (picks
   chosen = picks.map(pick => picked(scraps_kept, pick))
   kept = words_of(chosen.map(it => it.1).join(""))
   for number in ["2.", "2 bis.", "a)", "(b ter)"] {
-    text = alba_reads("{number} {chosen.map(it => it.0).join("")}")
+    text = read("{number} {chosen.map(it => it.0).join("")}")
     expect text.starts_with("{number} ") or (text.is_empty() and kept.is_empty())
     body = text.trim_prefix(number)
     (words, openers) = (words_of(body), openers_of(body))
@@ -318,35 +299,31 @@ test "tidying keeps every word, but for a first capital or a lone number" (picks
 }
 
 test "a figure keeps its sign and its point after a removed phrase" {
-  expect alba_reads(`Fish is kept frozen: [at about {-A}] –18 °C.`)
-    == "Fish is kept frozen: –18 °C."
-  expect alba_reads(`[At least {-A}] –5 °C is the limit.`) == "–5 °C is the limit."
-  expect alba_reads(`It is frozen ([about {-A}] –[18 {+A} | 20] °C).`) == "It is frozen (–18 °C)."
-  expect alba_reads(`It is frozen ([about {-A}] –[18 | 20] °C).`)
-    == "It is frozen (–[undecided] °C)."
-  expect alba_reads(`Mesh: [about {-A}] .[5 {+A} | 8] m.`) == "Mesh: .5 m."
+  expect read(`Fish is kept frozen: [at about {-A}] –18 °C.`) == "Fish is kept frozen: –18 °C."
+  expect read(`[At least {-A}] –5 °C is the limit.`) == "–5 °C is the limit."
+  expect read(`It is frozen ([about {-A}] –[18 {+A} | 20] °C).`) == "It is frozen (–18 °C)."
+  expect read(`It is frozen ([about {-A}] –[18 | 20] °C).`) == "It is frozen (–[undecided] °C)."
+  expect read(`Mesh: [about {-A}] .[5 {+A} | 8] m.`) == "Mesh: .5 m."
 }
 
 test "the mark for inches or seconds doesn't open a quotation" {
-  expect alba_reads(`Small mesh (under 6" [when wet {-A}]) is banned.`)
+  expect read(`Small mesh (under 6" [when wet {-A}]) is banned.`)
     == `Small mesh (under 6") is banned.`
-  expect alba_reads(`It bans mesh of 6" [when wet {-A}], hooks and pots.`)
+  expect read(`It bans mesh of 6" [when wet {-A}], hooks and pots.`)
     == `It bans mesh of 6", hooks and pots.`
-  expect alba_reads(`It ends at 48°30'15" [north {+A}].`) == `It ends at 48°30'15" north.`
+  expect read(`It ends at 48°30'15" [north {+A}].`) == `It ends at 48°30'15" north.`
 }
 
 test "nor does the mark that closes one from an earlier paragraph" {
-  expect alba_reads(`Pots are marked." [So are nets. {+A}]`) == `Pots are marked." So are nets.`
+  expect read(`Pots are marked." [So are nets. {+A}]`) == `Pots are marked." So are nets.`
 }
 
 test "a short word in parentheses isn't lost with the phrase after it" {
   word = each("(cod)", "(EEZ)", "(or)", "(50%)", "(1982)", "(5km)")
-  expect alba_reads("{word} [and hake \{-A}]") == word
+  expect read("{word} [and hake \{-A}]") == word
 }
 
-test "a long Roman numeral goes with its paragraph" {
-  expect alba_reads(`(xviii) [nets {-A}];`) == ""
-}
+test "a long Roman numeral goes with its paragraph" { expect read(`(xviii) [nets {-A}];`) == "" }
 
 type Letters = List<u8> where it.size <= 3
 
@@ -355,7 +332,7 @@ test "no word in parentheses is a number" (before: Letters, after: Letters) {
 
   // No numeral has both of these letters.
   word = "({spelt[..before.size].join("")}od{spelt[before.size..].join("")})"
-  expect alba_reads("{word} [Nets \{-A}]") == word
+  expect read("{word} [Nets \{-A}]") == word
   expect numbers_in("{word} Nets") == ["plain", "plain", "plain"]
 }
 
@@ -370,7 +347,7 @@ test "every numeral in parentheses is a number" {
 }
 
 test "a figure that follows a removed phrase isn't a paragraph's number" {
-  expect alba_reads(`[The quota is {-A}] 500. [It is set yearly. {-A}]`) == "500."
+  expect read(`[The quota is {-A}] 500. [It is set yearly. {-A}]`) == "500."
   expect numbers_in(`[The limit is {-A}] 2.5 MW for each vessel.`) == ["plain", "plain", "plain"]
 }
 
@@ -389,25 +366,25 @@ test "common ground is numbered in a reading just as in the full draft" (picks: 
       numbers_in("{lead_in} {figure} Nets") else panic("there are three views")
     expect agreed == in_full and albas == in_full
     if in_full == "plain" {
-      expect alba_reads("{lead_in} {figure} [Nets \{-A}]").replace("A)", "a)").ends_with(figure)
+      expect read("{lead_in} {figure} [Nets \{-A}]").replace("A)", "a)").ends_with(figure)
     }
   }
 }
 
 test "each of two rival paragraphs has its own number" {
-  expect alba_reads(`[1. Nets go. {-A}] [2. [Pots go. {-A}] {+A}]`) == ""
-  expect alba_reads("[1. Nets go. \{-A}\n]2. [Pots go. \{-A}]") == ""
+  expect read(`[1. Nets go. {-A}] [2. [Pots go. {-A}] {+A}]`) == ""
+  expect read("[1. Nets go. \{-A}\n]2. [Pots go. \{-A}]") == ""
 }
 
 test "a term that's spelt with a small first letter keeps it" {
-  expect alba_reads(`[Where possible {-A}], eDNA is sampled. [The {-A}] pH is taken.`)
+  expect read(`[Where possible {-A}], eDNA is sampled. [The {-A}] pH is taken.`)
     == "eDNA is sampled. pH is taken."
-  expect alba_reads(`[The {-A}] mW figure is given.`) == "mW figure is given."
+  expect read(`[The {-A}] mW figure is given.`) == "mW figure is given."
 }
 
 test "a capital is passed on from behind a number or a quotation mark" {
-  expect alba_reads(`[“Nets” aside {-A}], each Party reports.`) == "Each Party reports."
-  expect alba_reads(`[1. Nets go. {-A}] [2. [Where possible, {-A}] pots go. {+A}]`) == "2. Pots go."
+  expect read(`[“Nets” aside {-A}], each Party reports.`) == "Each Party reports."
+  expect read(`[1. Nets go. {-A}] [2. [Where possible, {-A}] pots go. {+A}]`) == "2. Pots go."
 }
 
 test "a sentence keeps its capital behind any opening, and a term keeps its spelling" {
@@ -418,14 +395,13 @@ test "a sentence keeps its capital behind any opening, and a term keeps its spel
     ("éDNA", "éDNA"),
   ] {
     for (removed, expected) in [("Gone", at_start), ("[Gone]", at_start), ("gone", word)] {
-      expect alba_reads("{before}[{opening}{removed} \{-A}] {word} stays.")
-        == "{before}{expected} stays."
+      expect read("{before}[{opening}{removed} \{-A}] {word} stays.") == "{before}{expected} stays."
     }
   }
 }
 
 test "an aside in parentheses has no capital to pass on" {
-  expect alba_reads(`Halcyon Inc. [(North) {-A}] shall report.`) == "Halcyon Inc. shall report."
+  expect read(`Halcyon Inc. [(North) {-A}] shall report.`) == "Halcyon Inc. shall report."
 }
 
 fn struck_words(text: Str) -> List<Text> {
@@ -437,7 +413,7 @@ test "wording is only struck out of a sound draft, and only if no reading has it
   strokes: List<Stroke>,
 ) {
   text = text_of(strokes)
-  wanted = ["A", "B", "C"].flat_map(code => words_of(reading_of(text, :delegation(code))))
+  wanted = ["A", "B", "C"].flat_map(code => words_of(read(text, :delegation(code))))
   expect not struck_words(text).any(word => wanted.has(word))
   for mistake in ["[", "]", "|", `{`, `[{+Z}]`, "@A Again"] {
     expect struck_words("{mistake}\n{text}").is_empty()
@@ -445,12 +421,8 @@ test "wording is only struck out of a sound draft, and only if no reading has it
 }
 
 test "a heading can have a rival on the same line" {
-  expect alba_reads(`[## Fund {-A} | ## Levy {+A}]`) == "Levy"
-  expect alba_reads("[\{-A} | ## Levy\nFleets pay. \{+A}]") == "Levy\nFleets pay."
-}
-
-fn styled(paragraphs: [Paragraph]) -> List<Text> {
-  paragraphs.map(it => "{it.style.name}: {it.plain_text()}")
+  expect read(`[## Fund {-A} | ## Levy {+A}]`) == "Levy"
+  expect read("[\{-A} | ## Levy\nFleets pay. \{+A}]") == "Levy / Fleets pay."
 }
 
 const rivals: List<Text> = [
@@ -466,12 +438,11 @@ const rivals: List<Text> = [
 test "an alternative of a bracket that begins a line reads as it would alone" (earlier: Picks) {
   others = earlier.map(pick => "{picked(rivals, pick)} \{-A} | ").join("")
   for chosen in rivals {
-    alone = clean(draft_of("One.\n{chosen}\nTwo."), :delegation("A"))
-    draft = draft_of("One.\n[{others.trim_start()}{chosen} \{+A}]\nTwo.")
-    expect clean(draft, :delegation("A")).map(styled) == alone.map(styled)
+    text = "One.\n[{others.trim_start()}{chosen} \{+A}]\nTwo."
+    expect styled(paragraphs_of(text)) == styled(paragraphs_of("One.\n{chosen}\nTwo."))
 
     // In the full draft, no marks show, and no heading takes in the wording before it.
-    for paragraph in full_draft(draft) {
+    for paragraph in full_draft(draft_of(text)) {
       expect not paragraph.plain_text().has('#')
       expect paragraph.style == :plain or not paragraph.plain_text().contains("pay.")
     }
@@ -479,9 +450,9 @@ test "an alternative of a bracket that begins a line reads as it would alone" (e
 }
 
 test "a bracket in the middle of a line has no headings" {
-  expect alba_reads(`See [# 4 {-A} | # 5 {+A}].`) == "See # 5."
-  expect alba_reads(`[See [# 4 {-A} | # 5 {+A}] {+A}]`) == "See # 5"
-  expect alba_reads(`[See {+A}] [# 4 {-A} | # 5 {+A}]`) == "See # 5"
+  expect read(`See [# 4 {-A} | # 5 {+A}].`) == "See # 5."
+  expect read(`[See [# 4 {-A} | # 5 {+A}] {+A}]`) == "See # 5"
+  expect read(`[See {+A}] [# 4 {-A} | # 5 {+A}]`) == "See # 5"
 }
 
 test "a number goes with its paragraph when a tab or a no-break space follows it" {
@@ -490,14 +461,13 @@ test "a number goes with its paragraph when a tab or a no-break space follows it
     "(b)\t[Where possible \{-A}], pots;",
     "2.\u{a0}[Lines are marked. \{-A}]",
   ]
-  expect alba_reads(lines.join("\n")) == "(b) Pots;"
+  expect read(lines.join("\n")) == "(b) Pots;"
 }
 
 const blanks: List<Text> = [" ", "\t", "\u{a0}", "\u{202f}"]
 
 fn styled_readings(text: Str) -> List<List<Text>> {
-  draft = draft_of(text)
-  [Reader.everyone, :delegation("A")].map(reader => styled(clean(draft, reader) else []))
+  [Reader.everyone, alba].map(reader => styled(paragraphs_of(text, reader)))
 }
 
 test "any blanks after a number read as one space does" (first: u8, more: Picks) {
@@ -519,9 +489,9 @@ test "an item's number after a clause's goes with its wording" {
     `2. (a) [Lines are marked {-A +B}].`,
   ].join("\n")
 
-  expect alba_reads(text) == "1.\n(b) Pots are marked."
-  expect reading_of(text, :delegation("B"))
-    == "1. (a) Nets are marked;\n(b) Pots are marked.\n2. (a) Lines are marked."
+  expect read(text) == "1. / (b) Pots are marked."
+  expect read(text, :delegation("B"))
+    == "1. (a) Nets are marked; / (b) Pots are marked. / 2. (a) Lines are marked."
 }
 
 // A line of an outline, and what Alba reads of it. "?" stands for a clause's number that waits for
@@ -563,23 +533,25 @@ test "a clause's number outlasts its wording just when something of its own is l
   }
 
   source = entries.map(it => it.source).join("\n")
-  expect alba_reads(source.replace("#", clause).replace("@", item))
+
+  // This is before any "[opening removed]" is added, which has a model of its own.
+  expect clean(draft_of(source.replace("#", clause).replace("@", item)), alba).map(plain_text)
     == expected.join("\n").replace("#", clause).replace("@", item)
 }
 
 test "digits with points are a number if a capital follows their item's" {
-  expect alba_reads(each(`3.1 (a) [Nets {-A}];`, `3.1 [(a) Nets {-A}];`) + "\n(b) Pots")
-    == "3.1\n(b) Pots"
-  expect alba_reads(`2.5 (t) [a year {-A}]`) == "2.5 (t)"
+  expect read(each(`3.1 (a) [Nets {-A}];`, `3.1 [(a) Nets {-A}];`) + "\n(b) Pots")
+    == "3.1 / (b) Pots"
+  expect read(`2.5 (t) [a year {-A}]`) == "2.5 (t)"
 }
 
 test "a no-break space beside a removed phrase is tidied, and any other stays" {
-  expect alba_reads("500\u{a0}[tonnes \{-A}], or [about \{-A}]\u{a0}5\u{a0}t") == "500, or 5\u{a0}t"
+  expect read("500\u{a0}[tonnes \{-A}], or [about \{-A}]\u{a0}5\u{a0}t") == "500, or 5\u{a0}t"
 }
 
 test "a bullet stays unless its paragraph is emptied" {
   lines = [`– [nets {-A}], pots and lines;`, `• [traps {-A}];`, `–18 °C [or less {-A}].`]
-  expect alba_reads(lines.join("\n")) == "– pots and lines;\n–18 °C."
+  expect read(lines.join("\n")) == "– pots and lines; / –18 °C."
 }
 
 const bullets: List<Text> = ["–", "—", "-", "•"]
@@ -588,8 +560,8 @@ test "a line with a bullet reads as it would with a number" (picks: Picks, blank
   wording = "{phrase_of(picks)};"
   for line in ["@{wording}", "[@Gone \{-A}]{wording}", "[@Gone \{-A}] [@{wording} \{+A}]"] {
     for bullet in bullets {
-      expect alba_reads(line.replace("@", bullet + picked(blanks, blank)))
-        == alba_reads(line.replace("@", "(b) ")).replace("(b)", bullet)
+      expect read(line.replace("@", bullet + picked(blanks, blank)))
+        == read(line.replace("@", "(b) ")).replace("(b)", bullet)
     }
   }
 }
@@ -601,15 +573,14 @@ test "only a line's opening mark is a bullet, and only with a blank after it" {
     expect numbers_in(other) == ["plain", "plain", "plain"]
   }
 
-  expect alba_reads("Halcyon Inc. [{bullet} North \{-A}] reports.") == "Halcyon Inc. reports."
-  expect alba_reads("1. (a) [Nets \{-A}]\n{bullet} pots") == "1.\n{bullet} pots"
+  expect read("Halcyon Inc. [{bullet} North \{-A}] reports.") == "Halcyon Inc. reports."
+  expect read("1. (a) [Nets \{-A}]\n{bullet} pots") == "1. / {bullet} pots"
 }
 
 test "an emptied pair of straight single marks or guillemets goes, and an apostrophe stays" {
   text = `The Parties' [own {-A}] limit of 500_[tonnes {-A}], or [about {-A}]_5_t, `
     + `covers '[drift {-A}]' nets « [at sea {-A}] ».`
-  expect alba_reads(text.replace("_", "\u{a0}"))
-    == "The Parties' limit of 500, or 5\u{a0}t, covers nets."
+  expect read(text.replace("_", "\u{a0}")) == "The Parties' limit of 500, or 5\u{a0}t, covers nets."
 }
 
 test "a capital is passed on behind a sentence's opening mark, but not into a later quotation" {
@@ -617,8 +588,8 @@ test "a capital is passed on behind a sentence's opening mark, but not into a la
     `“[Coastal {-A}] fishing” covers cod. ([Where possible, {-A}] see Annex I.)`,
     `[In this Part, {-A}] “gear” means nets ([Annex {-A}] types only).`,
   ]
-  expect alba_reads(lines.join("\n"))
-    == "“Fishing” covers cod. (See Annex I.)\n“gear” means nets (types only)."
+  expect read(lines.join("\n"))
+    == "“Fishing” covers cod. (See Annex I.) / “gear” means nets (types only)."
 }
 
 const opening_marks: List<Text> = [
@@ -654,39 +625,38 @@ test "opening marks before a removed phrase make no difference to the capital" {
   )
 
   for (removed, word) in [("Gone", "cod"), ("gone", "cod"), ("Gone", "pH")] {
-    bare = alba_reads("{lead_in}[{removed} \{-A}] {word}")
+    bare = read("{lead_in}[{removed} \{-A}] {word}")
     has_capital = bare.ends_with("Cod") and removed == "Gone"
     for marks in opening_marks {
-      expect alba_reads("{lead_in}{marks}[{removed} \{-A}] {word}")
+      expect read("{lead_in}{marks}[{removed} \{-A}] {word}")
         .ends_with("{marks}{if has_capital { "Cod" } else { word }}")
-      expect alba_reads("{lead_in}[{removed} \{-A}] {marks}{word}").ends_with("{marks}{word}")
+      expect read("{lead_in}[{removed} \{-A}] {marks}{word}").ends_with("{marks}{word}")
     }
   }
 }
 
 test "of two full stops that meet at a bracket's edge, one stays" {
-  expect alba_reads(`It covers [Sebastes spp. {+A} | cod].`) == "It covers Sebastes spp."
-  expect alba_reads(
+  expect read(`It covers [Sebastes spp. {+A} | cod].`) == "It covers Sebastes spp."
+  expect read(
     `“[Coastal {-A}] fishing” covers [Sebastes spp. {+A} | cod]. ([Where possible, {-A}] see Annex I.)`
   ) == "“Fishing” covers Sebastes spp. (See Annex I.)"
 }
 
 test "the next sentence has its capital after any full stop that has merged" {
-  expect alba_reads(`It binds Halcyon Inc. [north {-A}]. [If lost {-A}], pots are found.`)
+  expect read(`It binds Halcyon Inc. [north {-A}]. [If lost {-A}], pots are found.`)
     == "It binds Halcyon Inc. Pots are found."
 }
 
 test "an ellipsis after a removed phrase stays whole" {
-  expect alba_reads(`[Where possible {-A}]... and so on`) == "... and so on"
+  expect read(`[Where possible {-A}]... and so on`) == "... and so on"
 }
 
 test "a question keeps its mark after an abbreviation" {
-  expect alba_reads(`Does it cover Sebastes spp. [and eggs {-A}]?`)
-    == "Does it cover Sebastes spp.?"
+  expect read(`Does it cover Sebastes spp. [and eggs {-A}]?`) == "Does it cover Sebastes spp.?"
 }
 
 test "a clause or an article that's left with only its number goes, unless it heads something" {
-  expect alba_reads(helpers.hollow) == "Article 2.\n2.\n(a) nets, as paragraph 2 says."
+  expect read(helpers.hollow) == "Article 2. / 2. / (a) nets, as paragraph 2 says."
 }
 
 test "an article's number is alone however its title was set off" {
@@ -695,30 +665,30 @@ test "an article's number is alone however its title was set off" {
     (` – [Fund {-A}]`, "Article 2 bis"), (`: [{+A} | Fund]`, "Article 2 bis"),
     (` ([Fund {-A}])`, "Article 2 bis"), ("", "Article 2 bis"),
   ] {
-    expect alba_reads("## Article 2 bis{title}\n1. [Fleets pay. \{-A}]\n## Annex") == "Annex"
-    expect alba_reads("## Article 2 bis{title}\n### Fleets") == "{number}\nFleets"
+    expect read("## Article 2 bis{title}\n1. [Fleets pay. \{-A}]\n## Annex") == "Annex"
+    expect read("## Article 2 bis{title}\n### Fleets") == "{number} / Fleets"
   }
 }
 
 test "a number that was typed alone stays, and so does an article with a title" {
-  expect alba_reads("## Article 1\n1. \n[2. Nets \{-A}]\n## Article 2 –\n[## Article 3 \{-A}]")
-    == "Article 1\n1. \nArticle 2 –"
-  expect alba_reads("## Article 1 : Fund\n[Fleets pay. \{-A}]") == "Article 1 : Fund"
+  expect read("## Article 1\n1. \n[2. Nets \{-A}]\n## Article 2 –\n[## Article 3 \{-A}]")
+    == "Article 1 / 1.  / Article 2 –"
+  expect read("## Article 1 : Fund\n[Fleets pay. \{-A}]") == "Article 1 : Fund"
 }
 
 test "an undecided bracket's mark keeps only its own clause's number" {
   text = "1. [Nets \{-A -B -C}]:\n[(a) drifting]\n2. [Pots \{-A -B -C}]\n[3. Lines]"
-  expect alba_reads(text) == "1.\n[undecided]\n[undecided]"
-  expect reading_of(text, :everyone, marks_open_points: false) == ""
+  expect read(text) == "1. / [undecided] / [undecided]"
+  expect read(text, :everyone, marks: false) == ""
 }
 
 test "what follows rivals with one number is their own" {
-  expect alba_reads("[1. [Nets \{-A}]: \{+A} | 1. Pots:]\n(a) fixed") == "1.\n(a) fixed"
+  expect read("[1. [Nets \{-A}]: \{+A} | 1. Pots:]\n(a) fixed") == "1. / (a) fixed"
 }
 
 test "a reference is shown without its angle brackets, and is tidied as wording" {
-  expect alba_reads(`1. [Where possible, {-A}] <paragraph  1> [too {-A}].`) == "1. Paragraph 1."
-  expect alba_reads(`1. [<Paragraph 1> aside, {-A}] nets go.`) == "1. Nets go."
+  expect read(`1. [Where possible, {-A}] <paragraph  1> [too {-A}].`) == "1. Paragraph 1."
+  expect read(`1. [<Paragraph 1> aside, {-A}] nets go.`) == "1. Nets go."
   expect numbers_in("3.1 <Paragraph 3.1> applies.") == List.filled(3, "3.1 clause")
   expect plain_text(full_draft(draft_of(helpers.hake)))
     .lines()
@@ -727,14 +697,14 @@ test "a reference is shown without its angle brackets, and is tidied as wording"
 
 test "any other angle bracket is plain text" {
   text = each("<12 m", "a <b> c <", "< Article 9>", "<Articled> clerks", "<ARTICLE 9>", "5 < ;")
-  expect alba_reads(text) == text
-  expect alba_reads(`See \<Article 9>.`) == "See <Article 9>."
+  expect read(text) == text
+  expect read(`See \<Article 9>.`) == "See <Article 9>."
 }
 
 // Alba's reading and the agreed text, each before and after its lists are closed up.
 fn closings_of(text: Str, marker: Str?) -> List<(List<Paragraph>, List<Paragraph>)> {
   draft = draft_of(text)
-  [Reader.everyone, :delegation("A")].map(reader => {
+  [Reader.everyone, alba].map(reader => {
     parts = clean_reading(draft, reader) else panic("the draft has a mistake")
     before = all_tidied(laid_out(parts, draft, marker))
     (before, closed_up(before, plans_for(before, draft, reader)))
@@ -814,15 +784,15 @@ test "a list that loses no item is left as it is" (items: List<(u8, u8, u8)>) {
 
 test "a rival to a phrase that begins with a comma is a word of its own" {
   text = `The ban covers trawlers[, except in winter {-A +B} | and seiners {+A -B}].`
-  expect alba_reads(text) == "The ban covers trawlers and seiners."
-  expect reading_of(text, :delegation("B")) == "The ban covers trawlers, except in winter."
+  expect read(text) == "The ban covers trawlers and seiners."
+  expect read(text, :delegation("B")) == "The ban covers trawlers, except in winter."
 }
 
 test "a rival to part of a word or a figure joins on" {
-  expect alba_reads(`sub-[sea {-A} | soil {+A}]`) == "sub-soil"
-  expect alba_reads(`each State[’s {-A} | s’ {+A}] nets`) == "each States’ nets"
-  expect alba_reads(`1[,000 {-A} | 00 {+A}] tonnes`) == "100 tonnes"
-  expect alba_reads(`1[, {-A} | . {+A}]5 tonnes`) == "1.5 tonnes"
+  expect read(`sub-[sea {-A} | soil {+A}]`) == "sub-soil"
+  expect read(`each State[’s {-A} | s’ {+A}] nets`) == "each States’ nets"
+  expect read(`1[,000 {-A} | 00 {+A}] tonnes`) == "100 tonnes"
+  expect read(`1[, {-A} | . {+A}]5 tonnes`) == "1.5 tonnes"
 }
 
 // An alternative, and whether it begins with a mark that needs no space before it.
@@ -859,6 +829,6 @@ test "an alternative reads as it would alone, after a space if its bracket hangs
   is_spaced = worded.first()?.hangs == true
     and chosen is not :no_text | :empty_bracket
     and not bar.ends_with("|")
-  expect alba_reads("Nets[{others}{chosen.source}\{+A}{rest}]-x go.")
-    == alba_reads("Nets{if is_spaced { " " } else { "" }}[{chosen.source}\{+A}]-x go.")
+  expect read("Nets[{others}{chosen.source}\{+A}{rest}]-x go.")
+    == read("Nets{if is_spaced { " " } else { "" }}[{chosen.source}\{+A}]-x go.")
 }
