@@ -51,6 +51,15 @@ pub fn picked<T: Copy>(choices: [T], pick: u8) -> T { choices[Int(pick) % choice
 // The scraps that some drawn bytes stand for, one after another.
 pub fn strung(scraps: [Text], picks: [u8]) -> Text { picks.map(it => picked(scraps, it)).join("") }
 
+// Few enough picks that the scraps they stand for often meet.
+pub type Picks = List<u8> where it.size <= 5
+
+// Words, punctuation, numbers and brackets to draw a line from.
+pub const phrases: List<Text> = [
+  "Nets", "pots", "Ltd.", " ", " ", ",", ".", ";", "(", ")", "—", "\n", "\n1. ", "\n3.1 ", "\n## ",
+  `[Gone {-A -B -C}]`, `[kept {+A +B +C}]`, "[open]",
+]
+
 // A short treaty with holes in its numbers, and references across them.
 pub const hake: Text = [
   "## Article 1. Scope",

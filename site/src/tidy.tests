@@ -89,9 +89,9 @@ const sound_phrases: List<Text> = [
   "15'',",
 ]
 
-type Picks = List<u8> where it.size <= 4
+type FewPicks = List<u8> where it.size <= 4
 
-test "prose that's soundly punctuated loses no mark, wherever a bracket was" (picks: Picks) {
+test "prose that's soundly punctuated loses no mark, wherever a bracket was" (picks: FewPicks) {
   prose = picks.map(pick => picked(sound_phrases, pick)).join(" ")
   for (at, _) in unicode.char_indices(prose) {
     (before, after) = (prose[..at], prose[at..])
@@ -227,7 +227,7 @@ const quoted: List<Text> = ["/~gone/", "/~gone/", "/kept/", " ", " ", ",", "cod"
 
 test "any pair of quotation marks is tidied as “ and ” are" (
   before: Surroundings,
-  inside: Picks,
+  inside: FewPicks,
   after: Surroundings,
 ) {
   wording = strung(quoted, inside)

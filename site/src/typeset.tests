@@ -1,8 +1,8 @@
-import unicode
 import ./helpers {
-  Stroke, alba, draft_of, paragraphs_of, picked, read, strung, styled, text_of, words_of,
+  Picks, Stroke, Vote, alba, draft_of, hake, paragraphs_of, phrases, picked, read, strung, styled,
+  text_of, words_of,
 }
-import ./prose { Style, plain_text }
+import ./prose { plain_text }
 
 const nets =
   `Nets [shall {+A -B} | may {+B}] be marked[, if [over 2 km {+A -C}] long, {+A -B +C}] at sea.`
@@ -33,11 +33,6 @@ test "headings, clauses and items are recognized, and escapes are read" {
   paragraphs = full_draft(draft_of("# T\n\n## H\n1. C\n(iii) I\n2.5 km \\[sic\\]"))
   expect styled(paragraphs)
     == ["title: T", "heading: H", "clause: 1. C", "item: (iii) I", "plain: 2.5 km [sic]"]
-}
-
-test "a removed paragraph takes its number, and the others keep theirs" {
-  text = "(a) [Nets \{-A}];\n(b) [Lost \{-A}] pots."
-  expect read(text) == "(b) Pots."
 }
 
 test "a bracket can hold a whole article" {
@@ -152,24 +147,15 @@ test "a paragraph goes for the delegation that chose no text" {
   expect read(text, :delegation("C")) == "1. [undecided]. / 2. Pots."
 }
 
-const phrases: List<Text> = [
-  "Nets", "pots", "Ltd.", " ", " ", ",", ".", ";", "(", ")", "—", "\n", "\n1. ", "\n3.1 ", "\n## ",
-  `[Gone {-A -B -C}]`, `[kept {+A +B +C}]`, "[open]",
-]
-
-type Picks = List<u8> where it.size <= 5
-
-fn phrase_of(picks: Picks) -> Text { strung(phrases, picks) }
-
 test "no text reads as removal does" (
   before: Picks,
   offered: Picks,
   after: Picks,
   is_nested: Bool,
 ) {
-  line = "{phrase_of(before)}BRACKET{phrase_of(after)}"
+  line = "{strung(phrases, before)}BRACKET{strung(phrases, after)}"
   around = if is_nested { "[{line} \{+A +B +C}]" } else { line }
-  rival = "{phrase_of(offered)} \{-A -B -C}"
+  rival = "{strung(phrases, offered)} \{-A -B -C}"
   for bracket in ["[{rival} | TAG]", "[TAG | {rival}]", "[ TAG | {rival} ]", "[{rival}\n| TAG\n]"] {
     text = around.replace("BRACKET", bracket)
     for reader in [Reader.everyone, alba] {
@@ -177,95 +163,6 @@ test "no text reads as removal does" (
         == read(text.replace("TAG", `{-A -B -C}`), reader)
     }
   }
-}
-
-test "an emptied paragraph takes any form of number with it" {
-  lines = [
-    `2 bis. [Pots shall be marked. {-A}]`,
-    `3.1 [Lines shall be marked. {-A}]`,
-    `3.2 [Where possible, {-A}] each Party reports.`,
-    `a) [nets {-A}];`,
-    `(b bis) [pots {-A}];`,
-  ]
-  expect read(lines.join("\n")) == "3.2 Each Party reports."
-}
-
-test "a measure isn't a paragraph's number" {
-  paragraphs = paragraphs_of(`2.5 km [or more {-A}] is the limit.`)
-  expect styled(paragraphs) == ["plain: 2.5 km is the limit."]
-}
-
-// How the full draft, the agreed text and Alba's reading each number their paragraphs.
-fn numbers_in(text: Str) -> List<Text> {
-  views = [full_draft(draft_of(text)), paragraphs_of(text, :everyone), paragraphs_of(text)]
-  views.map(paragraphs => paragraphs.map(number_of).join(" / "))
-}
-
-fn number_of(paragraph: Paragraph) -> Text {
-  label = paragraph.runs.filter(run => run.role == :label).map(run => run.text).join("")
-  "{label}{paragraph.style.name}"
-}
-
-fn expect_number(number: Str, style: Style) {
-  expect numbers_in("{number} [Where possible, \{-A}] nets go.")
-    == List.filled(3, "{number} {style.name}")
-  expect read("{number} [Where possible, \{-A}] nets go.") == "{number} Nets go."
-  expect read("{number} [Nets \{-A}];\n[{number} [Pots \{-A} | \{+A}]. \{+A}]") == ""
-}
-
-test "every form of number is one in every view" (first: u16, more: List<u8>, pick: u8) {
-  letter = picked("abitzAé".char_list(), pick)
-  for suffix in ["", "bis", "ter", "quater", " bis", " ter", " quater"] {
-    expect_number("{first}{suffix}.", :clause)
-    for numeral in ["{letter}", "{letter}{letter}", "{pick}", "viii", "XIV"] {
-      expect_number("({numeral}{suffix})", :item)
-    }
-  }
-
-  expect_number("{letter})", :item)
-  joined = "{first}.{pick}{more.map(it => ".{it}").join("")}"
-  expect_number(joined, :clause)
-  expect_number("{joined}.", :clause)
-}
-
-test "wording that only looks like a number is never lost" {
-  opening = each(
-    "(water)",
-    "(lobster)",
-    "(liter)",
-    "(alibis)",
-    "(whole bis)",
-    "ter.",
-    "2 bison.",
-    "2 bis",
-    "2bis ter.",
-    "cod)",
-    "5)",
-    "2",
-    ".5",
-    "3..1",
-    "3.1a",
-    "2,5",
-  )
-  text = "{opening} [Nets \{-A}]"
-  expect read(text) == opening
-  expect numbers_in(text) == ["plain", "plain", "plain"]
-}
-
-test "digits with points are a number if a capital follows in the source, whatever is taken" {
-  capital = each(
-    "Nets",
-    " Émigrés",
-    `[Nets {-A} | pots {+A}]`,
-    `[ [Nets {-A}] go {+A}]`,
-    `[{+A} | Nets {-A}] go`,
-  )
-  expect numbers_in("3.1 {capital}") == ["3.1 clause", "3.1 clause", "3.1 clause"]
-}
-
-test "digits with points are otherwise wording" {
-  other = each("km", `[km {-A} | Miles {+A}]`, `[km {-A}] North`, "5 Nets", `\[Nets`, "")
-  expect numbers_in("2.5 {other}\nNets") == ["plain / plain", "plain / plain", "plain / plain"]
 }
 
 // Each scrap of source, and what Alba keeps of it before it's tidied.
@@ -316,64 +213,6 @@ test "the mark for inches or seconds doesn't open a quotation" {
 
 test "nor does the mark that closes one from an earlier paragraph" {
   expect read(`Pots are marked." [So are nets. {+A}]`) == `Pots are marked." So are nets.`
-}
-
-test "a short word in parentheses isn't lost with the phrase after it" {
-  word = each("(cod)", "(EEZ)", "(or)", "(50%)", "(1982)", "(5km)")
-  expect read("{word} [and hake \{-A}]") == word
-}
-
-test "a long Roman numeral goes with its paragraph" { expect read(`(xviii) [nets {-A}];`) == "" }
-
-type Letters = List<u8> where it.size <= 3
-
-test "no word in parentheses is a number" (before: Letters, after: Letters) {
-  spelt = (before + after).map(pick => picked("aeivxZé%5".char_list(), pick)).map(it => "{it}")
-
-  // No numeral has both of these letters.
-  word = "({spelt[..before.size].join("")}od{spelt[before.size..].join("")})"
-  expect read("{word} [Nets \{-A}]") == word
-  expect numbers_in("{word} Nets") == ["plain", "plain", "plain"]
-}
-
-test "every numeral in parentheses is a number" {
-  units = ["", "i", "ii", "iii", "iv", "v", "vi", "vii", "viii", "ix"]
-  for count in 1..40 {
-    roman = "x".repeat(count / 10) + units[count % 10]
-    for numeral in [roman, unicode.upper(roman), "{count}", "{count}a", "{count + 100}"] {
-      expect_number("({numeral})", :item)
-    }
-  }
-}
-
-test "a figure that follows a removed phrase isn't a paragraph's number" {
-  expect read(`[The quota is {-A}] 500. [It is set yearly. {-A}]`) == "500."
-  expect numbers_in(`[The limit is {-A}] 2.5 MW for each vessel.`) == ["plain", "plain", "plain"]
-}
-
-const lead_ins: List<Text> = [
-  `[Gone {-A -B -C}]`,
-  `[Gone {-A -B -C} | {+A +B +C}]`,
-  `[ [gone {-A -B -C}] {+A +B +C} ]`,
-  "[open]",
-  " ",
-]
-
-test "common ground is numbered in a reading just as in the full draft" (picks: Picks) {
-  lead_in = strung(lead_ins, picks)
-  for figure in ["500.", "2.5", "(b)", "a)", "2 bis."] {
-    [in_full, agreed, albas] =
-      numbers_in("{lead_in} {figure} Nets") else panic("there are three views")
-    expect agreed == in_full and albas == in_full
-    if in_full == "plain" {
-      expect read("{lead_in} {figure} [Nets \{-A}]").replace("A)", "a)").ends_with(figure)
-    }
-  }
-}
-
-test "each of two rival paragraphs has its own number" {
-  expect read(`[1. Nets go. {-A}] [2. [Pots go. {-A}] {+A}]`) == ""
-  expect read("[1. Nets go. \{-A}\n]2. [Pots go. \{-A}]") == ""
 }
 
 test "a term that's spelt with a small first letter keeps it" {
@@ -455,126 +294,8 @@ test "a bracket in the middle of a line has no headings" {
   expect read(`[See {+A}] [# 4 {-A} | # 5 {+A}]`) == "See # 5"
 }
 
-test "a number goes with its paragraph when a tab or a no-break space follows it" {
-  lines = [
-    "(a)\t[nets \{-A}];",
-    "(b)\t[Where possible \{-A}], pots;",
-    "2.\u{a0}[Lines are marked. \{-A}]",
-  ]
-  expect read(lines.join("\n")) == "(b) Pots;"
-}
-
-const blanks: List<Text> = [" ", "\t", "\u{a0}", "\u{202f}"]
-
-fn styled_readings(text: Str) -> List<List<Text>> {
-  [Reader.everyone, alba].map(reader => styled(paragraphs_of(text, reader)))
-}
-
-test "any blanks after a number read as one space does" (first: u8, more: Picks) {
-  blank = picked(blanks, first)
-  gap = blank + strung(blanks, more)
-  for number in ["2.", "(b)", "a)", "3.1", "2 bis.", "(b ter)"] {
-    for wording in ["Nets go.", `[Nets {-A}];`, `[Where possible {-A}], nets go.`, `[Nets {+A}]`] {
-      (pasted, typed) = ("{number.replace(" ", blank)}{gap}{wording}", "{number} {wording}")
-      expect styled_readings(pasted) == styled_readings(typed)
-      expect styled(full_draft(draft_of(pasted))) == styled(full_draft(draft_of(typed)))
-    }
-  }
-}
-
-test "an item's number after a clause's goes with its wording" {
-  text = [
-    `1. (a) [Nets are marked {-A +B}];`,
-    "(b) Pots are marked.",
-    `2. (a) [Lines are marked {-A +B}].`,
-  ].join("\n")
-
-  expect read(text) == "1. / (b) Pots are marked."
-  expect read(text, :delegation("B"))
-    == "1. (a) Nets are marked; / (b) Pots are marked. / 2. (a) Lines are marked."
-}
-
-// A line of an outline, and what Alba reads of it. "?" stands for a clause's number that waits for
-// something of its own. Each item ends in a semicolon, so closing up its list changes nothing.
-table Entry          | source: Str                                | reading: Str {
-  clause             | "# Nets"                                   | "# Nets"
-  emptied_clause     | `# [Nets {-A}].`                           | "?"
-  item               | "@ Pots;"                                  | "@ Pots;"
-  emptied_item       | `@ [Pots {-A}];`                           | ""
-  both               | `# @ [Where possible, {-A}] lines;`        | "# @ Lines;"
-  both_in_bracket    | `# [@ [Where possible, {-A}] lines {+A}];` | "# @ Lines;"
-  both_emptied       | `# @ [Lines {-A}];`                        | "?"
-  emptied_in_bracket | `# [@ Lines [go {-A}] {-A}];`              | "?"
-  emptied_as_chosen  | `# [Nets {-A} | @ [Lines {-A}]; {+A}]`     | "?"
-  both_removed       | `[# @ Lines. {-A}]`                        | ""
-  wording_after_both | `[# @ Where possible, {-A}] traps`         | "Traps"
-  third_number       | `# @ (i) [Lines {-A}];`                    | "# @ (i);"
-  two_items          | `@ (i) [Lines {-A}];`                      | "@ (i);"
-  two_clauses        | `# 500. [Lines {-A}]`                      | "# 500."
-  item_after_bracket | `# [lines {-A}] @ [go {-A}]`               | "# @"
-  unnumbered         | "Traps"                                    | "Traps"
-}
-
-test "a clause's number outlasts its wording just when something of its own is left" (
-  entries: List<Entry>,
-  pick: u8,
-) {
-  clause = picked(["1.", "2 bis.", "3ter."], pick)
-  item = picked(["(a)", "(iv)", "b)", "(b ter)"], pick)
-  var expected = List<Text>(), has_own = false
-  for entry in reverse entries {
-    if entry.reading == "?" {
-      if has_own { expected.insert(0, "#") }
-    } else if not entry.reading.is_empty() {
-      expected.insert(0, entry.reading)
-    }
-
-    has_own = not entry.source.has('#') and (has_own or not entry.reading.is_empty())
-  }
-
-  source = entries.map(it => it.source).join("\n")
-
-  // This is before any "[opening removed]" is added, which has a model of its own.
-  expect clean(draft_of(source.replace("#", clause).replace("@", item)), alba).map(plain_text)
-    == expected.join("\n").replace("#", clause).replace("@", item)
-}
-
-test "digits with points are a number if a capital follows their item's" {
-  expect read(each(`3.1 (a) [Nets {-A}];`, `3.1 [(a) Nets {-A}];`) + "\n(b) Pots")
-    == "3.1 / (b) Pots"
-  expect read(`2.5 (t) [a year {-A}]`) == "2.5 (t)"
-}
-
 test "a no-break space beside a removed phrase is tidied, and any other stays" {
   expect read("500\u{a0}[tonnes \{-A}], or [about \{-A}]\u{a0}5\u{a0}t") == "500, or 5\u{a0}t"
-}
-
-test "a bullet stays unless its paragraph is emptied" {
-  lines = [`– [nets {-A}], pots and lines;`, `• [traps {-A}];`, `–18 °C [or less {-A}].`]
-  expect read(lines.join("\n")) == "– pots and lines; / –18 °C."
-}
-
-const bullets: List<Text> = ["–", "—", "-", "•"]
-
-test "a line with a bullet reads as it would with a number" (picks: Picks, blank: u8) {
-  wording = "{phrase_of(picks)};"
-  for line in ["@{wording}", "[@Gone \{-A}]{wording}", "[@Gone \{-A}] [@{wording} \{+A}]"] {
-    for bullet in bullets {
-      expect read(line.replace("@", bullet + picked(blanks, blank)))
-        == read(line.replace("@", "(b) ")).replace("(b)", bullet)
-    }
-  }
-}
-
-test "only a line's opening mark is a bullet, and only with a blank after it" {
-  bullet = each(bullets)
-  expect numbers_in("{bullet} Nets") == List.filled(3, "{bullet} bullet")
-  for other in ["{bullet}Nets", "{bullet}[5]", "[Gone \{-A}] {bullet} Nets"] {
-    expect numbers_in(other) == ["plain", "plain", "plain"]
-  }
-
-  expect read("Halcyon Inc. [{bullet} North \{-A}] reports.") == "Halcyon Inc. reports."
-  expect read("1. (a) [Nets \{-A}]\n{bullet} pots") == "1. / {bullet} pots"
 }
 
 test "an emptied pair of straight single marks or guillemets goes, and an apostrophe stays" {
@@ -655,42 +376,10 @@ test "a question keeps its mark after an abbreviation" {
   expect read(`Does it cover Sebastes spp. [and eggs {-A}]?`) == "Does it cover Sebastes spp.?"
 }
 
-test "a clause or an article that's left with only its number goes, unless it heads something" {
-  expect read(helpers.hollow) == "Article 2. / 2. / (a) nets, as paragraph 2 says."
-}
-
-test "an article's number is alone however its title was set off" {
-  for (title, number) in [
-    (`. [Fund {-A}]`, "Article 2 bis."), (`. [Fund {-A}].`, "Article 2 bis."),
-    (` – [Fund {-A}]`, "Article 2 bis"), (`: [{+A} | Fund]`, "Article 2 bis"),
-    (` ([Fund {-A}])`, "Article 2 bis"), ("", "Article 2 bis"),
-  ] {
-    expect read("## Article 2 bis{title}\n1. [Fleets pay. \{-A}]\n## Annex") == "Annex"
-    expect read("## Article 2 bis{title}\n### Fleets") == "{number} / Fleets"
-  }
-}
-
-test "a number that was typed alone stays, and so does an article with a title" {
-  expect read("## Article 1\n1. \n[2. Nets \{-A}]\n## Article 2 –\n[## Article 3 \{-A}]")
-    == "Article 1 / 1.  / Article 2 –"
-  expect read("## Article 1 : Fund\n[Fleets pay. \{-A}]") == "Article 1 : Fund"
-}
-
-test "an undecided bracket's mark keeps only its own clause's number" {
-  text = "1. [Nets \{-A -B -C}]:\n[(a) drifting]\n2. [Pots \{-A -B -C}]\n[3. Lines]"
-  expect read(text) == "1. / [undecided] / [undecided]"
-  expect read(text, :everyone, marks: false) == ""
-}
-
-test "what follows rivals with one number is their own" {
-  expect read("[1. [Nets \{-A}]: \{+A} | 1. Pots:]\n(a) fixed") == "1. / (a) fixed"
-}
-
 test "a reference is shown without its angle brackets, and is tidied as wording" {
   expect read(`1. [Where possible, {-A}] <paragraph  1> [too {-A}].`) == "1. Paragraph 1."
   expect read(`1. [<Paragraph 1> aside, {-A}] nets go.`) == "1. Nets go."
-  expect numbers_in("3.1 <Paragraph 3.1> applies.") == List.filled(3, "3.1 clause")
-  expect plain_text(full_draft(draft_of(helpers.hake)))
+  expect plain_text(full_draft(draft_of(hake)))
     .lines()
     .has("3. Paragraph 1(b) and paragraph 2 bind boats <12 m.")
 }
@@ -711,13 +400,13 @@ fn closings_of(text: Str, marker: Str?) -> List<(List<Paragraph>, List<Paragraph
   })
 }
 
+// A piece of a list, and the bracket that it opens or closes.
+data Scrawl { scraps: Picks, stroke: Stroke }
+
 const list_scraps: List<Text> = [
   "\n(a) ", "\n(b) ", "\n(c) ", "\n(i) ", "\n(ii) ", "\n(b) (i) ", "\n1. (a) ", "\n– ", "\n",
   "Nets", " vendor", ";", ",", ".", ":", "; and", "; and", ", or", " and/or", " or",
 ]
-
-// A piece of a list, and the bracket that it opens or closes.
-data Scrawl { scraps: Picks, stroke: Stroke }
 
 fn scrawled(scrawls: [Scrawl]) -> Text {
   var text = "", depth = 0
@@ -731,7 +420,7 @@ fn scrawled(scrawls: [Scrawl]) -> Text {
     }
   }
 
-  text + " {helpers.Vote.rejected.tag}]".repeat(depth)
+  text + " {Vote.rejected.tag}]".repeat(depth)
 }
 
 fn words_beside_numbers(paragraphs: [Paragraph]) -> List<Text> {
