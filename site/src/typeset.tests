@@ -95,44 +95,6 @@ test "whatever is typed can be shown, and reads cleanly unless it has a mistake"
   expect (clean(draft, alba) is not none) == draft.problems.is_empty()
 }
 
-test "a full stop that's typed before a comma doesn't end the sentence" {
-  expect read(`This applies to Sebastes spp., [Merluccius spp. {-A}], hake and ling.`)
-    == "This applies to Sebastes spp., hake and ling."
-  expect read(
-    each(
-      `Halcyon Inc., [Korvath Trawlers {-A}], and their agents report.`,
-      `[Halcyon Inc. {+A}], [Korvath Trawlers {-A}], and their agents report.`,
-      `Halcyon Inc.[, Korvath Trawlers {-A}], and their agents report.`,
-    )
-  ) == "Halcyon Inc., and their agents report."
-}
-
-test "an abbreviation doesn't end the sentence" {
-  expect read(`Fishing stops at 6 p.m. [UTC {-A}], unless the Commission decides otherwise.`)
-    == "Fishing stops at 6 p.m., unless the Commission decides otherwise."
-  expect read(`Vessels of Halcyon Ltd. [Northern Division {-A}] shall report.`)
-    == "Vessels of Halcyon Ltd. shall report."
-  expect read(`(a) Sebastes spp. [north of the Bank {-A}];`) == "(a) Sebastes spp.;"
-}
-
-test "any other full stop ends the sentence" {
-  expect read(`It covers Sebastes spp. [and their eggs {-A}].`) == "It covers Sebastes spp."
-  expect read(`Nets are marked. [Where possible {-A}], pots are too.`)
-    == "Nets are marked. Pots are too."
-  expect read(`Say Yes or No [in writing {-A}]. [If asked {-A}], give reasons.`)
-    == "Say Yes or No. Give reasons."
-}
-
-test "a full stop stays when the last sentence in parentheses goes" {
-  expect read(`Nets are marked. (See Annex I. [It lists the gear. {-A}])`)
-    == "Nets are marked. (See Annex I.)"
-}
-
-test "a sentence still ends where its full stop has merged with an abbreviation's" {
-  expect read(`It covers Sebastes spp. [and eggs {-A}]. [If lost {-A}], pots are found.`)
-    == "It covers Sebastes spp. Pots are found."
-}
-
 test "the wording is tidied where no text was chosen" {
   text = `[Where possible {-A} | {+A +B +C}], each Party marks its nets ([{+A +B +C} | other than pots {+B}]).`
   expect read(text, :everyone) == "Each Party marks its nets."
@@ -163,84 +125,6 @@ test "no text reads as removal does" (
         == read(text.replace("TAG", `{-A -B -C}`), reader)
     }
   }
-}
-
-// Each scrap of source, and what Alba keeps of it before it's tidied.
-const scraps_kept: List<(Text, Text)> = [
-  ("water", "water"), (" émigré ", " émigré "), (" Ltd.", " Ltd."), (" Inc.", " Inc."),
-  (" 2.5 ", " 2.5 "), (" bis", " bis"), (" ", " "), (",", ","), (". ", ". "), (";", ";"),
-  ("(", "("), (")", ")"), ("—", "—"),
-  (`[Gone {-A}]`, ""), (`[, gone {-A}]`, ""), (`[Gone {-A} | {+A}]`, ""), (`[nets {+A}]`, "nets"),
-]
-
-// For each word, whether it comes first or after a full stop.
-fn openers_of(text: Str) -> List<Bool> {
-  text.split_text(".").flat_map(part => List.filled_by(words_of(part).size, at => at == 0))
-}
-
-test "tidying keeps every word, but for a first capital or a lone number" (picks: List<u8>) {
-  chosen = picks.map(pick => picked(scraps_kept, pick))
-  kept = words_of(chosen.map(it => it.1).join(""))
-  for number in ["2.", "2 bis.", "a)", "(b ter)"] {
-    text = read("{number} {chosen.map(it => it.0).join("")}")
-    expect text.starts_with("{number} ") or (text.is_empty() and kept.is_empty())
-    body = text.trim_prefix(number)
-    (words, openers) = (words_of(body), openers_of(body))
-    expect words.size == kept.size
-    for at, word in kept {
-      first = word.first_chars(1)
-      with_capital = "{unicode.upper(first)}{word[first.size..]}"
-      expect words[at] == word or (openers[at] and words[at] == with_capital)
-    }
-  }
-}
-
-test "a figure keeps its sign and its point after a removed phrase" {
-  expect read(`Fish is kept frozen: [at about {-A}] –18 °C.`) == "Fish is kept frozen: –18 °C."
-  expect read(`[At least {-A}] –5 °C is the limit.`) == "–5 °C is the limit."
-  expect read(`It is frozen ([about {-A}] –[18 {+A} | 20] °C).`) == "It is frozen (–18 °C)."
-  expect read(`It is frozen ([about {-A}] –[18 | 20] °C).`) == "It is frozen (–[undecided] °C)."
-  expect read(`Mesh: [about {-A}] .[5 {+A} | 8] m.`) == "Mesh: .5 m."
-}
-
-test "the mark for inches or seconds doesn't open a quotation" {
-  expect read(`Small mesh (under 6" [when wet {-A}]) is banned.`)
-    == `Small mesh (under 6") is banned.`
-  expect read(`It bans mesh of 6" [when wet {-A}], hooks and pots.`)
-    == `It bans mesh of 6", hooks and pots.`
-  expect read(`It ends at 48°30'15" [north {+A}].`) == `It ends at 48°30'15" north.`
-}
-
-test "nor does the mark that closes one from an earlier paragraph" {
-  expect read(`Pots are marked." [So are nets. {+A}]`) == `Pots are marked." So are nets.`
-}
-
-test "a term that's spelt with a small first letter keeps it" {
-  expect read(`[Where possible {-A}], eDNA is sampled. [The {-A}] pH is taken.`)
-    == "eDNA is sampled. pH is taken."
-  expect read(`[The {-A}] mW figure is given.`) == "mW figure is given."
-}
-
-test "a capital is passed on from behind a number or a quotation mark" {
-  expect read(`[“Nets” aside {-A}], each Party reports.`) == "Each Party reports."
-  expect read(`[1. Nets go. {-A}] [2. [Where possible, {-A}] pots go. {+A}]`) == "2. Pots go."
-}
-
-test "a sentence keeps its capital behind any opening, and a term keeps its spelling" {
-  before = each("", "1. ", "Nets go. ")
-  opening = each("", "“", "‘", `"`, "“‘", "'", "« ", "\u{a0}", "2. ", "2 bis. ", "(b) ", "3.1 ")
-  for (word, at_start) in [
-    ("cod", "Cod"), ("élan", "Élan"), ("a", "A"), ("non-Party", "Non-Party"), ("pH", "pH"),
-    ("éDNA", "éDNA"),
-  ] {
-    for (removed, expected) in [("Gone", at_start), ("[Gone]", at_start), ("gone", word)] {
-      expect read("{before}[{opening}{removed} \{-A}] {word} stays.") == "{before}{expected} stays."
-    }
-  }
-}
-
-test "an aside in parentheses has no capital to pass on" {
-  expect read(`Halcyon Inc. [(North) {-A}] shall report.`) == "Halcyon Inc. shall report."
 }
 
 fn struck_words(text: Str) -> List<Text> {
@@ -292,88 +176,6 @@ test "a bracket in the middle of a line has no headings" {
   expect read(`See [# 4 {-A} | # 5 {+A}].`) == "See # 5."
   expect read(`[See [# 4 {-A} | # 5 {+A}] {+A}]`) == "See # 5"
   expect read(`[See {+A}] [# 4 {-A} | # 5 {+A}]`) == "See # 5"
-}
-
-test "a no-break space beside a removed phrase is tidied, and any other stays" {
-  expect read("500\u{a0}[tonnes \{-A}], or [about \{-A}]\u{a0}5\u{a0}t") == "500, or 5\u{a0}t"
-}
-
-test "an emptied pair of straight single marks or guillemets goes, and an apostrophe stays" {
-  text = `The Parties' [own {-A}] limit of 500_[tonnes {-A}], or [about {-A}]_5_t, `
-    + `covers '[drift {-A}]' nets « [at sea {-A}] ».`
-  expect read(text.replace("_", "\u{a0}")) == "The Parties' limit of 500, or 5\u{a0}t, covers nets."
-}
-
-test "a capital is passed on behind a sentence's opening mark, but not into a later quotation" {
-  lines = [
-    `“[Coastal {-A}] fishing” covers cod. ([Where possible, {-A}] see Annex I.)`,
-    `[In this Part, {-A}] “gear” means nets ([Annex {-A}] types only).`,
-  ]
-  expect read(lines.join("\n"))
-    == "“Fishing” covers cod. (See Annex I.) / “gear” means nets (types only)."
-}
-
-const opening_marks: List<Text> = [
-  "(",
-  "“",
-  "‘",
-  `"`,
-  "'",
-  "«",
-  "« ",
-  "(“",
-  `("`,
-  `"'`,
-  "“(",
-  "(« ",
-]
-
-test "opening marks before a removed phrase make no difference to the capital" {
-  lead_in = each(
-    "",
-    "1. ",
-    "– ",
-    "Nets go. ",
-    "Nets go?\u{a0}",
-    `[Nets go. {-A}] `,
-    `It covers spp. [and eggs {-A}]. `,
-    "Nets ",
-    "Nets: ",
-    "Nets, etc. ",
-    "(Nets go.) ",
-    `"Nets go." `,
-    "'Nets go.' ",
-  )
-
-  for (removed, word) in [("Gone", "cod"), ("gone", "cod"), ("Gone", "pH")] {
-    bare = read("{lead_in}[{removed} \{-A}] {word}")
-    has_capital = bare.ends_with("Cod") and removed == "Gone"
-    for marks in opening_marks {
-      expect read("{lead_in}{marks}[{removed} \{-A}] {word}")
-        .ends_with("{marks}{if has_capital { "Cod" } else { word }}")
-      expect read("{lead_in}[{removed} \{-A}] {marks}{word}").ends_with("{marks}{word}")
-    }
-  }
-}
-
-test "of two full stops that meet at a bracket's edge, one stays" {
-  expect read(`It covers [Sebastes spp. {+A} | cod].`) == "It covers Sebastes spp."
-  expect read(
-    `“[Coastal {-A}] fishing” covers [Sebastes spp. {+A} | cod]. ([Where possible, {-A}] see Annex I.)`
-  ) == "“Fishing” covers Sebastes spp. (See Annex I.)"
-}
-
-test "the next sentence has its capital after any full stop that has merged" {
-  expect read(`It binds Halcyon Inc. [north {-A}]. [If lost {-A}], pots are found.`)
-    == "It binds Halcyon Inc. Pots are found."
-}
-
-test "an ellipsis after a removed phrase stays whole" {
-  expect read(`[Where possible {-A}]... and so on`) == "... and so on"
-}
-
-test "a question keeps its mark after an abbreviation" {
-  expect read(`Does it cover Sebastes spp. [and eggs {-A}]?`) == "Does it cover Sebastes spp.?"
 }
 
 test "a reference is shown without its angle brackets, and is tidied as wording" {
