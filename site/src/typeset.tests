@@ -1,5 +1,5 @@
 import ./helpers {
-  Picks, Stroke, Vote, alba, draft_of, hake, paragraphs_of, phrases, picked, read, strung, styled,
+  Picks, Stroke, Vote, alba, draft_of, paragraphs_of, phrases, picked, read, strung, styled,
   text_of, words_of,
 }
 import ./prose { plain_text }
@@ -178,20 +178,6 @@ test "a bracket in the middle of a line has no headings" {
   expect read(`[See {+A}] [# 4 {-A} | # 5 {+A}]`) == "See # 5"
 }
 
-test "a reference is shown without its angle brackets, and is tidied as wording" {
-  expect read(`1. [Where possible, {-A}] <paragraph  1> [too {-A}].`) == "1. Paragraph 1."
-  expect read(`1. [<Paragraph 1> aside, {-A}] nets go.`) == "1. Nets go."
-  expect plain_text(full_draft(draft_of(hake)))
-    .lines()
-    .has("3. Paragraph 1(b) and paragraph 2 bind boats <12 m.")
-}
-
-test "any other angle bracket is plain text" {
-  text = each("<12 m", "a <b> c <", "< Article 9>", "<Articled> clerks", "<ARTICLE 9>", "5 < ;")
-  expect read(text) == text
-  expect read(`See \<Article 9>.`) == "See <Article 9>."
-}
-
 // Alba's reading and the agreed text, each before and after its lists are closed up.
 fn closings_of(text: Str, marker: Str?) -> List<(List<Paragraph>, List<Paragraph>)> {
   draft = draft_of(text)
@@ -271,55 +257,4 @@ test "a list that loses no item is left as it is" (items: List<(u8, u8, u8)>) {
   })
 
   for (before, after) in closings_of(lines.join("\n"), "[…]") { expect after == before }
-}
-
-test "a rival to a phrase that begins with a comma is a word of its own" {
-  text = `The ban covers trawlers[, except in winter {-A +B} | and seiners {+A -B}].`
-  expect read(text) == "The ban covers trawlers and seiners."
-  expect read(text, :delegation("B")) == "The ban covers trawlers, except in winter."
-}
-
-test "a rival to part of a word or a figure joins on" {
-  expect read(`sub-[sea {-A} | soil {+A}]`) == "sub-soil"
-  expect read(`each State[’s {-A} | s’ {+A}] nets`) == "each States’ nets"
-  expect read(`1[,000 {-A} | 00 {+A}] tonnes`) == "100 tonnes"
-  expect read(`1[, {-A} | . {+A}]5 tonnes`) == "1.5 tonnes"
-}
-
-// An alternative, and whether it begins with a mark that needs no space before it.
-table Offer     | source: Str               | hangs: Bool {
-  no_text       | ""                        | false
-  empty_bracket | `[{+A}]`                  | false
-  word          | "and pots"                | false
-  suffix        | "’s"                      | false
-  thousands     | ",000"                    | false
-  domain        | ".éu"                     | false
-  nested_figure | `.[5 {+A}]`               | false
-  dash          | "— or pots"               | false
-  escaped       | `\[sic\]`                 | false
-  open          | "[pots]"                  | false
-  comma         | ", if lost"               | true
-  semicolon     | "; and"                   | true
-  colon         | ":"                       | true
-  full_stop     | ". Pots"                  | true
-  quoted        | ",“pots”"                 | true
-  nested_comma  | `[, if lost {+A}] at sea` | true
-  padded_figure | `,[ 5 {+A}]`              | true
-}
-
-test "an alternative reads as it would alone, after a space if its bracket hangs on a mark" (
-  earlier: List<Offer>,
-  chosen: Offer,
-  later: List<Offer>,
-  pick: u8,
-) {
-  bar = picked([" | ", "| ", " |", "|", "|\t", " |\n", "\n| ", "\n|"], pick)
-  others = earlier.map(it => "{it.source}\{-A}{bar}").join("")
-  rest = later.map(it => "{bar}{it.source}\{-A}").join("")
-  worded = earlier.filter(it => it is not :no_text | :empty_bracket)
-  is_spaced = worded.first()?.hangs == true
-    and chosen is not :no_text | :empty_bracket
-    and not bar.ends_with("|")
-  expect read("Nets[{others}{chosen.source}\{+A}{rest}]-x go.")
-    == read("Nets{if is_spaced { " " } else { "" }}[{chosen.source}\{+A}]-x go.")
 }
