@@ -101,3 +101,10 @@ test "a reference's words are shown and counted in its dispute" {
   expect tab.texts(css(".dispute .excerpt")) == ["under paragraph 1"]
   expect tab.texts(css(".dispute small")) == ["3 words"]
 }
+
+test "an excerpt has no notation, and its words are counted across its lines" {
+  tab = open_with(`[1. See \[sic\] <paragraph 1>.` + "\n" + `2. Nets [all {+A}] go. {+A +B -C}]`)
+  expect tab.texts(css(".dispute strong"))[0] == "Cora objects"
+  expect tab.texts(css(".dispute small"))[0] == "8 words"
+  expect tab.texts(css(".dispute .excerpt"))[0] == "1. See [sic] paragraph 1. ¶ 2. Nets […] go."
+}

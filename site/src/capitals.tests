@@ -20,6 +20,10 @@ test "a capital is passed on from behind a number or a quotation mark" {
   expect read(`[1. Nets go. {-A}] [2. [Where possible, {-A}] pots go. {+A}]`) == "2. Pots go."
 }
 
+test "it's passed on from behind an escape too" {
+  expect read(`[\[Sic\] nets {-A}] pots go.`) == "Pots go."
+}
+
 test "a sentence keeps its capital behind any opening, and a term keeps its spelling" {
   before = each("", "1. ", "Nets go. ")
   opening = each("", "“", "‘", `"`, "“‘", "'", "« ", "\u{a0}", "2. ", "2 bis. ", "(b) ", "3.1 ")

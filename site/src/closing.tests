@@ -162,6 +162,15 @@ test "a joining word whose rival was removed still moves" {
   expect read("(a) nets; / {item} / (c) [pots \{-A}].") == "(a) nets; and / (b) lines."
 }
 
+test "a removed “but” is no rival, so the word before it stays" {
+  expect read(`(a) nets; / (b) lines; [and {+A}] [but {-A}] / (c) [pots {-A}].`)
+    == "(a) nets; / (b) lines; and"
+}
+
+test "a list that's numbered with figures isn't closed up" {
+  expect read(`(1) nets; / (2) lines; and / (3) [pots {-A}].`) == "(1) nets; / (2) lines; and"
+}
+
 // What's removed from straight after a conjunction, and whether that's only its rival.
 table Loss     | source: Str                  | is_rival: Bool {
   nothing      | ""                           | true

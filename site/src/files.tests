@@ -17,6 +17,18 @@ test "a draft with work in it is only replaced after a yes, and Undo brings it b
   expect tab.value("Source") == "{roll}Mine."
 }
 
+test "loading the sample is undone and redone by keys" {
+  tab = open_with("Mine.")
+  tab.click("Draft")
+  tab.click("Load the sample")
+  tab.click("Replace")
+  expect tab.is_visible("3 of 15 brackets settled")
+  tab.press_in("Source", "ctrl+z")
+  expect tab.value("Source") == "{roll}Mine."
+  tab.press_in("Source", "ctrl+y")
+  expect source_in(tab) == desk.sample
+}
+
 test "the source is downloaded as it was typed" {
   tab = open_with(`[Île {+A}]`)
   tab.click("Draft")

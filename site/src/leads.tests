@@ -84,6 +84,18 @@ test "a clause that begins a later alternative is counted and cited" {
     == "1. Fleets report yearly. They pay a levy. / 2. See [removed: paragraph 2]."
 }
 
+test "so are the items of a list that begins one" {
+  text = `## Article 1 / 1. Fleets report. [They pay. {-A +B} | / (a) nets; and / `
+    + `(b) pots. {+A -B}] / 2. See <paragraph 1(b) of Article 1>.`
+  expect read_renumbered(text)
+    == "Article 1 / 1. Fleets report. / (a) nets; and / (b) pots. / "
+      + "2. See paragraph 1(b) of Article 1."
+  expect read_renumbered(text, :delegation("B"))
+    .ends_with(" / 2. See [removed: paragraph 1(b) of Article 1].")
+  expect read_renumbered(text, :delegation("C"))
+    .ends_with(" / 2. See [undecided: paragraph 1(b) of Article 1].")
+}
+
 test "an item that's left with only its number before a later alternative goes" {
   expect read_renumbered(`(a) [nets; {-A} | / (b) pots; {+A}] / (c) lines.`)
     == "(a) pots; / (b) lines."

@@ -8,6 +8,13 @@ test "a list that loses its clause's opening stays a list of its own" {
     == "{banned} / [opening removed] / (a) pots; and / (b) traps."
 }
 
+test "the lists on either side of a removed opening each close up, and each count from (a)" {
+  text = `1. Banned: / (a) nets; and / (b) [lines {-A}]. / [2. Allowed: {-A}] / (a) [pots {-A}]; / `
+    + `(b) traps; / (c) cages; or / (d) [hooks {-A}]. / 3. Done.`
+  expect read_renumbered(text)
+    == "1. Banned: / (a) nets. / [opening removed] / (a) traps; or / (b) cages. / 2. Done."
+}
+
 test "a removed opening is marked however its list begins, and whatever ends the list before" {
   for (typed, reading) in [
     (`[2. Allowed: / (a) pots; {-A}] / (b) traps.`, "[opening removed] / (a) traps."),

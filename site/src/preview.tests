@@ -189,6 +189,25 @@ test "a delegation gets its own reading when its code begins another's" {
   expect tab.texts(css(".paper .caption, .paper p")) == ["As preferred by Korvath", "Pots go."]
 }
 
+test "the first delegation's reading is shown once the chosen one has left" {
+  tab = open_with(`Nets [shall {+A} | may {+B}] go.`)
+  tab.click("Clean reading")
+  tab.click(role(:button, "Brin"))
+  expect tab.texts(css(".paper p")) == ["Nets may go."]
+  tab.type("Source", "@A Alba\n@C Cora\nNets [shall \{+A} | may] go.")
+  expect tab.texts(css(".paper .caption, .paper p")) == ["As preferred by Alba", "Nets shall go."]
+}
+
+test "with no delegations, nothing is agreed and the page asks for one" {
+  tab = open_tab("/")
+  tab.type("Source", "Nets [shall] go.")
+  expect tab.is_visible("Nobody is at the table. Add a line such as @KOR Korvath.")
+  tab.click("Agreed text")
+  expect tab.texts(css(".paper p")) == ["Nets […] go."]
+  tab.click("Clean reading")
+  expect tab.is_visible("Name a delegation first, with a line such as @KOR Korvath.")
+}
+
 test "while the source has a mistake, no clean text can be read or copied" {
   tab = open_with(`Nets never {+A -B}] go.`)
   for mode in ["Agreed text", "Clean reading"] {

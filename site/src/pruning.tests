@@ -1,5 +1,5 @@
 // What becomes of a paragraph's number once its wording has been removed.
-import ./helpers { alba, draft_of, hollow, picked, read }
+import ./helpers { alba, draft_of, hollow, picked, read, read_renumbered }
 import ./prose { plain_text }
 import ./typeset { clean }
 
@@ -56,6 +56,13 @@ test "a number that was typed alone stays, and so does an article with a title" 
   expect read("## Article 1\n1. \n[2. Nets \{-A}]\n## Article 2 –\n[## Article 3 \{-A}]")
     == "Article 1 / 1.  / Article 2 –"
   expect read("## Article 1 : Fund\n[Fleets pay. \{-A}]") == "Article 1 : Fund"
+}
+
+test "wording in escaped brackets keeps its clause, and goes with it" {
+  text = `1. [\[Reserved\] {+A}] / 2. \[Reserved\] [soon {-A}]. / 3. [\[Reserved\] {-A}] / `
+    + "4. See <paragraph 2> and <paragraph 3>."
+  expect read_renumbered(text)
+    == "1. [Reserved] / 2. [Reserved]. / 3. See paragraph 2 and [removed: paragraph 3]."
 }
 
 test "an undecided bracket's mark keeps only its own clause's number" {
