@@ -350,12 +350,12 @@ fn words_at_stake(draft: Draft, decided: [Decision]) -> Map<Branch, Int> {
   stakes
 }
 
-// A bracket's own marks only part two words if it has a blank just inside it.
+// A bracket only parts two words if it has a blank just inside it.
 fn wording_of(token: Token) -> Str {
   match token.kind {
-    :words | :escape | :reference | :line_break => token.wording()
-    :open(_) | :close(_) if token.text.size > 1 => " "
-    else => ""
+    :line_break => " "
+    :open(_) | :close(_) if token.is_padded() => " "
+    else => if token.is_wording() { token.wording() } else { "" }
   }
 }
 

@@ -89,13 +89,34 @@ pub fn Span.has(self, at: Int) -> Bool { @start <= at < @end }
 
 pub fn Token.span(self) -> Span { Span { start: @start, end: @start + @text.size } }
 
-// A reference's words are those between its angle brackets.
+// Whether it's part of a paragraph's text, and not notation. It may have only blanks.
+pub fn Token.is_wording(self) -> Bool { @kind is :words | :escape | :reference }
+
+pub fn Token.is_visible_wording(self) -> Bool { @is_wording() and not @text.is_blank() }
+
+// For finding what comes next in the source, where a heading's "#" counts as much as a word.
+pub fn Token.is_content(self) -> Bool { @is_visible_wording() or @kind == :heading }
+
+// What it says, without an escape's backslash or a reference's angle brackets.
 pub fn Token.wording(self) -> Str {
-  if @kind == :reference { @text[1..@text.size - 1] } else { @text }
+  match @kind {
+    :escape => @text[1..]
+    :reference => @text[1..@text.size - 1]
+    else => @text
+  }
 }
 
-pub fn Token.has_wording(self) -> Bool {
-  @kind is :words | :escape | :reference | :heading and not @text.is_blank()
+// A "[", "|", "]" or tag takes the blanks that lay it out, so it can have a line break too.
+pub fn Token.breaks_line(self) -> Bool { @text.has('\n') }
+
+// Whether it's a "[" or a "|" with a blank after it, or a "]" with one before it. A line break
+// counts as a blank.
+pub fn Token.is_padded(self) -> Bool {
+  match @kind {
+    :open(_) | :close(_) => @text.size > 1
+    :bar(_) => not @text.ends_with("|")
+    else => false
+  }
 }
 
 // The bracket of which this is the "[", a "|" or the "]".

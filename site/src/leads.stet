@@ -11,10 +11,10 @@ pub fn leads_in(draft: Draft) -> Map<Int, Lead> {
   var hangs = Map<Int, Bool>()
   for at, mark in draft.tokens {
     (:open(bracket) | :bar(bracket)) = mark.kind else continue
-    first = first_wording(draft, at) else continue
+    first = first_content(draft, at) else continue
     if mark.kind is :bar(_) and starts_paragraph(draft, at, first) {
       leads[draft.tokens[at + 1].start] = :new_paragraph
-    } else if hangs.get(bracket) == true and not mark.text.ends_with("|") {
+    } else if hangs.get(bracket) == true and mark.is_padded() {
       leads[draft.tokens[at + 1].start] = :space
     }
 
@@ -24,23 +24,23 @@ pub fn leads_in(draft: Draft) -> Map<Int, Lead> {
   leads
 }
 
-// The first token with wording in the alternative that a "[" or a "|" begins, however deep it is.
-fn first_wording(draft: Draft, mark: Int) -> Int? {
+// The first wording or heading in the alternative that a "[" or a "|" begins, however deep it is.
+fn first_content(draft: Draft, mark: Int) -> Int? {
   for at in mark + 1..draft.tokens.size {
     if draft.tokens[at].within.size <= draft.tokens[mark].within.size { break }
-    if draft.tokens[at].has_wording() { return at }
+    if draft.tokens[at].is_content() { return at }
   }
 
   none
 }
 
 fn starts_paragraph(draft: Draft, bar: Int, first: Int) -> Bool {
-  if draft.tokens[bar + 1..first].any(it => it.text.has('\n')) { return false }
+  if draft.tokens[bar + 1..first].any(it => it.breaks_line()) { return false }
   token = draft.tokens[first]
 
   // A heading can follow its rival on one line, and would make a heading of what it ran on from.
   if token.kind == :heading { return true }
-  draft.tokens[bar].text.has('\n')
+  draft.tokens[bar].breaks_line()
     and not follows_a_bracket(token, draft)
     and split_number(token.text, wording_after(token, draft))?.style is some(:clause | :item)
 }
@@ -56,7 +56,8 @@ fn begins_with_punctuation(draft: Draft, at: Int) -> Bool {
 // What comes straight after a token, past its rivals and any bracket's edge that has no blank.
 fn text_after(draft: Draft, at: Int) -> Str {
   for next in draft.tokens[at + 1..] {
-    if next.kind is :bar(_) | :tag(_) or next.text is "[" | "]" { continue }
+    if next.kind is :bar(_) | :tag(_) { continue }
+    if next.kind is :open(_) | :close(_) and not next.is_padded() { continue }
     if not are_rivals(next.within, draft.tokens[at].within) { return next.wording() }
   }
 

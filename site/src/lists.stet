@@ -20,9 +20,10 @@ pub fn Lists.new(draft: Draft, decided: [Decision]) -> Lists {
   outline = outline_of(draft.provisions, at => is_reached(draft.provisions[at].within, restored))
   var wordings = List.filled(draft.provisions.size, Wording {})
   for token in draft.tokens {
-    if token.kind is not :words | :escape | :reference { continue }
-    if not is_reached(token.within, restored) { continue }
+    if not token.is_wording() or not is_reached(token.within, restored) { continue }
     edit wording = wordings[outline.provision_at(token, draft)]
+
+    // A reference keeps its angle brackets here, so that nothing inside it is part of an ending.
     wording.whole.add(token.text)
     if is_reached(token.within, decided) {
       wording.kept.add(token.text)

@@ -150,7 +150,6 @@ pub fn address_of_bracket(draft: Draft, bracket: Int) -> Text {
   span = draft.brackets[bracket].span
   from = draft.tokens.partition_point(it => it.start < span.start)
   inside = draft.tokens[from..draft.tokens.partition_point(it => it.start < span.end)]
-  first =
-    inside.find_where(it => it.kind is :words | :escape | :reference and not it.text.is_blank())
+  first = inside.find_where(it => it.is_visible_wording())
   draft.outline.address(draft.outline.place_at(inside[first else 0], draft))
 }

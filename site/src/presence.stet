@@ -38,11 +38,11 @@ fn absences_in(draft: Draft, reader: Reader) -> Absences {
   decided = decide(draft, reader)
   var absences = Absences {}
   for token in draft.tokens {
-    if token.kind is not :words | :escape | :reference { continue }
+    if not token.is_wording() { continue }
     fate = fate_within(token.within, draft, reader, decided)
     if fate == :kept { continue }
     provision = draft.outline.provision_at(token, draft)
-    if not has_wording(token, draft.provisions[provision]) { continue }
+    if not is_more_than_number(token, draft.provisions[provision]) { continue }
     edit places = if fate == :removed { absences.removed } else { absences.undecided }
     add_owners(edit places, draft, provision)
   }
@@ -50,8 +50,9 @@ fn absences_in(draft: Draft, reader: Reader) -> Absences {
   absences
 }
 
-fn has_wording(token: Token, owner: Provision) -> Bool {
-  if owner.start == token.start { owner.has_words } else { has_words(token.text) }
+// Whether a token has a word besides any number that it begins its provision with.
+fn is_more_than_number(token: Token, owner: Provision) -> Bool {
+  if owner.start == token.start { owner.has_words } else { has_words(token.wording()) }
 }
 
 // Adds a provision's place, and those of the clause and the article that it's in.

@@ -75,14 +75,16 @@ fn Scan.read(edit self, token: Token, draft: Draft) {
   match token.kind {
     :line_break => @stages = [:nothing]
     :open(_) => {
-      if token.text.has('\n') { @stages = [:nothing] }
+      if token.breaks_line() { @stages = [:nothing] }
       @open.push((@stages, @stages))
     }
     :bar(_) | :close(_) => @end_alternative(token)
     :heading => @add_heading(token)
     :words if not follows_a_bracket(token, draft) => @add_wording(token, @add_numbers(token, draft))
-    :words | :escape | :reference | :mistake => @add_wording(token, token.text)
-    :roll_call | :tag(_) => {}
+
+    // The full draft shows a mistake as text, so it can begin a paragraph too.
+    :mistake => @add_wording(token, token.text)
+    else => if token.is_wording() { @add_wording(token, token.wording()) }
   }
 }
 
@@ -93,7 +95,7 @@ fn Scan.end_alternative(edit self, token: Token) {
     @stages = before
     @open.push((before, ends))
   } else {
-    @stages = if token.text.has('\n') { [:nothing] } else { ends }
+    @stages = if token.breaks_line() { [:nothing] } else { ends }
   }
 }
 
@@ -214,7 +216,7 @@ fn mark_lead_in(edit found: List<Provision>, first: Int) {
 // Such wording can come first in a reading, but it wasn't typed as the paragraph's number.
 pub fn follows_a_bracket(token: Token, draft: Draft) -> Bool {
   earlier = draft.tokens[..draft.tokens.partition_point(it => it.start < token.start)]
-  earlier.last() is some(previous) and previous.kind is :close(_) and not previous.text.has('\n')
+  earlier.last() is some(previous) and previous.kind is :close(_) and not previous.breaks_line()
 }
 
 // The next wording on the token's line. It's from the source, so that every view has the same

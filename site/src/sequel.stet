@@ -37,7 +37,7 @@ fn sequels(draft: Draft, at: Int, rest: Str) -> List<Sequel> {
     if token.kind == :line_break and within.starts_with(token.within) { line_breaks += 1 }
     if line_breaks > 1 { break }
     text = past_blanks(token.text)
-    if not token.has_wording() or text.is_empty() or are_rivals(token.within, within) { continue }
+    if not token.is_content() or text.is_empty() or are_rivals(token.within, within) { continue }
 
     // No reading gets this far into an alternative without its first wording.
     if found.last() is some(last) and token.within.starts_with(draft.tokens[last.token].within) {

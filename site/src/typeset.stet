@@ -24,7 +24,7 @@ pub fn full_draft(draft: Draft) -> List<Paragraph> {
   decided = decide(draft, :everyone)
   var galley = Galley {}
   for token in draft.tokens {
-    if token.kind is :open(_) | :bar(_) and token.text.has('\n') { galley.end_paragraph() }
+    if token.kind is :open(_) | :bar(_) and token.breaks_line() { galley.end_paragraph() }
     if token.kind == :heading and galley.has_body_text() { galley.end_paragraph() }
     match token.kind {
       :open(bracket) => galley.add(Run { role: :open, text: "[", bracket })
@@ -208,8 +208,10 @@ fn worded_brackets(parts: [Part]) -> Set<Int> {
 fn opening_words(draft: Draft) -> Map<Int, Text> {
   var openings = Map<Int, Text>(), is_line_empty = true
   for token in draft.tokens {
-    if token.text.has('\n') { is_line_empty = true }
-    if token.kind is not :words | :reference { continue }
+    if token.breaks_line() { is_line_empty = true }
+
+    // An escape is passed over, so that "\[Sic\]" begins with its capital.
+    if not token.is_wording() or token.kind == :escape { continue }
     opens_line = is_line_empty
     is_line_empty = opens_line and token.text.is_blank()
     if token.within.is_empty() { continue }
@@ -309,6 +311,7 @@ fn Galley.add_lead(edit self, lead: Lead) {
 
 // A blank just inside "[" or "]" counts as outside it, so it parts the words whichever is taken.
 fn Galley.add_padding(edit self, token: Token) {
+  proved require token.kind is :open(_) | :close(_)
   claim @keeps_marks(old self)
   claim @keeps_order(old self)
   claim @words()
@@ -319,9 +322,9 @@ fn Galley.add_padding(edit self, token: Token) {
     }
 
   proof wording.wordless_ends(@words(), " ")
-  if token.text.has('\n') {
+  if token.breaks_line() {
     @end_paragraph()
-  } else if token.text.size > 1 {
+  } else if token.is_padded() {
     @add(Run { role: :wording, text: " " })
   }
 }
@@ -343,7 +346,7 @@ fn Galley.add_text(
 
   run = Run {
     role: :wording,
-    text: token.text,
+    text: token.wording(),
     bracket: token.within.last()?.bracket,
     is_struck,
     provision,
@@ -353,11 +356,10 @@ fn Galley.add_text(
     :words if @is_at_start() and not follows_a_bracket(token, draft) =>
       @add_first_words(run, wording_after(token, draft))
     :words if @begins_article(token, draft.provisions[provision]) => @add_article(run)
-    :words | :mistake => @add(run)
-    :escape => @add(Run { ..run, text: token.text[1..] })
+    :words | :escape | :mistake => @add(run)
     :reference => {
       at = draft.tokens.partition_point(it => it.start < token.start)
-      @add(Run { ..run, role: :reference(at), text: token.wording() })
+      @add(Run { ..run, role: :reference(at) })
     }
     :line_break => @end_paragraph()
     :heading => {
@@ -462,11 +464,9 @@ pub fn excerpts(draft: Draft) -> Map<Branch, Text> {
     if token.kind is :tag(_) { continue }
     edit excerpt = found.get_or_insert(token.within.last() else continue, "")
     match token.kind {
-      :words | :reference => excerpt.add(token.wording())
-      :escape => excerpt.add(token.text[1..])
       :line_break => excerpt.add(" ¶ ")
       :open(_) => excerpt.add("[…]")
-      else => {}
+      else => if token.is_wording() { excerpt.add(token.wording()) }
     }
   }
 
