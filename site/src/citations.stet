@@ -1,10 +1,9 @@
 // Reads the words of a reference, such as "Article 3, paragraph 2" or "paragraph 2 of Article 3".
 import unicode
+import ./characters { past_blanks, split_word }
 import ./draft { Span }
-import ./numbering { past_blanks }
-import ./numerals {
-  base_of, past_figures, plain_number, position_of_letters, position_of_roman, split_word,
-}
+import ./numbering { is_item_number }
+import ./numerals { base_of, past_figures, plain_number, position_of_letters, position_of_roman }
 import ./provisions { Level }
 
 pub table Division | level: Level {
@@ -121,11 +120,7 @@ fn split_enclosed(text: Str) -> (Str, Str)? {
   number = plain_number(numeral)
   is_numeral = position_of_letters(base_of(number)) is not none
     or position_of_roman(base_of(number)) is some(1..)
-  if is_numeral and numbering.split_item("({numeral}) ")?.wording == "" {
-    (numeral, after)
-  } else {
-    none
-  }
+  if is_numeral and is_item_number("({numeral})") { (numeral, after) } else { none }
 }
 
 fn Reader.note(edit self, edit path: List<Step>, division: Division, offset: Int, size: Int) {

@@ -18,6 +18,12 @@ pub data Span { start: Int, end: Int }
 // One alternative of one bracket, by their positions.
 pub data Branch { bracket: Int, alternative: Int }
 
+// Whether two things are in different alternatives of one bracket, so that no reading has both.
+pub fn are_rivals(one: [Branch], other: [Branch]) -> Bool {
+  shared = one.common_prefix(other).size
+  shared < min(one.size, other.size) and one[shared].bracket == other[shared].bracket
+}
+
 pub data Alternative {
   // These are by the delegations' codes.
   stances: Map<Text, Stance> = Map(),

@@ -1,5 +1,6 @@
 // Reads and rewrites how an item of a list ends, as in "; and".
 import unicode
+import ./characters { before_blanks, is_only_separators, parts_words }
 import ./layout { ends_in, fixed_in, text_in }
 import ./prose { Paragraph, Run, marks_in }
 import ./wording { is_wordless }
@@ -31,7 +32,7 @@ pub fn Mark.is_stop(self) -> Bool { self is :full_stop | :question | :exclamatio
 // How some wording of the source ends. Its last mark may be inside a quotation or parentheses.
 pub fn typed_ending(text: Str) -> Ending {
   trimmed = before_blanks(text)
-  if split_word(trimmed) is some((before, word)) and trimmed.ends_with(word.text) {
+  if split_conjunction(trimmed) is some((before, word)) and trimmed.ends_with(word.text) {
     return Ending { mark: last_mark(before), word }
   }
 
@@ -44,7 +45,7 @@ pub fn ending_of(paragraph: Paragraph) -> Ending {
   claim if result.word is some(word) { layout.has_last_word(paragraph, word.text) }
 
   text = " {text_of(paragraph.runs)}"
-  (before, word) = split_word(text) else return Ending { mark: last_mark(text) }
+  (before, word) = split_conjunction(text) else return Ending { mark: last_mark(text) }
   Ending { mark: last_mark(before), word }
 }
 
@@ -57,8 +58,8 @@ pub fn has_only_conjunction(paragraph: Paragraph) -> Bool {
   body = paragraph.runs.filter(run => run.role != :label)
   if not paragraph.has_removal or body.any(run => run.role != :wording) { return false }
   text = " {text_of(body)}"
-  (before, word) = split_word(text) else return false
-  if not has_no_words(before) { return false }
+  (before, word) = split_conjunction(text) else return false
+  if not is_only_separators(before) { return false }
   proof ending_begins_earlier(text, 0, before.size, word.text)
   true
 }
@@ -73,27 +74,8 @@ pub fn has_other_words(text: Str) -> Bool {
     )
 }
 
-fn has_no_words(text: Str) -> Bool {
-  claim if result { is_wordless(text) }
-
-  var rest = text
-  loop {
-    var after = rest
-    char = after.next_char() else return true
-    if not parts_words(char) { return false }
-    proof wording.stripped_again(text, rest, after)
-    rest = after
-  }
-}
-
-fn parts_words(char: Char) -> Bool {
-  char.is_space()
-    or char is '(' | ')' | '“' | '”' | '‘' | '’' | '"' | '\'' | '«' | '»'
-    or char is ',' | '—' | '–' | ';' | ':' | '.' | '?' | '!'
-}
-
 // The conjunction that a text ends with, and what comes before the blanks that set it off.
-fn split_word(text: Str) -> (Str, Conjunction)? {
+fn split_conjunction(text: Str) -> (Str, Conjunction)? {
   claim if result is some((before, word)) {
     text.starts_with(before) and ends_in(text, before.size, word.text)
   }
@@ -109,18 +91,6 @@ fn split_word(text: Str) -> (Str, Conjunction)? {
 
 fn last_mark(text: Str) -> Mark {
   Mark.all.last_where(it => text.ends_with(it.text)) else :unmarked
-}
-
-fn before_blanks(text: Str) -> Str {
-  claim text.starts_with(result) and is_wordless(text.bytes[result.size..])
-
-  var rest = text
-  loop {
-    var before = rest
-    char = before.next_back() else return rest
-    if not char.is_space() { return rest }
-    rest = before
-  }
 }
 
 // Gives a paragraph another ending, in place of its own conjunction, semicolon or comma. `bracket`
@@ -160,14 +130,14 @@ fn stem_of(text: Str, wanted: Mark) -> Str {
   claim text.starts_with(result)
   claim is_wordless(text.bytes[result.size..]) or layout.ends_in_conjunction(text, result.size)
 
-  before: Str = if split_word(text) is some((found, _)) { found } else { text }
+  before: Str = if split_conjunction(text) is some((found, _)) { found } else { text }
   if last_mark(before) == wanted or not last_mark(before).parts_items() { return before }
   stem = before_blanks(before[..before.size - 1])
   proof wording.wordless_join(
     before.bytes[stem.size..before.size - 1],
     before.bytes[before.size - 1..],
   )
-  proof if split_word(text) is some((_, word)) {
+  proof if split_conjunction(text) is some((_, word)) {
     ending_begins_earlier(text, stem.size, before.size, word.text)
   }
 

@@ -1,8 +1,8 @@
 // Finds the later alternatives that don't join straight on to the wording before their bracket.
 import unicode
-import ./draft { Draft, Lead, Token }
+import ./draft { Draft, Lead, Token, are_rivals }
 import ./numbering { split_number }
-import ./provisions { are_rivals, follows_a_bracket, wording_after }
+import ./provisions { follows_a_bracket, wording_after }
 
 pub fn leads_in(draft: Draft) -> Map<Int, Lead> {
   var leads = Map<Int, Lead>()

@@ -1,9 +1,10 @@
 // The lettered and Roman lists that a reader would have if their removed wording were put back.
+import ./characters { has_words }
 import ./decisions { Decision }
 import ./draft { Draft }
 import ./endings { Ending, has_other_words, typed_ending }
 import ./outline { Outline, outline_of }
-import ./provisions { Level, Provision, has_words }
+import ./provisions { Level, Provision }
 import ./reading { is_reached }
 
 // These are the provisions that an item begins and ends in.

@@ -1,5 +1,6 @@
 // Tells a paragraph's number from its wording. A bullet counts as a number.
 import unicode
+import ./characters { past_blanks }
 import ./prose { Style }
 import ./wording { with_text }
 
@@ -39,6 +40,12 @@ pub fn split_item(text: Str) -> Numbered? {
 
 pub fn past_item(text: Str) -> Text { split_item(text)?.wording else text }
 
+// Whether the whole of a text is an item's number, as "(b)" and "(ii bis)" are.
+pub fn is_item_number(text: Str) -> Bool {
+  (first, second) = cut_word(text) else return one_word_style(text) == :item
+  inserted_style(first, second) == :item
+}
+
 fn split_undotted(text: Str) -> Numbered? {
   claim if result is some(found) { has_words_of(found, text) }
 
@@ -49,7 +56,7 @@ fn split_undotted(text: Str) -> Numbered? {
     return Numbered { number: "{first} {second}", style, wording: after }
   }
 
-  style = try (simple_style(first) else joined_style(first))
+  style = try one_word_style(first)
   Numbered { number: first, style, wording: rest }
 }
 
@@ -63,18 +70,7 @@ fn cut_word(text: Str) -> (Str, Str)? {
   if after.size == rest.size { none } else { (word, after) }
 }
 
-pub fn past_blanks(text: Str) -> Str {
-  claim wording.is_stripped(text, result)
-
-  var rest = text
-  loop {
-    var after = rest
-    char = after.next_char() else return rest
-    if not char.is_space() { return rest }
-    proof wording.stripped_again(text, rest, after)
-    rest = after
-  }
-}
+fn one_word_style(number: Str) -> Style? { simple_style(number) else joined_style(number) }
 
 // A paragraph that begins "2." is a clause, and one that begins "(b)", "(iii)" or "a)" is an item.
 fn simple_style(number: Str) -> Style? {

@@ -1,5 +1,6 @@
 // Reads and writes the numerals of articles, clauses and items.
 import unicode
+import ./characters { past_blanks, split_word }
 import ./numbering { insertions }
 
 // A number however it's spaced or punctuated, so "2ter." is "2 ter", and "(b)" is "b".
@@ -20,19 +21,17 @@ pub fn past_figures(text: Str) -> Str? {
   var rest = past_digits(text)
   if rest.size == text.size { return none }
   while rest.starts_with(".") and rest.get(1) is some('0'..='9') { rest = past_digits(rest[1..]) }
-  (word, after) = split_word(numbering.past_blanks(rest))
+  (word, after) = split_word(past_blanks(rest))
   if insertions.has(word) { return after }
   if split_word(rest).0.is_empty() { rest } else { none }
 }
 
 fn past_digits(text: Str) -> Str { text.trim_start_chars(ascii_set("0123456789")) }
 
-pub fn split_word(text: Str) -> (Str, Str) { unicode.split_prefix_where(text, unicode.is_letter) }
-
 // The number in a heading such as "Article 5 bis. Scope", and all that follows it.
 pub fn split_article(heading: Str) -> (Str, Str)? {
   (word, rest) = split_word(heading.trim_start())
-  figures = numbering.past_blanks(rest)
+  figures = past_blanks(rest)
   if word.lower_ascii() != "article" or figures.size == rest.size { return none }
   after = try past_figures(figures)
   number = figures[..figures.size - after.size]

@@ -1,10 +1,11 @@
 // Keeps a lettered list apart from the one before it, when a reading removes its clause's opening.
+import ./characters { has_words }
 import ./decisions { Decision }
-import ./draft { Draft }
+import ./draft { Draft, are_rivals }
 import ./layout
 import ./presence { Presence }
 import ./prose { Paragraph, Run }
-import ./provisions { Level, Provision, are_rivals, has_words }
+import ./provisions { Level, Provision }
 import ./reading { is_reached }
 
 // The provisions of a clause, and of the "(a)" that its list is typed from.

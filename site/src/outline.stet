@@ -1,8 +1,8 @@
 // Counts provisions, and says which belongs to which. The source has an outline of them all, and
 // each reading has one of those that it hasn't removed.
-import ./draft { Branch, Draft, Token }
+import ./draft { Branch, Draft, Token, are_rivals }
 import ./numerals { letters, roman }
-import ./provisions { Level, Provision, are_rivals }
+import ./provisions { Level, Provision }
 
 // A place in the count. It has one provision, or several rivals that were typed with one number.
 pub data Place {

@@ -1,10 +1,11 @@
 // What a reading has made of each provision.
+import ./characters { has_words }
 import ./decisions { Decision, is_rejected }
 import ./draft { Branch, Draft, Token }
 import ./layout
 import ./numerals { plain_number }
 import ./prose { Paragraph, Run, is_number_alone }
-import ./provisions { Provision, has_words }
+import ./provisions { Provision }
 import ./reading { Fate, Reader, decide }
 
 // An `undecided` provision is hidden, but only because a bracket is undecided.

@@ -1,7 +1,7 @@
 // Text that's ready to show.
+import ./characters { is_only_separators }
 import ./draft { Branch }
 import ./layout
-import ./wording
 
 pub type Role =
   | wording
@@ -61,20 +61,11 @@ pub fn is_number_alone(paragraph: Paragraph) -> Bool {
 
   first = paragraph.runs.first() else return false
   (first.role == :article or (first.role == :label and paragraph.style == :clause))
-    and paragraph.runs[1..].all(run => run.role == :wording and is_punctuation(run.text))
-}
-
-fn is_punctuation(text: Str) -> Bool {
-  claim if result { wording.is_wordless(text) }
-
-  var rest = text
-  loop {
-    var after = rest
-    char = after.next_char() else return true
-    if char == '-' or not sets_off_a_number(char) { return false }
-    proof wording.stripped_again(text, rest, after)
-    rest = after
-  }
+    and paragraph.runs[1..].all(run => {
+      run.role == :wording
+        and is_only_separators(run.text)
+        and run.text.chars.all(sets_off_a_number)
+    })
 }
 
 pub fn sets_off_a_number(char: Char) -> Bool {

@@ -1,6 +1,6 @@
 // Finds the headings, clauses, items and other paragraphs of the source, in all its alternatives.
-import unicode
-import ./draft { Branch, Draft, Token }
+import ./characters { has_words }
+import ./draft { Branch, Draft, Token, are_rivals }
 import ./numbering { Numbered, split_item, split_number }
 import ./numerals { base_of, plain_number, position_of_letters, position_of_roman, split_article }
 
@@ -35,14 +35,6 @@ pub data Provision {
   // The level whose count starts again after it, as after the words that lead in to a list.
   restarts: Level? = none,
 }
-
-// Whether two things are in different alternatives of one bracket, so that no reading has both.
-pub fn are_rivals(one: [Branch], other: [Branch]) -> Bool {
-  shared = one.common_prefix(other).size
-  shared < min(one.size, other.size) and one[shared].bracket == other[shared].bracket
-}
-
-pub fn has_words(text: Str) -> Bool { text.chars.any(unicode.is_word_char) }
 
 // What a line has so far.
 type Stage = nothing | heading_mark | clause_number | item_number | wording

@@ -1,8 +1,7 @@
 // Reads on past a reference, in every way that the brackets after it could be decided.
-import ./draft { Draft }
-import ./numbering { past_blanks }
-import ./numerals { past_figures, split_word }
-import ./provisions { are_rivals }
+import ./characters { past_blanks, split_word }
+import ./draft { Draft, are_rivals }
+import ./numerals { past_figures }
 
 // What's left to read of a token. It `is_past_removal` if other wording has to go for it to be
 // next.
