@@ -4,9 +4,9 @@ import storage
 import extra/undo
 import ./disputes { ranked }
 import ./draft { Branch }
+import ./excerpts { excerpts_in }
 import ./hyphens
 import ./parser
-import ./typeset
 import ./standing
 
 pub const sample: Str = embed "sample.txt"
@@ -35,11 +35,11 @@ pub live room = @draft.delegations
 
 pub live standings = standing.standings(@draft)
 pub live disputes = ranked(@draft)
-live excerpts = typeset.excerpts(@draft)
+live short_forms = excerpts_in(@draft)
 pub live can_undo = @history.can_undo()
 pub live can_redo = @history.can_redo()
 
-pub fn excerpt(branch: Branch) -> Text { @excerpts.get(branch) else "(no text)" }
+pub fn excerpt(branch: Branch) -> Text { @short_forms.get(branch) else "(no text)" }
 
 fn forget_history() {
   keep_typing.stop()

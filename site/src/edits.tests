@@ -1,6 +1,6 @@
+import ./full_draft { full_draft }
 import ./helpers { Stroke, picked, read, roll, text_of }
 import ./prose { plain_text }
-import ./typeset { full_draft }
 
 fn tagged(text: Str, code: Str, stance: Stance) -> Text {
   with_stance("{roll}{text}", Branch { bracket: 0, alternative: 0 }, code, stance).trim_prefix(roll)

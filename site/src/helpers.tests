@@ -60,6 +60,10 @@ pub const phrases: List<Text> = [
   `[Gone {-A -B -C}]`, `[kept {+A +B +C}]`, "[open]",
 ]
 
+// One sentence, which each reader reads in another way.
+pub const nets =
+  `Nets [shall {+A -B} | may {+B}] be marked[, if [over 2 km {+A -C}] long, {+A -B +C}] at sea.`
+
 // A short treaty with holes in its numbers, and references across them.
 pub const hake: Text = [
   "## Article 1. Scope",

@@ -1,8 +1,8 @@
 // What counts as a paragraph's number, in the full draft and in the readings.
+import ./full_draft { full_draft }
 import ./helpers { Picks, alba, draft_of, paragraphs_of, phrases, picked, read, strung, styled }
 import ./prose { Paragraph }
 import ./reading { Reader }
-import ./typeset { full_draft }
 
 // The forms of a number
 

@@ -8,11 +8,11 @@ import ./desk
 import ./draft { Delegation, Stance }
 import ./fair_copy { fair_copy, marked_in }
 import ./flags { Flag }
+import ./full_draft { full_draft }
 import ./paper { Paper }
 import ./prose { Paragraph, plain_text }
 import ./reading { Reader }
 import ./selection
-import ./typeset
 
 table Mode | label: Str {
   full     | "Full draft"
@@ -38,7 +38,7 @@ live rival = if @mode == :reading {
 }
 
 live paragraphs: List<Paragraph>? = match @mode {
-  :full => typeset.full_draft(desk.draft)
+  :full => full_draft(desk.draft)
   :agreed => reading_for(:everyone)
   :reading if @reader is some(reader) => reading_for(:delegation(reader.code))
   :reading => List<Paragraph>()

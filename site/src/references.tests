@@ -1,7 +1,7 @@
 // How a reference reads, and when it's marked.
+import ./full_draft { full_draft }
 import ./helpers { draft_of, hake, hollow, read, read_renumbered }
 import ./prose { plain_text }
-import ./typeset { full_draft }
 
 // As wording
 

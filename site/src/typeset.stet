@@ -1,46 +1,18 @@
-// Lays tokens out as paragraphs, either with all their brackets or as a clean reading.
+// Lays tokens out as paragraphs, as a clean reading.
 import unicode
 import ./closing { Plan, plans_for }
-import ./draft { Branch, Draft, Lead, Token }
+import ./draft { Draft }
 import ./endings { Ending, ending_of, has_only_conjunction, with_ending }
+import ./galley { Galley }
 import ./layout
-import ./numbering { Numbered, past_item, split_item, split_number }
-import ./numerals { split_article }
+import ./numbering { past_item, split_number }
 import ./presence { vacant_numbers }
 import ./prose {
   Paragraph, Run, all_marks, are_legible, is_mark, is_number_alone, marks_in, sets_off_a_number,
 }
-import ./provisions { Provision, follows_a_bracket, wording_after }
-import ./reading { Part, Reader, clean_reading, decide }
-import ./standing { has_lost }
+import ./provisions { wording_after }
+import ./reading { Part, Reader, clean_reading }
 import ./tidy { tidy }
-import ./wording { ended, with_text, words_in }
-
-part proofs/typeset
-
-type Galley { done: List<Paragraph> = [], current: Paragraph = Paragraph {} }
-
-pub fn full_draft(draft: Draft) -> List<Paragraph> {
-  decided = decide(draft, :everyone)
-  var galley = Galley {}
-  for token in draft.tokens {
-    if token.kind is :open(_) | :bar(_) and token.breaks_line() { galley.end_paragraph() }
-    if token.kind == :heading and galley.has_body_text() { galley.end_paragraph() }
-    match token.kind {
-      :open(bracket) => galley.add(Run { role: :open, text: "[", bracket })
-      :bar(bracket) => galley.add(Run { role: :bar, text: " | ", bracket })
-      :close(bracket) => galley.add(Run { role: :close, text: "]", bracket })
-      :tag(branch) => galley.add(Run { role: :tag(branch), text: "", bracket: branch.bracket })
-      else => {
-        is_struck =
-          draft.problems.is_empty() and token.within.any(it => has_lost(draft, decided, it))
-        galley.add_text(token, draft, is_struck: is_struck)
-      }
-    }
-  }
-
-  galley.finish()
-}
 
 // The brackets that a reading gets as far as, and leaves undecided.
 pub spec fn open_points(parts: [Part]) -> [Int?] {
@@ -165,7 +137,7 @@ fn laid_out(parts: [Part], draft: Draft, marker: Str?) -> List<Paragraph> {
 
   openings = opening_words(draft)
   worded = worded_brackets(parts)
-  var galley = Galley {}
+  var galley = Galley()
   for at, part in parts {
     invariant galley.is_legible() and galley.is_in_order()
     invariant galley.words() == layout.chosen_words(parts[..at], draft, marker else "")
@@ -273,202 +245,9 @@ fn tidied(paragraph: Paragraph) -> Paragraph? {
   Paragraph { ..paragraph, has_removal, runs: label + body }
 }
 
-fn Galley.add(edit self, take run: Run) {
-  claim @marks() == (old self).marks() + marks_in([old run])
-  claim if (old self).is_legible() and are_legible([old run]) { @is_legible() }
-  claim @words()
-    == if (old run).role == :gap {
-      (old self).words()
-    } else {
-      with_text((old self).words(), (old run).text)
-    }
+proof fn labels_are_not_marks(runs: [Run]) {
+  claim marks_in(runs.filter(run => run.role == :label)).size == 0
+  claim marks_in(runs.filter(run => run.role != :label)) == marks_in(runs)
 
-  claim identical(@done, old @done) and identical(@current.runs, old @current.runs + [old run])
-
-  proof wording.earlier_words_stay(
-    layout.all_words(@done),
-    words_in(layout.without_gaps(@current.runs)),
-    run.text,
-  )
-  @current.runs.push(run)
-}
-
-fn Galley.add_lead(edit self, lead: Lead) {
-  claim @keeps_marks(old self)
-  claim @keeps_order(old self)
-  claim @words() == ended((old self).words())
-
-  proof wording.wordless_ends(@words(), " ")
-  match lead {
-    :space => @add(Run { role: :wording, text: " " })
-    :new_paragraph => {
-      // The paragraph before has lost the bracket, and may be left with only its number.
-      @add(Run { role: :gap, text: "" })
-      @end_paragraph()
-    }
-  }
-}
-
-// A blank just inside "[" or "]" counts as outside it, so it parts the words whichever is taken.
-fn Galley.add_padding(edit self, token: Token) {
-  proved require token.kind is :open(_) | :close(_)
-  claim @keeps_marks(old self)
-  claim @keeps_order(old self)
-  claim @words()
-    == if token.text.size > 1 or token.text.has('\n') {
-      ended((old self).words())
-    } else {
-      (old self).words()
-    }
-
-  proof wording.wordless_ends(@words(), " ")
-  if token.breaks_line() {
-    @end_paragraph()
-  } else if token.is_padded() {
-    @add(Run { role: :wording, text: " " })
-  }
-}
-
-fn Galley.add_text(
-  edit self,
-  token: Token,
-  draft: Draft,
-  is_struck: Bool = false,
-  provision: Int = 0,
-) {
-  claim @keeps_marks(old self)
-  claim @keeps_order(old self)
-  claim if (old self).is_in_order() and token.kind is not :open(_) | :close(_) {
-    @words() == layout.with_part((old self).words(), Part { token, fate: :kept }, "")
-  }
-
-  claim if token.kind is :open(_) | :close(_) { identical(self, old self) }
-
-  run = Run {
-    role: :wording,
-    text: token.wording(),
-    bracket: token.within.last()?.bracket,
-    is_struck,
-    provision,
-  }
-
-  match token.kind {
-    :words if @is_at_start() and not follows_a_bracket(token, draft) =>
-      @add_first_words(run, wording_after(token, draft))
-    :words if @begins_article(token, draft.provisions[provision]) => @add_article(run)
-    :words | :escape | :mistake => @add(run)
-    :reference => {
-      at = draft.tokens.partition_point(it => it.start < token.start)
-      @add(Run { ..run, role: :reference(at) })
-    }
-    :line_break => @end_paragraph()
-    :heading => {
-      @current.style = if token.text.trim() == "#" { :title } else { :heading }
-      @current.heading = provision
-    }
-    :roll_call | :open(_) | :bar(_) | :close(_) | :tag(_) => {}
-  }
-}
-
-// Whether the paragraph has nothing yet, or only a clause's number.
-fn Galley.is_at_start(self) -> Bool {
-  @current.style is :plain | :clause
-    and @current.runs.all(run => run.role is :open | :bar | :gap | :label or run.text.is_blank())
-    and @current.runs.count(run => run.role == :label) < 2
-}
-
-fn Galley.begins_article(self, token: Token, provision: Provision) -> Bool {
-  provision.level == :article
-    and provision.start == token.start
-    and @current.runs.all(run => run.role == :gap or run.text.is_blank())
-}
-
-// The marks after the number go with it, so that tidying finds no seam before them.
-fn Galley.add_article(edit self, words: Run) {
-  proved require words.role == :wording
-  claim @keeps_marks(old self)
-  claim @keeps_order(old self)
-  claim @words() == with_text((old self).words(), words.text)
-
-  (_, after) = split_article(words.text) else panic("the source has an article here")
-  (_, title) = unicode.split_prefix_where(after, sets_off_a_number)
-  cut = words.text.size - title.size
-  number = words.text[..cut]
-  proof wording.text_cut(@words(), words.text, cut)
-  @add(Run { ..words, role: :article, text: number })
-  @add(Run { ..words, text: words.text[cut..] })
-}
-
-fn Galley.has_body_text(self) -> Bool {
-  @current.style is not :title | :heading
-    and @current.runs.any(run => run.role == :wording and not run.text.is_blank())
-}
-
-fn Galley.add_first_words(edit self, words: Run, following: Str) {
-  proved require words.role == :wording
-  claim @keeps_marks(old self)
-  claim if (old self).awaits_number() {
-    @is_in_order() and @words() == with_text((old self).words(), words.text)
-  }
-
-  var rest = words
-  if @current.style == :plain and split_number(rest.text, following) is some(found) {
-    @current.style = found.style
-    rest = @add_number(rest, found)
-  }
-
-  if @current.style == :clause and split_item(rest.text) is some(found) {
-    rest = @add_number(rest, found)
-  }
-
-  @add(rest)
-}
-
-// Returns what's left of the run.
-fn Galley.add_number(edit self, words: Run, found: Numbered) -> Run {
-  proved require words.role == :wording and numbering.has_words_of(found, words.text)
-  claim @keeps_marks(old self) and result.role == :wording
-  claim if (old self).awaits_number() {
-    @awaits_number()
-      and with_text(@words(), result.text) == with_text((old self).words(), words.text)
-  }
-
-  proof if @awaits_number() {
-    numbers_have_ended(@current.runs)
-    number_keeps_words(@words(), words.text, found)
-  }
-
-  @add(Run { ..words, role: :label, text: "{found.number} " })
-  Run { ..words, text: found.wording }
-}
-
-fn Galley.end_paragraph(edit self) {
-  claim @keeps_marks(old self)
-  claim @keeps_order(old self)
-  claim @words() == ended((old self).words()) and @current.runs.is_empty()
-
-  last = replace(edit @current, Paragraph {})
-  proof blanks_have_no_words(last.runs)
-  if last.runs.any(run => not run.text.is_blank()) { @done.push(last) }
-}
-
-fn Galley.finish(take self) -> List<Paragraph> {
-  @end_paragraph()
-  @done
-}
-
-// Each alternative that has text, on one line, for lists. A bracket inside it is cut down to "[…]".
-pub fn excerpts(draft: Draft) -> Map<Branch, Text> {
-  var found = Map<Branch, Text>()
-  for token in draft.tokens {
-    if token.kind is :tag(_) { continue }
-    edit excerpt = found.get_or_insert(token.within.last() else continue, "")
-    match token.kind {
-      :line_break => excerpt.add(" ¶ ")
-      :open(_) => excerpt.add("[…]")
-      else => if token.is_wording() { excerpt.add(token.wording()) }
-    }
-  }
-
-  found
+  if runs.size > 0 { labels_are_not_marks(runs[..runs.size - 1]) }
 }

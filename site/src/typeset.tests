@@ -1,11 +1,9 @@
+import ./full_draft { full_draft }
 import ./helpers {
-  Picks, Stroke, Vote, alba, draft_of, paragraphs_of, phrases, picked, read, strung, styled,
+  Picks, Stroke, Vote, alba, draft_of, nets, paragraphs_of, phrases, picked, read, strung, styled,
   text_of, words_of,
 }
-import ./prose { plain_text }
-
-const nets =
-  `Nets [shall {+A -B} | may {+B}] be marked[, if [over 2 km {+A -C}] long, {+A -B +C}] at sea.`
+import ./standing
 
 test "each reader gets their own text" {
   expect read(nets) == "Nets shall be marked, if over 2 km long, at sea."
@@ -19,20 +17,8 @@ test "marks can be left off the agreed text, but not off a delegation's" {
   expect read(nets, :delegation("C"), marks: false).contains("[undecided]")
 }
 
-test "the full draft keeps every alternative, even with a mistake" {
-  expect plain_text(full_draft(draft_of(nets)))
-    == "Nets [shall | may] be marked[, if [over 2 km] long,] at sea."
-  expect plain_text(full_draft(draft_of("a ] b [c"))) == "a ] b [c"
-}
-
 test "a blank just inside a bracket parts the words, and none is made up" {
   expect read(`nets[ and | or {+A} ]pots, sub-[sea | soil {+A}]`) == "nets or pots, sub-soil"
-}
-
-test "headings, clauses and items are recognized, and escapes are read" {
-  paragraphs = full_draft(draft_of("# T\n\n## H\n1. C\n(iii) I\n2.5 km \\[sic\\]"))
-  expect styled(paragraphs)
-    == ["title: T", "heading: H", "clause: 1. C", "item: (iii) I", "plain: 2.5 km [sic]"]
 }
 
 test "a bracket can hold a whole article" {
@@ -69,32 +55,6 @@ test "every reading matches a plain model" (strokes: List<Stroke>) {
   }
 }
 
-const scraps: List<Text> = [
-  "[",
-  "]",
-  "|",
-  `{+A}`,
-  `{-A -B -C}`,
-  `{`,
-  `\`,
-  "# ",
-  "(a) ",
-  "\n",
-  " ",
-  ",",
-  "é",
-  "@",
-  "<",
-  "<subparagraph (a)>",
-  "## Article 1",
-]
-
-test "whatever is typed can be shown, and reads cleanly unless it has a mistake" (picks: List<u8>) {
-  draft = draft_of(strung(scraps, picks))
-  expect full_draft(draft).sum(it => it.runs.count(run => run.role == :open)) == draft.brackets.size
-  expect (clean(draft, alba) is not none) == draft.problems.is_empty()
-}
-
 test "the wording is tidied where no text was chosen" {
   text = `[Where possible {-A} | {+A +B +C}], each Party marks its nets ([{+A +B +C} | other than pots {+B}]).`
   expect read(text, :everyone) == "Each Party marks its nets."
@@ -124,22 +84,6 @@ test "no text reads as removal does" (
       expect read(text.replace("TAG", `{+A +B +C}`), reader)
         == read(text.replace("TAG", `{-A -B -C}`), reader)
     }
-  }
-}
-
-fn struck_words(text: Str) -> List<Text> {
-  runs = full_draft(draft_of(text)).flat_map(it => it.runs)
-  runs.filter(run => run.is_struck).flat_map(run => words_of(run.text))
-}
-
-test "wording is only struck out of a sound draft, and only if no reading has it" (
-  strokes: List<Stroke>,
-) {
-  text = text_of(strokes)
-  wanted = ["A", "B", "C"].flat_map(code => words_of(read(text, :delegation(code))))
-  expect not struck_words(text).any(word => wanted.has(word))
-  for mistake in ["[", "]", "|", `{`, `[{+Z}]`, "@A Again"] {
-    expect struck_words("{mistake}\n{text}").is_empty()
   }
 }
 

@@ -1,9 +1,9 @@
 // What holds of a Galley between one token and the next.
-part of typeset
+part of galley
 
-spec fn Galley.marks(self) -> [Run] { all_marks(@done) + marks_in(@current.runs) }
+pub spec fn Galley.marks(self) -> [Run] { all_marks(@done) + marks_in(@current.runs) }
 
-spec fn Galley.is_legible(self) -> Bool {
+pub spec fn Galley.is_legible(self) -> Bool {
   are_legible(@current.runs) and every paragraph in @done { are_legible(paragraph.runs) }
 }
 
@@ -11,19 +11,12 @@ spec fn Galley.keeps_marks(self, was: Galley) -> Bool {
   if was.is_legible() { @is_legible() and @marks() == was.marks() }
 }
 
-proof fn labels_are_not_marks(runs: [Run]) {
-  claim marks_in(runs.filter(run => run.role == :label)).size == 0
-  claim marks_in(runs.filter(run => run.role != :label)) == marks_in(runs)
-
-  if runs.size > 0 { labels_are_not_marks(runs[..runs.size - 1]) }
-}
-
-spec fn Galley.words(self) -> [Int] {
+pub spec fn Galley.words(self) -> [Int] {
   layout.all_words(@done) + words_in(layout.without_gaps(@current.runs))
 }
 
 // Only the full draft has runs for "[" and "|", which may come before a number.
-spec fn Galley.is_in_order(self) -> Bool {
+pub spec fn Galley.is_in_order(self) -> Bool {
   layout.has_number_first(@current.runs)
     and are_numbers_spaced(@current.runs)
     and (every run in @current.runs { run.role is not :open | :bar })
