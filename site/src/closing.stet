@@ -1,16 +1,18 @@
-// Works out how each paragraph of a reading should end, once its lists have lost items.
+// Closes up the lists of a reading that have lost items. It plans how each paragraph should end,
+// and then rewrites those that have to change. The claims hold whatever the plans are.
 import ./decisions { Decision }
 import ./draft { Draft }
-import ./endings { Mark, ending_of, has_only_conjunction }
+import ./endings { Ending, Mark, ending_of, has_only_conjunction, with_ending }
+import ./layout
 import ./lists { Item, Lists }
 import ./presence { numbered_by }
-import ./prose { Paragraph }
+import ./prose { Paragraph, all_marks, bare_number, marks_in }
 import ./provisions { Level }
 import ./reading { Reader, decide, is_reached }
 
 // A paragraph's last mark, and the paragraph whose conjunction is to come after it. So a word can
 // be moved, but never made up.
-pub data Plan { mark: Mark, word_from: Int? }
+data Plan { mark: Mark, word_from: Int? }
 
 // A tidied paragraph. It ends in `provision`, and `is_bare` if it has no word but a conjunction.
 data Line { provision: Int, is_bare: Bool, as_tidied: Plan, plan: Plan }
@@ -26,8 +28,38 @@ type Closer {
   word_at: Map<Int, Int> = Map(),
 }
 
+pub fn closed_up(paragraphs: [Paragraph], draft: Draft, reader: Reader) -> List<Paragraph> {
+  claim all_marks(result) == all_marks(paragraphs)
+  claim layout.are_closed_up(result, paragraphs, paragraphs)
+
+  plans = plans_for(paragraphs, draft, reader)
+  var kept = List<Paragraph>()
+  for at, paragraph in paragraphs {
+    invariant all_marks(kept) == all_marks(paragraphs[..at])
+    invariant layout.are_closed_up(kept, paragraphs[..at], paragraphs)
+
+    match plans.get(at) {
+      none => kept.push(paragraph)
+      some(plan) if plan.word_from is not none or not has_only_conjunction(paragraph) =>
+        kept.push(as_planned(paragraph, plan, paragraphs))
+      some(_) => if paragraph.style == :clause { kept.push(bare_number(paragraph)) }
+    }
+  }
+
+  kept
+}
+
+fn as_planned(paragraph: Paragraph, plan: Plan, paragraphs: [Paragraph]) -> Paragraph {
+  claim marks_in(result.runs) == marks_in(paragraph.runs)
+  claim layout.is_reended(result, paragraph, paragraphs)
+
+  from = plan.word_from else return with_ending(paragraph, Ending { mark: plan.mark }, none)
+  ending = Ending { mark: plan.mark, word: ending_of(paragraphs[from]).word }
+  with_ending(paragraph, ending, paragraphs[from].runs.last()?.bracket)
+}
+
 // These are by position, for just the paragraphs that have to change.
-pub fn plans_for(paragraphs: [Paragraph], draft: Draft, reader: Reader) -> Map<Int, Plan> {
+fn plans_for(paragraphs: [Paragraph], draft: Draft, reader: Reader) -> Map<Int, Plan> {
   var plans = Map<Int, Plan>()
   if not draft.provisions.any(it => it.level is :letter | :roman) { return plans }
   decided = decide(draft, reader)

@@ -3,9 +3,9 @@
 import unicode
 import ./draft { Draft, Lead, Token }
 import ./layout
-import ./numbering { Numbered, split_item, split_number }
+import ./numbering { Numbered, sets_off_a_number, split_item, split_number }
 import ./numerals { split_article }
-import ./prose { Paragraph, Run, all_marks, are_legible, marks_in, sets_off_a_number }
+import ./prose { Paragraph, Run, all_marks, are_legible, marks_in }
 import ./provisions { Provision, follows_a_bracket, wording_after }
 import ./reading { Part }
 import ./wording { ended, with_text, words_in }

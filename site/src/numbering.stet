@@ -46,6 +46,11 @@ pub fn is_item_number(text: Str) -> Bool {
   inserted_style(first, second) == :item
 }
 
+// What can stand between a number and its title, as in "Article 5 – Scope".
+pub fn sets_off_a_number(char: Char) -> Bool {
+  char.is_space() or char is '.' | ',' | ':' | '-' | '–' | '—'
+}
+
 fn split_undotted(text: Str) -> Numbered? {
   claim if result is some(found) { has_words_of(found, text) }
 

@@ -2,9 +2,8 @@
 import ./characters { has_words }
 import ./decisions { Decision, is_rejected }
 import ./draft { Branch, Draft, Token }
-import ./layout
 import ./numerals { plain_number }
-import ./prose { Paragraph, Run, is_number_alone }
+import ./prose { Paragraph, Run }
 import ./provisions { Provision }
 import ./reading { Fate, Reader, decide }
 
@@ -12,7 +11,7 @@ import ./reading { Fate, Reader, decide }
 pub type Presence = shown | undecided | removed
 
 // The places of the source's outline that have wording which a reading doesn't show.
-data Absences { removed: Set<Int> = Set(), undecided: Set<Int> = Set() }
+pub data Absences { removed: Set<Int> = Set(), undecided: Set<Int> = Set() }
 
 // Wording that its reader opposes is removed, however the rest of its bracket is decided.
 fn fate_within(within: [Branch], draft: Draft, reader: Reader, decided: [Decision]) -> Fate {
@@ -35,7 +34,7 @@ fn is_opposed(draft: Draft, reader: Reader, branch: Branch) -> Bool {
   }
 }
 
-fn absences_in(draft: Draft, reader: Reader) -> Absences {
+pub fn absences_in(draft: Draft, reader: Reader) -> Absences {
   decided = decide(draft, reader)
   var absences = Absences {}
   for token in draft.tokens {
@@ -57,7 +56,7 @@ fn is_more_than_number(token: Token, owner: Provision) -> Bool {
 }
 
 // Adds a provision's place, and those of the clause and the article that it's in.
-fn add_owners(edit places: Set<Int>, draft: Draft, provision: Int) {
+pub fn add_owners(edit places: Set<Int>, draft: Draft, provision: Int) {
   var place = draft.outline.place(provision)
   if not places.add(place) { return }
   while place != 0 {
@@ -66,38 +65,6 @@ fn add_owners(edit places: Set<Int>, draft: Draft, provision: Int) {
       places.add(place)
     }
   }
-}
-
-// The positions of the paragraphs that removals have left with only a number, and with nothing of
-// their own under them.
-pub fn vacant_numbers(
-  paragraphs: [Paragraph],
-  draft: Draft,
-  reader: Reader,
-  shows_marks: Bool,
-) -> Set<Int> {
-  claim every at in result {
-    0 <= at < paragraphs.size and layout.has_only_number(paragraphs[at])
-  }
-
-  var vacant = Set<Int>(), occupied = Set<Int>()
-  if not paragraphs.any(is_number_alone) { return vacant }
-  absences = absences_in(draft, reader)
-  for at, paragraph in reverse paragraphs {
-    if is_number_alone(paragraph) and numbered_by(paragraph.runs[0], draft) is some(provision) {
-      place = draft.outline.place(provision)
-      is_open = absences.undecided.has(place)
-      has_lost = paragraph.has_removal or is_open or absences.removed.has(place)
-      if has_lost and not occupied.has(place) and not (is_open and shows_marks) {
-        vacant.add(at)
-        continue
-      }
-    }
-
-    for run in paragraph.runs { add_owners(edit occupied, draft, run.provision) }
-  }
-
-  vacant
 }
 
 // By provision. One is only shown if the typeset reading has its number, so the two can't disagree.

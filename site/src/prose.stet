@@ -1,7 +1,5 @@
 // Text that's ready to show.
-import ./characters { is_only_separators }
 import ./draft { Branch }
-import ./layout
 
 pub type Role =
   | wording
@@ -55,21 +53,10 @@ pub data Paragraph {
   runs: List<Run> = [],
 }
 
-// Whether a tidied paragraph is just a clause's or an article's number, and its punctuation.
-pub fn is_number_alone(paragraph: Paragraph) -> Bool {
-  claim if result { layout.has_only_number(paragraph) }
-
-  first = paragraph.runs.first() else return false
-  (first.role == :article or (first.role == :label and paragraph.style == :clause))
-    and paragraph.runs[1..].all(run => {
-      run.role == :wording
-        and is_only_separators(run.text)
-        and run.text.chars.all(sets_off_a_number)
-    })
-}
-
-pub fn sets_off_a_number(char: Char) -> Bool {
-  char.is_space() or char is '.' | ',' | ':' | '-' | '–' | '—'
+// A clause's number on a line of its own, to head whatever is left under it.
+pub fn bare_number(clause: Paragraph) -> Paragraph {
+  number = clause.runs.filter(run => run.role == :label)[0]
+  Paragraph { ..clause, has_removal: true, runs: [Run { ..number, text: number.text.trim_end() }] }
 }
 
 pub spec fn all_marks(paragraphs: [Paragraph]) -> [Run] {

@@ -1,7 +1,8 @@
 // Mends the spacing, punctuation and capitals where brackets were. It leaves the words alone, since
 // in a treaty even an "and" is somebody's position.
 import unicode
-import ./prose { Run, are_legible, is_mark, marks_in }
+import ./layout
+import ./prose { Paragraph, Run, all_marks, are_legible, bare_number, is_mark, marks_in }
 import ./quotes { Quotation, are_paired, can_open_quotation, may_precede_quotation }
 import ./wording { begins_with_separator, ended, is_wordless, with_text, words_in }
 
@@ -71,6 +72,44 @@ type Line {
   is_abbreviated: Bool = false,
   // These have read as far as the mending has got.
   quotations: List<Quotation> = [Quotation('\'', '\''), Quotation('«', '»')],
+}
+
+// An emptied clause keeps its number for now, and pruning.stet decides whether that stays.
+pub fn all_tidied(paragraphs: [Paragraph]) -> List<Paragraph> {
+  proved require every paragraph in paragraphs { are_legible(paragraph.runs) }
+  claim all_marks(result) == all_marks(paragraphs)
+  claim layout.are_tidied(result, paragraphs)
+
+  var kept = List<Paragraph>()
+  for at, paragraph in paragraphs {
+    invariant all_marks(kept) == all_marks(paragraphs[..at])
+
+    if tidied_paragraph(paragraph) is some(found) {
+      kept.push(found)
+    } else if paragraph.style == :clause {
+      kept.push(bare_number(paragraph))
+    }
+  }
+
+  kept
+}
+
+// A paragraph that has lost all its wording goes, and takes its number with it.
+fn tidied_paragraph(paragraph: Paragraph) -> Paragraph? {
+  proved require are_legible(paragraph.runs)
+  claim marks_in(result?.runs else []) == marks_in(paragraph.runs)
+  claim if result is some(kept) {
+    layout.is_tidied(kept, paragraph)
+  } else {
+    layout.is_emptied(paragraph)
+  }
+
+  label = paragraph.runs.filter(run => run.role == :label)
+  body = tidy(paragraph.runs.filter(run => run.role != :label))
+  proof labels_are_not_marks(paragraph.runs)
+  has_removal = paragraph.runs.any(run => run.role == :gap)
+  if body.is_empty() and has_removal { return none }
+  Paragraph { ..paragraph, has_removal, runs: label + body }
 }
 
 pub fn tidy(runs: [Run]) -> List<Run> {

@@ -1,18 +1,15 @@
 // Lays tokens out as paragraphs, as a clean reading.
 import unicode
-import ./closing { Plan, plans_for }
+import ./closing { closed_up }
 import ./draft { Draft }
-import ./endings { Ending, ending_of, has_only_conjunction, with_ending }
 import ./galley { Galley }
 import ./layout
 import ./numbering { past_item, split_number }
-import ./presence { vacant_numbers }
-import ./prose {
-  Paragraph, Run, all_marks, are_legible, is_mark, is_number_alone, marks_in, sets_off_a_number,
-}
+import ./prose { Paragraph, Run, all_marks, are_legible, is_mark }
 import ./provisions { wording_after }
+import ./pruning { pruned }
 import ./reading { Part, Reader, clean_reading }
-import ./tidy { tidy }
+import ./tidy { all_tidied }
 
 // The brackets that a reading gets as far as, and leaves undecided.
 pub spec fn open_points(parts: [Part]) -> [Int?] {
@@ -63,71 +60,13 @@ pub fn clean(draft: Draft, reader: Reader, marks_open_points: Bool = true) -> Li
   }
 
   parts = try clean_reading(draft, reader)
-  unclosed = all_tidied(laid_out(parts, draft, marker))
-  paragraphs = closed_up(unclosed, plans_for(unclosed, draft, reader))
-  pruned(paragraphs, vacant_numbers(paragraphs, draft, reader, marker is not none))
+  typeset = laid_out(parts, draft, marker)
+  tidied = all_tidied(typeset)
+  closed = closed_up(tidied, draft, reader)
+  pruned(closed, draft, reader, marker is not none)
 }
 
-fn closed_up(paragraphs: [Paragraph], plans: Map<Int, Plan>) -> List<Paragraph> {
-  claim all_marks(result) == all_marks(paragraphs)
-  claim layout.are_closed_up(result, paragraphs, paragraphs)
-
-  var kept = List<Paragraph>()
-  for at, paragraph in paragraphs {
-    invariant all_marks(kept) == all_marks(paragraphs[..at])
-    invariant layout.are_closed_up(kept, paragraphs[..at], paragraphs)
-
-    match plans.get(at) {
-      none => kept.push(paragraph)
-      some(plan) if plan.word_from is not none or not has_only_conjunction(paragraph) =>
-        kept.push(as_planned(paragraph, plan, paragraphs))
-      some(_) => if paragraph.style == :clause { kept.push(bare_number(paragraph)) }
-    }
-  }
-
-  kept
-}
-
-fn as_planned(paragraph: Paragraph, plan: Plan, paragraphs: [Paragraph]) -> Paragraph {
-  claim marks_in(result.runs) == marks_in(paragraph.runs)
-  claim layout.is_reended(result, paragraph, paragraphs)
-
-  from = plan.word_from else return with_ending(paragraph, Ending { mark: plan.mark }, none)
-  ending = Ending { mark: plan.mark, word: ending_of(paragraphs[from]).word }
-  with_ending(paragraph, ending, paragraphs[from].runs.last()?.bracket)
-}
-
-fn pruned(paragraphs: [Paragraph], vacant: Set<Int>) -> List<Paragraph> {
-  proved require every at in vacant {
-    0 <= at < paragraphs.size and layout.has_only_number(paragraphs[at])
-  }
-
-  claim all_marks(result) == all_marks(paragraphs)
-  claim layout.are_pruned(result, paragraphs)
-
-  var kept = List<Paragraph>()
-  for at, paragraph in paragraphs {
-    invariant all_marks(kept) == all_marks(paragraphs[..at])
-
-    if vacant.has(at) { continue }
-    is_bared = paragraph.has_removal and is_number_alone(paragraph)
-    kept.push(if is_bared { without_loose_marks(paragraph) } else { paragraph })
-  }
-
-  kept
-}
-
-// The dash in "Article 5 –" has nothing left to lead to.
-fn without_loose_marks(paragraph: Paragraph) -> Paragraph {
-  proved require layout.has_only_number(paragraph)
-  claim layout.is_cut_to_number(result, paragraph)
-
-  number = paragraph.runs[0]
-  (text, _) = unicode.split_suffix_where(number.text, it => it != '.' and sets_off_a_number(it))
-  Paragraph { ..paragraph, runs: [Run { ..number, text }] }
-}
-
-fn laid_out(parts: [Part], draft: Draft, marker: Str?) -> List<Paragraph> {
+pub fn laid_out(parts: [Part], draft: Draft, marker: Str?) -> List<Paragraph> {
   proved require if marker is some(text) { is_mark(text) }
   claim every paragraph in result { are_legible(paragraph.runs) }
   claim layout.lays_out(result, parts, draft, marker else "")
@@ -200,54 +139,4 @@ fn opening_words(draft: Draft) -> Map<Int, Text> {
   }
 
   openings
-}
-
-fn all_tidied(paragraphs: [Paragraph]) -> List<Paragraph> {
-  proved require every paragraph in paragraphs { are_legible(paragraph.runs) }
-  claim all_marks(result) == all_marks(paragraphs)
-  claim layout.are_tidied(result, paragraphs)
-
-  var kept = List<Paragraph>()
-  for at, paragraph in paragraphs {
-    invariant all_marks(kept) == all_marks(paragraphs[..at])
-
-    if tidied(paragraph) is some(found) {
-      kept.push(found)
-    } else if paragraph.style == :clause {
-      kept.push(bare_number(paragraph))
-    }
-  }
-
-  kept
-}
-
-// A clause's number on a line of its own, to head whatever is left under it.
-fn bare_number(clause: Paragraph) -> Paragraph {
-  number = clause.runs.filter(run => run.role == :label)[0]
-  Paragraph { ..clause, has_removal: true, runs: [Run { ..number, text: number.text.trim_end() }] }
-}
-
-// A paragraph that has lost all its wording goes, and takes its number with it.
-fn tidied(paragraph: Paragraph) -> Paragraph? {
-  proved require are_legible(paragraph.runs)
-  claim marks_in(result?.runs else []) == marks_in(paragraph.runs)
-  claim if result is some(kept) {
-    layout.is_tidied(kept, paragraph)
-  } else {
-    layout.is_emptied(paragraph)
-  }
-
-  label = paragraph.runs.filter(run => run.role == :label)
-  body = tidy(paragraph.runs.filter(run => run.role != :label))
-  proof labels_are_not_marks(paragraph.runs)
-  has_removal = paragraph.runs.any(run => run.role == :gap)
-  if body.is_empty() and has_removal { return none }
-  Paragraph { ..paragraph, has_removal, runs: label + body }
-}
-
-proof fn labels_are_not_marks(runs: [Run]) {
-  claim marks_in(runs.filter(run => run.role == :label)).size == 0
-  claim marks_in(runs.filter(run => run.role != :label)) == marks_in(runs)
-
-  if runs.size > 0 { labels_are_not_marks(runs[..runs.size - 1]) }
 }

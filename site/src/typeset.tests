@@ -1,7 +1,7 @@
 import ./full_draft { full_draft }
 import ./helpers {
-  Picks, Stroke, Vote, alba, draft_of, nets, paragraphs_of, phrases, picked, read, strung, styled,
-  text_of, words_of,
+  Picks, Stroke, alba, draft_of, nets, paragraphs_of, phrases, picked, read, strung, styled,
+  text_of,
 }
 import ./standing
 
@@ -120,85 +120,4 @@ test "a bracket in the middle of a line has no headings" {
   expect read(`See [# 4 {-A} | # 5 {+A}].`) == "See # 5."
   expect read(`[See [# 4 {-A} | # 5 {+A}] {+A}]`) == "See # 5"
   expect read(`[See {+A}] [# 4 {-A} | # 5 {+A}]`) == "See # 5"
-}
-
-// Alba's reading and the agreed text, each before and after its lists are closed up.
-fn closings_of(text: Str, marker: Str?) -> List<(List<Paragraph>, List<Paragraph>)> {
-  draft = draft_of(text)
-  [Reader.everyone, alba].map(reader => {
-    parts = clean_reading(draft, reader) else panic("the draft has a mistake")
-    before = all_tidied(laid_out(parts, draft, marker))
-    (before, closed_up(before, plans_for(before, draft, reader)))
-  })
-}
-
-// A piece of a list, and the bracket that it opens or closes.
-data Scrawl { scraps: Picks, stroke: Stroke }
-
-const list_scraps: List<Text> = [
-  "\n(a) ", "\n(b) ", "\n(c) ", "\n(i) ", "\n(ii) ", "\n(b) (i) ", "\n1. (a) ", "\n– ", "\n",
-  "Nets", " vendor", ";", ",", ".", ":", "; and", "; and", ", or", " and/or", " or",
-]
-
-fn scrawled(scrawls: [Scrawl]) -> Text {
-  var text = "", depth = 0
-  for scrawl in scrawls {
-    text.add(strung(list_scraps, scrawl.scraps))
-    match scrawl.stroke {
-      :open if depth < 3 => (text, depth) = ("{text}[", depth + 1)
-      :bar(vote) if depth > 0 => text.add(" {vote.tag} | ")
-      :close(vote) if depth > 0 => (text, depth) = ("{text} {vote.tag}]", depth - 1)
-      else => {}
-    }
-  }
-
-  text + " {Vote.rejected.tag}]".repeat(depth)
-}
-
-fn words_beside_numbers(paragraphs: [Paragraph]) -> List<Text> {
-  paragraphs.flat_map(paragraph => {
-    body = paragraph.runs.filter(run => run.role != :label).map(run => run.text).join("")
-    words_of(body.lower_ascii().replace("and/or", "and_or"))
-  })
-}
-
-test "however a list is typed, closing it up only moves or drops conjunctions" (
-  scrawls: List<Scrawl>,
-  has_marks: Bool,
-) {
-  conjunctions = ["and", "or", "and_or"]
-  for (before, after) in closings_of(
-    scrawled(scrawls),
-    if has_marks { some("[…]") } else { none },
-  ) {
-    (had, has) = (words_beside_numbers(before), words_beside_numbers(after))
-    expect has.filter(it => not conjunctions.has(it)) == had.filter(it => not conjunctions.has(it))
-    for word in conjunctions {
-      expect has.count(it => it == word) <= had.count(it => it == word)
-    }
-  }
-}
-
-// Each keeps a word of its own, or an undecided mark.
-const kept_items: List<Text> = [
-  "N Nets#",
-  `N [Nets {-A -B -C}] go#`,
-  `N Nets[# {-A -B -C}]`,
-  `[N Nets# {+A +B +C}]`,
-  "[N Nets#]",
-  "N [Nets]#",
-  `[N Nets# {+A +B +C} | N Pots; or\n(z) Lines.]`,
-  `N Nets#\n– [lost {-A -B -C}]#`,
-  `N Nets#\n[A note# {-A -B -C}]`,
-]
-
-test "a list that loses no item is left as it is" (items: List<(u8, u8, u8)>) {
-  lines = items.map(((form, number, end)) => {
-    picked(kept_items, form)
-      .replace(`\n`, "\n")
-      .replace("N ", picked(["(a) ", "(b) ", "(i) ", "(ii) ", "1. (a) "], number))
-      .replace("#", picked(["", ";", ".", ":", "; and", ", or", " and"], end))
-  })
-
-  for (before, after) in closings_of(lines.join("\n"), "[…]") { expect after == before }
 }

@@ -60,3 +60,10 @@ proof fn what_is_left_adds_words(line: Line, before: [Int], typed: Str, rest: St
     if begins_with_separator(closed) { wording.separator_comes_first(line.words(), closed) }
   }
 }
+
+proof fn labels_are_not_marks(runs: [Run]) {
+  claim marks_in(runs.filter(run => run.role == :label)).size == 0
+  claim marks_in(runs.filter(run => run.role != :label)) == marks_in(runs)
+
+  if runs.size > 0 { labels_are_not_marks(runs[..runs.size - 1]) }
+}
