@@ -1,5 +1,5 @@
 import ./helpers { Picks, Stroke, Vote, alba, draft_of, picked, read, strung, words_of }
-import ./reading { clean_reading }
+import ./reading { chosen_parts }
 import ./tidy { all_tidied }
 import ./typeset { laid_out }
 
@@ -230,7 +230,7 @@ test "one conjunction is never written over another" {
 fn closings_of(text: Str, marker: Str?) -> List<(List<Paragraph>, List<Paragraph>)> {
   draft = draft_of(text)
   [Reader.everyone, alba].map(reader => {
-    parts = clean_reading(draft, reader) else panic("the draft has a mistake")
+    parts = chosen_parts(draft, reader) else panic("the draft has a mistake")
     before = all_tidied(laid_out(parts, draft, marker))
     (before, closed_up(before, draft, reader))
   })

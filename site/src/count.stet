@@ -2,18 +2,21 @@
 import ./citations { Cited, cited_in }
 import ./directory { Directory }
 import ./draft { Draft, Token }
+import ./layout
+import ./numerals { with_article_number, with_label_number }
 import ./outline { Outline, outline_of }
-import ./presence { Presence }
+import ./presence { Presence, numbered_by }
+import ./prose { Paragraph, Run }
 
-pub type Flaw = removed | ambiguous | undecided
+type Flaw = removed | ambiguous | undecided
 
 // What a reference says in a reading, or else why it's marked.
-pub type Outcome = reads(Text) | marked(Flaw)
+type Outcome = reads(Text) | marked(Flaw)
 
 // The two outlines have the same places, under the source's numbers and under the reading's.
 pub type Count {
-  pub readonly typed: Outline,
-  pub readonly shown: Outline,
+  typed: Outline,
+  shown: Outline,
   presences: List<Presence>,
   in_source: Directory,
   as_typed: Directory,
@@ -38,8 +41,39 @@ pub fn Count.new(
   }
 }
 
+// Gives a number or a reference the text that it has in this count.
+pub fn Count.applied_to(self, run: Run, draft: Draft) -> Run {
+  claim layout.has_same_role(result, run)
+
+  match run.role {
+    :label | :article => @renumbered(run, draft)
+    :reference(at) => match @follow(draft.tokens[at], run.text, draft) {
+      :reads(text) => Run { ..run, text }
+      :marked(flaw) => {
+        typed = draft.tokens[at].wording().words().list().join(" ")
+        Run { ..run, role: :marked(at), text: "[{flaw.name}: {typed}]" }
+      }
+    }
+    else => run
+  }
+}
+
+fn Count.renumbered(self, run: Run, draft: Draft) -> Run {
+  place = @typed.place(numbered_by(run, draft) else return run)
+  (was, number) = (@typed.places[place].number, @shown.places[place].number)
+  if number == was { return run }
+  text = if run.role == :article {
+    with_article_number(run.text, number)
+  } else {
+    with_label_number(run.text, number)
+  }
+
+  is_item = @typed.places[place].level is :letter | :roman
+  Run { ..run, text, was: if is_item { "({was})" } else { was } }
+}
+
 // `words` are the reference's, once they've been tidied.
-pub fn Count.follow(self, reference: Token, words: Str, draft: Draft) -> Outcome {
+fn Count.follow(self, reference: Token, words: Str, draft: Draft) -> Outcome {
   // Each number that's shown leads to one place, which can be seen, and is the one that was named.
   claim if result is :reads(text) {
     cited_in(words) is some(typed_numbers)
@@ -107,4 +141,20 @@ fn Count.rewritten(self, words: Str, cited: [Cited], named: [List<Int>]) -> Text
   }
 
   text + words[copied..]
+}
+
+// A marked reference as it reads, with its token and its place in the source.
+pub data Marked { key token: Int, text: Text, address: Text }
+
+pub fn marked_in(paragraphs: [Paragraph], draft: Draft) -> List<Marked> {
+  var found = List<Marked>()
+  for paragraph in paragraphs {
+    for run in paragraph.runs {
+      :marked(token) = run.role else continue
+      address = draft.outline.address(draft.outline.place(run.provision))
+      found.push(Marked { token, text: run.text, address })
+    }
+  }
+
+  found
 }

@@ -2,9 +2,9 @@
 // and against what someone who follows them on the page would find.
 import unicode
 import ./draft { Draft }
-import ./fair_copy { fair_copy }
 import ./helpers { alba, paragraphs_of, picked, roll }
 import ./parser
+import ./pipeline { reading_for_page }
 import ./presence
 import ./prose { Paragraph }
 import ./reading { Reader }
@@ -311,8 +311,9 @@ test "however numbers and brackets are jumbled, renumbering leaves the wording a
 ) {
   draft = jumbled(picks)
   for reader in [Reader.everyone, alba] {
-    off = fair_copy(draft, reader, has_marks) else panic("the draft has a mistake")
-    on = fair_copy(draft, reader, has_marks, renumbers: true) else panic("the draft has a mistake")
+    off = reading_for_page(draft, reader, has_marks) else panic("the draft has a mistake")
+    on = reading_for_page(draft, reader, has_marks, renumbers: true)
+      else panic("the draft has a mistake")
     expect on.size == off.size
     for at, paragraph in on {
       (before, after) = (wording_of(off[at]).join(" "), wording_of(paragraph).join(" "))
@@ -334,7 +335,7 @@ test "however numbers and brackets are jumbled, no heading has wording from befo
   picks: List<u8>,
 ) {
   draft = jumbled(picks)
-  for paragraph in fair_copy(draft, alba) else panic("the draft has a mistake") {
+  for paragraph in reading_for_page(draft, alba) else panic("the draft has a mistake") {
     heading = paragraph.heading else continue
     for run in paragraph.runs {
       expect run.role == :undecided or run.text.is_blank() or run.provision >= heading

@@ -1,6 +1,6 @@
 import ./helpers { Stroke, alba, draft_of, nets, read, strung, styled, text_of, words_of }
+import ./pipeline { mended_reading }
 import ./prose { plain_text }
-import ./typeset { clean }
 
 test "the full draft keeps every alternative, even with a mistake" {
   expect plain_text(full_draft(draft_of(nets)))
@@ -53,5 +53,5 @@ const scraps: List<Text> = [
 test "whatever is typed can be shown, and reads cleanly unless it has a mistake" (picks: List<u8>) {
   draft = draft_of(strung(scraps, picks))
   expect full_draft(draft).sum(it => it.runs.count(run => run.role == :open)) == draft.brackets.size
-  expect (clean(draft, alba) is not none) == draft.problems.is_empty()
+  expect (mended_reading(draft, alba) is not none) == draft.problems.is_empty()
 }

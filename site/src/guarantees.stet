@@ -5,7 +5,7 @@ import ./draft { Branch, Draft }
 import ./grammar { bars_before, is_entry, is_still_open, opened_before }
 import ./lexer { Piece, code_in, entries_in }
 import ./parser { parse }
-import ./reading { clean_reading, decide, has_accepted, is_reached }
+import ./reading { chosen_parts, decide, has_accepted, is_reached }
 import ./standing { standings }
 
 // Whether the alternative's own tag has "+" or "*" before the code on each delegation's line.
@@ -27,7 +27,7 @@ spec fn is_backed_by_all(draft: Draft, pieces: [Piece], branch: Branch) -> Bool 
 pub proof fn agreed_words_are_backed_by_all(source: Str, at: Int, opening: Int) {
   claim if lexer.split(source) returns pieces
       and parse(source) returns draft
-      and clean_reading(draft, :everyone) returns some(parts) {
+      and chosen_parts(draft, :everyone) returns some(parts) {
     if 0 <= opening < at < pieces.size
         and pieces[at].shape is :words | :escape | :reference
         and (any part in parts { part.token == draft.tokens[at] })
@@ -42,7 +42,7 @@ pub proof fn agreed_words_are_backed_by_all(source: Str, at: Int, opening: Int) 
 
   if lexer.split(source) returns pieces
       and parse(source) returns draft
-      and clean_reading(draft, :everyone) returns some(parts) {
+      and chosen_parts(draft, :everyone) returns some(parts) {
     if 0 <= opening < at < pieces.size
         and pieces[at].shape is :words | :escape | :reference
         and parts.first_where(part => part.token == draft.tokens[at]) is some(part)
@@ -78,7 +78,7 @@ pub proof fn no_bracket_is_hidden(source: Str) {
 // text has no open point.
 pub proof fn open_points_are_listed(source: Str) {
   claim if parse(source) returns draft
-      and clean_reading(draft, :everyone) returns some(parts)
+      and chosen_parts(draft, :everyone) returns some(parts)
       and standings(draft) returns _
       and ranked(draft) returns listed {
     every part in parts {
@@ -89,7 +89,7 @@ pub proof fn open_points_are_listed(source: Str) {
   }
 
   if parse(source) returns draft
-      and clean_reading(draft, :everyone) returns some(parts)
+      and chosen_parts(draft, :everyone) returns some(parts)
       and standings(draft) returns found
       and ranked(draft) returns listed {
     prove every at, part in parts {

@@ -2,8 +2,8 @@
 import test_tabs { BrowserTab, open_tab }
 import unicode
 import ./draft { Draft, Stance }
-import ./fair_copy { fair_copy }
 import ./parser
+import ./pipeline { reading_for_page }
 import ./prose { Paragraph, plain_text }
 import ./reading { Reader }
 
@@ -21,7 +21,7 @@ pub fn paragraphs_of(
   marks: Bool = true,
   renumbers: Bool = false,
 ) -> List<Paragraph> {
-  fair_copy(draft_of(text), reader, marks, renumbers) else panic("the draft has a mistake")
+  reading_for_page(draft_of(text), reader, marks, renumbers) else panic("the draft has a mistake")
 }
 
 // The same as one text, with " / " between its lines.

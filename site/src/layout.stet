@@ -1,4 +1,5 @@
-// What a typeset reading has to say, for typeset.stet's claims. None of this runs.
+// What a reading has to say after each of pipeline.stet's steps, for their claims. None of this
+// runs.
 import ./draft { Draft }
 import ./prose { Paragraph, Run }
 import ./reading { Part }
@@ -25,6 +26,13 @@ pub spec fn chosen_words(parts: [Part], draft: Draft, mark: [u8]) -> [Int] {
   part = parts.last() else return []
   before = chosen_words(parts[..parts.size - 1], draft, mark)
   with_part(if draft.leads.has(part.token.start) { ended(before) } else { before }, part, mark)
+}
+
+// The brackets that a reading gets as far as, and leaves undecided.
+pub spec fn open_points(parts: [Part]) -> [Int?] {
+  parts
+    .filter(part => part.token.kind is :open(_) and part.fate == :undecided)
+    .map(part => part.token.marked_bracket())
 }
 
 pub spec fn without_gaps(runs: [Run]) -> [Run] { runs.filter(run => run.role != :gap) }
@@ -191,19 +199,19 @@ pub spec fn are_pruned(kept: [Paragraph], paragraphs: [Paragraph]) -> Bool {
       and are_pruned(kept[..kept.size - 1], earlier))
 }
 
-// Whether `fair` is `typeset` but for its numbers and references, which have stayed where they
+// Whether `counted` is `mended` but for its numbers and references, which have stayed where they
 // were.
-pub spec fn has_same_wording(fair: Paragraph, typeset: Paragraph) -> Bool {
-  fair.style == typeset.style
-    and fair.runs.size == typeset.runs.size
-    and every at, run in typeset.runs { has_same_role(fair.runs[at], run) }
+pub spec fn has_same_wording(counted: Paragraph, mended: Paragraph) -> Bool {
+  counted.style == mended.style
+    and counted.runs.size == mended.runs.size
+    and every at, run in mended.runs { has_same_role(counted.runs[at], run) }
 }
 
-pub spec fn has_same_role(fair: Run, run: Run) -> Bool {
+pub spec fn has_same_role(counted: Run, run: Run) -> Bool {
   match run.role {
-    :label | :article => fair.role == run.role
-    :reference(token) => fair.role == run.role or fair.role == :marked(token)
-    else => fair == run
+    :label | :article => counted.role == run.role
+    :reference(token) => counted.role == run.role or counted.role == :marked(token)
+    else => counted == run
   }
 }
 

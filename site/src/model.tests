@@ -3,9 +3,9 @@
 import ./disputes { Rift, ranked, rifts }
 import ./draft { Stance }
 import ./parser { parse }
+import ./pipeline { mended_reading }
 import ./prose { plain_text }
 import ./reading { Reader }
-import ./typeset { clean }
 
 // One code begins another, so that a tag has to be matched whole.
 const codes: List<Text> = ["A", "AB", "B", "Ø", "D2"]
@@ -165,11 +165,12 @@ test "every reading matches a plain model, in a room of any size" (
   nodes = drawn(strokes, size)
   draft = parse(source_of(nodes, size, named_first))
   expect draft.delegations.map(it => it.code) == codes[..size]
-  expect clean(draft, :everyone).map(plain_text) == as_paragraphs(model(nodes, none), "[…]")
-  expect clean(draft, :everyone, marks_open_points: false).map(plain_text)
+  expect mended_reading(draft, :everyone).map(plain_text)
+    == as_paragraphs(model(nodes, none), "[…]")
+  expect mended_reading(draft, :everyone, marks_open_points: false).map(plain_text)
     == as_paragraphs(model(nodes, none), "")
   for seat in 0..size {
-    expect clean(draft, Reader.delegation(codes[seat])).map(plain_text)
+    expect mended_reading(draft, Reader.delegation(codes[seat])).map(plain_text)
       == as_paragraphs(model(nodes, seat), "[undecided]")
   }
 }

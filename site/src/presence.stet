@@ -67,7 +67,7 @@ pub fn add_owners(edit places: Set<Int>, draft: Draft, provision: Int) {
   }
 }
 
-// By provision. One is only shown if the typeset reading has its number, so the two can't disagree.
+// By provision. One is only shown if the mended reading has its number, so the two can't disagree.
 pub fn presences_in(paragraphs: [Paragraph], draft: Draft, reader: Reader) -> List<Presence> {
   var seen = Set.of([0]), occupied = Set<Int>()
   for paragraph in paragraphs {

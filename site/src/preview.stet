@@ -4,12 +4,13 @@ import extra/diff_view
 import extra/prose_diff
 import widgets/tabs
 import widgets/toasts
+import ./count { marked_in }
 import ./desk
 import ./draft { Delegation, Stance }
-import ./fair_copy { fair_copy, marked_in }
 import ./flags { Flag }
 import ./full_draft { full_draft }
 import ./paper { Paper }
+import ./pipeline { reading_for_page }
 import ./prose { Paragraph, plain_text }
 import ./reading { Reader }
 import ./selection
@@ -45,7 +46,7 @@ live paragraphs: List<Paragraph>? = match @mode {
 }
 
 fn reading_for(chosen: Reader) -> List<Paragraph>? {
-  fair_copy(desk.draft, chosen, marks_open_points: @marks_open_points, renumbers: @renumbers)
+  reading_for_page(desk.draft, chosen, marks_open_points: @marks_open_points, renumbers: @renumbers)
 }
 
 // This goes wherever the text does, so that one delegation's wishes can't pass for the treaty.

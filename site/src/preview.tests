@@ -221,11 +221,12 @@ test "the page draws all of each reading that's typeset, and nothing else" {
   sample = parser.parse(desk.sample)
   drawn = css(".paper > h2, .paper > h3, .paper > p")
   tab.click("Agreed text")
-  expect fair_copy(sample, :everyone).map(plain_text) == tab.texts(drawn).join("\n")
+  expect reading_for_page(sample, :everyone).map(plain_text) == tab.texts(drawn).join("\n")
   tab.click("Clean reading")
   for seat in sample.delegations {
     tab.click(role(:button, seat.name))
-    expect fair_copy(sample, :delegation(seat.code)).map(plain_text) == tab.texts(drawn).join("\n")
+    expect reading_for_page(sample, :delegation(seat.code)).map(plain_text)
+      == tab.texts(drawn).join("\n")
   }
 }
 

@@ -1,7 +1,7 @@
 // What becomes of a paragraph's number once its wording has been removed.
 import ./helpers { alba, draft_of, hollow, picked, read, read_renumbered }
+import ./pipeline { mended_reading }
 import ./prose { plain_text }
-import ./typeset { clean }
 
 // An emptied paragraph
 
@@ -116,6 +116,7 @@ test "a clause's number outlasts its wording just when something of its own is l
   source = entries.map(it => it.source).join("\n")
 
   // This is before any "[opening removed]" is added, which has a model of its own.
-  expect clean(draft_of(source.replace("#", clause).replace("@", item)), alba).map(plain_text)
+  expect mended_reading(draft_of(source.replace("#", clause).replace("@", item)), alba)
+      .map(plain_text)
     == expected.join("\n").replace("#", clause).replace("@", item)
 }

@@ -1,4 +1,4 @@
-// Which parts of a draft go into a clean reading. The spec's three rules are claimed here.
+// Which parts of a draft go into a reading. The spec's three rules are claimed here.
 import ./decisions { Decision, consensus, preference }
 import ./draft { Branch, Draft, Token }
 
@@ -61,7 +61,7 @@ spec fn has_refused(draft: Draft, code: Str, number: Int) -> Bool {
 
 // A draft with a mistake has no clean reading, since one lost "[" would pass disputed wording off
 // as common ground.
-pub fn clean_reading(draft: Draft, reader: Reader) -> List<Part>? {
+pub fn chosen_parts(draft: Draft, reader: Reader) -> List<Part>? {
   claim (result is none) == (draft.problems.size > 0)
 
   // Agreed wording has been accepted by every delegation, and so has each bracket around it.

@@ -25,7 +25,7 @@ fn nested(on_outer: Stance, on_inner: Stance) -> Draft {
 }
 
 fn shown(draft: Draft, reader: Reader) -> Text? {
-  parts = try clean_reading(draft, reader)
+  parts = try chosen_parts(draft, reader)
   parts.map(part => if part.fate == :kept { part.token.text } else { "{part.fate.name}" }).join(" ")
 }
 

@@ -1,70 +1,13 @@
-// Lays tokens out as paragraphs, as a clean reading.
+// Lays out a reading's chosen tokens as paragraphs, with a gap or a mark for each bracket that gave
+// it no wording.
 import unicode
-import ./closing { closed_up }
 import ./draft { Draft }
 import ./galley { Galley }
-import ./layout
+import ./layout { open_points }
 import ./numbering { past_item, split_number }
 import ./prose { Paragraph, Run, all_marks, are_legible, is_mark }
 import ./provisions { wording_after }
-import ./pruning { pruned }
-import ./reading { Part, Reader, clean_reading }
-import ./tidy { all_tidied }
-
-// The brackets that a reading gets as far as, and leaves undecided.
-pub spec fn open_points(parts: [Part]) -> [Int?] {
-  parts
-    .filter(part => part.token.kind is :open(_) and part.fate == :undecided)
-    .map(part => part.token.marked_bracket())
-}
-
-// This is none if the draft has a mistake.
-pub fn clean(draft: Draft, reader: Reader, marks_open_points: Bool = true) -> List<Paragraph>? {
-  claim (result is none) == (draft.problems.size > 0)
-
-  // Each undecided bracket has one mark, in order, and no other bracket has one.
-  claim if result is some(paragraphs) and (marks_open_points or reader != :everyone) {
-    clean_reading(draft, reader) is some(parts)
-      and all_marks(paragraphs).map(it => it.bracket) == open_points(parts)
-  }
-
-  claim if result is some(paragraphs) {
-    every run in all_marks(paragraphs) { is_mark(run.text) }
-  }
-
-  // The reading has the chosen words and no others. Only a number that's left alone is lost, and
-  // only a paragraph's last conjunction is moved or dropped.
-  spec mark = if reader != :everyone {
-    "[undecided]"
-  } else if marks_open_points {
-    "[…]"
-  } else {
-    ""
-  }
-
-  claim if result is some(paragraphs) {
-    clean_reading(draft, reader) is some(parts) and any untidied: List<Paragraph> {
-      layout.lays_out(untidied, parts, draft, mark) and any open_ended: List<Paragraph> {
-        layout.are_tidied(open_ended, untidied) and any unpruned: List<Paragraph> {
-          layout.are_closed_up(unpruned, open_ended, open_ended)
-            and layout.are_pruned(paragraphs, unpruned)
-        }
-      }
-    }
-  }
-
-  // Only the agreed text can go without its marks.
-  marker = match reader {
-    :delegation(_) => some("[undecided]")
-    :everyone => if marks_open_points { some("[…]") } else { none }
-  }
-
-  parts = try clean_reading(draft, reader)
-  typeset = laid_out(parts, draft, marker)
-  tidied = all_tidied(typeset)
-  closed = closed_up(tidied, draft, reader)
-  pruned(closed, draft, reader, marker is not none)
-}
+import ./reading { Part }
 
 pub fn laid_out(parts: [Part], draft: Draft, marker: Str?) -> List<Paragraph> {
   proved require if marker is some(text) { is_mark(text) }

@@ -1,9 +1,11 @@
 import ./full_draft { full_draft }
 import ./helpers {
-  Picks, Stroke, alba, draft_of, nets, paragraphs_of, phrases, picked, read, strung, styled,
-  text_of,
+  Picks, alba, draft_of, nets, paragraphs_of, phrases, picked, read, strung, styled,
 }
+import ./reading { Reader }
 import ./standing
+
+// Each reader
 
 test "each reader gets their own text" {
   expect read(nets) == "Nets shall be marked, if over 2 km long, at sea."
@@ -21,70 +23,13 @@ test "a blank just inside a bracket parts the words, and none is made up" {
   expect read(`nets[ and | or {+A} ]pots, sub-[sea | soil {+A}]`) == "nets or pots, sub-soil"
 }
 
+// Headings in brackets
+
 test "a bracket can hold a whole article" {
   text = "One.\n[## Bis\n1. Two. \{+A -B}\n| ## Ter\nThree. \{+C -B}]\nFour."
   expect read(text) == "One. / Bis / 1. Two. / Four."
   expect read(text, :delegation("B")) == "One. / Four."
   expect read(text, :delegation("C")) == "One. / Ter / Three. / Four."
-}
-
-// This model shares nothing with the real code. It rewrites the innermost bracket until none is
-// left.
-fn model(text: Str, choose: fn([Str]) -> Text) -> Text {
-  (before, some(rest)) = text.cut_last('[') else return text.words().list().join(" ")
-  (inside, after) = rest.cut(']')
-  chosen = choose(inside.split_text("|"))
-  model("{before}{chosen.cut('{').0}{after else ""}", choose)
-}
-
-fn model_choice(offered: [Str], code: Str?) -> Text {
-  agreed = offered.filter(it => it.count("+") + it.count("*") == 3)
-  if agreed is [only] { return only }
-  me = code else return if offered.all(it => it.count("-") == 3) { "" } else { "?" }
-  if offered.filter(it => it.contains("*{me}")) is [only] { return only }
-  if offered.filter(it => it.contains("*{me}") or it.contains("+{me}")) is [only] { return only }
-  if offered.all(it => it.contains("-{me}")) { "" } else { "?" }
-}
-
-test "every reading matches a plain model" (strokes: List<Stroke>) {
-  text = text_of(strokes)
-  expect read(text, :everyone).replace("[…]", "?") == model(text, it => model_choice(it, none))
-  for code in ["A", "B", "C"] {
-    expect read(text, :delegation(code)).replace("[undecided]", "?")
-      == model(text, it => model_choice(it, code))
-  }
-}
-
-test "the wording is tidied where no text was chosen" {
-  text = `[Where possible {-A} | {+A +B +C}], each Party marks its nets ([{+A +B +C} | other than pots {+B}]).`
-  expect read(text, :everyone) == "Each Party marks its nets."
-  expect read(text, :delegation(each("A", "B", "C"))) == "Each Party marks its nets."
-  expect standing.standings(draft_of(text)) == [:agreed, :agreed]
-}
-
-test "a paragraph goes for the delegation that chose no text" {
-  text = "1. [Nets shall be marked \{-A +B} | \{+A}].\n2. Pots."
-  expect read(text) == "2. Pots."
-  expect read(text, :delegation("B")) == "1. Nets shall be marked. / 2. Pots."
-  expect read(text, :delegation("C")) == "1. [undecided]. / 2. Pots."
-}
-
-test "no text reads as removal does" (
-  before: Picks,
-  offered: Picks,
-  after: Picks,
-  is_nested: Bool,
-) {
-  line = "{strung(phrases, before)}BRACKET{strung(phrases, after)}"
-  around = if is_nested { "[{line} \{+A +B +C}]" } else { line }
-  rival = "{strung(phrases, offered)} \{-A -B -C}"
-  for bracket in ["[{rival} | TAG]", "[TAG | {rival}]", "[ TAG | {rival} ]", "[{rival}\n| TAG\n]"] {
-    text = around.replace("BRACKET", bracket)
-    for reader in [Reader.everyone, alba] {
-      expect read(text.replace("TAG", `{+A +B +C}`), reader)
-        == read(text.replace("TAG", `{-A -B -C}`), reader)
-    }
-  }
 }
 
 test "a heading can have a rival on the same line" {
@@ -120,4 +65,38 @@ test "a bracket in the middle of a line has no headings" {
   expect read(`See [# 4 {-A} | # 5 {+A}].`) == "See # 5."
   expect read(`[See [# 4 {-A} | # 5 {+A}] {+A}]`) == "See # 5"
   expect read(`[See {+A}] [# 4 {-A} | # 5 {+A}]`) == "See # 5"
+}
+
+// The alternative with no text
+
+test "the wording is tidied where no text was chosen" {
+  text = `[Where possible {-A} | {+A +B +C}], each Party marks its nets ([{+A +B +C} | other than pots {+B}]).`
+  expect read(text, :everyone) == "Each Party marks its nets."
+  expect read(text, :delegation(each("A", "B", "C"))) == "Each Party marks its nets."
+  expect standing.standings(draft_of(text)) == [:agreed, :agreed]
+}
+
+test "a paragraph goes for the delegation that chose no text" {
+  text = "1. [Nets shall be marked \{-A +B} | \{+A}].\n2. Pots."
+  expect read(text) == "2. Pots."
+  expect read(text, :delegation("B")) == "1. Nets shall be marked. / 2. Pots."
+  expect read(text, :delegation("C")) == "1. [undecided]. / 2. Pots."
+}
+
+test "no text reads as removal does" (
+  before: Picks,
+  offered: Picks,
+  after: Picks,
+  is_nested: Bool,
+) {
+  line = "{strung(phrases, before)}BRACKET{strung(phrases, after)}"
+  around = if is_nested { "[{line} \{+A +B +C}]" } else { line }
+  rival = "{strung(phrases, offered)} \{-A -B -C}"
+  for bracket in ["[{rival} | TAG]", "[TAG | {rival}]", "[ TAG | {rival} ]", "[{rival}\n| TAG\n]"] {
+    text = around.replace("BRACKET", bracket)
+    for reader in [Reader.everyone, alba] {
+      expect read(text.replace("TAG", `{+A +B +C}`), reader)
+        == read(text.replace("TAG", `{-A -B -C}`), reader)
+    }
+  }
 }
