@@ -3,9 +3,9 @@
 import ./decisions { Decision }
 import ./draft { Draft }
 import ./endings { Ending, Mark, ending_of, has_only_conjunction, with_ending }
+import ./labels { numbered_by }
 import ./layout
 import ./lists { Item, Lists }
-import ./presence { numbered_by }
 import ./prose { Paragraph, all_marks, bare_number, marks_in }
 import ./provisions { Level }
 import ./reading { Reader, decide, is_reached }

@@ -2,10 +2,11 @@
 import ./citations { Cited, cited_in }
 import ./directory { Directory }
 import ./draft { Draft, Token }
+import ./labels { numbered_by }
 import ./layout
 import ./numerals { with_article_number, with_label_number }
 import ./outline { Outline, outline_of }
-import ./presence { Presence, numbered_by }
+import ./presence { Presence }
 import ./prose { Paragraph, Run }
 
 type Flaw = removed | ambiguous | undecided

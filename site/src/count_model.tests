@@ -3,9 +3,9 @@
 import unicode
 import ./draft { Draft }
 import ./helpers { alba, paragraphs_of, picked, roll }
+import ./labels { numbered_by }
 import ./parser
 import ./pipeline { reading_for_page }
-import ./presence
 import ./prose { Paragraph }
 import ./reading { Reader }
 
@@ -326,7 +326,7 @@ test "however numbers and brackets are jumbled, renumbering leaves the wording a
 
     // A number that the outline had missed would be left as it was typed.
     for run in off.flat_map(it => it.runs) {
-      expect run.role != :label or presence.numbered_by(run, draft) is not none
+      expect run.role != :label or numbered_by(run, draft) is not none
     }
   }
 }

@@ -2,11 +2,12 @@
 // both use it.
 import unicode
 import ./draft { Draft, Lead, Token }
+import ./labels { Labels, Spot, are_cut_from, labels_of }
 import ./layout
-import ./numbering { Numbered, sets_off_a_number, split_item, split_number }
+import ./numbering { Numbered, sets_off_a_number }
 import ./numerals { split_article }
 import ./prose { Paragraph, Run, all_marks, are_legible, marks_in }
-import ./provisions { Provision, follows_a_bracket, wording_after }
+import ./provisions { Provision }
 import ./reading { Part }
 import ./wording { ended, with_text, words_in }
 
@@ -96,8 +97,7 @@ pub fn Galley.add_text(
   }
 
   match token.kind {
-    :words if @is_at_start() and not follows_a_bracket(token, draft) =>
-      @add_first_words(run, wording_after(token, draft))
+    :words if @spot() is some(spot) => @add_first_words(run, labels_of(token, draft, spot))
     :words if @begins_article(token, draft.provisions[provision]) => @add_article(run)
     :words | :escape | :mistake => @add(run)
     :reference => {
@@ -113,11 +113,13 @@ pub fn Galley.add_text(
   }
 }
 
-// Whether the paragraph has nothing yet, or only a clause's number.
-fn Galley.is_at_start(self) -> Bool {
-  @current.style is :plain | :clause
+// Where the next token stands, if the paragraph has nothing yet, or only a clause's number.
+fn Galley.spot(self) -> Spot? {
+  is_early = @current.style is :plain | :clause
     and @current.runs.all(run => run.role is :open | :bar | :gap | :label or run.text.is_blank())
     and @current.runs.count(run => run.role == :label) < 2
+  if not is_early { return none }
+  if @current.style == :plain { :at_start } else { :after_clause_number }
 }
 
 fn Galley.begins_article(self, token: Token, provision: Provision) -> Bool {
@@ -147,22 +149,20 @@ pub fn Galley.has_body_text(self) -> Bool {
     and @current.runs.any(run => run.role == :wording and not run.text.is_blank())
 }
 
-fn Galley.add_first_words(edit self, words: Run, following: Str) {
-  proved require words.role == :wording
+fn Galley.add_first_words(edit self, words: Run, labels: Labels) {
+  proved require words.role == :wording and are_cut_from(labels, words.text)
   claim @keeps_marks(old self)
   claim if (old self).awaits_number() {
     @is_in_order() and @words() == with_text((old self).words(), words.text)
   }
 
   var rest = words
-  if @current.style == :plain and split_number(rest.text, following) is some(found) {
+  if labels.first is some(found) {
     @current.style = found.style
     rest = @add_number(rest, found)
   }
 
-  if @current.style == :clause and split_item(rest.text) is some(found) {
-    rest = @add_number(rest, found)
-  }
+  if labels.item is some(found) { rest = @add_number(rest, found) }
 
   @add(rest)
 }

@@ -1,8 +1,7 @@
 // Finds the later alternatives that don't join straight on to the wording before their bracket.
 import unicode
 import ./draft { Draft, Lead, Token, are_rivals }
-import ./numbering { split_number }
-import ./provisions { follows_a_bracket, wording_after }
+import ./labels { labels_of }
 
 pub fn leads_in(draft: Draft) -> Map<Int, Lead> {
   var leads = Map<Int, Lead>()
@@ -41,8 +40,7 @@ fn starts_paragraph(draft: Draft, bar: Int, first: Int) -> Bool {
   // A heading can follow its rival on one line, and would make a heading of what it ran on from.
   if token.kind == :heading { return true }
   draft.tokens[bar].breaks_line()
-    and not follows_a_bracket(token, draft)
-    and split_number(token.text, wording_after(token, draft))?.style is some(:clause | :item)
+    and labels_of(token, draft, :at_start).first?.style is some(:clause | :item)
 }
 
 // The marks in ",000" and ".[5 | 8]" are part of a figure.

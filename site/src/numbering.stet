@@ -1,4 +1,5 @@
-// Tells a paragraph's number from its wording. A bullet counts as a number.
+// How a paragraph's number is spelt. A bullet counts as a number. Where one can stand is
+// labels.stet's concern.
 import unicode
 import ./characters { past_blanks }
 import ./prose { Style }
@@ -38,7 +39,7 @@ pub fn split_item(text: Str) -> Numbered? {
   if found.style == :item { found } else { none }
 }
 
-pub fn past_item(text: Str) -> Text { split_item(text)?.wording else text }
+fn past_item(text: Str) -> Text { split_item(text)?.wording else text }
 
 // Whether the whole of a text is an item's number, as "(b)" and "(ii bis)" are.
 pub fn is_item_number(text: Str) -> Bool {

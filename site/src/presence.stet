@@ -2,8 +2,8 @@
 import ./characters { has_words }
 import ./decisions { Decision, is_rejected }
 import ./draft { Branch, Draft, Token }
-import ./numerals { plain_number }
-import ./prose { Paragraph, Run }
+import ./labels { numbered_by }
+import ./prose { Paragraph }
 import ./provisions { Provision }
 import ./reading { Fate, Reader, decide }
 
@@ -93,17 +93,4 @@ pub fn presences_in(paragraphs: [Paragraph], draft: Draft, reader: Reader) -> Li
       else => :removed
     }
   })
-}
-
-// The provision whose number this run is. In "1. (a)", two begin in one token.
-pub fn numbered_by(run: Run, draft: Draft) -> Int? {
-  if run.role == :article { return run.provision }
-  if run.role != :label { return none }
-  start = draft.provisions[run.provision].start
-  number = plain_number(run.text)
-  for at in draft.provisions.partition_point(it => it.start < start)..=run.provision {
-    if draft.provisions[at].number == number { return at }
-  }
-
-  none
 }

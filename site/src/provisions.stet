@@ -1,7 +1,8 @@
 // Finds the headings, clauses, items and other paragraphs of the source, in all its alternatives.
 import ./characters { has_words }
 import ./draft { Branch, Draft, Token, are_rivals }
-import ./numbering { Numbered, split_item, split_number }
+import ./labels { Spot, labels_of, may_have_number }
+import ./numbering { Numbered, split_item }
 import ./numerals { base_of, plain_number, position_of_letters, position_of_roman, split_article }
 
 // A provision belongs to the last one before it that's less deep. A `point` has a bullet, or a
@@ -72,7 +73,7 @@ fn Scan.read(edit self, token: Token, draft: Draft) {
     }
     :bar(_) | :close(_) => @end_alternative(token)
     :heading => @add_heading(token)
-    :words if not follows_a_bracket(token, draft) => @add_wording(token, @add_numbers(token, draft))
+    :words if may_have_number(token, draft) => @add_wording(token, @add_numbers(token, draft))
 
     // The full draft shows a mistake as text, so it can begin a paragraph too.
     :mistake => @add_wording(token, token.text)
@@ -127,21 +128,26 @@ fn Scan.add_numbers(edit self, token: Token, draft: Draft) -> Text {
   }
 
   var rest = token.text
-  if @stages.has(:nothing) and split_number(rest, wording_after(token, draft)) is some(found) {
-    rest = @add_number(token, found)
+  if @spot() is some(spot) {
+    labels = labels_of(token, draft, spot)
+    if labels.first is some(found) { rest = @add_number(token, found) }
+    if labels.item is some(found) { rest = @add_number(token, found) }
   }
 
-  if @stages.has(:clause_number) and split_item(rest) is some(found) {
-    rest = @add_number(token, found)
-  }
-
-  // If this had no place, the "(ii)" below it would become "(i)".
+  // The "(i)" of "(b) (i)" is no label, but without a place, the "(ii)" below it would become
+  // "(i)".
   if @stages.has(:item_number) and split_item(rest)?.number == "(i)" {
     @add(token, :roman, number: "i", wording: rest)
     @found[@found.size - 1].is_inline = true
   }
 
   rest
+}
+
+// The earliest that the next token can stand in its paragraph, if that lets it have a number.
+fn Scan.spot(self) -> Spot? {
+  if @stages.has(:nothing) { return :at_start }
+  if @stages.has(:clause_number) { :after_clause_number } else { none }
 }
 
 fn Scan.add_number(edit self, token: Token, found: Numbered) -> Text {
@@ -169,12 +175,12 @@ fn level_of(found: Numbered) -> Level {
 // Whether a numeral such as "(i)" carries on the letters, and not a Roman list.
 fn is_a_letter(found: [Provision], at: Int) -> Bool {
   item = found[at]
-  position = position_of_letters(base_of(item.number)) else return false
+  spot = position_of_letters(base_of(item.number)) else return false
   last_letter = found[..at].last_where(it => is_beside(it, item, :letter)) else return false
   is_inserted = item.number.has(' ')
   if last_letter.level != :letter
       or last_letter.start == item.start
-      or position_of_letters(base_of(last_letter.number)) != position - Int(not is_inserted) {
+      or position_of_letters(base_of(last_letter.number)) != spot - Int(not is_inserted) {
     return false
   }
 
@@ -203,24 +209,4 @@ fn mark_lead_in(edit found: List<Provision>, first: Int) {
     if found[at].level is not :point | :passage { return }
     found[at].restarts = found[first].level
   }
-}
-
-// Such wording can come first in a reading, but it wasn't typed as the paragraph's number.
-pub fn follows_a_bracket(token: Token, draft: Draft) -> Bool {
-  earlier = draft.tokens[..draft.tokens.partition_point(it => it.start < token.start)]
-  earlier.last() is some(previous) and previous.kind is :close(_) and not previous.breaks_line()
-}
-
-// The next wording on the token's line. It's from the source, so that every view has the same
-// numbers.
-pub fn wording_after(token: Token, draft: Draft) -> Str {
-  for next in draft.tokens[draft.tokens.partition_point(it => it.start <= token.start)..] {
-    match next.kind {
-      :line_break => break
-      :open(_) | :bar(_) | :close(_) | :tag(_) => {}
-      else => if not next.text.is_blank() { return next.wording() }
-    }
-  }
-
-  ""
 }

@@ -3,9 +3,10 @@
 import unicode
 import ./characters { is_only_separators }
 import ./draft { Draft }
+import ./labels { numbered_by }
 import ./layout
 import ./numbering { sets_off_a_number }
-import ./presence { absences_in, add_owners, numbered_by }
+import ./presence { absences_in, add_owners }
 import ./prose { Paragraph, Run, all_marks }
 import ./reading { Reader }
 

@@ -3,10 +3,9 @@
 import unicode
 import ./draft { Draft }
 import ./galley { Galley }
+import ./labels { past_numbers }
 import ./layout { open_points }
-import ./numbering { past_item, split_number }
 import ./prose { Paragraph, Run, all_marks, are_legible, is_mark }
-import ./provisions { wording_after }
 import ./reading { Part }
 
 pub fn laid_out(parts: [Part], draft: Draft, marker: Str?) -> List<Paragraph> {
@@ -69,12 +68,7 @@ fn opening_words(draft: Draft) -> Map<Int, Text> {
     opens_line = is_line_empty
     is_line_empty = opens_line and token.text.is_blank()
     if token.within.is_empty() { continue }
-    words = match split_number(token.text, wording_after(token, draft)) {
-      some(found) if found.style == :clause => past_item(found.wording)
-      some(found) if found.style != :bullet or opens_line => found.wording
-      else => token.wording()
-    }
-
+    words = past_numbers(token, draft, opens_line)
     for branch in token.within {
       edit opening = openings.get_or_insert(branch.bracket, "")
       if not opening.chars.any(unicode.is_word_char) { opening.add(words.trim_start()) }
