@@ -5,6 +5,7 @@ import ./draft { Draft, Token }
 import ./labels { numbered_by }
 import ./layout
 import ./numerals { with_article_number, with_label_number }
+import ./openings { LostOpening, with_restarts }
 import ./outline { Outline, outline_of }
 import ./presence { Presence }
 import ./prose { Paragraph, Run }
@@ -27,10 +28,10 @@ pub type Count {
 pub fn Count.new(
   draft: Draft,
   take presences: List<Presence>,
-  fresh_items: Set<Int>,
+  lost: [LostOpening],
   renumbers: Bool,
 ) -> Count {
-  typed = outline_of(draft.provisions, at => presences[at] != :removed, fresh_items)
+  typed = outline_of(with_restarts(draft.provisions, lost), at => presences[at] != :removed)
   shown = if renumbers { typed.renumbered() } else { typed }
   Count {
     in_source: Directory(draft.outline),

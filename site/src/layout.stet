@@ -215,12 +215,12 @@ pub spec fn has_same_role(counted: Run, run: Run) -> Bool {
   }
 }
 
-// Whether `marked` is `paragraphs`, with nothing added but lines that say "[opening removed]".
-pub spec fn adds_only_openings(marked: [Paragraph], paragraphs: [Paragraph]) -> Bool {
-  claim if marked == paragraphs { result }
+// Whether `parted` is `paragraphs`, with nothing added but lines that say "[opening removed]".
+pub spec fn adds_only_openings(parted: [Paragraph], paragraphs: [Paragraph]) -> Bool {
+  claim if parted == paragraphs { result }
 
-  last = marked.last() else return paragraphs.size == 0
-  earlier = marked[..marked.size - 1]
+  last = parted.last() else return paragraphs.size == 0
+  earlier = parted[..parted.size - 1]
   (paragraphs.last() == last and adds_only_openings(earlier, paragraphs[..paragraphs.size - 1]))
     or (last.runs is [only]
       and only.text == "[opening removed]"

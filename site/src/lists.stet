@@ -119,7 +119,7 @@ fn Lists.end_of_last_item(self, item: Int, draft: Draft) -> Int {
   for place in @outline.places[item + 1..] {
     at = place.provisions[0]
     if place.level.depth <= @outline.places[item].level.depth { break }
-    if draft.provisions[at].restarts is not none { break }
+    if not draft.provisions[at].restarts.is_empty() { break }
     runs_on = end == @line_of(at - 1) and not @ending(end).mark.is_stop()
     if place.level == :roman or (place.level == :point and runs_on) { end = at }
   }

@@ -21,12 +21,7 @@ pub data Outline {
   place_of: List<Int?> = [0],
 }
 
-// Each of `fresh_items` begins a list of its own, though nothing that's counted leads in to it.
-pub fn outline_of(
-  provisions: [Provision],
-  is_counted: fn(Int) -> Bool,
-  fresh_items: Set<Int> = Set(),
-) -> Outline {
+pub fn outline_of(provisions: [Provision], is_counted: fn(Int) -> Bool) -> Outline {
   var outline = Outline {}, counts = Map<(Int, Level), Int>()
   var namesakes = Map<(Int, Level, Text), List<Int>>()
   for at in 1..provisions.size {
@@ -37,11 +32,7 @@ pub fn outline_of(
 
     provision = provisions[at]
     previous = outline.place(outline.last_counted(provisions[..at], provision.within))
-    if provision.restarts is some(level) { counts[(outline.above(previous, level), level)] = 0 }
-    if fresh_items.has(at) {
-      for level in [Level.letter, :roman] { counts[(outline.above(previous, level), level)] = 0 }
-    }
-
+    for level in provision.restarts { counts[(outline.above(previous, level), level)] = 0 }
     (level, number) = (provision.level, provision.number)
     parent = outline.above(previous, level)
     edit count = counts.get_or_insert((parent, level), 0)

@@ -12,7 +12,7 @@ import ./closing { closed_up }
 import ./count { Count }
 import ./draft { Draft }
 import ./layout { open_points }
-import ./openings { bracketed_openings, lost_openings, with_marks }
+import ./openings { bracketed_openings, lost_openings, with_notices }
 import ./presence { presences_in }
 import ./prose { Paragraph, all_marks, is_mark }
 import ./pruning { pruned }
@@ -32,10 +32,10 @@ pub fn reading_for_page(
 
   // Whatever the switch says, no wording or mark of the mended reading is lost or moved, and all
   // that's added is lines that say "[opening removed]".
-  claim if result is some(marked) {
+  claim if result is some(shown) {
     mended_reading(draft, reader, marks_open_points) is some(mended)
       and any counted: List<Paragraph> {
-        layout.adds_only_openings(marked, counted)
+        layout.adds_only_openings(shown, counted)
           and counted.size == mended.size
           and every at, paragraph in mended { layout.has_same_wording(counted[at], paragraph) }
       }
@@ -47,10 +47,10 @@ pub fn reading_for_page(
   if not renumbers and not has_references and openings.is_empty() { return paragraphs }
   presences = presences_in(paragraphs, draft, reader)
   lost = lost_openings(openings, paragraphs, presences, draft, decide(draft, reader))
-  count = Count(draft, presences, Set.of(lost.map(it => it.item)), renumbers)
+  count = Count(draft, presences, lost, renumbers)
   counted =
     paragraphs.map(it => Paragraph { ..it, runs: it.runs.map(run => count.applied_to(run, draft)) })
-  with_marks(counted, lost.filter(it => it.is_marked).map(it => it.opening), draft)
+  with_notices(counted, lost.filter(it => it.needs_notice).map(it => it.opening), draft)
 }
 
 // A reading's finished wording, with its numbers and references still as they were typed. It's

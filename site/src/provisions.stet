@@ -33,8 +33,8 @@ pub data Provision {
   has_words: Bool = false,
   // Whether its number is typeset as wording, as the last in "(b) (i)" is.
   is_inline: Bool = false,
-  // The level whose count starts again after it, as after the words that lead in to a list.
-  restarts: Level? = none,
+  // The levels whose counts start again here, as at the words that lead in to a list.
+  restarts: List<Level> = [],
 }
 
 // What a line has so far.
@@ -56,7 +56,7 @@ pub fn provisions_in(draft: Draft) -> List<Provision> {
   for at in 0..found.size {
     if found[at].level == :roman and is_a_letter(found, at) { found[at].level = :letter }
     if (found[at].level, found[at].number[..]) is (:letter, "a") | (:roman, "i") {
-      mark_lead_in(edit found, at)
+      restart_at_lead_in(edit found, at)
     }
   }
 
@@ -99,7 +99,7 @@ fn Scan.add(edit self, token: Token, level: Level, number: Str = "", wording: St
     start: token.start,
     within: token.within,
     has_words: has_words(wording),
-    restarts: if level == :subheading { some(:clause) } else { none },
+    restarts: if level == :subheading { [:clause] } else { [] },
   })
 }
 
@@ -203,10 +203,10 @@ fn are_roman_neighbors(first: Provision, second: Provision) -> Bool {
 }
 
 // The paragraphs just before a list's first item part it from any list before them.
-fn mark_lead_in(edit found: List<Provision>, first: Int) {
+fn restart_at_lead_in(edit found: List<Provision>, first: Int) {
   for at in reverse 0..first {
     if are_rivals(found[at].within, found[first].within) { continue }
     if found[at].level is not :point | :passage { return }
-    found[at].restarts = found[first].level
+    found[at].restarts = [found[first].level]
   }
 }
