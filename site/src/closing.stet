@@ -28,6 +28,32 @@ type Closer {
   word_at: Map<Int, Int> = Map(),
 }
 
+// What a reading has left of a list that has lost an item. Each Int here is a line's position.
+data Remains {
+  // The item that was typed last, whether or not it's left.
+  last_item: Item,
+  // The lines with the list's joining word.
+  joined: List<Int>,
+  // The last item's line, if all that's left of it is the joining word of a list around this one.
+  outer_word: Int?,
+  // The lines that have nothing but one of those words, and so will go.
+  emptied: Set<Int>,
+  // The line that each item which is left now ends on.
+  ends: List<Int>,
+}
+
+data Move { from: Int, to: Int }
+
+// How such a list has to change.
+data Repair {
+  // The lines that lose the joining word, since they're emptied or now come last.
+  misplaced: List<Int>,
+  // One of those words goes to the item that's now last but one, unless that has its own.
+  move: Move? = none,
+  // The line that has to end as the last item did, if that item has gone.
+  new_last: Int? = none,
+}
+
 pub fn closed_up(paragraphs: [Paragraph], draft: Draft, reader: Reader) -> List<Paragraph> {
   claim all_marks(result) == all_marks(paragraphs)
   claim layout.are_closed_up(result, paragraphs, paragraphs)
@@ -107,43 +133,65 @@ fn Closer.add(edit self, paragraph: Paragraph, draft: Draft, decided: [Decision]
 }
 
 fn Closer.close_up(edit self, items: [Item]) {
+  remains = @remains_of(items) else return
+  repair = @repair_for(remains)
+  if not @overwrites_a_word(repair, remains) { @apply(repair, remains) }
+}
+
+// This is none if the list has lost no item.
+fn Closer.remains_of(self, items: [Item]) -> Remains? {
   last_item = items[items.size - 1]
   joined = @joined_lines(items)
-
-  // The last item may have nothing left but the joining word of a list around it.
-  passed = @bare_word_of(last_item)
+  outer_word = @bare_word_of(last_item)
   var emptied = Set.of(joined.filter(at => @lines[at].is_bare))
-  if passed is some(at) { emptied.add(at) }
+  if outer_word is some(at) { emptied.add(at) }
   var starts = @starts_of(items.map(it => it.first), emptied)
-  if starts.size == items.size { return }
+  if starts.size == items.size { return none }
 
-  // If no item is left to take that word, it goes back to the letter that they were under.
-  if starts.is_empty() and passed is not none and @lists.letter_above(last_item) is some(letter) {
+  // If no item is left to take the outer word, it goes back to the letter that they were under.
+  if starts.is_empty()
+      and outer_word is not none
+      and @lists.letter_above(last_item) is some(letter) {
     starts = @starts_of([letter], emptied)
   }
 
   ends = @ends_of(starts, @lines.partition_point(it => it.provision <= last_item.last), emptied)
-  last_but_one = ends.get(ends.size - 2)
-  leaving = joined.filter(at => emptied.has(at) or at > (last_but_one else -1))
+  Remains { last_item, joined, outer_word, emptied, ends }
+}
 
-  // If an item that has to change ends in some other conjunction, the list is left as it is.
-  var moved: (Int, Int)? = none, new_last: Int? = none
+fn Closer.repair_for(self, remains: Remains) -> Repair {
+  last_but_one = remains.ends.get(remains.ends.size - 2)
+  misplaced = remains.joined.filter(at => remains.emptied.has(at) or at > (last_but_one else -1))
+  var repair = Repair { misplaced }
   if last_but_one is some(to)
-      and not joined.has(to)
-      and leaving.last() is some(from)
+      and not remains.joined.has(to)
+      and repair.misplaced.last() is some(from)
       and from > to {
-    if @lines[to].plan.word_from is not none { return }
-    moved = (from, to)
+    repair.move = Move { from, to }
   }
 
-  if ends.last() is some(at) and (passed is not none or @lines[at].provision < last_item.first) {
-    if @lines[at].plan.word_from is not none and not joined.has(at) { return }
-    new_last = at
+  if remains.ends.last() is some(at)
+      and (remains.outer_word is not none or @lines[at].provision < remains.last_item.first) {
+    repair.new_last = at
   }
 
-  if moved is some((from, to)) { @move_word(from, to) }
-  for at in leaving { @lines[at].plan.word_from = none }
-  if new_last is some(at) { @end_as(at, last_item, passed) }
+  repair
+}
+
+// If an item that has to change ends in some other conjunction, the list is left as it is.
+fn Closer.overwrites_a_word(self, repair: Repair, remains: Remains) -> Bool {
+  [repair.move?.to, repair.new_last].any(line => {
+    line is some(at) and @lines[at].plan.word_from is not none and not remains.joined.has(at)
+  })
+}
+
+fn Closer.apply(edit self, repair: Repair, remains: Remains) {
+  if repair.move is some(move) { @move_word(move.from, move.to) }
+  for at in repair.misplaced { @lines[at].plan.word_from = none }
+  if repair.new_last is some(at) {
+    @end_as(at, remains.last_item)
+    if remains.outer_word is some(from) { @move_word(from, at) }
+  }
 }
 
 // The lines with the list's joining word, which may have been typed after every item.
@@ -196,8 +244,7 @@ fn Closer.move_word(edit self, from: Int, to: Int) {
   }
 }
 
-fn Closer.end_as(edit self, at: Int, lost: Item, passed: Int?) {
+fn Closer.end_as(edit self, at: Int, lost: Item) {
   edit plan = @lines[at].plan
   if plan.mark.parts_items() or plan.mark == :unmarked { plan.mark = @lists.ending(lost.last).mark }
-  if passed is some(from) { @move_word(from, at) }
 }
