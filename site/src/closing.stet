@@ -2,7 +2,7 @@
 // and then rewrites those that have to change. The claims hold whatever the plans are.
 import ./decisions { Decision }
 import ./draft { Draft }
-import ./endings { Ending, Mark, ending_of, has_only_conjunction, with_ending }
+import ./endings { Ending, Punctuation, ending_of, has_only_conjunction, with_ending }
 import ./labels { numbered_by }
 import ./layout
 import ./lists { Item, Lists }
@@ -10,9 +10,9 @@ import ./prose { Paragraph, all_marks, bare_number, marks_in }
 import ./provisions { Level }
 import ./reading { Reader, decide, is_reached }
 
-// A paragraph's last mark, and the paragraph whose conjunction is to come after it. So a word can
-// be moved, but never made up.
-data Plan { mark: Mark, word_from: Int? }
+// A paragraph's last punctuation, and the paragraph whose conjunction is to come after it. So a
+// word can be moved, but never made up.
+data Plan { punctuation: Punctuation, word_from: Int? }
 
 // A tidied paragraph. It ends in `provision`, and `is_bare` if it has no word but a conjunction.
 data Line { provision: Int, is_bare: Bool, as_tidied: Plan, plan: Plan }
@@ -79,8 +79,9 @@ fn as_planned(paragraph: Paragraph, plan: Plan, paragraphs: [Paragraph]) -> Para
   claim marks_in(result.runs) == marks_in(paragraph.runs)
   claim layout.is_reended(result, paragraph, paragraphs)
 
-  from = plan.word_from else return with_ending(paragraph, Ending { mark: plan.mark }, none)
-  ending = Ending { mark: plan.mark, word: ending_of(paragraphs[from]).word }
+  from = plan.word_from
+    else return with_ending(paragraph, Ending { punctuation: plan.punctuation }, none)
+  ending = Ending { punctuation: plan.punctuation, word: ending_of(paragraphs[from]).word }
   with_ending(paragraph, ending, paragraphs[from].runs.last()?.bracket)
 }
 
@@ -128,7 +129,7 @@ fn Closer.add(edit self, paragraph: Paragraph, draft: Draft, decided: [Decision]
     @word_at[provision] = at
   }
 
-  plan = Plan { mark: ending.mark, word_from: ending.word.map(_ => at) }
+  plan = Plan { punctuation: ending.punctuation, word_from: ending.word.map(_ => at) }
   @lines.push(Line { provision, is_bare: has_only_conjunction(paragraph), as_tidied: plan, plan })
 }
 
@@ -239,12 +240,14 @@ fn Closer.move_word(edit self, from: Int, to: Int) {
   @word_at[typed_in] = to
   edit plan = @lines[to].plan
   plan.word_from = origin
-  if not plan.mark.parts_items() and plan.mark != :colon {
-    plan.mark = @lists.ending(typed_in).mark
+  if not plan.punctuation.parts_items() and plan.punctuation != :colon {
+    plan.punctuation = @lists.ending(typed_in).punctuation
   }
 }
 
 fn Closer.end_as(edit self, at: Int, lost: Item) {
   edit plan = @lines[at].plan
-  if plan.mark.parts_items() or plan.mark == :unmarked { plan.mark = @lists.ending(lost.last).mark }
+  if plan.punctuation.parts_items() or plan.punctuation == :absent {
+    plan.punctuation = @lists.ending(lost.last).punctuation
+  }
 }

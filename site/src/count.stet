@@ -12,8 +12,8 @@ import ./prose { Paragraph, Run }
 
 type Flaw = removed | ambiguous | undecided
 
-// What a reference says in a reading, or else why it's marked.
-type Outcome = reads(Text) | marked(Flaw)
+// What a reference says in a reading, or else why it can't be followed.
+type Outcome = reads(Text) | flawed(Flaw)
 
 // The two outlines have the same places, under the source's numbers and under the reading's.
 pub type Count {
@@ -51,9 +51,9 @@ pub fn Count.applied_to(self, run: Run, draft: Draft) -> Run {
     :label | :article => @renumbered(run, draft)
     :reference(at) => match @follow(draft.tokens[at], run.text, draft) {
       :reads(text) => Run { ..run, text }
-      :marked(flaw) => {
+      :flawed(flaw) => {
         typed = draft.tokens[at].wording().words().list().join(" ")
-        Run { ..run, role: :marked(at), text: "[{flaw.name}: {typed}]" }
+        Run { ..run, role: :flawed(at), text: "[{flaw.name}: {typed}]" }
       }
     }
     else => run
@@ -93,18 +93,18 @@ fn Count.follow(self, reference: Token, words: Str, draft: Draft) -> Outcome {
 
   cited = cited_in(words) else panic("a malformed reference is a mistake")
   named = cited.map(it => @named_by(it, reference, draft))
-  if named.any(it => it.is_empty()) { return :marked(:removed) }
+  if named.any(it => it.is_empty()) { return :flawed(:removed) }
   from = @typed.place_at(reference, draft)
   if named.any(it => it.size > 1) or found_by(cited, @as_typed, @typed, from) != named {
-    return :marked(:ambiguous)
+    return :flawed(:ambiguous)
   }
 
-  if named.any(it => not @is_shown(it[0])) { return :marked(:undecided) }
+  if named.any(it => not @is_shown(it[0])) { return :flawed(:undecided) }
 
   // Two numbers that were typed apart can become one, as under two titles.
   rewritten = @rewritten(words, cited, named)
-  recited = cited_in(rewritten) else return :marked(:ambiguous)
-  if found_by(recited, @as_shown, @shown, from) != named { return :marked(:ambiguous) }
+  recited = cited_in(rewritten) else return :flawed(:ambiguous)
+  if found_by(recited, @as_shown, @shown, from) != named { return :flawed(:ambiguous) }
 
   :reads(rewritten)
 }
@@ -145,16 +145,16 @@ fn Count.rewritten(self, words: Str, cited: [Cited], named: [List<Int>]) -> Text
   text + words[copied..]
 }
 
-// A marked reference as it reads, with its token and its place in the source.
-pub data Marked { key token: Int, text: Text, address: Text }
+// A flawed reference as it reads, with its token and its place in the source.
+pub data FlawedReference { key token: Int, text: Text, address: Text }
 
-pub fn marked_in(paragraphs: [Paragraph], draft: Draft) -> List<Marked> {
-  var found = List<Marked>()
+pub fn flawed_references(paragraphs: [Paragraph], draft: Draft) -> List<FlawedReference> {
+  var found = List<FlawedReference>()
   for paragraph in paragraphs {
     for run in paragraph.runs {
-      :marked(token) = run.role else continue
+      :flawed(token) = run.role else continue
       address = draft.outline.address(draft.outline.place(run.provision))
-      found.push(Marked { token, text: run.text, address })
+      found.push(FlawedReference { token, text: run.text, address })
     }
   }
 

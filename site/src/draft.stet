@@ -51,7 +51,7 @@ pub type Kind =
   | tag(Branch)
   | mistake
 
-// A bracket's own marks aren't `within` any of its alternatives.
+// A bracket's own delimiters aren't `within` any of its alternatives.
 pub data Token { kind: Kind, text: Text, start: Int = 0, within: List<Branch> = [] }
 
 // What parts a later alternative from the wording before its bracket.
@@ -126,6 +126,6 @@ pub fn Token.is_padded(self) -> Bool {
 }
 
 // The bracket of which this is the "[", a "|" or the "]".
-pub fn Token.marked_bracket(self) -> Int? {
+pub fn Token.delimited_bracket(self) -> Int? {
   if @kind is :open(bracket) | :bar(bracket) | :close(bracket) { bracket } else { none }
 }

@@ -19,7 +19,7 @@ pub fn with_stance(source: Str, branch: Branch, code: Str, stance: Stance) -> Te
     .filter(seat => alternative.stance(seat.code) != :silent)
     .map(seat => "{alternative.stance(seat.code).sign}{seat.code}")
 
-  // An empty tag goes, unless it's all that keeps a mark from the blank or the mark after it.
+  // An empty tag goes, unless it's all that keeps two bits of notation apart, or one from a blank.
   before = source[..alternative.tag.start]
   if entries.is_empty()
       and before.bytes.last() is not some('[' | '|' | '#' | '\\' | ' ' | '\t' | '\n') {

@@ -7,14 +7,14 @@ import ./wording { is_wordless }
 
 part proofs/endings
 
-pub table Mark | text: Str {
-  unmarked     | ""
-  comma        | ","
-  semicolon    | ";"
-  colon        | ":"
-  full_stop    | "."
-  question     | "?"
-  exclamation  | "!"
+pub table Punctuation | text: Str {
+  absent              | ""
+  comma               | ","
+  semicolon           | ";"
+  colon               | ":"
+  full_stop           | "."
+  question            | "?"
+  exclamation         | "!"
 }
 
 // Tidying can pass a capital on to one, as in "(b) And".
@@ -24,20 +24,20 @@ pub table Conjunction | text: Str | capitalized: Str {
   both_or_either      | "and/or"  | "And/or"
 }
 
-pub data Ending { mark: Mark = :unmarked, word: Conjunction? = none }
+pub data Ending { punctuation: Punctuation = :absent, word: Conjunction? = none }
 
-pub fn Mark.parts_items(self) -> Bool { self is :comma | :semicolon }
-pub fn Mark.is_stop(self) -> Bool { self is :full_stop | :question | :exclamation }
+pub fn Punctuation.parts_items(self) -> Bool { self is :comma | :semicolon }
+pub fn Punctuation.is_stop(self) -> Bool { self is :full_stop | :question | :exclamation }
 
-// How some wording of the source ends. Its last mark may be inside a quotation or parentheses.
+// How some wording of the source ends. Its punctuation may be inside a quotation or parentheses.
 pub fn typed_ending(text: Str) -> Ending {
   trimmed = before_blanks(text)
   if split_conjunction(trimmed) is some((before, word)) and trimmed.ends_with(word.text) {
-    return Ending { mark: last_mark(before), word }
+    return Ending { punctuation: last_punctuation(before), word }
   }
 
   (inside, _) = unicode.split_suffix_where(trimmed, it => it is ')' | '”' | '’' | '"' | '\'' | '»')
-  Ending { mark: last_mark(inside) }
+  Ending { punctuation: last_punctuation(inside) }
 }
 
 // How a tidied paragraph ends.
@@ -45,8 +45,9 @@ pub fn ending_of(paragraph: Paragraph) -> Ending {
   claim if result.word is some(word) { layout.has_last_word(paragraph, word.text) }
 
   text = " {text_of(paragraph.runs)}"
-  (before, word) = split_conjunction(text) else return Ending { mark: last_mark(text) }
-  Ending { mark: last_mark(before), word }
+  (before, word) = split_conjunction(text)
+    else return Ending { punctuation: last_punctuation(text) }
+  Ending { punctuation: last_punctuation(before), word }
 }
 
 // Whether removals have left a paragraph with only its numbers, punctuation and a conjunction.
@@ -83,14 +84,14 @@ fn split_conjunction(text: Str) -> (Str, Conjunction)? {
   for word in Conjunction.all {
     rest = text.strip_suffix(word.text) else text.strip_suffix(word.capitalized) else continue
     before = before_blanks(rest)
-    if before.size < rest.size or last_mark(rest).parts_items() { return (before, word) }
+    if before.size < rest.size or last_punctuation(rest).parts_items() { return (before, word) }
   }
 
   none
 }
 
-fn last_mark(text: Str) -> Mark {
-  Mark.all.last_where(it => text.ends_with(it.text)) else :unmarked
+fn last_punctuation(text: Str) -> Punctuation {
+  Punctuation.all.last_where(it => text.ends_with(it.text)) else :absent
 }
 
 // Gives a paragraph another ending, in place of its own conjunction, semicolon or comma. `bracket`
@@ -106,13 +107,17 @@ pub fn with_ending(paragraph: Paragraph, ending: Ending, bracket: Int?) -> Parag
 
   first = (paragraph.runs.find_last_where(run => run.role != :wording) else -1) + 1
   tail = text_of(paragraph.runs[first..])
-  stem = stem_of(tail, ending.mark)
+  stem = stem_of(tail, ending.punctuation)
   var runs = paragraph.runs[..first] + shortened(paragraph.runs[first..], tail.size - stem.size)
 
   // The full stop of "spp." can end the sentence too.
-  has_mark =
-    last_mark(stem) == ending.mark or (ending.mark == :full_stop and last_mark(stem).is_stop())
-  added = Ending { ..ending, mark: if has_mark { :unmarked } else { ending.mark } }
+  has_it_already = last_punctuation(stem) == ending.punctuation
+    or (ending.punctuation == :full_stop and last_punctuation(stem).is_stop())
+  added = Ending {
+    ..ending,
+    punctuation: if has_it_already { :absent } else { ending.punctuation },
+  }
+
   more = runs_of(added, paragraph.runs.last()?.provision else 0, bracket)
   runs.extend(more)
   spec head = text_in(paragraph.runs[..first]) + stem.bytes
@@ -126,12 +131,15 @@ pub fn with_ending(paragraph: Paragraph, ending: Ending, bracket: Int?) -> Parag
 }
 
 // Takes off a last conjunction, and a semicolon or a comma too unless it's the one that's `wanted`.
-fn stem_of(text: Str, wanted: Mark) -> Str {
+fn stem_of(text: Str, wanted: Punctuation) -> Str {
   claim text.starts_with(result)
   claim is_wordless(text.bytes[result.size..]) or layout.ends_in_conjunction(text, result.size)
 
   before: Str = if split_conjunction(text) is some((found, _)) { found } else { text }
-  if last_mark(before) == wanted or not last_mark(before).parts_items() { return before }
+  if last_punctuation(before) == wanted or not last_punctuation(before).parts_items() {
+    return before
+  }
+
   stem = before_blanks(before[..before.size - 1])
   proof wording.wordless_join(
     before.bytes[stem.size..before.size - 1],
@@ -151,9 +159,9 @@ fn runs_of(ending: Ending, provision: Int, bracket: Int?) -> List<Run> {
     none => is_wordless(text_in(result))
   }
 
-  mark = Run { role: :wording, text: ending.mark.text, provision }
-  word = ending.word else return if mark.text.is_empty() { [] } else { [mark] }
-  [Run { ..mark, text: "{mark.text} " }, Run { ..mark, text: word.text, bracket }]
+  first = Run { role: :wording, text: ending.punctuation.text, provision }
+  word = ending.word else return if first.text.is_empty() { [] } else { [first] }
+  [Run { ..first, text: "{first.text} " }, Run { ..first, text: word.text, bracket }]
 }
 
 fn text_of(runs: [Run]) -> Text {

@@ -5,8 +5,9 @@ fn wording(texts: [Text]) -> Paragraph {
 test "an ending is a last mark, and any conjunction after it" {
   word = each(Conjunction.all)
   for blank in ["", " ", "\u{a0}"] {
-    expect typed_ending("nets{blank};{blank}{word.text} ") == Ending { mark: :semicolon, word }
-    expect ending_of(wording(["spp.,{blank}", word.text])) == Ending { mark: :comma, word }
+    expect typed_ending("nets{blank};{blank}{word.text} ")
+      == Ending { punctuation: :semicolon, word }
+    expect ending_of(wording(["spp.,{blank}", word.text])) == Ending { punctuation: :comma, word }
   }
 
   expect typed_ending("nets {word.text}") == Ending { word }
@@ -19,11 +20,12 @@ test "no other word is a conjunction" {
 }
 
 test "a typed mark is found inside a quotation" {
-  expect typed_ending(each("nets.", "“nets.”", "(see 'nets.')")) == Ending { mark: :full_stop }
+  expect typed_ending(each("nets.", "“nets.”", "(see 'nets.')"))
+    == Ending { punctuation: :full_stop }
 }
 
-fn reended(texts: [Text], mark: Mark, word: Conjunction? = none) -> Text {
-  with_ending(wording(texts), Ending { mark, word }, none).plain_text()
+fn reended(texts: [Text], punctuation: Punctuation, word: Conjunction? = none) -> Text {
+  with_ending(wording(texts), Ending { punctuation, word }, none).plain_text()
 }
 
 test "a new ending takes the place of a conjunction, a semicolon or a comma" {

@@ -128,7 +128,7 @@ fn Galley.begins_article(self, token: Token, provision: Provision) -> Bool {
     and @current.runs.all(run => run.role == :gap or run.text.is_blank())
 }
 
-// The marks after the number go with it, so that tidying finds no seam before them.
+// The punctuation after the number goes with it, so that tidying finds no seam before it.
 fn Galley.add_article(edit self, words: Run) {
   proved require words.role == :wording
   claim @keeps_marks(old self)

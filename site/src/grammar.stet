@@ -1,5 +1,5 @@
 // What a source means, for the parser's claims. The parser keeps a stack, and this only counts
-// marks, so the two don't share a method. None of this runs.
+// delimiters, so the two don't share a method. None of this runs.
 import unicode
 import ./draft { Alternative, Branch, Delegation, Draft, Stance, Token }
 import ./lexer { Piece, code_in, entries_in }
@@ -64,7 +64,7 @@ pub spec fn seats_everyone(room: [Delegation], pieces: [Piece]) -> Bool {
 
 // Whether a text has no bracket, bar or brace.
 pub spec fn is_plain(text: [u8]) -> Bool {
-  every byte in text { not lexer.is_mark(byte) }
+  every byte in text { not lexer.is_delimiter(byte) }
 }
 
 pub spec fn has_plain_roll(pieces: [Piece]) -> Bool {

@@ -32,7 +32,7 @@ pub spec fn chosen_words(parts: [Part], draft: Draft, mark: [u8]) -> [Int] {
 pub spec fn open_points(parts: [Part]) -> [Int?] {
   parts
     .filter(part => part.token.kind is :open(_) and part.fate == :undecided)
-    .map(part => part.token.marked_bracket())
+    .map(part => part.token.delimited_bracket())
 }
 
 pub spec fn without_gaps(runs: [Run]) -> [Run] { runs.filter(run => run.role != :gap) }
@@ -174,7 +174,8 @@ pub spec fn are_closed_up(
       and are_closed_up(kept[..kept.size - 1], earlier, reading))
 }
 
-// Whether a tidied paragraph has a number, and after it only blanks and the marks that set it off.
+// Whether a tidied paragraph has a number, and after it only blanks and the punctuation that sets
+// it off.
 pub spec fn has_only_number(paragraph: Paragraph) -> Bool {
   paragraph.runs.size > 0
     and paragraph.runs[0].role is :label | :article
@@ -210,7 +211,7 @@ pub spec fn has_same_wording(counted: Paragraph, mended: Paragraph) -> Bool {
 pub spec fn has_same_role(counted: Run, run: Run) -> Bool {
   match run.role {
     :label | :article => counted.role == run.role
-    :reference(token) => counted.role == run.role or counted.role == :marked(token)
+    :reference(token) => counted.role == run.role or counted.role == :flawed(token)
     else => counted == run
   }
 }

@@ -8,12 +8,12 @@ pub fn leads_in(draft: Draft) -> Map<Int, Lead> {
 
   // By bracket, whether its first wording hangs on the word before.
   var hangs = Map<Int, Bool>()
-  for at, mark in draft.tokens {
-    (:open(bracket) | :bar(bracket)) = mark.kind else continue
+  for at, delimiter in draft.tokens {
+    (:open(bracket) | :bar(bracket)) = delimiter.kind else continue
     first = first_content(draft, at) else continue
-    if mark.kind is :bar(_) and starts_paragraph(draft, at, first) {
+    if delimiter.kind is :bar(_) and starts_paragraph(draft, at, first) {
       leads[draft.tokens[at + 1].start] = :new_paragraph
-    } else if hangs.get(bracket) == true and mark.is_padded() {
+    } else if hangs.get(bracket) == true and delimiter.is_padded() {
       leads[draft.tokens[at + 1].start] = :space
     }
 
@@ -24,9 +24,9 @@ pub fn leads_in(draft: Draft) -> Map<Int, Lead> {
 }
 
 // The first wording or heading in the alternative that a "[" or a "|" begins, however deep it is.
-fn first_content(draft: Draft, mark: Int) -> Int? {
-  for at in mark + 1..draft.tokens.size {
-    if draft.tokens[at].within.size <= draft.tokens[mark].within.size { break }
+fn first_content(draft: Draft, delimiter: Int) -> Int? {
+  for at in delimiter + 1..draft.tokens.size {
+    if draft.tokens[at].within.size <= draft.tokens[delimiter].within.size { break }
     if draft.tokens[at].is_content() { return at }
   }
 
@@ -43,7 +43,7 @@ fn starts_paragraph(draft: Draft, bar: Int, first: Int) -> Bool {
     and labels_of(token, draft, :at_start).first?.style is some(:clause | :item)
 }
 
-// The marks in ",000" and ".[5 | 8]" are part of a figure.
+// The punctuation in ",000" and ".[5 | 8]" is part of a figure.
 fn begins_with_punctuation(draft: Draft, at: Int) -> Bool {
   token = draft.tokens[at]
   if token.text[0] is not ',' | ';' | ':' | '.' { return false }

@@ -19,25 +19,25 @@ pub type Shape =
 pub data Piece { shape: Shape, text: Text, start: Int }
 
 const blank = ascii_set(" \t\n")
-const heading_marks = ascii_set("#")
-const notation = ascii_set(`[]|{}`)
+const hashes = ascii_set("#")
+const delimiters = ascii_set(`[]|{}`)
 const escapable = ascii_set(`[]|{}\@#<`)
 
 // These spell out their bytes, so that the claims share no set with the code.
 spec fn is_blank(byte: u8) -> Bool { byte is ' ' | '\t' | '\n' }
-pub spec fn is_mark(byte: u8) -> Bool { byte is '[' | ']' | '|' | '{' | '}' }
+pub spec fn is_delimiter(byte: u8) -> Bool { byte is '[' | ']' | '|' | '{' | '}' }
 
-spec fn is_just(text: [u8], mark: u8) -> Bool {
+spec fn is_just(text: [u8], delimiter: u8) -> Bool {
   any at in 0..text.size {
-    text[at] == mark and every other in 0..text.size { other == at or is_blank(text[other]) }
+    text[at] == delimiter and every other in 0..text.size { other == at or is_blank(text[other]) }
   }
 }
 
-// A mark is a piece of its own, unless it's escaped or on a delegation's line. No mark, line break
-// or heading takes any wording with it.
+// A delimiter is a piece of its own, unless it's escaped or on a delegation's line. No delimiter,
+// line break or heading takes any wording with it.
 pub spec fn is_spelt_as(text: [u8], shape: Shape) -> Bool {
   match shape {
-    :words => every byte in text { not is_mark(byte) }
+    :words => every byte in text { not is_delimiter(byte) }
     :line_break => text.has('\n') and every byte in text { is_blank(byte) }
     :heading => every byte in text { byte is '#' | ' ' | '\t' }
     :escape => text.size == 2 and text[0] == '\\'
@@ -49,13 +49,13 @@ pub spec fn is_spelt_as(text: [u8], shape: Shape) -> Bool {
       text[brace] == '{'
         and text[text.size - 1] == '}'
         and (every at in 0..brace { is_blank(text[at]) })
-        and every at in brace + 1..text.size - 1 { not is_mark(text[at]) }
+        and every at in brace + 1..text.size - 1 { not is_delimiter(text[at]) }
     }
     :stray_brace => text.size == 1 and text[0] is '{' | '}'
     :reference => text.size >= 2
       and text[0] == '<'
       and text[text.size - 1] == '>'
-      and every byte in text { not is_mark(byte) }
+      and every byte in text { not is_delimiter(byte) }
     :stray_angle => text.size == 1 and text[0] == '<'
   }
 }
@@ -103,7 +103,8 @@ pub fn split(source: Str) -> List<Piece> {
   pieces
 }
 
-// The blanks that lay a bracket out belong to its marks, and so aren't part of any alternative.
+// The blanks that lay a bracket out belong to its delimiters, and so aren't part of any
+// alternative.
 fn next_piece(source: Str, at: Int, is_leading: Bool) -> (Shape, Int) {
   proved require 0 <= at < source.size
   claim at < result.1 <= source.size
@@ -114,17 +115,17 @@ fn next_piece(source: Str, at: Int, is_leading: Bool) -> (Shape, Int) {
     }
   }
 
-  mark = source.bytes.skip(at, blank)
-  match source.get(mark) {
-    some('|') => return (:bar, source.bytes.skip(mark + 1, blank))
-    some(']') => return (:close, mark + 1)
-    some('{') if end_of_tag(source, mark) is some(end) => return (:tag, end)
+  first = source.bytes.skip(at, blank)
+  match source.get(first) {
+    some('|') => return (:bar, source.bytes.skip(first + 1, blank))
+    some(']') => return (:close, first + 1)
+    some('{') if end_of_tag(source, first) is some(end) => return (:tag, end)
     else => {}
   }
 
   match source[at] {
     '[' => (:open, source.bytes.skip(at + 1, blank))
-    '\n' => (:line_break, mark)
+    '\n' => (:line_break, first)
     '{' | '}' => (:stray_brace, at + 1)
     '<' if begins_reference(source, at) => if end_of_reference(source, at) is some(end) {
       (:reference, end)
@@ -163,9 +164,9 @@ fn line_opener(source: Str, at: Int, is_leading: Bool) -> (Shape, Int)? {
     return none
   }
 
-  mark = source.bytes.skip(at, ascii_set(" \t"))
-  end = source.bytes.skip(mark, heading_marks)
-  if end > mark and source.get(end) == ' ' { (:heading, end + 1) } else { none }
+  first = source.bytes.skip(at, ascii_set(" \t"))
+  end = source.bytes.skip(first, hashes)
+  if end > first and source.get(end) == ' ' { (:heading, end + 1) } else { none }
 }
 
 // Pasted text can have a no-break space or a direction mark before the "@". If that made the line a
@@ -197,12 +198,12 @@ fn end_of_tag(source: Str, brace: Int) -> Int? {
   claim if result is some(end) {
     brace + 1 < end <= source.size
       and source[end - 1] == '}'
-      and every at in brace + 1..end - 1 { not is_mark(source[at]) and source[at] != '\n' }
+      and every at in brace + 1..end - 1 { not is_delimiter(source[at]) and source[at] != '\n' }
   }
 
   for at in brace + 1..source.size {
     if source[at] == '}' { return at + 1 }
-    if source[at] == '\n' or notation.has(source[at]) { return none }
+    if source[at] == '\n' or delimiters.has(source[at]) { return none }
   }
 
   none
@@ -217,12 +218,12 @@ fn end_of_reference(source: Str, angle: Int) -> Int? {
   claim if result is some(end) {
     angle + 1 < end <= source.size
       and source[end - 1] == '>'
-      and every at in angle + 1..end - 1 { not is_mark(source[at]) and source[at] != '\n' }
+      and every at in angle + 1..end - 1 { not is_delimiter(source[at]) and source[at] != '\n' }
   }
 
   for at in angle + 1..source.size {
     if source[at] == '>' { return at + 1 }
-    if source[at] is '\n' | '<' or notation.has(source[at]) { return none }
+    if source[at] is '\n' | '<' or delimiters.has(source[at]) { return none }
   }
 
   none
@@ -231,10 +232,10 @@ fn end_of_reference(source: Str, angle: Int) -> Int? {
 fn end_of_words(source: Str, start: Int) -> Int {
   proved require 0 <= start < source.size
   claim start < result <= source.size
-  claim every at in start + 1..result { not is_mark(source[at]) and source[at] != '\n' }
+  claim every at in start + 1..result { not is_delimiter(source[at]) and source[at] != '\n' }
 
   var end = start + 1
-  while source.get(end) is some(byte) and byte is not '\n' | '\\' and not notation.has(byte) {
+  while source.get(end) is some(byte) and byte is not '\n' | '\\' and not delimiters.has(byte) {
     if byte == '<' and begins_reference(source, end) { break }
     end += 1
   }

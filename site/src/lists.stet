@@ -66,7 +66,7 @@ pub fn Lists.line_of(self, provision: Int) -> Int {
 // How a provision ends. A conjunction is only given if it follows a semicolon or a comma.
 pub fn Lists.ending(self, provision: Int) -> Ending {
   (whole, kept) = (typed_ending(@wordings[provision].whole), @kept_ending(provision))
-  if kept.word is not none or whole.mark == :unmarked { kept } else { if_joining(whole) }
+  if kept.word is not none or whole.punctuation == :absent { kept } else { if_joining(whole) }
 }
 
 // The same, by only the words that the reading has. The "or" of "lines, or [hooks]" ends nothing.
@@ -77,13 +77,13 @@ pub fn Lists.kept_ending(self, provision: Int) -> Ending {
 }
 
 fn if_joining(ending: Ending) -> Ending {
-  if ending.word is none or ending.mark.parts_items() { ending } else { Ending {} }
+  if ending.word is none or ending.punctuation.parts_items() { ending } else { Ending {} }
 }
 
 // Whether it's an unnumbered paragraph that can't be the end of an item, such as a note.
 pub fn Lists.is_aside(self, provision: Int) -> Bool {
   @outline.places[@outline.place(provision)].level == :passage
-    and not @ending(provision).mark.parts_items()
+    and not @ending(provision).punctuation.parts_items()
     and typed_ending(" {@wordings[provision].whole}").word is none
 }
 
@@ -120,7 +120,7 @@ fn Lists.end_of_last_item(self, item: Int, draft: Draft) -> Int {
     at = place.provisions[0]
     if place.level.depth <= @outline.places[item].level.depth { break }
     if not draft.provisions[at].restarts.is_empty() { break }
-    runs_on = end == @line_of(at - 1) and not @ending(end).mark.is_stop()
+    runs_on = end == @line_of(at - 1) and not @ending(end).punctuation.is_stop()
     if place.level == :roman or (place.level == :point and runs_on) { end = at }
   }
 

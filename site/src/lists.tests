@@ -9,7 +9,7 @@ fn lists_in(text: Str, level: Level = :letter) -> List<Text> {
     items
       .map(item => {
         ending = lists.ending(item.last)
-        "{draft.provisions[item.first].number}{ending.mark.text}{ending.word?.text else ""}"
+        "{draft.provisions[item.first].number}{ending.punctuation.text}{ending.word?.text else ""}"
       })
       .join(" ")
   })

@@ -101,9 +101,9 @@ fn counts_items(text: Str) -> Bool {
 
 // For a number in two words, as in "2 bis." or "(b bis)".
 fn inserted_style(base: Str, ending: Str) -> Style? {
-  mark = try insertions.filter_map(it => ending.strip_prefix(it)).first()
-  if mark != if base.starts_with("(") { ")" } else { "." } { return none }
-  simple_style("{base}{mark}")
+  closer = try insertions.filter_map(it => ending.strip_prefix(it)).first()
+  if closer != if base.starts_with("(") { ")" } else { "." } { return none }
+  simple_style("{base}{closer}")
 }
 
 // For "2ter." or "(bbis)".

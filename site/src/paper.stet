@@ -22,7 +22,7 @@ view Runs(runs: [Run]) {
     if run.bracket is some(bracket) {
       <Bracketed run={run} bracket={bracket}/>
     } else {
-      <span class.label={run.role == :label} class.marked={run.role is :marked(_) | :lost_opening}>
+      <span class.label={run.role == :label} class.marked={run.role is :flawed(_) | :lost_opening}>
         {run.text}
       </span>
     }
@@ -43,14 +43,14 @@ view Bracketed(run: Run, bracket: Int) {
     on.click={selection.select_bracket(bracket)}
     class.struck={run.is_struck}
     class.label={run.role == :label}
-    class.marked={run.role is :marked(_) | :lost_opening}
+    class.marked={run.role is :flawed(_) | :lost_opening}
   >
     match run.role {
       :wording
         | :label
         | :article
         | :reference(_)
-        | :marked(_)
+        | :flawed(_)
         | :lost_opening
         | :gap => "{run.text}"
       :open => <b data-number={bracket + 1}>{run.text}</b>

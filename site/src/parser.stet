@@ -49,7 +49,7 @@ pub fn parse(source: Str) -> Draft {
     spec before = parser.path
     parser.add(piece)
     prove if parser.is_clean() { is_path_before(pieces, at + 1, parser.path) } by {
-      stack_follows_the_marks(pieces, at, before, parser.path)
+      stack_follows_the_delimiters(pieces, at, before, parser.path)
     }
   }
 

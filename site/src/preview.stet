@@ -4,7 +4,7 @@ import extra/diff_view
 import extra/prose_diff
 import widgets/tabs
 import widgets/toasts
-import ./count { marked_in }
+import ./count { flawed_references }
 import ./desk
 import ./draft { Delegation, Stance }
 import ./flags { Flag }
@@ -103,7 +103,7 @@ pub view Preview() {
     <div class="options"><Options/></div>
     <tabs.Panel id="mode" class="pane-body sheets">
       if @paragraphs is some(paragraphs) {
-        <MarkedReferences paragraphs={paragraphs}/>
+        <FlawedReferences paragraphs={paragraphs}/>
         <article class="paper">
           <header>
             <span class="caption">{@caption}</span>
@@ -122,14 +122,14 @@ pub view Preview() {
   </section>
 }
 
-view MarkedReferences(paragraphs: [Paragraph]) {
-  live marked = marked_in(paragraphs, desk.draft)
+view FlawedReferences(paragraphs: [Paragraph]) {
+  live flawed = flawed_references(paragraphs, desk.draft)
 
-  if @marked.is_empty() { return }
+  if @flawed.is_empty() { return }
   <section class="to-mend" aria-label="Marked references">
-    <h3>"{@marked.size.with_noun("reference", "references")} to mend in this reading"</h3>
+    <h3>"{@flawed.size.with_noun("reference", "references")} to mend in this reading"</h3>
     <ul>
-      for reference in @marked {
+      for reference in @flawed {
         <li>
           <button class="plain" on.click={selection.select_token(reference.token)}>
             <span class="danger">{reference.text}</span>

@@ -6,10 +6,10 @@ pub type Role =
   | label    // A paragraph's number, such as "2." or "(b)", or its bullet.
   | article  // The start of a heading, such as "Article 5.". It's tidied as wording.
   | reference(token: Int)
-  | marked(token: Int)  // A reference that leads to no one provision in its reading.
-  | undecided
-  | lost_opening  // The mark that parts two lists, in place of a clause's removed opening line.
-  | gap           // A removed phrase, until it's tidied away. Its text is how that phrase began.
+  | flawed(token: Int)  // A reference that leads to no one provision in its reading.
+  | undecided  // The mark for an undecided bracket. Nothing else in the code is called a mark.
+  | lost_opening  // The notice that parts two lists, in place of a clause's removed opening line.
+  | gap  // A removed phrase, until it's tidied away. Its text is how that phrase began.
   | open
   | bar
   | close

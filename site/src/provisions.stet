@@ -38,7 +38,7 @@ pub data Provision {
 }
 
 // What a line has so far.
-type Stage = nothing | heading_mark | clause_number | item_number | wording
+type Stage = nothing | hashes | clause_number | item_number | wording
 
 // A line can be at several stages, since they depend on what a reading takes from its brackets.
 type Scan {
@@ -82,7 +82,7 @@ fn Scan.read(edit self, token: Token, draft: Draft) {
 }
 
 fn Scan.end_alternative(edit self, token: Token) {
-  (before, earlier) = @open.pop() else panic("the parser only marks a bracket that's open")
+  (before, earlier) = @open.pop() else panic("the parser only divides or closes an open bracket")
   ends = earlier + @stages.filter(it => not earlier.has(it))
   if token.kind is :bar(_) {
     @stages = before
@@ -111,7 +111,7 @@ fn Scan.add_heading(edit self, token: Token) {
   }
 
   @add(token, level)
-  @stages = if level == :heading { [:heading_mark] } else { [:wording] }
+  @stages = if level == :heading { [:hashes] } else { [:wording] }
 }
 
 fn Scan.add_wording(edit self, token: Token, text: Str) {
@@ -122,7 +122,7 @@ fn Scan.add_wording(edit self, token: Token, text: Str) {
 
 // Returns the wording that follows them.
 fn Scan.add_numbers(edit self, token: Token, draft: Draft) -> Text {
-  if @stages.has(:heading_mark) and split_article(token.text) is some((number, wording)) {
+  if @stages.has(:hashes) and split_article(token.text) is some((number, wording)) {
     @add(token, :article, number: number, wording: wording)
     return token.text
   }

@@ -70,7 +70,7 @@ fn inks_of(draft: Draft) -> List<Ink> {
   draft.tokens.map(token => Ink {
     kind: token.kind,
     text: hyphens.as_shown(token),
-    bracket: token.marked_bracket() else token.within.last()?.bracket,
+    bracket: token.delimited_bracket() else token.within.last()?.bracket,
     is_wrong: draft.problems.any(problem => token.span().has(problem.span.start)),
   })
 }

@@ -31,8 +31,8 @@ table mend_seam(left: Edge, right: Edge) -> Mend {
   _      | _                                    => :keep_both
 }
 
-// A mark only goes if it has met another. A full stop or a closing mark never gives way to what
-// comes after it, and an opening mark only goes along with a closing one.
+// Punctuation only goes if it has met more. A full stop or a closer never gives way to what comes
+// after it, and an opener only goes along with a closer.
 claim every left: Edge {
   every right: Edge {
     left == :blank
@@ -46,14 +46,14 @@ claim every left: Edge {
   }
 }
 
-table edge_of(mark: Char) -> Edge {
+table edge_of(char: Char) -> Edge {
   '(' or '“' or '‘' => :opener
   ')' or '”' or '’' => :closer
   ','               => :comma
   '—' or '–'        => :dash
   ';' or ':'        => :pause
   '.' or '?' or '!' => :stop
-  else              => if mark.is_space() { :blank } else { :word }
+  else              => if char.is_space() { :blank } else { :word }
 }
 
 const abbreviations: List<Text> = [
@@ -220,7 +220,7 @@ fn runs_on(typed: Str, next: Str) -> Bool {
 
 fn begins_with_pause(text: Str) -> Bool { text.get(0) is some(',' | ';' | ':') }
 
-// Takes off the marks that would collide, and returns what's left of the text.
+// Takes off the punctuation that would collide, and returns what's left of the text.
 fn Line.mend(edit self, text: Str, attached: Str) -> Text {
   proved require @is_sound()
   claim @is_sound()
@@ -246,8 +246,8 @@ fn Line.mend(edit self, text: Str, attached: Str) -> Text {
     mend = @mend_between(left, right, rest)
     if mend == :keep_both { return rest }
     proof if mend != :drop_left { wording.first_is_wordless(rest) }
-    if mend != :drop_right { @drop_last_mark() }
-    if mend != :drop_left and rest.next_char() is some(mark) { @read("{mark}") }
+    if mend != :drop_right { @drop_last_char() }
+    if mend != :drop_left and rest.next_char() is some(char) { @read("{char}") }
 
     // What has gone may have been all that kept two words apart, or the blank in « nets ».
     if mend == :drop_both or left == :blank or right is :blank | :closer { @is_space_due = true }
@@ -262,7 +262,7 @@ fn Line.mend(edit self, text: Str, attached: Str) -> Text {
   }
 }
 
-// The tables go by the kinds of marks, and these exceptions by the marks themselves.
+// The tables go by the kinds of edges, and these exceptions by the characters themselves.
 fn Line.mend_between(self, left: Edge, right: Edge, text: Str) -> Mend {
   match (left, right) {
     (:opener, :closer) if not @is_closed_by(text) => :keep_both
@@ -274,7 +274,7 @@ fn Line.mend_between(self, left: Edge, right: Edge, text: Str) -> Mend {
 
 fn begins_with_ellipsis(text: Str) -> Bool { text.starts_with("...") or text.starts_with(". . .") }
 
-fn Line.drop_last_mark(edit self) {
+fn Line.drop_last_char(edit self) {
   proved require @is_sound() and @ends_with_separator()
   claim @is_sound()
   claim ended(words_in(@runs)) == words_in(old @runs)
@@ -302,16 +302,16 @@ fn Line.left_edge(self) -> Edge {
   claim if result != :word and @is_sound() { has_ended(words_in(@runs)) }
 
   var text: Str = (@runs.last() else return :start).text
-  mark = text.next_back() else return :start
-  prove if wording.is_separator(Int(mark)) { has_ended(words_in(@runs)) } by {
+  char = text.next_back() else return :start
+  prove if wording.is_separator(Int(char)) { has_ended(words_in(@runs)) } by {
     separator_ends_words(@runs, text.size)
   }
 
-  match mark {
+  match char {
     '.' if @is_abbreviated => :abbreviation
     '"' => if @is_in_quotes() { :opener } else { :closer }
-    '\'' | '«' if @has_open_quotation(mark) => :opener
-    else => edge_of(mark)
+    '\'' | '«' if @has_open_quotation(char) => :opener
+    else => edge_of(char)
   }
 }
 
@@ -319,12 +319,12 @@ fn Line.right_edge(self, text: Str, attached: Str) -> Edge {
   claim if result != :word { begins_with_separator(text) }
 
   var rest = text
-  mark = rest.next_char() else return :word
-  if begins_word(mark, "{rest.first_chars(2)}{attached.first_chars(2)}") { return :word }
-  match mark {
+  char = rest.next_char() else return :word
+  if begins_word(char, "{rest.first_chars(2)}{attached.first_chars(2)}") { return :word }
+  match char {
     '"' => if @is_in_quotes() { :closer } else { :opener }
-    '\'' | '»' if @has_open_quotation(mark) => :closer
-    else => edge_of(mark)
+    '\'' | '»' if @has_open_quotation(char) => :closer
+    else => edge_of(char)
   }
 }
 
@@ -346,15 +346,15 @@ fn Line.is_closed_by(self, text: Str) -> Bool {
     and are_paired(opening, closing)
 }
 
-fn Line.has_open_quotation(self, mark: Char) -> Bool {
-  @quotations.any(it => it.is_open and it.has_mark(mark))
+fn Line.has_open_quotation(self, char: Char) -> Bool {
+  @quotations.any(it => it.is_open and it.is_written_with(char))
 }
 
-// The marks in ".5", "’90", "’s", "–18" and "–[undecided]" aren't punctuation.
-fn begins_word(mark: Char, after: Str) -> Bool {
+// None of ".5", "’90", "’s", "–18" and "–[undecided]" begins with punctuation.
+fn begins_word(char: Char, after: Str) -> Bool {
   var rest = after
   next = rest.next_char() else return false
-  match mark {
+  match char {
     '.' => next.is_digit()
     '’' | '\'' | '»' => unicode.is_word_char(next)
     '–' if next == '.' => rest.get(0) is some('0'..='9')
@@ -386,8 +386,8 @@ fn Line.allows_space_before(self, text: Str, attached: Str) -> Bool {
   }
 }
 
-fn Line.is_padded(self, mark: Char?) -> Bool {
-  mark is some(char) and @quotations.any(it => it.has_mark(char) and it.is_padded)
+fn Line.is_padded(self, quote: Char?) -> Bool {
+  quote is some(char) and @quotations.any(it => it.is_written_with(char) and it.is_padded)
 }
 
 // A sentence that loses its first words passes its capital on.
@@ -403,15 +403,15 @@ fn Line.needs_capital(self) -> Bool {
   }
 }
 
-// Whether the opening marks that the line ends with are the first thing in their sentence.
+// Whether the openers that the line ends with are the first thing in their sentence.
 fn Line.opens_sentence(self) -> Bool {
   text = @runs.map(run => run.text).join("")
-  (before, marks) =
+  (before, openers) =
     unicode.split_suffix_where(text, it => it == '(' or it.is_space() or can_open_quotation(it))
   stop = last_char(before) else return true
 
-  // A straight mark that touches the stop closes a quotation, and the sentence runs on after that.
-  if marks[0] is '"' | '\'' { return false }
+  // A straight quote that touches the stop closes a quotation, and the sentence runs on after that.
+  if openers[0] is '"' | '\'' { return false }
   edge_of(stop) == :stop and not (stop == '.' and @is_abbreviated)
 }
 

@@ -5,7 +5,7 @@ import ./prose { Run }
 part proofs/wording
 
 // Blanks, and the punctuation that tidying may drop. Every other character is part of a word, so
-// that includes digits, hyphens, "%" and the marks of an undecided bracket.
+// that includes digits, hyphens, "%" and the square brackets of an undecided bracket's mark.
 pub spec fn is_separator(char: Int) -> Bool {
   opaque
 

@@ -68,7 +68,7 @@ spec fn is_step(piece: Piece, opened: Int, before: [Branch], after: [Branch]) ->
   }
 }
 
-proof fn stack_follows_the_marks(pieces: [Piece], at: Int, before: [Branch], after: [Branch]) {
+proof fn stack_follows_the_delimiters(pieces: [Piece], at: Int, before: [Branch], after: [Branch]) {
   require 0 <= at < pieces.size
   require is_path_before(pieces, at, before)
   require is_step(pieces[at], grammar.opened_before(pieces, at), before, after)
