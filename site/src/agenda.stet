@@ -81,11 +81,11 @@ view Entry(dispute: Dispute) {
       if not address.is_empty() { <span class="address">{address}</span> }
       for at, holdup in dispute.holdups key at {
         <Headline holdup={holdup}/>
-        <Wording branch={holdup.branch}/>
+        <Excerpt branch={holdup.branch}/>
       }
       if dispute.holdups.is_empty() {
         for alternative in 0..bracket.alternatives.size {
-          <Wording branch={Branch { bracket: dispute.bracket, alternative }}/>
+          <Excerpt branch={Branch { bracket: dispute.bracket, alternative }}/>
         }
       }
     </span>
@@ -99,7 +99,7 @@ view Headline(holdup: Holdup) {
   </span>
 }
 
-view Wording(branch: Branch) {
+view Excerpt(branch: Branch) {
   <span class="line">
     <span class="excerpt">{desk.excerpt(branch)}</span>
     <Tally branch={branch}/>

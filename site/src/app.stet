@@ -6,13 +6,13 @@ import ./workspace { Workspace }
 import ./desk
 import ./selection
 import ./files { FileCommands }
-import ./progress { Progress }
+import ./progress { ProgressBar }
 
 view Page() {
   <div class="app" on.keydown={undo_by_keys(event)}>
     <header class="masthead">
       <h1><b>"["</b>"Bracketed"<b>"]"</b>" Treaty Text"</h1>
-      <Progress/>
+      <ProgressBar/>
       <div class="commands"><Help/><FileCommands/></div>
     </header>
     <Workspace/>

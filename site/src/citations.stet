@@ -17,7 +17,7 @@ pub data Step { division: Division, number: Text }
 // One number in a reference. Its path has the steps that lead to it, and then its own.
 pub data Cited { span: Span, path: List<Step> }
 
-type Reader { words: Str, rest: Str, found: List<Cited> = [] }
+type Cursor { words: Str, rest: Str, found: List<Cited> = [] }
 
 // The division that `text` begins by naming, whether that's plural, and what follows the word.
 pub fn split_division(text: Str) -> (Division, Bool, Str)? {
@@ -45,24 +45,24 @@ fn split_at_of(words: Str) -> (Str, Str)? {
 
 // Reads `rest`, which is the end of `words`, from the outermost part in.
 fn read_parts(words: Str, rest: Str, above: [Step]) -> List<Cited>? {
-  var reader = Reader { words, rest }, path = above.list()
+  var cursor = Cursor { words, rest }, path = above.list()
   loop {
-    (division, is_plural, after) = try split_division(reader.rest)
-    reader.rest = past_blanks(after)
-    if reader.rest.size == after.size { return none }
+    (division, is_plural, after) = try split_division(cursor.rest)
+    cursor.rest = past_blanks(after)
+    if cursor.rest.size == after.size { return none }
     if path.last() is some(last) and Int(last.division) >= Int(division) { return none }
     if is_plural {
-      return if reader.read_list(division, path) { reader.found } else { none }
+      return if cursor.read_list(division, path) { cursor.found } else { none }
     }
 
-    path = try reader.read_numbers(division, path)
-    if reader.rest.is_empty() { return reader.found }
-    if not reader.skip(",") { return none }
+    path = try cursor.read_numbers(division, path)
+    if cursor.rest.is_empty() { return cursor.found }
+    if not cursor.skip(",") { return none }
   }
 }
 
 // Reads "2, 3 and 5" or "2 to 4", up to the reference's end.
-fn Reader.read_list(edit self, division: Division, above: [Step]) -> Bool {
+fn Cursor.read_list(edit self, division: Division, above: [Step]) -> Bool {
   var previous = @read_numbers(division, above) else return false
   var ends_range = false
   loop {
@@ -98,7 +98,7 @@ fn shared_steps(previous: [Step], rest: Str) -> List<Step> {
 }
 
 // Reads "5", "2(b)(ii)" or "(b)", and returns the path to its last number.
-fn Reader.read_numbers(edit self, division: Division, above: [Step]) -> List<Step>? {
+fn Cursor.read_numbers(edit self, division: Division, above: [Step]) -> List<Step>? {
   var path = above.list()
   if division != :subparagraph {
     after = try past_figures(@rest)
@@ -123,13 +123,13 @@ fn split_enclosed(text: Str) -> (Str, Str)? {
   if is_numeral and is_item_number("({numeral})") { (numeral, after) } else { none }
 }
 
-fn Reader.note(edit self, edit path: List<Step>, division: Division, offset: Int, size: Int) {
+fn Cursor.note(edit self, edit path: List<Step>, division: Division, offset: Int, size: Int) {
   start = @words.size - @rest.size + offset
   path.push(Step { division, number: plain_number(@words[start..start + size]) })
   @found.push(Cited { span: Span { start, end: start + size }, path })
 }
 
-fn Reader.skip(edit self, word: Str) -> Bool {
+fn Cursor.skip(edit self, word: Str) -> Bool {
   @rest = past_blanks(@rest.strip_prefix(word) else return false)
   true
 }

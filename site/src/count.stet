@@ -13,7 +13,7 @@ import ./prose { Paragraph, Run }
 type Flaw = removed | ambiguous | undecided
 
 // What a reference says in a reading, or else why it can't be followed.
-type Outcome = reads(Text) | flawed(Flaw)
+type Followed = reads(Text) | flawed(Flaw)
 
 // The two outlines have the same places, under the source's numbers and under the reading's.
 pub type Count {
@@ -75,7 +75,7 @@ fn Count.renumbered(self, run: Run, draft: Draft) -> Run {
 }
 
 // `words` are the reference's, once they've been tidied.
-fn Count.follow(self, reference: Token, words: Str, draft: Draft) -> Outcome {
+fn Count.follow(self, reference: Token, words: Str, draft: Draft) -> Followed {
   // Each number that's shown leads to one place, which can be seen, and is the one that was named.
   claim if result is :reads(text) {
     cited_in(words) is some(typed_numbers)

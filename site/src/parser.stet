@@ -53,13 +53,19 @@ pub fn parse(source: Str) -> Draft {
     }
   }
 
-  outlined(parser.finish(source.size))
+  with_references_checked(with_structure(parser.finish(source.size)))
 }
 
-fn outlined(take draft: Draft) -> Draft {
+// Each of these is found from the one before.
+fn with_structure(take draft: Draft) -> Draft {
   draft.leads = leads_in(draft)
   draft.provisions = provisions_in(draft)
   draft.outline = outline_of(draft.provisions, _ => true)
+  draft
+}
+
+// This needs the outline, so it comes last, and puts all the mistakes in the source's order.
+fn with_references_checked(take draft: Draft) -> Draft {
   draft.problems.append(faulty_references(draft))
   draft.problems.sort_by(problem => problem.span.start)
   draft

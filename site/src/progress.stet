@@ -2,7 +2,7 @@
 import ./desk
 import ./selection
 
-pub view Progress() {
+pub view ProgressBar() {
   live total = desk.standings.size
   live closed = desk.standings.count(standing => standing.is_closed())
 

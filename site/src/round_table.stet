@@ -44,10 +44,10 @@ pub view RoundTable() {
     <div class="room" class.crowded={desk.room.size > 6}>
       <svg aria-hidden="true">
         <ellipse cx="50%" cy="50%" rx="40%" ry="42%"/>
-        for at, rift in @rifts key at { <Line rift={rift}/> }
+        for at, rift in @rifts key at { <RiftLine rift={rift}/> }
       </svg>
       if @lit.size <= most_numbered_lines {
-        for at, rift in @lit key at { <Count rift={rift}/> }
+        for at, rift in @lit key at { <RiftCount rift={rift}/> }
       }
       for seat, delegation in desk.room { <Seat seat={seat} delegation={delegation}/> }
     </div>
@@ -55,7 +55,7 @@ pub view RoundTable() {
   </figure>
 }
 
-view Line(rift: Rift) {
+view RiftLine(rift: Rift) {
   ((x1, y1), (x2, y2)) = (place_of(rift.one), place_of(rift.other))
   depth = F64(rift.count) / F64(@rifts.first()?.count else rift.count)
 
@@ -69,7 +69,7 @@ view Line(rift: Rift) {
   />
 }
 
-view Count(rift: Rift) {
+view RiftCount(rift: Rift) {
   ((x1, y1), (x2, y2)) = (place_of(rift.one), place_of(rift.other))
 
   // The lines straight across the table all have the same middle.

@@ -61,7 +61,7 @@ const abbreviations: List<Text> = [
 ]
 
 // No run here ends in a space. One that's due is held back until it's known what follows.
-type Line {
+type Mender {
   runs: List<Run> = [],
   is_space_due: Bool = false,
   // How the first phrase that's just been removed began. It's empty once its sentence has ended.
@@ -117,22 +117,22 @@ pub fn tidy(runs: [Run]) -> List<Run> {
   claim wording.keeps_words(result, runs)
   claim marks_in(result) == marks_in(runs)
 
-  var line = Line {}
-  spec var progress: List<List<Int>> = [line.words()]
+  var mender = Mender {}
+  spec var progress: List<List<Int>> = [mender.words()]
   for at, run in runs {
-    invariant line.is_sound()
+    invariant mender.is_sound()
       and wording.follows(progress, runs[..at])
-      and progress[at] == line.words()
+      and progress[at] == mender.words()
 
-    if run.role != :gap { line.add(run, runs[at + 1..]) } else { line.leave_out(run.text) }
+    if run.role != :gap { mender.add(run, runs[at + 1..]) } else { mender.leave_out(run.text) }
 
-    spec progress += [line.words()]
+    spec progress += [mender.words()]
   }
 
-  line.runs
+  mender.runs
 }
 
-fn Line.leave_out(edit self, phrase: Str) {
+fn Mender.leave_out(edit self, phrase: Str) {
   proved require @is_sound()
   claim @is_sound() and @words() == (old self).words()
   claim marks_in(@runs) == marks_in(old @runs)
@@ -144,13 +144,13 @@ fn Line.leave_out(edit self, phrase: Str) {
   _ = @mend("", "")
 }
 
-fn Line.read(edit self, text: Str) {
-  claim identical(self, Line { ..old self, quotations: @quotations })
+fn Mender.read(edit self, text: Str) {
+  claim identical(self, Mender { ..old self, quotations: @quotations })
 
   for edit quotation in @quotations { quotation.read(text) }
 }
 
-fn Line.add(edit self, run: Run, later: [Run]) {
+fn Mender.add(edit self, run: Run, later: [Run]) {
   proved require @is_sound() and are_legible([run])
   claim @is_sound()
   claim wording.adds_words((old self).words(), run.text, @words())
@@ -186,7 +186,7 @@ fn attached_to(run: Run, later: [Run]) -> Text {
 }
 
 // Puts down a run's mended text, after any space that's due.
-fn Line.append(edit self, run: Run, text: Str, attached: Str) {
+fn Mender.append(edit self, run: Run, text: Str, attached: Str) {
   proved require @is_sound() and text.size > 0
   proved require if run.role == :undecided { text == run.text and is_mark(text) }
   claim marks_in(@runs) == marks_in(old @runs + [run])
@@ -221,7 +221,7 @@ fn runs_on(typed: Str, next: Str) -> Bool {
 fn begins_with_pause(text: Str) -> Bool { text.get(0) is some(',' | ';' | ':') }
 
 // Takes off the punctuation that would collide, and returns what's left of the text.
-fn Line.mend(edit self, text: Str, attached: Str) -> Text {
+fn Mender.mend(edit self, text: Str, attached: Str) -> Text {
   proved require @is_sound()
   claim @is_sound()
   claim @has_mended((old self).words(), text, result)
@@ -263,7 +263,7 @@ fn Line.mend(edit self, text: Str, attached: Str) -> Text {
 }
 
 // The tables go by the kinds of edges, and these exceptions by the characters themselves.
-fn Line.mend_between(self, left: Edge, right: Edge, text: Str) -> Mend {
+fn Mender.mend_between(self, left: Edge, right: Edge, text: Str) -> Mend {
   match (left, right) {
     (:opener, :closer) if not @is_closed_by(text) => :keep_both
     (:start | :opener | :stop | :abbreviation, :stop) if begins_with_ellipsis(text) => :keep_both
@@ -274,7 +274,7 @@ fn Line.mend_between(self, left: Edge, right: Edge, text: Str) -> Mend {
 
 fn begins_with_ellipsis(text: Str) -> Bool { text.starts_with("...") or text.starts_with(". . .") }
 
-fn Line.drop_last_char(edit self) {
+fn Mender.drop_last_char(edit self) {
   proved require @is_sound() and @ends_with_separator()
   claim @is_sound()
   claim ended(words_in(@runs)) == words_in(old @runs)
@@ -297,7 +297,7 @@ fn Line.drop_last_char(edit self) {
   }
 }
 
-fn Line.left_edge(self) -> Edge {
+fn Mender.left_edge(self) -> Edge {
   claim if result is not :start | :word { @ends_with_separator() }
   claim if result != :word and @is_sound() { has_ended(words_in(@runs)) }
 
@@ -315,7 +315,7 @@ fn Line.left_edge(self) -> Edge {
   }
 }
 
-fn Line.right_edge(self, text: Str, attached: Str) -> Edge {
+fn Mender.right_edge(self, text: Str, attached: Str) -> Edge {
   claim if result != :word { begins_with_separator(text) }
 
   var rest = text
@@ -328,7 +328,7 @@ fn Line.right_edge(self, text: Str, attached: Str) -> Edge {
   }
 }
 
-fn Line.last_char(self) -> Char? { last_char((try @runs.last()).text) }
+fn Mender.last_char(self) -> Char? { last_char((try @runs.last()).text) }
 
 fn last_char(text: Str) -> Char? {
   var rest = text
@@ -340,13 +340,13 @@ fn first_char(text: Str) -> Char? {
   rest.next_char()
 }
 
-fn Line.is_closed_by(self, text: Str) -> Bool {
+fn Mender.is_closed_by(self, text: Str) -> Bool {
   @last_char() is some(opening)
     and first_char(text) is some(closing)
     and are_paired(opening, closing)
 }
 
-fn Line.has_open_quotation(self, char: Char) -> Bool {
+fn Mender.has_open_quotation(self, char: Char) -> Bool {
   @quotations.any(it => it.is_open and it.is_written_with(char))
 }
 
@@ -365,7 +365,7 @@ fn begins_word(char: Char, after: Str) -> Bool {
   }
 }
 
-fn Line.is_in_quotes(self) -> Bool {
+fn Mender.is_in_quotes(self) -> Bool {
   var is_open = false, previous: Char = ' '
   for run in @runs {
     for char in run.text.chars {
@@ -377,7 +377,7 @@ fn Line.is_in_quotes(self) -> Bool {
   is_open
 }
 
-fn Line.allows_space_before(self, text: Str, attached: Str) -> Bool {
+fn Mender.allows_space_before(self, text: Str, attached: Str) -> Bool {
   match (@left_edge(), @right_edge(text, attached)) {
     (:start, _) | (_, :comma | :pause | :stop) => false
     (:opener, _) => @is_padded(@last_char())
@@ -386,12 +386,12 @@ fn Line.allows_space_before(self, text: Str, attached: Str) -> Bool {
   }
 }
 
-fn Line.is_padded(self, quote: Char?) -> Bool {
+fn Mender.is_padded(self, quote: Char?) -> Bool {
   quote is some(char) and @quotations.any(it => it.is_written_with(char) and it.is_padded)
 }
 
 // A sentence that loses its first words passes its capital on.
-fn Line.needs_capital(self) -> Bool {
+fn Mender.needs_capital(self) -> Bool {
   claim if result and @is_sound() { has_ended(@words()) }
 
   removed: Str = @removed else return false
@@ -403,8 +403,8 @@ fn Line.needs_capital(self) -> Bool {
   }
 }
 
-// Whether the openers that the line ends with are the first thing in their sentence.
-fn Line.opens_sentence(self) -> Bool {
+// Whether the openers that the runs end with are the first thing in their sentence.
+fn Mender.opens_sentence(self) -> Bool {
   text = @runs.map(run => run.text).join("")
   (before, openers) =
     unicode.split_suffix_where(text, it => it == '(' or it.is_space() or can_open_quotation(it))

@@ -6,13 +6,13 @@ import ./agenda { Agenda }
 import ./preview { Preview }
 import ./source { Source }
 
-table Part | label: Str {
-  source   | "Edit"
-  preview  | "Read"
-  agenda   | "Disputes"
+table Region | label: Str {
+  source     | "Edit"
+  preview    | "Read"
+  agenda     | "Disputes"
 }
 
-// These are in the order of Part's cases.
+// These are in the order of Region's cases.
 live layout = [
   Pane { label: "Editor", size: share_of_window(30), least: 280 },
   Pane { label: "Preview", least: 380 },
@@ -23,7 +23,7 @@ const narrow_window = "screen and (max-width: 999px)"
 
 var is_narrow = Window.matches_media(narrow_window)
 var window_width = Window.size().0
-var in_front = Part.preview
+var in_front = Region.preview
 
 task follow_window {
   loop {
@@ -42,32 +42,32 @@ pub view Workspace() {
     <main class="one-at-a-time">
       <tabs.Panel id="part" class="deck">
         // They all stay drawn, so that each keeps its place.
-        for part in Part.all {
-          <div class="layer" class.behind={part != @in_front}><Content part={part}/></div>
+        for region in Region.all {
+          <div class="layer" class.behind={region != @in_front}><Content region={region}/></div>
         }
       </tabs.Panel>
       <tabs.Tabs
         id="part"
         class="switcher"
         aria-label="Panes"
-        items={Part.all}
+        items={Region.all}
         selected={@in_front}
         on.select={@in_front = value}
       >
-        view label(part) { {part.label} }
+        view label(region) { {region.label} }
       </tabs.Tabs>
     </main>
   } else {
     <main>
       <Panes panes={@layout}>
-        view pane(index) { <Content part={Part.all[index]}/> }
+        view pane(index) { <Content region={Region.all[index]}/> }
       </Panes>
     </main>
   }
 }
 
-view Content(part: Part) {
-  match part {
+view Content(region: Region) {
+  match region {
     :source => <Source/>
     :preview => <Preview/>
     :agenda => <Agenda/>

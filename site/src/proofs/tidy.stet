@@ -1,24 +1,24 @@
-// What holds of a Line between one run and the next.
+// What holds of a Mender between one run and the next.
 part of tidy
 
-spec fn Line.words(self) -> [Int] {
+spec fn Mender.words(self) -> [Int] {
   if @is_space_due { ended(words_in(@runs)) } else { words_in(@runs) }
 }
 
 spec fn has_ended(words: [Int]) -> Bool { ended(words) == words }
 
-spec fn Line.is_sound(self) -> Bool {
+spec fn Mender.is_sound(self) -> Bool {
   are_legible(@runs) and if @runs.last() is some(run) { run.text.size > 0 }
 }
 
-spec fn Line.ends_with_separator(self) -> Bool {
+spec fn Mender.ends_with_separator(self) -> Bool {
   @runs.last() is some(run)
     and any at in 0..run.text.size { wording.has_last_separator(run.text, at) }
 }
 
-// Whether only separators have been taken off `text` to leave `rest`, and the words that the line
+// Whether only separators have been taken off `text` to leave `rest`, and the words that the mender
 // had `before` are still there. If the last seems not to have ended, `rest` is about to end it.
-spec fn Line.has_mended(self, before: [Int], text: [u8], rest: [u8]) -> Bool {
+spec fn Mender.has_mended(self, before: [Int], text: [u8], rest: [u8]) -> Bool {
   due = if rest.size == text.size { before } else { ended(before) }
   wording.is_stripped(text, rest)
     and (@words() == due or (ended(@words()) == due and begins_with_separator(rest)))
@@ -38,18 +38,18 @@ proof fn separator_ends_words(runs: [Run], at: Int) {
 }
 
 // What `mend` has left of a run still has that run's words, once its spaces are closed up.
-proof fn what_is_left_adds_words(line: Line, before: [Int], typed: Str, rest: Str) {
-  require line.has_mended(before, typed, rest), rest.size == 0 or not rest[0].is_space()
+proof fn what_is_left_adds_words(mender: Mender, before: [Int], typed: Str, rest: Str) {
+  require mender.has_mended(before, typed, rest), rest.size == 0 or not rest[0].is_space()
 
   spec closed = rest.word_list().join(" ")
   claim if rest.size == 0 {
-    wording.adds_words(before, typed, line.words())
+    wording.adds_words(before, typed, mender.words())
   } else {
     closed.size > 0
       and wording.adds_words(
         before,
         typed,
-        wording.spaced_as(rest, with_text(line.words(), closed)),
+        wording.spaced_as(rest, with_text(mender.words(), closed)),
       )
   }
 
@@ -57,7 +57,7 @@ proof fn what_is_left_adds_words(line: Line, before: [Int], typed: Str, rest: St
     wording.wordless_ends(before, typed)
   } else {
     wording.closed_up_adds_words(before, typed, rest, closed)
-    if begins_with_separator(closed) { wording.separator_comes_first(line.words(), closed) }
+    if begins_with_separator(closed) { wording.separator_comes_first(mender.words(), closed) }
   }
 }
 
