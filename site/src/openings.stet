@@ -67,7 +67,7 @@ pub fn lost_openings(
   decided: [Decision],
 ) -> List<LostOpening> {
   by_first_item = Map.of(openings, it => (it.first, it))
-  worded = worded_provisions(paragraphs)
+  worded = removed_but_worded(paragraphs, presences)
   var walk = Walk {}
   for at, provision in draft.provisions {
     if by_first_item.get(at) is some(opening) and presences[opening.clause] == :removed {
@@ -86,12 +86,12 @@ pub fn lost_openings(
   walk.lost
 }
 
-// The provisions of which a reading has any word, even if it has lost their numbers.
-fn worded_provisions(paragraphs: [Paragraph]) -> Set<Int> {
+// The provisions that have lost their numbers, but not all their words.
+fn removed_but_worded(paragraphs: [Paragraph], presences: [Presence]) -> Set<Int> {
   var worded = Set<Int>()
   for paragraph in paragraphs {
     for run in paragraph.runs {
-      if has_words(run.text) { worded.add(run.provision) }
+      if presences[run.provision] == :removed and has_words(run.text) { worded.add(run.provision) }
     }
   }
 

@@ -73,7 +73,7 @@ fn Scan.read(edit self, token: Token, draft: Draft) {
     }
     :bar(_) | :close(_) => @end_alternative(token)
     :heading => @add_heading(token)
-    :words if may_have_number(token, draft) => @add_wording(token, @add_numbers(token, draft))
+    :words => @add_wording(token, @add_numbers(token, draft))
 
     // The full draft shows a mistake as text, so it can begin a paragraph too.
     :mistake => @add_wording(token, token.text)
@@ -122,7 +122,9 @@ fn Scan.add_wording(edit self, token: Token, text: Str) {
 
 // Returns the wording that follows them.
 fn Scan.add_numbers(edit self, token: Token, draft: Draft) -> Text {
-  if @stages.has(:hashes) and split_article(token.text) is some((number, wording)) {
+  if @stages.has(:hashes)
+      and may_have_number(token, draft)
+      and split_article(token.text) is some((number, wording)) {
     @add(token, :article, number: number, wording: wording)
     return token.text
   }
@@ -136,7 +138,9 @@ fn Scan.add_numbers(edit self, token: Token, draft: Draft) -> Text {
 
   // The "(i)" of "(b) (i)" is no label, but without a place, the "(ii)" below it would become
   // "(i)".
-  if @stages.has(:item_number) and split_item(rest)?.number == "(i)" {
+  if @stages.has(:item_number)
+      and split_item(rest)?.number == "(i)"
+      and may_have_number(token, draft) {
     @add(token, :roman, number: "i", wording: rest)
     @found[@found.size - 1].is_inline = true
   }
