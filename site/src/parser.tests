@@ -1,11 +1,7 @@
 import ./helpers { Stroke, draft_of, hake, picked, roll, text_of }
 import ./standing
 
-// Each problem's message, after the text that it points to.
-fn problems_in(text: Str) -> List<Text> {
-  source = "{roll}{text}"
-  parse(source).problems.map(it => "{source[it.span.start..it.span.end]} → {it.message}")
-}
+// Delegations
 
 test "delegations can be named anywhere outside brackets, and codes ignore case" {
   found = parse("[x \{+kor, -ØY}]\n@Kor Republic of  Korvath\n@Øy")
@@ -13,6 +9,12 @@ test "delegations can be named anywhere outside brackets, and codes ignore case"
   expect found.delegations.map(it => "{it.code}={it.name}") == ["KOR=Republic of Korvath", "ØY=Øy"]
   expect found.brackets[0].alternatives[0].stance("KOR") == :supports
   expect found.brackets[0].alternatives[0].stance("ØY") == :opposes
+}
+
+// Each problem's message, after the text that it points to.
+fn problems_in(text: Str) -> List<Text> {
+  source = "{roll}{text}"
+  parse(source).problems.map(it => "{source[it.span.start..it.span.end]} → {it.message}")
 }
 
 test "a delegation keeps its seat behind an indent that can't be seen" {
@@ -33,43 +35,6 @@ test "an @ after anything that can be seen is wording" {
   expect found.problems.is_empty() and found.delegations.size == 3
 }
 
-test "a tag belongs to the innermost alternative, and to no other" {
-  found = draft_of(`[one {-A} | two [three {*B}] {+C}]`)
-  stances = found.brackets
-    .flat_map(it => it.alternatives)
-    .map(it => ["A", "B", "C"].map(code => it.stance(code).name).join(" "))
-  expect stances == ["opposes silent silent", "silent silent supports", "silent prefers silent"]
-}
-
-test "words know each alternative around them, and brackets know their place" {
-  source = "é [one | two [three] four] five"
-  found = parse(source)
-  paths = found.tokens
-    .filter(it => it.kind == :words)
-    .map(it => it.within.map(branch => "{branch.bracket}.{branch.alternative}").join(" "))
-  expect paths == ["", "0.0", "0.1", "0.1 1.0", "0.1", ""]
-  expect found.brackets.map(it => "{source[it.span.start..it.span.end]}")
-    == ["[one | two [three] four]", "[three]"]
-}
-
-test "unbalanced marks are reported, in order" {
-  expect problems_in("a | b ] [c") == [
-    "| → This | isn't in a bracket.",
-    "] → This ] was never opened.",
-    "[ → This [ is never closed.",
-  ]
-  expect problems_in(`a {+A}`) == [`{+A} → This tag isn't in a bracket.`]
-  expect problems_in(`[a {+A]`) == [`{ → A tag needs both of its braces on one line, as in {+KOR}.`]
-}
-
-test "a doubtful tag is reported, and never guessed at" {
-  expect problems_in(`[a {A}]`) == [`{A} → “A” should be +, - or * and then a delegation's code.`]
-  expect problems_in(`[a {-Z}]`) == [`{-Z} → No delegation has the code Z.`]
-  expect problems_in(`[a {+A -A}]`) == [`{+A -A} → A is in this tag twice.`]
-  expect problems_in(`[shall {+A} may {+B +C}]`)
-    == ["may → A tag ends its alternative, so | or ] has to come next."]
-}
-
 test "a doubtful delegation is reported" {
   expect problems_in("@a Again") == ["@a Again → Another delegation already has the code A."]
   expect problems_in("@D Dune @E Eyre")
@@ -77,22 +42,6 @@ test "a doubtful delegation is reported" {
   expect problems_in(each("@", "@D-E Dune")).size == 1
   expect problems_in("[a\n@D Dune\n]")
     == ["@D Dune → A delegation can't be named inside a bracket."]
-}
-
-test "brackets nest 50 deep" {
-  expect problems_in("[".repeat(50) + "]".repeat(50)).is_empty()
-  expect problems_in("[".repeat(51) + "]".repeat(50))
-    == ["[ → Brackets can only be nested 50 deep."]
-}
-
-test "losing any one bracket or brace is noticed" (strokes: List<Stroke>) {
-  text = text_of(strokes)
-  expect problems_in(text).is_empty()
-  for at, byte in text.bytes {
-    if byte is '[' | ']' | '{' | '}' {
-      expect not problems_in("{text[..at]}{text[at + 1..]}").is_empty()
-    }
-  }
 }
 
 test "a paragraph that has run on to a delegation's line is reported" {
@@ -113,6 +62,63 @@ test "so is one with only a tag, a bar or any other mark of the notation" {
 
   expect problems_in(line) == ["{line} → A delegation's line can't have a bracket or a tag on it."]
 }
+
+// Brackets and tags
+
+test "words know each alternative around them, and brackets know their place" {
+  source = "é [one | two [three] four] five"
+  found = parse(source)
+  paths = found.tokens
+    .filter(it => it.kind == :words)
+    .map(it => it.within.map(branch => "{branch.bracket}.{branch.alternative}").join(" "))
+  expect paths == ["", "0.0", "0.1", "0.1 1.0", "0.1", ""]
+  expect found.brackets.map(it => "{source[it.span.start..it.span.end]}")
+    == ["[one | two [three] four]", "[three]"]
+}
+
+test "a tag belongs to the innermost alternative, and to no other" {
+  found = draft_of(`[one {-A} | two [three {*B}] {+C}]`)
+  stances = found.brackets
+    .flat_map(it => it.alternatives)
+    .map(it => ["A", "B", "C"].map(code => it.stance(code).name).join(" "))
+  expect stances == ["opposes silent silent", "silent silent supports", "silent prefers silent"]
+}
+
+test "a doubtful tag is reported, and never guessed at" {
+  expect problems_in(`[a {A}]`) == [`{A} → “A” should be +, - or * and then a delegation's code.`]
+  expect problems_in(`[a {-Z}]`) == [`{-Z} → No delegation has the code Z.`]
+  expect problems_in(`[a {+A -A}]`) == [`{+A -A} → A is in this tag twice.`]
+  expect problems_in(`[shall {+A} may {+B +C}]`)
+    == ["may → A tag ends its alternative, so | or ] has to come next."]
+}
+
+test "unbalanced marks are reported, in order" {
+  expect problems_in("a | b ] [c") == [
+    "| → This | isn't in a bracket.",
+    "] → This ] was never opened.",
+    "[ → This [ is never closed.",
+  ]
+  expect problems_in(`a {+A}`) == [`{+A} → This tag isn't in a bracket.`]
+  expect problems_in(`[a {+A]`) == [`{ → A tag needs both of its braces on one line, as in {+KOR}.`]
+}
+
+test "losing any one bracket or brace is noticed" (strokes: List<Stroke>) {
+  text = text_of(strokes)
+  expect problems_in(text).is_empty()
+  for at, byte in text.bytes {
+    if byte is '[' | ']' | '{' | '}' {
+      expect not problems_in("{text[..at]}{text[at + 1..]}").is_empty()
+    }
+  }
+}
+
+test "brackets nest 50 deep" {
+  expect problems_in("[".repeat(50) + "]".repeat(50)).is_empty()
+  expect problems_in("[".repeat(51) + "]".repeat(50))
+    == ["[ → Brackets can only be nested 50 deep."]
+}
+
+// References
 
 test "a reference that's malformed, bracketed or leads nowhere is reported" {
   expect problems_in(hake).is_empty()

@@ -4,6 +4,8 @@ import ./parser
 
 with test_tabs
 
+// The full draft
+
 test "the full draft shows every alternative, and who stands where on it" {
   tab = open_tab("/")
 
@@ -19,72 +21,24 @@ test "the full draft shows every alternative, and who stands where on it" {
   )
 }
 
-test "the agreed text has only what all five have accepted" {
-  tab = open_tab("/")
-  tab.click("Agreed text")
-  expect tab.texts(css(".paper .as-item")) == [
-    "(a) drift nets longer than three kilometres;",
-    "(b) […];",
-    "(c) the transfer of a catch at sea[…].",
-  ]
-  tab.click("Mark the open brackets")
-  expect tab.texts(css(".paper p")) == [
-    "The Parties, noting the decline of the silver hake, have agreed as follows.",
-    "This Convention applies to silver hake, blue ling and king prawn throughout the Halcyon Sea.",
-    "1. Each Party keep its catch within the limit set by the Commission.",
-    "2. The Commission shall err on the side of the fish.",
-    "3. The Commission shall review each year the limit in paragraph 1 and the ban in [undecided: Article 3, subparagraph (b)].",
-    "No Party shall permit:",
-    "(a) drift nets longer than three kilometres;",
-    "(c) the transfer of a catch at sea.",
-    "An inspector of any Party may board a fishing vessel.",
-    "The inspector shall report any breach of Article 3, subparagraphs (a) and (c).",
-  ]
-}
-
-test "each delegation has its own treaty" {
-  tab = open_tab("/")
-  tab.click("Clean reading")
-  expect tab.texts(css(".paper .as-item"))[1]
-    == "(b) bottom trawling on the Widow Bank from March to June, or within twelve miles of a coral reef;"
-  expect tab.is_visible("An inspector of any Party may board a fishing vessel [undecided].")
-  expect tab.count(css(".paper h3")) == 5
-  tab.click("Korvath")
-  expect tab.count(css(".paper .as-item")) == 2 and tab.count(css(".paper h3")) == 4
-  expect tab.is_visible(
-    "An inspector of any Party may board a fishing vessel with the consent of its flag State."
-  )
-}
-
 test "wording that has lost is struck out in the full draft" {
   tab = open_tab("/")
   expect tab.texts(css(".struck"))
     == ["alarmed by", "other than farmed prawn", "two", "at any time"]
 }
 
-test "a copied reading says whose it is" {
-  tab = open_with(`Nets [shall {+A} | may {+B}] go [now {+A}].`)
-  tab.click("Clean reading")
-  tab.click("Brin")
-  tab.click("Copy")
-  expect tab.copied() == "(As preferred by Brin)\nNets may go [undecided]."
+test "while the source has a mistake, no wording is struck out as if it had lost" {
+  tab = open_with("Nets [shall \{+A +B +C} | may] go.\nPots stay.")
+  expect tab.texts(css(".struck")) == ["may"]
+  tab.type("Source", "{roll}Nets [shall \{+A +B +C} | may go.\nPots stay.")
+  expect tab.count(css(".struck")) == 0
+
+  // Dune has no seat, and so hasn't been asked.
+  tab.type("Source", "{roll}@D, Dune\nNets [shall \{+A +B +C} | may] go.")
+  expect tab.count(css(".struck")) == 0
 }
 
-test "two readings can be compared, but not one with itself" {
-  tab = open_with(`All the nets [shall {+A} | may {+B}] be marked.`)
-  tab.click("Clean reading")
-  tab.type("Compare with", "Brin")
-  expect tab.texts(css(".comparison del")) == ["strike out", "shall"]
-  expect tab.texts(css(".comparison ins")) == ["add", "may"]
-  tab.click(role(:button, "Brin"))
-  expect tab.texts(css(".paper p")) == ["All the nets may be marked."]
-}
-
-test "a printout has the preview alone" {
-  tab = open_tab("/")
-  tab.set_printing(true)
-  expect tab.is_visible(css(".paper")) and not tab.is_visible(css(".editor, .dispute, .options"))
-}
+// Flags
 
 test "each flag is drawn for its own delegation's stance" {
   tab = open_with(`[Nets {*A -C}]`)
@@ -92,32 +46,6 @@ test "each flag is drawn for its own delegation's stance" {
     it => tab.attribute(css(".paper .is-{it}"), "data-initial") else ""
   )
   expect drawn == ["A", "B", "C"]
-}
-
-test "a long number stays clear of its text, in every view" {
-  tab = open_with("12.10.11.1. Nets.\n128 quater. Pots.\n(viii quater) lines.")
-  for mode in ["Full draft", "Agreed text", "Clean reading"] {
-    tab.click(mode)
-    expect tab.texts(css(".paper .label")) == ["12.10.11.1.", "128 quater.", "(viii quater)"]
-    for line in 1..=3 {
-      label = ".paper p:nth-of-type({line}) .label"
-      (number, wording) = (tab.bounding_box(css(label)), tab.bounding_box(css("{label} + span")))
-      expect number.x < wording.x and not number.overlaps(wording)
-      expect not tab.overflows_horizontally(css(label))
-    }
-  }
-}
-
-test "what's copied and compared is tidied as the reading is" {
-  tab = open_with(
-    "2 bis. [Pots go \{+B} | \{+A}].\n3.1 Halcyon Ltd. [North \{-A +B}] shall report."
-  )
-  tab.click("Clean reading")
-  tab.click("Copy")
-  expect tab.copied() == "(As preferred by Alba)\n3.1 Halcyon Ltd. shall report."
-  tab.type("Compare with", "Brin")
-  expect tab.texts(css(".comparison del")) == ["strike out"]
-  expect tab.texts(css(".comparison ins")) == ["add", "2 bis. Pots go.", "North"]
 }
 
 fn flags_of(tab: BrowserTab, tally: Str) -> List<Text> {
@@ -144,6 +72,31 @@ test "a printed flag is as wide as its letters need" {
   expect boxes[3].width > 3.0 * boxes[0].width and not boxes[3].overlaps(boxes[4])
 }
 
+// The agreed text
+
+test "the agreed text has only what all five have accepted" {
+  tab = open_tab("/")
+  tab.click("Agreed text")
+  expect tab.texts(css(".paper .as-item")) == [
+    "(a) drift nets longer than three kilometres;",
+    "(b) […];",
+    "(c) the transfer of a catch at sea[…].",
+  ]
+  tab.click("Mark the open brackets")
+  expect tab.texts(css(".paper p")) == [
+    "The Parties, noting the decline of the silver hake, have agreed as follows.",
+    "This Convention applies to silver hake, blue ling and king prawn throughout the Halcyon Sea.",
+    "1. Each Party keep its catch within the limit set by the Commission.",
+    "2. The Commission shall err on the side of the fish.",
+    "3. The Commission shall review each year the limit in paragraph 1 and the ban in [undecided: Article 3, subparagraph (b)].",
+    "No Party shall permit:",
+    "(a) drift nets longer than three kilometres;",
+    "(c) the transfer of a catch at sea.",
+    "An inspector of any Party may board a fishing vessel.",
+    "The inspector shall report any breach of Article 3, subparagraphs (a) and (c).",
+  ]
+}
+
 test "an agreed text says so when its open brackets have been left out" {
   tab = open_with(`Nets shall [not {+A}] go.`)
   tab.click("Agreed text")
@@ -164,21 +117,20 @@ test "the switch that hides the agreed text's marks doesn't hide a delegation's"
   expect tab.texts(css(".paper p")) == ["Nets shall [undecided] go."]
 }
 
-test "an undecided bracket is marked on either side of a comparison" {
-  tab = open_with("All the nets [shall \{+A}] be marked.\nAny Party to it [may \{+B}] withdraw.")
-  tab.click("Clean reading")
-  tab.type("Compare with", "Brin")
-  expect tab.texts(css(".comparison del")) == ["strike out", "shall", "[undecided]"]
-  expect tab.texts(css(".comparison ins")) == ["add", "[undecided]", "may"]
-}
+// The readings
 
-test "a mark has its bracket's number, and a click on it selects that bracket" {
-  tab = open_with(`[Nets {+A}] [shall [not] {-A}] go [now {+B}].`)
+test "each delegation has its own treaty" {
+  tab = open_tab("/")
   tab.click("Clean reading")
-  expect tab.attribute(css(".paper mark"), "data-number") == "4"
-  tab.click(css(".paper mark"))
-  tab.press("x")
-  expect source_in(tab) == "{roll}[Nets \{+A}] [shall [not] \{-A}] go x."
+  expect tab.texts(css(".paper .as-item"))[1]
+    == "(b) bottom trawling on the Widow Bank from March to June, or within twelve miles of a coral reef;"
+  expect tab.is_visible("An inspector of any Party may board a fishing vessel [undecided].")
+  expect tab.count(css(".paper h3")) == 5
+  tab.click("Korvath")
+  expect tab.count(css(".paper .as-item")) == 2 and tab.count(css(".paper h3")) == 4
+  expect tab.is_visible(
+    "An inspector of any Party may board a fishing vessel with the consent of its flag State."
+  )
 }
 
 test "a delegation gets its own reading when its code begins another's" {
@@ -208,14 +160,6 @@ test "with no delegations, nothing is agreed and the page asks for one" {
   expect tab.is_visible("Name a delegation first, with a line such as @KOR Korvath.")
 }
 
-test "while the source has a mistake, no clean text can be read or copied" {
-  tab = open_with(`Nets never {+A -B}] go.`)
-  for mode in ["Agreed text", "Clean reading"] {
-    tab.click(mode)
-    expect tab.count(css(".paper")) == 0 and tab.is_disabled("Copy")
-  }
-}
-
 test "the page draws all of each reading that's typeset, and nothing else" {
   tab = open_tab("/")
   sample = parser.parse(desk.sample)
@@ -230,15 +174,83 @@ test "the page draws all of each reading that's typeset, and nothing else" {
   }
 }
 
-test "while the source has a mistake, no wording is struck out as if it had lost" {
-  tab = open_with("Nets [shall \{+A +B +C} | may] go.\nPots stay.")
-  expect tab.texts(css(".struck")) == ["may"]
-  tab.type("Source", "{roll}Nets [shall \{+A +B +C} | may go.\nPots stay.")
-  expect tab.count(css(".struck")) == 0
+test "a mark has its bracket's number, and a click on it selects that bracket" {
+  tab = open_with(`[Nets {+A}] [shall [not] {-A}] go [now {+B}].`)
+  tab.click("Clean reading")
+  expect tab.attribute(css(".paper mark"), "data-number") == "4"
+  tab.click(css(".paper mark"))
+  tab.press("x")
+  expect source_in(tab) == "{roll}[Nets \{+A}] [shall [not] \{-A}] go x."
+}
 
-  // Dune has no seat, and so hasn't been asked.
-  tab.type("Source", "{roll}@D, Dune\nNets [shall \{+A +B +C} | may] go.")
-  expect tab.count(css(".struck")) == 0
+test "while the source has a mistake, no clean text can be read or copied" {
+  tab = open_with(`Nets never {+A -B}] go.`)
+  for mode in ["Agreed text", "Clean reading"] {
+    tab.click(mode)
+    expect tab.count(css(".paper")) == 0 and tab.is_disabled("Copy")
+  }
+}
+
+// Copying, printing and comparing
+
+test "a copied reading says whose it is" {
+  tab = open_with(`Nets [shall {+A} | may {+B}] go [now {+A}].`)
+  tab.click("Clean reading")
+  tab.click("Brin")
+  tab.click("Copy")
+  expect tab.copied() == "(As preferred by Brin)\nNets may go [undecided]."
+}
+
+test "a printout has the preview alone" {
+  tab = open_tab("/")
+  tab.set_printing(true)
+  expect tab.is_visible(css(".paper")) and not tab.is_visible(css(".editor, .dispute, .options"))
+}
+
+test "two readings can be compared, but not one with itself" {
+  tab = open_with(`All the nets [shall {+A} | may {+B}] be marked.`)
+  tab.click("Clean reading")
+  tab.type("Compare with", "Brin")
+  expect tab.texts(css(".comparison del")) == ["strike out", "shall"]
+  expect tab.texts(css(".comparison ins")) == ["add", "may"]
+  tab.click(role(:button, "Brin"))
+  expect tab.texts(css(".paper p")) == ["All the nets may be marked."]
+}
+
+test "what's copied and compared is tidied as the reading is" {
+  tab = open_with(
+    "2 bis. [Pots go \{+B} | \{+A}].\n3.1 Halcyon Ltd. [North \{-A +B}] shall report."
+  )
+  tab.click("Clean reading")
+  tab.click("Copy")
+  expect tab.copied() == "(As preferred by Alba)\n3.1 Halcyon Ltd. shall report."
+  tab.type("Compare with", "Brin")
+  expect tab.texts(css(".comparison del")) == ["strike out"]
+  expect tab.texts(css(".comparison ins")) == ["add", "2 bis. Pots go.", "North"]
+}
+
+test "an undecided bracket is marked on either side of a comparison" {
+  tab = open_with("All the nets [shall \{+A}] be marked.\nAny Party to it [may \{+B}] withdraw.")
+  tab.click("Clean reading")
+  tab.type("Compare with", "Brin")
+  expect tab.texts(css(".comparison del")) == ["strike out", "shall", "[undecided]"]
+  expect tab.texts(css(".comparison ins")) == ["add", "[undecided]", "may"]
+}
+
+// Numbers
+
+test "a long number stays clear of its text, in every view" {
+  tab = open_with("12.10.11.1. Nets.\n128 quater. Pots.\n(viii quater) lines.")
+  for mode in ["Full draft", "Agreed text", "Clean reading"] {
+    tab.click(mode)
+    expect tab.texts(css(".paper .label")) == ["12.10.11.1.", "128 quater.", "(viii quater)"]
+    for line in 1..=3 {
+      label = ".paper p:nth-of-type({line}) .label"
+      (number, wording) = (tab.bounding_box(css(label)), tab.bounding_box(css("{label} + span")))
+      expect number.x < wording.x and not number.overlaps(wording)
+      expect not tab.overflows_horizontally(css(label))
+    }
+  }
 }
 
 test "a reading sets its numbers and bullets apart, even a clause's that's left alone" {
@@ -285,6 +297,8 @@ test "copying, printing and comparing follow the switch, and leave out its notes
   expect tab.texts(css(".comparison del")) == ["strike out", "go"]
   expect tab.has_text(css(".comparison"), "1. (a) Pots") and tab.count(css(".was")) == 0
 }
+
+// References
 
 test "a reading's marked references are listed on screen, and a click selects one" {
   set_time_limit(120s)
@@ -344,6 +358,8 @@ test "the opening draft has a reference that's renumbered, and one that's marked
   expect tab.texts(css(".to-mend li"))
     == ["[removed: Article 3, subparagraph (b)] typed in Article 2, paragraph 3"]
 }
+
+// Lists
 
 test "a closed-up list is shown, copied, printed and compared, but not in the full draft" {
   lines = [
