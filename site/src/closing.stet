@@ -191,7 +191,11 @@ fn Closer.apply(edit self, repair: Repair, remains: Remains) {
   for at in repair.misplaced { @lines[at].plan.word_from = none }
   if repair.new_last is some(at) {
     @end_as(at, remains.last_item)
-    if remains.outer_word is some(from) { @move_word(from, at) }
+
+    // A Roman list under the last item may have dropped that word already, as its own.
+    if remains.outer_word is some(from) and @lines[from].plan.word_from is not none {
+      @move_word(from, at)
+    }
   }
 }
 

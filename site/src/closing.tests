@@ -160,6 +160,12 @@ test "a letter that loses its whole Roman list takes back the word that ended it
     == "(a) nets: or / (b) lines; or / (c) pots."
 }
 
+test "a word that has gone with its Roman list isn't passed on by the letter too" {
+  text = `(a) nets; / (b) [lines {-A}]: / (i) [long {-A}]; and / Also: / `
+    + `[(ii) lost {-A} | (a) cod {-A}]`
+  expect read(text) == "(a) nets; / Also:"
+}
+
 test "the Roman items of an emptied letter end the letter before" {
   expect read(`(a) nets; / (b) [lines {-A}]: / (i) long; or / (ii) lost; and / (c) pots.`)
     == "(a) nets; / (i) long; or / (ii) lost; and / (c) pots."
