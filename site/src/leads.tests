@@ -1,5 +1,6 @@
-// A space before a later alternative
 import ./helpers { paragraphs_of, picked, read, read_renumbered, styled }
+
+// A space before a later alternative
 
 test "a rival to a phrase that begins with a comma is a word of its own" {
   text = `The ban covers trawlers[, except in winter {-A +B} | and seiners {+A -B}].`

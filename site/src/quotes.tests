@@ -1,6 +1,7 @@
-// Pairs
 import ./helpers { read, strung }
 import ./patterns { Few, pattern_of, tidied }
+
+// Pairs
 
 test "pairs of marks go when they're emptied" {
   expect tidied("cod (/~whole/) and hake (“/~white/”).") == "cod and hake."

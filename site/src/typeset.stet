@@ -16,7 +16,7 @@ pub fn laid_out(parts: [Part], draft: Draft, marker: Str?) -> List<Paragraph> {
     all_marks(result).map(it => it.bracket) == open_points(parts)
   }
 
-  openings = opening_words(draft)
+  beginnings = beginnings_in(draft)
   worded = worded_brackets(parts)
   var galley = Galley()
   for at, part in parts {
@@ -28,7 +28,7 @@ pub fn laid_out(parts: [Part], draft: Draft, marker: Str?) -> List<Paragraph> {
 
     if draft.leads.get(part.token.start) is some(lead) { galley.add_lead(lead) }
     if part.token.kind is :open(_) | :close(_) { galley.add_padding(part.token) }
-    if stand_in(part, marker, openings, worded) is some(run) { galley.add(run) }
+    if stand_in(part, marker, beginnings, worded) is some(run) { galley.add(run) }
     galley.add_text(part.token, draft, provision: draft.outline.provision_at(part.token, draft))
   }
 
@@ -36,12 +36,12 @@ pub fn laid_out(parts: [Part], draft: Draft, marker: Str?) -> List<Paragraph> {
 }
 
 // What takes the place of a bracket from which no wording was taken.
-fn stand_in(part: Part, marker: Str?, openings: Map<Int, Text>, worded: Set<Int>) -> Run? {
+fn stand_in(part: Part, marker: Str?, beginnings: Map<Int, Text>, worded: Set<Int>) -> Run? {
   :open(bracket) = part.token.kind else return none
   match part.fate {
     :kept if worded.has(bracket) => none
     :undecided if marker is some(text) => Run { role: :undecided, text, bracket }
-    else => Run { role: :gap, text: openings.get(bracket) else "", bracket }
+    else => Run { role: :gap, text: beginnings.get(bracket) else "", bracket }
   }
 }
 
@@ -58,8 +58,8 @@ fn worded_brackets(parts: [Part]) -> Set<Int> {
 }
 
 // How each bracket's wording begins, from after any number to at least its first word.
-fn opening_words(draft: Draft) -> Map<Int, Text> {
-  var openings = Map<Int, Text>(), is_line_empty = true
+fn beginnings_in(draft: Draft) -> Map<Int, Text> {
+  var beginnings = Map<Int, Text>(), is_line_empty = true
   for token in draft.tokens {
     if token.breaks_line() { is_line_empty = true }
 
@@ -70,10 +70,10 @@ fn opening_words(draft: Draft) -> Map<Int, Text> {
     if token.within.is_empty() { continue }
     words = past_numbers(token, draft, opens_line)
     for branch in token.within {
-      edit opening = openings.get_or_insert(branch.bracket, "")
-      if not opening.chars.any(unicode.is_word_char) { opening.add(words.trim_start()) }
+      edit beginning = beginnings.get_or_insert(branch.bracket, "")
+      if not beginning.chars.any(unicode.is_word_char) { beginning.add(words.trim_start()) }
     }
   }
 
-  openings
+  beginnings
 }
